@@ -1,0 +1,86 @@
+// A formula is a list of nodes, each of which reads only earlier ones. So one loop evaluates it,
+// however deeply its definitions nest, and a `let` that it uses twice is worked out once.
+import ./operators { Binary, Unary }
+
+// A time, and the value of each state variable then.
+pub data Point { time: F64, state: List<F64> }
+
+// The operands are positions of earlier nodes.
+pub type Node =
+  | constant(F64)
+  | time
+  | parameter(Size)
+  | state(Size)
+  | unary(Unary, Size)
+  | binary(Binary, Size, Size)
+  | choice(condition: Size, yes: Size, no: Size)
+
+// The last node is the result.
+pub type Formula { pub readonly nodes: List<Node> }
+
+fn Node.operands(self) -> List<Size> {
+  match self {
+    :constant(_) | :time | :parameter(_) | :state(_) => []
+    :unary(_, x) => [x]
+    :binary(_, x, y) => [x, y]
+    :choice(condition, yes, no) => [condition, yes, no]
+  }
+}
+
+fn Node.renumbered(self, moved_to: [Size]) -> Node {
+  match self {
+    :constant(_) | :time | :parameter(_) | :state(_) => self
+    :unary(operator, x) => :unary(operator, moved_to[x])
+    :binary(operator, x, y) => :binary(operator, moved_to[x], moved_to[y])
+    :choice(condition, yes, no) => :choice(moved_to[condition], moved_to[yes], moved_to[no])
+  }
+}
+
+// Picks the nodes that `root` needs out of those of a whole model.
+pub fn Formula.extract(graph: [Node], root: Size) -> Formula {
+  var is_needed = List.filled(root + 1, false)
+  is_needed[root] = true
+  for at in reverse 0..root + 1 {
+    if is_needed[at] {
+      for operand in graph[at].operands() { is_needed[operand] = true }
+    }
+  }
+
+  var nodes = List<Node>(), moved_to = List<Size>()
+  for at in 0..=root {
+    moved_to.push(nodes.size)
+    if is_needed[at] { nodes.push(graph[at].renumbered(moved_to)) }
+  }
+
+  Formula { nodes }
+}
+
+// Whether the value can change during a run.
+pub fn Formula.varies(self) -> Bool { @nodes.any(node => node is :time | :state(_)) }
+
+pub fn Formula.node_values(self, parameters: [F64], point: Point) -> List<F64> {
+  var values = List.filled(@nodes.size, 0.0)
+  for at, node in @nodes {
+    values[at] = match node {
+      :constant(number) => number
+      :time => point.time
+      :parameter(index) => parameters[index]
+      :state(index) => point.state[index]
+      :unary(operator, x) => operator.apply(values[x])
+      :binary(operator, x, y) => operator.apply(values[x], values[y])
+      :choice(condition, _, _) if values[condition].is_nan() => F64.nan()
+      :choice(condition, yes, no) => if values[condition] == 1.0 { values[yes] } else { values[no] }
+    }
+  }
+
+  values
+}
+
+pub fn Formula.value(self, parameters: [F64], point: Point) -> F64 {
+  @node_values(parameters, point)[@nodes.size - 1]
+}
+
+// The value of a formula that doesn't vary.
+pub fn Formula.fixed_value(self, parameters: [F64]) -> F64 {
+  @value(parameters, Point { time: 0.0, state: [] })
+}
