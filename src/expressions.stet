@@ -41,6 +41,14 @@ pub fn Reader.declare(edit self, name: Token, node: Node) {
   @bind(name, term)
 }
 
+// Reads an expression, and gives it a name.
+pub fn Reader.define(edit self, name: Token) {
+  term = @whole_expression()
+  @bind(name, term)
+}
+
+pub fn Reader.forget(edit self, name: Str) { _ = @names.swap_remove(name) }
+
 pub fn Reader.formula(edit self, sort: Sort) -> Formula {
   start = @tokens.peek()
   term = @whole_expression()

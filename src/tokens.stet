@@ -100,3 +100,19 @@ pub fn Tokens.expected(self, wanted: Str) -> Mistake {
 
   token.mistake("expected {wanted}, but found {found}")
 }
+
+// Skips empty statements, and returns the token after them.
+pub fn Tokens.next_statement(edit self) -> Token {
+  while @eat("\n") or @eat(";") {}
+  @peek()
+}
+
+pub fn Tokens.end_statement(self) {
+  if @peek().text is not "\n" | ";" | `}` | "" { fail @expected("the end of the line") }
+}
+
+// Moves to a block's next statement, or else past its closing brace.
+pub fn Tokens.is_in_block(edit self) -> Bool {
+  if @next_statement().kind == :file_end { fail @expected("`}`") }
+  not @eat(`}`)
+}

@@ -1,0 +1,26 @@
+// A model as it's written, with every name resolved.
+import ./formula { Formula }
+
+// A run starts in the first mode.
+pub data Model { parameters: List<Definition>, states: List<Definition>, modes: List<Mode> }
+
+// A parameter and its value, or a state variable and its first value.
+pub data Definition { name: Text, formula: Formula }
+
+// A state variable that has no rate in a mode holds still there.
+pub data Mode { name: Text, rates: List<Equation>, events: List<Event> }
+
+// Gives a state variable its rate, or its value after an event.
+pub data Equation { state: Size, formula: Formula }
+
+pub type Direction = falls | rises | crosses
+pub type Sequel = stay | switch(mode: Size) | stop
+
+pub data Event {
+  name: Text,
+  quantity: Formula,
+  direction: Direction,
+  condition: Formula?,
+  resets: List<Equation>,
+  sequel: Sequel,
+}

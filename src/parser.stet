@@ -1,0 +1,158 @@
+// Parses the statements of a model. README.md describes the language.
+import ./expressions { Reader }
+import ./formula { Formula }
+import ./model { Definition, Direction, Equation, Event, Mode, Model, Sequel }
+import ./tokens { Token }
+
+type Parser { reader: Reader, model: Model, switches: List<Switch> = [] }
+
+// A `goto` may name a later mode, so it's resolved once they've all been read.
+type Switch { mode: Size, event: Size, target: Token }
+
+pub fn parse(source: Str) -> Model {
+  var parser = Parser {
+    reader: Reader(source),
+    model: Model { parameters: [], states: [], modes: [] },
+  }
+
+  while parser.reader.tokens.next_statement().kind != :file_end {
+    parser.declaration()
+    parser.reader.tokens.end_statement()
+  }
+
+  if parser.model.modes.is_empty() { fail parser.reader.tokens.expected("at least one `mode`") }
+  parser.resolve_switches()
+  parser.model
+}
+
+fn Parser.declaration(edit self) {
+  if @reader.tokens.eat("param") {
+    (name, formula) = @fixed_definition()
+    @reader.declare(name, :parameter(@model.parameters.size))
+    @model.parameters.push(Definition { name: name.text, formula })
+  } else if @reader.tokens.eat("state") {
+    (name, formula) = @fixed_definition()
+    @reader.declare(name, :state(@model.states.size))
+    @model.states.push(Definition { name: name.text, formula })
+  } else if @reader.tokens.eat("let") {
+    _ = @let_definition()
+  } else if @reader.tokens.eat("mode") {
+    @mode()
+  } else {
+    fail @reader.tokens.expected("`param`, `state`, `let` or `mode`")
+  }
+}
+
+fn Parser.fixed_definition(edit self) -> (Token, Formula) {
+  name = @reader.tokens.name()
+  @reader.tokens.demand("=")
+  value = @reader.formula(:number)
+  if value.varies() {
+    fail name.mistake("`{name.text}` is set before the run, so it can't depend on `t` or a state")
+  }
+
+  (name, value)
+}
+
+fn Parser.let_definition(edit self) -> Text {
+  name = @reader.tokens.name()
+  @reader.tokens.demand("=")
+  @reader.define(name)
+  name.text
+}
+
+fn Parser.new_name(edit self, kind: Str, taken: [Text]) -> Text {
+  name = @reader.tokens.name()
+  if taken.has(name.text) {
+    fail name.mistake("there's already {kind} called `{name.text}`")
+  }
+
+  name.text
+}
+
+fn Parser.mode(edit self) {
+  name = @new_name("a mode", @model.modes.map(other => other.name))
+  var mode = Mode { name, rates: [], events: [] }, local_names = List<Text>()
+  @reader.tokens.demand(`{`)
+  while @reader.tokens.is_in_block() {
+    if @reader.tokens.eat("let") {
+      local_names.push(@let_definition())
+    } else if @reader.tokens.eat("event") {
+      mode.events.push(@event(mode.events))
+    } else {
+      state = @state_without(mode.rates, "already has a rate in this mode")
+      @reader.tokens.demand("'")
+      @reader.tokens.demand("=")
+      mode.rates.push(Equation { state, formula: @reader.formula(:number) })
+    }
+
+    @reader.tokens.end_statement()
+  }
+
+  for local in local_names { @reader.forget(local) }
+  @model.modes.push(mode)
+}
+
+// Reads the name of a state variable that none of the equations is for.
+fn Parser.state_without(edit self, equations: [Equation], complaint: Str) -> Size {
+  name = @reader.tokens.name()
+  state = @model.states.find_where(known => known.name == name.text)
+    else fail name.mistake("`{name.text}` isn't a state that's declared above this point")
+
+  if equations.any(equation => equation.state == state) {
+    fail name.mistake("`{name.text}` {complaint}")
+  }
+
+  state
+}
+
+fn Parser.event(edit self, earlier: [Event]) -> Event {
+  name = @new_name("an event in this mode", earlier.map(other => other.name))
+  @reader.tokens.demand("when")
+  quantity = @reader.formula(:number)
+  direction = Direction.from_name(@reader.tokens.peek().text)
+    else fail @reader.tokens.expected("`falls`, `rises` or `crosses`")
+
+  _ = @reader.tokens.advance()
+  condition: Formula? = if @reader.tokens.eat("if") { @reader.formula(:condition) } else { none }
+  var event = Event { name, quantity, direction, condition, resets: [], sequel: :stay }
+  if @reader.tokens.eat(`{`) { @actions(edit event, earlier.size) }
+  event
+}
+
+fn Parser.actions(edit self, edit event: Event, position: Size) {
+  var has_sequel = false
+  while @reader.tokens.is_in_block() {
+    word = @reader.tokens.peek()
+    if word.text is "goto" | "stop" {
+      if has_sequel {
+        fail word.mistake("an event can have only one `goto` or `stop`")
+      }
+
+      has_sequel = true
+    }
+
+    if @reader.tokens.eat("goto") {
+      target = @reader.tokens.name()
+      @switches.push(Switch { mode: @model.modes.size, event: position, target })
+    } else if @reader.tokens.eat("stop") {
+      event.sequel = :stop
+    } else {
+      state = @state_without(event.resets, "is already reset by this event")
+      @reader.tokens.demand(":=")
+      event.resets.push(Equation { state, formula: @reader.formula(:number) })
+    }
+
+    @reader.tokens.end_statement()
+  }
+}
+
+fn Parser.resolve_switches(edit self) {
+  for switch in @switches {
+    target = @model.modes.find_where(mode => mode.name == switch.target.text)
+      else fail switch.target.mistake("there's no mode called `{switch.target.text}`")
+
+    sequel: Sequel = if target == switch.mode { :stay } else { :switch(target) }
+    @model.modes[switch.mode].events[switch.event].sequel = sequel
+  }
+}

@@ -1,0 +1,70 @@
+import ./tokens { Mistake }
+
+const sample = `
+  param g = 9.81  # gravity
+  state y = 2 * g; state vy = 0
+  let is_fast = vy < -1
+  mode flight {
+    let pull = -g
+    y' = vy
+    vy' = pull
+    event apex when vy falls
+    event hop when y falls if is_fast { vy := -vy / 2; goto flight }
+    event land when y crosses if not is_fast {
+      goto roll
+      vy := 0
+    }
+  }
+  mode roll { let pull = 0; event rest when t - 9 rises { stop } }
+  `
+
+test "a model has its parts in the order written" {
+  parsed = parse(sample)
+  expect parsed.parameters.map(parameter => parameter.name) == ["g"]
+  expect parsed.states.map(state => state.formula.fixed_value([10.0])) == [20.0, 0.0]
+  [flight, roll] = parsed.modes else panic("expected two modes")
+  expect flight.rates.map(rate => rate.state) == [0, 1]
+  expect flight.events.map(event => event.direction) == [:falls, :falls, :crosses]
+  expect flight.events.map(event => event.condition is none) == [true, false, false]
+  expect flight.events.map(event => event.resets.size) == [0, 1, 1]
+  expect flight.events.map(event => event.sequel) == [:stay, :stay, :switch(1)]
+  expect roll.events[0].sequel == :stop
+}
+
+fn mistake(source: Str) -> Text {
+  _ = parse("param p = 1; state x = 0; {source}") catch found { return found.message }
+  "no mistake"
+}
+
+test "a model that could mean two things is refused" {
+  expect mistake(`state p = 1`) == "`p` is already defined"
+  expect mistake(`mode a {}; mode a {}`) == "there's already a mode called `a`"
+  expect mistake(`mode a { x' = 1; x' = 2 }`) == "`x` already has a rate in this mode"
+  expect mistake(`mode a { event e when x falls; event e when x rises }`)
+    == "there's already an event in this mode called `e`"
+  expect mistake(`mode a { event e when x falls { x := 1; x := 2 } }`)
+    == "`x` is already reset by this event"
+  expect mistake(`mode a { event e when x falls { goto a; goto b } }; mode b {}`)
+    == "an event can have only one `goto` or `stop`"
+}
+
+test "other mistakes" {
+  expect mistake("") == "expected at least one `mode`, but found the end of the file"
+  expect mistake(`mode a {`) == "expected `}`, but found the end of the file"
+  expect mistake(`mode a { x' = 1 2 }`) == "expected the end of the line, but found `2`"
+  expect mistake(`param q = x`) == "`q` is set before the run, so it can't depend on `t` or a state"
+  expect mistake(`let a = a + 1`) == "`a` isn't defined above this point"
+  expect mistake(`state stop = 1`) == "`stop` is a reserved word"
+  expect mistake(`mode a { p' = 1 }`) == "`p` isn't a state that's declared above this point"
+  expect mistake(`mode a { let k = 1 }; mode b { x' = k }`) == "`k` isn't defined above this point"
+  expect mistake(`mode a { event e when x falls { goto b } }`) == "there's no mode called `b`"
+  expect mistake(`mode a { event e when x < 0 }`) == "expected a number, but this is a condition"
+  expect mistake(`mode a { event e when x }`)
+    == "expected `falls`, `rises` or `crosses`, but found `}`"
+}
+
+test "a damaged model is read or refused, with no panic" (position: u16, inserted: Text, cut: u8) {
+  at = Int(position) % sample.size
+  source = "{sample[..at]}{inserted}{sample[min(at + Int(cut), sample.size)..]}"
+  _ = parse(source) catch found { expect found.offset <= source.size }
+}
