@@ -1,0 +1,53 @@
+import ./expressions { Reader }
+import ./formula { Point }
+
+const marks: List<F64> = [-7.0, -2.0, -1.6, -1.0, -0.5, 0.0, 0.5, 1.0, 1.5, 2.0, 3.0, 3.5]
+
+// Every range between two marks, with each mark and the midpoint in it.
+fn samples() -> List<(Bounds, F64)> {
+  var all = List<(Bounds, F64)>()
+  for at, low in marks {
+    for high in marks[at..] {
+      range = Bounds { low, high }
+      all.push((range, (low + high) / 2.0))
+      for mark in marks {
+        if range.has(mark) { all.push((range, mark)) }
+      }
+    }
+  }
+
+  all
+}
+
+fn Bounds.covers(self, value: F64) -> Bool {
+  value.is_nan() or @low - 1e-12 <= value <= @high + 1e-12
+}
+
+test "a function stays within its bounds" {
+  operator = each(Unary.all)
+  for (range, x) in samples() { expect of_unary(operator, range).covers(operator.apply(x)) }
+  expect of_unary(operator, unbounded).covers(operator.apply(0.5))
+}
+
+test "an operator stays within its bounds" {
+  operator = each(Binary.all)
+  all = samples() + [(unbounded, 0.5)]
+  for (x_range, x) in all {
+    for (y_range, y) in all {
+      expect of_binary(operator, x_range, y_range).covers(operator.apply(x, y))
+    }
+  }
+}
+
+test "a formula stays within its bounds along a step" (coefficients: [i8; 5], places: [u8; 3]) {
+  var reader = Reader("x if x > t then x * t else cos(x) - t^2")
+  reader.declare(reader.tokens.advance(), :state(0))
+  quantity = reader.formula(:number)
+  var curve = [0.0; 5]
+  for at, coefficient in coefficients { curve[at] = F64(coefficient) / 8.0 }
+  end = Point { time: 3.0, state: [curve.sum()] }
+  step = Step { start_time: 1.0, length: 2.0, curves: [curve], end }
+  fractions = places.sorted().map(place => F64(place) / 255.0)
+  expect along(quantity, [], step, fractions[0], fractions[2])
+    .covers(quantity.value([], step.at(fractions[1])))
+}
