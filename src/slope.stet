@@ -1,0 +1,67 @@
+// How fast a formula is changing, by the chain rule. A difference of two nearby values wouldn't do,
+// since rounding swamps it in the smallest bounces, which is where it's needed.
+import ./formula { Formula, Point }
+import ./operators { Binary, Unary }
+
+// A value and its rate of change. At a corner, as of `abs`, it's the rate just after.
+pub data Reading { value: F64, slope: F64 }
+
+fn of_unary(operator: Unary, operand: Reading) -> F64 {
+  if operand.slope == 0.0 { return 0.0 }
+  x = operand.value
+  derivative = match operator {
+    :negate => -1.0
+    :abs => if x == 0.0 { operand.slope.sign() } else { x.sign() }
+    :sign => 0.0
+    :sqrt => 0.5 / x.sqrt()
+    :exp => x.exp()
+    :ln => 1.0 / x
+    :sin => x.cos_full_range()
+    :cos => -x.sin_full_range()
+    :tan => 1.0 + x.tan().powi(2)
+    :asin => 1.0 / (1.0 - x * x).sqrt()
+    :acos => -1.0 / (1.0 - x * x).sqrt()
+    :atan => 1.0 / (1.0 + x * x)
+    :tanh => 1.0 - x.tanh().powi(2)
+  }
+
+  derivative * operand.slope
+}
+
+fn of_binary(operator: Binary, left: Reading, right: Reading) -> F64 {
+  (x, dx, y, dy) = (left.value, left.slope, right.value, right.slope)
+  match operator {
+    :add => dx + dy
+    :subtract => dx - dy
+    :multiply => dx * y + x * dy
+    :divide => (dx - x / y * dy) / y
+    :power => {
+      by_base = if dx == 0.0 { 0.0 } else { y * x.pow(y - 1.0) * dx }
+      by_exponent = if dy == 0.0 { 0.0 } else { x.pow(y) * x.ln() * dy }
+      by_base + by_exponent
+    }
+    :min => if x == y { min(dx, dy) } else if x < y { dx } else { dy }
+    :max => if x == y { max(dx, dy) } else if x > y { dx } else { dy }
+    :hypot => if x == 0.0 and y == 0.0 { dx.hypot(dy) } else { (x * dx + y * dy) / x.hypot(y) }
+    :atan2 => (y * dx - x * dy) / (x * x + y * y)
+    :less | :at_most => 0.0
+  }
+}
+
+pub fn reading(formula: Formula, parameters: [F64], point: Point, rates: [F64]) -> Reading {
+  var all = List<Reading>()
+  for at, value in formula.node_values(parameters, point) {
+    slope = match formula.nodes[at] {
+      :constant(_) | :parameter(_) => 0.0
+      :time => 1.0
+      :state(index) => rates[index]
+      :unary(operator, x) => of_unary(operator, all[x])
+      :binary(operator, x, y) => of_binary(operator, all[x], all[y])
+      :choice(condition, yes, no) => all[if all[condition].value == 1.0 { yes } else { no }].slope
+    }
+
+    all.push(Reading { value, slope })
+  }
+
+  all[all.size - 1]
+}
