@@ -1,0 +1,76 @@
+// The active mode and the state of a run. Only this module can change them.
+import ./formula { Formula, Point }
+import ./model { Equation, Event, Mode, Model }
+import ./slope { Reading }
+
+pub type Machine {
+  pub readonly model: Model,
+  pub readonly parameters: List<F64>,
+  pub readonly mode: Size,
+  pub readonly point: Point,
+}
+  // Exactly one of the model's modes is active.
+  claim @mode < @model.modes.size
+
+pub fn Machine.new(model: Model, parameters: [F64]) -> Machine {
+  require model.modes.size > 0
+  claim result.mode == 0
+
+  state = model.states.map(definition => definition.formula.fixed_value(parameters))
+  Machine { model, parameters, mode: 0, point: Point { time: 0.0, state } }
+}
+
+pub fn Machine.active(self) -> read Mode { @model.modes[@mode] }
+
+// Each state variable's rate in the active mode.
+pub fn Machine.rates(self, point: Point) -> List<F64> {
+  var rates = List.filled(point.state.size, 0.0)
+  for rate in @active().rates { rates[rate.state] = rate.formula.value(@parameters, point) }
+  rates
+}
+
+pub fn Machine.value(self, formula: Formula) -> F64 { formula.value(@parameters, @point) }
+
+pub fn Machine.reading(self, formula: Formula) -> Reading {
+  slope.reading(formula, @parameters, @point, @rates(@point))
+}
+
+pub fn Machine.move_to(edit self, take point: Point) {
+  claim @mode == old @mode
+
+  @point = point
+}
+
+// Every reset read the values from `before`, and the other variables are as they were.
+spec fn is_reset(resets: [Equation], parameters: [F64], before: Point, after: [F64]) -> Bool {
+  after.size == before.state.size
+    and (every reset in resets {
+      reset.state < after.size
+        and identical(after[reset.state], reset.formula.value(parameters, before))
+    })
+    and every state in 0..after.size {
+      (any reset in resets { reset.state == state }) or identical(after[state], before.state[state])
+    }
+}
+
+pub fn Machine.fire(edit self, event: Event) {
+  require every i in 0..event.resets.size {
+    every j in 0..i { event.resets[i].state != event.resets[j].state }
+  }
+
+  require if event.sequel is :switch(target) { target < @model.modes.size }
+
+  claim is_reset(event.resets, @parameters, old @point, @point.state)
+  claim identical(@point.time, old @point.time)
+  claim @mode == if event.sequel is :switch(target) { target } else { old @mode }
+
+  var after = @point.state
+  for done, reset in event.resets {
+    invariant is_reset(event.resets[..done], @parameters, @point, after)
+
+    after[reset.state] = reset.formula.value(@parameters, @point)
+  }
+
+  @point.state = after
+  if event.sequel is :switch(target) { @mode = target }
+}
