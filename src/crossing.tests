@@ -1,0 +1,38 @@
+import ./parser
+import ./stepper { Stepper }
+
+// Searches one step, from t = 0 to 10, along which x = t.
+fn first_of(quantities: [Text]) -> Crossing? {
+  var source = "state x = 0; mode only \{ x' = 1\n"
+  for at, quantity in quantities { source.add("event e{at} when {quantity} crosses\n") }
+  machine = Machine(parser.parse(source + "}"), [])
+  var stepper = Stepper { tolerance: 1e-9, max_step: 10.0, proposed: 10.0 }
+  step = stepper.step(machine.point, 10.0, point => machine.rates(point))
+  expect step.length == 10.0
+  watches = machine.active().events.map(event => Watch(:crosses, machine.reading(event.quantity)))
+  earliest(machine, watches, step, 1e-5)
+}
+
+type Few = Int where 1 <= it <= 4
+
+test "the earliest crossing wins, even by a nanosecond" (moments: [(Few, Few); 5]) {
+  times = moments.map(((seconds, nanoseconds)) => F64(seconds) + 1e-9 * F64(nanoseconds))
+  found = try first_of(times.map(time => "x - {time}"))
+  first = try times.min()
+  expect found.point.time.is_near(first, 1e-12)
+  expect found.events == [0, 1, 2, 3, 4].filter(event => times[event] == first)
+}
+
+test "a crossing is found though both ends of the step are on one side" {
+  (quantity, time) = each(
+    ("(x - 3) * (x - 3.0001)", 3.0),
+    ("abs(x - 7.3) - 1e-5", 7.29999),
+    ("exp(-((x - 4.2) / 0.001)^2) - exp(-1)", 4.199),
+    ("cos(200 * pi * t)", 0.0025),
+  )
+  expect (try first_of([quantity])).point.time.is_near(time, 1e-12)
+}
+
+test "a quantity that only touches zero, or stays there, doesn't cross" {
+  expect first_of(["(x - 5)^2", "max(5 - x, 0)", "0 * x"]) is none
+}
