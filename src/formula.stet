@@ -58,6 +58,8 @@ pub fn Formula.extract(graph: [Node], root: Size) -> Formula {
 // Whether the value can change during a run.
 pub fn Formula.varies(self) -> Bool { @nodes.any(node => node is :time | :state(_)) }
 
+pub fn Formula.reads(self, state: Size) -> Bool { @nodes.has(:state(state)) }
+
 pub fn Formula.node_values(self, parameters: [F64], point: Point) -> List<F64> {
   var values = List.filled(@nodes.size, 0.0)
   for at, node in @nodes {

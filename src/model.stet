@@ -24,3 +24,11 @@ pub data Event {
   resets: List<Equation>,
   sequel: Sequel,
 }
+
+// Whether the event's resets can change a quantity, or its slope in this mode.
+pub fn Event.acts_on(self, quantity: Formula, mode: Mode) -> Bool {
+  @resets.any(reset => {
+    quantity.reads(reset.state)
+      or mode.rates.any(rate => quantity.reads(rate.state) and rate.formula.reads(reset.state))
+  })
+}

@@ -1,0 +1,165 @@
+// Runs a model: takes a step, cuts it at the earliest crossing, handles that, and goes on from
+// there.
+import ./crossing
+import ./diagnosis { Diagnosis }
+import ./formula { Point }
+import ./machine { Machine }
+import ./model { Event, Model }
+import ./stepper { Step, Stepper }
+import ./watch { Watch }
+
+pub data Settings {
+  until: F64 = 60.0,
+  tolerance: F64 = 1e-9,
+  max_step: F64 = 0.1,
+  resolution: F64 = 1e-5,
+  step_limit: Int = 1_000_000,
+}
+
+// What a run reports as it goes, in order of time.
+pub type Happening = moved(Motion) | fired(Firing)
+
+// The run followed `step` as far as `end_time`.
+pub data Motion { mode: Size, step: Step, end_time: F64 }
+
+pub data Firing { name: Text, mode: Size, next_mode: Size, before: Point, after: Point }
+
+pub type Ending = stopped(event: Text) | time_up | diagnosed(Diagnosis)
+pub data Outcome { ending: Ending, mode: Size, point: Point }
+
+type Run {
+  machine: Machine,
+  settings: Settings,
+  stepper: Stepper,
+  watches: List<Watch> = [],  // There's one for each event of the active mode.
+  stopped_by: Text? = none,
+}
+
+pub fn simulate(
+  model: Model,
+  parameters: [F64],
+  settings: Settings,
+  observe: fn(Happening),
+) -> Outcome {
+  stepper = Stepper { tolerance: settings.tolerance, max_step: settings.max_step }
+  var run = Run { machine: Machine(model, parameters), settings, stepper }
+  ending = run.finish(observe) catch diagnosis { Ending.diagnosed(diagnosis) }
+  Outcome { ending, mode: run.machine.mode, point: run.machine.point }
+}
+
+fn Run.finish(edit self, observe: fn(Happening)) -> Ending {
+  if @machine.parameters.find_where(value => not value.is_finite()) is some(at) {
+    fail Diagnosis.undefined("the parameter `{@machine.model.parameters[at].name}`")
+  }
+
+  @check_state("at the start")
+  @start_watching()
+  for _ in 0..@settings.step_limit {
+    @advance(observe)
+    if @stopped_by is some(event) { return :stopped(event) }
+    if @machine.point.time >= @settings.until { return :time_up }
+  }
+
+  fail Diagnosis.out_of_steps(@settings.step_limit)
+}
+
+fn Run.check_state(self, occasion: Str) {
+  if @machine.point.state.find_where(value => not value.is_finite()) is some(at) {
+    fail Diagnosis.undefined("`{@machine.model.states[at].name}` {occasion}")
+  }
+}
+
+// The value of each of the active mode's quantities.
+fn Run.quantities(self) -> List<F64> {
+  @machine.active().events.map(event => {
+    value = @machine.value(event.quantity)
+    if value.is_nan() {
+      fail Diagnosis.undefined("the quantity of event `{event.name}`")
+    }
+
+    value
+  })
+}
+
+fn Run.start_watching(edit self) {
+  @watches = @machine.active().events
+    .map(event => { Watch(event.direction, @machine.reading(event.quantity)) })
+}
+
+fn Run.advance(edit self, observe: fn(Happening)) {
+  for at, value in @quantities() { @watches[at].relax(value) }
+  step = @stepper.step(@machine.point, @settings.until, at => @machine.rates(at)) catch breakdown {
+    name = @machine.model.states[breakdown.state].name
+    fail if breakdown.is_undefined {
+      Diagnosis.undefined_rate(name)
+    } else {
+      Diagnosis.too_abrupt(name)
+    }
+  }
+
+  found = crossing.earliest(@machine, @watches, step, @settings.resolution)
+  @machine.move_to(found?.point else step.end)
+  observe(:moved(Motion { mode: @machine.mode, step, end_time: @machine.point.time }))
+
+  var crossed: List<Size> = found?.events else []
+  while not crossed.is_empty() { crossed = @handle(crossed, observe) }
+}
+
+fn Run.is_due(self, at: Size) -> Bool {
+  event = @machine.active().events[at]
+  if not @watches[at].is_armed(event.direction) { return false }
+  condition = event.condition else return true
+  truth = @machine.value(condition)
+  if truth.is_nan() {
+    fail Diagnosis.undefined("a value in the condition of event `{event.name}`")
+  }
+
+  truth == 1.0
+}
+
+// Handles the events whose quantities have just crossed together. Returns those whose quantities
+// the resets then carried across zero.
+fn Run.handle(edit self, crossed: [Size], observe: fn(Happening)) -> List<Size> {
+  before = @quantities()
+
+  // Every condition is read first, so that a bounce can't make a tied landing look gentle.
+  due = crossed.filter(at => @is_due(at)).map(at => @machine.active().events[at])
+  for event in due {
+    @fire(event, observe)
+    if event.sequel != :stay { return [] }
+  }
+
+  var carried = List<Size>()
+  for at, value in @quantities() {
+    quantity = @machine.active().events[at].quantity
+    if not crossed.has(at) {
+      if value != before[at] and @watches[at].has_crossed(value) { carried.push(at) }
+    } else if due.any(event => event.acts_on(quantity, @machine.active())) {
+      @watches[at] = @watches[at].after_resets(before[at], @machine.reading(quantity))
+    } else {
+      @watches[at] = @watches[at].passed(value)
+    }
+  }
+
+  carried
+}
+
+fn Run.fire(edit self, event: Event, observe: fn(Happening)) {
+  (mode, before) = (@machine.mode, @machine.point)
+  @machine.fire(event)
+  @check_state("after event `{event.name}`")
+  observe(:fired(Firing {
+    name: event.name,
+    mode,
+    next_mode: @machine.mode,
+    before,
+    after: @machine.point,
+  }))
+
+  @stepper.restart()
+  match event.sequel {
+    :stay => {}
+    :switch(_) => @start_watching()
+    :stop => @stopped_by = event.name
+  }
+}
