@@ -5,6 +5,7 @@ import ./diagnosis { Diagnosis }
 import ./formula { Point }
 import ./machine { Machine }
 import ./model { Event, Model }
+import ./pace { Pace }
 import ./stepper { Step, Stepper }
 import ./watch { Watch }
 
@@ -31,7 +32,8 @@ type Run {
   machine: Machine,
   settings: Settings,
   stepper: Stepper,
-  watches: List<Watch> = [],  // There's one for each event of the active mode.
+  watches: List<Watch> = [],               // There's one for each event of the active mode.
+  paces: Map<(Size, Text), Pace> = Map(),  // The key is an event's mode and name.
   stopped_by: Text? = none,
 }
 
@@ -156,10 +158,22 @@ fn Run.fire(edit self, event: Event, observe: fn(Happening)) {
     after: @machine.point,
   }))
 
+  // An event that only logs can't hold time back, and shouldn't be blamed for one that does.
+  if event.sequel != :stay or not event.resets.is_empty() { @check_pace(mode, event.name) }
   @stepper.restart()
   match event.sequel {
     :stay => {}
     :switch(_) => @start_watching()
     :stop => @stopped_by = event.name
+  }
+}
+
+fn Run.check_pace(edit self, mode: Size, event: Text) {
+  time = @machine.point.time
+  if edit @paces.get((mode, event)) is some(recent) {
+    recent.record(time, @settings.resolution)
+    if recent.is_endless() { fail Diagnosis.endless(event, recent.trend) }
+  } else {
+    @paces[(mode, event)] = Pace(time)
   }
 }

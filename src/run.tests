@@ -85,3 +85,87 @@ test "a run that can't get on is diagnosed" {
   expect play(`state v = 1; mode m { v' = -sign(v) }`, Settings { step_limit: 500 }).outcome.ending
     == :diagnosed(:out_of_steps(500))
 }
+
+// Drops a ball 5 m onto ground whose height is `floor + tilt * x`. It lands at t = 1. In `events`,
+// FALL stands for the rates of a fall, and REBOUND for the resets of a bounce.
+fn drop_ball(restitution: F64, floor: F64, tilt: F64, events: Str) -> Story {
+  source = """
+    state x = 0; state y = {floor} + 5; state vx = 0; state vy = 0
+    let height = y - ({floor} + {tilt} * x)
+    let kick = -(1 + {restitution}) * (vy - {tilt} * vx) / (1 + ({tilt})^2)
+    mode flight \{ FALL; {events} }
+    """
+  falling = source.replace("FALL", "x' = vx; y' = vy; vy' = -10")
+  play(falling.replace("REBOUND", "vx := vx - {tilt} * kick; vy := vy + kick"), Settings {
+    until: 300.0,
+    max_step: 10.0,
+  })
+}
+
+const bouncing_styles: List<Text> = [
+  `event bounce when height falls { REBOUND }`,
+  `event bounce when -height rises { REBOUND; y := y - height }`,
+  `event apex when kick rises; event bounce when height crosses { REBOUND }`,
+  `event bounce when height falls { REBOUND; goto again } }; `
+    + `mode again { FALL; event bounce when height falls { REBOUND; goto flight }`,
+]
+
+fn expect_pile_up(restitution: F64, floor: F64, tilt: F64, style: Str) {
+  story = drop_ball(restitution, floor, tilt, style)
+  expect story.outcome.ending is :diagnosed(:endless("bounce", _))
+  expect story.outcome.point.time.is_near((1.0 + restitution) / (1.0 - restitution), 1e-3)
+  [x, y, ..] = story.outcome.point.state else panic("expected a position")
+  expect y.is_near(floor + tilt * x, 1e-9)
+}
+
+test "endless bounces are diagnosed, with the ball on the ground" {
+  restitution = each(0.0, 1e-9, 0.01, 0.5, 0.9)
+  expect_pile_up(restitution, each(0.0, 1000.0), each(0.0, 0.3), each(bouncing_styles))
+}
+
+type Percent = Int where 0 <= it <= 80
+
+test "no ball drops through any ground" (restitution: Percent, floor: i16, tilt: i8, style: u8) {
+  events = bouncing_styles[Int(style) % bouncing_styles.size]
+  expect_pile_up(F64(restitution) / 100.0, F64(floor) / 7.0, F64(tilt) / 100.0, events)
+}
+
+test "the diagnosis says how the bounces shrink, and when they pile up" {
+  ending = drop_ball(0.8, 0.0, 0.0, bouncing_styles[0]).outcome.ending
+  expect ending is :diagnosed(:endless(_, some(trend)))
+    and trend.ratio.is_near(0.8, 1e-6)
+    and trend.limit.is_near(9.0, 1e-8)
+}
+
+test "bounces that end aren't diagnosed" {
+  events = `
+    event bounce when y falls if vy < -2 { REBOUND }
+    event settle when y falls if vy >= -2 { stop }
+    `
+  expect drop_ball(0.5, 0.0, 0.0, events).log() == "bounce@1 bounce@2 bounce@2.5 settle@2.75"
+  expect drop_ball(0.0, 0.0, 0.0, events).log() == "bounce@1 settle@1"
+  elastic = drop_ball(1.0, 0.0, 0.0, events)
+  expect elastic.outcome.ending == :time_up and elastic.firings.size == 150
+}
+
+test "events that set each other off for ever are diagnosed" {
+  story = play(
+    each(
+      `
+        state x = 1
+        mode down { x' = -1; event a when x falls { goto up } }
+        mode up { x' = 1; event b when x rises { goto down } }
+        `,
+      `
+        state x = 1; state y = 1
+        mode only {
+          x' = -1
+          event a when x falls { x := 1; y := -1 }
+          event b when y falls { x := -1; y := 1 }
+        }
+        `,
+    )
+  )
+  expect story.outcome.ending == :diagnosed(:endless("a", none))
+  expect story.outcome.point.time.is_near(1.0, 1e-9)
+}

@@ -1,0 +1,40 @@
+// Notices when an event fires endlessly in a finite time, which is known as Zeno behavior.
+
+// This many gaps in a row below the time resolution count as endless. A few may be chance, as in a
+// corner.
+pub const endless_streak = 10
+
+// Each gap between firings is `ratio` times the one before, so they never get past the time
+// `limit`.
+pub data Trend { ratio: F64, limit: F64 }
+
+// The recent firings of one event.
+pub type Pace {
+  pub readonly last_time: F64,
+  pub readonly streak: Size = 0,
+  pub readonly trend: Trend? = none,
+  last_gap: F64? = none,
+}
+
+pub fn Pace.new(first_time: F64) -> Pace { Pace { last_time: first_time } }
+
+pub fn Pace.record(edit self, time: F64, resolution: F64) {
+  claim @streak == if time - old @last_time < resolution { old @streak + 1 } else { 0 }
+  claim identical(@last_time, time)
+
+  gap = time - @last_time
+  @streak = if gap < resolution { @streak + 1 } else { 0 }
+
+  // The trend is taken as the streak begins, since later gaps may be mostly rounding error.
+  if @streak == 1 {
+    @trend = @last_gap.map(previous => {
+      ratio = gap / previous
+      Trend { ratio, limit: time + gap * ratio / (1.0 - ratio) }
+    })
+  }
+
+  @last_time = time
+  @last_gap = gap
+}
+
+pub fn Pace.is_endless(self) -> Bool { @streak >= endless_streak }
