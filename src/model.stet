@@ -25,6 +25,18 @@ pub data Event {
   sequel: Sequel,
 }
 
+pub fn Model.mode_names(self) -> List<Text> { @modes.map(mode => mode.name) }
+
+pub fn Model.event_names(self) -> List<Text> {
+  @modes.flat_map(mode => mode.events.map(event => event.name))
+}
+
+pub fn Model.parameter_values(self) -> List<F64> {
+  var values = List<F64>()
+  for parameter in @parameters { values.push(parameter.formula.fixed_value(values)) }
+  values
+}
+
 // Whether the event's resets can change a quantity, or its slope in this mode.
 pub fn Event.acts_on(self, quantity: Formula, mode: Mode) -> Bool {
   @resets.any(reset => {

@@ -1,5 +1,3 @@
-import ./tokens { Mistake }
-
 const sample = `
   param g = 9.81  # gravity
   state y = 2 * g; state vy = 0
