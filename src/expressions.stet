@@ -41,10 +41,11 @@ pub fn Reader.declare(edit self, name: Token, node: Node) {
   @bind(name, term)
 }
 
-// Reads an expression, and gives it a name.
-pub fn Reader.define(edit self, name: Token) {
+// Reads an expression, and gives it a name. Returns its formula, unless it's a condition.
+pub fn Reader.define(edit self, name: Token) -> Formula? {
   term = @whole_expression()
   @bind(name, term)
+  if term.sort == :number { Formula.extract(@graph, term.node) } else { none }
 }
 
 pub fn Reader.forget(edit self, name: Str) { _ = @names.swap_remove(name) }

@@ -7,6 +7,7 @@ import ./model { Model }
 import ./parser
 import ./run { Outcome, Settings }
 import ./sheet { Format }
+import ./trajectory { Sampling }
 
 // Runs a model of continuous motion and sudden events, such as a golf ball's flight, bounce and
 // roll.
@@ -23,7 +24,15 @@ data Options {
 Options is cli.Cli { command as "COMMAND" }
 
 type Command =
-  | events(model: cli.File)  // print the event log
+  | trajectory(model: cli.File, Rows)  // print the state over time
+  | events(model: cli.File)            // print the event log
+
+data Rows {
+  interval: Seconds = 0.1,  // the time between rows
+  show: List<Text>,         // add a column for this `let`
+}
+
+Rows is cli.Cli { interval as "--every", show as "--show NAME" }
 
 type Seconds = F64 where it > 0.0 and it.is_finite(), "has to be above zero"
 type Tolerance = F64 where 1e-14 <= it <= 0.1, "has to be from 1e-14 to 0.1"
@@ -75,17 +84,30 @@ fn conclude(model: Model, outcome: Outcome) -> u8 {
   }
 }
 
+fn Rows.sampling(self, model: Model) -> Sampling {
+  extras = @show.map(name => {
+    copy (model.lets.first_where(known => known.name == name)
+      else fail Refusal { message: "--show: no `let` outside a mode defines the number `{name}`" })
+  })
+
+  Sampling { interval: @interval, extras }
+}
+
 fn execute(options: Options, print: fn(Str)) -> u8 {
-  match options.command {
-    :events(file) => {
-      loaded = load(file)
-      parameters = loaded.parameter_values()
-      conclude(
-        loaded,
-        event_log.write(loaded, parameters, options.settings(), options.format(), print),
-      )
-    }
+  loaded = match options.command {
+    :trajectory(file, _) | :events(file) => load(file)
   }
+
+  (settings, format) = (options.settings(), options.format())
+  parameters = loaded.parameter_values()
+  outcome = match options.command {
+    :trajectory(_, rows) => {
+      trajectory.write(loaded, parameters, settings, rows.sampling(loaded), format, print)
+    }
+    :events(_) => event_log.write(loaded, parameters, settings, format, print)
+  }
+
+  conclude(loaded, outcome)
 }
 
 fn main() -> u8 {

@@ -48,3 +48,27 @@ test "bad input is refused" with scenarios {
     }
   })
 }
+
+test "a trajectory has regular rows, both sides of each event, and the end" with scenarios {
+  with_tool(() => {
+    expect run_command("trajectory drop --until 1.5 --every 0.6").stdout == lines([
+      "          t  mode              y           vy  event",
+      "   0.000000  flight     5.000000     0.000000",
+      "   0.600000  flight     3.200000    -6.000000",
+      "   1.000000  flight     0.000000   -10.000000  bounce",
+      "   1.000000  flight     0.000000     8.000000",
+      "   1.200000  flight     1.400000     6.000000",
+      "   1.500000  flight     2.750000     3.000000",
+    ])
+  })
+}
+
+test "a trajectory can show a let" with scenarios {
+  with_tool(() => {
+    write_file("clock", `let twice = 2 * t; mode on {}`)
+    expect run_command("trajectory clock --until 0.9 --every 0.3 --show twice --csv").stdout
+      == lines(["t,mode,twice,event", "0,on,0,", "0.3,on,0.6,", "0.6,on,1.2,", "0.9,on,1.8,"])
+    expect run_command("trajectory clock --show x")
+      == refused("--show: no `let` outside a mode defines the number `x`")
+  })
+}

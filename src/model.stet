@@ -1,10 +1,14 @@
 // A model as it's written, with every name resolved.
 import ./formula { Formula }
 
-// A run starts in the first mode.
-pub data Model { parameters: List<Definition>, states: List<Definition>, modes: List<Mode> }
+pub data Model {
+  parameters: List<Definition> = [],
+  states: List<Definition> = [],
+  lets: List<Definition> = [],  // These are the numbers that are defined outside any mode.
+  modes: List<Mode> = [],       // A run starts in the first.
+}
 
-// A parameter and its value, or a state variable and its first value.
+// A parameter or a `let` and its value, or a state variable and its first value.
 pub data Definition { name: Text, formula: Formula }
 
 // A state variable that has no rate in a mode holds still there.

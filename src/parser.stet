@@ -10,10 +10,7 @@ type Parser { reader: Reader, model: Model, switches: List<Switch> = [] }
 type Switch { mode: Size, event: Size, target: Token }
 
 pub fn parse(source: Str) -> Model {
-  var parser = Parser {
-    reader: Reader(source),
-    model: Model { parameters: [], states: [], modes: [] },
-  }
+  var parser = Parser { reader: Reader(source), model: Model {} }
 
   while parser.reader.tokens.next_statement().kind != :file_end {
     parser.declaration()
@@ -35,7 +32,10 @@ fn Parser.declaration(edit self) {
     @reader.declare(name, :state(@model.states.size))
     @model.states.push(Definition { name: name.text, formula })
   } else if @reader.tokens.eat("let") {
-    _ = @let_definition()
+    name = @name_being_defined()
+    if @reader.define(name) is some(formula) {
+      @model.lets.push(Definition { name: name.text, formula })
+    }
   } else if @reader.tokens.eat("mode") {
     @mode()
   } else {
@@ -44,8 +44,7 @@ fn Parser.declaration(edit self) {
 }
 
 fn Parser.fixed_definition(edit self) -> (Token, Formula) {
-  name = @reader.tokens.name()
-  @reader.tokens.demand("=")
+  name = @name_being_defined()
   value = @reader.formula(:number)
   if value.varies() {
     fail name.mistake("`{name.text}` is set before the run, so it can't depend on `t` or a state")
@@ -54,11 +53,10 @@ fn Parser.fixed_definition(edit self) -> (Token, Formula) {
   (name, value)
 }
 
-fn Parser.let_definition(edit self) -> Text {
+fn Parser.name_being_defined(edit self) -> Token {
   name = @reader.tokens.name()
   @reader.tokens.demand("=")
-  @reader.define(name)
-  name.text
+  name
 }
 
 fn Parser.new_name(edit self, kind: Str, taken: [Text]) -> Text {
@@ -76,7 +74,9 @@ fn Parser.mode(edit self) {
   @reader.tokens.demand(`{`)
   while @reader.tokens.is_in_block() {
     if @reader.tokens.eat("let") {
-      local_names.push(@let_definition())
+      local = @name_being_defined()
+      _ = @reader.define(local)
+      local_names.push(local.text)
     } else if @reader.tokens.eat("event") {
       mode.events.push(@event(mode.events))
     } else {
