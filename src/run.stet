@@ -6,7 +6,7 @@ import ./formula { Point }
 import ./machine { Machine }
 import ./model { Event, Model }
 import ./pace { Pace }
-import ./stepper { Step, Stepper }
+import ./stepper { Breakdown, Step, Stepper }
 import ./watch { Watch }
 
 pub data Settings {
@@ -43,8 +43,12 @@ pub fn simulate(
   settings: Settings,
   observe: fn(Happening),
 ) -> Outcome {
-  stepper = Stepper { tolerance: settings.tolerance, max_step: settings.max_step }
-  var run = Run { machine: Machine(model, parameters), settings, stepper }
+  var run = Run {
+    machine: Machine(model, parameters),
+    settings,
+    stepper: Stepper { tolerance: settings.tolerance, max_step: settings.max_step },
+  }
+
   ending = run.finish(observe) catch diagnosis { Ending.diagnosed(diagnosis) }
   Outcome { ending, mode: run.machine.mode, point: run.machine.point }
 }
@@ -91,12 +95,7 @@ fn Run.start_watching(edit self) {
 fn Run.advance(edit self, observe: fn(Happening)) {
   for at, value in @quantities() { @watches[at].relax(value) }
   step = @stepper.step(@machine.point, @settings.until, at => @machine.rates(at)) catch breakdown {
-    name = @machine.model.states[breakdown.state].name
-    fail if breakdown.is_undefined {
-      Diagnosis.undefined_rate(name)
-    } else {
-      Diagnosis.too_abrupt(name)
-    }
+    @step_over_edge(breakdown)
   }
 
   found = crossing.earliest(@machine, @watches, step, @settings.resolution)
@@ -105,6 +104,21 @@ fn Run.advance(edit self, observe: fn(Happening)) {
 
   var crossed: List<Size> = found?.events else []
   while not crossed.is_empty() { crossed = @handle(crossed, observe) }
+}
+
+// A rate such as `depth^1.5` has no value past the event that ends its mode, so ordinary steps
+// close in on that event and never reach it. A straight step covers the last sliver, if an event is
+// there.
+fn Run.step_over_edge(self, breakdown: Breakdown) -> Step {
+  name = @machine.model.states[breakdown.state].name
+  if not breakdown.is_undefined { fail Diagnosis.too_abrupt(name) }
+  rates = @machine.rates(@machine.point)
+  if stepper.straight_step(@machine.point, @settings.until, rates) is some(step)
+      and crossing.earliest(@machine, @watches, step, @settings.resolution) is not none {
+    return step
+  }
+
+  fail Diagnosis.undefined_rate(name)
 }
 
 fn Run.is_due(self, at: Size) -> Bool {

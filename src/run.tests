@@ -169,3 +169,13 @@ test "events that set each other off for ever are diagnosed" {
   expect story.outcome.ending == :diagnosed(:endless("a", none))
   expect story.outcome.point.time.is_near(1.0, 1e-9)
 }
+
+test "an event is reached though a rate has no value past it" {
+  contact = play(`
+    state y = 0; state vy = -20
+    mode bounce { y' = vy; vy' = 1e7 * (-y)^1.5; event leave when y rises { stop } }
+    `)
+  expect contact.outcome.ending == :stopped("leave")
+  expect contact.outcome.point.state[1].is_near(20.0, 1e-5)
+  expect climb(`n' = sqrt(1 - x); event edge when x - 1 rises { goto other }`).log() == "edge@1"
+}

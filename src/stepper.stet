@@ -134,3 +134,14 @@ pub fn Stepper.step(edit self, start: Point, until: F64, rates: fn(Point) -> Lis
 
 // After an event, the steps so far say nothing of how long the next can be.
 pub fn Stepper.restart(edit self) { @proposed = first_step }
+
+// A step in a straight line, just longer than the shortest. It needs the rates only at its start.
+pub fn straight_step(start: Point, until: F64, rates: [F64]) -> Step? {
+  if not rates.all(rate => rate.is_finite()) { return none }
+  time = min(start.time + 4.0 * shortest_step(start.time), until)
+  length = time - start.time
+  curves: List<Curve> =
+    List.filled_by(rates.size, at => [start.state[at], length * rates[at], 0.0, 0.0, 0.0])
+  end = Point { time, state: curves.map(curve => curve[0] + curve[1]) }
+  Step { start_time: start.time, length, curves, end }
+}
