@@ -2,8 +2,9 @@
 import cli
 import io
 import scan
+import ./designs
 import ./event_log
-import ./model { Model }
+import ./model { Design, Model }
 import ./parser
 import ./run { Outcome, Settings }
 import ./sheet { Format }
@@ -13,6 +14,7 @@ import ./trajectory { Sampling }
 // roll.
 data Options {
   command: Command,
+  overrides: List<(Text, F64)>,   // give a parameter this value, in every design
   csv: Bool,                      // print CSV, with every digit
   until: Seconds = 60.0,          // end the run at this time
   tolerance: Tolerance = 1e-9,    // the error allowed in one step
@@ -21,11 +23,11 @@ data Options {
   step_limit: Count = 1_000_000,  // give up after this many steps
 }
 
-Options is cli.Cli { command as "COMMAND" }
+Options is cli.Cli { command as "COMMAND", overrides as "--set NAME=VALUE" }
 
 type Command =
-  | trajectory(model: cli.File, Rows)  // print the state over time
-  | events(model: cli.File)            // print the event log
+  | trajectory(model: cli.File, design: Text?, Rows)  // print the state over time
+  | events(model: cli.File, design: Text?)            // print the event log
 
 data Rows {
   interval: Seconds = 0.1,  // the time between rows
@@ -84,6 +86,26 @@ fn conclude(model: Model, outcome: Outcome) -> u8 {
   }
 }
 
+// The parameters of the design with this name, or else of the baseline.
+fn Options.parameters(self, model: Model, name: Str?) -> List<F64> {
+  wanted = name else designs.baseline_name
+  known = designs.all(model)
+  design = known.first_where(candidate => candidate.name == wanted) else {
+    names = known.map(candidate => candidate.name).join(", ")
+    fail Refusal { message: "there's no design called `{wanted}`. The model has: {names}" }
+  }
+
+  var overrides = Map<Size, F64>()
+  for (parameter, value) in @overrides {
+    at = model.parameters.find_where(candidate => candidate.name == parameter)
+      else fail Refusal { message: "--set: there's no parameter called `{parameter}`" }
+
+    overrides[at] = value
+  }
+
+  designs.parameters(model, design, overrides)
+}
+
 fn Rows.sampling(self, model: Model) -> Sampling {
   extras = @show.map(name => {
     copy (model.lets.first_where(known => known.name == name)
@@ -95,16 +117,18 @@ fn Rows.sampling(self, model: Model) -> Sampling {
 
 fn execute(options: Options, print: fn(Str)) -> u8 {
   loaded = match options.command {
-    :trajectory(file, _) | :events(file) => load(file)
+    :trajectory(file, _, _) | :events(file, _) => load(file)
   }
 
   (settings, format) = (options.settings(), options.format())
-  parameters = loaded.parameter_values()
   outcome = match options.command {
-    :trajectory(_, rows) => {
+    :trajectory(_, design, rows) => {
+      parameters = options.parameters(loaded, design)
       trajectory.write(loaded, parameters, settings, rows.sampling(loaded), format, print)
     }
-    :events(_) => event_log.write(loaded, parameters, settings, format, print)
+    :events(_, design) => {
+      event_log.write(loaded, options.parameters(loaded, design), settings, format, print)
+    }
   }
 
   conclude(loaded, outcome)

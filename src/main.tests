@@ -72,3 +72,14 @@ test "a trajectory can show a let" with scenarios {
       == refused("--show: no `let` outside a mode defines the number `x`")
   })
 }
+
+test "a design and --set choose the parameters" with scenarios {
+  with_tool(() => {
+    write_file("moon", concat([drop_model, `design moon { g = 1.6 }`]))
+    expect run_command("events moon moon --until 3 --set restitution=0.5").stdout.lines()[1]
+      == "   2.500000  bounce  flight  flight     0.000000    -4.000000  vy := 2.000000"
+    expect run_command("events moon mars")
+      == refused("there's no design called `mars`. The model has: baseline, moon")
+    expect run_command("events moon --set y=1") == refused("--set: there's no parameter called `y`")
+  })
+}

@@ -6,7 +6,11 @@ pub data Model {
   states: List<Definition> = [],
   lets: List<Definition> = [],  // These are the numbers that are defined outside any mode.
   modes: List<Mode> = [],       // A run starts in the first.
+  designs: List<Design> = [],
 }
+
+// `changes` gives new values to parameters, by their positions.
+pub data Design { name: Text, changes: Map<Size, Formula> }
 
 // A parameter or a `let` and its value, or a state variable and its first value.
 pub data Definition { name: Text, formula: Formula }
@@ -33,12 +37,6 @@ pub fn Model.mode_names(self) -> List<Text> { @modes.map(mode => mode.name) }
 
 pub fn Model.event_names(self) -> List<Text> {
   @modes.flat_map(mode => mode.events.map(event => event.name))
-}
-
-pub fn Model.parameter_values(self) -> List<F64> {
-  var values = List<F64>()
-  for parameter in @parameters { values.push(parameter.formula.fixed_value(values)) }
-  values
 }
 
 // Whether the event's resets can change a quantity, or its slope in this mode.

@@ -1,7 +1,8 @@
 // Parses the statements of a model. README.md describes the language.
+import ./designs
 import ./expressions { Reader }
 import ./formula { Formula }
-import ./model { Definition, Direction, Equation, Event, Mode, Model, Sequel }
+import ./model { Definition, Design, Direction, Equation, Event, Mode, Model, Sequel }
 import ./tokens { Token }
 
 type Parser { reader: Reader, model: Model, switches: List<Switch> = [] }
@@ -38,8 +39,10 @@ fn Parser.declaration(edit self) {
     }
   } else if @reader.tokens.eat("mode") {
     @mode()
+  } else if @reader.tokens.eat("design") {
+    @design()
   } else {
-    fail @reader.tokens.expected("`param`, `state`, `let` or `mode`")
+    fail @reader.tokens.expected("`param`, `state`, `let`, `mode` or `design`")
   }
 }
 
@@ -145,6 +148,26 @@ fn Parser.actions(edit self, edit event: Event, position: Size) {
 
     @reader.tokens.end_statement()
   }
+}
+
+fn Parser.design(edit self) {
+  design_name = @new_name("a design", designs.all(@model).map(other => other.name))
+  var changes = Map<Size, Formula>()
+  @reader.tokens.demand(`{`)
+  while @reader.tokens.is_in_block() {
+    (name, value) = @fixed_definition()
+    at = @model.parameters.find_where(known => known.name == name.text)
+      else fail name.mistake("`{name.text}` isn't a parameter that's declared above this point")
+
+    if changes.has(at) {
+      fail name.mistake("`{name.text}` is already set by this design")
+    }
+
+    changes[at] = value
+    @reader.tokens.end_statement()
+  }
+
+  @model.designs.push(Design { name: design_name, changes })
 }
 
 fn Parser.resolve_switches(edit self) {

@@ -61,6 +61,12 @@ test "other mistakes" {
     == "expected `falls`, `rises` or `crosses`, but found `}`"
 }
 
+test "mistakes in designs" {
+  expect mistake(`design baseline {}`) == "there's already a design called `baseline`"
+  expect mistake(`design d { p = 1; p = 2 }`) == "`p` is already set by this design"
+  expect mistake(`design d { x = 1 }`) == "`x` isn't a parameter that's declared above this point"
+}
+
 test "a damaged model is read or refused, with no panic" (position: u16, inserted: Text, cut: u8) {
   at = Int(position) % sample.size
   source = "{sample[..at]}{inserted}{sample[min(at + Int(cut), sample.size)..]}"
