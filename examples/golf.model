@@ -81,3 +81,10 @@ mode roll {
 design distance { drag_base = 0.95 * drag_base; launch_rpm = 2300 }
 design tour { launch_rpm = 3200; friction = 0.5 }
 design smooth { drag_base = 0.47; lift_scale = 0.15 }
+
+measure carry = x at first land
+measure total = x at end
+measure height = y at first apex
+measure hang_time = t at first land
+measure descent_degrees = atan2(-vy, vx) * 180 / pi at first land
+measure bounces = count land

@@ -2,6 +2,7 @@
 import cli
 import io
 import scan
+import ./comparison
 import ./designs
 import ./event_log
 import ./model { Design, Model }
@@ -28,6 +29,7 @@ Options is cli.Cli { command as "COMMAND", overrides as "--set NAME=VALUE" }
 type Command =
   | trajectory(model: cli.File, design: Text?, Rows)  // print the state over time
   | events(model: cli.File, design: Text?)            // print the event log
+  | compare(model: cli.File)                          // print each design's measures side by side
 
 data Rows {
   interval: Seconds = 0.1,  // the time between rows
@@ -70,17 +72,17 @@ fn load(file: cli.File) -> Model {
 }
 
 // Says why a run ended, unless the model stopped it, and returns the exit code.
-fn conclude(model: Model, outcome: Outcome) -> u8 {
+fn conclude(model: Model, outcome: Outcome, subject: Str = "") -> u8 {
   place =
     "t = {Format.aligned.number(outcome.point.time)}, in mode `{model.modes[outcome.mode].name}`"
   match outcome.ending {
     :stopped(_) => 0
     :time_up => {
-      io.print_error("fairway: reached --until at {place}")
+      io.print_error("fairway: {subject}reached --until at {place}")
       0
     }
     :diagnosed(diagnosis) => {
-      io.print_error("fairway: stopped at {place}: {diagnosis.explanation()}")
+      io.print_error("fairway: {subject}stopped at {place}: {diagnosis.explanation()}")
       exit_diagnosed
     }
   }
@@ -115,23 +117,44 @@ fn Rows.sampling(self, model: Model) -> Sampling {
   Sampling { interval: @interval, extras }
 }
 
+fn compare(options: Options, model: Model, print: fn(Str)) -> u8 {
+  if model.measures.is_empty() {
+    fail Refusal {
+      message: "there's nothing to compare. Add a line such as `measure total = x at end`",
+    }
+  }
+
+  trials = designs.all(model).map(design => {
+    comparison.trial(model, design.name, options.parameters(model, design.name), options.settings())
+  })
+
+  for line in comparison.lines(model.measures, trials, options.format()) { print(line) }
+
+  var exit_code: u8 = 0
+  for trial in trials {
+    exit_code = max(exit_code, conclude(model, trial.outcome, "design `{trial.design}` "))
+  }
+
+  exit_code
+}
+
 fn execute(options: Options, print: fn(Str)) -> u8 {
   loaded = match options.command {
-    :trajectory(file, _, _) | :events(file, _) => load(file)
+    :trajectory(file, _, _) | :events(file, _) | :compare(file) => load(file)
   }
 
   (settings, format) = (options.settings(), options.format())
-  outcome = match options.command {
+  match options.command {
     :trajectory(_, design, rows) => {
-      parameters = options.parameters(loaded, design)
-      trajectory.write(loaded, parameters, settings, rows.sampling(loaded), format, print)
+      (parameters, sampling) = (options.parameters(loaded, design), rows.sampling(loaded))
+      conclude(loaded, trajectory.write(loaded, parameters, settings, sampling, format, print))
     }
     :events(_, design) => {
-      event_log.write(loaded, options.parameters(loaded, design), settings, format, print)
+      parameters = options.parameters(loaded, design)
+      conclude(loaded, event_log.write(loaded, parameters, settings, format, print))
     }
+    :compare(_) => compare(options, loaded, print)
   }
-
-  conclude(loaded, outcome)
 }
 
 fn main() -> u8 {

@@ -83,3 +83,45 @@ test "a design and --set choose the parameters" with scenarios {
     expect run_command("events moon --set y=1") == refused("--set: there's no parameter called `y`")
   })
 }
+
+const drop_designs = `
+  design dead { restitution = 0.2 }
+  design moon { g = 1.6 }
+  measure landing = t at first bounce
+  measure height = y at end
+  measure bounces = count bounce
+  `
+
+test "a comparison goes on past a design that's diagnosed" with scenarios {
+  with_tool(() => {
+    write_file("all", concat([drop_model, drop_designs]))
+    result = run_command("compare all --until 2")
+    expect result.stdout == lines([
+      "measure    baseline         dead                moon",
+      "landing    1.000000     1.000000  (+0.0%)          -",
+      "height     3.000000            -            1.800000   (-40.0%)",
+      "bounces           1            -                   0  (-100.0%)",
+      "ended by  (time up)  (diagnosis)           (time up)",
+    ])
+    expect result.exit_code == 1 and result.stderr.contains("design `dead` stopped at t = 1.500000")
+    expect run_command("compare all --until 2 --csv").stdout.lines()[3] == "bounces,1,,0"
+    expect run_command("compare drop").exit_code == 2
+  })
+}
+
+const golf_model: [u8] = embed "../examples/golf.model"
+
+fn field(row: Str, column: Int) -> Text { row.split(',').list()[column] }
+
+test "a design goes exactly as far in a comparison as it does alone" with scenarios {
+  with_tool(() => {
+    write_file("golf", golf_model)
+    compared = run_command("compare golf --csv").stdout
+    for column in 1..=4 {
+      design = field(compared.lines()[0], column)
+      alone = run_command("trajectory golf {design} --csv --every {column}").stdout
+      rows = alone.lines()
+      expect field(rows[rows.size - 1], 2) == field(compared.lines()[2], column)
+    }
+  })
+}

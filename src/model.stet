@@ -7,7 +7,17 @@ pub data Model {
   lets: List<Definition> = [],  // These are the numbers that are defined outside any mode.
   modes: List<Mode> = [],       // A run starts in the first.
   designs: List<Design> = [],
+  measures: List<Measure> = [],
 }
+
+// A number by which designs are compared. Events that share a name count as one.
+pub data Measure { name: Text, method: Method }
+
+pub type Method =
+  | count(event: Text)
+  | at_first(event: Text, formula: Formula)
+  | at_last(event: Text, formula: Formula)
+  | at_end(formula: Formula)
 
 // `changes` gives new values to parameters, by their positions.
 pub data Design { name: Text, changes: Map<Size, Formula> }

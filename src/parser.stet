@@ -2,7 +2,9 @@
 import ./designs
 import ./expressions { Reader }
 import ./formula { Formula }
-import ./model { Definition, Design, Direction, Equation, Event, Mode, Model, Sequel }
+import ./model {
+  Definition, Design, Direction, Equation, Event, Measure, Method, Mode, Model, Sequel,
+}
 import ./tokens { Token }
 
 type Parser { reader: Reader, model: Model, switches: List<Switch> = [] }
@@ -41,8 +43,10 @@ fn Parser.declaration(edit self) {
     @mode()
   } else if @reader.tokens.eat("design") {
     @design()
+  } else if @reader.tokens.eat("measure") {
+    @measure()
   } else {
-    fail @reader.tokens.expected("`param`, `state`, `let`, `mode` or `design`")
+    fail @reader.tokens.expected("`param`, `state`, `let`, `mode`, `design` or `measure`")
   }
 }
 
@@ -168,6 +172,32 @@ fn Parser.design(edit self) {
   }
 
   @model.designs.push(Design { name: design_name, changes })
+}
+
+fn Parser.measure(edit self) {
+  name = @new_name("a measure", @model.measures.map(other => other.name))
+  @reader.tokens.demand("=")
+  method = @method()
+  @model.measures.push(Measure { name, method })
+}
+
+fn Parser.method(edit self) -> Method {
+  if @reader.tokens.eat("count") { return :count(@event_name()) }
+  value = @reader.formula(:number)
+  @reader.tokens.demand("at")
+  if @reader.tokens.eat("first") { return :at_first(@event_name(), value) }
+  if @reader.tokens.eat("last") { return :at_last(@event_name(), value) }
+  if @reader.tokens.eat("end") { return :at_end(value) }
+  fail @reader.tokens.expected("`first`, `last` or `end`")
+}
+
+fn Parser.event_name(edit self) -> Text {
+  name = @reader.tokens.name()
+  if not @model.event_names().has(name.text) {
+    fail name.mistake("`{name.text}` isn't an event that's declared above this point")
+  }
+
+  name.text
 }
 
 fn Parser.resolve_switches(edit self) {

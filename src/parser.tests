@@ -67,6 +67,11 @@ test "mistakes in designs" {
   expect mistake(`design d { x = 1 }`) == "`x` isn't a parameter that's declared above this point"
 }
 
+test "mistakes in measures" {
+  expect mistake(`measure m = count e`) == "`e` isn't an event that's declared above this point"
+  expect mistake(`measure m = x at e`) == "expected `first`, `last` or `end`, but found `e`"
+}
+
 test "a damaged model is read or refused, with no panic" (position: u16, inserted: Text, cut: u8) {
   at = Int(position) % sample.size
   source = "{sample[..at]}{inserted}{sample[min(at + Int(cut), sample.size)..]}"
