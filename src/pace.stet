@@ -1,14 +1,17 @@
-// Notices when an event fires endlessly in a finite time, which is known as Zeno behavior.
+// Notices when an event fires endlessly, with less and less between its firings.
 
 // This many gaps in a row below the time resolution count as endless. A few may be chance, as in a
 // corner.
 pub const endless_streak = 10
 
+// A gap that falls to less than this share of the one before has collapsed, and not dwindled.
+const least_ratio = 1e-4
+
 // Each gap between firings is `ratio` times the one before, so they never get past the time
 // `limit`.
 pub data Trend { ratio: F64, limit: F64 }
 
-// The recent firings of one event.
+// The recent firings of one event, by one clock.
 pub type Pace {
   pub readonly last_time: F64,
   pub readonly streak: Size = 0,
@@ -26,15 +29,15 @@ pub fn Pace.record(edit self, time: F64, resolution: F64) {
   @streak = if gap < resolution { @streak + 1 } else { 0 }
 
   // The trend is taken as the streak begins, since later gaps may be mostly rounding error.
-  if @streak == 1 {
-    @trend = @last_gap.map(previous => {
-      ratio = gap / previous
-      Trend { ratio, limit: time + gap * ratio / (1.0 - ratio) }
-    })
-  }
-
+  if @streak == 1 { @trend = trend_of(@last_gap, gap, time) }
   @last_time = time
   @last_gap = gap
+}
+
+fn trend_of(previous_gap: F64?, gap: F64, time: F64) -> Trend? {
+  ratio = gap / (try previous_gap)
+  if ratio < least_ratio { return none }
+  Trend { ratio, limit: time + gap * ratio / (1.0 - ratio) }
 }
 
 pub fn Pace.is_endless(self) -> Bool { @streak >= endless_streak }

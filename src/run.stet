@@ -28,12 +28,17 @@ pub data Firing { name: Text, mode: Size, next_mode: Size, before: Point, after:
 pub type Ending = stopped(event: Text) | time_up | diagnosed(Diagnosis)
 pub data Outcome { ending: Ending, mode: Size, point: Point }
 
+// An event's pace by the run's time, and by the time spent in its own mode. The second notices hops
+// that shrink to nothing while each bounce between them takes a fixed time.
+type Paces { overall: Pace, in_mode: Pace }
+
 type Run {
   machine: Machine,
   settings: Settings,
   stepper: Stepper,
-  watches: List<Watch> = [],               // There's one for each event of the active mode.
-  paces: Map<(Size, Text), Pace> = Map(),  // The key is an event's mode and name.
+  mode_times: List<F64>,                    // This is the time spent so far in each mode.
+  watches: List<Watch> = [],                // There's one for each event of the active mode.
+  paces: Map<(Size, Text), Paces> = Map(),  // The key is an event's mode and name.
   stopped_by: Text? = none,
 }
 
@@ -47,6 +52,7 @@ pub fn simulate(
     machine: Machine(model, parameters),
     settings,
     stepper: Stepper { tolerance: settings.tolerance, max_step: settings.max_step },
+    mode_times: List.filled(model.modes.size, 0.0),
   }
 
   ending = run.finish(observe) catch diagnosis { Ending.diagnosed(diagnosis) }
@@ -100,6 +106,7 @@ fn Run.advance(edit self, observe: fn(Happening)) {
 
   found = crossing.earliest(@machine, @watches, step, @settings.resolution)
   @machine.move_to(found?.point else step.end)
+  @mode_times[@machine.mode] += @machine.point.time - step.start_time
   observe(:moved(Motion { mode: @machine.mode, step, end_time: @machine.point.time }))
 
   var crossed: List<Size> = found?.events else []
@@ -183,11 +190,20 @@ fn Run.fire(edit self, event: Event, observe: fn(Happening)) {
 }
 
 fn Run.check_pace(edit self, mode: Size, event: Text) {
-  time = @machine.point.time
-  if edit @paces.get((mode, event)) is some(recent) {
-    recent.record(time, @settings.resolution)
-    if recent.is_endless() { fail Diagnosis.endless(event, recent.trend) }
-  } else {
-    @paces[(mode, event)] = Pace(time)
+  (time, mode_time) = (@machine.point.time, @mode_times[mode])
+  edit paces = @paces.get((mode, event)) else {
+    @paces[(mode, event)] = Paces { overall: Pace(time), in_mode: Pace(mode_time) }
+    return
+  }
+
+  paces.overall.record(time, @settings.resolution)
+  if paces.overall.is_endless() { fail Diagnosis.endless(event, paces.overall.trend) }
+
+  // A mode may be brief by design, so its stays count only if they've dwindled.
+  paces.in_mode.record(mode_time, @settings.resolution)
+  if paces.overall.streak == 0
+      and paces.in_mode.is_endless()
+      and paces.in_mode.trend is some(trend) {
+    fail Diagnosis.dwindling(event, trend.ratio)
   }
 }

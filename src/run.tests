@@ -179,3 +179,21 @@ test "an event is reached though a rate has no value past it" {
   expect contact.outcome.point.state[1].is_near(20.0, 1e-5)
   expect climb(`n' = sqrt(1 - x); event edge when x - 1 rises { goto other }`).log() == "edge@1"
 }
+
+fn drop_with_contact(restitution: F64, contact_time: F64) -> Ending {
+  play(
+    "let e = {restitution}; let contact = {contact_time}\n" + `
+      state y = 5; state vy = 0; state landed = 0
+      mode flight { y' = vy; vy' = -10; event land when y falls { landed := t; goto bounce } }
+      mode bounce { event leave when t - landed - contact rises { vy := -e * vy; goto flight } }
+      `,
+    Settings {},
+  ).outcome.ending
+}
+
+test "ever-smaller bounces are diagnosed even if each contact takes time" {
+  expect drop_with_contact(0.5, 0.001) is :diagnosed(:dwindling("land", ratio))
+    and ratio.is_near(0.5, 1e-4)
+  expect drop_with_contact(0.5, 0.0) is :diagnosed(:endless("land", _))
+  expect drop_with_contact(1.0, each(0.0, 0.001)) == :time_up
+}
