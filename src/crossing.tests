@@ -9,7 +9,7 @@ fn first_of(quantities: [Text]) -> Crossing? {
   var stepper = Stepper { tolerance: 1e-9, max_step: 10.0, proposed: 10.0 }
   step = stepper.step(machine.point, 10.0, point => machine.rates(point))
   expect step.length == 10.0
-  watches = machine.active().events.map(event => Watch(:crosses, machine.reading(event.quantity)))
+  watches = machine.active().events.map(event => Watch(:crosses, machine.quantity(event.quantity)))
   earliest(machine, watches, step, 1e-5)
 }
 

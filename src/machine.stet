@@ -1,7 +1,8 @@
 // The active mode and the state of a run. Only this module can change them.
 import ./formula { Formula, Point }
 import ./model { Equation, Event, Mode, Model }
-import ./slope { Reading }
+import ./slope
+import ./watch { Quantity }
 
 pub type Machine {
   pub readonly model: Model,
@@ -31,8 +32,32 @@ pub fn Machine.rates(self, point: Point) -> List<F64> {
 
 pub fn Machine.value(self, formula: Formula) -> F64 { formula.value(@parameters, @point) }
 
-pub fn Machine.reading(self, formula: Formula) -> Reading {
-  slope.reading(formula, @parameters, @point, @rates(@point))
+pub fn Machine.quantity(self, formula: Formula) -> Quantity {
+  now = slope.reading(formula, @parameters, @point, @rates(@point))
+  drift = now.slope.abs() * @point.time * relative_rounding
+  var slack = if drift.is_finite() { drift } else { 0.0 }
+  for node in formula.nodes {
+    :state(state) = node else continue
+
+    // The smaller of the two changes is taken, so that a jump on one side doesn't count.
+    up = (@nudged(formula, state, 1.0) - now.value).abs()
+    down = (@nudged(formula, state, -1.0) - now.value).abs()
+    change = up.min_ignoring_nan(down)
+    if change.is_finite() { slack += change }
+  }
+
+  Quantity { value: now.value, slope: now.slope, slack }
+}
+
+// These are generous allowances for the rounding in a state variable.
+const absolute_rounding = 1e-9
+const relative_rounding = 1e-13
+
+fn Machine.nudged(self, formula: Formula, state: Size, direction: F64) -> F64 {
+  var point = copy @point
+  point.state[state] += direction
+    * (absolute_rounding + relative_rounding * point.state[state].abs())
+  formula.value(@parameters, point)
 }
 
 pub fn Machine.move_to(edit self, take point: Point) {

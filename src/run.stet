@@ -95,7 +95,7 @@ fn Run.quantities(self) -> List<F64> {
 
 fn Run.start_watching(edit self) {
   @watches = @machine.active().events
-    .map(event => { Watch(event.direction, @machine.reading(event.quantity)) })
+    .map(event => { Watch(event.direction, @machine.quantity(event.quantity)) })
 }
 
 fn Run.advance(edit self, observe: fn(Happening)) {
@@ -158,7 +158,7 @@ fn Run.handle(edit self, crossed: [Size], observe: fn(Happening)) -> List<Size> 
     if not crossed.has(at) {
       if value != before[at] and @watches[at].has_crossed(value) { carried.push(at) }
     } else if due.any(event => event.acts_on(quantity, @machine.active())) {
-      @watches[at] = @watches[at].after_resets(before[at], @machine.reading(quantity))
+      @watches[at] = @watches[at].after_resets(before[at], @machine.quantity(quantity))
     } else {
       @watches[at] = @watches[at].passed(value)
     }

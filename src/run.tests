@@ -64,6 +64,11 @@ test "a crossing with no speed fires once" {
   expect climb(`event a when (x - 1)^3 rises { n := n + 1 }`).log() == "a@1"
 }
 
+test "a quantity that jumps across zero fires each time" {
+  expect climb(`event a when sign(sin(x)) crosses { x := x + 1e-8 }`).log()
+    == "a@3.141593 a@6.283185 a@9.424778"
+}
+
 test "a value that isn't a number stops the run" {
   for (statements, subject) in [
     (`event a when x - 1 rises { n := 1 / n }`, "`n` after event `a`"),
@@ -108,6 +113,8 @@ const bouncing_styles: List<Text> = [
   `event apex when kick rises; event bounce when height crosses { REBOUND }`,
   `event bounce when height falls { REBOUND; goto again } }; `
     + `mode again { FALL; event bounce when height falls { REBOUND; goto flight }`,
+  `event bounce when 1e9 * height falls { REBOUND; goto again } }; `
+    + `mode again { FALL; event bounce when 1e-9 * height falls { REBOUND; goto flight }`,
 ]
 
 fn expect_pile_up(restitution: F64, floor: F64, tilt: F64, style: Str) {

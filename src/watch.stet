@@ -6,27 +6,28 @@
 // on its old side, and the place where it turned stands in for zero until it's clear.
 import ./bounds { Bounds }
 import ./model { Direction }
-import ./slope { Reading }
 
 // A quantity that has been zero since its mode began may be on neither side.
 pub type Side = above | below | neither
 
 pub type Watch { side: Side, level: F64 = 0.0 }
 
-// Rounding can account for a value and a slope as small as these.
-const negligible_value = 1e-9
-const negligible_slope = 1e-6
+// A quantity at one moment. Rounding can account for a value as small as `slack`.
+pub data Quantity { value: F64, slope: F64, slack: F64 }
+
+// A quantity that takes longer than this to cover its slack has as good as stopped.
+const creep_time = 1e-3
 
 // Starts watching a quantity as its mode begins.
-pub fn Watch.new(direction: Direction, now: Reading) -> Watch {
-  if now.value.abs() > negligible_value { return Watch { side: side_of(now.value) } }
+pub fn Watch.new(direction: Direction, now: Quantity) -> Watch {
+  if now.is_clear_of_zero() { return Watch { side: side_of(now.value) } }
   side: Side = match direction {
     :falls => :above
     :rises => :below
     :crosses => side_of(now.slope)
   }
 
-  has_passed = Watch { side }.has_crossed(now.value) and is_leaving(side, now.slope)
+  has_passed = Watch { side }.has_crossed(now.value) and now.is_leaving(side)
   if has_passed { Watch { side: side_of(now.value) } } else { held(side, now.value) }
 }
 
@@ -34,10 +35,12 @@ fn side_of(value: F64) -> Side {
   if value > 0.0 { :above } else if value < 0.0 { :below } else { :neither }
 }
 
-fn is_leaving(side: Side, slope: F64) -> Bool {
+fn Quantity.is_clear_of_zero(self) -> Bool { @value.abs() > @slack }
+
+fn Quantity.is_leaving(self, side: Side) -> Bool {
   match side {
-    :above => slope < -negligible_slope
-    :below => slope > negligible_slope
+    :above => @slope * creep_time < -@slack
+    :below => @slope * creep_time > @slack
     :neither => false
   }
 }
@@ -80,12 +83,9 @@ pub fn Watch.passed(self, value: F64) -> Watch {
 }
 
 // The watch after a crossing at the value `crossed_at`, where resets acted on the quantity.
-pub fn Watch.after_resets(self, crossed_at: F64, now: Reading) -> Watch {
-  if now.value.abs() > max(crossed_at.abs(), negligible_value) {
-    return Watch { side: side_of(now.value) }
-  }
-
+pub fn Watch.after_resets(self, crossed_at: F64, now: Quantity) -> Watch {
+  if now.is_clear_of_zero() { return Watch { side: side_of(now.value) } }
   onward = @passed(crossed_at).side
-  is_turned_back = side_of(now.value) == @side or not is_leaving(@side, now.slope)
+  is_turned_back = side_of(now.value) == @side or not now.is_leaving(@side)
   held(if is_turned_back { @side } else { onward }, now.value)
 }

@@ -1,4 +1,4 @@
-fn at(value: F64, slope: F64) -> Reading { Reading { value, slope } }
+fn at(value: F64, slope: F64) -> Quantity { Quantity { value, slope, slack: 1e-9 } }
 
 fn Watch.fires(self, direction: Direction, value: F64) -> Bool {
   @is_armed(direction) and @has_crossed(value)
