@@ -37,8 +37,9 @@ state spin = launch_rpm * pi / 30    # backspin, in radians per second
 
 let rpm = spin * 30 / pi
 let airspeed = hypot(vx - tailwind, vy)
-let slip = vx + radius * spin              # how fast the ball's underside slides
-let grip = friction * tanh(slip / 0.05)    # a smooth form of friction * sign(slip)
+let unrest = hypot(vx, radius * spin) - 0.01    # below zero, the ball counts as still
+let slip = vx + radius * spin                   # how fast the ball's underside slides
+let grip = friction * tanh(slip / 0.05)         # a smooth form of friction * sign(slip)
 
 mode flight {
   let spin_ratio = if airspeed > 0 then min(radius * abs(spin) / airspeed, 1) else 0
@@ -52,7 +53,10 @@ mode flight {
   spin' = -spin_decay * spin * airspeed / radius
 
   event apex when vy falls
+
+  # These three tie, so the first whose condition holds decides.
   event land when y falls if vy < -least_bounce { y := 0; goto bounce }
+  event rest when y falls if unrest < 0 { stop }
   event settle when y falls { y := 0; vy := 0; goto roll }
 }
 
@@ -67,6 +71,7 @@ mode bounce {
   spin' = -push * grip / (inertia * radius)
 
   event lift_off when y rises { y := 0; goto flight }
+  event rest when vy falls if unrest < 0 { stop }
   event settle when vy falls { y := 0; vy := 0; goto roll }
 }
 
@@ -75,7 +80,7 @@ mode roll {
   vx' = -g * (grip + rolling_resistance * tanh(vx / 0.01))
   spin' = -g * grip / (inertia * radius)
 
-  event rest when hypot(vx, radius * spin) - 0.01 falls { vx := 0; spin := 0; stop }
+  event rest when unrest falls { stop }
 }
 
 design distance { drag_base = 0.95 * drag_base; launch_rpm = 2300 }

@@ -125,3 +125,12 @@ test "a design goes exactly as far in a comparison as it does alone" with scenar
     }
   })
 }
+
+test "odd shots come to rest too" with scenarios {
+  shot = each("launch_degrees=90", "launch_degrees=-5", "launch_speed=0")
+  with_tool(() => {
+    write_file("golf", golf_model)
+    result = run_command("events golf --set {shot}")
+    expect result.exit_code == 0 and result.stderr == "" and result.stdout.contains(" rest ")
+  })
+}
