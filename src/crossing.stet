@@ -24,37 +24,47 @@ fn Scan.tick(self, cell: Int, tick: Int) -> F64 {
   (F64(cell) - 1.0 + F64(tick) / F64(finest_division)) / F64(@cells)
 }
 
-fn Scan.has_crossed(self, event: Size, fraction: F64) -> Bool {
+fn Scan.has_crossed(self, event: Size, point: Point) -> Bool {
   quantity = @machine.active().events[event].quantity
-  @watches[event].has_crossed(quantity.value(@machine.parameters, @step.at(fraction)))
+  @watches[event].has_crossed(quantity.value(@machine.parameters, point))
 }
 
-fn Scan.may_cross(self, event: Size, from: F64, to: F64) -> Bool {
-  quantity = @machine.active().events[event].quantity
-  range = bounds.along(quantity, @machine.parameters, @step, from, to)
+// The events whose quantities have crossed at the end of a cell.
+fn Scan.crossed_by(self, cell: Int) -> List<Size> {
+  point = @step.at(@cell_end(cell))
+  var crossed = List<Size>()
+  for event in 0..@watches.size {
+    if @has_crossed(event, point) { crossed.push(event) }
+  }
+
+  crossed
+}
+
+fn Scan.may_cross(self, from: Int, to: Int) -> Bool {
+  for at, event in @machine.active().events {
+    range = bounds.along(event.quantity, @machine.parameters, @step, @cell_end(from), @cell_end(to))
+    if @watches[at].may_cross(range) { return true }
+  }
 
   // The end is tested too, since the bounds may be short by a rounding error.
-  @watches[event].may_cross(range) or @has_crossed(event, to)
+  not @crossed_by(to).is_empty()
+}
+
+fn Scan.locate(self, event: Size, cell: Int) -> Candidate {
+  position = search.narrow(finest_division, at => @has_crossed(event, @step.at(@tick(cell, at))))
+  Candidate { event, position }
 }
 
 pub fn earliest(machine: Machine, watches: [Watch], step: Step, resolution: F64) -> Crossing? {
   cells = (step.length / resolution).ceil().to_int_clamped(1, finest_division)
   scan = Scan { machine, watches, step, cells }
-  events: List<Size> = List.filled_by(watches.size, event => event)
   cell = try search.first_crossed(
     cells,
-    at => events.any(event => scan.has_crossed(event, scan.cell_end(at))),
-    (from, to) => events.any(
-      event => scan.may_cross(event, scan.cell_end(from), scan.cell_end(to))
-    ),
+    at => not scan.crossed_by(at).is_empty(),
+    (from, to) => scan.may_cross(from, to),
   )
 
-  crossed = events.filter(event => scan.has_crossed(event, scan.cell_end(cell)))
-  winners = search.earliest(crossed.map(event => Candidate {
-    event,
-    position: search.narrow(finest_division, at => scan.has_crossed(event, scan.tick(cell, at))),
-  }))
-
+  winners = search.earliest(scan.crossed_by(cell).map(event => scan.locate(event, cell)))
   Crossing {
     point: step.at(scan.tick(cell, winners[0].position)),
     events: winners.map(winner => winner.event),

@@ -1,0 +1,26 @@
+#!/bin/sh
+# Runs the built program on a wide model, a long run and a long trajectory.
+set -eu
+examples=$(dirname "$0")/../examples
+
+# 500 quantities cross within one step, in the opposite order to the one they're written in.
+{
+  for n in $(seq 500); do echo "state x$n = 1 - $n / 1e7"; done
+  echo "mode wide {"
+  for n in $(seq 500); do echo "x$n' = -1; event e$n when x$n falls"; done
+  echo "}"
+} > wide.model
+"$PROGRAM" events wide.model --until 2 --csv > log
+seq 500 -1 1 | sed 's/^/e/' > expected
+tail -n +2 log | cut -d, -f2 | diff expected -
+
+# This ball bounces over 100,000 times before its bounces are too small to tell apart.
+code=0
+"$PROGRAM" events "$examples/drop.model" --set restitution=0.9999 --until 1e5 > log 2> errors || code=$?
+test "$code" = 1
+test "$(wc -l < log)" -gt 100000
+grep -q 'about 0.9999 times the one before' errors
+
+"$PROGRAM" trajectory "$examples/golf.model" --every 1e-4 > rows
+test "$(wc -l < rows)" -gt 100000
+tail -n 1 rows | grep -q 'rest$'
