@@ -13,6 +13,30 @@
 3. All the resets of one event read the values from before it, and nothing else changes.
 4. Exactly one mode is active at a time, and only an event changes which.
 5. Endless ever-smaller bounces stop the run with a diagnosis. The ball never drops through the
-   ground instead, and the run never hangs.
+   ground instead, and they never hang the run.
 6. The numbers follow the equations. If they can't, the run stops and says why.
 7. In a comparison, a design gets the same numbers as it does alone.
+
+## Other rules
+- Touching zero, or staying there, isn't a crossing.
+- The conditions of tied events are all read before any of them fires. A later one's resets see an
+  earlier one's.
+- A reset that carries another event's quantity across zero is a crossing, unless the mode changes
+  too. A reset of the event's own quantity isn't.
+- If resets stop a quantity at zero or turn it back, its event fires again as soon as it goes any
+  further. So a bounce with no restitution is diagnosed as endless.
+- After an event and as a mode begins, a quantity counts as at zero if changing the state variables
+  by about 1e-9 could make it so. It counts as stopped if that much would take over a millisecond.
+- An event is endless after ten gaps in a row below `--resolution`. So is one whose stays in its own
+  mode have dwindled below that, ten times in a row. An event that only logs is never endless.
+- A `goto` to the active mode does nothing.
+- A parameter, state or rate that isn't a finite number ends the run with a diagnosis, as does a
+  quantity or a condition that has no value. A measure or a `--show` column just prints it.
+- A design's formulas read the baseline's parameters. Parameters and first values that are made from
+  the ones it changes follow them. `--set` changes the baseline, and wins over every design.
+- The event log and measures read the state just before an event. Events of one name in several
+  modes are measured as one.
+- A measure is `-`, or empty in CSV, if its event never fired. After a diagnosis, only `at first`
+  measures are shown, and the other designs still run.
+- A trajectory has a row just before each event, and one just after if it changed anything.
+- An expression can nest 1,000 deep.

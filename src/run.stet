@@ -94,8 +94,8 @@ fn Run.quantities(self) -> List<F64> {
 }
 
 fn Run.start_watching(edit self) {
-  @watches = @machine.active().events
-    .map(event => { Watch(event.direction, @machine.quantity(event.quantity)) })
+  @watches =
+    @machine.active().events.map(event => Watch(event.direction, @machine.quantity(event.quantity)))
 }
 
 fn Run.advance(edit self, observe: fn(Happening)) {
