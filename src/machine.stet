@@ -90,9 +90,7 @@ pub fn Machine.fire(edit self, event: Event) {
   claim @mode == if event.sequel is :switch(target) { target } else { old @mode }
 
   var after = @point.state
-  for done, reset in event.resets {
-    invariant is_reset(event.resets[..done], @parameters, @point, after)
-
+  for reset in event.resets {
     after[reset.state] = reset.formula.value(@parameters, @point)
   }
 

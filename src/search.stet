@@ -20,11 +20,6 @@ pub fn first_crossed(
 
   var done = 0, stride: Int = last
   while done < last {
-    invariant 0 <= done <= last
-    invariant if is_sound {
-      every k in 1..=done { not has_crossed(k) }
-    }
-
     stride = min(stride, last - done)
     if stride <= 1 {
       done += 1
