@@ -134,3 +134,90 @@ test "odd shots come to rest too" with scenarios {
     expect result.exit_code == 0 and result.stderr == "" and result.stdout.contains(" rest ")
   })
 }
+
+// The ball leaves its bounce mode as it comes off the ground.
+fn with_bounce_mode(floor: F64, landing: Str) -> Text {
+  """
+    param e = 0.5
+    state y = {floor} + 5; state vy = 0
+    let height = y - {floor}
+    mode flight \{ y' = vy; vy' = -10; {landing} }
+    mode bounce \{ y' = vy; vy' = -10; event lift_off when height rises \{ goto flight } }
+
+    """
+}
+
+const plain_landing = `event land when height falls { vy := -e * vy; goto bounce }`
+const landing_and_height = `measure landing = t at first land; measure height = y at end`
+
+test "endless bounces through a bounce mode are diagnosed" with scenarios {
+  put_back = `event land when height falls { vy := -e * vy; y := 12.5; goto bounce }`
+  (floor, landing, restitution, pile_up) = each(
+    (0.0, plain_landing, 0.5, "3.000000"),
+    (0.0, plain_landing, 0.9, "19.000000"),
+    (12.5, put_back, 0.1, "1.222222"),
+  )
+  with_tool(() => {
+    write_file("ball", with_bounce_mode(floor, landing) + landing_and_height)
+    result = run_command("compare ball --set e={restitution}")
+    expect result.stdout == lines([
+      "measure      baseline",
+      "landing      1.000000",
+      "height              -",
+      "ended by  (diagnosis)",
+    ])
+    expect result.exit_code == 1 and result.stderr.contains("`land` fires endlessly")
+    expect result.stderr.contains("pile up at t = {pile_up}")
+  })
+}
+
+test "a ball with a bounce mode stops at its first gentle landing" with scenarios {
+  landing = `
+    event land when y falls if vy < -0.0001 { vy := -e * vy; goto bounce }
+    event settle when y falls if vy >= -0.0001 { stop }
+    `
+  measures = `
+    measure landings = count land; measure lift_offs = count lift_off; measure time = t at end
+    `
+  with_tool(() => {
+    write_file("ball", with_bounce_mode(0.0, landing) + measures)
+    expect run_command("compare ball --set e=0.01") == CommandResult {
+      stdout: lines([
+        "measure    baseline",
+        "landings          3",
+        "lift_offs         3",
+        "time       1.020202",
+        "ended by     settle",
+      ]),
+    }
+  })
+}
+
+const springy_turf = `
+  state y = 5; state vy = 0
+  mode flight { y' = vy; vy' = -10; event land when y falls { goto bounce } }
+  mode bounce {
+    y' = vy; vy' = -10 - 1e4 * y - 100 * vy
+    event lift_off when y rises { goto flight }
+  }
+  `
+
+test "a ball with no rebound falls on, and one on springy turf settles" with scenarios {
+  with_tool(() => {
+    write_file("dead", with_bounce_mode(0.0, plain_landing) + landing_and_height)
+    write_file("turf", "{springy_turf}\n{landing_and_height}")
+    for (command, height) in [
+      ("compare dead --set e=0 --until 2", "-5.000000"),
+      ("compare turf --until 20", "-0.001000"),
+    ] {
+      result = run_command(command)
+      expect result.exit_code == 0
+        and result.stdout == lines([
+          "measure    baseline",
+          "landing    1.000000",
+          "height    {height}",
+          "ended by  (time up)",
+        ])
+    }
+  })
+}
