@@ -96,6 +96,7 @@ test "a run that can't get on is diagnosed" {
 fn drop_ball(restitution: F64, floor: F64, tilt: F64, events: Str) -> Story {
   source = """
     state x = 0; state y = {floor} + 5; state vx = 0; state vy = 0
+    state landed = 0; state clock = 0
     let height = y - ({floor} + {tilt} * x)
     let kick = -(1 + {restitution}) * (vy - {tilt} * vx) / (1 + ({tilt})^2)
     mode flight \{ FALL; {events} }
@@ -203,4 +204,97 @@ test "ever-smaller bounces are diagnosed even if each contact takes time" {
     and ratio.is_near(0.5, 1e-4)
   expect drop_with_contact(0.5, 0.0) is :diagnosed(:endless("land", _))
   expect drop_with_contact(1.0, each(0.0, 0.001)) == :time_up
+}
+
+// A mode that a ball passes through after its rebound, and what ends it.
+table Stage | rule: Str {
+  rises     | `when height rises {`
+  snaps     | `when height rises { y := y - height;`
+  waits     | `when t - landed rises {`
+  ticks     | `when clock rises {`
+}
+
+// Where the rebound happens: as the ball lands, after it's held still, or in the mode that it lands
+// in, which then waits for it to come up.
+type Contact = instant | held | kicked
+
+type Stages = List<Stage> where it.size <= 3
+type Restitution = Int where 1 <= it <= 70
+
+// One of the many ways to spread the same bounce over modes.
+type Route {
+  percent: Restitution,
+  floor: i16,
+  contact: Contact,
+  stages: Stages,
+  has_apex_mode: Bool,
+}
+
+fn Route.restitution(self) -> F64 { F64(@percent) / 100.0 }
+
+// The events of one bounce, in order.
+fn Route.cycle(self) -> List<Text> {
+  var names: List<Text> = ["land"]
+  if @contact != :instant { names.push("kick") }
+  for at in 0..@stages.size { names.push("stage_{at}") }
+  names.push("lift_off")
+  if @has_apex_mode { names.push("apex") }
+  names
+}
+
+// Drops the ball, which stops at a landing slower than `least_speed`, if there is one.
+fn Route.play(self, least_speed: F64?) -> Story {
+  kick = `event kick when t - landed rises { REBOUND`
+  (rule, settle) = match least_speed {
+    some(speed) => ("if vy < -{speed}", "event settle when height falls \{ stop }")
+    none => ("", "")
+  }
+
+  var source = "event land when height falls {rule} \{ landed := t; clock := 0; "
+  source.add(match @contact {
+    :instant => "REBOUND; goto m0 }; {settle} }\nmode m0 \{"
+    :held => "goto held }; {settle} }\nmode held \{ {kick}; landed := t; goto m0 } }\nmode m0 \{"
+    :kicked => "goto m0 }; {settle} }\nmode m0 \{ {kick} };"
+  })
+
+  for at, stage in @stages {
+    // A kick's own mode has to last until the kick.
+    ending = if at == 0 and @contact == :kicked { Stage.rises } else { stage }
+    source.add(" FALL; clock' = 1; event stage_{at} {ending.rule} ")
+    source.add("landed := t; clock := 0; goto m{at + 1} } }\nmode m{at + 1} \{")
+  }
+
+  source.add(" FALL; event lift_off when height rises \{ goto ")
+  if @has_apex_mode {
+    source.add("rising } }\nmode rising \{ FALL; event apex when kick rises \{ goto ")
+  }
+
+  drop_ball(@restitution(), F64(@floor) / 7.0, 0.0, source + "flight }")
+}
+
+fn Story.names(self) -> List<Text> { @firings.map(firing => firing.name) }
+
+test "endless bounces end in a diagnosis on the ground, through any modes" (route: Route) {
+  story = route.play(none)
+  expect story.outcome.ending is :diagnosed(:endless(_, _))
+  e = route.restitution()
+  expect story.outcome.point.time.is_near((1.0 + e) / (1.0 - e), 1e-4)
+  expect story.outcome.point.state[1].is_near(F64(route.floor) / 7.0, 1e-9)
+  cycle = route.cycle()
+  for at, name in story.names() { expect name == cycle[at % cycle.size] }
+}
+
+test "bounces that end have all their events, through any modes" (route: Route) {
+  // The ball lands at 10, and then at e times the speed before. The hop up to a landing lasts a
+  // fifth of its speed, so the last of these is shorter than the resolution.
+  var speed = 10.0, time = 1.0, expected = List<Text>()
+  while speed / 5.0 >= Settings {}.resolution {
+    speed *= route.restitution()
+    time += speed / 5.0
+    expected += route.cycle()
+  }
+
+  story = route.play(speed / route.restitution().sqrt())
+  expect story.outcome.ending == :stopped("settle") and story.names() == expected + ["settle"]
+  expect story.outcome.point.time.is_near(time, 1e-6)
 }
