@@ -1,10 +1,7 @@
 # Notes
 
 ## Open questions
-- SPEC.md doesn't say what happens when crossings tie. Here they fire in the order written, until
-  one of them leaves the mode.
-- No finite run can tell endless bounces from very many. Here they count as endless once they keep
-  coming faster than a time resolution, which the user can change.
+None.
 
 ## Rules that must always hold
 1. When several quantities cross zero within a step, the earliest crossing is handled first.
@@ -12,10 +9,13 @@
    hide one.
 3. All the resets of one event read the values from before it, and nothing else changes.
 4. Exactly one mode is active at a time, and only an event changes which.
-5. Endless ever-smaller bounces stop the run with a diagnosis. The ball never drops through the
-   ground instead, and they never hang the run.
-6. The numbers follow the equations. If they can't, the run stops and says why.
-7. In a comparison, a design gets the same numbers as it does alone.
+5. Endless ever-smaller bounces stop the run with a diagnosis and the ball on the ground, however
+   many modes a bounce passes through. The ball never drops through the ground instead, and they
+   never hang the run.
+6. Bounces that the model brings to an end aren't diagnosed, and none of their events is lost.
+   Whether they're endless is judged by `--resolution`.
+7. The numbers follow the equations. If they can't, the run stops and says why.
+8. In a comparison, a design gets the same numbers as it does alone.
 
 ## Other rules
 - Touching zero, or staying there, isn't a crossing.
@@ -27,6 +27,7 @@
   further. So a bounce with no restitution is diagnosed as endless.
 - After an event and as a mode begins, a quantity counts as at zero if changing the state variables
   by about 1e-9 could make it so. It counts as stopped if that much would take over a millisecond.
+- A rebound whose hop is too low to show in the numbers crosses at the moment that it starts.
 - An event is endless after ten gaps in a row below `--resolution`. So is one whose stays in its own
   mode have dwindled below that, ten times in a row. An event that only logs is never endless.
 - A `goto` to the active mode does nothing.

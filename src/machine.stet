@@ -1,7 +1,7 @@
 // The active mode and the state of a run. Only this module can change them.
 import ./formula { Formula, Point }
 import ./model { Equation, Event, Mode, Model }
-import ./slope
+import ./slope { Reading }
 import ./watch { Quantity }
 
 pub type Machine {
@@ -32,31 +32,64 @@ pub fn Machine.rates(self, point: Point) -> List<F64> {
 
 pub fn Machine.value(self, formula: Formula) -> F64 { formula.value(@parameters, @point) }
 
+// The state at one moment, and its rates in the mode that was active then.
+pub data Course { point: Point, rates: List<F64> }
+
+pub fn Machine.course(self, take point: Point) -> Course { Course { rates: @rates(point), point } }
+
+pub fn Machine.reading(self, formula: Formula, course: Course) -> Reading {
+  slope.reading(formula, @parameters, course.point, course.rates)
+}
+
 pub fn Machine.quantity(self, formula: Formula) -> Quantity {
   now = slope.reading(formula, @parameters, @point, @rates(@point))
-  drift = now.slope.abs() * @point.time * relative_rounding
-  var slack = if drift.is_finite() { drift } else { 0.0 }
-  for node in formula.nodes {
-    :state(state) = node else continue
-
-    // The smaller of the two changes is taken, so that a jump on one side doesn't count.
-    up = (@nudged(formula, state, 1.0) - now.value).abs()
-    down = (@nudged(formula, state, -1.0) - now.value).abs()
-    change = up.min_ignoring_nan(down)
-    if change.is_finite() { slack += change }
+  drift = now.slope.abs() * @time_rounding()
+  var slack = if drift.is_finite() { drift } else { 0.0 }, blur = 0.0, slope_blur = 0.0
+  for (state, sensitivity) in @sensitivities(formula) {
+    slack += sensitivity * @allowance(state)
+    blur += sensitivity * @last_bits(state)
+    rate = @active().rates.first_where(rate => rate.state == state) else continue
+    for (source, factor) in @sensitivities(rate.formula) {
+      slope_blur += sensitivity * factor * @last_bits(source)
+    }
   }
 
-  Quantity { value: now.value, slope: now.slope, slack }
+  Quantity { value: now.value, slope: now.slope, slack, blur, slope_blur }
 }
 
 // These are generous allowances for the rounding in a state variable.
 const absolute_rounding = 1e-9
 const relative_rounding = 1e-13
 
+fn Machine.allowance(self, state: Size) -> F64 {
+  absolute_rounding + relative_rounding * @point.state[state].abs()
+}
+
+pub fn Machine.time_rounding(self) -> F64 { relative_rounding * @point.time }
+
+// This is what a few operations' rounding really does to a state variable.
+fn Machine.last_bits(self, state: Size) -> F64 { 4.0 * F64.epsilon() * @point.state[state].abs() }
+
+// Each state variable that a formula reads, and how many times as much as it the formula changes.
+fn Machine.sensitivities(self, formula: Formula) -> List<(Size, F64)> {
+  value = @value(formula)
+  var all = List<(Size, F64)>()
+  for node in formula.nodes {
+    :state(state) = node else continue
+
+    // The smaller of the two changes is taken, so that a jump on one side doesn't count.
+    up = (@nudged(formula, state, 1.0) - value).abs()
+    down = (@nudged(formula, state, -1.0) - value).abs()
+    sensitivity = up.min_ignoring_nan(down) / @allowance(state)
+    if sensitivity.is_finite() { all.push((state, sensitivity)) }
+  }
+
+  all
+}
+
 fn Machine.nudged(self, formula: Formula, state: Size, direction: F64) -> F64 {
   var point = copy @point
-  point.state[state] += direction
-    * (absolute_rounding + relative_rounding * point.state[state].abs())
+  point.state[state] += direction * @allowance(state)
   formula.value(@parameters, point)
 }
 

@@ -3,11 +3,11 @@
 import ./crossing
 import ./diagnosis { Diagnosis }
 import ./formula { Point }
-import ./machine { Machine }
+import ./machine { Course, Machine }
 import ./model { Event, Model }
 import ./pace { Pace }
 import ./stepper { Breakdown, Step, Stepper }
-import ./watch { Watch }
+import ./watch { Quantity, Watch }
 
 pub data Settings {
   until: F64 = 60.0,
@@ -32,6 +32,11 @@ pub data Outcome { ending: Ending, mode: Size, point: Point }
 // that shrink to nothing while each bounce between them takes a fixed time.
 type Paces { overall: Pace, in_mode: Pace }
 
+// What one firing did to the motion, by its resets and by the rates of the mode that it led to.
+type Jolt { mode: Size, event: Text, before: Course, after: Course }
+
+fn Jolt.is_of(self, mode: Size, event: Event) -> Bool { @mode == mode and @event == event.name }
+
 type Run {
   machine: Machine,
   settings: Settings,
@@ -39,6 +44,7 @@ type Run {
   mode_times: List<F64>,                    // This is the time spent so far in each mode.
   watches: List<Watch> = [],                // There's one for each event of the active mode.
   paces: Map<(Size, Text), Paces> = Map(),  // The key is an event's mode and name.
+  jolts: List<Jolt> = [],                   // This has each event's latest, oldest first.
   stopped_by: Text? = none,
 }
 
@@ -94,8 +100,39 @@ fn Run.quantities(self) -> List<F64> {
 }
 
 fn Run.start_watching(edit self) {
-  @watches =
-    @machine.active().events.map(event => Watch(event.direction, @machine.quantity(event.quantity)))
+  @watches = @machine.active().events.map(event => {
+    Watch(event.direction, @quantity(event), has_goto: event.sequel is :switch(_))
+  })
+}
+
+// An event's quantity, and how it was launched from zero. That may have been several events and
+// modes ago, so long as it has had no time to get clear.
+fn Run.quantity(self, event: Event) -> Quantity {
+  now = @machine.quantity(event.quantity)
+  if now.is_clear_of_zero() { return now }
+  if @jolts.is_empty() and now.value == 0.0 { return Quantity { ..now, launch: now.slope } }
+  for _, jolt in reverse @jolts {
+    elapsed = @machine.point.time - jolt.after.point.time
+    before = @machine.reading(event.quantity, jolt.before)
+    after = @machine.reading(event.quantity, jolt.after)
+    if not elapsed <= now.longest_hop(after.slope) { break }
+
+    // A mode that's left at once still lasts a rounding error. That mustn't use up a slight
+    // rebound, whether the quantity is the ball's height or its speed.
+    is_same_moment = elapsed <= @machine.time_rounding()
+    if now.heading(before.slope) != now.heading(after.slope) {
+      slope = if is_same_moment { after.slope } else { now.slope }
+      return Quantity { ..now, slope, launch: after.slope }
+    }
+
+    if is_same_moment and before.value * after.value < 0.0 {
+      return Quantity { ..now, value: after.value }
+    }
+
+    if jolt.is_of(@machine.mode, event) { break }  // An event fires once for each launch.
+  }
+
+  now
 }
 
 fn Run.advance(edit self, observe: fn(Happening)) {
@@ -143,7 +180,7 @@ fn Run.is_due(self, at: Size) -> Bool {
 // Handles the events whose quantities have just crossed together. Returns those whose quantities
 // the resets then carried across zero.
 fn Run.handle(edit self, crossed: [Size], observe: fn(Happening)) -> List<Size> {
-  before = @quantities()
+  (before, old_course) = (@quantities(), @machine.course(@machine.point))
 
   // Every condition is read first, so that a bounce can't make a tied landing look gentle.
   due = crossed.filter(at => @is_due(at)).map(at => @machine.active().events[at])
@@ -152,11 +189,17 @@ fn Run.handle(edit self, crossed: [Size], observe: fn(Happening)) -> List<Size> 
     if event.sequel != :stay { return [] }
   }
 
+  new_course = @machine.course(@machine.point)
   var carried = List<Size>()
   for at, value in @quantities() {
     quantity = @machine.active().events[at].quantity
     if not crossed.has(at) {
-      if value != before[at] and @watches[at].has_crossed(value) { carried.push(at) }
+      if value != before[at] and @watches[at].has_crossed(value) {
+        carried.push(at)
+      } else if @machine.reading(quantity, new_course).slope.sign()
+          != @machine.reading(quantity, old_course).slope.sign() {
+        @watches[at] = @watches[at].resumed(@quantity(@machine.active().events[at]))
+      }
     } else if due.any(event => event.acts_on(quantity, @machine.active())) {
       @watches[at] = @watches[at].after_resets(before[at], @machine.quantity(quantity))
     } else {
@@ -168,16 +211,19 @@ fn Run.handle(edit self, crossed: [Size], observe: fn(Happening)) -> List<Size> 
 }
 
 fn Run.fire(edit self, event: Event, observe: fn(Happening)) {
-  (mode, before) = (@machine.mode, @machine.point)
+  (mode, before) = (@machine.mode, @machine.course(@machine.point))
   @machine.fire(event)
   @check_state("after event `{event.name}`")
   observe(:fired(Firing {
     name: event.name,
     mode,
     next_mode: @machine.mode,
-    before,
+    before: before.point,
     after: @machine.point,
   }))
+
+  @jolts.retain(earlier => not earlier.is_of(mode, event))
+  @jolts.push(Jolt { mode, event: event.name, before, after: @machine.course(@machine.point) })
 
   // An event that only logs can't hold time back, and shouldn't be blamed for one that does.
   if event.sequel != :stay or not event.resets.is_empty() { @check_pace(mode, event.name) }

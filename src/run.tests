@@ -298,3 +298,75 @@ test "bounces that end have all their events, through any modes" (route: Route) 
   expect story.outcome.ending == :stopped("settle") and story.names() == expected + ["settle"]
   expect story.outcome.point.time.is_near(time, 1e-6)
 }
+
+test "the slightest rebound gets through modes that are left at once" {
+  route = Route {
+    percent: 1,
+    floor: 0,
+    contact: :kicked,
+    stages: [:rises, :waits],
+    has_apex_mode: true,
+  }
+
+  expect route.play(none).outcome.ending is :diagnosed(:endless(_, _))
+}
+
+const lifting_off = ` }; mode bounce { FALL; event lift_off when height rises { goto flight }`
+
+test "rounding doesn't make a rebound out of none" {
+  events = `event land when height falls { REBOUND; goto bounce }` + lifting_off
+  story = drop_ball(0.0, each(0.0, 12.5), each(0.0, 0.3, -0.7, 1.0), events)
+  expect story.log() == "land@1" and story.outcome.ending == :time_up
+}
+
+test "a rebound is seen when it comes a moment after the landing, in the same mode" {
+  events = `
+    event land when height falls { landed := 1 }
+    event kick when landed - 0.5 rises { REBOUND; landed := 0 }
+    `
+  expect drop_ball(0.5, 0.0, 0.0, events).outcome.ending is :diagnosed(:endless(_, _))
+}
+
+test "a hop from the start is seen however slight, and once" {
+  floor = each(0.0, 12.5)
+  story = play(
+    "let floor = {floor}; let speed = {each(1e-3, 1e-5)}\n" + `
+      state y = floor; state vy = speed
+      mode only { y' = vy; vy' = -1e3; event up when y - floor rises { vy := vy / 2 } }
+      `
+  )
+  expect story.log() == "up@0"
+}
+
+test "a crossing that ends one mode doesn't fire again in the next" {
+  expect play(`
+    state x = 0
+    mode a { x' = 1; event a when sin(x) rises { goto b } }
+    mode b { x' = 1; event b when sin(x) rises { goto a } }
+    `)
+      .log()
+    == "a@0 b@6.283185"
+
+  events = `event again when height rises; event land when height falls { REBOUND; goto bounce }`
+  expect drop_ball(0.5, 0.0, 0.0, events + lifting_off)
+    .log()
+    .starts_with("land@1 lift_off@1 land@2 lift_off@2 ")
+}
+
+test "a quantity that's dying away as a mode begins isn't a rebound" {
+  expect play(`
+    state x = 1
+    mode a { x' = -5 * x; event a when t - 5 rises { goto b } }
+    mode b { x' = if t < 6 then -5 * x else 1; event b when x falls }
+    `)
+      .log()
+    == "a@5"
+}
+
+test "a rebound too low to show fires once, though its event slows it" {
+  events = `
+    event land when height falls { REBOUND; goto bounce } }
+    mode bounce { FALL; event up when height rises { vy := vy / 2 }
+    `
+  expect drop_ball(1e-6, 12.5, 0.0, events).log() == "land@1 up@1"
+}

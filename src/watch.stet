@@ -4,22 +4,45 @@
 // bounced is slightly under the ground. If its next hop is too small to clear the ground, the sign
 // never changes again, and the ball falls for ever. So a quantity that has been turned back stays
 // on its old side, and the place where it turned stands in for zero until it's clear.
+//
+// Nor can its value always show that it crossed. A rebound's hop may be too brief for the search's
+// grid, or too low to make up for the rounding. So a rebound is marked, and the search follows it.
 import ./bounds { Bounds }
 import ./model { Direction }
 
 // A quantity that has been zero since its mode began may be on neither side.
 pub type Side = above | below | neither
 
-pub type Watch { side: Side, level: F64 = 0.0 }
+pub type Watch {
+  side: Side,
+  level: F64 = 0.0,
+  slack: F64 = 0.0,
+  pub readonly rebound: Rebound? = none,
+}
 
-// A quantity at one moment. Rounding can account for a value as small as `slack`.
-pub data Quantity { value: F64, slope: F64, slack: F64 }
+// An event has sent the quantity from zero toward the other side, so it's sure to cross. Its value
+// can say when only if it gets as far as `least_height`.
+pub data Rebound { least_height: F64 }
+
+// A quantity at one moment.
+pub data Quantity {
+  value: F64,
+  slope: F64,
+  slack: F64,         // A value as small as this counts as zero.
+  blur: F64,          // This is the rounding error in the value, and is far less than that.
+  slope_blur: F64,    // This is the rounding error in the slope.
+  launch: F64 = 0.0,  // If it has just been sent off from zero, this is the slope that it got.
+}
 
 // A quantity that takes longer than this to cover its slack has as good as stopped.
 const creep_time = 1e-3
 
-// Starts watching a quantity as its mode begins.
-pub fn Watch.new(direction: Direction, now: Quantity) -> Watch {
+// A value has to be this many times its rounding error for the time of a hop to be read from it.
+const legible_height = 1e3
+
+// Starts watching a quantity as its mode begins. If its event has a `goto`, a rebound that's
+// passing through the mode may depend on it to get any further.
+pub fn Watch.new(direction: Direction, now: Quantity, has_goto: Bool = false) -> Watch {
   if now.is_clear_of_zero() { return Watch { side: side_of(now.value) } }
   side: Side = match direction {
     :falls => :above
@@ -28,14 +51,51 @@ pub fn Watch.new(direction: Direction, now: Quantity) -> Watch {
   }
 
   has_passed = Watch { side }.has_crossed(now.value) and now.is_leaving(side)
-  if has_passed { Watch { side: side_of(now.value) } } else { held(side, now.value) }
+  if has_passed and not (now.is_rebounding() and has_goto) {
+    return Watch { side: side_of(now.value) }
+  }
+
+  held(side, now.value).resumed(now)
 }
+
+// The watch after an event that may have changed how the quantity is moving.
+pub fn Watch.resumed(self, now: Quantity) -> Watch {
+  var watch = Watch { side: @side, level: @level, slack: now.slack }
+  if now.is_rebounding() and @across(now.slope) > 0.0 {
+    watch.rebound = Rebound { least_height: legible_height * now.blur }
+  }
+
+  watch
+}
+
+// Signs a change or a slope so that it's positive toward the other side.
+pub fn Watch.across(self, amount: F64) -> F64 {
+  match @side {
+    :above => -amount
+    :below => amount
+    :neither => 0.0
+  }
+}
+
+pub fn Watch.distance_past(self, value: F64) -> F64 { @across(value - @level) }
 
 fn side_of(value: F64) -> Side {
   if value > 0.0 { :above } else if value < 0.0 { :below } else { :neither }
 }
 
-fn Quantity.is_clear_of_zero(self) -> Bool { @value.abs() > @slack }
+pub fn Quantity.is_clear_of_zero(self) -> Bool { @value.abs() > @slack }
+
+fn Quantity.is_rebounding(self) -> Bool {
+  @heading(@launch) != :neither and @heading(@launch) == @heading(@slope)
+}
+
+// The longest that a hop which starts at this slope can last, if it never gets clear of zero.
+pub fn Quantity.longest_hop(self, slope: F64) -> F64 { 4.0 * @slack / slope.abs() }
+
+// Which way a slope takes the quantity. One that rounding can account for takes it neither way.
+pub fn Quantity.heading(self, slope: F64) -> Side {
+  if slope.abs() > @slope_blur { side_of(slope) } else { :neither }
+}
 
 fn Quantity.is_leaving(self, side: Side) -> Bool {
   match side {
@@ -75,17 +135,25 @@ pub fn Watch.is_armed(self, direction: Direction) -> Bool {
 // Goes back to the true zero once the quantity is clear of it.
 pub fn Watch.relax(edit self, value: F64) {
   if side_of(value) == @side { @level = 0.0 }
+  if value.abs() > @slack { @rebound = none }
+}
+
+// The side that a crossing at this value leads to.
+fn Watch.onward(self, crossed_at: F64) -> Side {
+  match @side {
+    :above => :below
+    :below => :above
+    :neither => side_of(crossed_at)
+  }
 }
 
 // The watch after a crossing that no reset had a bearing on.
-pub fn Watch.passed(self, value: F64) -> Watch {
-  held(if value > @level { :above } else { :below }, value)
-}
+pub fn Watch.passed(self, value: F64) -> Watch { held(@onward(value), value) }
 
 // The watch after a crossing at the value `crossed_at`, where resets acted on the quantity.
 pub fn Watch.after_resets(self, crossed_at: F64, now: Quantity) -> Watch {
   if now.is_clear_of_zero() { return Watch { side: side_of(now.value) } }
-  onward = @passed(crossed_at).side
-  is_turned_back = side_of(now.value) == @side or not now.is_leaving(@side)
-  held(if is_turned_back { @side } else { onward }, now.value)
+  is_put_back = now.value != crossed_at and side_of(now.value) == @side
+  is_turned_back = is_put_back or not now.is_leaving(@side)
+  held(if is_turned_back { @side } else { @onward(crossed_at) }, now.value)
 }

@@ -1,4 +1,6 @@
-fn at(value: F64, slope: F64) -> Quantity { Quantity { value, slope, slack: 1e-9 } }
+fn at(value: F64, slope: F64) -> Quantity {
+  Quantity { value, slope, slack: 1e-9, blur: 0.0, slope_blur: 0.0 }
+}
 
 fn Watch.fires(self, direction: Direction, value: F64) -> Bool {
   @is_armed(direction) and @has_crossed(value)
