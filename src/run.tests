@@ -93,7 +93,13 @@ test "a run that can't get on is diagnosed" {
 
 // Drops a ball 5 m onto ground whose height is `floor + tilt * x`. It lands at t = 1. In `events`,
 // FALL stands for the rates of a fall, and REBOUND for the resets of a bounce.
-fn drop_ball(restitution: F64, floor: F64, tilt: F64, events: Str) -> Story {
+fn drop_ball(
+  restitution: F64,
+  floor: F64,
+  tilt: F64,
+  events: Str,
+  resolution: F64 = 1e-5,
+) -> Story {
   source = """
     state x = 0; state y = {floor} + 5; state vx = 0; state vy = 0
     state landed = 0; state clock = 0
@@ -105,6 +111,7 @@ fn drop_ball(restitution: F64, floor: F64, tilt: F64, events: Str) -> Story {
   play(falling.replace("REBOUND", "vx := vx - {tilt} * kick; vy := vy + kick"), Settings {
     until: 300.0,
     max_step: 10.0,
+    resolution,
   })
 }
 
@@ -369,4 +376,12 @@ test "a rebound too low to show fires once, though its event slows it" {
     mode bounce { FALL; event up when height rises { vy := vy / 2 }
     `
   expect drop_ball(1e-6, 12.5, 0.0, events).log() == "land@1 up@1"
+}
+
+test "endless bounces are diagnosed though the hops are lost in the ground's rounding" {
+  style =
+    each(bouncing_styles[0], `event land when height falls { REBOUND; goto bounce }` + lifting_off)
+  story = drop_ball(0.5, 1000.0, 0.0, style, resolution: 1e-8)
+  expect story.outcome.ending is :diagnosed(:endless(_, _))
+  expect story.outcome.point.state[1].is_near(1000.0, 1e-9)
 }
