@@ -225,6 +225,11 @@ table Stage | rule: Str {
 // in, which then waits for it to come up.
 type Contact = instant | held | kicked
 
+table Resolution | seconds: F64 {
+  usual          | 1e-5
+  fine           | 1e-8
+}
+
 type Stages = List<Stage> where it.size <= 3
 type Restitution = Int where 1 <= it <= 70
 
@@ -232,12 +237,15 @@ type Restitution = Int where 1 <= it <= 70
 type Route {
   percent: Restitution,
   floor: i16,
+  tilt: i8,
+  resolution: Resolution,
   contact: Contact,
   stages: Stages,
   has_apex_mode: Bool,
 }
 
 fn Route.restitution(self) -> F64 { F64(@percent) / 100.0 }
+fn Route.slope(self) -> F64 { F64(@tilt) / 100.0 }
 
 // The events of one bounce, in order.
 fn Route.cycle(self) -> List<Text> {
@@ -253,7 +261,8 @@ fn Route.cycle(self) -> List<Text> {
 fn Route.play(self, least_speed: F64?) -> Story {
   kick = `event kick when t - landed rises { REBOUND`
   (rule, settle) = match least_speed {
-    some(speed) => ("if vy < -{speed}", "event settle when height falls \{ stop }")
+    some(speed) =>
+      ("if vy - {@slope()} * vx < -{speed}", "event settle when height falls \{ stop }")
     none => ("", "")
   }
 
@@ -276,7 +285,7 @@ fn Route.play(self, least_speed: F64?) -> Story {
     source.add("rising } }\nmode rising \{ FALL; event apex when kick rises \{ goto ")
   }
 
-  drop_ball(@restitution(), F64(@floor) / 7.0, 0.0, source + "flight }")
+  drop_ball(@restitution(), F64(@floor) / 7.0, @slope(), source + "flight }", @resolution.seconds)
 }
 
 fn Story.names(self) -> List<Text> { @firings.map(firing => firing.name) }
@@ -286,7 +295,8 @@ test "endless bounces end in a diagnosis on the ground, through any modes" (rout
   expect story.outcome.ending is :diagnosed(:endless(_, _))
   e = route.restitution()
   expect story.outcome.point.time.is_near((1.0 + e) / (1.0 - e), 1e-4)
-  expect story.outcome.point.state[1].is_near(F64(route.floor) / 7.0, 1e-9)
+  [x, y, ..] = story.outcome.point.state else panic("expected a position")
+  expect y.is_near(F64(route.floor) / 7.0 + route.slope() * x, 1e-9)
   cycle = route.cycle()
   for at, name in story.names() { expect name == cycle[at % cycle.size] }
 }
@@ -295,7 +305,7 @@ test "bounces that end have all their events, through any modes" (route: Route) 
   // The ball lands at 10, and then at e times the speed before. The hop up to a landing lasts a
   // fifth of its speed, so the last of these is shorter than the resolution.
   var speed = 10.0, time = 1.0, expected = List<Text>()
-  while speed / 5.0 >= Settings {}.resolution {
+  while speed / 5.0 >= route.resolution.seconds {
     speed *= route.restitution()
     time += speed / 5.0
     expected += route.cycle()
@@ -310,6 +320,8 @@ test "the slightest rebound gets through modes that are left at once" {
   route = Route {
     percent: 1,
     floor: 0,
+    tilt: 0,
+    resolution: :usual,
     contact: :kicked,
     stages: [:rises, :waits],
     has_apex_mode: true,
