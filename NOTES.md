@@ -28,6 +28,8 @@ None.
 - After an event and as a mode begins, a quantity counts as at zero if changing the state variables
   by about 1e-9 could make it so. It counts as stopped if that much would take over a millisecond.
 - A rebound whose hop is too low to show in the numbers crosses at the moment that it starts.
+- A hop that's lost in the rounding of its quantity is back at zero when it has the speed that it
+  left with. So a landing can be located a rounding error short of zero.
 - An event is endless after ten gaps in a row below `--resolution`. So is one whose stays in its own
   mode have dwindled below that, ten times in a row. An event that only logs is never endless.
 - A `goto` to the active mode does nothing.

@@ -41,7 +41,7 @@ fn Scan.slope(self, event: Size, point: Point) -> F64 {
 }
 
 fn Scan.has_crossed(self, event: Size, point: Point) -> Bool {
-  @watches[event].has_crossed(@value(event, point))
+  @watches[event].has_crossed_at(point.time, @value(event, point), () => @slope(event, point))
 }
 
 fn Scan.is_heading_back(self, event: Size, fraction: F64) -> Bool {

@@ -54,7 +54,7 @@ pub fn Machine.quantity(self, formula: Formula) -> Quantity {
     }
   }
 
-  Quantity { value: now.value, slope: now.slope, slack, blur, slope_blur }
+  Quantity { time: @point.time, value: now.value, slope: now.slope, slack, blur, slope_blur }
 }
 
 // These are generous allowances for the rounding in a state variable.

@@ -203,7 +203,7 @@ fn Run.handle(edit self, crossed: [Size], observe: fn(Happening)) -> List<Size> 
     } else if due.any(event => event.acts_on(quantity, @machine.active())) {
       @watches[at] = @watches[at].after_resets(before[at], @machine.quantity(quantity))
     } else {
-      @watches[at] = @watches[at].passed(value)
+      @watches[at] = @watches[at].passed(@machine.quantity(quantity))
     }
   }
 

@@ -290,7 +290,7 @@ fn Route.play(self, least_speed: F64?) -> Story {
 
 fn Story.names(self) -> List<Text> { @firings.map(firing => firing.name) }
 
-test "endless bounces end in a diagnosis on the ground, through any modes" (route: Route) {
+fn expect_endless(route: Route) {
   story = route.play(none)
   expect story.outcome.ending is :diagnosed(:endless(_, _))
   e = route.restitution()
@@ -301,7 +301,7 @@ test "endless bounces end in a diagnosis on the ground, through any modes" (rout
   for at, name in story.names() { expect name == cycle[at % cycle.size] }
 }
 
-test "bounces that end have all their events, through any modes" (route: Route) {
+fn expect_settled(route: Route) {
   // The ball lands at 10, and then at e times the speed before. The hop up to a landing lasts a
   // fifth of its speed, so the last of these is shorter than the resolution.
   var speed = 10.0, time = 1.0, expected = List<Text>()
@@ -316,18 +316,32 @@ test "bounces that end have all their events, through any modes" (route: Route) 
   expect story.outcome.point.time.is_near(time, 1e-6)
 }
 
-test "the slightest rebound gets through modes that are left at once" {
-  route = Route {
+test "endless bounces end in a diagnosis on the ground, through any modes" (route: Route) {
+  expect_endless(route)
+}
+
+test "bounces that end have all their events, through any modes" (route: Route) {
+  expect_settled(route)
+}
+
+test "the routes that have lost a slight rebound" {
+  plain = Route {
     percent: 1,
     floor: 0,
     tilt: 0,
     resolution: :usual,
-    contact: :kicked,
-    stages: [:rises, :waits],
-    has_apex_mode: true,
+    contact: :instant,
+    stages: [],
+    has_apex_mode: false,
   }
 
-  expect route.play(none).outcome.ending is :diagnosed(:endless(_, _))
+  route = each(
+    Route { ..plain, contact: :kicked, stages: [:rises, :waits], has_apex_mode: true },
+    Route { ..plain, floor: 15, tilt: -53, resolution: :fine, has_apex_mode: true },
+    Route { ..plain, floor: 1, resolution: :fine, contact: :kicked },
+  )
+  expect_endless(route)
+  expect_settled(route)
 }
 
 const lifting_off = ` }; mode bounce { FALL; event lift_off when height rises { goto flight }`
@@ -396,4 +410,16 @@ test "endless bounces are diagnosed though the hops are lost in the ground's rou
   story = drop_ball(0.5, 1000.0, 0.0, style, resolution: 1e-8)
   expect story.outcome.ending is :diagnosed(:endless(_, _))
   expect story.outcome.point.state[1].is_near(1000.0, 1e-9)
+}
+
+test "the least restitutions that README.md promises are told from none" {
+  (restitution, tilt) = each((1e-12, 0.0), (1e-4, 0.3), (1e-4, -1.0))
+  events = `event land when height falls { REBOUND; goto bounce }` + lifting_off
+  story = drop_ball(
+    restitution,
+    each(0.0, 12.5),
+    tilt,
+    events.replace("REBOUND", if tilt == 0.0 { "vy := -{restitution} * vy" } else { "REBOUND" }),
+  )
+  expect story.outcome.ending is :diagnosed(:endless(_, _))
 }

@@ -7,6 +7,7 @@
 //
 // Nor can its value always show that it crossed. A rebound's hop may be too brief for the search's
 // grid, or too low to make up for the rounding. So a rebound is marked, and the search follows it.
+// And where rounding hides which side of zero a hop is on, its slope says when it has come back.
 import ./bounds { Bounds }
 import ./model { Direction }
 
@@ -18,14 +19,20 @@ pub type Watch {
   level: F64 = 0.0,
   slack: F64 = 0.0,
   pub readonly rebound: Rebound? = none,
+  hop: Hop? = none,
 }
 
 // An event has sent the quantity from zero toward the other side, so it's sure to cross. Its value
 // can say when only if it gets as far as `least_height`.
 pub data Rebound { least_height: F64 }
 
+// The quantity has set out from zero. Until `end_time` it can't have got clear, and while it's
+// within `blur` of zero it crosses by coming back faster than `speed`.
+type Hop { end_time: F64, speed: F64, blur: F64 }
+
 // A quantity at one moment.
 pub data Quantity {
+  time: F64,
   value: F64,
   slope: F64,
   slack: F64,         // A value as small as this counts as zero.
@@ -40,6 +47,10 @@ const creep_time = 1e-3
 // A value has to be this many times its rounding error for the time of a hop to be read from it.
 const legible_height = 1e3
 
+// A hop comes back at least this many times as fast as the rounding error in its slope, so that
+// the rebound from it can still be told from none.
+const legible_speed = 1e5
+
 // Starts watching a quantity as its mode begins. If its event has a `goto`, a rebound that's
 // passing through the mode may depend on it to get any further.
 pub fn Watch.new(direction: Direction, now: Quantity, has_goto: Bool = false) -> Watch {
@@ -47,7 +58,7 @@ pub fn Watch.new(direction: Direction, now: Quantity, has_goto: Bool = false) ->
   side: Side = match direction {
     :falls => :above
     :rises => :below
-    :crosses => side_of(now.slope)
+    :crosses => side_of(now.first_slope())
   }
 
   has_passed = Watch { side }.has_crossed(now.value) and now.is_leaving(side)
@@ -61,8 +72,17 @@ pub fn Watch.new(direction: Direction, now: Quantity, has_goto: Bool = false) ->
 // The watch after an event that may have changed how the quantity is moving.
 pub fn Watch.resumed(self, now: Quantity) -> Watch {
   var watch = Watch { side: @side, level: @level, slack: now.slack }
+  if now.is_clear_of_zero() or @side == :neither { return watch }
   if now.is_rebounding() and @across(now.slope) > 0.0 {
     watch.rebound = Rebound { least_height: legible_height * now.blur }
+  } else if not now.is_leaving(@side) {
+    away = -@across(now.first_slope())
+    least_speed = legible_speed * now.slope_blur
+    watch.hop = Hop {
+      end_time: now.time + if away > now.slope_blur { now.longest_hop(away) } else { creep_time },
+      speed: max(away, least_speed),
+      blur: now.blur + least_speed * creep_time,  // This leaves it room to reach that speed.
+    }
   }
 
   watch
@@ -92,6 +112,11 @@ fn Quantity.is_rebounding(self) -> Bool {
 // The longest that a hop which starts at this slope can last, if it never gets clear of zero.
 pub fn Quantity.longest_hop(self, slope: F64) -> F64 { 4.0 * @slack / slope.abs() }
 
+// The slope with which it left zero, or is leaving.
+fn Quantity.first_slope(self) -> F64 {
+  if @heading(@launch) == :neither { @slope } else { @launch }
+}
+
 // Which way a slope takes the quantity. One that rounding can account for takes it neither way.
 pub fn Quantity.heading(self, slope: F64) -> Side {
   if slope.abs() > @slope_blur { side_of(slope) } else { :neither }
@@ -119,6 +144,15 @@ pub fn Watch.has_crossed(self, value: F64) -> Bool {
   }
 }
 
+// Like `has_crossed`, but asks for the slope if the value is lost in rounding during a hop.
+pub fn Watch.has_crossed_at(self, time: F64, value: F64, slope: fn() -> F64) -> Bool {
+  if @hop is some(hop) and time < hop.end_time and (value - @level).abs() <= hop.blur {
+    return @across(slope()) > hop.speed
+  }
+
+  @has_crossed(value)
+}
+
 pub fn Watch.may_cross(self, range: Bounds) -> Bool {
   @has_crossed(range.low) or @has_crossed(range.high)
 }
@@ -135,7 +169,10 @@ pub fn Watch.is_armed(self, direction: Direction) -> Bool {
 // Goes back to the true zero once the quantity is clear of it.
 pub fn Watch.relax(edit self, value: F64) {
   if side_of(value) == @side { @level = 0.0 }
-  if value.abs() > @slack { @rebound = none }
+  if value.abs() > @slack {
+    @rebound = none
+    @hop = none
+  }
 }
 
 // The side that a crossing at this value leads to.
@@ -148,12 +185,14 @@ fn Watch.onward(self, crossed_at: F64) -> Side {
 }
 
 // The watch after a crossing that no reset had a bearing on.
-pub fn Watch.passed(self, value: F64) -> Watch { held(@onward(value), value) }
+pub fn Watch.passed(self, now: Quantity) -> Watch {
+  held(@onward(now.value), now.value).resumed(now)
+}
 
 // The watch after a crossing at the value `crossed_at`, where resets acted on the quantity.
 pub fn Watch.after_resets(self, crossed_at: F64, now: Quantity) -> Watch {
   if now.is_clear_of_zero() { return Watch { side: side_of(now.value) } }
   is_put_back = now.value != crossed_at and side_of(now.value) == @side
   is_turned_back = is_put_back or not now.is_leaving(@side)
-  held(if is_turned_back { @side } else { @onward(crossed_at) }, now.value)
+  held(if is_turned_back { @side } else { @onward(crossed_at) }, now.value).resumed(now)
 }

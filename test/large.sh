@@ -21,6 +21,19 @@ test "$code" = 1
 test "$(wc -l < log)" -gt 100000
 grep -q 'about 0.9999 times the one before' errors
 
+# So does this one, which has a mode for its bounce. Each landing but the last has its lift-off.
+cat > modes.model <<'END'
+state y = 17.5; state vy = 0
+mode flight { y' = vy; vy' = -10; event land when y - 12.5 falls { vy := -0.9999 * vy; goto bounce } }
+mode bounce { y' = vy; vy' = -10; event lift_off when y - 12.5 rises { goto flight } }
+END
+code=0
+"$PROGRAM" events modes.model --until 1e5 > log 2> errors || code=$?
+test "$code" = 1
+test "$(grep -c ' land ' log)" -gt 100000
+test "$(grep -c ' land ' log)" = "$(($(grep -c ' lift_off ' log) + 1))"
+grep -q 'about 0.9999 times the one before' errors
+
 "$PROGRAM" trajectory "$examples/golf.model" --every 1e-4 > rows
 test "$(wc -l < rows)" -gt 100000
 tail -n 1 rows | grep -q 'rest$'
