@@ -111,6 +111,7 @@ fn Run.quantity(self, event: Event) -> Quantity {
   now = @machine.quantity(event.quantity)
   if now.is_clear_of_zero() { return now }
   if @jolts.is_empty() and now.value == 0.0 { return Quantity { ..now, launch: now.slope } }
+  var value = now.value
   for _, jolt in reverse @jolts {
     elapsed = @machine.point.time - jolt.after.point.time
     before = @machine.reading(event.quantity, jolt.before)
@@ -125,14 +126,11 @@ fn Run.quantity(self, event: Event) -> Quantity {
       return Quantity { ..now, slope, launch: after.slope }
     }
 
-    if is_same_moment and before.value * after.value < 0.0 {
-      return Quantity { ..now, value: after.value }
-    }
-
+    if is_same_moment and before.value * after.value < 0.0 { value = after.value }
     if jolt.is_of(@machine.mode, event) { break }  // An event fires once for each launch.
   }
 
-  now
+  Quantity { ..now, value }
 }
 
 fn Run.advance(edit self, observe: fn(Happening)) {

@@ -217,6 +217,7 @@ test "ever-smaller bounces are diagnosed even if each contact takes time" {
 table Stage | rule: Str {
   rises     | `when height rises {`
   snaps     | `when height rises { y := y - height;`
+  flips     | `when height rises { y := y - 2 * height;`
   waits     | `when t - landed rises {`
   ticks     | `when clock rises {`
 }
@@ -338,6 +339,7 @@ test "the routes that have lost a slight rebound" {
   route = each(
     Route { ..plain, contact: :kicked, stages: [:rises, :waits], has_apex_mode: true },
     Route { ..plain, floor: 15, tilt: -53, resolution: :fine, has_apex_mode: true },
+    Route { ..plain, stages: [:flips] },
     Route { ..plain, floor: 1, resolution: :fine, contact: :kicked },
   )
   expect_endless(route)
