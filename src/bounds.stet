@@ -21,7 +21,7 @@ fn around(values: [F64]) -> Bounds {
   bounds
 }
 
-fn Bounds.has(self, value: F64) -> Bool { @low <= value <= @high }
+pub fn Bounds.has(self, value: F64) -> Bool { @low <= value <= @high }
 
 fn Bounds.abs(self) -> Bounds {
   if @has(0.0) { around([0.0, -@low, @high]) } else { around([@low.abs(), @high.abs()]) }

@@ -340,6 +340,15 @@ test "the routes that have lost a slight rebound" {
     Route { ..plain, contact: :kicked, stages: [:rises, :waits], has_apex_mode: true },
     Route { ..plain, floor: 15, tilt: -53, resolution: :fine, has_apex_mode: true },
     Route { ..plain, stages: [:flips] },
+    Route {
+      percent: 5,
+      floor: -28672,
+      tilt: -35,
+      resolution: :fine,
+      contact: :kicked,
+      stages: [:waits],
+      has_apex_mode: true,
+    },
     Route { ..plain, floor: 1, resolution: :fine, contact: :kicked },
   )
   expect_endless(route)

@@ -26,9 +26,9 @@ pub type Watch {
 // can say when only if it gets as far as `least_height`.
 pub data Rebound { least_height: F64 }
 
-// The quantity has set out from zero. Until `end_time` it can't have got clear, and while it's
-// within `blur` of zero it crosses by coming back faster than `speed`.
-type Hop { end_time: F64, speed: F64, blur: F64 }
+// The quantity has set out from zero, and may not get clear of it before `end_time`. Until then,
+// while its distance past zero is within `blurred`, it crosses by coming back faster than `speed`.
+type Hop { end_time: F64, speed: F64, blurred: Bounds }
 
 // A quantity at one moment.
 pub data Quantity {
@@ -76,16 +76,26 @@ pub fn Watch.resumed(self, now: Quantity) -> Watch {
   if now.is_rebounding() and @across(now.slope) > 0.0 {
     watch.rebound = Rebound { least_height: legible_height * now.blur }
   } else if not now.is_leaving(@side) {
-    away = -@across(now.first_slope())
-    least_speed = legible_speed * now.slope_blur
-    watch.hop = Hop {
-      end_time: now.time + if away > now.slope_blur { now.longest_hop(away) } else { creep_time },
-      speed: max(away, least_speed),
-      blur: now.blur + least_speed * creep_time,  // This leaves it room to reach that speed.
-    }
+    watch.hop = @hop_from(now)
   }
 
   watch
+}
+
+fn Watch.hop_from(self, now: Quantity) -> Hop {
+  away = -@across(now.first_slope())
+  is_thrown = away > now.slope_blur
+  least_speed = legible_speed * now.slope_blur
+  blur = now.blur + least_speed * creep_time  // This leaves it room to reach that speed.
+
+  // Rounding can lift a ball a little at each bounce, and the fall from there would keep it going.
+  height = -@distance_past(now.value)
+  lift = if is_thrown and height <= legible_height * now.blur { height } else { 0.0 }
+  Hop {
+    end_time: now.time + if is_thrown { now.longest_hop(away) } else { creep_time },
+    speed: max(away, least_speed),
+    blurred: Bounds { low: -lift - blur, high: blur },
+  }
 }
 
 // Signs a change or a slope so that it's positive toward the other side.
@@ -146,7 +156,7 @@ pub fn Watch.has_crossed(self, value: F64) -> Bool {
 
 // Like `has_crossed`, but asks for the slope if the value is lost in rounding during a hop.
 pub fn Watch.has_crossed_at(self, time: F64, value: F64, slope: fn() -> F64) -> Bool {
-  if @hop is some(hop) and time < hop.end_time and (value - @level).abs() <= hop.blur {
+  if @hop is some(hop) and time < hop.end_time and hop.blurred.has(@distance_past(value)) {
     return @across(slope()) > hop.speed
   }
 
