@@ -434,3 +434,21 @@ test "the least restitutions that README.md promises are told from none" {
   )
   expect story.outcome.ending is :diagnosed(:endless(_, _))
 }
+
+// The turf stops the ball with a steady push, and sends it back with a weaker one. So its contacts
+// shrink with its hops, and are briefer.
+fn drop_on_turf(restitution: F64, push: F64, least_speed: F64) -> Story {
+  events = `
+    event land when y falls if vy < -LEAST { goto squash }
+    event settle when y falls { stop } }
+    mode squash { y' = vy; vy' = PUSH; event bottom when vy rises { goto spring } }
+    mode spring { y' = vy; vy' = PUSH * SHARE; event lift_off when y rises { goto flight }
+    `
+  filled = events.replace("LEAST", "{least_speed}").replace("PUSH", "{push}")
+  drop_ball(restitution, 0.0, 0.0, filled.replace("SHARE", "{restitution * restitution}"))
+}
+
+test "bounces that end aren't diagnosed for their brief contacts" {
+  story = drop_on_turf(0.8, 1e4, 1e-3)
+  expect story.outcome.ending == :stopped("settle") and story.firings.size == 3 * 42 + 1
+}
