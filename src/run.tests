@@ -452,3 +452,24 @@ test "bounces that end aren't diagnosed for their brief contacts" {
   story = drop_on_turf(0.8, 1e4, 1e-3)
   expect story.outcome.ending == :stopped("settle") and story.firings.size == 3 * 42 + 1
 }
+
+type Firmness = Int where 2 <= it <= 7
+
+test "bounces on any turf go on until they come faster than the resolution" (
+  percent: Restitution,
+  firmness: Firmness,
+) {
+  (e, push) = (0.2 + F64(percent) / 100.0, F64(10.0).powi(firmness))
+
+  // A hop lasts a fifth of the ball's speed, so the last of these is shorter than the resolution.
+  var speed = 10.0, bounces = 0
+  while speed / 5.0 >= Settings {}.resolution {
+    speed *= e
+    bounces += 1
+  }
+
+  settled = drop_on_turf(e, push, speed / e.sqrt())
+  expect settled.outcome.ending == :stopped("settle") and settled.firings.size == 3 * bounces + 1
+  endless = drop_on_turf(e, push, 0.0).outcome
+  expect endless.ending is :diagnosed(:endless(_, _)) and endless.point.state[1].is_near(0.0, 1e-9)
+}
