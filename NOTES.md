@@ -31,7 +31,8 @@ None.
 - A hop that's lost in the rounding of its quantity is back at zero when it has the speed that it
   left with. So a landing can be located a rounding error short of zero.
 - An event is endless after ten gaps in a row below `--resolution`. So is one whose stays in its own
-  mode have dwindled below that, ten times in a row. An event that only logs is never endless.
+  mode have dwindled below that, ten times in a row, unless the time between them is shrinking at
+  least half as fast. An event that only logs is never endless.
 - A `goto` to the active mode does nothing.
 - A parameter, state or rate that isn't a finite number ends the run with a diagnosis, as does a
   quantity or a condition that has no value. A measure or a `--show` column just prints it.

@@ -17,6 +17,7 @@ pub type Pace {
   pub readonly streak: Size = 0,
   pub readonly trend: Trend? = none,
   last_gap: F64? = none,
+  last_ratio: F64? = none,
 }
 
 pub fn Pace.new(first_time: F64) -> Pace { Pace { last_time: first_time } }
@@ -30,6 +31,7 @@ pub fn Pace.record(edit self, time: F64, resolution: F64) {
 
   // The trend is taken as the streak begins, since later gaps may be mostly rounding error.
   if @streak == 1 { @trend = trend_of(@last_gap, gap, time) }
+  @last_ratio = @last_gap.map(previous => gap / previous)
   @last_time = time
   @last_gap = gap
 }
@@ -41,3 +43,8 @@ fn trend_of(previous_gap: F64?, gap: F64, time: F64) -> Trend? {
 }
 
 pub fn Pace.is_endless(self) -> Bool { @streak >= endless_streak }
+
+// Half the trend's rate is enough, and less may be just the error in steady gaps.
+pub fn Pace.is_shrinking_like(self, trend: Trend) -> Bool {
+  @last_ratio is some(ratio) and ratio < trend.ratio.sqrt()
+}

@@ -28,9 +28,9 @@ pub data Firing { name: Text, mode: Size, next_mode: Size, before: Point, after:
 pub type Ending = stopped(event: Text) | time_up | diagnosed(Diagnosis)
 pub data Outcome { ending: Ending, mode: Size, point: Point }
 
-// An event's pace by the run's time, and by the time spent in its own mode. The second notices hops
-// that shrink to nothing while each bounce between them takes a fixed time.
-type Paces { overall: Pace, in_mode: Pace }
+// An event's pace by the run's time, and by the time spent in its own mode and elsewhere. Those two
+// notice hops that shrink to nothing while each bounce between them takes a fixed time.
+type Paces { overall: Pace, in_mode: Pace, elsewhere: Pace }
 
 // What one firing did to the motion, by its resets and by the rates of the mode that it led to.
 type Jolt { mode: Size, event: Text, before: Course, after: Course }
@@ -236,18 +236,26 @@ fn Run.fire(edit self, event: Event, observe: fn(Happening)) {
 fn Run.check_pace(edit self, mode: Size, event: Text) {
   (time, mode_time) = (@machine.point.time, @mode_times[mode])
   edit paces = @paces.get((mode, event)) else {
-    @paces[(mode, event)] = Paces { overall: Pace(time), in_mode: Pace(mode_time) }
+    @paces[(mode, event)] = Paces {
+      overall: Pace(time),
+      in_mode: Pace(mode_time),
+      elsewhere: Pace(time - mode_time),
+    }
+
     return
   }
 
   paces.overall.record(time, @settings.resolution)
   if paces.overall.is_endless() { fail Diagnosis.endless(event, paces.overall.trend) }
 
-  // A mode may be brief by design, so its stays count only if they've dwindled.
+  // A mode may be brief by design, so its stays count only if they've dwindled. And if the rest of
+  // the bounce is shrinking too, the overall pace will tell.
   paces.in_mode.record(mode_time, @settings.resolution)
+  paces.elsewhere.record(time - mode_time, @settings.resolution)
   if paces.overall.streak == 0
       and paces.in_mode.is_endless()
-      and paces.in_mode.trend is some(trend) {
+      and paces.in_mode.trend is some(trend)
+      and not paces.elsewhere.is_shrinking_like(trend) {
     fail Diagnosis.dwindling(event, trend.ratio)
   }
 }
