@@ -29,7 +29,7 @@ None.
   by about 1e-9 could make it so. It counts as stopped if that much would take over a millisecond.
 - A rebound whose hop is too low to show in the numbers crosses at the moment that it starts.
 - A hop that's lost in the rounding of its quantity is back at zero when it has the speed that it
-  left with. So a landing can be located a rounding error short of zero.
+  left with.
 - An event is endless after ten gaps in a row below `--resolution`. So is one whose stays in its own
   mode have dwindled below that, ten times in a row, unless the time between them is shrinking at
   least half as fast. An event that only logs is never endless.
