@@ -473,3 +473,132 @@ test "bounces on any turf go on until they come faster than the resolution" (
   endless = drop_on_turf(e, push, 0.0).outcome
   expect endless.ending is :diagnosed(:endless(_, _)) and endless.point.state[1].is_near(0.0, 1e-9)
 }
+
+// Ways to write which way the ball is slipping.
+table Friction | direction: Str {
+  sign         | `sign(slip)`
+  division     | `slip / abs(slip)`
+  power        | `slip * (slip^2)^-0.5`
+  if_above     | `(if slip > 0 then 1 else -1)`
+  if_below     | `(if vx < rim then -1 else 1)`
+  rescaled     | `sign(vx / 3 - rim / 3)`
+}
+
+table Accuracy | tolerance: F64 {
+  usual        | 1e-9
+  finest       | 1e-14
+  loose        | 1e-5
+  loosest      | 0.1
+}
+
+type Tilt = Int where -95 <= it <= 95
+type Milliseconds = Int where 1 <= it <= 9000
+type Magnitude = Int where -2 <= it <= 4
+
+// Friction takes a ball's slip steadily to zero. The slope pulls it along with `tilt` percent of
+// the friction. Unless it skids, its rim stays still, so the slip is just its speed.
+type Slide {
+  tilt: Tilt,
+  milliseconds: Milliseconds,
+  friction: Friction = :sign,
+  accuracy: Accuracy = :usual,
+  magnitude: Magnitude = 0,
+  is_backward: Bool = false,
+  skids: Bool = false,
+}
+
+fn Slide.time(self) -> F64 { F64(@milliseconds) / 1000.0 }
+
+// In `events`, ENDS is the way that the slip goes to zero, and STARTS is the other.
+fn Slide.play(self, events: Str) -> Story {
+  unit = F64(10.0).powi(@magnitude)
+  (way, ends, starts) = if @is_backward { (-1, "rises", "falls") } else { (1, "falls", "rises") }
+  source = """
+    let friction = 1.2 * {unit}; let pull = {way * @tilt} / 100 * friction
+    let first_slip = ({way} * friction - pull) * {@time()}
+    state x = 0; state vx = first_slip; state rim = 0; state n = 0
+    let slip = vx - rim
+    let grip = friction * {@friction.direction}
+    let spin_up = {if @skids { "5 / 7 * grip" } else { "0" }}
+    mode slide \{ x' = vx; vx' = pull - grip + spin_up; rim' = spin_up; {events} }
+    """
+  play(source.replace("ENDS", ends).replace("STARTS", starts), Settings {
+    until: 20.0,
+    tolerance: @accuracy.tolerance,
+    step_limit: 600,
+  })
+}
+
+test "an event fires when friction ends a slip, on any slope that holds the ball" (slide: Slide) {
+  story = slide.play("event rest when slip {each("ENDS", "crosses")} \{ stop }")
+  expect story.outcome.ending == :stopped("rest")
+  expect story.outcome.point.time.is_near(slide.time(), 1e-10)
+}
+
+test "a crossing just before a slip ends comes first, and one just after doesn't" (slide: Slide) {
+  story = slide.play("""
+    event late when t - {slide.time()} - 1e-9 rises
+    event rest when slip ENDS \{ stop }
+    event early when t - {slide.time()} + 1e-9 rises
+    """)
+  expect story.names() == ["early", "rest"]
+  expect story.outcome.point.time.is_near(slide.time(), 1e-10)
+}
+
+test "no event fires for a quantity that only touches zero as a slip ends" (slide: Slide) {
+  story = slide.play(`
+    event size when abs(slip) falls; event square when slip^2 falls
+    event capped when max(slip / first_slip, 0) crosses
+    event rest when slip ENDS { stop }
+    `)
+  expect story.names() == ["rest"]
+}
+
+// Putts a ball at 3 along x and 1 across.
+fn putt(statements: Str) -> Story {
+  source = "state vx = 3; state vy = 1; let speed = hypot(vx, vy); mode roll \{ {statements} }"
+  play(source, Settings { until: 100.0, step_limit: 3000 })
+}
+
+test "a putt's rest is found by any quantity that changes sign there, or just before" {
+  quantity = each("sign(vx)", "vx^3", "vx * t", "vx - 1e-12", "vx - 1e-10", "vx - 1e-9")
+  expect putt("vx' = 0.7 - 1.2 * sign(vx); event rest when {quantity} falls \{ stop }").log()
+    == "rest@6"
+}
+
+type Drag = Int where 1 <= it <= 30
+
+test "a putt with drag comes to rest" (tilt: Tilt, drag: Drag) {
+  pull = 1.2 * F64(tilt) / 100.0
+  story = putt("vx' = {pull} - 1.2 * sign(vx) - {drag} * vx; event rest when vx falls \{ stop }")
+  expect story.outcome.ending == :stopped("rest")
+  expect story.outcome.point.time.is_near(
+    (1.0 + 3.0 * F64(drag) / (1.2 - pull)).ln() / F64(drag),
+    1e-7,
+  )
+}
+
+type Degrees = Int where -60 <= it <= 60
+
+test "a putt that breaks across the slope comes to rest" (tilt: Tilt, fall_line: Degrees) {
+  (pull, angle) = (1.2 * F64(tilt.abs()) / 100.0, F64(fall_line).to_radians())
+  (along, across) = (pull * angle.cos(), pull * angle.sin())
+  story = putt("""
+    vx' = {along} - 1.2 * vx / speed; vy' = {across} - 1.2 * vy / speed
+    event rest when vx falls \{ stop }
+    """)
+
+  // The friction times the speed, plus the pull times the velocity, falls at a steady rate.
+  time = (1.2 * F64(3.0).hypot(1.0) + 3.0 * along + across) / (1.2 * 1.2 - pull * pull)
+  expect story.outcome.ending == :stopped("rest") and story.outcome.point.time.is_near(time, 1e-6)
+}
+
+test "a speed that dies away or only touches zero doesn't cross, though another rate could flip" {
+  (rates, quantity) = each(
+    ("vx' = -8 * vx * sign(vy)", "vx"),
+    ("vx' = 0.7 * sign(vy) - 1.2 * tanh(vx / 1e-6)", "vx"),
+    ("vx' = 0.7 - 1.2 * sign(vx)", "vx + 1e-9"),
+    ("vx' = sign(t - 3 * vy)", "vx"),
+  )
+  expect putt("{rates}; event rest when {quantity} falls").log() == ""
+}
