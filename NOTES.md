@@ -1,7 +1,9 @@
 # Notes
 
 ## Open questions
-None.
+- Should errors be kept from carrying a speed that dies away across zero? `vx' = -vx` never crosses,
+  but `vx' = -30 * vx` does, once it's far below `--tolerance`, and so can a slip at its last bit.
+  That's left as it was, since a model with smooth friction may be ending by such a crossing.
 
 ## Rules that must always hold
 1. When several quantities cross zero within a step, the earliest crossing is handled first.
@@ -16,9 +18,12 @@ None.
    Whether they're endless is judged by `--resolution`.
 7. The numbers follow the equations. If they can't, the run stops and says why.
 8. In a comparison, a design gets the same numbers as it does alone.
+9. When friction brings a speed or a slip to zero, the event that waits for it fires at that moment,
+   whichever way the ground slopes.
+10. No event fires for a quantity that only touches zero.
 
 ## Other rules
-- Touching zero, or staying there, isn't a crossing.
+- Staying at zero isn't a crossing. Nor is being turned back there by a rate that flips with time.
 - The conditions of tied events are all read before any of them fires. A later one's resets see an
   earlier one's.
 - A reset that carries another event's quantity across zero is a crossing, unless the mode changes

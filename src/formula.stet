@@ -60,6 +60,24 @@ pub fn Formula.varies(self) -> Bool { @nodes.any(node => node is :time | :state(
 
 pub fn Formula.reads(self, state: Size) -> Bool { @nodes.has(:state(state)) }
 
+// Whether the value may jump as the state changes, as `sign(vx)` and `vx / abs(vx)` do.
+pub fn Formula.may_flip(self) -> Bool {
+  var has_state = List<Bool>()
+  for node in @nodes {
+    has_state.push(node is :state(_) or node.operands().any(operand => has_state[operand]))
+    may_flip = match node {
+      :unary(:sign, x) | :binary(:divide, _, x) => has_state[x]
+      :binary(:less | :at_most | :atan2, x, y) => has_state[x] or has_state[y]
+      :binary(:power, x, y) => has_state[x] and not (@nodes[y] is :constant(power) and power >= 0.0)
+      else => false
+    }
+
+    if may_flip { return true }
+  }
+
+  false
+}
+
 pub fn Formula.node_values(self, parameters: [F64], point: Point) -> List<F64> {
   var values = List.filled(@nodes.size, 0.0)
   for at, node in @nodes {

@@ -35,6 +35,14 @@ pub fn Machine.value(self, formula: Formula) -> F64 { formula.value(@parameters,
 // The state at one moment, and its rates in the mode that was active then.
 pub data Course { point: Point, rates: List<F64> }
 
+// Where a straight line leads after this much time.
+pub fn Course.ahead(self, time: F64) -> Point {
+  Point {
+    time: @point.time + time,
+    state: List.filled_by(@rates.size, state => @point.state[state] + time * @rates[state]),
+  }
+}
+
 pub fn Machine.course(self, take point: Point) -> Course { Course { rates: @rates(point), point } }
 
 pub fn Machine.reading(self, formula: Formula, course: Course) -> Reading {
@@ -55,6 +63,11 @@ pub fn Machine.quantity(self, formula: Formula) -> Quantity {
   }
 
   Quantity { time: @point.time, value: now.value, slope: now.slope, slack, blur, slope_blur }
+}
+
+// The rounding error in a formula's value. This costs much less than the whole `quantity`.
+pub fn Machine.blur(self, formula: Formula) -> F64 {
+  @sensitivities(formula).sum(((state, sensitivity)) => sensitivity * @last_bits(state))
 }
 
 // These are generous allowances for the rounding in a state variable.

@@ -1,5 +1,6 @@
 // Runs a model: takes a step, cuts it at the earliest crossing, handles that, and goes on from
 // there.
+import ./arrival
 import ./crossing
 import ./diagnosis { Diagnosis }
 import ./formula { Point }
@@ -42,6 +43,7 @@ type Run {
   settings: Settings,
   stepper: Stepper,
   mode_times: List<F64>,                    // This is the time spent so far in each mode.
+  may_flip: List<Bool>,                     // This says which modes have a rate that may flip.
   watches: List<Watch> = [],                // There's one for each event of the active mode.
   paces: Map<(Size, Text), Paces> = Map(),  // The key is an event's mode and name.
   jolts: List<Jolt> = [],                   // This has each event's latest, oldest first.
@@ -59,6 +61,7 @@ pub fn simulate(
     settings,
     stepper: Stepper { tolerance: settings.tolerance, max_step: settings.max_step },
     mode_times: List.filled(model.modes.size, 0.0),
+    may_flip: model.modes.map(mode => mode.rates.any(rate => rate.formula.may_flip())),
   }
 
   ending = run.finish(observe) catch diagnosis { Ending.diagnosed(diagnosis) }
@@ -135,10 +138,7 @@ fn Run.quantity(self, event: Event) -> Quantity {
 
 fn Run.advance(edit self, observe: fn(Happening)) {
   for at, value in @quantities() { @watches[at].relax(value) }
-  step = @stepper.step(@machine.point, @settings.until, at => @machine.rates(at)) catch breakdown {
-    @step_over_edge(breakdown)
-  }
-
+  step = @next_step()
   found = crossing.earliest(@machine, @watches, step, @settings.resolution)
   @machine.move_to(found?.point else step.end)
   @mode_times[@machine.mode] += @machine.point.time - step.start_time
@@ -146,6 +146,15 @@ fn Run.advance(edit self, observe: fn(Happening)) {
 
   var crossed: List<Size> = found?.events else []
   while not crossed.is_empty() { crossed = @handle(crossed, observe) }
+}
+
+fn Run.next_step(edit self) -> Step {
+  step = @stepper.step(@machine.point, @settings.until, at => @machine.rates(at)) catch breakdown {
+    @step_over_edge(breakdown)
+  }
+
+  if not (step.is_rough and @may_flip[@machine.mode]) { return step }
+  arrival.approach(@machine, @watches, edit @stepper, step, @settings.until)
 }
 
 // A rate such as `depth^1.5` has no value past the event that ends its mode, so ordinary steps

@@ -6,7 +6,15 @@ import ./formula { Point }
 // constant term comes first.
 pub type Curve = [F64; 5]
 
-pub data Step { start_time: F64, length: F64, curves: List<Curve>, end: Point }
+// A step is rough if a rate may jump in it or soon after. It has a kink, or a longer one missed the
+// tolerance.
+pub data Step {
+  start_time: F64,
+  length: F64,
+  curves: List<Curve>,
+  end: Point,
+  is_rough: Bool = false,
+}
 
 // No step is short enough to follow this state variable.
 pub data Breakdown { state: Size, is_undefined: Bool }
@@ -110,12 +118,18 @@ fn attempt(start: Point, end_time: F64, tolerance: F64, rates: fn(Point) -> List
   Attempt { step: Step { start_time: start.time, length, curves, end }, errors: finite(errors) }
 }
 
+// A smooth curve's terms fall off quickly, until they're only rounding error.
+fn has_kink(curve: Curve) -> Bool {
+  curve[4].abs() > 0.01 * curve[2].abs() + 1e-9 * curve[1].abs()
+}
+
 // A step any shorter than this would hardly change the time.
 fn shortest_step(time: F64) -> F64 { 16.0 * F64.epsilon() * max(time, 1e-6) }
 
 // Takes one step that meets the tolerance, and ends no later than `until`.
 pub fn Stepper.step(edit self, start: Point, until: F64, rates: fn(Point) -> List<F64>) -> Step {
   shortest = shortest_step(start.time)
+  var is_retry = false
   loop {
     length = max(min(@proposed, @max_step), shortest)
     tried = attempt(start, min(start.time + length, until), @tolerance, rates) catch breakdown {
@@ -127,21 +141,27 @@ pub fn Stepper.step(edit self, start: Point, until: F64, rates: fn(Point) -> Lis
     // A model with no state variables has no error.
     error = tried.errors.max() else 0.0
     @proposed = length * (0.9 * error.pow(-0.2)).clamp(0.2, 5.0)
-    state = tried.errors.find_where(share => share > 1.0) else return tried.step
+    state = tried.errors.find_where(share => share > 1.0) else {
+      var step = take tried.step
+      step.is_rough = is_retry or step.curves.any(has_kink)
+      return step
+    }
+
     if length <= shortest { fail Breakdown { state, is_undefined: false } }
+    is_retry = true
   }
 }
 
 // After an event, the steps so far say nothing of how long the next can be.
 pub fn Stepper.restart(edit self) { @proposed = first_step }
 
-// A step in a straight line, just longer than the shortest. It needs the rates only at its start.
-pub fn straight_step(start: Point, until: F64, rates: [F64]) -> Step? {
+// A step in a straight line, a little longer than `least`. It needs the rates only at its start.
+pub fn straight_step(start: Point, until: F64, rates: [F64], least: F64 = 0.0) -> Step? {
   if not rates.all(rate => rate.is_finite()) { return none }
-  time = min(start.time + 4.0 * shortest_step(start.time), until)
+  time = min(start.time + least + 4.0 * shortest_step(start.time), until)
   length = time - start.time
   curves: List<Curve> =
     List.filled_by(rates.size, at => [start.state[at], length * rates[at], 0.0, 0.0, 0.0])
   end = Point { time, state: curves.map(curve => curve[0] + curve[1]) }
-  Step { start_time: start.time, length, curves, end }
+  Step { start_time: start.time, length, curves, end, is_rough: true }
 }

@@ -45,7 +45,7 @@ pub data Quantity {
 const creep_time = 1e-3
 
 // A value has to be this many times its rounding error for the time of a hop to be read from it.
-const legible_height = 1e3
+pub const legible_height = 1e3
 
 // A hop comes back at least this many times as fast as the rounding error in its slope, so that
 // the rebound from it can still be told from none.

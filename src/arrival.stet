@@ -1,0 +1,158 @@
+// Brings a quantity to zero when a rate flips there and would push it back, as friction does.
+//
+// An ordinary step can't. It samples the rates on both sides of the flip, and their blend may hold
+// the quantity just short of zero for ever. So the flip is sought along a straight line, the steps
+// close in on it from one side, and a straight step covers the last sliver.
+import ./formula { Formula, Point }
+import ./machine { Course, Machine }
+import ./search
+import ./stepper { Step, Stepper, straight_step }
+import ./watch { Watch, legible_height }
+
+// A straight line is followed for this many steps. One isn't enough, because friction in a plane
+// grows stiff as the ball slows, and keeps each step to a small share of the time that's left.
+const sight = 256.0
+
+// The rates are read on each side of zero, at this share of the quantity's run-up.
+const margin_share = 1.0 / 16.0
+
+// A step's error is kept to this share of a `Flip.effect`, so that it doesn't blur the flip.
+const error_share = 1e-9
+
+// A sliver's effect is within the tolerance, but also between these. Any less is lost in rounding,
+// and any more would let a smooth rate such as `tanh(vx / 1e-6)` pass for a flip.
+const finest_sliver = 1e-12
+const coarsest_sliver = 1e-9
+
+// The times that are tried make a ladder, whose rungs are 1% apart.
+const rungs = 4096
+
+fn share_at(rung: Int) -> F64 { F64(0.99).powi(rungs - rung) }
+
+// A quantity gets to zero in `time`, and is plainly past it after `reach`. The flip is between the
+// two, or else further on. `effect` is how much it would change the state in that time, as the
+// tolerance measures it.
+type Flip = at_zero(time: F64, reach: F64, effect: F64) | past_zero(reach: F64)
+
+// One event's quantity.
+type Probe { machine: read Machine, quantity: read Formula, watch: Watch }
+
+fn Probe.new(machine: Machine, watches: [Watch], event: Size) -> Probe {
+  Probe { machine, quantity: machine.active().events[event].quantity, watch: watches[event] }
+}
+
+fn Probe.distance_past(self, point: Point) -> F64 {
+  @watch.distance_past(@quantity.value(@machine.parameters, point))
+}
+
+fn Probe.is_past(self, point: Point) -> Bool { @distance_past(point) > 0.0 }
+
+// This is positive if the quantity is heading for the other side. One such as `sign(vx)` has no
+// slope, so it's judged along a straight line, for a `time` that's negative to look back.
+fn Probe.heading(self, course: Course, time: F64) -> F64 {
+  slope = @watch.across(@machine.reading(@quantity, course).slope)
+  if slope != 0.0 { return slope }
+  (@distance_past(course.ahead(time)) - @distance_past(course.point)) / time
+}
+
+fn Probe.is_leaving_zero(self, point: Point, time: F64) -> Bool {
+  @heading(@machine.course(point), -time).sign() * @distance_past(point) > 0.0
+}
+
+// Whether the rates push the quantity back from here, where the `earlier` ones would let it go on.
+// If it would then leave zero for good, they turned for some other reason, such as the time.
+fn Probe.is_pushed_back(self, from: Course, earlier: [F64], time: F64) -> Bool {
+  heading = @heading(from, time)
+  heading < 0.0
+    and @heading(Course { ..from, rates: earlier }, time) >= 0.0
+    and not @is_leaving_zero(from.ahead(4.0 * @distance_past(from.point) / -heading), 4.0 * time)
+}
+
+// How long before zero to start judging the quantity's speed. That's longer than the `time` that's
+// left, in case it's already lost in rounding.
+fn Probe.run_up(self, now: Course, time: F64) -> F64 {
+  speed = @machine.reading(@quantity, now).slope.abs()
+  lead = if speed > 0.0 { legible_height * @machine.blur(@quantity) / speed } else { 3.0 * time }
+  lead + time + @machine.time_rounding()
+}
+
+// The flip that's in the way of a quantity which a straight line takes to zero in `time`.
+fn Probe.flip(self, now: Course, time: F64, step: Step) -> Flip? {
+  run_up = @run_up(now, time)
+  margin = margin_share * run_up
+
+  // It's dying away if it had twice its speed at the start, or will have half of it at the margin.
+  early = @machine.course(now.ahead(time - run_up))
+  late = Course { ..early, rates: @machine.rates(now.ahead(time - margin)) }
+  if @is_past(early.ahead(run_up / 2.0)) or not @is_past(late.ahead(2.0 * run_up)) { return none }
+
+  reach = time + margin
+  beyond = @machine.course(now.ahead(reach))
+  if @is_pushed_back(beyond, now.rates, sight * run_up) {
+    var jump = 0.0
+    for state, value in now.point.state {
+      jump = max(jump, (beyond.rates[state] - now.rates[state]).abs() / (1.0 + value.abs()))
+    }
+
+    return :at_zero(time, reach, time * jump)
+  }
+
+  if reach < step.length
+      and @is_pushed_back(@machine.course(now.ahead(step.length)), now.rates, step.length) {
+    return :past_zero(reach)
+  }
+
+  none
+}
+
+fn first_flip(machine: Machine, watches: [Watch], now: Course, step: Step) -> Flip? {
+  limit = sight * step.length
+  horizon = now.ahead(limit)
+  var coming = List<(F64, Size)>()
+  for event in 0..watches.size {
+    probe = Probe(machine, watches, event)
+    if probe.is_past(horizon) {
+      rung = search.narrow(rungs, at => probe.is_past(now.ahead(limit * share_at(at))))
+      coming.push((limit * share_at(rung), event))
+    }
+  }
+
+  for (time, event) in coming.sorted_by(((time, _)) => time) {
+    if Probe(machine, watches, event).flip(now, time, step) is some(flip) { return flip }
+  }
+
+  none
+}
+
+// Keeps this ordinary step, unless a flip is in its way.
+pub fn approach(
+  machine: Machine,
+  watches: [Watch],
+  edit stepper: Stepper,
+  take step: Step,
+  until: F64,
+) -> Step {
+  now = machine.course(machine.point)
+  var careful = copy stepper
+  match first_flip(machine, watches, now, step) {
+    none => return step
+    some(:past_zero(reach)) => careful.proposed = reach
+    some(:at_zero(time, reach, effect)) => {
+      sliver = stepper.tolerance.clamp(finest_sliver, coarsest_sliver)
+      if (effect <= sliver or time <= machine.time_rounding())
+          and reach <= stepper.max_step
+          and straight_step(now.point, until, now.rates, least: reach) is some(last) {
+        return last
+      }
+
+      careful.proposed = time / 2.0
+      careful.tolerance = min(stepper.tolerance, error_share * max(effect, sliver))
+    }
+  }
+
+  // Some other rate may jump too abruptly for the finer tolerance. The ordinary step gets past it.
+  shorter = careful.step(now.point, until, at => machine.rates(at)) catch _ { return step }
+
+  stepper.proposed = careful.proposed
+  shorter
+}
