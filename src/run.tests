@@ -602,3 +602,9 @@ test "a speed that dies away or only touches zero doesn't cross, though another 
   )
   expect putt("{rates}; event rest when {quantity} falls").log() == ""
 }
+
+test "a ball that friction holds at rest doesn't keep crossing zero" {
+  story = putt("vx' = -1.2 * sign(vx); event rest when vx falls; event back when vx rises")
+  expect story.firings.size == 1 and story.log() == "rest@2.5"
+  expect story.outcome.ending == :diagnosed(:out_of_steps(3000))
+}
