@@ -608,3 +608,42 @@ test "a ball that friction holds at rest doesn't keep crossing zero" {
   expect story.firings.size == 1 and story.log() == "rest@2.5"
   expect story.outcome.ending == :diagnosed(:out_of_steps(3000))
 }
+
+test "a slip that ends crosses once, and flipping that goes on is diagnosed" (slide: Slide) {
+  action = each("", "\{ n := n + 1 }", "\{ vx := vx - 2 * slip }")
+  story = slide.play("""
+    event rest when slip ENDS {action}; event either when slip crosses
+    event back when slip STARTS \{ stop }
+    event too_late when slip ENDS if t > {slide.time()} + 1e-9 \{ stop }
+    """)
+  expect story.names() == ["rest", "either"]
+  expect story.outcome.ending is :diagnosed(_)
+}
+
+test "a ball that's struck again after it rests has each of its rests" (slide: Slide) {
+  story = slide.play(`
+    event rest when slip ENDS { n := n + 1 }
+    event strike when n - 0.5 rises { vx := rim + first_slip }
+    event done when n - 1.5 rises { stop }
+    `)
+  expect story.names() == ["rest", "strike", "rest", "done"]
+  expect story.outcome.point.time.is_near(2.0 * slide.time(), 1e-9)
+}
+
+test "a held ball that's let go has crossed only if it leaves the way that it came" {
+  (pull, expected) =
+    each((0.7, "rest@6 let_go@6.00001 on@6.00001"), (-0.3, "rest@2 let_go@2.00001"))
+  story = putt("""
+    vx' = {pull} - 1.2 * vy * sign(vx)
+    event rest when vx falls; event on when vx rises
+    event let_go when t - {3.0 / (1.2 - pull)} - 1e-5 rises \{ vy := 0 }
+    """)
+  expect story.log() == expected
+}
+
+test "a ball that begins at rest arrives only after it has been away" {
+  (pull, expected) = each(("0.7", ""), ("(if t < 1 then 1.7 else 0.7)", "rest@2"))
+  source = "state v = 0; mode m \{ v' = {pull} - 1.2 * sign(v); event rest when v WAY \{ stop } }"
+  settings = Settings { tolerance: 1e-12, step_limit: 3000 }
+  expect play(source.replace("WAY", each("falls", "crosses")), settings).log() == expected
+}
