@@ -1,6 +1,9 @@
 # Notes
 
 ## Open questions
+- Should `rest` fire for a ball that's held by friction from the start of its mode, as with a putt
+  at a speed of 0? It doesn't arrive with speed, so that's left as it was: `when vx falls` fires
+  uphill and on a few downhill slopes, never on level ground, and the other runs are diagnosed.
 - Should errors be kept from carrying a speed that dies away across zero? `vx' = -vx` never crosses,
   but `vx' = -30 * vx` does, once it's far below `--tolerance`, and so can a slip at its last bit.
   That's left as it was, since a model with smooth friction may be ending by such a crossing.
@@ -24,6 +27,8 @@
 
 ## Other rules
 - Staying at zero isn't a crossing. Nor is being turned back there by a rate that flips with time.
+- While a quantity that has arrived at a flip stays there, the tolerance is at most 1e-9. So flipping
+  that its event doesn't end is diagnosed at a loose `--tolerance` too.
 - The conditions of tied events are all read before any of them fires. A later one's resets see an
   earlier one's.
 - A reset that carries another event's quantity across zero is a crossing, unless the mode changes

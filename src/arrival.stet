@@ -9,6 +9,9 @@ import ./search
 import ./stepper { Step, Stepper, straight_step }
 import ./watch { Watch, legible_height }
 
+// The step to take. It's an arrival if it covers the last sliver.
+pub data Approach { step: Step, is_arrival: Bool = false }
+
 // A straight line is followed for this many steps. One isn't enough, because friction in a plane
 // grows stiff as the ball slows, and keeps each step to a small share of the time that's left.
 const sight = 256.0
@@ -109,9 +112,9 @@ fn first_flip(machine: Machine, watches: [Watch], now: Course, step: Step) -> Fl
   limit = sight * step.length
   horizon = now.ahead(limit)
   var coming = List<(F64, Size)>()
-  for event in 0..watches.size {
+  for event, watch in watches {
     probe = Probe(machine, watches, event)
-    if probe.is_past(horizon) {
+    if watch.footing == :free and probe.is_past(horizon) {
       rung = search.narrow(rungs, at => probe.is_past(now.ahead(limit * share_at(at))))
       coming.push((limit * share_at(rung), event))
     }
@@ -131,18 +134,19 @@ pub fn approach(
   edit stepper: Stepper,
   take step: Step,
   until: F64,
-) -> Step {
+) -> Approach {
+  if watches.all(watch => watch.footing != :free) { return Approach { step } }
   now = machine.course(machine.point)
   var careful = copy stepper
   match first_flip(machine, watches, now, step) {
-    none => return step
+    none => return Approach { step }
     some(:past_zero(reach)) => careful.proposed = reach
     some(:at_zero(time, reach, effect)) => {
       sliver = stepper.tolerance.clamp(finest_sliver, coarsest_sliver)
       if (effect <= sliver or time <= machine.time_rounding())
           and reach <= stepper.max_step
           and straight_step(now.point, until, now.rates, least: reach) is some(last) {
-        return last
+        return Approach { step: last, is_arrival: true }
       }
 
       careful.proposed = time / 2.0
@@ -151,8 +155,16 @@ pub fn approach(
   }
 
   // Some other rate may jump too abruptly for the finer tolerance. The ordinary step gets past it.
-  shorter = careful.step(now.point, until, at => machine.rates(at)) catch _ { return step }
+  shorter = careful.step(now.point, until, at => machine.rates(at)) catch _ {
+    return Approach { step }
+  }
 
   stepper.proposed = careful.proposed
-  shorter
+  Approach { step: shorter }
+}
+
+// Whether the quantity is moving away from zero as the step ends. Jitter is always being pushed
+// back.
+pub fn has_left(machine: Machine, watches: [Watch], event: Size, step: Step) -> Bool {
+  Probe(machine, watches, event).is_leaving_zero(step.end, sight * step.length)
 }

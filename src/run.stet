@@ -1,6 +1,6 @@
 // Runs a model: takes a step, cuts it at the earliest crossing, handles that, and goes on from
 // there.
-import ./arrival
+import ./arrival { Approach }
 import ./crossing
 import ./diagnosis { Diagnosis }
 import ./formula { Point }
@@ -138,22 +138,42 @@ fn Run.quantity(self, event: Event) -> Quantity {
 
 fn Run.advance(edit self, observe: fn(Happening)) {
   for at, value in @quantities() { @watches[at].relax(value) }
-  step = @next_step()
+  Approach { step, is_arrival } = @next_step()
+  for at in 0..@watches.size {
+    if @watches[at].footing != :free and arrival.has_left(@machine, @watches, at, step) {
+      @watches[at].footing = :free
+    }
+  }
+
   found = crossing.earliest(@machine, @watches, step, @settings.resolution)
   @machine.move_to(found?.point else step.end)
   @mode_times[@machine.mode] += @machine.point.time - step.start_time
   observe(:moved(Motion { mode: @machine.mode, step, end_time: @machine.point.time }))
 
   var crossed: List<Size> = found?.events else []
+  if is_arrival {
+    for at in crossed { @watches[at].footing = :stuck }
+  }
+
   while not crossed.is_empty() { crossed = @handle(crossed, observe) }
 }
 
-fn Run.next_step(edit self) -> Step {
+// Flipping that nothing ends runs out of steps at this tolerance. A loose one would step over it.
+const stuck_tolerance = 1e-9
+
+fn Run.next_step(edit self) -> Approach {
+  is_stuck = @watches.any(watch => watch.footing == :stuck)
+  @stepper.tolerance = if is_stuck {
+    min(@settings.tolerance, stuck_tolerance)
+  } else {
+    @settings.tolerance
+  }
+
   step = @stepper.step(@machine.point, @settings.until, at => @machine.rates(at)) catch breakdown {
     @step_over_edge(breakdown)
   }
 
-  if not (step.is_rough and @may_flip[@machine.mode]) { return step }
+  if not (step.is_rough and @may_flip[@machine.mode]) { return Approach { step } }
   arrival.approach(@machine, @watches, edit @stepper, step, @settings.until)
 }
 
@@ -200,8 +220,16 @@ fn Run.handle(edit self, crossed: [Size], observe: fn(Happening)) -> List<Size> 
   var carried = List<Size>()
   for at, value in @quantities() {
     quantity = @machine.active().events[at].quantity
+    if @watches[at].footing != :free
+        and value != before[at]
+        and @machine.quantity(quantity).is_clear_of_zero() {
+      @watches[at].footing = :free
+    }
+
     if not crossed.has(at) {
-      if value != before[at] and @watches[at].has_crossed(value) {
+      if value != before[at]
+          and @watches[at].footing != :stuck
+          and @watches[at].has_crossed(value) {
         carried.push(at)
       } else if @machine.reading(quantity, new_course).slope.sign()
           != @machine.reading(quantity, old_course).slope.sign() {

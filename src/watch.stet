@@ -20,7 +20,15 @@ pub type Watch {
   slack: F64 = 0.0,
   pub readonly rebound: Rebound? = none,
   hop: Hop? = none,
+  pub footing: Footing = :free,
 }
+
+// A quantity that a flipping rate holds at zero jitters there by the steps' errors, so it's marked
+// until it really moves away.
+pub type Footing =
+  | free
+  | resting  // It began its mode at zero, so it can cross but can't arrive.
+  | stuck    // It has arrived, and can do neither.
 
 // An event has sent the quantity from zero toward the other side, so it's sure to cross. Its value
 // can say when only if it gets as far as `least_height`.
@@ -66,12 +74,13 @@ pub fn Watch.new(direction: Direction, now: Quantity, has_goto: Bool = false) ->
     return Watch { side: side_of(now.value) }
   }
 
-  held(side, now.value).resumed(now)
+  footing: Footing = if now.is_leaving(side) { :free } else { :resting }
+  held(side, now.value, footing).resumed(now)
 }
 
 // The watch after an event that may have changed how the quantity is moving.
 pub fn Watch.resumed(self, now: Quantity) -> Watch {
-  var watch = Watch { side: @side, level: @level, slack: now.slack }
+  var watch = Watch { side: @side, level: @level, slack: now.slack, footing: @footing }
   if now.is_clear_of_zero() or @side == :neither { return watch }
   if now.is_rebounding() and @across(now.slope) > 0.0 {
     watch.rebound = Rebound { least_height: legible_height * now.blur }
@@ -141,8 +150,8 @@ fn Quantity.is_leaving(self, side: Side) -> Bool {
 }
 
 // Counts a value as on this side, even if it's a little past zero.
-fn held(side: Side, value: F64) -> Watch {
-  Watch { side, level: if side_of(value) == side { 0.0 } else { value } }
+fn held(side: Side, value: F64, footing: Footing = :free) -> Watch {
+  Watch { side, level: if side_of(value) == side { 0.0 } else { value }, footing }
 }
 
 // A NaN counts, so that the search stops where the quantity first has no value.
@@ -156,6 +165,7 @@ pub fn Watch.has_crossed(self, value: F64) -> Bool {
 
 // Like `has_crossed`, but asks for the slope if the value is lost in rounding during a hop.
 pub fn Watch.has_crossed_at(self, time: F64, value: F64, slope: fn() -> F64) -> Bool {
+  if @footing == :stuck { return value.is_nan() }
   if @hop is some(hop) and time < hop.end_time and hop.blurred.has(@distance_past(value)) {
     return @across(slope()) > hop.speed
   }
@@ -164,7 +174,7 @@ pub fn Watch.has_crossed_at(self, time: F64, value: F64, slope: fn() -> F64) -> 
 }
 
 pub fn Watch.may_cross(self, range: Bounds) -> Bool {
-  @has_crossed(range.low) or @has_crossed(range.high)
+  @footing != :stuck and (@has_crossed(range.low) or @has_crossed(range.high))
 }
 
 // Whether the next crossing is one that an event with this direction waits for.
@@ -196,13 +206,13 @@ fn Watch.onward(self, crossed_at: F64) -> Side {
 
 // The watch after a crossing that no reset had a bearing on.
 pub fn Watch.passed(self, now: Quantity) -> Watch {
-  held(@onward(now.value), now.value).resumed(now)
+  held(@onward(now.value), now.value, @footing).resumed(now)
 }
 
 // The watch after a crossing at the value `crossed_at`, where resets acted on the quantity.
 pub fn Watch.after_resets(self, crossed_at: F64, now: Quantity) -> Watch {
-  if now.is_clear_of_zero() { return Watch { side: side_of(now.value) } }
+  if now.is_clear_of_zero() { return Watch { side: side_of(now.value), footing: @footing } }
   is_put_back = now.value != crossed_at and side_of(now.value) == @side
   is_turned_back = is_put_back or not now.is_leaving(@side)
-  held(if is_turned_back { @side } else { @onward(crossed_at) }, now.value).resumed(now)
+  held(if is_turned_back { @side } else { @onward(crossed_at) }, now.value, @footing).resumed(now)
 }
