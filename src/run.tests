@@ -647,3 +647,9 @@ test "a ball that begins at rest arrives only after it has been away" {
   settings = Settings { tolerance: 1e-12, step_limit: 3000 }
   expect play(source.replace("WAY", each("falls", "crosses")), settings).log() == expected
 }
+
+test "a putt up a steep hill turns, though its friction flips too abruptly for the tolerance" {
+  source = `state v = 4000; mode roll { v' = -130 - 120 * sign(v); event turn when v falls }`
+  story = play(source, Settings { tolerance: 1e-14 })
+  expect story.outcome.ending == :time_up and story.log() == "turn@16"
+}
