@@ -510,11 +510,11 @@ type Slide {
 fn Slide.time(self) -> F64 { F64(@milliseconds) / 1000.0 }
 
 // In `events`, ENDS is the way that the slip goes to zero, and STARTS is the other.
-fn Slide.play(self, events: Str) -> Story {
+fn Slide.play(self, events: Str, uphill_by: Int = 0) -> Story {
   unit = F64(10.0).powi(@magnitude)
   (way, ends, starts) = if @is_backward { (-1, "rises", "falls") } else { (1, "falls", "rises") }
   source = """
-    let friction = 1.2 * {unit}; let pull = {way * @tilt} / 100 * friction
+    let friction = 1.2 * {unit}; let pull = {way * (@tilt - uphill_by)} / 100 * friction
     let first_slip = ({way} * friction - pull) * {@time()}
     state x = 0; state vx = first_slip; state rim = 0; state n = 0
     let slip = vx - rim
@@ -652,4 +652,14 @@ test "a putt up a steep hill turns, though its friction flips too abruptly for t
   source = `state v = 4000; mode roll { v' = -130 - 120 * sign(v); event turn when v falls }`
   story = play(source, Settings { tolerance: 1e-14 })
   expect story.outcome.ending == :time_up and story.log() == "turn@16"
+}
+
+test "a slip turns once on any hill that's too steep to hold the ball" (slide: Slide) {
+  story = slide.play("event turn when slip crosses", uphill_by: 200)
+  expect story.outcome.ending == :time_up and story.names() == ["turn"]
+
+  // An ordinary step takes it across, so the time is only as good as the tolerance.
+  slowing = 1.2 * F64(10.0).powi(slide.magnitude) * F64(300 - slide.tilt) / 100.0
+  error = 300.0 * slide.accuracy.tolerance * (1.0 / slowing + slide.time())
+  expect story.firings[0].before.time.is_near(slide.time(), error)
 }
