@@ -178,17 +178,17 @@ fn Run.next_step(edit self) -> Approach {
 }
 
 // A rate such as `depth^1.5` has no value past the event that ends its mode, so ordinary steps
-// close in on that event and never reach it. A straight step covers the last sliver, if an event is
-// there.
+// close in on that event and never reach it. So they do if a rate jumps there by too much for the
+// tolerance. A straight step covers the last sliver, if an event is there.
 fn Run.step_over_edge(self, breakdown: Breakdown) -> Step {
   name = @machine.model.states[breakdown.state].name
-  if not breakdown.is_undefined { fail Diagnosis.too_abrupt(name) }
   rates = @machine.rates(@machine.point)
   if stepper.straight_step(@machine.point, @settings.until, rates) is some(step)
       and crossing.earliest(@machine, @watches, step, @settings.resolution) is not none {
     return step
   }
 
+  if not breakdown.is_undefined { fail Diagnosis.too_abrupt(name) }
   fail Diagnosis.undefined_rate(name)
 }
 
