@@ -164,7 +164,9 @@ pub fn approach(
 }
 
 // Whether the quantity is moving away from zero as the step ends. Jitter is always being pushed
-// back.
+// back, unless it's within a rounding error of zero.
 pub fn has_left(machine: Machine, watches: [Watch], event: Size, step: Step) -> Bool {
-  Probe(machine, watches, event).is_leaving_zero(step.end, sight * step.length)
+  probe = Probe(machine, watches, event)
+  probe.is_leaving_zero(step.end, sight * step.length)
+    and probe.distance_past(step.end).abs() > machine.blur(probe.quantity)
 }

@@ -609,7 +609,7 @@ test "a ball that friction holds at rest doesn't keep crossing zero" {
   expect story.outcome.ending == :diagnosed(:out_of_steps(3000))
 }
 
-test "a slip that ends crosses once, and flipping that goes on is diagnosed" (slide: Slide) {
+fn expect_one_crossing(slide: Slide) {
   action = each("", "\{ n := n + 1 }", "\{ vx := vx - 2 * slip }")
   story = slide.play("""
     event rest when slip ENDS {action}; event either when slip crosses
@@ -625,6 +625,20 @@ test "a slip that ends crosses once, and flipping that goes on is diagnosed" (sl
   } else {
     expect story.outcome.ending is :diagnosed(_)
   }
+}
+
+test "a slip that ends crosses once, and flipping that goes on is diagnosed" (slide: Slide) {
+  expect_one_crossing(slide)
+}
+
+test "a slip crosses once though its friction flips a last bit away from its zero" {
+  expect_one_crossing(Slide {
+    tilt: 3,
+    milliseconds: 1,
+    friction: :rescaled,
+    accuracy: :finest,
+    skids: true,
+  })
 }
 
 test "a ball that's struck again after it rests has each of its rests" (slide: Slide) {
