@@ -14,6 +14,19 @@ examples=$(dirname "$0")/../examples
 seq 500 -1 1 | sed 's/^/e/' > expected
 tail -n +2 log | cut -d, -f2 | diff expected -
 
+# So do 100 downhill putts, each of which rests once.
+{
+  for n in $(seq 100); do echo "state v$n = 3 - $n / 1e7; state on$n = 1"; done
+  echo "mode wide {"
+  for n in $(seq 100); do
+    echo "v$n' = on$n * (0.7 - 1.2 * sign(v$n)); event e$n when v$n falls { on$n := 0 }"
+  done
+  echo "}"
+} > putts.model
+"$PROGRAM" events putts.model --until 7 --csv > log
+seq 100 -1 1 | sed 's/^/e/' > expected
+tail -n +2 log | cut -d, -f2 | diff expected -
+
 # This ball bounces over 100,000 times before its bounces are too small to tell apart.
 code=0
 "$PROGRAM" events "$examples/drop.model" --set restitution=0.9999 --until 1e5 > log 2> errors || code=$?
