@@ -27,8 +27,8 @@
 
 ## Other rules
 - Staying at zero isn't a crossing. Nor is being turned back there by a rate that flips with time.
-- While a quantity that has arrived at a flip stays there, the tolerance is at most 1e-9. So flipping
-  that its event doesn't end is diagnosed at a loose `--tolerance` too.
+- While a quantity that has arrived at a flip stays there, the tolerance is at most 1e-9. So
+  flipping that its event doesn't end is diagnosed at a loose `--tolerance` too.
 - The conditions of tied events are all read before any of them fires. A later one's resets see an
   earlier one's.
 - A reset that carries another event's quantity across zero is a crossing, unless the mode changes
