@@ -60,19 +60,55 @@ pub fn Formula.varies(self) -> Bool { @nodes.any(node => node is :time | :state(
 
 pub fn Formula.reads(self, state: Size) -> Bool { @nodes.has(:state(state)) }
 
-// Whether the value may jump as the state changes, as `sign(vx)` and `vx / abs(vx)` do.
+// Whether a state variable goes into this node's value.
+spec fn is_from_state(nodes: [Node], at: Int) -> Bool {
+  decreases at
+
+  0 <= at < nodes.size and match nodes[at] {
+    :constant(_) | :time | :parameter(_) => false
+    :state(_) => true
+    :unary(_, x) => x < at and is_from_state(nodes, x)
+    :binary(_, x, y) => (x < at and is_from_state(nodes, x)) or (y < at and is_from_state(nodes, y))
+    :choice(x, y, z) => (x < at and is_from_state(nodes, x))
+      or (y < at and is_from_state(nodes, y))
+      or (z < at and is_from_state(nodes, z))
+  }
+}
+
+// Whether the node only adds or multiplies what comes from the state, or takes its sine or cosine.
+spec fn is_smooth(nodes: [Node], node: Node) -> Bool {
+  node is :state(_) | :unary(:negate | :sin | :cos, _) | :binary(:add | :subtract | :multiply, _, _)
+    or (node is :binary(:divide, _, divisor) and not is_from_state(nodes, divisor))
+    or (node is :binary(:power, _, exponent)
+      and nodes.get(exponent) is some(:constant(power))
+      and (power == 2.0 or power == 3.0 or power == 4.0))
+}
+
+// Whether the value may jump as the state changes, as `sign(vx)` does. Nearly any operator can be
+// made to, as in `tanh(1e30 * vx)`, so this lists the few that can't. A wrong yes only costs time.
 pub fn Formula.may_flip(self) -> Bool {
+  claim result
+    == any at, node in @nodes { is_from_state(@nodes, at) and not is_smooth(@nodes, node) }
+
   var has_state = List<Bool>()
-  for node in @nodes {
+  for at, node in @nodes {
+    invariant has_state.size == at
+    invariant every done in 0..at { has_state[done] == is_from_state(@nodes, done) }
+    invariant every done in 0..at {
+      not is_from_state(@nodes, done) or is_smooth(@nodes, @nodes[done])
+    }
+
     has_state.push(node is :state(_) or node.operands().any(operand => has_state[operand]))
-    may_flip = match node {
-      :unary(:sign, x) | :binary(:divide, _, x) => has_state[x]
-      :binary(:less | :at_most | :atan2, x, y) => has_state[x] or has_state[y]
-      :binary(:power, x, y) => has_state[x] and not (@nodes[y] is :constant(power) and power >= 0.0)
+    prove has_state[at] == is_from_state(@nodes, at)
+    is_safe = match node {
+      :state(_) | :unary(:negate | :sin | :cos, _) => true
+      :binary(:add | :subtract | :multiply, _, _) => true
+      :binary(:divide, _, y) => not has_state[y]
+      :binary(:power, _, y) => @nodes[y] is :constant(power) and [2.0, 3.0, 4.0].has(power)
       else => false
     }
 
-    if may_flip { return true }
+    if has_state[at] and not is_safe { return true }
   }
 
   false

@@ -482,6 +482,10 @@ table Friction | direction: Str {
   if_above     | `(if slip > 0 then 1 else -1)`
   if_below     | `(if vx < rim then -1 else 1)`
   rescaled     | `sign(vx / 3 - rim / 3)`
+  logarithm    | `slip * exp(-ln(abs(slip)))`
+  exponent     | `(1 - 2 * 0^max(slip, 0))`
+  clamped      | `min(max(1e30 * slip, -1), 1)`
+  no_width     | `tanh(slip / 1e-300)`
 }
 
 table Accuracy | tolerance: F64 {
@@ -533,6 +537,11 @@ test "an event fires when friction ends a slip, on any slope that holds the ball
   story = slide.play("event rest when slip {each("ENDS", "crosses")} \{ stop }")
   expect story.outcome.ending == :stopped("rest")
   expect story.outcome.point.time.is_near(slide.time(), 1e-10)
+}
+
+test "a downhill putt rests however its friction is written" {
+  slide = Slide { tilt: 58, milliseconds: 6000, friction: each(Friction.all) }
+  expect slide.play(`event rest when slip falls { stop }`).log() == "rest@6"
 }
 
 test "a crossing just before a slip ends comes first, and one just after doesn't" (slide: Slide) {
