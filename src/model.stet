@@ -49,10 +49,12 @@ pub fn Model.event_names(self) -> List<Text> {
   @modes.flat_map(mode => mode.events.map(event => event.name))
 }
 
+pub fn Event.resets_part_of(self, formula: Formula) -> Bool {
+  @resets.any(reset => formula.reads(reset.state))
+}
+
 // Whether the event's resets can change a quantity, or its slope in this mode.
 pub fn Event.acts_on(self, quantity: Formula, mode: Mode) -> Bool {
-  @resets.any(reset => {
-    quantity.reads(reset.state)
-      or mode.rates.any(rate => quantity.reads(rate.state) and rate.formula.reads(reset.state))
-  })
+  @resets_part_of(quantity)
+    or mode.rates.any(rate => quantity.reads(rate.state) and @resets_part_of(rate.formula))
 }

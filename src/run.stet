@@ -155,7 +155,11 @@ fn Run.advance(edit self, observe: fn(Happening)) {
     for at in crossed { @watches[at].footing = :stuck }
   }
 
-  while not crossed.is_empty() { crossed = @handle(crossed, observe) }
+  var were_carried = false
+  while not crossed.is_empty() {
+    crossed = @handle(crossed, were_carried, observe)
+    were_carried = true
+  }
 }
 
 // Flipping that nothing ends runs out of steps at this tolerance. A loose one would step over it.
@@ -204,9 +208,14 @@ fn Run.is_due(self, at: Size) -> Bool {
   truth == 1.0
 }
 
-// Handles the events whose quantities have just crossed together. Returns those whose quantities
-// the resets then carried across zero.
-fn Run.handle(edit self, crossed: [Size], observe: fn(Happening)) -> List<Size> {
+// Handles the events whose quantities have just crossed together, or were carried across by resets.
+// Returns those whose quantities these events' resets then carried across zero.
+fn Run.handle(
+  edit self,
+  crossed: [Size],
+  were_carried: Bool,
+  observe: fn(Happening),
+) -> List<Size> {
   (before, old_course) = (@quantities(), @machine.course(@machine.point))
 
   // Every condition is read first, so that a bounce can't make a tied landing look gentle.
@@ -236,7 +245,19 @@ fn Run.handle(edit self, crossed: [Size], observe: fn(Happening)) -> List<Size> 
         @watches[at] = @watches[at].resumed(@quantity(@machine.active().events[at]))
       }
     } else if due.any(event => event.acts_on(quantity, @machine.active())) {
-      @watches[at] = @watches[at].after_resets(before[at], @machine.quantity(quantity))
+      now = @machine.quantity(quantity)
+      name = @machine.active().events[at].name
+      is_carried_back = were_carried
+        and before[at] * value < 0.0
+        and now.is_clear_of_zero()
+        and not due.any(event => event.name == name and event.resets_part_of(quantity))
+
+      if is_carried_back {
+        @watches[at] = Watch.by_sign(before[at])
+        carried.push(at)
+      } else {
+        @watches[at] = @watches[at].after_resets(before[at], now)
+      }
     } else {
       @watches[at] = @watches[at].passed(@machine.quantity(quantity))
     }

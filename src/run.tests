@@ -60,6 +60,13 @@ test "a reset can carry another event's quantity across zero, but not its own" {
     == "a@4 b@4 a@8 b@8"
 }
 
+test "a quantity that one reset carries across zero, and another carries back, crosses twice" {
+  resets = `event a when x - 7 rises { x := 0 }; event b when x - 2 falls { x := 3 }`
+  expect climb("{resets}; event c when x - 1 rises").log() == "c@1 a@7 b@7 c@7"
+  expect climb("{resets}; event c when x - 1 crosses").log() == "c@1 a@7 b@7 c@7 c@7"
+  expect climb(resets.replace("falls", "crosses if t > 3")).log() == "a@7 b@7"
+}
+
 test "a crossing with no speed fires once" {
   expect climb(`event a when (x - 1)^3 rises { n := n + 1 }`).log() == "a@1"
 }

@@ -59,10 +59,13 @@ pub const legible_height = 1e3
 // the rebound from it can still be told from none.
 const legible_speed = 1e5
 
+// Watches a quantity whose sign says which side it's on.
+pub fn Watch.by_sign(value: F64) -> Watch { Watch { side: side_of(value) } }
+
 // Starts watching a quantity as its mode begins. If its event has a `goto`, a rebound that's
 // passing through the mode may depend on it to get any further.
 pub fn Watch.new(direction: Direction, now: Quantity, has_goto: Bool = false) -> Watch {
-  if now.is_clear_of_zero() { return Watch { side: side_of(now.value) } }
+  if now.is_clear_of_zero() { return Watch.by_sign(now.value) }
   side: Side = match direction {
     :falls => :above
     :rises => :below
@@ -70,9 +73,7 @@ pub fn Watch.new(direction: Direction, now: Quantity, has_goto: Bool = false) ->
   }
 
   has_passed = Watch { side }.has_crossed(now.value) and now.is_leaving(side)
-  if has_passed and not (now.is_rebounding() and has_goto) {
-    return Watch { side: side_of(now.value) }
-  }
+  if has_passed and not (now.is_rebounding() and has_goto) { return Watch.by_sign(now.value) }
 
   footing: Footing = if now.is_leaving(side) { :free } else { :resting }
   held(side, now.value, footing).resumed(now)
