@@ -114,7 +114,7 @@ fn Run.quantity(self, event: Event) -> Quantity {
   now = @machine.quantity(event.quantity)
   if now.is_clear_of_zero() { return now }
   if @jolts.is_empty() and now.value == 0.0 { return Quantity { ..now, launch: now.slope } }
-  var value = now.value
+  var value = now.value, is_overwritten = false
   for _, jolt in reverse @jolts {
     elapsed = @machine.point.time - jolt.after.point.time
     before = @machine.reading(event.quantity, jolt.before)
@@ -129,7 +129,10 @@ fn Run.quantity(self, event: Event) -> Quantity {
       return Quantity { ..now, slope, launch: after.slope }
     }
 
-    if is_same_moment and before.value * after.value < 0.0 { value = after.value }
+    // A value that a later reset has replaced says nothing of where the quantity is now.
+    is_current = is_same_moment and not is_overwritten and after.value.abs() <= now.slack
+    if is_current and before.value * after.value < 0.0 { value = after.value }
+    if before.value != after.value { is_overwritten = true }
     if jolt.is_of(@machine.mode, event) { break }  // An event fires once for each launch.
   }
 

@@ -404,6 +404,17 @@ test "a crossing that ends one mode doesn't fire again in the next" {
     .starts_with("land@1 lift_off@1 land@2 lift_off@2 ")
 }
 
+test "a quantity that's turned and then reset to zero begins its next mode at zero" {
+  events = `
+    event land when y falls { REBOUND }
+    event stick when vy rises { vy := 0; goto sink } }
+    mode sink { vy' = PULL; event either when vy crosses; event away when vy WAY
+    `
+  (pull, way) = each(("-1", "falls"), ("1", "rises"))
+  expect drop_ball(0.5, 0.0, 0.0, events.replace("PULL", pull).replace("WAY", way)).log()
+    == "land@1 stick@1 away@1"
+}
+
 test "a quantity that's dying away as a mode begins isn't a rebound" {
   expect play(`
     state x = 1
