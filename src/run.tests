@@ -415,6 +415,25 @@ test "a quantity that's turned and then reset to zero begins its next mode at ze
     == "land@1 stick@1 away@1"
 }
 
+test "a ball that's stopped on the ground and then lifted hasn't crossed in its new mode" {
+  events = `
+    event land when height falls { vy := 0; goto lift } }
+    mode lift { y' = vy; vy' = 1; event through when height crosses
+    `
+  expect drop_ball(0.0, each(0.0, 12.5), 0.0, events).log() == "land@1"
+}
+
+test "a quantity on neither side is still on neither after a reset to exactly zero" {
+  events = `
+    event land when y falls { goto still } }
+    mode still {
+      event tidy when t - 2 rises { y := 0 }; event move when t - 3 rises { y := PLACE }
+      event through when y crosses
+    `
+  expect drop_ball(0.0, 0.0, 0.0, events.replace("PLACE", each("1", "-1"))).log()
+    == "land@1 tidy@2 move@3"
+}
+
 test "a quantity that's dying away as a mode begins isn't a rebound" {
   expect play(`
     state x = 1

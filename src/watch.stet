@@ -119,8 +119,8 @@ pub fn Watch.across(self, amount: F64) -> F64 {
 
 pub fn Watch.distance_past(self, value: F64) -> F64 { @across(value - @level) }
 
-fn side_of(value: F64) -> Side {
-  if value > 0.0 { :above } else if value < 0.0 { :below } else { :neither }
+fn side_of(value: F64, level: F64 = 0.0) -> Side {
+  if value > level { :above } else if value < level { :below } else { :neither }
 }
 
 pub fn Quantity.is_clear_of_zero(self) -> Bool { @value.abs() > @slack }
@@ -201,7 +201,7 @@ fn Watch.onward(self, crossed_at: F64) -> Side {
   match @side {
     :above => :below
     :below => :above
-    :neither => side_of(crossed_at)
+    :neither => if crossed_at == 0.0 { :neither } else { side_of(crossed_at, @level) }
   }
 }
 
