@@ -49,6 +49,8 @@ pub fn Model.event_names(self) -> List<Text> {
   @modes.flat_map(mode => mode.events.map(event => event.name))
 }
 
+pub fn Event.only_logs(self) -> Bool { @sequel == :stay and @resets.is_empty() }
+
 pub fn Event.resets_part_of(self, formula: Formula) -> Bool {
   @resets.any(reset => formula.reads(reset.state))
 }

@@ -46,7 +46,7 @@ type Run {
   may_flip: List<Bool>,                     // This says which modes have a rate that may flip.
   watches: List<Watch> = [],                // There's one for each event of the active mode.
   paces: Map<(Size, Text), Paces> = Map(),  // The key is an event's mode and name.
-  jolts: List<Jolt> = [],                   // This has each event's latest, oldest first.
+  jolts: List<Jolt> = [],                   // This has each event's last ones, oldest first.
   stopped_by: Text? = none,
 }
 
@@ -119,11 +119,12 @@ fn Run.quantity(self, event: Event) -> Quantity {
     elapsed = @machine.point.time - jolt.after.point.time
     before = @machine.reading(event.quantity, jolt.before)
     after = @machine.reading(event.quantity, jolt.after)
-    if not elapsed <= now.longest_hop(after.slope) { break }
+    is_same_moment = elapsed <= @machine.time_rounding()
+    has_been_clear = not is_same_moment and after.value.abs() > now.slack
+    if has_been_clear or not elapsed <= now.longest_hop(after.slope) { break }
 
     // A mode that's left at once still lasts a rounding error. That mustn't use up a slight
     // rebound, whether the quantity is the ball's height or its speed.
-    is_same_moment = elapsed <= @machine.time_rounding()
     if now.heading(before.slope) != now.heading(after.slope) {
       slope = if is_same_moment { after.slope } else { now.slope }
       return Quantity { ..now, slope, launch: after.slope }
@@ -247,6 +248,9 @@ fn Run.handle(
           != @machine.reading(quantity, old_course).slope.sign() {
         @watches[at] = @watches[at].resumed(@quantity(@machine.active().events[at]))
       }
+
+      // No step will start from the value that was replaced, so it's only seen here.
+      if value != before[at] { @watches[at].restore_zero(before[at]) }
     } else if due.any(event => event.acts_on(quantity, @machine.active())) {
       now = @machine.quantity(quantity)
       name = @machine.active().events[at].name
@@ -281,11 +285,16 @@ fn Run.fire(edit self, event: Event, observe: fn(Happening)) {
     after: @machine.point,
   }))
 
-  @jolts.retain(earlier => not earlier.is_of(mode, event))
+  // An earlier firing at this same moment may be the one that turned a quantity, so it's kept.
+  moment = @machine.point.time - @machine.time_rounding()
+  @jolts.retain(earlier => {
+    not earlier.is_of(mode, event) or (earlier.after.point.time >= moment and not event.only_logs())
+  })
+
   @jolts.push(Jolt { mode, event: event.name, before, after: @machine.course(@machine.point) })
 
   // An event that only logs can't hold time back, and shouldn't be blamed for one that does.
-  if event.sequel != :stay or not event.resets.is_empty() { @check_pace(mode, event.name) }
+  if not event.only_logs() { @check_pace(mode, event.name) }
   @stepper.restart()
   match event.sequel {
     :stay => {}

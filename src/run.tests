@@ -434,6 +434,16 @@ test "a quantity on neither side is still on neither after a reset to exactly ze
     == "land@1 tidy@2 move@3"
 }
 
+test "a turn that was far from zero isn't a rebound when the quantity is put there later" {
+  story = play(`
+    state y = 1; state vy = -1
+    mode a { y' = vy; event turn when t - 0.5 rises { vy := 1e-12; goto b } }
+    mode b { y' = vy; vy' = -1; event put when t - 1 rises { y := 0; goto c } }
+    mode c { y' = vy; event through when y crosses }
+    `)
+  expect story.log() == "turn@0.5 put@1"
+}
+
 test "a quantity that's dying away as a mode begins isn't a rebound" {
   expect play(`
     state x = 1

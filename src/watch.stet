@@ -187,9 +187,14 @@ pub fn Watch.is_armed(self, direction: Direction) -> Bool {
   }
 }
 
-// Goes back to the true zero once the quantity is clear of it.
-pub fn Watch.relax(edit self, value: F64) {
+// Goes back to the true zero once the quantity has been on its own side of it.
+pub fn Watch.restore_zero(edit self, value: F64) {
   if side_of(value) == @side { @level = 0.0 }
+}
+
+// Also forgets a rebound or a hop once the quantity is clear.
+pub fn Watch.relax(edit self, value: F64) {
+  @restore_zero(value)
   if value.abs() > @slack {
     @rebound = none
     @hop = none
