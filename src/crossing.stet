@@ -11,7 +11,8 @@ import ./stepper { Step }
 import ./watch { Watch }
 
 // The point just after the crossing, and the active mode's events whose quantities crossed there.
-pub data Crossing { point: Point, events: List<Size> }
+// That's at this tick of this cell, when the cells cover the step as far as the fraction `reach`.
+pub data Crossing { point: Point, events: List<Size>, reach: F64, cell: Size, tick: Int }
 
 // A fraction of a step can't tell more positions than this apart.
 const finest_division = 1 << 52
@@ -26,9 +27,20 @@ type Scan {
   reach: F64 = 1.0,
 }
 
-fn Scan.cell_end(self, cell: Int) -> F64 { F64(cell) / F64(@cells) * @reach }
+fn Scan.new(machine: Machine, watches: [Watch], step: Step, resolution: F64) -> Scan {
+  claim result.cells >= 1 and identical(result.reach, 1.0)
+  claim result.cells == finest_division or not F64(result.cells) < step.length / resolution
+
+  cells = (step.length / resolution).ceil().to_int_clamped(1, finest_division)
+  Scan { machine, watches, step, cells }
+}
+
+fn Scan.cell_end(self, cell: Int) -> F64 {
+  if cell == @cells { @reach } else { F64(cell) / F64(@cells) * @reach }
+}
 
 fn Scan.tick(self, cell: Int, tick: Int) -> F64 {
+  if tick == finest_division { return @cell_end(cell) }
   (F64(cell) - 1.0 + F64(tick) / F64(finest_division)) / F64(@cells) * @reach
 }
 
@@ -44,6 +56,10 @@ fn Scan.has_crossed(self, event: Size, point: Point) -> Bool {
   @watches[event].has_crossed_at(point.time, @value(event, point), () => @slope(event, point))
 }
 
+fn Scan.has_crossed_by(self, event: Size, cell: Int, tick: Int) -> Bool {
+  @has_crossed(event, @step.at(@tick(cell, tick)))
+}
+
 fn Scan.is_heading_back(self, event: Size, fraction: F64) -> Bool {
   @watches[event].across(@slope(event, @step.at(fraction))) < 0.0
 }
@@ -51,10 +67,15 @@ fn Scan.is_heading_back(self, event: Size, fraction: F64) -> Bool {
 // How far into the step to search, so as to end while this event's rebound shows. It's 0 if the
 // rebound turns back without ever showing, and 1 if it needs no help.
 fn Scan.reach_for(self, event: Size) -> F64 {
+  claim result == 0.0 or result == 1.0 or Scan { ..self, reach: result }.ends_past(event)
+  claim if result != 1.0 { is_rebounding(@watches[event]) }
+
   watch = @watches[event]
   rebound = watch.rebound else return 1.0
+  if watch.footing == :stuck { return 1.0 }
   var fraction = [@cell_end(1), 1.0].first_where(at => @is_heading_back(event, at)) else return 1.0
-  while watch.distance_past(@value(event, @step.at(fraction))) <= rebound.least_height {
+  while watch.distance_past(@value(event, @step.at(fraction))) <= rebound.least_height
+      or not @has_crossed(event, @step.at(fraction)) {
     if fraction == 0.0 or not @is_heading_back(event, fraction) { return 0.0 }
     fraction /= 2.0
   }
@@ -64,6 +85,13 @@ fn Scan.reach_for(self, event: Size) -> F64 {
 
 // The events whose quantities have crossed at the end of a cell.
 fn Scan.crossed_by(self, cell: Int) -> List<Size> {
+  claim every event in result { event < @watches.size }
+  claim every event in 0..@watches.size {
+    result.has(event) == @is_past(event, cell, finest_division)
+  }
+
+  claim is_in_order(result)
+
   point = @step.at(@cell_end(cell))
   var crossed = List<Size>()
   for event in 0..@watches.size {
@@ -73,44 +101,207 @@ fn Scan.crossed_by(self, cell: Int) -> List<Size> {
   crossed
 }
 
+// Whether the bounds leave room for this event's quantity to cross between the ends of two cells.
+fn Scan.is_in_doubt(self, event: Size, from: Int, to: Int) -> Bool {
+  quantity = @machine.active().events[event].quantity
+  range = bounds.along(quantity, @machine.parameters, @step, @cell_end(from), @cell_end(to))
+  @watches[event].may_cross(range)
+}
+
 fn Scan.may_cross(self, from: Int, to: Int) -> Bool {
-  for at, event in @machine.active().events {
-    range = bounds.along(event.quantity, @machine.parameters, @step, @cell_end(from), @cell_end(to))
-    if @watches[at].may_cross(range) { return true }
+  claim result or every event in 0..@watches.size { not @is_past(event, to, finest_division) }
+  claim result or every event in 0..@watches.size { not @is_in_doubt(event, from, to) }
+
+  for event in 0..@watches.size {
+    if @is_in_doubt(event, from, to) { return true }
   }
 
   // The end is tested too, since the bounds may be short by a rounding error.
   not @crossed_by(to).is_empty()
 }
 
-fn Scan.locate(self, event: Size, cell: Int) -> Candidate {
-  position = search.narrow(finest_division, at => @has_crossed(event, @step.at(@tick(cell, at))))
+fn Scan.locate(self, event: Size, cell: Size) -> Candidate {
+  claim result.event == event
+  claim if @is_past(event, cell, finest_division) { @crosses_at(event, cell, result.position) }
+
+  position = search.narrow(finest_division, tick => @has_crossed_by(event, cell, tick))
+  proof {
+    unfold @is_past(event, cell, finest_division)
+    unfold @is_short(event, cell, position)
+    unfold @is_past(event, cell, position - 1)
+  }
+
   Candidate { event, position }
 }
 
+fn Scan.first_in(self, cell: Size) -> Crossing {
+  claim result.cell == cell and identical(result.reach, @reach)
+  claim @is_first_in_cell(result)
+  claim not result.events.is_empty() and is_in_order(result.events)
+
+  crossed = @crossed_by(cell)
+  candidates = crossed.map(event => @locate(event, cell))
+  prove every at in 0..crossed.size {
+    candidates[at].event == crossed[at] and @crosses_at(crossed[at], cell, candidates[at].position)
+  }
+
+  winners = search.earliest(candidates)
+  (events, tick) = (winners.map(winner => winner.event), winners[0].position)
+  prove every winner in winners {
+    winner.position == tick and @crosses_at(winner.event, cell, tick)
+  }
+
+  prove every other in candidates { other.position >= tick }
+  prove every other in candidates { events.has(other.event) or other.position > tick }
+  prove every other in candidates {
+    other.position == tick or not @is_past(other.event, cell, other.position - 1)
+  }
+
+  prove every other in candidates {
+    events.has(other.event) or not @stays_past(other.event, cell, tick)
+  }
+
+  prove every at in 0..crossed.size {
+    events.has(crossed[at]) or not @stays_past(crossed[at], cell, tick)
+  }
+
+  Crossing { point: @step.at(@tick(cell, tick)), events, reach: @reach, cell, tick }
+}
+
+fn Scan.first_cell(self) -> Size? {
+  claim if result is some(cell) { 1 <= cell <= @cells }
+  claim if @has_right_bounds() { @is_quiet_for((result else (@cells + 1)) - 1) }
+  claim if result is none and @cells > 0 and @can_test_end() {
+    every event in 0..@watches.size { not @ends_past(event) }
+  }
+
+  try search.first_crossed(
+    @cells,
+    cell => not @crossed_by(cell).is_empty(),
+    (from, to) => @may_cross(from, to),
+  )
+}
+
 pub fn earliest(machine: Machine, watches: [Watch], step: Step, resolution: F64) -> Crossing? {
-  cells = (step.length / resolution).ceil().to_int_clamped(1, finest_division)
-  whole = Scan { machine, watches, step, cells }
+  spec grid = Scan(machine, watches, step, resolution)
+  spec searched = Scan { ..grid, reach: result?.reach else 1.0 }
+
+  // Each event is listed once, in the order written.
+  claim if result is some(found) { not found.events.is_empty() and is_in_order(found.events) }
+
+  claim if result is some(found) and found.reach != 0.0 {
+    1 <= found.cell <= searched.cells
+      and searched.is_first_in_cell(found)
+      and (searched.is_quiet_for(found.cell - 1) or not searched.has_right_bounds())
+  }
+
+  // Only a rebound crosses without showing it, and nothing is earlier than that.
+  claim if result is some(found) and found.reach == 0.0 {
+    identical(found.point, step.at(0.0))
+      and every event in found.events { event < watches.size and is_rebounding(watches[event]) }
+  }
+
+  // If none is found, the whole step was searched, and nothing is past zero as the next begins.
+  spec is_testable = every fraction: F64 { Scan { ..grid, reach: fraction }.can_test_end() }
+  claim if result is none and is_testable and searched.has_right_bounds() {
+    searched.is_quiet_for(searched.cells)
+  }
+
+  claim if result is none and is_testable {
+    identical(step.at(searched.tick(searched.cells, finest_division)), step.end)
+      and every event in 0..watches.size { not searched.ends_past(event) }
+  }
+
+  whole = Scan(machine, watches, step, resolution)
   var reach = 1.0, unseen = List<Size>()
   for event in 0..watches.size {
+    invariant is_in_order(unseen)
+      and every other in unseen { other < event and is_rebounding(watches[other]) }
+    invariant reach != 0.0
+    invariant identical(reach, 1.0)
+      or any other in 0..event { Scan { ..whole, reach }.ends_past(other) }
+
     needed = whole.reach_for(event)
-    if needed == 0.0 { unseen.push(event) }
-    reach = min(reach, needed)
+    if needed == 0.0 { unseen.push(event) } else if needed < reach { reach = needed }
   }
 
   // A rebound that never shows crosses as it starts, while it's still on its way.
-  if not unseen.is_empty() { return Crossing { point: step.at(0.0), events: unseen } }
+  if not unseen.is_empty() {
+    return Crossing { point: step.at(0.0), events: unseen, reach: 0.0, cell: 0, tick: 0 }
+  }
 
   scan = Scan { ..whole, reach }
-  cell = try search.first_crossed(
-    cells,
-    at => not scan.crossed_by(at).is_empty(),
-    (from, to) => scan.may_cross(from, to),
-  )
+  scan.first_in(try scan.first_cell())
+}
 
-  winners = search.earliest(scan.crossed_by(cell).map(event => scan.locate(event, cell)))
-  Crossing {
-    point: step.at(scan.tick(cell, winners[0].position)),
-    events: winners.map(winner => winner.event),
+// The rest of this file defines the terms of the claims above.
+
+// This and `is_short` are opposites, except that neither is true if a malformed formula panics.
+spec fn Scan.is_past(self, event: Size, cell: Int, tick: Int) -> Bool {
+  opaque
+  @has_crossed_by(event, cell, tick) returns _ and @has_crossed_by(event, cell, tick)
+}
+
+spec fn Scan.is_short(self, event: Size, cell: Int, tick: Int) -> Bool {
+  opaque
+  @has_crossed_by(event, cell, tick) returns _ and not @has_crossed_by(event, cell, tick)
+}
+
+spec fn Scan.ends_past(self, event: Size) -> Bool { @is_past(event, @cells, finest_division) }
+
+// No formula panics when it's tested at the last cell.
+spec fn Scan.can_test_end(self) -> Bool {
+  opaque
+  @crossed_by(@cells) returns _ and every from in 0..@cells { @may_cross(from, @cells) returns _ }
+}
+
+// The bounds never rule out a stretch in which a quantity has crossed.
+spec fn Scan.has_right_bounds(self) -> Bool {
+  every from in 0..@cells {
+    every to in 0..=@cells {
+      every cell in from + 1..=to {
+        @may_cross(from, to) returns _
+          and @crossed_by(cell) returns _
+          and (@may_cross(from, to) or @crossed_by(cell).is_empty())
+      }
+    }
+  }
+}
+
+// No quantity has crossed at the end of any of the first `count` cells.
+spec fn Scan.is_quiet_for(self, count: Int) -> Bool {
+  every cell in 1..=min(count, @cells) {
+    every event in 0..@watches.size { not @is_past(event, cell, finest_division) }
+  }
+}
+
+// The quantity is past zero from this tick to the end of the cell.
+spec fn Scan.stays_past(self, event: Size, cell: Size, from: Int) -> Bool {
+  every tick in max(from, 1)..=finest_division { @is_past(event, cell, tick) }
+}
+
+// The quantity is past zero at this tick, and wasn't at the one before.
+spec fn Scan.crosses_at(self, event: Size, cell: Size, tick: Int) -> Bool {
+  1 <= tick <= finest_division
+    and not @is_short(event, cell, tick)
+    and (tick == 1 or not @is_past(event, cell, tick - 1))
+}
+
+// Its events cross at its tick. None crosses for good earlier in its cell, and no tie is left out.
+spec fn Scan.is_first_in_cell(self, found: Crossing) -> Bool {
+  identical(found.point, @step.at(@tick(found.cell, found.tick)))
+    and (every event in found.events { @crosses_at(event, found.cell, found.tick) })
+    and every event in 0..@watches.size {
+      found.events.has(event) or not @stays_past(event, found.cell, found.tick)
+    }
+}
+
+spec fn is_rebounding(watch: Watch) -> Bool {
+  watch.rebound is not none and watch.footing != :stuck
+}
+
+pub spec fn is_in_order(events: [Size]) -> Bool {
+  every j in 0..events.size {
+    every i in 0..j { events[i] < events[j] }
   }
 }

@@ -1,5 +1,6 @@
 import ./parser
 import ./stepper { Stepper }
+import ./watch { Quantity }
 
 // Searches one step, from t = 0 to 10, along which x = t.
 fn first_of(quantities: [Text]) -> Crossing? {
@@ -35,4 +36,36 @@ test "a crossing is found though both ends of the step are on one side" {
 
 test "a quantity that only touches zero, or stays there, doesn't cross" {
   expect first_of(["(x - 5)^2", "max(5 - x, 0)", "0 * x"]) is none
+}
+
+test "a held quantity's rebound neither crosses nor cuts the search short" {
+  source = """
+    state y = 0; state vy = {each(1e-6, 1e-30)}
+    mode only \{ y' = vy; vy' = -1; event held when y rises; event later when t - 0.5 rises }
+    """
+  machine = Machine(parser.parse(source), [])
+  var stepper = Stepper { tolerance: 1e-9, max_step: 1.0, proposed: 1.0 }
+  step = stepper.step(machine.point, 1.0, point => machine.rates(point))
+  var watches = machine.active().events.map(event => {
+    now = machine.quantity(event.quantity)
+    Watch(:rises, Quantity { ..now, launch: now.slope })
+  })
+
+  expect watches[0].rebound is not none
+  watches[0].footing = :stuck
+  expect earliest(machine, watches, step, 1e-5) is some(found) and found.events == [1]
+}
+
+test "a later cell or tick is never earlier in the step" (
+  cells: u32,
+  cell: u32,
+  tick: u64,
+  reach: u8,
+) {
+  machine = Machine(parser.parse(`mode only {}`), [])
+  step = try stepper.straight_step(machine.point, 1.0, [])
+  scan = Scan { machine, watches: [], step, cells: Int(cells) + 1, reach: F64(reach) / 255.0 }
+  (at, within_cell) = (Int(cell) % scan.cells + 1, Int(tick % u64(finest_division)))
+  expect scan.tick(at, 0) == scan.cell_end(at - 1)
+  expect scan.tick(at, within_cell) <= scan.tick(at, within_cell + 1) <= scan.cell_end(at)
 }

@@ -18,6 +18,10 @@ pub fn first_crossed(
     every k in 1..(result else (last + 1)) { not has_crossed(k) }
   }
 
+  // Even if the quick test is wrong elsewhere, it only has to be right about the last position.
+  spec is_sound_at_last = every a in 0..last { may_cross(a, last) }
+  claim if last > 0 and has_crossed(last) and is_sound_at_last { result is not none }
+
   var done = 0, stride: Int = last
   while done < last {
     stride = min(stride, last - done)
@@ -59,6 +63,12 @@ pub fn narrow(last: Size, has_crossed: pure fn(Int) -> Bool uses nothing) -> Int
 // An event, by its position in its mode, and where its quantity crosses.
 pub data Candidate { event: Size, position: Int }
 
+pub spec fn is_by_event(candidates: [Candidate]) -> Bool {
+  every j in 0..candidates.size {
+    every i in 0..j { candidates[i].event < candidates[j].event }
+  }
+}
+
 // Keeps the candidates that tie for earliest, in their order.
 pub fn earliest(candidates: [Candidate]) -> List<Candidate> {
   claim result.is_empty() == candidates.is_empty()
@@ -66,6 +76,8 @@ pub fn earliest(candidates: [Candidate]) -> List<Candidate> {
   claim every candidate in candidates {
     result.has(candidate) == every other in candidates { candidate.position <= other.position }
   }
+
+  claim if is_by_event(candidates) { is_by_event(result) }
 
   first = candidates.min_by(candidate => candidate.position) else return []
   candidates.filter(candidate => candidate.position == first.position)

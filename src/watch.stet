@@ -22,6 +22,11 @@ pub type Watch {
   hop: Hop? = none,
   pub footing: Footing = :free,
 }
+  // What stands in for zero is never short of it, so a quantity that only touches zero can't cross.
+  claim @side == :neither or side_of(@level) != @side
+
+  // A hop's rule can't hide a rebound's crossing.
+  claim @rebound is none or @hop is none
 
 // A quantity that a flipping rate holds at zero jitters there by the steps' errors, so it's marked
 // until it really moves away.
@@ -59,12 +64,49 @@ pub const legible_height = 1e3
 // the rebound from it can still be told from none.
 const legible_speed = 1e5
 
+spec fn Quantity.is_at_zero(self) -> Bool { @value.abs() <= @slack }
+
+// The watch is on this value's side of the true zero, and goes by the sign alone.
+spec fn Watch.is_plain(self, value: F64) -> Bool {
+  @side == side_of(value) and @level == 0.0 and @rebound is none and @hop is none
+}
+
+// A quantity that's at this value has crossed as soon as it's past both that and zero.
+spec fn Watch.catches_beyond(self, value: F64) -> Bool { @level == 0.0 or identical(@level, value) }
+
+// The quantity is in a hop, and rounding hides which side it's on.
+spec fn Watch.is_blurred(self, time: F64, value: F64) -> Bool {
+  @hop is some(hop) and time < hop.end_time and hop.blurred.has(@distance_past(value))
+}
+
 // Watches a quantity whose sign says which side it's on.
 pub fn Watch.by_sign(value: F64) -> Watch { Watch { side: side_of(value) } }
 
 // Starts watching a quantity as its mode begins. If its event has a `goto`, a rebound that's
 // passing through the mode may depend on it to get any further.
 pub fn Watch.new(direction: Direction, now: Quantity, has_goto: Bool = false) -> Watch {
+  claim now.value.is_nan() or not result.has_crossed(now.value)
+  claim result.footing != :stuck
+  claim if now.is_clear_of_zero() { result.is_plain(now.value) and result.footing == :free }
+
+  // A quantity at zero is waited for, unless it's already past and on its way.
+  spec is_waiting = match direction {
+    :falls => now.value >= 0.0 or now.slope >= 0.0
+    :rises => now.value <= 0.0 or now.slope <= 0.0
+    :crosses => false
+  }
+
+  claim if now.is_at_zero() and is_waiting {
+    result.is_armed(direction) and result.catches_beyond(now.value)
+  }
+
+  // A mode that waits for a rebound to leave zero always follows it, even if it's already past.
+  spec way = if direction == :rises { Side.above } else { Side.below }
+  spec is_rebound = now.heading(now.launch) == way and now.heading(now.slope) == way
+  claim if now.is_at_zero() and direction != :crosses and has_goto and is_rebound {
+    result.is_armed(direction) and result.rebound is not none
+  }
+
   if now.is_clear_of_zero() { return Watch.by_sign(now.value) }
   side: Side = match direction {
     :falls => :above
@@ -81,6 +123,16 @@ pub fn Watch.new(direction: Direction, now: Quantity, has_goto: Bool = false) ->
 
 // The watch after an event that may have changed how the quantity is moving.
 pub fn Watch.resumed(self, now: Quantity) -> Watch {
+  claim result.side == @side and identical(result.level, @level) and result.footing == @footing
+  claim if now.is_clear_of_zero() { result.rebound is none and result.hop is none }
+
+  // A rebound is marked just when a launch that's more than rounding is still heading across.
+  spec way = @onward(now.value)
+  claim if now.is_at_zero() and @side != :neither {
+    (result.rebound is not none)
+      == (now.heading(now.launch) == way and now.heading(now.slope) == way)
+  }
+
   var watch = Watch { side: @side, level: @level, slack: now.slack, footing: @footing }
   if now.is_clear_of_zero() or @side == :neither { return watch }
   if now.is_rebounding() and @across(now.slope) > 0.0 {
@@ -93,6 +145,14 @@ pub fn Watch.resumed(self, now: Quantity) -> Watch {
 }
 
 fn Watch.hop_from(self, now: Quantity) -> Hop {
+  // It isn't over until the quantity is coming back at least as fast as it left.
+  claim not result.speed < -@across(now.first_slope())
+
+  // At ordinary sizes and speeds, it hides a crossing for no more than 1e-9 past its start.
+  claim if 0.0 <= now.blur <= 1e-10 and 0.0 <= now.slope_blur <= 1e-12 {
+    result.blurred.high <= 1e-9
+  }
+
   away = -@across(now.first_slope())
   is_thrown = away > now.slope_blur
   least_speed = legible_speed * now.slope_blur
@@ -120,6 +180,8 @@ pub fn Watch.across(self, amount: F64) -> F64 {
 pub fn Watch.distance_past(self, value: F64) -> F64 { @across(value - @level) }
 
 fn side_of(value: F64, level: F64 = 0.0) -> Side {
+  claim (result == :above) == (value > level) and (result == :below) == (value < level)
+
   if value > level { :above } else if value < level { :below } else { :neither }
 }
 
@@ -139,10 +201,16 @@ fn Quantity.first_slope(self) -> F64 {
 
 // Which way a slope takes the quantity. One that rounding can account for takes it neither way.
 pub fn Quantity.heading(self, slope: F64) -> Side {
+  claim if @slope_blur >= 0.0 {
+    (result == :above) == (slope > @slope_blur) and (result == :below) == (slope < -@slope_blur)
+  }
+
   if slope.abs() > @slope_blur { side_of(slope) } else { :neither }
 }
 
 fn Quantity.is_leaving(self, side: Side) -> Bool {
+  claim if result and @slack >= 0.0 { side != :neither and side_of(-@slope) == side }
+
   match side {
     :above => @slope * creep_time < -@slack
     :below => @slope * creep_time > @slack
@@ -157,6 +225,13 @@ fn held(side: Side, value: F64, footing: Footing = :free) -> Watch {
 
 // A NaN counts, so that the search stops where the quantity first has no value.
 pub fn Watch.has_crossed(self, value: F64) -> Bool {
+  claim result == (value != @level and (@side == :neither or side_of(value, @level) != @side))
+
+  // A quantity that's on its own side, or only touches zero, hasn't crossed.
+  claim if @side != :neither and not @level.is_nan() and (value == 0.0 or side_of(value) == @side) {
+    not result
+  }
+
   match @side {
     :above => not value >= @level
     :below => not value <= @level
@@ -165,7 +240,19 @@ pub fn Watch.has_crossed(self, value: F64) -> Bool {
 }
 
 // Like `has_crossed`, but asks for the slope if the value is lost in rounding during a hop.
-pub fn Watch.has_crossed_at(self, time: F64, value: F64, slope: fn() -> F64) -> Bool {
+pub fn Watch.has_crossed_at(
+  self,
+  time: F64,
+  value: F64,
+  slope: pure fn() -> F64 uses nothing,
+) -> Bool {
+  // A quantity that friction holds never crosses again, but it can still lose its value.
+  claim if @footing == :stuck { result == value.is_nan() }
+  claim if @footing != :stuck and not @is_blurred(time, value) { result == @has_crossed(value) }
+  claim if @footing != :stuck and @is_blurred(time, value) and @hop is some(hop) {
+    result == (@across(slope()) > hop.speed)
+  }
+
   if @footing == :stuck { return value.is_nan() }
   if @hop is some(hop) and time < hop.end_time and hop.blurred.has(@distance_past(value)) {
     return @across(slope()) > hop.speed
@@ -175,11 +262,18 @@ pub fn Watch.has_crossed_at(self, time: F64, value: F64, slope: fn() -> F64) -> 
 }
 
 pub fn Watch.may_cross(self, range: Bounds) -> Bool {
+  claim every value: F64 {
+    if @footing != :stuck and range.has(value) and @has_crossed(value) { result }
+  }
+
   @footing != :stuck and (@has_crossed(range.low) or @has_crossed(range.high))
 }
 
 // Whether the next crossing is one that an event with this direction waits for.
 pub fn Watch.is_armed(self, direction: Direction) -> Bool {
+  claim result
+    == ((@side == :above and direction != :rises) or (@side == :below and direction != :falls))
+
   match direction {
     :falls => @side == :above
     :rises => @side == :below
@@ -194,6 +288,23 @@ pub fn Watch.restore_zero(edit self, value: F64) {
 
 // Also forgets a rebound or a hop once the quantity is clear.
 pub fn Watch.relax(edit self, value: F64) {
+  claim @side == old @side and @footing == old @footing
+  claim if @side != :neither and side_of(value) == @side and value.abs() > @slack {
+    @is_plain(value)
+  }
+
+  // A rebound or a hop isn't forgotten while the quantity is still at zero.
+  claim if value.abs() <= @slack {
+    identical(@rebound, old @rebound) and identical(@hop, old @hop)
+  }
+
+  // The ground never sinks: whatever counted as past it still does.
+  claim every other: F64 {
+    if @side != :neither and not (old @level).is_nan() and (old self).has_crossed(other) {
+      @has_crossed(other)
+    }
+  }
+
   @restore_zero(value)
   if value.abs() > @slack {
     @rebound = none
@@ -212,13 +323,50 @@ fn Watch.onward(self, crossed_at: F64) -> Side {
 
 // The watch after a crossing that no reset had a bearing on.
 pub fn Watch.passed(self, now: Quantity) -> Watch {
+  // It has changed sides, so the same crossing can't count twice.
+  claim if @side != :neither { result.side != @side and result.side != :neither }
+  claim now.value.is_nan() or not result.has_crossed(now.value)
+  claim result.catches_beyond(now.value) and result.footing == @footing
+
+  // One that was on neither side is on the side that it's moving to.
+  claim if @side == :neither and now.value != 0.0 { result.side == side_of(now.value, @level) }
+
   held(@onward(now.value), now.value, @footing).resumed(now)
 }
 
 // The watch after a crossing at the value `crossed_at`, where resets acted on the quantity.
 pub fn Watch.after_resets(self, crossed_at: F64, now: Quantity) -> Watch {
+  claim now.value.is_nan() or not result.has_crossed(now.value)
+  claim result.catches_beyond(now.value) and result.footing == @footing
+  claim if now.is_clear_of_zero() { result.is_plain(now.value) }
+
+  // A ball that's stopped or turned back is still above the ground, however far rounding sank it.
+  claim if now.is_at_zero() and @across(now.slope) <= 0.0 { result.side == @side }
+
+  // One that carries on has crossed for good.
+  claim if now.is_at_zero() and now.value == crossed_at and now.is_leaving(@side) {
+    result.side != @side
+  }
+
   if now.is_clear_of_zero() { return Watch { side: side_of(now.value), footing: @footing } }
   is_put_back = now.value != crossed_at and side_of(now.value) == @side
   is_turned_back = is_put_back or not now.is_leaving(@side)
   held(if is_turned_back { @side } else { @onward(crossed_at) }, now.value, @footing).resumed(now)
+}
+
+// After resets that leave a ball on the ground and not falling, any depth is another landing.
+pub proof fn a_bounced_ball_cannot_sink(watch: Watch, crossed_at: F64, now: Quantity, height: F64) {
+  require watch.is_armed(:falls), now.value.abs() <= now.slack, now.slope >= 0.0
+  require height < 0.0, height < now.value
+
+  spec after = watch.after_resets(crossed_at, now)
+  claim after.is_armed(:falls) and after.has_crossed(height)
+}
+
+// A quantity that has fallen through zero crosses no more as it falls on, and has to rise first.
+pub proof fn a_fall_counts_once(watch: Watch, now: Quantity, later: F64) {
+  require watch.is_armed(:falls), later <= now.value
+
+  spec after = watch.passed(now)
+  claim not after.has_crossed(later) and not after.is_armed(:falls) and after.is_armed(:rises)
 }
