@@ -56,6 +56,13 @@ pub fn simulate(
   settings: Settings,
   observe: fn(Happening),
 ) -> Outcome {
+  // Nothing moves the run or fires an event, except by way of the claims below.
+  claim never uses Machine.move_to except [Run.advance]
+  claim never uses Run.handle except [Run.advance]
+  claim never uses Run.fire_in_turn except [Run.handle]
+  claim never uses Run.fire except [Run.fire_in_turn]
+  claim never uses Machine.fire except [Run.fire]
+
   var run = Run {
     machine: Machine(model, parameters),
     settings,
@@ -141,6 +148,32 @@ fn Run.quantity(self, event: Event) -> Quantity {
 }
 
 fn Run.advance(edit self, observe: fn(Happening)) {
+  // The run goes exactly as far as a search from where it stands says.
+  claim before Machine.move_to(moved, point) {
+    last crossing.earliest(searched, _, step, resolution) returned found
+      and identical((searched, resolution), (moved, old @settings.resolution))
+      and identical(point, found?.point else step.end)
+  }
+
+  claim if succeeds { Machine.move_to.calls.size == 1 }
+
+  // The events that it found are handled first, at their point, and then those that resets carry.
+  claim before Run.handle(run, crossed, were_carried, _) {
+    if were_carried {
+      last Run.handle returned carried and carried == crossed
+    } else {
+      not Run.handle called
+        and last crossing.earliest returned some(found)
+        and crossed == found.events
+        and identical(run.machine.point, found.point)
+    }
+  }
+
+  // None is left over.
+  claim if succeeds {
+    last crossing.earliest returned none or (last Run.handle returned left and left.is_empty())
+  }
+
   for at, value in @quantities() { @watches[at].relax(value) }
   Approach { step, is_arrival } = @next_step()
   for at in 0..@watches.size {
@@ -159,8 +192,11 @@ fn Run.advance(edit self, observe: fn(Happening)) {
     for at in crossed { @watches[at].footing = :stuck }
   }
 
+  spec reached = @machine.point
   var were_carried = false
   while not crossed.is_empty() {
+    invariant were_carried or identical(@machine.point, reached)
+
     crossed = @handle(crossed, were_carried, observe)
     were_carried = true
   }
@@ -201,6 +237,13 @@ fn Run.step_over_edge(self, breakdown: Breakdown) -> Step {
 }
 
 fn Run.is_due(self, at: Size) -> Bool {
+  spec waiting = @machine.active().events[at]
+  claim if succeeds {
+    result
+      == (@watches[at].is_armed(waiting.direction)
+        and not (waiting.condition is some(condition) and @machine.value(condition) != 1.0))
+  }
+
   event = @machine.active().events[at]
   if not @watches[at].is_armed(event.direction) { return false }
   condition = event.condition else return true
@@ -212,6 +255,20 @@ fn Run.is_due(self, at: Size) -> Bool {
   truth == 1.0
 }
 
+fn Run.due_among(self, crossed: [Size]) -> List<Size> {
+  claim if succeeds {
+    every at in result { crossed.has(at) }
+  }
+
+  claim if succeeds {
+    every at in crossed { result.has(at) == @is_due(at) }
+  }
+
+  claim if succeeds and crossing.is_in_order(crossed) { crossing.is_in_order(result) }
+
+  crossed.filter(at => @is_due(at))
+}
+
 // Handles the events whose quantities have just crossed together, or were carried across by resets.
 // Returns those whose quantities these events' resets then carried across zero.
 fn Run.handle(
@@ -220,14 +277,23 @@ fn Run.handle(
   were_carried: Bool,
   observe: fn(Happening),
 ) -> List<Size> {
+  // It fires the events that were due before any of them fired, and no others.
+  claim before Run.fire_in_turn(run, events, _) {
+    last Run.due_among(asked, crossed) returned due
+      and identical(asked, old self)
+      and identical(run, old self)
+      and events.size == due.size
+      and every at in 0..due.size { identical(events[at], run.machine.active().events[due[at]]) }
+  }
+
+  claim if succeeds { Run.fire_in_turn.calls.size == 1 }
+
   (before, old_course) = (@quantities(), @machine.course(@machine.point))
 
   // Every condition is read first, so that a bounce can't make a tied landing look gentle.
-  due = crossed.filter(at => @is_due(at)).map(at => @machine.active().events[at])
-  for event in due {
-    @fire(event, observe)
-    if event.sequel != :stay { return [] }
-  }
+  positions = @due_among(crossed)
+  due = positions.map(at => @machine.active().events[at])
+  if not @fire_in_turn(due, observe) { return [] }
 
   new_course = @machine.course(@machine.point)
   var carried = List<Size>()
@@ -273,7 +339,42 @@ fn Run.handle(
   carried
 }
 
+// Fires these events, as far as the first that leaves the mode. Returns whether none did.
+fn Run.fire_in_turn(edit self, events: [Event], observe: fn(Happening)) -> Bool {
+  claim before Run.fire(run, event, _) {
+    events.get(Run.fire.calls.size) is some(next)
+      and identical(event, next)
+      and run.machine.mode == old @machine.mode
+      and identical(run.machine.point.time, old @machine.point.time)
+  }
+
+  spec leaving = events.find_where(event => event.sequel != :stay)
+  claim if succeeds {
+    result == (leaving is none)
+      and Run.fire.calls.size == if leaving is some(at) { at + 1 } else { events.size }
+  }
+
+  for event in events {
+    @fire(event, observe)
+    if event.sequel != :stay { return false }
+  }
+
+  true
+}
+
 fn Run.fire(edit self, event: Event, observe: fn(Happening)) {
+  claim before Machine.fire(from, fired) {
+    identical(from, old @machine) and identical(fired, event)
+  }
+
+  claim Machine.fire.calls.size == 1
+  claim @machine.mode == if event.sequel is :switch(target) { target } else { old @machine.mode }
+  claim identical(@machine.point.time, old @machine.point.time)
+  claim if succeeds and event.sequel == :stop { @stopped_by == event.name }
+  claim if succeeds and (event.sequel != :stay or event.resets.size > 0) {
+    Run.check_pace(_, old @machine.mode, event.name) returned _
+  }
+
   (mode, before) = (@machine.mode, @machine.course(@machine.point))
   @machine.fire(event)
   @check_state("after event `{event.name}`")
@@ -303,7 +404,39 @@ fn Run.fire(edit self, event: Event, observe: fn(Happening)) {
   }
 }
 
+// A firing at this time would make ten gaps in a row below the resolution.
+spec fn ends_streak(so_far: Pace, time: F64, resolution: F64) -> Bool {
+  so_far.streak >= 9 and time - so_far.last_time < resolution
+}
+
 fn Run.check_pace(edit self, mode: Size, event: Text) {
+  spec so_far = (old @paces).get((mode, event))
+  spec is_tenth_gap = so_far is some(known)
+    and ends_streak(known.overall, old @machine.point.time, old @settings.resolution)
+  spec is_tenth_stay = so_far is some(known)
+    and (old @mode_times).get(mode) is some(spent)
+    and ends_streak(known.in_mode, spent, old @settings.resolution)
+
+  claim if is_tenth_gap { fails :endless(_, _) }
+  claim if fails { is_tenth_gap or is_tenth_stay }
+
+  // Each firing is counted, and for its own event only.
+  claim if succeeds {
+    @paces.get((mode, event)) is some(now)
+      and identical(now.overall.last_time, @machine.point.time)
+      and now.overall.streak
+        == if so_far is some(known)
+            and @machine.point.time - known.overall.last_time < @settings.resolution {
+              known.overall.streak + 1
+            } else {
+              0
+            }
+  }
+
+  claim every key, other in old @paces {
+    key == (mode, event) or (@paces.get(key) is some(now) and identical(now, other))
+  }
+
   (time, mode_time) = (@machine.point.time, @mode_times[mode])
   edit paces = @paces.get((mode, event)) else {
     @paces[(mode, event)] = Paces {
