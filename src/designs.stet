@@ -11,6 +11,11 @@ pub fn all(model: Model) -> List<Design> {
 
 // A parameter that isn't pinned follows its formula, and so the parameters that it's made from.
 fn with_pinned(model: Model, pinned: Map<Size, F64>) -> List<F64> {
+  claim result.size == model.parameters.size
+  claim every at, value in result {
+    identical(value, pinned.get(at) else model.parameters[at].formula.fixed_value(result[..at]))
+  }
+
   var values = List<F64>()
   for at, parameter in model.parameters {
     values.push(pinned.get(at) else parameter.formula.fixed_value(values))
@@ -22,9 +27,42 @@ fn with_pinned(model: Model, pinned: Map<Size, F64>) -> List<F64> {
 // A design's formulas read the baseline's values. `overrides` hold for every design, whatever it
 // says.
 pub fn parameters(model: Model, design: Design, overrides: Map<Size, F64>) -> List<F64> {
+  // No other design has a say.
+  claim result.size == model.parameters.size
+  claim every at, value in result {
+    identical(value, overrides.get(at) else match design.changes.get(at) {
+      some(change) => change.fixed_value(with_pinned(model, overrides))
+      none => model.parameters[at].formula.fixed_value(result[..at])
+    })
+  }
+
   baseline = with_pinned(model, overrides)
   var pinned = Map<Size, F64>()
-  for at, formula in design.changes { pinned[at] = formula.fixed_value(baseline) }
-  for at, value in overrides { pinned[at] = value }
+  for at, formula in design.changes {
+    invariant every done, _ in pinned { design.changes.has(done) }
+    invariant every done, change in design.changes {
+      _rest.has(done)
+        or (pinned.get(done) is some(value) and identical(value, change.fixed_value(baseline)))
+    }
+
+    pinned[at] = formula.fixed_value(baseline)
+  }
+
+  spec changed = pinned
+  for at, value in overrides {
+    invariant every other: Size {
+      identical(
+        pinned.get(other),
+        if overrides.has(other) and not _rest.has(other) {
+          overrides.get(other)
+        } else {
+          changed.get(other)
+        },
+      )
+    }
+
+    pinned[at] = value
+  }
+
   with_pinned(model, pinned)
 }

@@ -118,6 +118,13 @@ fn Rows.sampling(self, model: Model) -> Sampling {
 }
 
 fn compare(options: Options, model: Model, print: fn(Str)) -> u8 {
+  // Each column is run with the parameters that its name would get alone.
+  claim before comparison.trial(_, design, parameters, _) {
+    last Options.parameters(_, _, name) returned alone
+      and name == design
+      and identical(parameters, alone)
+  }
+
   if model.measures.is_empty() {
     fail Refusal {
       message: "there's nothing to compare. Add a line such as `measure total = x at end`",
@@ -139,6 +146,15 @@ fn compare(options: Options, model: Model, print: fn(Str)) -> u8 {
 }
 
 fn execute(options: Options, print: fn(Str)) -> u8 {
+  // Every command starts its runs from the same model and settings, and by one rule for parameters.
+  claim before run.simulate(model, parameters, settings, _) {
+    identical(settings, options.settings())
+      and last load returned loaded
+      and identical(model, loaded)
+      and last Options.parameters(options, model, _) returned chosen
+      and identical(parameters, chosen)
+  }
+
   loaded = match options.command {
     :trajectory(file, _, _) | :events(file, _) | :compare(file) => load(file)
   }

@@ -1,5 +1,7 @@
 // These tests run the real main on a simulated machine.
+import random { Rng }
 import server/scenarios { CommandResult, run_command, write_file }
+import ./drawn
 
 const drop_model: [u8] = embed "../examples/drop.model"
 
@@ -123,6 +125,69 @@ test "a design goes exactly as far in a comparison as it does alone" with scenar
       rows = alone.lines()
       expect field(rows[rows.size - 1], 2) == field(compared.lines()[2], column)
     }
+  })
+}
+
+// Changes some of the parameters a, b and c, perhaps by reading another.
+fn drawn_design(edit rng: Rng, name: Str) -> Text {
+  parameters: List<Text> = ["a", "b", "c"]
+  changes = rng.sample(parameters, rng.below(4)).map(changed => {
+    "{changed} = {rng.between(-5, 15)} / 10 * {parameters[rng.below(3)]}"
+  })
+
+  "design {name} \{ {changes.join("; ")} }\n"
+}
+
+// The column that a comparison should have, read off a design's own trajectory of y, v and n.
+fn column_from(alone: CommandResult, design: Str, events: [Text]) -> List<Text> {
+  rows = alone.stdout.lines()
+  is_diagnosed = alone.exit_code == 1
+  var cells: List<Text> = [design]
+  for event in events {
+    fired = rows.filter(row => field(row, 5) == event)
+    cells.push(fired.first().map(row => field(row, 0)) else "")
+    cells.push(if not is_diagnosed and fired.last() is some(row) { field(row, 2) } else { "" })
+    cells.push(if is_diagnosed { "" } else { "{fired.size}" })
+  }
+
+  if is_diagnosed { return cells + ["", "(diagnosis)"] }
+  last_event = rows.map(row => field(row, 5)).last_where(name => name != "").map(name => copy name)
+  ending: Text = if alone.stderr == "" { last_event else "" } else { "(time up)" }
+  cells + [field(rows[rows.size - 1], 3), ending]
+}
+
+test "every design gets the same digits in a comparison as in a file of its own" (seed: u64)
+    with scenarios {
+  var rng = random.new(seed)
+  sketch = drawn.sketch(edit rng)
+  events = sketch.stages.flat_map(stage => stage.rules.map(rule => rule.name))
+  source = "param a = 1; param b = 1.5; param c = a * b\n"
+    + sketch.source()
+      .replace("state y = ", "state y = a * ")
+      .replace("n' = ", "n' = b * ")
+      .replace("v' = ", "v' = c * ")
+  measures = events.map(name => """
+    measure first_{name} = t at first {name}; measure last_{name} = y at last {name}
+    measure count_{name} = count {name}
+    """)
+  names: List<Text> = ["baseline", "firm", "soft", "worn"]
+  written = names.map(name => if name == "baseline" { "" } else { drawn_design(edit rng, name) })
+  options = "--csv --until 8 --tolerance 1e-{rng.between(4, 12)} --max-step {rng.between(1, 9)}"
+    + ["", " --set a=0.8", " --set c=2"][rng.below(3)]
+
+  with_tool(() => {
+    write_file("all", source + written.join("") + lines(measures) + "measure speed = v at end")
+    compared = run_command("compare all {options}")
+    var worst = 0
+    for at, name in names {
+      write_file("one", source + written[at])
+      alone = run_command("trajectory one {name} --every {at + 1} {options}")
+      expect compared.stdout.lines().map(row => field(row, at + 1))
+        == column_from(alone, name, events)
+      worst = max(worst, Int(alone.exit_code))
+    }
+
+    expect Int(compared.exit_code) == worst
   })
 }
 

@@ -55,7 +55,7 @@ pub fn simulate(
   parameters: [F64],
   settings: Settings,
   observe: fn(Happening),
-) -> Outcome {
+) -> Outcome uses nothing {
   // Nothing moves the run or fires an event, except by way of the claims below.
   claim never uses Machine.move_to except [Run.advance]
   claim never uses Run.handle except [Run.advance]
