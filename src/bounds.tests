@@ -1,3 +1,4 @@
+import random { Rng }
 import ./expressions { Reader }
 import ./formula { Point }
 
@@ -50,4 +51,45 @@ test "a formula stays within its bounds along a step" (coefficients: [i8; 5], pl
   fractions = places.sorted().map(place => F64(place) / 255.0)
   expect along(quantity, [], step, fractions[0], fractions[2])
     .covers(quantity.value([], step.at(fractions[1])))
+}
+
+fn drawn_expression(edit rng: Rng, depth: Int) -> Text {
+  if depth == 0 or rng.chance(0.2) {
+    return match rng.below(4) {
+      0 | 1 => "x"
+      2 => "t"
+      else => "({F64(rng.between(-6, 6)) / 2.0})"
+    }
+  }
+
+  [a, b, c, d] =
+    List.filled_by(4, _ => drawn_expression(edit rng, depth - 1)) else panic("expected four")
+  function = Unary.all[rng.below(Unary.all.size)]
+  match rng.below(8) {
+    0..=2 => "({if function == :negate { "-" } else { function.name }}({a}))"
+    3..=5 => "({a} {["+", "-", "*", "/", "^"][rng.below(5)]} {b})"
+    6 => "{["min", "max", "hypot", "atan2"][rng.below(4)]}({a}, {b})"
+    else => "(if {a} {["<", ">=", "!="][rng.below(3)]} {b} then {c} else {d})"
+  }
+}
+
+// The proof of the search takes the bounds on trust.
+test "any formula stays within its bounds along a step" (seed: u64) {
+  var rng = random.new(seed)
+  text = drawn_expression(edit rng, 3)
+  var reader = Reader("x {text}")
+  reader.declare(reader.tokens.advance(), :state(0))
+  quantity = reader.formula(:number)
+  var curve = [0.0; 5]
+  for edit coefficient in curve { coefficient = 2.0 * rng.normal() }
+  end = Point { time: 3.0, state: [curve.sum()] }
+  step = Step { start_time: 1.0, length: 2.0, curves: [curve], end }
+  for _ in 0..10 {
+    from = rng.float()
+    width = (1.0 - from) * F64(0.001).pow(rng.float())
+    range = along(quantity, [], step, from, from + width)
+    for tenths in 1..10 {
+      expect range.covers(quantity.value([], step.at(from + width * F64(tenths) / 10.0)))
+    }
+  }
 }

@@ -40,6 +40,23 @@ test "endless bounces end with a diagnosis, after the log so far" with scenarios
   })
 }
 
+test "a run that can't follow its equations says why" with scenarios {
+  (source, reason) = each(
+    (`param p = 1 / 0; mode m {}`, "the parameter `p` isn't a finite number."),
+    (`state x = 0; mode m { x' = sqrt(1 - t) }`, "the rate of `x` stops being a finite number"),
+    (`state x = 1; mode m { x' = x^2 }`, "`x` changes too abruptly"),
+    (
+      `state y = 1; state v = 0; mode m { y' = v; v' = -1; event e when y falls { v := 0 } }`,
+      "It fired 10 times in a row",
+    ),
+  )
+  with_tool(() => {
+    write_file("model", source)
+    result = run_command("events model")
+    expect result.exit_code == 1 and result.stderr.contains(reason)
+  })
+}
+
 test "bad input is refused" with scenarios {
   with_tool(() => {
     write_file("typo", "state x = 0\nstate y = z\n")

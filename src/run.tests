@@ -591,6 +591,15 @@ test "a downhill putt rests however its friction is written" {
   expect slide.play(`event rest when slip falls { stop }`).log() == "rest@6"
 }
 
+test "a ball rests in a later mode, though nothing could flip in its first" {
+  story = play(`
+    state vx = 3
+    mode glide { event touch when t - 1 rises { goto roll } }
+    mode roll { vx' = 0.7 - 1.2 * sign(vx); event rest when vx falls { stop } }
+    `)
+  expect story.log() == "touch@1 rest@7"
+}
+
 test "a crossing just before a slip ends comes first, and one just after doesn't" (slide: Slide) {
   story = slide.play("""
     event late when t - {slide.time()} - 1e-9 rises
