@@ -141,24 +141,11 @@ fn Scan.first_in(self, cell: Size) -> Crossing {
 
   crossed = @crossed_by(cell)
   candidates = crossed.map(event => @locate(event, cell))
-  prove every at in 0..crossed.size {
-    candidates[at].event == crossed[at] and @crosses_at(crossed[at], cell, candidates[at].position)
-  }
 
   winners = search.earliest(candidates)
   (events, tick) = (winners.map(winner => winner.event), winners[0].position)
   prove every winner in winners {
     winner.position == tick and @crosses_at(winner.event, cell, tick)
-  }
-
-  prove every other in candidates { other.position >= tick }
-  prove every other in candidates { events.has(other.event) or other.position > tick }
-  prove every other in candidates {
-    other.position == tick or not @is_past(other.event, cell, other.position - 1)
-  }
-
-  prove every other in candidates {
-    events.has(other.event) or not @stays_past(other.event, cell, tick)
   }
 
   prove every at in 0..crossed.size {

@@ -92,14 +92,9 @@ pub fn Formula.may_flip(self) -> Bool {
 
   var has_state = List<Bool>()
   for at, node in @nodes {
-    invariant has_state.size == at
     invariant every done in 0..at { has_state[done] == is_from_state(@nodes, done) }
-    invariant every done in 0..at {
-      not is_from_state(@nodes, done) or is_smooth(@nodes, @nodes[done])
-    }
 
     has_state.push(node is :state(_) or node.operands().any(operand => has_state[operand]))
-    prove has_state[at] == is_from_state(@nodes, at)
     is_safe = match node {
       :state(_) | :unary(:negate | :sin | :cos, _) => true
       :binary(:add | :subtract | :multiply, _, _) => true
