@@ -107,7 +107,7 @@ fn Machine.nudged(self, formula: Formula, state: Size, direction: F64) -> F64 {
 }
 
 pub fn Machine.move_to(edit self, take point: Point) {
-  claim @mode == old @mode
+  claim @mode == old @mode and identical(@point, point)
 
   @point = point
 }

@@ -185,7 +185,11 @@ fn side_of(value: F64, level: F64 = 0.0) -> Side {
   if value > level { :above } else if value < level { :below } else { :neither }
 }
 
-pub fn Quantity.is_clear_of_zero(self) -> Bool { @value.abs() > @slack }
+pub fn Quantity.is_clear_of_zero(self) -> Bool {
+  claim if @slack >= 0.0 { result == (@value > @slack or @value < -@slack) }
+
+  @value.abs() > @slack
+}
 
 fn Quantity.is_rebounding(self) -> Bool {
   @heading(@launch) != :neither and @heading(@launch) == @heading(@slope)
@@ -210,6 +214,9 @@ pub fn Quantity.heading(self, slope: F64) -> Side {
 
 fn Quantity.is_leaving(self, side: Side) -> Bool {
   claim if result and @slack >= 0.0 { side != :neither and side_of(-@slope) == side }
+  claim if 0.0 <= @slack <= 1e-9 and 2e-6 <= @slope.abs() <= 1e50 {
+    result == (side_of(-@slope) == side)
+  }
 
   match side {
     :above => @slope * creep_time < -@slack
