@@ -79,17 +79,16 @@ fn Probe.run_up(self, now: Course, time: F64) -> F64 {
   lead + time + @machine.time_rounding()
 }
 
-// The flip that's in the way of a quantity which a straight line takes to zero in `time`.
-fn Probe.flip(self, now: Course, time: F64, step: Step) -> Flip? {
-  run_up = @run_up(now, time)
-  margin = margin_share * run_up
-
-  // It's dying away if it had twice its speed at the start, or will have half of it at the margin.
+// It's dying away if it had twice its speed at the start, or will have half of it at the margin.
+fn Probe.is_dying_away(self, now: Course, time: F64, run_up: F64) -> Bool {
   early = @machine.course(now.ahead(time - run_up))
-  late = Course { ..early, rates: @machine.rates(now.ahead(time - margin)) }
-  if @is_past(early.ahead(run_up / 2.0)) or not @is_past(late.ahead(2.0 * run_up)) { return none }
+  late = Course { ..early, rates: @machine.rates(now.ahead(time - margin_share * run_up)) }
+  @is_past(early.ahead(run_up / 2.0)) or not @is_past(late.ahead(2.0 * run_up))
+}
 
-  reach = time + margin
+// The flip that's in the way of a quantity which a straight line takes to zero in `time`.
+fn Probe.flip(self, now: Course, time: F64, run_up: F64, step: Step) -> Flip? {
+  reach = time + margin_share * run_up
   beyond = @machine.course(now.ahead(reach))
   if @is_pushed_back(beyond, now.rates, sight * run_up) {
     var jump = 0.0
@@ -121,7 +120,12 @@ fn first_flip(machine: Machine, watches: [Watch], now: Course, step: Step) -> Fl
   }
 
   for (time, event) in coming.sorted_by(((time, _)) => time) {
-    if Probe(machine, watches, event).flip(now, time, step) is some(flip) { return flip }
+    probe = Probe(machine, watches, event)
+    run_up = probe.run_up(now, time)
+    if probe.flip(now, time, run_up, step) is some(flip)
+        and not probe.is_dying_away(now, time, run_up) {
+      return flip
+    }
   }
 
   none
