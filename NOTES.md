@@ -7,6 +7,9 @@
 - Should errors be kept from carrying a speed that dies away across zero? `vx' = -vx` never crosses,
   but `vx' = -30 * vx` does, once it's far below `--tolerance`, and so can a slip at its last bit.
   That's left as it was, since a model with smooth friction may be ending by such a crossing.
+- Should an event fire again if its quantity crossed, was held at zero in another mode, and now
+  carries on the same way? Today it does if the event has a `goto`, and otherwise doesn't. A reset to
+  exactly zero makes it always fire.
 
 ## Rules that must always hold
 1. When several quantities cross zero within a step, the earliest crossing is handled first.
@@ -32,7 +35,10 @@
 - The conditions of tied events are all read before any of them fires. A later one's resets see an
   earlier one's.
 - A reset that carries another event's quantity across zero is a crossing, unless the mode changes
-  too. A reset of the event's own quantity isn't.
+  too, and so is a later reset that carries it back. A reset of the event's own quantity isn't, and
+  nor is one of a quantity that has only just reached zero. Tied events' resets count as one.
+- The jitter of a quantity that friction holds can be over 1e-9, so a reset such as `vx := -vx` can
+  carry it across zero.
 - If resets stop a quantity at zero or turn it back, its event fires again as soon as it goes any
   further. So a bounce with no restitution is diagnosed as endless.
 - After an event and as a mode begins, a quantity counts as at zero if changing the state variables
