@@ -220,6 +220,25 @@ test "ever-smaller bounces are diagnosed even if each contact takes time" {
   expect drop_with_contact(1.0, each(0.0, 0.001)) == :time_up
 }
 
+// The ball stops at its first landing slower than 0.1. `contact` is how long its nth bounce lasts.
+fn drop_with_contacts(restitution: F64, contact: Str) -> Story {
+  source = `
+    state y = 5; state vy = 0; state landed = 0; state n = 0
+    mode flight {
+      y' = vy; vy' = -10
+      event land when y falls if vy < -0.1 { landed := t; n := n + 1; goto bounce }
+      event settle when y falls { stop }
+    }
+    mode bounce { event leave when t - landed - (CONTACT) rises { vy := -e * vy; goto flight } }
+    `
+  play("let e = {restitution}\n" + source.replace("CONTACT", contact), Settings {})
+}
+
+test "a ball that bounces from turf onto a hard path comes to rest" {
+  story = drop_with_contacts(0.8, "if n < 3 then 5e-4 else 5e-6")
+  expect story.outcome.ending == :stopped("settle") and story.firings.size == 2 * 21 + 1
+}
+
 // A mode that a ball passes through after its rebound, and what ends it.
 table Stage | rule: Str {
   rises     | `when height rises {`
