@@ -239,6 +239,27 @@ test "a ball that bounces from turf onto a hard path comes to rest" {
   expect story.outcome.ending == :stopped("settle") and story.firings.size == 2 * 21 + 1
 }
 
+// From this bounce on, a contact takes 10^-briefness seconds, or less as the ball slows.
+type Surface { from: Bounce, briefness: Firmness, follows_speed: Bool }
+type Surfaces = List<Surface> where it.size <= 4
+type Bounce = Int where 1 <= it <= 12
+
+test "bounces that end aren't diagnosed, however the ground changes" (
+  percent: Restitution,
+  surfaces: Surfaces,
+) {
+  var contact = "1e-3"
+  for surface in surfaces.sorted_by(surface => surface.from) {
+    share = if surface.follows_speed { "-vy / 10" } else { "1" }
+    contact = "if n >= {surface.from} then 1e-{surface.briefness} * {share} else {contact}"
+  }
+
+  e = 0.6 + F64(percent) / 200.0
+  story = drop_with_contacts(e, contact)
+  expect story.outcome.ending == :stopped("settle")
+  expect F64(story.firings.size) == 2.0 * (F64(0.01).ln() / e.ln()).ceil() + 1.0
+}
+
 // A mode that a ball passes through after its rebound, and what ends it.
 table Stage | rule: Str {
   rises     | `when height rises {`
