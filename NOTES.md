@@ -48,7 +48,8 @@
   left with.
 - An event is endless after ten gaps in a row below `--resolution`. So is one whose stays in its own
   mode have dwindled below that, ten times in a row, unless the time between them is shrinking at
-  least half as fast. An event that only logs is never endless.
+  least half as fast. Each of those stays is shorter than the one before, or else under 1e-9. An
+  event that only logs is never endless.
 - A `goto` to the active mode does nothing.
 - A parameter, state or rate that isn't a finite number ends the run with a diagnosis, as does a
   quantity or a condition that has no value. A measure or a `--show` column just prints it.

@@ -7,6 +7,9 @@ pub const endless_streak = 10
 // A gap that falls to less than this share of the one before has collapsed, and not dwindled.
 const least_ratio = 1e-4
 
+// A gap that's shorter than this may be mostly rounding error, and can't be seen to shrink.
+const least_gap = 1e-9
+
 // Each gap between firings is `ratio` times the one before, so they never get past the time
 // `limit`.
 pub data Trend { ratio: F64, limit: F64 }
@@ -44,7 +47,13 @@ fn trend_of(previous_gap: F64?, gap: F64, time: F64) -> Trend? {
 
 pub fn Pace.is_endless(self) -> Bool { @streak >= endless_streak }
 
-// Half the trend's rate is enough, and less may be just the error in steady gaps.
-pub fn Pace.is_shrinking_like(self, trend: Trend) -> Bool {
-  @last_ratio is some(ratio) and ratio < trend.ratio.sqrt()
+// Half that rate is enough, and less may be just the error in steady gaps.
+pub fn Pace.is_shrinking_like(self, ratio: F64) -> Bool {
+  @last_ratio is some(own) and own < ratio.sqrt()
+}
+
+// Whether the latest gap has shrunk while the other's hasn't kept up, or is as good as nothing.
+pub fn Pace.is_dwindling_beside(self, other: Pace) -> Bool {
+  (@last_gap is some(gap) and gap < least_gap)
+    or (@last_ratio is some(ratio) and ratio < 1.0 and not other.is_shrinking_like(ratio))
 }

@@ -31,7 +31,8 @@ pub data Outcome { ending: Ending, mode: Size, point: Point }
 
 // An event's pace by the run's time, and by the time spent in its own mode and elsewhere. Those two
 // notice hops that shrink to nothing while each bounce between them takes a fixed time.
-type Paces { overall: Pace, in_mode: Pace, elsewhere: Pace }
+// `dwindled` is how many stays in a row have shrunk in that way.
+type Paces { overall: Pace, in_mode: Pace, elsewhere: Pace, dwindled: Size = 0 }
 
 // What one firing did to the motion, by its resets and by the rates of the mode that it led to.
 type Jolt { mode: Size, event: Text, before: Course, after: Course }
@@ -451,14 +452,21 @@ fn Run.check_pace(edit self, mode: Size, event: Text) {
   paces.overall.record(time, @settings.resolution)
   if paces.overall.is_endless() { fail Diagnosis.endless(event, paces.overall.trend) }
 
-  // A mode may be brief by design, so its stays count only if they've dwindled. And if the rest of
-  // the bounce is shrinking too, the overall pace will tell.
+  // A mode may be brief by design, so its stays count only if they keep dwindling. And if the rest
+  // of the bounce is shrinking too, the overall pace will tell.
   paces.in_mode.record(mode_time, @settings.resolution)
   paces.elsewhere.record(time - mode_time, @settings.resolution)
+  paces.dwindled = if paces.in_mode.is_dwindling_beside(paces.elsewhere) {
+    paces.dwindled + 1
+  } else {
+    0
+  }
+
   if paces.overall.streak == 0
+      and paces.dwindled >= pace.endless_streak
       and paces.in_mode.is_endless()
       and paces.in_mode.trend is some(trend)
-      and not paces.elsewhere.is_shrinking_like(trend) {
+      and not paces.elsewhere.is_shrinking_like(trend.ratio) {
     fail Diagnosis.dwindling(event, trend.ratio)
   }
 }
