@@ -71,6 +71,15 @@ test "a crossing with no speed fires once" {
   expect climb(`event a when (x - 1)^3 rises { n := n + 1 }`).log() == "a@1"
 }
 
+test "a speed that creeps below its least speed crosses once" {
+  action =
+    each("drag := 0.6", `goto b } }; mode b { v' = -v; event slow when v - 1e-6 falls { goto a`)
+  source =
+    `state v = 1; state drag = 0.5; mode a { v' = -drag * v; event slow when v - 1e-6 falls { `
+  story = play(source + action + " } }", Settings {})
+  expect story.outcome.ending == :time_up and story.log() == "slow@27.631021"
+}
+
 test "a quantity that jumps across zero fires each time" {
   expect climb(`event a when sign(sin(x)) crosses { x := x + 1e-8 }`).log()
     == "a@3.141593 a@6.283185 a@9.424778"
