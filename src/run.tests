@@ -80,6 +80,20 @@ test "a speed that creeps below its least speed crosses once" {
   expect story.outcome.ending == :time_up and story.log() == "slow@27.631021"
 }
 
+type Slowness = Int where -3 <= it <= 8
+
+test "a quantity that carries on crosses once, at any speed" (slowness: Slowness, share: u8) {
+  (quantity, way) = each(("x", "rises"), ("-x", "falls"), ("x", "crosses"), ("x^3", "rises"))
+  reset = "v := v * {(F64(share) + 1.0) / 100.0}"
+  action = each(reset, "goto b", "{reset}; goto b")
+  story = play("""
+    let speed = 10^{-slowness}; state x = -3 * speed; state v = speed
+    mode a \{ x' = v; event first when {quantity} {way} \{ {action} } }
+    mode b \{ x' = v; event again when {quantity} {way} }
+    """)
+  expect story.outcome.ending == :time_up and story.log() == "first@3"
+}
+
 test "a quantity that jumps across zero fires each time" {
   expect climb(`event a when sign(sin(x)) crosses { x := x + 1e-8 }`).log()
     == "a@3.141593 a@6.283185 a@9.424778"
