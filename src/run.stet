@@ -3,7 +3,7 @@
 import ./arrival { Approach }
 import ./crossing
 import ./diagnosis { Diagnosis }
-import ./formula { Point }
+import ./formula { Formula, Point }
 import ./machine { Course, Machine }
 import ./model { Event, Model }
 import ./pace { Pace }
@@ -39,6 +39,9 @@ type Jolt { mode: Size, event: Text, before: Course, after: Course }
 
 fn Jolt.is_of(self, mode: Size, event: Event) -> Bool { @mode == mode and @event == event.name }
 
+// A quantity that came from afar, and the slope with which it crossed zero.
+type Entry { quantity: Formula, slope: F64 }
+
 type Run {
   machine: Machine,
   settings: Settings,
@@ -48,6 +51,7 @@ type Run {
   watches: List<Watch> = [],                // There's one for each event of the active mode.
   paces: Map<(Size, Text), Paces> = Map(),  // The key is an event's mode and name.
   jolts: List<Jolt> = [],                   // This has each event's last ones, oldest first.
+  entries: List<Entry> = [],                // These are from the crossing that ended the last step.
   stopped_by: Text? = none,
 }
 
@@ -116,10 +120,23 @@ fn Run.start_watching(edit self) {
   })
 }
 
+// A quantity, and the slope with which it has just crossed, if it has.
+fn Run.as_entered(self, quantity: Formula) -> Quantity {
+  entry = @entries.first_where(known => known.quantity == quantity)?.slope else 0.0
+  Quantity { ..@machine.quantity(quantity), entry }
+}
+
+fn Run.entries_of(self, crossed: [Size]) -> List<Entry> {
+  crossed.filter(at => @watches[at].is_from_afar()).map(at => {
+    quantity = @machine.active().events[at].quantity
+    Entry { quantity, slope: @machine.quantity(quantity).slope }
+  })
+}
+
 // An event's quantity, and how it was launched from zero. That may have been several events and
 // modes ago, so long as it has had no time to get clear.
 fn Run.quantity(self, event: Event) -> Quantity {
-  now = @machine.quantity(event.quantity)
+  now = @as_entered(event.quantity)
   if now.is_clear_of_zero() { return now }
   if @jolts.is_empty() and now.value == 0.0 { return Quantity { ..now, launch: now.slope } }
   var value = now.value, is_overwritten = false
@@ -193,6 +210,7 @@ fn Run.advance(edit self, observe: fn(Happening)) {
     for at in crossed { @watches[at].footing = :stuck }
   }
 
+  @entries = @entries_of(crossed)
   spec reached = @machine.point
   var were_carried = false
   while not crossed.is_empty() {
@@ -319,7 +337,7 @@ fn Run.handle(
       // No step will start from the value that was replaced, so it's only seen here.
       if value != before[at] { @watches[at].restore_zero(before[at]) }
     } else if due.any(event => event.acts_on(quantity, @machine.active())) {
-      now = @machine.quantity(quantity)
+      now = @as_entered(quantity)
       name = @machine.active().events[at].name
       is_carried_back = were_carried
         and before[at] * value < 0.0

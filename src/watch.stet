@@ -52,10 +52,13 @@ pub data Quantity {
   blur: F64,          // This is the rounding error in the value, and is far less than that.
   slope_blur: F64,    // This is the rounding error in the slope.
   launch: F64 = 0.0,  // If it has just been sent off from zero, this is the slope that it got.
+  entry: F64 = 0.0,   // If it has just come from afar and crossed, this is the slope that it had.
 }
 
-// A quantity that takes longer than this to cover its slack has as good as stopped.
+// A quantity that takes longer than this to cover its slack has as good as stopped, unless
+// it still has this share of the speed that it crossed with.
 const creep_time = 1e-3
+const kept_share = 1e-3
 
 // A value has to be this many times its rounding error for the time of a hop to be read from it.
 pub const legible_height = 1e3
@@ -218,9 +221,14 @@ fn Quantity.is_leaving(self, side: Side) -> Bool {
     result == (side_of(-@slope) == side)
   }
 
+  // However slowly it crossed, it hasn't stopped if it has lost no speed.
+  claim if side == :above and @slope <= @entry < 0.0 { result }
+  claim if side == :below and @slope >= @entry > 0.0 { result }
+
+  has_kept_on = side_of(@slope) == side_of(@entry) and @slope.abs() >= kept_share * @entry.abs()
   match side {
-    :above => @slope * creep_time < -@slack
-    :below => @slope * creep_time > @slack
+    :above => @slope * creep_time < -@slack or (has_kept_on and @slope < 0.0)
+    :below => @slope * creep_time > @slack or (has_kept_on and @slope > 0.0)
     :neither => false
   }
 }
@@ -275,6 +283,9 @@ pub fn Watch.may_cross(self, range: Bounds) -> Bool {
 
   @footing != :stuck and (@has_crossed(range.low) or @has_crossed(range.high))
 }
+
+// Whether the quantity has been clear of zero since an event or a mode's start last found it there.
+pub fn Watch.is_from_afar(self) -> Bool { @rebound is none and @hop is none and @footing == :free }
 
 // Whether the next crossing is one that an event with this direction waits for.
 pub fn Watch.is_armed(self, direction: Direction) -> Bool {
