@@ -225,6 +225,14 @@ test "an event is reached though a rate has no value past it" {
   expect climb(`n' = sqrt(1 - x); event edge when x - 1 rises { goto other }`).log() == "edge@1"
 }
 
+test "a ball lands though the wind in another event's quantity has no value underground" {
+  events = `
+    event crisis when hypot(3 * (y / 10)^0.14, vy) - 30 falls
+    event land when y falls { y := 0; stop }
+    `
+  expect drop_ball(0.0, 0.0, 0.0, events).outcome.ending == :stopped("land")
+}
+
 fn drop_with_contact(restitution: F64, contact_time: F64) -> Ending {
   play(
     "let e = {restitution}; let contact = {contact_time}\n" + `
