@@ -233,6 +233,24 @@ test "a ball lands though the wind in another event's quantity has no value unde
   expect drop_ball(0.0, 0.0, 0.0, events).outcome.ending == :stopped("land")
 }
 
+test "a quantity needs no value under a ground that the ball never passes" (percent: Restitution) {
+  landing =
+    "event land when y falls \{ {each("stop", "goto away", "y := 0; REBOUND", "y := 9; vy := 0")} }"
+  other = "event other when sqrt(HEIGHT) {each("- 1", "+ 1")} {each("falls", "rises", "crosses")}"
+  events = each("{landing}; {other}", "{other}; {landing}") + ` }; mode away {`
+  [plain, guarded] = ["y", "max(y, 0)"].map(height => {
+    drop_ball(F64(percent) / 100.0, 0.0, 0.0, events.replace("HEIGHT", height))
+  }) else panic("expected two runs")
+
+  expect plain.outcome == guarded.outcome and plain.log() == guarded.log()
+}
+
+test "a quantity that tied events leave with no value stops the run, and doesn't fire" {
+  story = climb(`event a when sqrt(1 - x) + 1 falls { stop }; event b when x - 1 rises { n := 1 }`)
+  expect story.outcome.ending == :diagnosed(:undefined("the quantity of event `a`"))
+  expect story.log() == "b@1"
+}
+
 fn drop_with_contact(restitution: F64, contact_time: F64) -> Ending {
   play(
     "let e = {restitution}; let contact = {contact_time}\n" + `
