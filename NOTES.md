@@ -54,7 +54,8 @@
   event that only logs is never endless.
 - A `goto` to the active mode does nothing.
 - A parameter, state or rate that isn't a finite number ends the run with a diagnosis, as does a
-  quantity or a condition that has no value. A measure or a `--show` column just prints it.
+  quantity or a condition that has no value. A measure or a `--show` column just prints it. Events
+  that cross just as another's quantity loses its value fire first, and may mend it or leave the mode.
 - A design's formulas read the baseline's parameters. Parameters and first values that are made from
   the ones it changes follow them. `--set` changes the baseline, and wins over every design.
 - The event log and measures read the state just before an event. Events of one name in several

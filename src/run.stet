@@ -260,11 +260,13 @@ fn Run.is_due(self, at: Size) -> Bool {
   claim if succeeds {
     result
       == (@watches[at].is_armed(waiting.direction)
+        and not @machine.value(waiting.quantity).is_nan()
         and not (waiting.condition is some(condition) and @machine.value(condition) != 1.0))
   }
 
   event = @machine.active().events[at]
   if not @watches[at].is_armed(event.direction) { return false }
+  if @machine.value(event.quantity).is_nan() { return false }
   condition = event.condition else return true
   truth = @machine.value(condition)
   if truth.is_nan() {
@@ -307,7 +309,9 @@ fn Run.handle(
 
   claim if succeeds { Run.fire_in_turn.calls.size == 1 }
 
-  (before, old_course) = (@quantities(), @machine.course(@machine.point))
+  // A quantity may have lost its value here. That's a fault only if these events leave it so.
+  before = @machine.active().events.map(event => @machine.value(event.quantity))
+  old_course = @machine.course(@machine.point)
 
   // Every condition is read first, so that a bounce can't make a tied landing look gentle.
   positions = @due_among(crossed)
@@ -324,7 +328,7 @@ fn Run.handle(
       @watches[at].footing = :free
     }
 
-    if not crossed.has(at) {
+    if not crossed.has(at) or before[at].is_nan() {
       if value != before[at]
           and @watches[at].footing != :stuck
           and @watches[at].has_crossed(value) {
