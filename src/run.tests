@@ -115,6 +115,12 @@ test "a value that isn't a number stops the run" {
     == :diagnosed(:undefined("`x` at the start"))
 }
 
+test "a long step doesn't hide a stretch where a quantity has no value" {
+  story = climb(`event a when max(sqrt((x - 1.05)^2 - 1e-4), 1) falls`)
+  expect story.outcome.ending == :diagnosed(:undefined("the quantity of event `a`"))
+  expect story.outcome.point.time.is_near(1.04, 1e-9)
+}
+
 test "a run that can't get on is diagnosed" {
   expect climb("n' = 1 + n^2").outcome.ending == :diagnosed(:too_abrupt("n"))
   expect play(`state v = 1; mode m { v' = -sign(v) }`, Settings { step_limit: 500 }).outcome.ending
