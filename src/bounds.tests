@@ -20,8 +20,9 @@ fn samples() -> List<(Bounds, F64)> {
   all
 }
 
+// The search has to stop where there's no value, whichever side of zero it's watching.
 fn Bounds.covers(self, value: F64) -> Bool {
-  value.is_nan() or @low - 1e-12 <= value <= @high + 1e-12
+  if value.is_nan() { self == unbounded } else { @low - 1e-12 <= value <= @high + 1e-12 }
 }
 
 test "a function stays within its bounds" {
