@@ -9,6 +9,7 @@ import ./stepper { Curve, Step }
 
 pub data Bounds { low: F64, high: F64 }
 
+// Only these bounds leave room for having no value, so no operator may narrow them.
 const unbounded = Bounds { low: -F64.infinity(), high: F64.infinity() }
 
 fn around(values: [F64]) -> Bounds {
@@ -28,6 +29,7 @@ fn Bounds.abs(self) -> Bounds {
 }
 
 fn of_unary(operator: Unary, x: Bounds) -> Bounds {
+  if x == unbounded { return unbounded }
   first = operator.apply(x.low)
   last = operator.apply(x.high)
   ends = around([first, last])
@@ -36,7 +38,7 @@ fn of_unary(operator: Unary, x: Bounds) -> Bounds {
     :negate | :sign | :sqrt | :exp | :ln | :asin | :acos | :atan | :tanh => ends
     :abs => x.abs()
     :sin | :cos => {
-      if not width.is_finite() { return around([-1.0, 1.0]) }
+      if not width.is_finite() { return unbounded }
       bulge = width * width / 8.0  // This is the farthest that either gets from its chord.
       Bounds { low: max(ends.low - bulge, -1.0), high: min(ends.high + bulge, 1.0) }
     }
@@ -45,6 +47,7 @@ fn of_unary(operator: Unary, x: Bounds) -> Bounds {
 }
 
 fn of_binary(operator: Binary, x: Bounds, y: Bounds) -> Bounds {
+  if x == unbounded or y == unbounded { return unbounded }
   corners = around([
     operator.apply(x.low, y.low),
     operator.apply(x.low, y.high),
@@ -92,6 +95,7 @@ pub fn along(formula: Formula, parameters: [F64], step: Step, from: F64, to: F64
       :state(index) => of_curve(step.curves[index], from, to)
       :unary(operator, x) => of_unary(operator, all[x])
       :binary(operator, x, y) => of_binary(operator, all[x], all[y])
+      :choice(condition, _, _) if all[condition] == unbounded => unbounded
       :choice(condition, yes, _) if not all[condition].has(0.0) => all[yes]
       :choice(condition, _, no) if not all[condition].has(1.0) => all[no]
       :choice(_, yes, no) => around([all[yes].low, all[yes].high, all[no].low, all[no].high])
