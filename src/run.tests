@@ -181,6 +181,15 @@ test "no ball drops through any ground" (restitution: Percent, floor: i16, tilt:
   expect_pile_up(F64(restitution) / 100.0, F64(floor) / 7.0, F64(tilt) / 100.0, events)
 }
 
+test "a ball doesn't drop through the round earth" {
+  expect_pile_up(
+    0.5,
+    0.0,
+    0.0,
+    `event bounce when hypot(x, y + 6.371e6) - 6.371e6 falls { REBOUND }`,
+  )
+}
+
 test "the diagnosis says how the bounces shrink, and when they pile up" {
   ending = drop_ball(0.8, 0.0, 0.0, bouncing_styles[0]).outcome.ending
   expect ending is :diagnosed(:endless(_, some(trend)))
