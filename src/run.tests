@@ -181,13 +181,23 @@ test "no ball drops through any ground" (restitution: Percent, floor: i16, tilt:
   expect_pile_up(F64(restitution) / 100.0, F64(floor) / 7.0, F64(tilt) / 100.0, events)
 }
 
+// The height is measured from a point `radius` below the ground, and is only as fine as that is.
+fn expect_pile_up_from_afar(restitution: F64, radius: F64, style: Str) {
+  height = "(hypot(x, y + {radius}) - {radius})"
+  outcome = drop_ball(restitution, 0.0, 0.0, style.replace("height", height)).outcome
+  expect outcome.ending is :diagnosed(:endless(_, _))
+  expect outcome.point.time.is_near((1.0 + restitution) / (1.0 - restitution), 1e-3)
+  expect outcome.point.state[1].is_near(0.0, 1e-9 + 16.0 * F64.epsilon() * radius)
+}
+
 test "a ball doesn't drop through the round earth" {
-  expect_pile_up(
-    0.5,
-    0.0,
-    0.0,
-    `event bounce when hypot(x, y + 6.371e6) - 6.371e6 falls { REBOUND }`,
-  )
+  expect_pile_up_from_afar(0.5, 6.371e6, bouncing_styles[0])
+}
+
+test "no ball drops through a ground that's measured from afar" (percent: Restitution, size: u8) {
+  with_mode = `event land when height falls { REBOUND; goto bounce }` + lifting_off
+  radius = F64(10.0).pow(F64(size) / 32.0)
+  expect_pile_up_from_afar(F64(percent) / 100.0, radius, each(bouncing_styles + [with_mode]))
 }
 
 test "the diagnosis says how the bounces shrink, and when they pile up" {
