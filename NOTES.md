@@ -42,9 +42,10 @@
 - If resets stop a quantity at zero or turn it back, its event fires again as soon as it goes any
   further. So a bounce with no restitution is diagnosed as endless.
 - After an event and as a mode begins, a quantity counts as at zero if changing the state variables
-  by about 1e-9 could make it so. It counts as stopped if that much would take over a millisecond,
-  unless it has just crossed from further off and still has a thousandth of that speed. A new mode
-  knows it for the same quantity only if it's written the same way.
+  by about 1e-9 could make it so, or it's within about 4e-15 of the size of terms that cancel in it.
+  It counts as stopped if that much would take over a millisecond, unless it has just crossed from
+  further off and still has a thousandth of that speed. A new mode knows it for the same quantity
+  only if it's written the same way.
 - A rebound whose hop is too low to show in the numbers crosses at the moment that it starts.
 - A hop that's lost in the rounding of its quantity is back at zero when it has the speed that it
   left with.

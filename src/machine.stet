@@ -62,17 +62,24 @@ pub fn Machine.quantity(self, formula: Formula) -> Quantity {
     }
   }
 
+  rounding = slope.rounding(formula, @parameters, @point)
+  slack = max(slack, roundings_allowed * rounding)
+  blur = max(blur, rounding)
   Quantity { time: @point.time, value: now.value, slope: now.slope, slack, blur, slope_blur }
 }
 
 // The rounding error in a formula's value. This costs much less than the whole `quantity`.
 pub fn Machine.blur(self, formula: Formula) -> F64 {
-  @sensitivities(formula).sum(((state, sensitivity)) => sensitivity * @last_bits(state))
+  of_state = @sensitivities(formula).sum(((state, sensitivity)) => sensitivity * @last_bits(state))
+  max(of_state, slope.rounding(formula, @parameters, @point))
 }
 
 // These are generous allowances for the rounding in a state variable.
 const absolute_rounding = 1e-9
 const relative_rounding = 1e-13
+
+// This is the allowance for a formula's own rounding, as a multiple of it.
+const roundings_allowed = 16.0
 
 fn Machine.allowance(self, state: Size) -> F64 {
   absolute_rounding + relative_rounding * @point.state[state].abs()

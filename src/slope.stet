@@ -65,3 +65,25 @@ pub fn reading(formula: Formula, parameters: [F64], point: Point, rates: [F64]) 
 
   all[all.size - 1]
 }
+
+// The error that a formula's own operations leave in its value. It's far more than the state's if
+// large terms cancel, as in `y + altitude - ground`.
+pub fn rounding(formula: Formula, parameters: [F64], point: Point) -> F64 {
+  // An error is passed on just as a slope is, except that two of them never cancel.
+  var all = List<Reading>()
+  for at, value in formula.node_values(parameters, point) {
+    own = F64.epsilon() * value.abs()
+    error = match formula.nodes[at] {
+      :constant(_) | :parameter(_) | :time | :state(_) => 0.0
+      :unary(operator, x) => own + of_unary(operator, all[x]).abs()
+      :binary(operator, x, y) => own
+        + of_binary(operator, all[x], Reading { ..all[y], slope: 0.0 }).abs()
+        + of_binary(operator, Reading { ..all[x], slope: 0.0 }, all[y]).abs()
+      :choice(condition, yes, no) => all[if all[condition].value == 1.0 { yes } else { no }].slope
+    }
+
+    all.push(Reading { value, slope: if error.is_finite() { error } else { 0.0 } })
+  }
+
+  all[all.size - 1].slope
+}
