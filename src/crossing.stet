@@ -5,7 +5,7 @@
 // a rebound would be back before a cell's end could show it, the search stops short, at its hop.
 import ./bounds
 import ./formula { Point }
-import ./machine { Machine }
+import ./machine { Machine, rounding_of }
 import ./search { Candidate }
 import ./stepper { Step }
 import ./watch { Watch }
@@ -44,8 +44,14 @@ fn Scan.tick(self, cell: Int, tick: Int) -> F64 {
   (F64(cell) - 1.0 + F64(tick) / F64(finest_division)) / F64(@cells) * @reach
 }
 
+// A quantity keeps its last value for a rounding error's time, so that losing it can't get ahead of
+// an event that's located there too.
 fn Scan.value(self, event: Size, point: Point) -> F64 {
-  @machine.active().events[event].quantity.value(@machine.parameters, point)
+  quantity = @machine.active().events[event].quantity
+  value = quantity.value(@machine.parameters, point)
+  if not value.is_nan() { return value }
+  elapsed = point.time - rounding_of(point.time) - @step.start_time
+  quantity.value(@machine.parameters, @step.at(max(elapsed / @step.length, 0.0)))
 }
 
 fn Scan.slope(self, event: Size, point: Point) -> F64 {

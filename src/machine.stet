@@ -85,7 +85,8 @@ fn Machine.allowance(self, state: Size) -> F64 {
   absolute_rounding + relative_rounding * @point.state[state].abs()
 }
 
-pub fn Machine.time_rounding(self) -> F64 { relative_rounding * @point.time }
+pub fn rounding_of(time: F64) -> F64 { relative_rounding * time }
+pub fn Machine.time_rounding(self) -> F64 { rounding_of(@point.time) }
 
 // This is what a few operations' rounding really does to a state variable.
 fn Machine.last_bits(self, state: Size) -> F64 { 4.0 * F64.epsilon() * @point.state[state].abs() }

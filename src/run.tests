@@ -270,6 +270,11 @@ test "a quantity needs no value under a ground that the ball never passes" (perc
   expect plain.outcome == guarded.outcome and plain.log() == guarded.log()
 }
 
+test "a hop that lands by its speed isn't beaten by a quantity that ends at the ground" {
+  events = `event low when sqrt(y) - 1 falls; event land when y falls { y := 0; REBOUND }`
+  expect drop_ball(0.04, 0.0, 0.0, events).outcome.ending is :diagnosed(:endless("land", _))
+}
+
 test "a quantity that tied events leave with no value stops the run, and doesn't fire" {
   story = climb(`event a when sqrt(1 - x) + 1 falls { stop }; event b when x - 1 rises { n := 1 }`)
   expect story.outcome.ending == :diagnosed(:undefined("the quantity of event `a`"))
