@@ -200,6 +200,20 @@ test "no ball drops through a ground that's measured from afar" (percent: Restit
   expect_pile_up_from_afar(F64(percent) / 100.0, radius, each(bouncing_styles + [with_mode]))
 }
 
+// Drops a ball just far enough that its first hops are longer than a step.
+fn patter(restitution: F64, floor: F64, direction: Str) -> Story {
+  play("""
+    state y = {floor} + 2e-6; state vy = 0
+    mode flight \{
+      y' = vy; vy' = -10; event bounce when y - {floor} {direction} \{ vy := -{restitution} * vy }
+    }
+    """)
+}
+
+test "a lively ball doesn't wear its way through high ground" {
+  expect patter(0.999, 4000.0, "crosses").outcome.ending is :diagnosed(:endless("bounce", _))
+}
+
 test "the diagnosis says how the bounces shrink, and when they pile up" {
   ending = drop_ball(0.8, 0.0, 0.0, bouncing_styles[0]).outcome.ending
   expect ending is :diagnosed(:endless(_, some(trend)))
