@@ -214,6 +214,17 @@ test "a lively ball doesn't wear its way through high ground" {
   expect patter(0.999, 4000.0, "crosses").outcome.ending is :diagnosed(:endless("bounce", _))
 }
 
+test "the ground doesn't sink, however many times a ball lands on it" (
+  size: u8,
+  is_either_way: Bool,
+) {
+  set_time_limit(120s)
+  floor = F64(10.0).pow(3.0 + F64(size) / 100.0)
+  story = patter(0.999, floor, if is_either_way { "crosses" } else { "falls" })
+  expect story.outcome.ending is :diagnosed(:endless("bounce", _))
+  expect story.firings.all(firing => firing.before.state[0].is_near(floor, 1e-9 + 1e-13 * floor))
+}
+
 test "the diagnosis says how the bounces shrink, and when they pile up" {
   ending = drop_ball(0.8, 0.0, 0.0, bouncing_styles[0]).outcome.ending
   expect ending is :diagnosed(:endless(_, some(trend)))
