@@ -232,12 +232,23 @@ fn Run.next_step(edit self) -> Approach {
     @settings.tolerance
   }
 
+  @look_for_true_zeros()
   step = @stepper.step(@machine.point, @settings.until, at => @machine.rates(at)) catch breakdown {
     @step_over_edge(breakdown)
   }
 
   if not (step.is_rough and @may_flip[@machine.mode]) { return Approach { step } }
   arrival.approach(@machine, @watches, edit @stepper, step, @settings.until)
+}
+
+// Each hop that fits in one step lands a rounding error lower than the last. Before those add up, a
+// step is cut short to end just above the true ground, which restores it.
+fn Run.look_for_true_zeros(edit self) {
+  for at, watch in @watches {
+    depth = watch.sunk_by() else continue
+    speed = -watch.across(@machine.quantity(@machine.active().events[at].quantity).slope)
+    if speed > 0.0 { @stepper.shorten_to(2.0 * depth / speed) }
+  }
 }
 
 // A rate such as `depth^1.5` has no value past the event that ends its mode, so ordinary steps

@@ -155,6 +155,9 @@ pub fn Stepper.step(edit self, start: Point, until: F64, rates: fn(Point) -> Lis
 // After an event, the steps so far say nothing of how long the next can be.
 pub fn Stepper.restart(edit self) { @proposed = first_step }
 
+// The next step won't be any longer than this.
+pub fn Stepper.shorten_to(edit self, length: F64) { @proposed = min(@proposed, length) }
+
 // A step in a straight line, a little longer than `least`. It needs the rates only at its start.
 pub fn straight_step(start: Point, until: F64, rates: [F64], least: F64 = 0.0) -> Step? {
   if not rates.all(rate => rate.is_finite()) { return none }

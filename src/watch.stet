@@ -299,6 +299,11 @@ pub fn Watch.is_armed(self, direction: Direction) -> Bool {
   }
 }
 
+// How far past zero its stand-in is, if that has used up much of the slack.
+pub fn Watch.sunk_by(self) -> F64? {
+  if @level.abs() > @slack / 4.0 { @level.abs() } else { none }
+}
+
 // Goes back to the true zero once the quantity has been on its own side of it.
 pub fn Watch.restore_zero(edit self, value: F64) {
   if side_of(value) == @side { @level = 0.0 }
