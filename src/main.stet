@@ -49,6 +49,12 @@ const exit_diagnosed: u8 = 1
 const exit_refused: u8 = 2
 
 fn Options.settings(self) -> Settings {
+  // A setting has a default, so one that's left out here would quietly ignore its option.
+  claim identical(
+    (result.until, result.tolerance, result.max_step, result.resolution, result.step_limit),
+    (@until, @tolerance, @max_step, @resolution, @step_limit),
+  )
+
   Settings {
     until: @until,
     tolerance: @tolerance,
@@ -90,6 +96,14 @@ fn conclude(model: Model, outcome: Outcome, subject: Str = "") -> u8 {
 
 // The parameters of the design with this name, or else of the baseline.
 fn Options.parameters(self, model: Model, name: Str?) -> List<F64> {
+  claim before designs.parameters(of, chosen, _) {
+    identical(of, model) and chosen.name == (name else "baseline")
+  }
+
+  claim if succeeds {
+    last designs.parameters returned values and identical(result, values)
+  }
+
   wanted = name else designs.baseline_name
   known = designs.all(model)
   design = known.first_where(candidate => candidate.name == wanted) else {

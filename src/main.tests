@@ -103,6 +103,28 @@ test "a design and --set choose the parameters" with scenarios {
   })
 }
 
+test "each option for accuracy has its effect" with scenarios {
+  with_tool(() => {
+    write_file(
+      "pulse",
+      `
+        state x = 0
+        mode m { x' = if abs(t - 1) < 1e-3 then 1e3 else 0; event felt when x - 1 rises }
+        `,
+    )
+    write_file("dip", `mode m { event felt when abs(t - 1.0000035) - 1e-7 falls }`)
+    for (name, option) in [("pulse", "--max-step 1e-3"), ("dip", "--resolution 1e-7")] {
+      expect not run_command("events {name} --until 2").stdout.contains("felt")
+      expect run_command("events {name} --until 2 {option}").stdout.contains("felt")
+    }
+
+    write_file("growth", `state x = 1; mode m { x' = 10 * x }; measure x = x at end`)
+    exact = "22026.465795"
+    expect not run_command("compare growth --until 1").stdout.contains(exact)
+    expect run_command("compare growth --until 1 --tolerance 1e-13").stdout.contains(exact)
+  })
+}
+
 const drop_designs = `
   design dead { restitution = 0.2 }
   design moon { g = 1.6 }
