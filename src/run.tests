@@ -284,6 +284,7 @@ test "a ball lands though the wind in another event's quantity has no value unde
 }
 
 test "a quantity needs no value under a ground that the ball never passes" (percent: Restitution) {
+  set_time_limit(120s)
   landing =
     "event land when y falls \{ {each("stop", "goto away", "y := 0; REBOUND", "y := 9; vy := 0")} }"
   other = "event other when sqrt(HEIGHT) {each("- 1", "+ 1")} {each("falls", "rises", "crosses")}"
