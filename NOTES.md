@@ -1,11 +1,20 @@
 # Notes
 
 ## Open questions
+- Should a bounce on a quantity that jumps, such as `sign(y)` or `if y < 0 then -1 else 1`, be
+  refused? Today it breaks rule 5: once a hop is briefer than `--resolution`, the ball drops through
+  the ground with no diagnosis. Refusing resets on a jump would also refuse models that work.
+- Should an exact tie outlive a `goto`? If a ball meets a wall and the floor at the same moment, and
+  the wall's event is written first and changes mode, the floor's fires in neither mode, and the
+  ball goes through. The other way is to fire a cut-off event if the new mode has one of its name.
+- Should a dead ball whose contacts take a fixed time be diagnosed? At a restitution under 1e-4 it
+  lands until the time is up. Diagnosing that would also stop a mode that's instant by design.
 - Should `rest` fire for a ball that's held by friction from the start of its mode, as with a putt
   at a speed of 0? It doesn't arrive with speed, so that's left as it was: `when vx falls` fires
   uphill and on a few downhill slopes, never on level ground, and the other runs are diagnosed.
 - Should errors be kept from carrying a speed that dies away across zero? `vx' = -vx` never crosses,
   but `vx' = -30 * vx` does, once it's far below `--tolerance`, and so can a slip at its last bit.
+  With `crosses` it logs over a thousand events in a minute, as may a slip that's zero but for rounding.
   That's left as it was, since a model with smooth friction may be ending by such a crossing.
 - Should an event fire again if its quantity crossed, was held at zero in another mode, and now
   carries on the same way? Today it does if the event has a `goto`, and otherwise doesn't. A reset to
@@ -40,7 +49,8 @@
 - The jitter of a quantity that friction holds can be over 1e-9, so a reset such as `vx := -vx` can
   carry it across zero.
 - If resets stop a quantity at zero or turn it back, its event fires again as soon as it goes any
-  further. So a bounce with no restitution is diagnosed as endless.
+  further. So a bounce with no restitution is diagnosed as endless. A stop counts only if it's by that
+  event or one that ties with it, and not by one that they set off.
 - After an event and as a mode begins, a quantity counts as at zero if changing the state variables
   by about 1e-9 could make it so, or it's within about 4e-15 of the size of terms that cancel in it.
   It counts as stopped if that much would take over a millisecond, unless it has just crossed from
