@@ -434,3 +434,53 @@ test "a putt with no event for its rest is diagnosed" with scenarios {
     ])
   })
 }
+
+fn bouncing_on(quantity: Str) -> Text {
+  """
+    state y = 5; state vy = 0
+    let side = if y < 0 then -1 else 1
+    mode flight \{
+      y' = vy; vy' = -10
+      event land when {quantity} falls \{ vy := -0.5 * vy }
+    }
+    measure height = y at end
+    """
+}
+
+test "every command refuses a bounce on a quantity that only jumps" with scenarios {
+  with_tool(() => {
+    write_file("ball", bouncing_on(each("sign(y)", "2 * side")))
+    for command in ["events", "trajectory", "compare"] {
+      expect run_command("{command} ball") == refused(
+        "ball:5:9: event `land` has a reset, but its quantity only jumps, so small bounces would "
+          + "go unseen. Watch the quantity itself, such as `y`, and not its `sign` or an `if` on it"
+      )
+    }
+  })
+}
+
+const stepped_ground = `
+  state x = 0; state y = 5; state vy = 0
+  let ground = if x < 15 then 0 else -3.75
+  mode flight {
+    x' = 10; y' = vy; vy' = -10
+    event land when y - ground falls { vy := -0.5 * vy }
+    event net when sign(x - 30) rises { stop }
+  }
+  measure landings = count land; measure landing = t at last land; measure height = y at end
+  `
+
+test "a ball may bounce on stepped ground, and stop on a jump" with scenarios {
+  with_tool(() => {
+    write_file("ball", stepped_ground)
+    expect run_command("compare ball") == CommandResult {
+      stdout: lines([
+        "measure    baseline",
+        "landings          2",
+        "landing    2.500000",
+        "height    -2.500000",
+        "ended by        net",
+      ]),
+    }
+  })
+}
