@@ -1,4 +1,5 @@
 import ./parser
+import ./tokens { Mistake }
 
 type Story { firings: List<Firing>, outcome: Outcome }
 
@@ -198,6 +199,41 @@ test "no ball drops through a ground that's measured from afar" (percent: Restit
   with_mode = `event land when height falls { REBOUND; goto bounce }` + lifting_off
   radius = F64(10.0).pow(F64(size) / 32.0)
   expect_pile_up_from_afar(F64(percent) / 100.0, radius, each(bouncing_styles + [with_mode]))
+}
+
+// Ways to rewrite a quantity Q that keep its sign. Some of them keep nothing else.
+table Disguise | form: Str                               | is_jump: Bool {
+  scaled       | `2 * Q`                                 | false
+  curved       | `atan(Q)`                               | false
+  early        | `if t < 99 then Q else 1`               | false
+  low          | `if y > 99 then 1 else Q`               | false
+  weighted     | `(2 + sign(x)) * Q`                     | false
+  signed       | `sign(Q)`                               | true
+  timed        | `sign(Q * (1 + t))`                     | true
+  tested       | `if Q < 0 then -1 else 1`               | true
+  joined       | `if t > 99 or not Q < 0 then 1 else -1` | true
+}
+
+type Disguises = List<Disguise> where it.size <= 3
+
+test "a bounce is refused if its quantity only jumps, and else keeps the ball" (
+  disguises: Disguises,
+  percent: Restitution,
+) {
+  var events = "let q0 = y"
+  for at, disguise in disguises {
+    events.add("; let q{at + 1} = {disguise.form.replace("Q", "q{at}")}")
+  }
+
+  events.add("; event bounce when q{disguises.size} falls \{ REBOUND }")
+  restitution = F64(percent) / 100.0
+  if disguises.any(disguise => disguise.is_jump) {
+    expect drop_ball(restitution, 0.0, 0.0, events) fails Mistake { .. }
+  } else {
+    expect_pile_up(restitution, 0.0, 0.0, events)
+  }
+
+  expect drop_ball(0.0, 0.0, 0.0, events.replace("REBOUND", "stop")).log() == "bounce@1"
 }
 
 // Drops a ball just far enough that its first hops are longer than a step.
