@@ -1,9 +1,6 @@
 # Notes
 
 ## Open questions
-- Should a bounce on a quantity that jumps, such as `sign(y)` or `if y < 0 then -1 else 1`, be
-  refused? Today it breaks rule 5: once a hop is briefer than `--resolution`, the ball drops through
-  the ground with no diagnosis. Refusing resets on a jump would also refuse models that work.
 - Should an exact tie outlive a `goto`? If a ball meets a wall and the floor at the same moment, and
   the wall's event is written first and changes mode, the floor's fires in neither mode, and the
   ball goes through. The other way is to fire a cut-off event if the new mode has one of its name.
@@ -28,7 +25,8 @@
 4. Exactly one mode is active at a time, and only an event changes which.
 5. Endless ever-smaller bounces stop the run with a diagnosis and the ball on the ground, however
    many modes a bounce passes through. The ball never drops through the ground instead, and they
-   never hang the run.
+   never hang the run. An event with a reset is refused if its quantity only jumps. README.md
+   lists the quantities that can still leak, which the owner accepts.
 6. Bounces that the model brings to an end aren't diagnosed, and none of their events is lost.
    Whether they're endless is judged by `--resolution`.
 7. The numbers follow the equations. If they can't, the run stops and says why.

@@ -60,6 +60,21 @@ pub fn Formula.varies(self) -> Bool { @nodes.any(node => node is :time | :state(
 
 pub fn Formula.reads(self, state: Size) -> Bool { @nodes.has(:state(state)) }
 
+// Whether it reads the state, but reads that and the time only inside `sign` or a condition.
+pub fn Formula.only_jumps(self) -> Bool {
+  var has_slope = List<Bool>()
+  for node in @nodes {
+    has_slope.push(match node {
+      :time | :state(_) => true
+      :unary(:sign, _) => false
+      :choice(_, yes, no) => has_slope[yes] or has_slope[no]
+      else => node.operands().any(operand => has_slope[operand])
+    })
+  }
+
+  @nodes.any(node => node is :state(_)) and not has_slope[@nodes.size - 1]
+}
+
 // Whether a state variable goes into this node's value.
 spec fn is_from_state(nodes: [Node], at: Int) -> Bool {
   decreases at

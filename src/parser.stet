@@ -114,6 +114,7 @@ fn Parser.state_without(edit self, equations: [Equation], complaint: Str) -> Siz
 }
 
 fn Parser.event(edit self, earlier: [Event]) -> Event {
+  place = @reader.tokens.peek()
   name = @new_name("an event in this mode", earlier.map(other => other.name))
   @reader.tokens.demand("when")
   quantity = @reader.formula(:number)
@@ -124,6 +125,13 @@ fn Parser.event(edit self, earlier: [Event]) -> Event {
   condition: Formula? = if @reader.tokens.eat("if") { @reader.formula(:condition) } else { none }
   var event = Event { name, quantity, direction, condition, resets: [], sequel: :stay }
   if @reader.tokens.eat(`{`) { @actions(edit event, earlier.size) }
+  if not event.resets.is_empty() and event.quantity.only_jumps() {
+    fail place.mistake(
+      "event `{event.name}` has a reset, but its quantity only jumps, so small bounces would go "
+        + "unseen. Watch the quantity itself, such as `y`, and not its `sign` or an `if` on it"
+    )
+  }
+
   event
 }
 

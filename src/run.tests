@@ -96,8 +96,12 @@ test "a quantity that carries on crosses once, at any speed" (slowness: Slowness
 }
 
 test "a quantity that jumps across zero fires each time" {
-  expect climb(`event a when sign(sin(x)) crosses { x := x + 1e-8 }`).log()
-    == "a@3.141593 a@6.283185 a@9.424778"
+  event = each(
+    `event a when sign(sin(x)) crosses`,
+    `event a when sign(sin(t)) crosses { x := x + 1e-8 }`,
+    `event a when sign(sin(x)) + 0 * x crosses { x := x + 1e-8 }`,
+  )
+  expect climb(event).log() == "a@3.141593 a@6.283185 a@9.424778"
 }
 
 test "a value that isn't a number stops the run" {
