@@ -484,3 +484,41 @@ test "a ball may bounce on stepped ground, and stop on a jump" with scenarios {
     }
   })
 }
+
+test "a ball that's already still rests at once" with scenarios {
+  with_tool(() => {
+    write_file("putt", putt(friction, rest))
+    downhill = each(0.0, -0.07, 0.01, 0.03, 0.05)
+    expect run_command("compare putt --set speed=0 --set downhill={downhill}") == CommandResult {
+      stdout: "measure   baseline\ntotal     0.000000\ntime      0.000000\nended by      rest\n",
+    }
+  })
+}
+
+const chip = `
+  state x = 0; state vx = 10; state y = 5; state vy = 0
+  mode flight {
+    x' = vx; y' = vy; vy' = -10
+    event land when y falls { y := 0; vy := 0; vx := max(vx - 12, 0); goto roll }
+  }
+  mode roll { x' = vx; vx' = 0.7 - 1.2 * sign(vx); event rest when vx crosses { stop } }
+  `
+
+test "a chip that stops dead rests where it lands" with scenarios {
+  with_tool(() => {
+    write_file("chip", "{chip}\n{total_and_time}")
+    expect run_command("compare chip") == CommandResult {
+      stdout: "measure    baseline\ntotal     10.000000\ntime       1.000000\nended by       rest\n",
+    }
+  })
+}
+
+test "a still ball rolls down a hill too steep to hold it" with scenarios {
+  with_tool(() => {
+    write_file("putt", putt(friction, rest))
+    result = run_command("compare putt --set speed=0 --set downhill=0.2 --until 2")
+    expect result.exit_code == 0
+    expect result.stdout
+      == "measure    baseline\ntotal      1.600000\ntime       2.000000\nended by  (time up)\n"
+  })
+}
