@@ -745,8 +745,9 @@ type Slide {
 
 fn Slide.time(self) -> F64 { F64(@milliseconds) / 1000.0 }
 
-// In `events`, ENDS is the way that the slip goes to zero, and STARTS is the other.
-fn Slide.play(self, events: Str, uphill_by: Int = 0) -> Story {
+// In `events`, ENDS is the way that the slip goes to zero, and STARTS is the other. `prelude` is
+// any mode that comes first.
+fn Slide.play(self, events: Str, uphill_by: Int = 0, prelude: Str = "") -> Story {
   unit = F64(10.0).powi(@magnitude)
   (way, ends, starts) = if @is_backward { (-1, "rises", "falls") } else { (1, "falls", "rises") }
   source = """
@@ -756,6 +757,7 @@ fn Slide.play(self, events: Str, uphill_by: Int = 0) -> Story {
     let slip = vx - rim
     let grip = friction * {@friction.direction}
     let spin_up = {if @skids { "5 / 7 * grip" } else { "0" }}
+    {prelude}
     mode slide \{ x' = vx; vx' = pull - grip + spin_up; rim' = spin_up; {events} }
     """
   play(source.replace("ENDS", ends).replace("STARTS", starts), Settings {
@@ -933,4 +935,45 @@ test "a slip turns once on any hill that's too steep to hold the ball" (slide: S
   slowing = 1.2 * F64(10.0).powi(slide.magnitude) * F64(300 - slide.tilt) / 100.0
   error = 300.0 * slide.accuracy.tolerance * (1.0 / slowing + slide.time())
   expect story.firings[0].before.time.is_near(slide.time(), error)
+}
+
+// Begins the slide with no slip, which a reset has made exact, or a crossing has left to rounding.
+fn Slide.play_from_rest(self, events: Str, uphill_by: Int = 0) -> Story {
+  ending = each(
+    "event begin when t - {@time()} rises \{ vx := 0;",
+    "event begin when t - {@time()} rises \{ rim := vx;",
+    "vx' = -first_slip / {@time()}; event begin when slip ENDS \{",
+    "rim' = first_slip / {@time()}; event begin when slip ENDS \{",
+  )
+  @play(events, uphill_by, "mode first \{ {ending} goto slide } }")
+}
+
+test "a ball that friction holds as its mode begins rests at once, on any slope" (slide: Slide) {
+  set_time_limit(120s)
+  way = each("falls", "rises", "crosses")
+  story = slide.play_from_rest("event rest when slip {way} \{ stop }")
+  expect story.names() == ["begin", "rest"] and story.outcome.point == story.firings[0].after
+}
+
+test "a ball that's held from the start fires each event that's due once, and no other" (
+  slide: Slide,
+  is_counted: Bool,
+) {
+  set_time_limit(120s)
+  story = slide.play_from_rest("""
+    event size when abs(slip) falls; event square when slip^2 falls
+    event capped when max(slip, 0) crosses
+    event down when slip falls {if is_counted { `{ n := n + 1; vx := vx }` } else { "" }}
+    event up when slip rises; event either when 3 * slip crosses
+    event too_late when slip ENDS if t > {slide.time()} + 1e-9 \{ stop }
+    """)
+  expect story.names() == ["begin", "down", "up", "either"]
+  expect story.firings.all(firing => firing.before.time == story.firings[0].before.time)
+}
+
+test "a still ball doesn't rest on any hill that's too steep to hold it" (slide: Slide) {
+  set_time_limit(120s)
+  events = "event rest when slip STARTS; event either when slip crosses"
+  expect Slide { ..slide, friction: :sign }.play_from_rest(events, uphill_by: 200).names()
+    == ["begin"]
 }
