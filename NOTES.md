@@ -6,9 +6,6 @@
   ball goes through. The other way is to fire a cut-off event if the new mode has one of its name.
 - Should a dead ball whose contacts take a fixed time be diagnosed? At a restitution under 1e-4 it
   lands until the time is up. Diagnosing that would also stop a mode that's instant by design.
-- Should `rest` fire for a ball that's held by friction from the start of its mode, as with a putt
-  at a speed of 0? It doesn't arrive with speed, so that's left as it was: `when vx falls` fires
-  uphill and on a few downhill slopes, never on level ground, and the other runs are diagnosed.
 - Should errors be kept from carrying a speed that dies away across zero? `vx' = -vx` never crosses,
   but `vx' = -30 * vx` does, once it's far below `--tolerance`, and so can a slip at its last bit.
   With `crosses` it logs over a thousand events in a minute, as may a slip that's zero but for rounding.
@@ -32,13 +29,17 @@
 7. The numbers follow the equations. If they can't, the run stops and says why.
 8. In a comparison, a design gets the same numbers as it does alone.
 9. When friction brings a speed or a slip to zero, the event that waits for it fires at that moment,
-   whichever way the ground slopes.
+   whichever way the ground slopes. A ball that friction holds as its mode begins fires its event at
+   once, and once only.
 10. No event fires for a quantity that only touches zero.
 
 ## Other rules
 - Staying at zero isn't a crossing. Nor is being turned back there by a rate that flips with time.
 - While a quantity that has arrived at a flip stays there, the tolerance is at most 1e-9. So
   flipping that its event doesn't end is diagnosed at a loose `--tolerance` too.
+- A quantity that's held as its mode begins has crossed the way that its event says, even if the
+  condition is false, so leaving that way fires nothing more. With `crosses`, nor does leaving either
+  way. It arrives each time that such a mode begins, so modes that pass it round are endless.
 - The conditions of tied events are all read before any of them fires. A later one's resets see an
   earlier one's.
 - A reset that carries another event's quantity across zero is a crossing, unless the mode changes

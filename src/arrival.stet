@@ -167,10 +167,79 @@ pub fn approach(
   Approach { step: shorter }
 }
 
-// Whether the quantity is moving away from zero as the step ends. Jitter is always being pushed
+// Whether the quantity is moving away from zero by the step's end. Jitter is always being pushed
 // back, unless it's within a rounding error of zero.
 pub fn has_left(machine: Machine, watches: [Watch], event: Size, step: Step) -> Bool {
-  probe = Probe(machine, watches, event)
-  probe.is_leaving_zero(step.end, sight * step.length)
-    and probe.distance_past(step.end).abs() > machine.blur(probe.quantity)
+  var probe = Probe(machine, watches, event)
+  is_stuck = probe.watch.footing == :stuck
+  if is_stuck { probe.watch = Watch.by_sign(1.0) }  // It jitters about the true zero.
+
+  // The search reads the whole step, so it has to have left by the start if that would mislead. One
+  // with no side would take its jitter's, and a rough step from a standstill wavers about zero.
+  is_by_start = (is_stuck and watches[event].side == :neither)
+    or (step.is_rough
+      and machine.reading(probe.quantity, machine.course(machine.point)).slope == 0.0)
+  point = if is_by_start { machine.point } else { step.end }
+  probe.is_leaving_zero(point, sight * step.length)
+    and probe.distance_past(point).abs() > machine.blur(probe.quantity)
+}
+
+// A quantity that begins at zero has no speed to follow, so its state variables are nudged instead.
+// Its exact zero is sought within the widest nudge, and the rates are read at the other two from
+// there. These are multiples of a variable's allowance for rounding.
+const widest_nudge = 4.0
+const far_nudge = 1.0 / 4.0
+const near_nudge = margin_share * far_nudge
+
+// Whether a quantity that's at zero would be pushed back from both sides, by a rate that flips.
+pub fn is_held(machine: Machine, quantity: Formula) -> Bool {
+  quantity.nodes.any(node => node is :state(state) and is_held_by(machine, quantity, state))
+}
+
+fn is_held_by(machine: Machine, quantity: Formula, state: Size) -> Bool {
+  zero = nudge_to_zero(machine, quantity, state) else return false
+  near = either_side(machine, state, zero, near_nudge)
+  far = either_side(machine, state, zero, far_nudge)
+
+  // A smooth rate differs less and less toward zero.
+  jump = (near[0].rates[state] - near[1].rates[state]).abs()
+  if not jump > (far[0].rates[state] - far[1].rates[state]).abs() / 2.0 { return false }
+
+  time = sight * machine.allowance(state) / jump
+  is_pushed_back = near.all(side => {
+    watch = Watch.by_sign(quantity.value(machine.parameters, side.point))
+    Probe { machine, quantity, watch }.heading(side, sight * time) > 0.0
+  })
+
+  is_pushed_back and not can_slide_off(machine, near, time, jump)
+}
+
+// The nudge at which a quantity changes sign. There's none if it only touches zero.
+fn nudge_to_zero(machine: Machine, quantity: Formula, state: Size) -> F64? {
+  first = quantity.value(machine.parameters, machine.nudged(state, nudge_at(0)))
+  probe = Probe { machine, quantity, watch: Watch.by_sign(first) }
+  if not probe.is_past(machine.nudged(state, nudge_at(rungs))) { return none }
+  nudge_at(search.narrow(rungs, rung => probe.is_past(machine.nudged(state, nudge_at(rung)))))
+}
+
+fn nudge_at(rung: Int) -> F64 { widest_nudge * (2.0 * F64(rung) / F64(rungs) - 1.0) }
+
+fn either_side(machine: Machine, state: Size, zero: F64, nudge: F64) -> List<Course> {
+  [zero - nudge, zero + nudge].map(amount => machine.course(machine.nudged(state, amount)))
+}
+
+// Friction in a plane may push back along each axis, and still not hold the ball. So this sets off
+// down the slope, which is what the two sides share, and looks for rates that would last.
+fn can_slide_off(machine: Machine, sides: [Course], time: F64, jump: F64) -> Bool {
+  pull = List.filled_by(sides[0].rates.size, state => sides.sum(side => side.rates[state]) / 2.0)
+  var slide = Course { ..sides[0], rates: pull }
+  for _ in 0..2 { slide.rates = machine.rates(slide.ahead(time)) }
+  for side in sides {
+    slide.point = side.point
+    for state, later in machine.rates(slide.ahead(time)) {
+      if not (later - slide.rates[state]).abs() < jump / 4.0 { return false }
+    }
+  }
+
+  true
 }

@@ -2,7 +2,7 @@
 import ./formula { Formula, Point }
 import ./model { Equation, Event, Mode, Model }
 import ./slope { Reading }
-import ./watch { Quantity }
+import ./watch { Quantity, Side }
 
 pub type Machine {
   pub readonly model: Model,
@@ -81,7 +81,7 @@ const relative_rounding = 1e-13
 // This is the allowance for a formula's own rounding, as a multiple of it.
 const roundings_allowed = 16.0
 
-fn Machine.allowance(self, state: Size) -> F64 {
+pub fn Machine.allowance(self, state: Size) -> F64 {
   absolute_rounding + relative_rounding * @point.state[state].abs()
 }
 
@@ -99,8 +99,8 @@ fn Machine.sensitivities(self, formula: Formula) -> List<(Size, F64)> {
     :state(state) = node else continue
 
     // The smaller of the two changes is taken, so that a jump on one side doesn't count.
-    up = (@nudged(formula, state, 1.0) - value).abs()
-    down = (@nudged(formula, state, -1.0) - value).abs()
+    up = (formula.value(@parameters, @nudged(state, 1.0)) - value).abs()
+    down = (formula.value(@parameters, @nudged(state, -1.0)) - value).abs()
     sensitivity = up.min_ignoring_nan(down) / @allowance(state)
     if sensitivity.is_finite() { all.push((state, sensitivity)) }
   }
@@ -108,10 +108,31 @@ fn Machine.sensitivities(self, formula: Formula) -> List<(Size, F64)> {
   all
 }
 
-fn Machine.nudged(self, formula: Formula, state: Size, direction: F64) -> F64 {
+// Some of these get past any formula's rounding, and some find a narrow dip.
+const side_nudges: List<F64> = [-1e6, -1.0, 0.0, 1.0, 1e6]
+
+// The side that a formula keeps to if it only touches zero here, as `abs(vx)` does, or else
+// neither.
+pub fn Machine.only_side(self, formula: Formula) -> Side {
+  if formula.nodes.has(:time) { return :neither }
+  var values = List<F64>()
+  for node in formula.nodes {
+    :state(state) = node else continue
+    values += side_nudges.map(nudge => formula.value(@parameters, @nudged(state, nudge)))
+  }
+
+  match (values.all(value => value >= 0.0), values.all(value => value <= 0.0)) {
+    (true, false) => :above
+    (false, true) => :below
+    else => :neither
+  }
+}
+
+// The present point, with one state variable moved by this many times its allowance.
+pub fn Machine.nudged(self, state: Size, allowances: F64) -> Point {
   var point = copy @point
-  point.state[state] += direction * @allowance(state)
-  formula.value(@parameters, point)
+  point.state[state] += allowances * @allowance(state)
+  point
 }
 
 pub fn Machine.move_to(edit self, take point: Point) {

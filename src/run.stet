@@ -115,9 +115,23 @@ fn Run.quantities(self) -> List<F64> {
 }
 
 fn Run.start_watching(edit self) {
-  @watches = @machine.active().events.map(event => {
-    Watch(event.direction, @quantity(event), has_goto: event.sequel is :switch(_))
-  })
+  @watches = @machine.active().events.map(event => @first_watch(event))
+}
+
+fn Run.first_watch(self, event: Event) -> Watch {
+  now = @quantity(event)
+  if not now.is_clear_of_zero() {
+    if @may_flip[@machine.mode] and arrival.is_held(@machine, event.quantity) {
+      return Watch.caught(event.direction, @machine.value(event.quantity))
+    }
+
+    // One with no other side isn't on its way there, whatever its slope says.
+    side = @machine.only_side(event.quantity)
+    if side == :above and event.direction != :rises { return Watch.by_sign(1.0) }
+    if side == :below and event.direction != :falls { return Watch.by_sign(-1.0) }
+  }
+
+  Watch(event.direction, now, has_goto: event.sequel is :switch(_))
 }
 
 // A quantity, and the slope with which it has just crossed, if it has.
@@ -195,7 +209,8 @@ fn Run.advance(edit self, observe: fn(Happening)) {
   for at, value in @quantities() { @watches[at].relax(value) }
   Approach { step, is_arrival } = @next_step()
   for at in 0..@watches.size {
-    if @watches[at].footing != :free and arrival.has_left(@machine, @watches, at, step) {
+    if @watches[at].footing is :resting | :stuck
+        and arrival.has_left(@machine, @watches, at, step) {
       @watches[at].footing = :free
     }
   }
@@ -225,6 +240,10 @@ fn Run.advance(edit self, observe: fn(Happening)) {
 const stuck_tolerance = 1e-9
 
 fn Run.next_step(edit self) -> Approach {
+  if @watches.any(watch => watch.footing == :caught) {
+    return Approach { step: stepper.empty_step(@machine.point) }
+  }
+
   is_stuck = @watches.any(watch => watch.footing == :stuck)
   @stepper.tolerance = if is_stuck {
     min(@settings.tolerance, stuck_tolerance)
@@ -333,6 +352,7 @@ fn Run.handle(
   var carried = List<Size>()
   for at, value in @quantities() {
     quantity = @machine.active().events[at].quantity
+    if @watches[at].footing == :caught { @watches[at].footing = :stuck }
     if @watches[at].footing != :free
         and value != before[at]
         and @machine.quantity(quantity).is_clear_of_zero() {

@@ -914,8 +914,8 @@ test "a held ball that's let go has crossed only if it leaves the way that it ca
   expect story.log() == expected
 }
 
-test "a ball that begins at rest arrives only after it has been away" {
-  (pull, expected) = each(("0.7", ""), ("(if t < 1 then 1.7 else 0.7)", "rest@2"))
+test "a ball that begins at rest arrives at once, or else after it has been away" {
+  (pull, expected) = each(("0.7", "rest@0"), ("(if t < 1 then 1.7 else 0.7)", "rest@2"))
   source = "state v = 0; mode m \{ v' = {pull} - 1.2 * sign(v); event rest when v WAY \{ stop } }"
   settings = Settings { tolerance: 1e-12, step_limit: 3000 }
   expect play(source.replace("WAY", each("falls", "crosses")), settings).log() == expected
@@ -976,4 +976,62 @@ test "a still ball doesn't rest on any hill that's too steep to hold it" (slide:
   events = "event rest when slip STARTS; event either when slip crosses"
   expect Slide { ..slide, friction: :sign }.play_from_rest(events, uphill_by: 200).names()
     == ["begin"]
+}
+
+fn still_ball(statements: Str) -> Story {
+  source = "state vx = 0; state vy = 0; let speed = hypot(vx, vy); mode roll \{ {statements} }"
+  play(source, Settings { until: 10.0, step_limit: 3000 })
+}
+
+test "a still ball's rest is found by any quantity that changes sign there" {
+  quantity = each("sign(vx)", "vx^3", "-1e9 * vx", "1e-9 * vx", "vy + vx", "vx - 1e-12")
+  pull = each(0.0, 0.7, 1.199999, -1.199999)
+  story = still_ball("vx' = {pull} - 1.2 * sign(vx); event rest when {quantity} crosses \{ stop }")
+  expect story.log() == "rest@0" and story.outcome.point.time == 0.0
+}
+
+test "a still ball hasn't arrived unless a flip pushes it back from both sides" {
+  rate = each(
+    "-1.2 * tanh(vx / 0.01)",
+    "0.7 - 1.2 * tanh(vx / 1e-6)",
+    "-1.2 * tanh(vx / 1e-9)",
+    "-sign(vx) * sqrt(abs(vx))",
+    "1.2 * sign(vx)",
+    "1.2 - 1.2 * sign(vx)",
+    "if vx > 0 then -1.2 else 0",
+  )
+  expect still_ball("vx' = {rate}; event rest when vx crosses").log() == ""
+}
+
+test "a still ball isn't held if a stronger push begins at once" {
+  rate = "(if t > 0 then {each(2, -2)} else 0) - 1.2 * sign(vx)"
+  expect still_ball("vx' = {rate}; event rest when vx crosses if t == 0").log() == ""
+}
+
+test "friction in a plane holds a still ball only against a weaker pull" (tilt: Tilt, turn: u8) {
+  (share, angle) = (1.005 + F64(tilt) / 100.0, (15.0 * F64(turn)).to_radians())
+  story = still_ball("""
+    let grip = if speed > 0 then 1.2 / speed else 0
+    vx' = {1.2 * share * angle.cos()} - grip * vx; vy' = {1.2 * share * angle.sin()} - grip * vy
+    event rest when vx crosses if t == 0 \{ stop }; event enough when t - 0.01 rises \{ stop }
+    """)
+  expect story.names().has("rest") == (share < 1.0)
+}
+
+test "a ball that was held from the start rests again after it's struck or pushed" {
+  (way, falls) = each((1, "falls"), (-1, "rises"))
+  (rates, expected) = each(
+    ("vx' = -sign(vx); event strike when t - 1 rises \{ vx := {way} }", "rest@0 strike@1 rest@2"),
+    ("vx' = (if t > 1 and t < 2 then 2 * {way} else 0) - sign(vx)", "rest@0 rest@3"),
+  )
+  expect still_ball("{rates}; event rest when vx {each(falls, "crosses")}").log() == expected
+}
+
+test "a ball can wait to be struck in a mode with no friction" {
+  story = play(`
+    state vx = 0
+    mode wait { event strike when t - 1 rises { vx := 3; goto roll } }
+    mode roll { vx' = 0.7 - 1.2 * sign(vx); event rest when vx falls { stop } }
+    `)
+  expect story.log() == "strike@1 rest@7"
 }

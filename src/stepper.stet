@@ -168,3 +168,9 @@ pub fn straight_step(start: Point, until: F64, rates: [F64], least: F64 = 0.0) -
   end = Point { time, state: curves.map(curve => curve[0] + curve[1]) }
   Step { start_time: start.time, length, curves, end, is_rough: true }
 }
+
+// A step that takes no time, and so needs no rates.
+pub fn empty_step(at: Point) -> Step {
+  curves: List<Curve> = at.state.map(value => [value, 0.0, 0.0, 0.0, 0.0])
+  Step { start_time: at.time, length: 0.0, curves, end: at }
+}

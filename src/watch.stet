@@ -15,7 +15,7 @@ import ./model { Direction }
 pub type Side = above | below | neither
 
 pub type Watch {
-  side: Side,
+  pub readonly side: Side,
   level: F64 = 0.0,
   slack: F64 = 0.0,
   pub readonly rebound: Rebound? = none,
@@ -34,6 +34,7 @@ pub type Footing =
   | free
   | resting  // It began its mode at zero, so it can cross but can't arrive.
   | stuck    // It has arrived, and can do neither.
+  | caught   // It began its mode held at zero, so it arrives at once, from no particular side.
 
 // An event has sent the quantity from zero toward the other side, so it's sure to cross. Its value
 // can say when only if it gets as far as `least_height`.
@@ -85,11 +86,24 @@ spec fn Watch.is_blurred(self, time: F64, value: F64) -> Bool {
 // Watches a quantity whose sign says which side it's on.
 pub fn Watch.by_sign(value: F64) -> Watch { Watch { side: side_of(value) } }
 
-// Starts watching a quantity as its mode begins. If its event has a `goto`, a rebound that's
-// passing through the mode may depend on it to get any further.
+// Watches a quantity that a flipping rate holds at zero as its mode begins.
+pub fn Watch.caught(direction: Direction, value: F64) -> Watch {
+  claim result.footing == :caught
+
+  side: Side = match direction {
+    :falls => :above
+    :rises => :below
+    :crosses => :neither
+  }
+
+  held(side, value, :caught)
+}
+
+// Starts watching any other quantity as its mode begins. If its event has a `goto`, a rebound
+// that's passing through the mode may depend on it to get any further.
 pub fn Watch.new(direction: Direction, now: Quantity, has_goto: Bool = false) -> Watch {
   claim now.value.is_nan() or not result.has_crossed(now.value)
-  claim result.footing != :stuck
+  claim result.footing is :free | :resting
   claim if now.is_clear_of_zero() { result.is_plain(now.value) and result.footing == :free }
 
   // A quantity at zero is waited for, unless it's already past and on its way.
@@ -263,12 +277,16 @@ pub fn Watch.has_crossed_at(
 ) -> Bool {
   // A quantity that friction holds never crosses again, but it can still lose its value.
   claim if @footing == :stuck { result == value.is_nan() }
-  claim if @footing != :stuck and not @is_blurred(time, value) { result == @has_crossed(value) }
-  claim if @footing != :stuck and @is_blurred(time, value) and @hop is some(hop) {
+  claim if @footing == :caught { result }
+
+  spec is_loose = @footing is :free | :resting
+  claim if is_loose and not @is_blurred(time, value) { result == @has_crossed(value) }
+  claim if is_loose and @is_blurred(time, value) and @hop is some(hop) {
     result == (@across(slope()) > hop.speed)
   }
 
   if @footing == :stuck { return value.is_nan() }
+  if @footing == :caught { return true }
   if @hop is some(hop) and time < hop.end_time and hop.blurred.has(@distance_past(value)) {
     return @across(slope()) > hop.speed
   }
@@ -290,12 +308,14 @@ pub fn Watch.is_from_afar(self) -> Bool { @rebound is none and @hop is none and 
 // Whether the next crossing is one that an event with this direction waits for.
 pub fn Watch.is_armed(self, direction: Direction) -> Bool {
   claim result
-    == ((@side == :above and direction != :rises) or (@side == :below and direction != :falls))
+    == ((@side == :above and direction != :rises)
+      or (@side == :below and direction != :falls)
+      or (@footing == :caught and direction == :crosses))
 
   match direction {
     :falls => @side == :above
     :rises => @side == :below
-    :crosses => @side != :neither
+    :crosses => @side != :neither or @footing == :caught
   }
 }
 
@@ -392,4 +412,10 @@ pub proof fn a_fall_counts_once(watch: Watch, now: Quantity, later: F64) {
 
   spec after = watch.passed(now)
   claim not after.has_crossed(later) and not after.is_armed(:falls) and after.is_armed(:rises)
+}
+
+// A quantity that's caught has crossed without moving, whichever way its event waits for.
+pub proof fn a_caught_ball_fires_at_once(direction: Direction, now: Quantity) {
+  spec watch = Watch.caught(direction, now.value)
+  claim watch.is_armed(direction) and watch.has_crossed_at(now.time, now.value, () => now.slope)
 }
