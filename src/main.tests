@@ -522,3 +522,12 @@ test "a still ball rolls down a hill too steep to hold it" with scenarios {
       == "measure    baseline\ntotal      1.600000\ntime       2.000000\nended by  (time up)\n"
   })
 }
+
+test "a loose tolerance doesn't let a stopped putt creep on" with scenarios {
+  with_tool(() => {
+    write_file("putt", putt(friction, "", "measure total = x at end"))
+    result = run_command("compare putt --step-limit 20000 --tolerance {each("1e-3", "1e-4")}")
+    expect result.exit_code == 1 and result.stderr.contains("give that moment an event")
+    expect result.stdout == "measure      baseline\ntotal               -\nended by  (diagnosis)\n"
+  })
+}
