@@ -26,7 +26,8 @@
    lists the quantities that can still leak, which the owner accepts.
 6. Bounces that the model brings to an end aren't diagnosed, and none of their events is lost.
    Whether they're endless is judged by `--resolution`.
-7. The numbers follow the equations. If they can't, the run stops and says why.
+7. The numbers follow the equations. If they can't, the run stops and says why. A loose
+   `--tolerance` doesn't let a ball that friction has stopped creep on.
 8. In a comparison, a design gets the same numbers as it does alone.
 9. When friction brings a speed or a slip to zero, the event that waits for it fires at that moment,
    whichever way the ground slopes. A ball that friction holds as its mode begins fires its event at
@@ -35,8 +36,7 @@
 
 ## Other rules
 - Staying at zero isn't a crossing. Nor is being turned back there by a rate that flips with time.
-- While a quantity that has arrived at a flip stays there, the tolerance is at most 1e-9. So
-  flipping that its event doesn't end is diagnosed at a loose `--tolerance` too.
+- While a quantity that has arrived at a flip stays there, the tolerance is at most 1e-9.
 - A quantity that's held as its mode begins has crossed the way that its event says, even if the
   condition is false, so leaving that way fires nothing more. With `crosses`, nor does leaving either
   way. It arrives each time that such a mode begins, so modes that pass it round are endless.

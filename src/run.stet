@@ -236,9 +236,6 @@ fn Run.advance(edit self, observe: fn(Happening)) {
   }
 }
 
-// Flipping that nothing ends runs out of steps at this tolerance. A loose one would step over it.
-const stuck_tolerance = 1e-9
-
 fn Run.next_step(edit self) -> Approach {
   if @watches.any(watch => watch.footing == :caught) {
     return Approach { step: stepper.empty_step(@machine.point) }
@@ -246,11 +243,12 @@ fn Run.next_step(edit self) -> Approach {
 
   is_stuck = @watches.any(watch => watch.footing == :stuck)
   @stepper.tolerance = if is_stuck {
-    min(@settings.tolerance, stuck_tolerance)
+    min(@settings.tolerance, stepper.flip_tolerance)
   } else {
     @settings.tolerance
   }
 
+  @stepper.may_flip = @may_flip[@machine.mode]
   @look_for_true_zeros()
   step = @stepper.step(@machine.point, @settings.until, at => @machine.rates(at)) catch breakdown {
     @step_over_edge(breakdown)

@@ -19,9 +19,17 @@ pub data Step {
 // No step is short enough to follow this state variable.
 pub data Breakdown { state: Size, is_undefined: Bool }
 
-pub data Stepper { tolerance: F64, max_step: F64, proposed: F64 = first_step }
+pub data Stepper {
+  tolerance: F64,
+  max_step: F64,
+  proposed: F64 = first_step,
+  may_flip: Bool = false,  // This says whether a rate may jump as the state changes.
+}
 
 const first_step = 1e-3
+
+// Flipping that nothing ends runs out of steps at this tolerance. A loose one would step over it.
+pub const flip_tolerance = 1e-9
 
 // The last stage is taken at the step's result.
 const stage_times: List<F64> = [0.2, 0.3, 0.8, 8.0 / 9.0, 1.0, 1.0]
@@ -83,7 +91,21 @@ fn finite(take values: List<F64>) -> List<F64> {
   values
 }
 
-fn attempt(start: Point, end_time: F64, tolerance: F64, rates: fn(Point) -> List<F64>) -> Attempt {
+// However a jump divides the stages that count, it bends the curve by over a fifth of its size. A
+// smooth rate does that only in a step that's too long to follow it.
+fn has_jump(stages: [List<F64>], state: Size) -> Bool {
+  bend = weighted_rate(stages, curve_weights, state).abs()
+  stages.all(rates => bend > 0.1 * (rates[state] - stages[0][state]).abs())
+}
+
+// `jump_tolerance` is for a state variable whose rate jumps within the step, if it's tighter.
+fn attempt(
+  start: Point,
+  end_time: F64,
+  tolerance: F64,
+  jump_tolerance: F64,
+  rates: fn(Point) -> List<F64>,
+) -> Attempt {
   length = end_time - start.time
   var stages: List<List<F64>> = [finite(rates(start))], end = start
   for stage, weights in stage_weights {
@@ -99,7 +121,9 @@ fn attempt(start: Point, end_time: F64, tolerance: F64, rates: fn(Point) -> List
   var curves = List<Curve>(), errors = List<F64>()
   for state, first in start.state {
     last = end.state[state]
-    allowed = tolerance * (1.0 + max(first.abs(), last.abs()))
+    is_strict = jump_tolerance < tolerance and has_jump(stages, state)
+    size = 1.0 + max(first.abs(), last.abs())
+    allowed = size * if is_strict { jump_tolerance } else { tolerance }
     errors.push((length * weighted_rate(stages, error_weights, state)).abs() / allowed)
 
     // This is the cubic that matches both ends and their rates, plus a correction in between.
@@ -132,7 +156,11 @@ pub fn Stepper.step(edit self, start: Point, until: F64, rates: fn(Point) -> Lis
   var is_retry = false
   loop {
     length = max(min(@proposed, @max_step), shortest)
-    tried = attempt(start, min(start.time + length, until), @tolerance, rates) catch breakdown {
+    end_time = min(start.time + length, until)
+
+    // The shortest step is let off, so that a huge jump can still be passed.
+    jump_tolerance = if @may_flip and length > shortest { flip_tolerance } else { @tolerance }
+    tried = attempt(start, end_time, @tolerance, jump_tolerance, rates) catch breakdown {
       if length <= shortest { fail breakdown }
       @proposed = length / 4.0
       continue

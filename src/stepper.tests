@@ -27,7 +27,8 @@ test "an oscillator is followed to the tolerance, within steps as well as at the
 }
 
 test "a quartic in time is exact along a whole step" {
-  step = attempt(Point { time: 1.0, state: [1.0] }, 3.0, 1e-9, at => [4.0 * at.time.powi(3)]).step
+  step =
+    attempt(Point { time: 1.0, state: [1.0] }, 3.0, 1e-9, 1e-9, at => [4.0 * at.time.powi(3)]).step
   expect step.at(0.25).state[0].is_near(F64(1.5).powi(4), 1e-12)
 }
 
@@ -46,4 +47,12 @@ test "equations that can't be followed name their state variable" {
     state: 1,
     is_undefined: true,
   }
+}
+
+test "a jump is seen however it divides the stages" {
+  pattern = each(0..128)
+  stages: List<List<F64>> = List.filled_by(7, stage => [F64((pattern >> stage) & 1) - 0.3])
+
+  // The second stage has no weight in the step's result.
+  if stages[2..].any(rates => rates != stages[0]) { expect has_jump(stages, 0) }
 }
