@@ -531,3 +531,25 @@ test "a loose tolerance doesn't let a stopped putt creep on" with scenarios {
     expect result.stdout == "measure      baseline\ntotal               -\nended by  (diagnosis)\n"
   })
 }
+
+const pause = `
+  state y = 1
+  mode a { y' = -1; event note when y falls; event hit when y falls if t < 1.5 { goto b } }
+  mode b { event go when t - 2 rises { goto a } }
+  measure notes = count note; measure time = t at last note; measure height = y at end
+  `
+
+test "a quantity that has stood at zero is logged again as it carries on" with scenarios {
+  with_tool(() => {
+    write_file("pause", pause)
+    result = run_command("compare pause --until 3")
+    expect result.exit_code == 0
+    expect result.stdout == lines([
+      "measure    baseline",
+      "notes             2",
+      "time       2.000000",
+      "height    -1.000000",
+      "ended by  (time up)",
+    ])
+  })
+}
