@@ -14,7 +14,7 @@ const margin = 1e-3
 type TooClose {}
 
 // How a variable came to be where it is, which matters if that's on a level.
-type Origin = set_exactly | arrived(heading: F64) | rounded
+type Origin = set_exactly | arrived(heading: F64) | stood | rounded
 
 type Entry { name: Text, time: F64, next_stage: Size, before: List<F64>, after: List<F64> }
 
@@ -75,7 +75,7 @@ fn Exact.first_side(self, rule: Rule) -> F64 {
   waiting = if rule.direction == :falls { 1.0 } else { -1.0 }
   if heading != -waiting { return waiting }
   match @origins[Int(rule.variable)] {
-    :set_exactly => waiting
+    :set_exactly | :stood => waiting
     :arrived(earlier) => if earlier == heading { heading } else { waiting }
     :rounded => fail TooClose {}
   }
@@ -116,7 +116,11 @@ fn Exact.move(edit self, time: F64) {
   @time += time
   for variable in Variable.all {
     is_moving = if variable == :y { @active().moves } else { @speed(variable) != 0.0 }
-    if is_moving { @origins[Int(variable)] = :rounded }
+    if is_moving {
+      @origins[Int(variable)] = :rounded
+    } else if time > margin and @origins[Int(variable)] != :set_exactly {
+      @origins[Int(variable)] = :stood
+    }
   }
 
   @state = Variable.all.map(it => @state[Int(it)] + time * (@speed(it) + time * @pull(it) / 2.0))

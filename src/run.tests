@@ -1081,3 +1081,58 @@ test "a loose tolerance still gets past a jump that's too abrupt for the usual o
   expect play(source, Settings { tolerance: 1e-2 }).outcome.ending == :time_up
   expect play(source, Settings {}).outcome.ending == :diagnosed(:too_abrupt("v"))
 }
+
+// A quantity crosses zero at t = 1, and spends 10^-briefness seconds in another mode.
+type Detour { floor: i16, magnitude: Magnitude, briefness: Briefness, is_rising: Bool }
+type Briefness = Int where 0 <= it <= 8
+
+fn Detour.length(self) -> F64 { F64(0.1).powi(@briefness) }
+
+// `away` is the other mode. In it, MOVE is the quantity's usual rate, WAY is its direction, and
+// LATER is the end of the stay. Returns the times at which the first mode notes a crossing.
+fn Detour.notes(self, away: Str) -> List<F64> {
+  source = """
+    let floor = {@floor} / 7; let speed = {if @is_rising { 1 } else { -1 }} * 10^{@magnitude}
+    state y = floor - speed; state v = speed; state n = 0; state hits = 0
+    mode a \{
+      MOVE; event note when y - floor WAY {each("", `{ n := n + 1 }`)}
+      event hit when y - floor WAY if hits == 0 \{ hits := 1; goto b }
+      event either when y - floor crosses \{ stop }
+    }
+    mode b \{ {away} }
+    """
+  story = play(
+    source
+      .replace("MOVE", "y' = v")
+      .replace("WAY", if @is_rising { "rises" } else { "falls" })
+      .replace("LATER", "t - 1 - {@length()} rises")
+  )
+  expect story.outcome.ending == :time_up
+  story.firings.filter(firing => firing.name == "note").map(firing => firing.before.time)
+}
+
+test "a quantity that has stood at zero fires once more as it carries on" (detour: Detour) {
+  away = each(
+    `event go when LATER { goto a }`,
+    `y' = floor - y; event go when LATER { goto a }`,
+    `event tick when LATER { n := 0 }; event go when LATER { v := 2 * v; goto a }`,
+    `y' = (hits - 1) * v; event kick when LATER { hits := 2 }; event go when LATER { goto a }`,
+    `event go when LATER { n := t; goto c } }; mode c { event on when t - n rises { goto a }`,
+    `event go when LATER { n := t; goto c } }; mode c { MOVE; event on when t - n rises { goto a }`,
+  )
+  expect detour.notes(away) is [first, second]
+    and first.is_near(1.0, 1e-9)
+    and second.is_near(1.0 + detour.length(), 1e-9)
+}
+
+test "a quantity that passes straight through a change of mode doesn't fire again" (
+  detour: Detour,
+) {
+  away = each(
+    `MOVE; event go when LATER { goto a }`,
+    `y' = v / 1e6; event go when LATER { goto a }`,
+    `hits' = 1; event go when hits - 1 rises { goto a }`,
+    `event go when LATER { goto c } }; mode c { MOVE; event on when 2 * (y - floor) WAY { goto a }`,
+  )
+  expect detour.notes(away).size == 1
+}
