@@ -1,18 +1,7 @@
 # Notes
 
 ## Open questions
-- Should an exact tie outlive a `goto`? If a ball meets a wall and the floor at the same moment, and
-  the wall's event is written first and changes mode, the floor's fires in neither mode, and the
-  ball goes through. The other way is to fire a cut-off event if the new mode has one of its name.
-- Should a dead ball whose contacts take a fixed time be diagnosed? At a restitution under 1e-4 it
-  lands until the time is up. Diagnosing that would also stop a mode that's instant by design.
-- Should errors be kept from carrying a speed that dies away across zero? `vx' = -vx` never crosses,
-  but `vx' = -30 * vx` does, once it's far below `--tolerance`, and so can a slip at its last bit.
-  With `crosses` it logs over a thousand events in a minute, as may a slip that's zero but for rounding.
-  That's left as it was, since a model with smooth friction may be ending by such a crossing.
-- Should an event fire again if its quantity crossed, was held at zero in another mode, and now
-  carries on the same way? Today it does if the event has a `goto`, and otherwise doesn't. A reset to
-  exactly zero makes it always fire.
+None.
 
 ## Rules that must always hold
 1. When several quantities cross zero within a step, the earliest crossing is handled first.
@@ -42,6 +31,12 @@
   way. It arrives each time that such a mode begins, so modes that pass it round are endless.
 - The conditions of tied events are all read before any of them fires. A later one's resets see an
   earlier one's.
+- A `goto` cuts off the tied events written after it, even a bounce. They don't fire in the new mode.
+- A dead ball whose contacts take a fixed time isn't diagnosed, and errors may carry a speed that
+  dies away across zero. The owner has settled both.
+- A quantity has stood at zero if it was there, with under 1e-9 of its present speed, at both ends of
+  the last gap between events. If an event on one of its variables fires as it sets off, and changes
+  the mode, it passes straight through that change.
 - A reset that carries another event's quantity across zero is a crossing, unless the mode changes
   too, and so is a later reset that carries it back. A reset of the event's own quantity isn't, and
   nor is one of a quantity that has only just reached zero. Tied events' resets count as one.

@@ -60,6 +60,10 @@ pub fn Formula.varies(self) -> Bool { @nodes.any(node => node is :time | :state(
 
 pub fn Formula.reads(self, state: Size) -> Bool { @nodes.has(:state(state)) }
 
+pub fn Formula.shares_a_variable(self, other: Formula) -> Bool {
+  @nodes.any(node => node is :time | :state(_) and other.nodes.has(node))
+}
+
 // Whether it reads the state, but reads that and the time only inside `sign` or a condition.
 pub fn Formula.only_jumps(self) -> Bool {
   var has_slope = List<Bool>()

@@ -35,7 +35,7 @@ pub data Outcome { ending: Ending, mode: Size, point: Point }
 type Paces { overall: Pace, in_mode: Pace, elsewhere: Pace, dwindled: Size = 0 }
 
 // What one firing did to the motion, by its resets and by the rates of the mode that it led to.
-type Jolt { mode: Size, event: Text, before: Course, after: Course }
+type Jolt { mode: Size, event: Text, quantity: Formula, before: Course, after: Course }
 
 fn Jolt.is_of(self, mode: Size, event: Event) -> Bool { @mode == mode and @event == event.name }
 
@@ -46,6 +46,7 @@ type Run {
   machine: Machine,
   settings: Settings,
   stepper: Stepper,
+  outset: Course,                           // This is how the run began.
   mode_times: List<F64>,                    // This is the time spent so far in each mode.
   may_flip: List<Bool>,                     // This says which modes have a rate that may flip.
   watches: List<Watch> = [],                // There's one for each event of the active mode.
@@ -68,8 +69,10 @@ pub fn simulate(
   claim never uses Run.fire except [Run.fire_in_turn]
   claim never uses Machine.fire except [Run.fire]
 
+  machine = Machine(model, parameters)
   var run = Run {
-    machine: Machine(model, parameters),
+    outset: machine.course(machine.point),
+    machine,
     settings,
     stepper: Stepper { tolerance: settings.tolerance, max_step: settings.max_step },
     mode_times: List.filled(model.modes.size, 0.0),
@@ -120,18 +123,42 @@ fn Run.start_watching(edit self) {
 
 fn Run.first_watch(self, event: Event) -> Watch {
   now = @quantity(event)
-  if not now.is_clear_of_zero() {
-    if @may_flip[@machine.mode] and arrival.is_held(@machine, event.quantity) {
-      return Watch.caught(event.direction, @machine.value(event.quantity))
-    }
-
-    // One with no other side isn't on its way there, whatever its slope says.
-    side = @machine.only_side(event.quantity)
-    if side == :above and event.direction != :rises { return Watch.by_sign(1.0) }
-    if side == :below and event.direction != :falls { return Watch.by_sign(-1.0) }
+  if now.is_clear_of_zero() { return Watch(event.direction, now) }
+  if @may_flip[@machine.mode] and arrival.is_held(@machine, event.quantity) {
+    return Watch.caught(event.direction, @machine.value(event.quantity))
   }
 
-  Watch(event.direction, now, has_goto: event.sequel is :switch(_))
+  // One with no other side isn't on its way there, whatever its slope says.
+  side = @machine.only_side(event.quantity)
+  if side == :above and event.direction != :rises { return Watch.by_sign(1.0) }
+  if side == :below and event.direction != :falls { return Watch.by_sign(-1.0) }
+
+  has_stood = @has_stood(event.quantity, now)
+  Watch(event.direction, now, has_goto: event.sequel is :switch(_), has_stood: has_stood)
+}
+
+// A mode that's left at once may last this long by rounding.
+const instant = 1e-10
+
+// A quantity was standing still if it had less than this share of the speed that it has now.
+const standing_share = 1e-9
+
+// Whether a quantity stood at zero until this moment's events, and none of them saw it set off.
+fn Run.has_stood(self, quantity: Formula, now: Quantity) -> Bool {
+  moment = now.time - max(instant, @machine.time_rounding())
+  first = @jolts.find_where(jolt => jolt.before.point.time > moment) else return false
+  since = @jolts[..first].last()?.after else @outset
+  since.point.time <= moment
+    and @was_standing(quantity, now, since)
+    and @was_standing(quantity, now, @jolts[first].before)
+    and @jolts[first..].all(jolt => {
+      not jolt.quantity.shares_a_variable(quantity) or @was_standing(quantity, now, jolt.before)
+    })
+}
+
+fn Run.was_standing(self, quantity: Formula, now: Quantity, earlier: Course) -> Bool {
+  then = @machine.reading(quantity, earlier)
+  then.value.abs() <= now.slack and then.slope.abs() <= standing_share * now.slope.abs()
 }
 
 // A quantity, and the slope with which it has just crossed, if it has.
@@ -444,7 +471,8 @@ fn Run.fire(edit self, event: Event, observe: fn(Happening)) {
     not earlier.is_of(mode, event) or (earlier.after.point.time >= moment and not event.only_logs())
   })
 
-  @jolts.push(Jolt { mode, event: event.name, before, after: @machine.course(@machine.point) })
+  after = @machine.course(@machine.point)
+  @jolts.push(Jolt { mode, event: event.name, quantity: event.quantity, before, after })
 
   // An event that only logs can't hold time back, and shouldn't be blamed for one that does.
   if not event.only_logs() { @check_pace(mode, event.name) }

@@ -1136,3 +1136,17 @@ test "a quantity that passes straight through a change of mode doesn't fire agai
   )
   expect detour.notes(away).size == 1
 }
+
+test "a quantity has stood in the first mode only if it was at zero there for a time" {
+  (start, rate, wait, expected) = each(
+    ("-1e-12", "0", 1, "go@1 note@1"),
+    ("-1e-12", "0", 0, "go@0"),
+    ("-1 - 1e-12", "2 * (1 - t)", 1, "go@1"),
+  )
+  story = play("""
+    state y = {start}
+    mode b \{ y' = {rate}; event go when t - {wait} rises \{ goto a } }
+    mode a \{ y' = -1; event note when y falls }
+    """)
+  expect story.log() == expected
+}

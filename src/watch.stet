@@ -100,8 +100,14 @@ pub fn Watch.caught(direction: Direction, value: F64) -> Watch {
 }
 
 // Starts watching any other quantity as its mode begins. If its event has a `goto`, a rebound
-// that's passing through the mode may depend on it to get any further.
-pub fn Watch.new(direction: Direction, now: Quantity, has_goto: Bool = false) -> Watch {
+// that's passing through the mode may depend on it to get any further. `has_stood` says that it has
+// stood at zero until now.
+pub fn Watch.new(
+  direction: Direction,
+  now: Quantity,
+  has_goto: Bool = false,
+  has_stood: Bool = false,
+) -> Watch {
   claim now.value.is_nan() or not result.has_crossed(now.value)
   claim result.footing is :free | :resting
   claim if now.is_clear_of_zero() { result.is_plain(now.value) and result.footing == :free }
@@ -114,6 +120,11 @@ pub fn Watch.new(direction: Direction, now: Quantity, has_goto: Bool = false) ->
   }
 
   claim if now.is_at_zero() and is_waiting {
+    result.is_armed(direction) and result.catches_beyond(now.value)
+  }
+
+  // One that has stood there is waited for, whichever side rounding left it on.
+  claim if now.is_at_zero() and direction != :crosses and has_stood {
     result.is_armed(direction) and result.catches_beyond(now.value)
   }
 
@@ -131,7 +142,7 @@ pub fn Watch.new(direction: Direction, now: Quantity, has_goto: Bool = false) ->
     :crosses => side_of(now.first_slope())
   }
 
-  has_passed = Watch { side }.has_crossed(now.value) and now.is_leaving(side)
+  has_passed = not has_stood and Watch { side }.has_crossed(now.value) and now.is_leaving(side)
   if has_passed and not (now.is_rebounding() and has_goto) { return Watch.by_sign(now.value) }
 
   footing: Footing = if now.is_leaving(side) { :free } else { :resting }
