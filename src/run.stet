@@ -377,7 +377,7 @@ fn Run.handle(
   var carried = List<Size>()
   for at, value in @quantities() {
     quantity = @machine.active().events[at].quantity
-    if @watches[at].footing == :caught { @watches[at].footing = :stuck }
+    if @watches[at].footing == :caught and crossed.has(at) { @watches[at].footing = :stuck }
     if @watches[at].footing != :free
         and value != before[at]
         and @machine.quantity(quantity).is_clear_of_zero() {

@@ -1150,3 +1150,16 @@ test "a quantity has stood in the first mode only if it was at zero there for a 
     """)
   expect story.log() == expected
 }
+
+test "a held ball rests though a rebound too slight to show is handled first" {
+  story = play(`
+    state y = 0; state vy = 0; state vx = 0; state n = 0
+    mode a { event kick when t - 1 rises { vy := 1e-20; n := t; goto b } }
+    mode b { y' = vy; vy' = -10; event on when t - n rises { goto c } }
+    mode c {
+      y' = vy; vy' = -10; vx' = -sign(vx)
+      event up when y rises; event rest when vx falls { stop }
+    }
+    `)
+  expect story.log() == "kick@1 on@1 up@1 rest@1"
+}
