@@ -173,15 +173,18 @@ pub fn has_left(machine: Machine, watches: [Watch], event: Size, step: Step) -> 
   var probe = Probe(machine, watches, event)
   is_stuck = probe.watch.footing == :stuck
   if is_stuck { probe.watch = Watch.by_sign(1.0) }  // It jitters about the true zero.
+  if not probe.has_left_by(step.end, step) { return false }
 
   // The search reads the whole step, so it has to have left by the start if that would mislead. One
   // with no side would take its jitter's, and a rough step from a standstill wavers about zero.
-  is_by_start = (is_stuck and watches[event].side == :neither)
-    or (step.is_rough
-      and machine.reading(probe.quantity, machine.course(machine.point)).slope == 0.0)
-  point = if is_by_start { machine.point } else { step.end }
-  probe.is_leaving_zero(point, sight * step.length)
-    and probe.distance_past(point).abs() > machine.blur(probe.quantity)
+  is_still = machine.reading(probe.quantity, machine.course(machine.point)).slope == 0.0
+  would_mislead = (is_stuck and watches[event].side == :neither) or (step.is_rough and is_still)
+  not would_mislead or probe.has_left_by(machine.point, step)
+}
+
+fn Probe.has_left_by(self, point: Point, step: Step) -> Bool {
+  @is_leaving_zero(point, sight * step.length)
+    and @distance_past(point).abs() > @machine.blur(@quantity)
 }
 
 // A quantity that begins at zero has no speed to follow, so its state variables are nudged instead.

@@ -27,6 +27,12 @@ tail -n +2 log | cut -d, -f2 | diff expected -
 seq 100 -1 1 | sed 's/^/e/' > expected
 tail -n +2 log | cut -d, -f2 | diff expected -
 
+# If they begin at rest, they all fire at once, in the order written.
+sed 's| = 3 - [0-9]* / 1e7| = 0|' putts.model > still.model
+"$PROGRAM" events still.model --csv > log
+seq 100 | sed 's/^/0,e/' > expected
+tail -n +2 log | cut -d, -f1,2 | diff expected -
+
 # This ball bounces over 100,000 times before its bounces are too small to tell apart.
 code=0
 "$PROGRAM" events "$examples/drop.model" --set restitution=0.9999 --until 1e5 > log 2> errors || code=$?
