@@ -6,13 +6,13 @@ None.
 ## Rules that must always hold
 1. When several quantities cross zero within a step, the earliest crossing is handled first.
 2. An event fires when its quantity crosses zero, and once for each crossing. A long step doesn't
-   hide one.
+   hide one, nor a narrow ridge in a table that a quantity or a rate reads.
 3. All the resets of one event read the values from before it, and nothing else changes.
 4. Exactly one mode is active at a time, and only an event changes which.
 5. Endless ever-smaller bounces stop the run with a diagnosis and the ball on the ground, however
    many modes a bounce passes through. The ball never drops through the ground instead, and they
-   never hang the run. An event with a reset is refused if its quantity only jumps. README.md
-   lists the quantities that can still leak, which the owner accepts.
+   never hang the run. An event with a reset is refused if its quantity only jumps, as a table's
+   slope does. README.md lists the quantities that can still leak, which the owner accepts.
 6. Bounces that the model brings to an end aren't diagnosed, and none of their events is lost.
    Whether they're endless is judged by `--resolution`.
 7. The numbers follow the equations. If they can't, the run stops and says why. A loose
@@ -22,6 +22,12 @@ None.
    whichever way the ground slopes. A ball that friction holds as its mode begins fires its event at
    once, and once only.
 10. No event fires for a quantity that only touches zero.
+11. A table never makes up a number. It gives exactly the measured value at a point, stays within
+    the surrounding values between points, and has none outside its range unless it's clamped.
+12. A run that needs a table outside its range is diagnosed at that moment, with the table's name and
+    range. Starting on an edge, stopping short of one or an `if` branch that isn't taken is no need.
+13. A model reads no file outside its own folder. Every command checks every design's files before
+    it prints anything.
 
 ## Other rules
 - Staying at zero isn't a crossing. Nor is being turned back there by a rate that flips with time.
@@ -61,8 +67,10 @@ None.
 - A parameter, state or rate that isn't a finite number ends the run with a diagnosis, as does a
   quantity or a condition that has no value. A measure or a `--show` column just prints it. Events
   that cross just as another's quantity loses its value fire first, and may mend it or leave the mode.
-- A design's formulas read the baseline's parameters. Parameters and first values that are made from
-  the ones it changes follow them. `--set` changes the baseline, and wins over every design.
+- A design's formulas read the baseline's parameters and tables. Parameters and first values that are
+  made from the ones it changes follow them. `--set` changes the baseline, and wins over every design.
+- A table can't share its name with a parameter, a state or a `let`, but may with a mode, an event, a
+  design or a measure.
 - The event log and measures read the state just before an event. Events of one name in several
   modes are measured as one.
 - A measure is `-`, or empty in CSV, if its event never fired. After a diagnosis, only `at first`
