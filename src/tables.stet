@@ -1,0 +1,92 @@
+// A table of measurements, which is linear in each input between its points.
+
+// The points at which one input was measured.
+pub type Axis { pub readonly points: List<F64>, pub readonly is_clamped: Bool }
+  claim @points.size >= 2 and is_increasing(@points)
+
+spec fn is_increasing(points: [F64]) -> Bool {
+  every j in 0..points.size {
+    every i in 0..j { points[i] < points[j] }
+  }
+}
+
+pub fn Axis.new(take points: List<F64>, is_clamped: Bool) -> Axis {
+  require points.size >= 2
+  require every at in 1..points.size { points[at - 1] < points[at] }
+
+  Axis { points, is_clamped }
+}
+
+pub fn Axis.low(self) -> F64 { @points[0] }
+pub fn Axis.high(self) -> F64 { @points[@points.size - 1] }
+
+// Whether the table has values for this input.
+pub fn Axis.covers(self, input: F64) -> Bool {
+  if @is_clamped { not input.is_nan() } else { @low() <= input <= @high() }
+}
+
+// How many of the points are at or below this input.
+pub fn Axis.rank(self, input: F64) -> Size { @points.partition_point(point => point <= input) }
+
+// An input is this share of the way from one point to the next. At a point, the two are the same.
+data Place { below: Size, above: Size, share: F64 = 0.0 }
+
+fn Axis.place(self, input: F64) -> Place? {
+  if not @covers(input) { return none }
+  above = @rank(input)
+  if above == 0 { return Place { below: 0, above } }
+  below = above - 1
+  if above == @points.size or input == @points[below] { return Place { below, above: below } }
+  Place { below, above, share: ratio(@points[below], input, @points[below], @points[above]) }
+}
+
+// One difference over another. They're halved if either is too large to hold.
+fn ratio(from: F64, to: F64, start: F64, end: F64) -> F64 {
+  if (to - from).is_finite() and (end - start).is_finite() { return (to - from) / (end - start) }
+  (to / 2.0 - from / 2.0) / (end / 2.0 - start / 2.0)
+}
+
+fn blend(from: F64, to: F64, share: F64) -> F64 {
+  rise = to - from
+  value = if rise.is_finite() { from + share * rise } else { (1.0 - share) * from + share * to }
+
+  // Rounding could take it a last bit past `to`.
+  value.clamp(min(from, to), max(from, to))
+}
+
+// A column has a value for each point of the first input. There's a column for each point of the
+// second, or just one if there's no second.
+pub data Table { name: Text, first: Axis, second: Axis?, columns: List<List<F64>> }
+
+pub fn Table.input_count(self) -> Size {
+  if @second is none { 1 } else { 2 }
+}
+
+fn Table.in_column(self, column: Size, row: Place) -> F64 {
+  blend(@columns[column][row.below], @columns[column][row.above], row.share)
+}
+
+// The value of a table with one input. Like the others below, it's NaN if there's none.
+pub fn Table.value(self, x: F64) -> F64 {
+  row = @first.place(x) else return F64.nan()
+  @in_column(0, row)
+}
+
+// The value of a table with two inputs.
+pub fn Table.grid_value(self, x: F64, y: F64) -> F64 {
+  second = @second else panic("the table has one input")
+  (some(row), some(column)) = (@first.place(x), second.place(y)) else return F64.nan()
+  blend(@in_column(column.below, row), @in_column(column.above, row), column.share)
+}
+
+// At a point, this is the slope of the stretch that begins there, or at the last, ends there.
+pub fn Table.slope(self, x: F64) -> F64 {
+  if not @first.covers(x) { return F64.nan() }
+  if x < @first.low() or x > @first.high() { return 0.0 }
+  @slope_before(min(@first.rank(x), @first.points.size - 1))
+}
+
+// The slope of the stretch that ends at this point.
+pub fn Table.slope_before(self, point: Size) -> F64 {
+  ratio(@columns[0][point - 1], @columns[0][point], @first.points[point - 1], @first.points[point])
+}
