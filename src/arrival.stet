@@ -45,7 +45,7 @@ fn Probe.new(machine: Machine, watches: [Watch], event: Size) -> Probe {
 }
 
 fn Probe.distance_past(self, point: Point) -> F64 {
-  @watch.distance_past(@quantity.value(@machine.parameters, point))
+  @watch.distance_past(@quantity.value(@machine.givens, point))
 }
 
 fn Probe.is_past(self, point: Point) -> Bool { @distance_past(point) > 0.0 }
@@ -210,7 +210,7 @@ fn is_held_by(machine: Machine, quantity: Formula, state: Size) -> Bool {
 
   time = sight * machine.allowance(state) / jump
   is_pushed_back = near.all(side => {
-    watch = Watch.by_sign(quantity.value(machine.parameters, side.point))
+    watch = Watch.by_sign(quantity.value(machine.givens, side.point))
     Probe { machine, quantity, watch }.heading(side, sight * time) > 0.0
   })
 
@@ -219,7 +219,7 @@ fn is_held_by(machine: Machine, quantity: Formula, state: Size) -> Bool {
 
 // The nudge at which a quantity changes sign. There's none if it only touches zero.
 fn nudge_to_zero(machine: Machine, quantity: Formula, state: Size) -> F64? {
-  first = quantity.value(machine.parameters, machine.nudged(state, nudge_at(0)))
+  first = quantity.value(machine.givens, machine.nudged(state, nudge_at(0)))
   probe = Probe { machine, quantity, watch: Watch.by_sign(first) }
   if not probe.is_past(machine.nudged(state, nudge_at(rungs))) { return none }
   nudge_at(search.narrow(rungs, rung => probe.is_past(machine.nudged(state, nudge_at(rung)))))

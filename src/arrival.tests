@@ -1,3 +1,4 @@
+import ./formula { Givens }
 import ./parser
 import ./watch { Quantity }
 
@@ -8,7 +9,7 @@ fn flip_for(grip: Str, quantity: Str) -> Flip? {
     let slip = vx - rim; let grip = {grip}
     mode skid \{ vx' = -grip; rim' = grip; event rolls when {quantity} falls }
     """
-  machine = Machine(parser.parse(source), [])
+  machine = Machine(parser.parse(source), Givens {})
   var stepper = Stepper { tolerance: 1e-9, max_step: 0.1 }
   step = stepper.step(machine.point, 10.0, point => machine.rates(point))
 

@@ -3,7 +3,7 @@
 // too wide, which only costs time. They aren't rounded outward, so they may be too narrow by a
 // rounding error.
 import math { pi }
-import ./formula { Formula }
+import ./formula { Formula, Givens }
 import ./operators { Binary, Unary }
 import ./stepper { Curve, Step }
 
@@ -85,13 +85,13 @@ fn of_curve(curve: Curve, from: F64, to: F64) -> Bounds {
 }
 
 // Bounds the formula between two fractions of the step.
-pub fn along(formula: Formula, parameters: [F64], step: Step, from: F64, to: F64) -> Bounds {
+pub fn along(formula: Formula, givens: Givens, step: Step, from: F64, to: F64) -> Bounds {
   var all = List.filled(formula.nodes.size, unbounded)
   for at, node in formula.nodes {
     all[at] = match node {
       :constant(number) => around([number])
       :time => of_curve([step.start_time, step.length, 0.0, 0.0, 0.0], from, to)
-      :parameter(index) => around([parameters[index]])
+      :parameter(index) => around([givens.parameters[index]])
       :state(index) => of_curve(step.curves[index], from, to)
       :unary(operator, x) => of_unary(operator, all[x])
       :binary(operator, x, y) => of_binary(operator, all[x], all[y])

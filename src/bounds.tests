@@ -50,8 +50,8 @@ test "a formula stays within its bounds along a step" (coefficients: [i8; 5], pl
   end = Point { time: 3.0, state: [curve.sum()] }
   step = Step { start_time: 1.0, length: 2.0, curves: [curve], end }
   fractions = places.sorted().map(place => F64(place) / 255.0)
-  expect along(quantity, [], step, fractions[0], fractions[2])
-    .covers(quantity.value([], step.at(fractions[1])))
+  expect along(quantity, Givens {}, step, fractions[0], fractions[2])
+    .covers(quantity.value(Givens {}, step.at(fractions[1])))
 }
 
 fn drawn_expression(edit rng: Rng, depth: Int) -> Text {
@@ -88,9 +88,9 @@ test "any formula stays within its bounds along a step" (seed: u64) {
   for _ in 0..10 {
     from = rng.float()
     width = (1.0 - from) * F64(0.001).pow(rng.float())
-    range = along(quantity, [], step, from, from + width)
+    range = along(quantity, Givens {}, step, from, from + width)
     for tenths in 1..10 {
-      expect range.covers(quantity.value([], step.at(from + width * F64(tenths) / 10.0)))
+      expect range.covers(quantity.value(Givens {}, step.at(from + width * F64(tenths) / 10.0)))
     }
   }
 }

@@ -1,4 +1,5 @@
 // Takes a model's measures for each ball design, and sets them side by side.
+import ./formula { Givens }
 import ./model { Measure, Model }
 import ./run { Ending, Firing, Outcome, Settings }
 import ./sheet { Column, Format, Sheet }
@@ -6,43 +7,41 @@ import ./sheet { Column, Format, Sheet }
 // One design's run. It has a value for each measure, or none if the moment never came.
 pub data Trial { design: Text, values: List<F64?>, outcome: Outcome }
 
-fn after_firing(measure: Measure, firing: Firing, parameters: [F64], so_far: F64?) -> F64? {
+fn after_firing(measure: Measure, firing: Firing, givens: Givens, so_far: F64?) -> F64? {
   match measure.method {
     :count(event) if event == firing.name => so_far.map(count => count + 1.0)
     :at_first(event, formula) if event == firing.name and so_far is none => {
-      formula.value(parameters, firing.before)
+      formula.value(givens, firing.before)
     }
-    :at_last(event, formula) if event == firing.name => formula.value(parameters, firing.before)
+    :at_last(event, formula) if event == firing.name => formula.value(givens, firing.before)
     :count(_) | :at_first(_, _) | :at_last(_, _) | :at_end(_) => so_far
   }
 }
 
 // A run that was diagnosed has no true end, so only its firsts can be trusted.
-fn after_run(measure: Measure, outcome: Outcome, parameters: [F64], so_far: F64?) -> F64? {
+fn after_run(measure: Measure, outcome: Outcome, givens: Givens, so_far: F64?) -> F64? {
   match measure.method {
     :at_first(_, _) => so_far
     _ if outcome.ending is :diagnosed(_) => none
     :count(_) | :at_last(_, _) => so_far
-    :at_end(formula) => formula.value(parameters, outcome.point)
+    :at_end(formula) => formula.value(givens, outcome.point)
   }
 }
 
-pub fn trial(model: Model, design: Str, parameters: [F64], settings: Settings) -> Trial {
+pub fn trial(model: Model, design: Str, givens: Givens, settings: Settings) -> Trial {
   var values = List<F64?>()
   for measure in model.measures {
     values.push(if measure.method is :count(_) { 0.0 } else { none })
   }
 
-  outcome = run.simulate(model, parameters, settings, happening => {
+  outcome = run.simulate(model, givens, settings, happening => {
     :fired(firing) = happening else return
     for at, measure in model.measures {
-      values[at] = after_firing(measure, firing, parameters, values[at])
+      values[at] = after_firing(measure, firing, givens, values[at])
     }
   })
 
-  for at, measure in model.measures {
-    values[at] = after_run(measure, outcome, parameters, values[at])
-  }
+  for at, measure in model.measures { values[at] = after_run(measure, outcome, givens, values[at]) }
 
   Trial { design, values, outcome }
 }

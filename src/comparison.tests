@@ -11,7 +11,8 @@ test "each kind of measure is taken at its moment, before any reset" {
     measure a = laps at first lap; measure b = laps at last lap; measure c = 10 * laps at end
     measure d = count lap; measure e = count unreached; measure f = x at last unreached
     `)
-  expect trial(parsed, "", [], Settings { until: 3.5 }).values == [0.0, 2.0, 30.0, 3.0, 0.0, none]
+  expect trial(parsed, "", Givens {}, Settings { until: 3.5 }).values
+    == [0.0, 2.0, 30.0, 3.0, 0.0, none]
 }
 
 test "a change is a share of the baseline's size" {

@@ -48,10 +48,10 @@ fn Scan.tick(self, cell: Int, tick: Int) -> F64 {
 // an event that's located there too.
 fn Scan.value(self, event: Size, point: Point) -> F64 {
   quantity = @machine.active().events[event].quantity
-  value = quantity.value(@machine.parameters, point)
+  value = quantity.value(@machine.givens, point)
   if not value.is_nan() { return value }
   elapsed = point.time - rounding_of(point.time) - @step.start_time
-  quantity.value(@machine.parameters, @step.at(max(elapsed / @step.length, 0.0)))
+  quantity.value(@machine.givens, @step.at(max(elapsed / @step.length, 0.0)))
 }
 
 fn Scan.slope(self, event: Size, point: Point) -> F64 {
@@ -110,7 +110,7 @@ fn Scan.crossed_by(self, cell: Int) -> List<Size> {
 // Whether the bounds leave room for this event's quantity to cross between the ends of two cells.
 fn Scan.is_in_doubt(self, event: Size, from: Int, to: Int) -> Bool {
   quantity = @machine.active().events[event].quantity
-  range = bounds.along(quantity, @machine.parameters, @step, @cell_end(from), @cell_end(to))
+  range = bounds.along(quantity, @machine.givens, @step, @cell_end(from), @cell_end(to))
   @watches[event].may_cross(range)
 }
 

@@ -1,3 +1,4 @@
+import ./formula { Givens }
 import ./parser
 import ./stepper { Stepper }
 import ./watch { Quantity }
@@ -6,7 +7,7 @@ import ./watch { Quantity }
 fn first_of(quantities: [Text]) -> Crossing? {
   var source = "state x = 0; mode only \{ x' = 1\n"
   for at, quantity in quantities { source.add("event e{at} when {quantity} crosses\n") }
-  machine = Machine(parser.parse(source + "}"), [])
+  machine = Machine(parser.parse(source + "}"), Givens {})
   var stepper = Stepper { tolerance: 1e-9, max_step: 10.0, proposed: 10.0 }
   step = stepper.step(machine.point, 10.0, point => machine.rates(point))
   expect step.length == 10.0
@@ -43,7 +44,7 @@ test "a held quantity's rebound neither crosses nor cuts the search short" {
     state y = 0; state vy = {each(1e-6, 1e-30)}
     mode only \{ y' = vy; vy' = -1; event held when y rises; event later when t - 0.5 rises }
     """
-  machine = Machine(parser.parse(source), [])
+  machine = Machine(parser.parse(source), Givens {})
   var stepper = Stepper { tolerance: 1e-9, max_step: 1.0, proposed: 1.0 }
   step = stepper.step(machine.point, 1.0, point => machine.rates(point))
   var watches = machine.active().events.map(event => {
@@ -62,7 +63,7 @@ test "a later cell or tick is never earlier in the step" (
   tick: u64,
   reach: u8,
 ) {
-  machine = Machine(parser.parse(`mode only {}`), [])
+  machine = Machine(parser.parse(`mode only {}`), Givens {})
   step = try stepper.straight_step(machine.point, 1.0, [])
   scan = Scan { machine, watches: [], step, cells: Int(cells) + 1, reach: F64(reach) / 255.0 }
   (at, within_cell) = (Int(cell) % scan.cells + 1, Int(tick % u64(finest_division)))

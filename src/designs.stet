@@ -1,4 +1,5 @@
 // Works out the parameters for one ball design.
+import ./formula { Givens }
 import ./model { Design, Model }
 
 // The design that changes nothing.
@@ -65,4 +66,10 @@ pub fn parameters(model: Model, design: Design, overrides: Map<Size, F64>) -> Li
   }
 
   with_pinned(model, pinned)
+}
+
+pub fn givens(model: Model, design: Design, overrides: Map<Size, F64>) -> Givens {
+  claim identical(result.parameters, parameters(model, design, overrides))
+
+  Givens { parameters: parameters(model, design, overrides) }
 }

@@ -1,11 +1,12 @@
 // The event log: when each event fired, the state just before it, and what it changed.
+import ./formula { Givens }
 import ./model { Model }
 import ./run { Firing, Outcome, Settings }
 import ./sheet { Format, Sheet }
 
 pub fn write(
   model: Model,
-  parameters: [F64],
+  givens: Givens,
   settings: Settings,
   format: Format,
   print: fn(Str),
@@ -21,7 +22,7 @@ pub fn write(
     + [sheet.words("changes", [])]
   log = Sheet { format, columns }
   print(log.header())
-  run.simulate(model, parameters, settings, happening => {
+  run.simulate(model, givens, settings, happening => {
     if happening is :fired(firing) { print(log.row(cells(model, firing, format))) }
   })
 }

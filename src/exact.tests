@@ -2,6 +2,7 @@
 // compares real runs with it. It shares no code with them.
 import random
 import ./drawn { Rule, Sketch, Stage, Variable }
+import ./formula { Givens }
 import ./parser
 import ./run { Firing, Settings }
 
@@ -286,7 +287,7 @@ fn expect_exact_log(seed: u64, max_step: F64 = 10.0, resolution: F64 = 1e-5) {
   exact = lively(seed)
   settings = Settings { until: min(exact.time + margin, until), max_step, resolution }
   var firings = List<Firing>()
-  outcome = run.simulate(parser.parse(exact.sketch.source()), [], settings, happening => {
+  outcome = run.simulate(parser.parse(exact.sketch.source()), Givens {}, settings, happening => {
     if happening is :fired(firing) { firings.push(firing) }
   })
 

@@ -1,4 +1,4 @@
-import ./formula { Point }
+import ./formula { Givens, Point }
 import ./tokens { Mistake }
 
 // The value at t = 2.
@@ -6,7 +6,7 @@ fn value(source: Str) -> F64 {
   var reader = Reader(source)
   parsed = reader.formula(:number)
   expect reader.tokens.peek().kind == :file_end
-  parsed.value([], Point { time: 2.0, state: [] })
+  parsed.value(Givens {}, Point { time: 2.0, state: [] })
 }
 
 fn holds(condition: Str) -> Bool { value("if {condition} then 1 else 0") == 1.0 }

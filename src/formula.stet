@@ -5,6 +5,9 @@ import ./operators { Binary, Unary }
 // A time, and the value of each state variable then.
 pub data Point { time: F64, state: List<F64> }
 
+// What a design gives its formulas to read. It doesn't change during a run.
+pub data Givens { parameters: List<F64> = [] }
+
 // The operands are positions of earlier nodes.
 pub type Node =
   | constant(F64)
@@ -128,13 +131,13 @@ pub fn Formula.may_flip(self) -> Bool {
   false
 }
 
-pub fn Formula.node_values(self, parameters: [F64], point: Point) -> List<F64> {
+pub fn Formula.node_values(self, givens: Givens, point: Point) -> List<F64> {
   var values = List.filled(@nodes.size, 0.0)
   for at, node in @nodes {
     values[at] = match node {
       :constant(number) => number
       :time => point.time
-      :parameter(index) => parameters[index]
+      :parameter(index) => givens.parameters[index]
       :state(index) => point.state[index]
       :unary(operator, x) => operator.apply(values[x])
       :binary(operator, x, y) => operator.apply(values[x], values[y])
@@ -146,11 +149,11 @@ pub fn Formula.node_values(self, parameters: [F64], point: Point) -> List<F64> {
   values
 }
 
-pub fn Formula.value(self, parameters: [F64], point: Point) -> F64 {
-  @node_values(parameters, point)[@nodes.size - 1]
+pub fn Formula.value(self, givens: Givens, point: Point) -> F64 {
+  @node_values(givens, point)[@nodes.size - 1]
 }
 
 // The value of a formula that doesn't vary.
 pub fn Formula.fixed_value(self, parameters: [F64]) -> F64 {
-  @value(parameters, Point { time: 0.0, state: [] })
+  @value(Givens { parameters }, Point { time: 0.0, state: [] })
 }

@@ -13,7 +13,7 @@ fn uses_of_state(other: F64) -> List<Formula> {
   roots.map(root => Formula { nodes: [:state(0), :constant(other), root] })
 }
 
-fn Formula.at(self, x: F64) -> F64 { @value([], Point { time: 0.0, state: [x] }) }
+fn Formula.at(self, x: F64) -> F64 { @value(Givens {}, Point { time: 0.0, state: [x] }) }
 
 // Friction can be made of a jump, of two corners, or of a curve that levels off.
 fn Formula.could_make_friction(self) -> Bool {

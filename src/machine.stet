@@ -1,24 +1,24 @@
 // The active mode and the state of a run. Only this module can change them.
-import ./formula { Formula, Point }
+import ./formula { Formula, Givens, Point }
 import ./model { Equation, Event, Mode, Model }
 import ./slope { Reading }
 import ./watch { Quantity, Side }
 
 pub type Machine {
   pub readonly model: Model,
-  pub readonly parameters: List<F64>,
+  pub readonly givens: Givens,
   pub readonly mode: Size,
   pub readonly point: Point,
 }
   // Exactly one of the model's modes is active.
   claim @mode < @model.modes.size
 
-pub fn Machine.new(model: Model, parameters: [F64]) -> Machine {
+pub fn Machine.new(model: Model, givens: Givens) -> Machine {
   require model.modes.size > 0
   claim result.mode == 0
 
-  state = model.states.map(definition => definition.formula.fixed_value(parameters))
-  Machine { model, parameters, mode: 0, point: Point { time: 0.0, state } }
+  state = model.states.map(definition => definition.formula.fixed_value(givens.parameters))
+  Machine { model, givens, mode: 0, point: Point { time: 0.0, state } }
 }
 
 pub fn Machine.active(self) -> read Mode { @model.modes[@mode] }
@@ -26,11 +26,11 @@ pub fn Machine.active(self) -> read Mode { @model.modes[@mode] }
 // Each state variable's rate in the active mode.
 pub fn Machine.rates(self, point: Point) -> List<F64> {
   var rates = List.filled(point.state.size, 0.0)
-  for rate in @active().rates { rates[rate.state] = rate.formula.value(@parameters, point) }
+  for rate in @active().rates { rates[rate.state] = rate.formula.value(@givens, point) }
   rates
 }
 
-pub fn Machine.value(self, formula: Formula) -> F64 { formula.value(@parameters, @point) }
+pub fn Machine.value(self, formula: Formula) -> F64 { formula.value(@givens, @point) }
 
 // The state at one moment, and its rates in the mode that was active then.
 pub data Course { point: Point, rates: List<F64> }
@@ -46,11 +46,11 @@ pub fn Course.ahead(self, time: F64) -> Point {
 pub fn Machine.course(self, take point: Point) -> Course { Course { rates: @rates(point), point } }
 
 pub fn Machine.reading(self, formula: Formula, course: Course) -> Reading {
-  slope.reading(formula, @parameters, course.point, course.rates)
+  slope.reading(formula, @givens, course.point, course.rates)
 }
 
 pub fn Machine.quantity(self, formula: Formula) -> Quantity {
-  now = slope.reading(formula, @parameters, @point, @rates(@point))
+  now = slope.reading(formula, @givens, @point, @rates(@point))
   drift = now.slope.abs() * @time_rounding()
   var slack = if drift.is_finite() { drift } else { 0.0 }, blur = 0.0, slope_blur = 0.0
   for (state, sensitivity) in @sensitivities(formula) {
@@ -62,7 +62,7 @@ pub fn Machine.quantity(self, formula: Formula) -> Quantity {
     }
   }
 
-  rounding = slope.rounding(formula, @parameters, @point)
+  rounding = slope.rounding(formula, @givens, @point)
   slack = max(slack, roundings_allowed * rounding)
   blur = max(blur, rounding)
   Quantity { time: @point.time, value: now.value, slope: now.slope, slack, blur, slope_blur }
@@ -71,7 +71,7 @@ pub fn Machine.quantity(self, formula: Formula) -> Quantity {
 // The rounding error in a formula's value. This costs much less than the whole `quantity`.
 pub fn Machine.blur(self, formula: Formula) -> F64 {
   of_state = @sensitivities(formula).sum(((state, sensitivity)) => sensitivity * @last_bits(state))
-  max(of_state, slope.rounding(formula, @parameters, @point))
+  max(of_state, slope.rounding(formula, @givens, @point))
 }
 
 // These are generous allowances for the rounding in a state variable.
@@ -99,8 +99,8 @@ fn Machine.sensitivities(self, formula: Formula) -> List<(Size, F64)> {
     :state(state) = node else continue
 
     // The smaller of the two changes is taken, so that a jump on one side doesn't count.
-    up = (formula.value(@parameters, @nudged(state, 1.0)) - value).abs()
-    down = (formula.value(@parameters, @nudged(state, -1.0)) - value).abs()
+    up = (formula.value(@givens, @nudged(state, 1.0)) - value).abs()
+    down = (formula.value(@givens, @nudged(state, -1.0)) - value).abs()
     sensitivity = up.min_ignoring_nan(down) / @allowance(state)
     if sensitivity.is_finite() { all.push((state, sensitivity)) }
   }
@@ -118,7 +118,7 @@ pub fn Machine.only_side(self, formula: Formula) -> Side {
   var values = List<F64>()
   for node in formula.nodes {
     :state(state) = node else continue
-    values += side_nudges.map(nudge => formula.value(@parameters, @nudged(state, nudge)))
+    values += side_nudges.map(nudge => formula.value(@givens, @nudged(state, nudge)))
   }
 
   match (values.all(value => value >= 0.0), values.all(value => value <= 0.0)) {
@@ -142,11 +142,11 @@ pub fn Machine.move_to(edit self, take point: Point) {
 }
 
 // Every reset read the values from `before`, and the other variables are as they were.
-spec fn is_reset(resets: [Equation], parameters: [F64], before: Point, after: [F64]) -> Bool {
+spec fn is_reset(resets: [Equation], givens: Givens, before: Point, after: [F64]) -> Bool {
   after.size == before.state.size
     and (every reset in resets {
       reset.state < after.size
-        and identical(after[reset.state], reset.formula.value(parameters, before))
+        and identical(after[reset.state], reset.formula.value(givens, before))
     })
     and every state in 0..after.size {
       (any reset in resets { reset.state == state }) or identical(after[state], before.state[state])
@@ -160,14 +160,12 @@ pub fn Machine.fire(edit self, event: Event) {
 
   require if event.sequel is :switch(target) { target < @model.modes.size }
 
-  claim is_reset(event.resets, @parameters, old @point, @point.state)
+  claim is_reset(event.resets, @givens, old @point, @point.state)
   claim identical(@point.time, old @point.time)
   claim @mode == if event.sequel is :switch(target) { target } else { old @mode }
 
   var after = @point.state
-  for reset in event.resets {
-    after[reset.state] = reset.formula.value(@parameters, @point)
-  }
+  for reset in event.resets { after[reset.state] = reset.formula.value(@givens, @point) }
 
   @point.state = after
   if event.sequel is :switch(target) { @mode = target }

@@ -5,6 +5,7 @@ import scan
 import ./comparison
 import ./designs
 import ./event_log
+import ./formula { Givens }
 import ./model { Design, Model }
 import ./parser
 import ./run { Outcome, Settings }
@@ -94,14 +95,14 @@ fn conclude(model: Model, outcome: Outcome, subject: Str = "") -> u8 {
   }
 }
 
-// The parameters of the design with this name, or else of the baseline.
-fn Options.parameters(self, model: Model, name: Str?) -> List<F64> {
-  claim before designs.parameters(of, chosen, _) {
+// The givens of the design with this name, or else of the baseline.
+fn Options.givens(self, model: Model, name: Str?) -> Givens {
+  claim before designs.givens(of, chosen, _) {
     identical(of, model) and chosen.name == (name else "baseline")
   }
 
   claim if succeeds {
-    last designs.parameters returned values and identical(result, values)
+    last designs.givens returned values and identical(result, values)
   }
 
   wanted = name else designs.baseline_name
@@ -119,7 +120,7 @@ fn Options.parameters(self, model: Model, name: Str?) -> List<F64> {
     overrides[at] = value
   }
 
-  designs.parameters(model, design, overrides)
+  designs.givens(model, design, overrides)
 }
 
 fn Rows.sampling(self, model: Model) -> Sampling {
@@ -132,11 +133,9 @@ fn Rows.sampling(self, model: Model) -> Sampling {
 }
 
 fn compare(options: Options, model: Model, print: fn(Str)) -> u8 {
-  // Each column is run with the parameters that its name would get alone.
-  claim before comparison.trial(_, design, parameters, _) {
-    last Options.parameters(_, _, name) returned alone
-      and name == design
-      and identical(parameters, alone)
+  // Each column is run with the givens that its name would get alone.
+  claim before comparison.trial(_, design, givens, _) {
+    last Options.givens(_, _, name) returned alone and name == design and identical(givens, alone)
   }
 
   if model.measures.is_empty() {
@@ -146,7 +145,7 @@ fn compare(options: Options, model: Model, print: fn(Str)) -> u8 {
   }
 
   trials = designs.all(model).map(design => {
-    comparison.trial(model, design.name, options.parameters(model, design.name), options.settings())
+    comparison.trial(model, design.name, options.givens(model, design.name), options.settings())
   })
 
   for line in comparison.lines(model.measures, trials, options.format()) { print(line) }
@@ -160,13 +159,13 @@ fn compare(options: Options, model: Model, print: fn(Str)) -> u8 {
 }
 
 fn execute(options: Options, print: fn(Str)) -> u8 {
-  // Every command starts its runs from the same model and settings, and by one rule for parameters.
-  claim before run.simulate(model, parameters, settings, _) {
+  // Every command starts its runs from the same model and settings, and by one rule for givens.
+  claim before run.simulate(model, givens, settings, _) {
     identical(settings, options.settings())
       and last load returned loaded
       and identical(model, loaded)
-      and last Options.parameters(options, model, _) returned chosen
-      and identical(parameters, chosen)
+      and last Options.givens(options, model, _) returned chosen
+      and identical(givens, chosen)
   }
 
   loaded = match options.command {
@@ -176,12 +175,12 @@ fn execute(options: Options, print: fn(Str)) -> u8 {
   (settings, format) = (options.settings(), options.format())
   match options.command {
     :trajectory(_, design, rows) => {
-      (parameters, sampling) = (options.parameters(loaded, design), rows.sampling(loaded))
-      conclude(loaded, trajectory.write(loaded, parameters, settings, sampling, format, print))
+      (givens, sampling) = (options.givens(loaded, design), rows.sampling(loaded))
+      conclude(loaded, trajectory.write(loaded, givens, settings, sampling, format, print))
     }
     :events(_, design) => {
-      parameters = options.parameters(loaded, design)
-      conclude(loaded, event_log.write(loaded, parameters, settings, format, print))
+      givens = options.givens(loaded, design)
+      conclude(loaded, event_log.write(loaded, givens, settings, format, print))
     }
     :compare(_) => compare(options, loaded, print)
   }

@@ -3,7 +3,7 @@
 import ./arrival { Approach }
 import ./crossing
 import ./diagnosis { Diagnosis }
-import ./formula { Formula, Point }
+import ./formula { Formula, Givens, Point }
 import ./machine { Course, Machine }
 import ./model { Event, Model }
 import ./pace { Pace }
@@ -56,12 +56,8 @@ type Run {
   stopped_by: Text? = none,
 }
 
-pub fn simulate(
-  model: Model,
-  parameters: [F64],
-  settings: Settings,
-  observe: fn(Happening),
-) -> Outcome uses nothing {
+pub fn simulate(model: Model, givens: Givens, settings: Settings, observe: fn(Happening)) -> Outcome
+    uses nothing {
   // Nothing moves the run or fires an event, except by way of the claims below.
   claim never uses Machine.move_to except [Run.advance]
   claim never uses Run.handle except [Run.advance]
@@ -69,7 +65,7 @@ pub fn simulate(
   claim never uses Run.fire except [Run.fire_in_turn]
   claim never uses Machine.fire except [Run.fire]
 
-  machine = Machine(model, parameters)
+  machine = Machine(model, givens)
   var run = Run {
     outset: machine.course(machine.point),
     machine,
@@ -84,7 +80,7 @@ pub fn simulate(
 }
 
 fn Run.finish(edit self, observe: fn(Happening)) -> Ending {
-  if @machine.parameters.find_where(value => not value.is_finite()) is some(at) {
+  if @machine.givens.parameters.find_where(value => not value.is_finite()) is some(at) {
     fail Diagnosis.undefined("the parameter `{@machine.model.parameters[at].name}`")
   }
 

@@ -6,7 +6,7 @@ type Story { firings: List<Firing>, outcome: Outcome }
 // Also expects of every run that time never goes back, and only an event changes the mode.
 fn play(source: Str, settings: Settings = Settings { until: 10.0 }) -> Story {
   var firings = List<Firing>(), time = 0.0, mode = 0
-  outcome = simulate(parser.parse(source), [], settings, happening => match happening {
+  outcome = simulate(parser.parse(source), Givens {}, settings, happening => match happening {
     :moved(motion) => {
       expect motion.mode == mode and motion.step.start_time == time and motion.end_time >= time
       time = motion.end_time

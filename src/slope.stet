@@ -1,6 +1,6 @@
 // How fast a formula is changing, by the chain rule. A difference of two nearby values wouldn't do,
 // since rounding swamps it in the smallest bounces, which is where it's needed.
-import ./formula { Formula, Point }
+import ./formula { Formula, Givens, Point }
 import ./operators { Binary, Unary }
 
 // A value and its rate of change. At a corner, as of `abs`, it's the rate just after.
@@ -48,9 +48,9 @@ fn of_binary(operator: Binary, left: Reading, right: Reading) -> F64 {
   }
 }
 
-pub fn reading(formula: Formula, parameters: [F64], point: Point, rates: [F64]) -> Reading {
+pub fn reading(formula: Formula, givens: Givens, point: Point, rates: [F64]) -> Reading {
   var all = List<Reading>()
-  for at, value in formula.node_values(parameters, point) {
+  for at, value in formula.node_values(givens, point) {
     slope = match formula.nodes[at] {
       :constant(_) | :parameter(_) => 0.0
       :time => 1.0
@@ -68,10 +68,10 @@ pub fn reading(formula: Formula, parameters: [F64], point: Point, rates: [F64]) 
 
 // The error that a formula's own operations leave in its value. It's far more than the state's if
 // large terms cancel, as in `y + altitude - ground`.
-pub fn rounding(formula: Formula, parameters: [F64], point: Point) -> F64 {
+pub fn rounding(formula: Formula, givens: Givens, point: Point) -> F64 {
   // An error is passed on just as a slope is, except that two of them never cancel.
   var all = List<Reading>()
-  for at, value in formula.node_values(parameters, point) {
+  for at, value in formula.node_values(givens, point) {
     own = F64.epsilon() * value.abs()
     error = match formula.nodes[at] {
       :constant(_) | :parameter(_) | :time | :state(_) => 0.0

@@ -20,7 +20,7 @@ test "an operator's slope agrees with a small difference" {
 fn slope_of(source: Str) -> F64 {
   var reader = Reader("x {source}")
   reader.declare(reader.tokens.advance(), :state(0))
-  reading(reader.formula(:number), [], Point { time: 2.0, state: [0.0] }, [-3.0]).slope
+  reading(reader.formula(:number), Givens {}, Point { time: 2.0, state: [0.0] }, [-3.0]).slope
 }
 
 test "a formula's slope follows the rates, and looks ahead at a corner" {

@@ -1,7 +1,7 @@
 // The trajectory: the state at regular times, on both sides of each event, and at the end. The
 // samples are read off the steps, so asking for more of them doesn't change the run.
 import printf
-import ./formula { Point }
+import ./formula { Givens, Point }
 import ./model { Definition, Model }
 import ./run { Outcome, Settings }
 import ./sheet { Format, Sheet }
@@ -17,7 +17,7 @@ fn Sampling.time(self, count: Int) -> F64 {
 
 pub fn write(
   model: Model,
-  parameters: [F64],
+  givens: Givens,
   settings: Settings,
   sampling: Sampling,
   format: Format,
@@ -32,9 +32,9 @@ pub fn write(
   table.columns.push(sheet.words("event", []))
   print(table.header())
 
-  sample(model, parameters, settings, sampling, (mode, point, event) => {
+  sample(model, givens, settings, sampling, (mode, point, event) => {
     var cells: List<Text> = [format.number(point.time), model.modes[mode].name]
-    extras = sampling.extras.map(extra => extra.formula.value(parameters, point))
+    extras = sampling.extras.map(extra => extra.formula.value(givens, point))
     for value in point.state + extras { cells.push(format.number(value)) }
     cells.push(event)
     print(table.row(cells))
@@ -44,13 +44,13 @@ pub fn write(
 // Passes on each row's mode and point, and the name of the event that's about to fire, if any.
 fn sample(
   model: Model,
-  parameters: [F64],
+  givens: Givens,
   settings: Settings,
   sampling: Sampling,
   add_row: fn(Size, Point, Str),
 ) -> Outcome {
   var count = 0, time = 0.0, is_end_shown = false
-  outcome = run.simulate(model, parameters, settings, happening => match happening {
+  outcome = run.simulate(model, givens, settings, happening => match happening {
     :moved(motion) => {
       is_end_shown = false
       while time < motion.end_time {
