@@ -6,6 +6,7 @@ import math { pi }
 import ./formula { Formula, Givens }
 import ./operators { Binary, Unary }
 import ./stepper { Curve, Step }
+import ./tables { Axis, Table }
 
 pub data Bounds { low: F64, high: F64 }
 
@@ -67,6 +68,34 @@ fn of_binary(operator: Binary, x: Bounds, y: Bounds) -> Bounds {
   }
 }
 
+fn Bounds.is_on(self, axis: Axis) -> Bool {
+  self != unbounded and axis.covers(@low) and axis.covers(@high)
+}
+
+// A table is linear between its points, so its extremes are at those, or at the ends of the range.
+fn of_table(table: Table, x: Bounds) -> Bounds {
+  if not x.is_on(table.first) { return unbounded }
+  ends = around([table.value(x.low), table.value(x.high)])
+  between = around(table.columns[0][table.first.rank(x.low)..table.first.rank(x.high)])
+  Bounds { low: min(ends.low, between.low), high: max(ends.high, between.high) }
+}
+
+fn Bounds.ends_and_points(self, axis: Axis) -> List<F64> {
+  [@low, @high] + axis.points[axis.rank(@low)..axis.rank(@high)]
+}
+
+fn of_slope(table: Table, x: Bounds) -> Bounds {
+  if not x.is_on(table.first) { return unbounded }
+  around(x.ends_and_points(table.first).map(input => table.slope(input)))
+}
+
+fn of_grid(table: Table, x: Bounds, y: Bounds) -> Bounds {
+  second = table.second else panic("the table has one input")
+  if not (x.is_on(table.first) and y.is_on(second)) { return unbounded }
+  (rows, columns) = (x.ends_and_points(table.first), y.ends_and_points(second))
+  around(rows.flat_map(row => columns.map(column => table.grid_value(row, column))))
+}
+
 // Rewrites the polynomial around `from`, and bounds each of its terms.
 fn of_curve(curve: Curve, from: F64, to: F64) -> Bounds {
   var shifted = curve
@@ -99,6 +128,9 @@ pub fn along(formula: Formula, givens: Givens, step: Step, from: F64, to: F64) -
       :choice(condition, yes, _) if not all[condition].has(0.0) => all[yes]
       :choice(condition, _, no) if not all[condition].has(1.0) => all[no]
       :choice(_, yes, no) => around([all[yes].low, all[yes].high, all[no].low, all[no].high])
+      :table_value(table, x) => of_table(givens.tables[table], all[x])
+      :table_slope(table, x) => of_slope(givens.tables[table], all[x])
+      :grid_value(table, x, y) => of_grid(givens.tables[table], all[x], all[y])
     }
   }
 

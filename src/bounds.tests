@@ -1,4 +1,5 @@
 import random { Rng }
+import ./drawn
 import ./expressions { Reader }
 import ./formula { Point }
 
@@ -74,12 +75,10 @@ fn drawn_expression(edit rng: Rng, depth: Int) -> Text {
   }
 }
 
-// The proof of the search takes the bounds on trust.
-test "any formula stays within its bounds along a step" (seed: u64) {
-  var rng = random.new(seed)
-  text = drawn_expression(edit rng, 3)
-  var reader = Reader("x {text}")
+fn expect_within_bounds(edit rng: Rng, text: Str, givens: Givens = Givens {}) {
+  var reader = Reader("x line grid {text}")
   reader.declare(reader.tokens.advance(), :state(0))
+  for input_count in 1..=2 { reader.declare_table(reader.tokens.advance(), input_count) }
   quantity = reader.formula(:number)
   var curve = [0.0; 5]
   for edit coefficient in curve { coefficient = 2.0 * rng.normal() }
@@ -88,9 +87,24 @@ test "any formula stays within its bounds along a step" (seed: u64) {
   for _ in 0..10 {
     from = rng.float()
     width = (1.0 - from) * F64(0.001).pow(rng.float())
-    range = along(quantity, Givens {}, step, from, from + width)
+    range = along(quantity, givens, step, from, from + width)
     for tenths in 1..10 {
-      expect range.covers(quantity.value(Givens {}, step.at(from + width * F64(tenths) / 10.0)))
+      expect range.covers(quantity.value(givens, step.at(from + width * F64(tenths) / 10.0)))
     }
   }
+}
+
+// The proof of the search takes the bounds on trust.
+test "any formula stays within its bounds along a step" (seed: u64) {
+  var rng = random.new(seed)
+  text = drawn_expression(edit rng, 3)
+  expect_within_bounds(edit rng, text)
+}
+
+test "any table stays within its bounds along a step" (seed: u64) {
+  var rng = random.new(seed)
+  tables = List.filled_by(2, at => drawn.jagged_table(edit rng, at + 1))
+  (a, b) = (drawn_expression(edit rng, 1), drawn_expression(edit rng, 1))
+  text = each("line({a})", "line'({a})", "grid({a}, {b})", "grid(line({a}), line'({b}))")
+  expect_within_bounds(edit rng, text, Givens { tables })
 }

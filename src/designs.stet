@@ -14,12 +14,15 @@ pub fn all(model: Model) -> List<Design> {
 fn with_pinned(model: Model, pinned: Map<Size, F64>) -> List<F64> {
   claim result.size == model.parameters.size
   claim every at, value in result {
-    identical(value, pinned.get(at) else model.parameters[at].formula.fixed_value(result[..at]))
+    identical(
+      value,
+      pinned.get(at) else model.parameters[at].formula.fixed_value(result[..at], model.tables),
+    )
   }
 
   var values = List<F64>()
   for at, parameter in model.parameters {
-    values.push(pinned.get(at) else parameter.formula.fixed_value(values))
+    values.push(pinned.get(at) else parameter.formula.fixed_value(values, model.tables))
   }
 
   values
@@ -32,8 +35,8 @@ pub fn parameters(model: Model, design: Design, overrides: Map<Size, F64>) -> Li
   claim result.size == model.parameters.size
   claim every at, value in result {
     identical(value, overrides.get(at) else match design.changes.get(at) {
-      some(change) => change.fixed_value(with_pinned(model, overrides))
-      none => model.parameters[at].formula.fixed_value(result[..at])
+      some(change) => change.fixed_value(with_pinned(model, overrides), model.tables)
+      none => model.parameters[at].formula.fixed_value(result[..at], model.tables)
     })
   }
 
@@ -43,10 +46,11 @@ pub fn parameters(model: Model, design: Design, overrides: Map<Size, F64>) -> Li
     invariant every done, _ in pinned { design.changes.has(done) }
     invariant every done, change in design.changes {
       _rest.has(done)
-        or (pinned.get(done) is some(value) and identical(value, change.fixed_value(baseline)))
+        or (pinned.get(done) is some(value)
+          and identical(value, change.fixed_value(baseline, model.tables)))
     }
 
-    pinned[at] = formula.fixed_value(baseline)
+    pinned[at] = formula.fixed_value(baseline, model.tables)
   }
 
   spec changed = pinned
@@ -71,5 +75,5 @@ pub fn parameters(model: Model, design: Design, overrides: Map<Size, F64>) -> Li
 pub fn givens(model: Model, design: Design, overrides: Map<Size, F64>) -> Givens {
   claim identical(result.parameters, parameters(model, design, overrides))
 
-  Givens { parameters: parameters(model, design, overrides) }
+  Givens { parameters: parameters(model, design, overrides), tables: model.tables }
 }

@@ -1,6 +1,7 @@
 // Draws models of several modes, with conditions, resets and gotos. Every variable follows a line
 // or a parabola, so exact.tests can work out their event logs by algebra.
 import random { Rng }
+import ./tables { Axis, Table }
 import ./model { Direction, Sequel }
 
 pub type Variable = y | v | n
@@ -134,4 +135,22 @@ pub fn Sketch.source(self) -> Text {
   }
 
   text
+}
+
+// Its points begin near -5, and some of them are very close together.
+fn axis(edit rng: Rng, is_clamped: Bool) -> Axis {
+  var points: List<F64> = [number(edit rng) - 5.0]
+  for _ in 0..rng.between(1, 20) {
+    points.push(points[points.size - 1] + 4.0 * F64(0.001).pow(rng.float()))
+  }
+
+  Axis(points, is_clamped)
+}
+
+pub fn jagged_table(edit rng: Rng, input_count: Size) -> Frozen<Table> {
+  is_clamped = one_in(edit rng, 2)
+  first = axis(edit rng, is_clamped)
+  second: Axis? = if input_count == 2 { axis(edit rng, is_clamped) } else { none }
+  columns = List.filled_by(second?.points.size else 1, _ => first.points.map(_ => number(edit rng)))
+  Frozen.of(Table { name: "jagged", first, second, columns })
 }

@@ -10,7 +10,14 @@ pub type Sort = number | condition
 
 type Term { node: Size, sort: Sort }
 
-pub type Reader { pub tokens: Tokens, graph: List<Node>, names: Map<Text, Term> }
+type KnownTable { position: Size, input_count: Size }
+
+pub type Reader {
+  pub tokens: Tokens,
+  graph: List<Node>,
+  names: Map<Text, Term>,
+  tables: Map<Text, KnownTable> = Map(),
+}
 
 const reserved_words: List<Text> = [
   "if", "then", "else", "and", "or", "not", "let", "event", "when", "falls", "rises", "crosses",
@@ -29,10 +36,26 @@ fn Reader.add(edit self, node: Node, sort: Sort) -> Term {
   Term { node: @graph.size - 1, sort }
 }
 
-fn Reader.bind(edit self, name: Token, term: Term) {
+fn Reader.check_unused(self, name: Token) {
   if reserved_words.has(name.text) { fail name.mistake("`{name.text}` is a reserved word") }
-  if @names.has(name.text) { fail name.mistake("`{name.text}` is already defined") }
+  if @names.has(name.text) or @tables.has(name.text) {
+    fail name.mistake("`{name.text}` is already defined")
+  }
+}
+
+fn Reader.bind(edit self, name: Token, term: Term) {
+  @check_unused(name)
   @names[name.text] = term
+}
+
+// Gives a name to the model's next table.
+pub fn Reader.declare_table(edit self, name: Token, input_count: Size) {
+  @check_unused(name)
+  if unary_function(name.text) is not none or binary_function(name.text) is not none {
+    fail name.mistake("`{name.text}` is already a built-in function")
+  }
+
+  @tables[name.text] = KnownTable { position: @tables.size, input_count }
 }
 
 // Gives a name to a parameter or a state variable.
@@ -153,6 +176,7 @@ fn Reader.operand(edit self) -> Term {
     @add(:constant(number), :number)
   } else if token.kind == :name and not reserved_words.has(token.text) {
     _ = @tokens.advance()
+    if @tables.get(token.text) is some(table) { return @lookup(token, table) }
     if @tokens.eat("(") { return @call(token) }
     @names.get(token.text) else fail token.mistake("`{token.text}` isn't defined above this point")
   } else {
@@ -170,22 +194,63 @@ fn Reader.conditional(edit self, keyword: Token) -> Term {
   @add(:choice(condition, yes.node, no), yes.sort)
 }
 
-fn Reader.call(edit self, name: Token) -> Term {
+fn unary_function(name: Str) -> Unary? {
+  function = try Unary.from_name(name)
+  if function != :negate { function } else { none }
+}
+
+fn binary_function(name: Str) -> Binary? {
+  function = try Binary.from_name(name)
+  if function is :min | :max | :hypot | :atan2 { function } else { none }
+}
+
+fn Reader.arguments(edit self, name: Token) -> List<Size> {
   var arguments = List<Size>()
   while arguments.is_empty() or @tokens.eat(",") {
     arguments.push(@expression(0).used_as(:number, name))
   }
 
   @tokens.demand(")")
-  if Unary.from_name(name.text) is some(function) and function != :negate {
+  arguments
+}
+
+fn Reader.call(edit self, name: Token) -> Term {
+  arguments = @arguments(name)
+  if unary_function(name.text) is some(function) {
     [x] = arguments else fail name.mistake("`{name.text}` takes one argument")
     return @add(:unary(function, x), :number)
   }
 
-  if Binary.from_name(name.text) is some(function) and function is :min | :max | :hypot | :atan2 {
+  if binary_function(name.text) is some(function) {
     [x, y] = arguments else fail name.mistake("`{name.text}` takes two arguments")
     return @add(:binary(function, x, y), :number)
   }
 
   fail name.mistake("there's no function called `{name.text}`")
+}
+
+fn Reader.lookup(edit self, name: Token, table: KnownTable) -> Term {
+  is_slope = @tokens.eat("'")
+  if not @tokens.eat("(") {
+    fail name.mistake("`{name.text}` is a table, so it needs its inputs in parentheses")
+  }
+
+  inputs = @arguments(name)
+  if table.input_count == 2 {
+    if is_slope {
+      fail name.mistake("`{name.text}` has two inputs, so it has no slope")
+    }
+
+    [x, y] = inputs else fail name.mistake("`{name.text}` takes two inputs")
+    return @add(:grid_value(table.position, x, y), :number)
+  }
+
+  [x] = inputs else fail name.mistake("`{name.text}` takes one input")
+  node: Node = if is_slope {
+    :table_slope(table.position, x)
+  } else {
+    :table_value(table.position, x)
+  }
+
+  @add(node, :number)
 }

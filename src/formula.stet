@@ -1,12 +1,13 @@
 // A formula is a list of nodes, each of which reads only earlier ones. So one loop evaluates it,
 // however deeply its definitions nest, and a `let` that it uses twice is worked out once.
 import ./operators { Binary, Unary }
+import ./tables { Table }
 
 // A time, and the value of each state variable then.
 pub data Point { time: F64, state: List<F64> }
 
 // What a design gives its formulas to read. It doesn't change during a run.
-pub data Givens { parameters: List<F64> = [] }
+pub data Givens { parameters: List<F64> = [], tables: List<Frozen<Table>> = [] }
 
 // The operands are positions of earlier nodes.
 pub type Node =
@@ -17,6 +18,9 @@ pub type Node =
   | unary(Unary, Size)
   | binary(Binary, Size, Size)
   | choice(condition: Size, yes: Size, no: Size)
+  | table_value(table: Size, x: Size)
+  | table_slope(table: Size, x: Size)
+  | grid_value(table: Size, x: Size, y: Size)
 
 // The last node is the result.
 pub type Formula { pub readonly nodes: List<Node> }
@@ -24,8 +28,8 @@ pub type Formula { pub readonly nodes: List<Node> }
 fn Node.operands(self) -> List<Size> {
   match self {
     :constant(_) | :time | :parameter(_) | :state(_) => []
-    :unary(_, x) => [x]
-    :binary(_, x, y) => [x, y]
+    :unary(_, x) | :table_value(_, x) | :table_slope(_, x) => [x]
+    :binary(_, x, y) | :grid_value(_, x, y) => [x, y]
     :choice(condition, yes, no) => [condition, yes, no]
   }
 }
@@ -36,6 +40,9 @@ fn Node.renumbered(self, moved_to: [Size]) -> Node {
     :unary(operator, x) => :unary(operator, moved_to[x])
     :binary(operator, x, y) => :binary(operator, moved_to[x], moved_to[y])
     :choice(condition, yes, no) => :choice(moved_to[condition], moved_to[yes], moved_to[no])
+    :table_value(table, x) => :table_value(table, moved_to[x])
+    :table_slope(table, x) => :table_slope(table, moved_to[x])
+    :grid_value(table, x, y) => :grid_value(table, moved_to[x], moved_to[y])
   }
 }
 
@@ -67,13 +74,14 @@ pub fn Formula.shares_a_variable(self, other: Formula) -> Bool {
   @nodes.any(node => node is :time | :state(_) and other.nodes.has(node))
 }
 
-// Whether it reads the state, but reads that and the time only inside `sign` or a condition.
+// Whether it reads the state, but reads that and the time only inside `sign`, a table's slope or a
+// condition.
 pub fn Formula.only_jumps(self) -> Bool {
   var has_slope = List<Bool>()
   for node in @nodes {
     has_slope.push(match node {
       :time | :state(_) => true
-      :unary(:sign, _) => false
+      :unary(:sign, _) | :table_slope(_, _) => false
       :choice(_, yes, no) => has_slope[yes] or has_slope[no]
       else => node.operands().any(operand => has_slope[operand])
     })
@@ -89,8 +97,9 @@ spec fn is_from_state(nodes: [Node], at: Int) -> Bool {
   0 <= at < nodes.size and match nodes[at] {
     :constant(_) | :time | :parameter(_) => false
     :state(_) => true
-    :unary(_, x) => x < at and is_from_state(nodes, x)
-    :binary(_, x, y) => (x < at and is_from_state(nodes, x)) or (y < at and is_from_state(nodes, y))
+    :unary(_, x) | :table_value(_, x) | :table_slope(_, x) => x < at and is_from_state(nodes, x)
+    :binary(_, x, y) | :grid_value(_, x, y) =>
+      (x < at and is_from_state(nodes, x)) or (y < at and is_from_state(nodes, y))
     :choice(x, y, z) => (x < at and is_from_state(nodes, x))
       or (y < at and is_from_state(nodes, y))
       or (z < at and is_from_state(nodes, z))
@@ -143,6 +152,9 @@ pub fn Formula.node_values(self, givens: Givens, point: Point) -> List<F64> {
       :binary(operator, x, y) => operator.apply(values[x], values[y])
       :choice(condition, _, _) if values[condition].is_nan() => F64.nan()
       :choice(condition, yes, no) => if values[condition] == 1.0 { values[yes] } else { values[no] }
+      :table_value(table, x) => givens.tables[table].value(values[x])
+      :table_slope(table, x) => givens.tables[table].slope(values[x])
+      :grid_value(table, x, y) => givens.tables[table].grid_value(values[x], values[y])
     }
   }
 
@@ -154,6 +166,6 @@ pub fn Formula.value(self, givens: Givens, point: Point) -> F64 {
 }
 
 // The value of a formula that doesn't vary.
-pub fn Formula.fixed_value(self, parameters: [F64]) -> F64 {
-  @value(Givens { parameters }, Point { time: 0.0, state: [] })
+pub fn Formula.fixed_value(self, parameters: [F64], tables: [Frozen<Table>]) -> F64 {
+  @value(Givens { parameters, tables }, Point { time: 0.0, state: [] })
 }

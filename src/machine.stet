@@ -17,7 +17,8 @@ pub fn Machine.new(model: Model, givens: Givens) -> Machine {
   require model.modes.size > 0
   claim result.mode == 0
 
-  state = model.states.map(definition => definition.formula.fixed_value(givens.parameters))
+  state =
+    model.states.map(definition => definition.formula.fixed_value(givens.parameters, givens.tables))
   Machine { model, givens, mode: 0, point: Point { time: 0.0, state } }
 }
 

@@ -1,8 +1,10 @@
 // A model as it's written, with every name resolved.
 import ./formula { Formula }
+import ./tables { Table }
 
 pub data Model {
   parameters: List<Definition> = [],
+  tables: List<Frozen<Table>> = [],
   states: List<Definition> = [],
   lets: List<Definition> = [],  // These are the numbers that are defined outside any mode.
   modes: List<Mode> = [],       // A run starts in the first.

@@ -19,7 +19,7 @@ const sample = `
 test "a model has its parts in the order written" {
   parsed = parse(sample)
   expect parsed.parameters.map(parameter => parameter.name) == ["g"]
-  expect parsed.states.map(state => state.formula.fixed_value([10.0])) == [20.0, 0.0]
+  expect parsed.states.map(state => state.formula.fixed_value([10.0], [])) == [20.0, 0.0]
   [flight, roll] = parsed.modes else panic("expected two modes")
   expect flight.rates.map(rate => rate.state) == [0, 1]
   expect flight.events.map(event => event.direction) == [:falls, :falls, :crosses]

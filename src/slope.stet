@@ -3,7 +3,8 @@
 import ./formula { Formula, Givens, Point }
 import ./operators { Binary, Unary }
 
-// A value and its rate of change. At a corner, as of `abs`, it's the rate just after.
+// A value and its rate of change. At a corner, as of `abs`, it's the rate just after. At a table's
+// point it goes by the table's own slope, so that it agrees with a reset that reads that.
 pub data Reading { value: F64, slope: F64 }
 
 fn of_unary(operator: Unary, operand: Reading) -> F64 {
@@ -58,6 +59,12 @@ pub fn reading(formula: Formula, givens: Givens, point: Point, rates: [F64]) -> 
       :unary(operator, x) => of_unary(operator, all[x])
       :binary(operator, x, y) => of_binary(operator, all[x], all[y])
       :choice(condition, yes, no) => all[if all[condition].value == 1.0 { yes } else { no }].slope
+      :table_value(table, x) => givens.tables[table].slope(all[x].value) * all[x].slope
+      :table_slope(_, _) => 0.0
+      :grid_value(table, x, y) => {
+        (by_x, by_y) = givens.tables[table].grid_slopes(all[x].value, all[y].value)
+        by_x * all[x].slope + by_y * all[y].slope
+      }
     }
 
     all.push(Reading { value, slope })
@@ -80,6 +87,15 @@ pub fn rounding(formula: Formula, givens: Givens, point: Point) -> F64 {
         + of_binary(operator, all[x], Reading { ..all[y], slope: 0.0 }).abs()
         + of_binary(operator, Reading { ..all[x], slope: 0.0 }, all[y]).abs()
       :choice(condition, yes, no) => all[if all[condition].value == 1.0 { yes } else { no }].slope
+      :table_value(table, x) => F64.epsilon() * givens.tables[table].magnitude(all[x].value)
+        + givens.tables[table].slope(all[x].value).abs() * all[x].slope
+      :table_slope(_, _) => own
+      :grid_value(table, x, y) => {
+        (by_x, by_y) = givens.tables[table].grid_slopes(all[x].value, all[y].value)
+        F64.epsilon() * givens.tables[table].magnitude(all[x].value, all[y].value)
+          + by_x.abs() * all[x].slope
+          + by_y.abs() * all[y].slope
+      }
     }
 
     all.push(Reading { value, slope: if error.is_finite() { error } else { 0.0 } })

@@ -40,6 +40,14 @@ fn Axis.place(self, input: F64) -> Place? {
   Place { below, above, share: ratio(@points[below], input, @points[below], @points[above]) }
 }
 
+// At a point, this is the slope of the stretch that begins there, or at the last, ends there.
+fn Axis.slope(self, input: F64, value_at: fn(Size) -> F64) -> F64 {
+  if not @covers(input) { return F64.nan() }
+  if input < @low() or input > @high() { return 0.0 }
+  end = min(@rank(input), @points.size - 1)
+  ratio(value_at(end - 1), value_at(end), @points[end - 1], @points[end])
+}
+
 // One difference over another. They're halved if either is too large to hold.
 fn ratio(from: F64, to: F64, start: F64, end: F64) -> F64 {
   if (to - from).is_finite() and (end - start).is_finite() { return (to - from) / (end - start) }
@@ -79,14 +87,31 @@ pub fn Table.grid_value(self, x: F64, y: F64) -> F64 {
   blend(@in_column(column.below, row), @in_column(column.above, row), column.share)
 }
 
-// At a point, this is the slope of the stretch that begins there, or at the last, ends there.
-pub fn Table.slope(self, x: F64) -> F64 {
-  if not @first.covers(x) { return F64.nan() }
-  if x < @first.low() or x > @first.high() { return 0.0 }
-  @slope_before(min(@first.rank(x), @first.points.size - 1))
+pub fn Table.slope(self, x: F64) -> F64 { @first.slope(x, row => @columns[0][row]) }
+
+// The slope along each of two inputs.
+pub fn Table.grid_slopes(self, x: F64, y: F64) -> (F64, F64) {
+  second = @second else panic("the table has one input")
+  (
+    @first.slope(x, row => @grid_value(@first.points[row], y)),
+    second.slope(y, column => @grid_value(x, second.points[column])),
+  )
 }
 
-// The slope of the stretch that ends at this point.
-pub fn Table.slope_before(self, point: Size) -> F64 {
-  ratio(@columns[0][point - 1], @columns[0][point], @first.points[point - 1], @first.points[point])
+// The size of the measurements that a value is made from, which is what its rounding goes by. `y`
+// is for a table with two inputs.
+pub fn Table.magnitude(self, x: F64, y: F64? = none) -> F64 {
+  column: Place? = if (@second, y) is (some(second), some(input)) {
+    second.place(input)
+  } else {
+    Place { below: 0, above: 0 }
+  }
+
+  (some(row), some(across)) = (@first.place(x), column) else return F64.nan()
+  var largest = 0.0
+  for values in @columns[across.below..across.above + 1] {
+    largest = max(largest, values[row.below].abs() + values[row.above].abs())
+  }
+
+  largest
 }
