@@ -7,9 +7,11 @@ import ./designs
 import ./event_log
 import ./formula { Givens }
 import ./model { Design, Model }
-import ./parser
+import ./parser { Unreadable }
 import ./run { Outcome, Settings }
 import ./sheet { Format }
+import ./table_file { BadRow }
+import ./tokens { Mistake }
 import ./trajectory { Sampling }
 
 // Runs a model of continuous motion and sudden events, such as a golf ball's flight, bounce and
@@ -69,12 +71,26 @@ fn Options.format(self) -> Format {
   if @csv { :csv } else { :aligned }
 }
 
+// Not even a link can lead out of the model's folder. A heading needn't be UTF-8, as it isn't used.
+fn read_beside(model: cli.File, name: Str) -> Text {
+  path = model.setting().parent_folder().inside(name)
+    else fail Unreadable { reason: "that isn't a file's name" }
+
+  bytes = io.read(path) catch error { fail Unreadable { reason: "{error.reason}" } }
+  bytes.utf8_lossy()
+}
+
 fn load(file: cli.File) -> Model {
   text = io.read_text(file.path())
   source = text.trim_prefix("\u{feff}")
-  parser.parse(source) catch mistake {
-    at = scan.position(source, mistake.offset)
-    fail Refusal { message: "{file.text()}:{at.line}:{at.column}: {mistake.message}" }
+  parser.parse(source, name => read_beside(file, name)) catch failure {
+    match failure {
+      Mistake(mistake) => {
+        at = scan.position(source, mistake.offset)
+        fail Refusal { message: "{file.text()}:{at.line}:{at.column}: {mistake.message}" }
+      }
+      BadRow(row) => fail Refusal { message: "{row.file}:{row.line}: {row.message}" }
+    }
   }
 }
 

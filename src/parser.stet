@@ -5,6 +5,8 @@ import ./formula { Formula }
 import ./model {
   Definition, Design, Direction, Equation, Event, Measure, Method, Mode, Model, Sequel,
 }
+import ./table_file
+import ./tables { Table }
 import ./tokens { Token }
 
 type Parser { reader: Reader, model: Model, switches: List<Switch> = [] }
@@ -12,11 +14,17 @@ type Parser { reader: Reader, model: Model, switches: List<Switch> = [] }
 // A `goto` may name a later mode, so it's resolved once they've all been read.
 type Switch { mode: Size, event: Size, target: Token }
 
-pub fn parse(source: Str) -> Model {
+// Why a file's text can't be had.
+pub data Unreadable { reason: Text }
+
+pub fn no_files(_name: Str) -> Text { fail Unreadable { reason: "the model isn't in a folder" } }
+
+// `read_file` is given a name inside the model's folder, with no part that's empty, `.` or `..`.
+pub fn parse(source: Str, read_file: fn(Str) -> Text fails Unreadable = no_files) -> Model {
   var parser = Parser { reader: Reader(source), model: Model {} }
 
   while parser.reader.tokens.next_statement().kind != :file_end {
-    parser.declaration()
+    parser.declaration(read_file)
     parser.reader.tokens.end_statement()
   }
 
@@ -25,11 +33,16 @@ pub fn parse(source: Str) -> Model {
   parser.model
 }
 
-fn Parser.declaration(edit self) {
+fn Parser.declaration(edit self, read_file: fn(Str) -> Text fails Unreadable) {
   if @reader.tokens.eat("param") {
     (name, formula) = @fixed_definition()
     @reader.declare(name, :parameter(@model.parameters.size))
     @model.parameters.push(Definition { name: name.text, formula })
+  } else if @reader.tokens.eat("table") {
+    (name, file) = (@name_being_defined(), @file_name())
+    table = load_table(name.text, @reader.tokens.eat("clamped"), file, read_file)
+    @reader.declare_table(name, table.input_count())
+    @model.tables.push(Frozen.of(table))
   } else if @reader.tokens.eat("state") {
     (name, formula) = @fixed_definition()
     @reader.declare(name, :state(@model.states.size))
@@ -46,8 +59,36 @@ fn Parser.declaration(edit self) {
   } else if @reader.tokens.eat("measure") {
     @measure()
   } else {
-    fail @reader.tokens.expected("`param`, `state`, `let`, `mode`, `design` or `measure`")
+    fail @reader.tokens.expected("`param`, `table`, `state`, `let`, `mode`, `design` or `measure`")
   }
+}
+
+fn Parser.file_name(edit self) -> Token {
+  if @reader.tokens.peek().kind != :quoted {
+    fail @reader.tokens.expected("a file's name in quotes")
+  }
+
+  @reader.tokens.advance()
+}
+
+fn load_table(
+  name: Str,
+  is_clamped: Bool,
+  file: Token,
+  read_file: fn(Str) -> Text fails Unreadable,
+) -> Table {
+  written = file.text.trim_chars(`"`)
+  parts = written.split('/').filter(part => part is not "" | ".")
+  if written.starts_with("/") or parts.has("..") {
+    fail file.mistake("`{written}` has to be relative to the model's folder, with no `..` part")
+  }
+
+  text = read_file(parts.join("/")) catch failure {
+    fail file.mistake("can't read `{written}`: {failure.reason}")
+  }
+
+  table_file.parse(name, is_clamped, written, text)
+    else fail file.mistake("`{written}` has too few points. Each input needs two or more")
 }
 
 fn Parser.fixed_definition(edit self) -> (Token, Formula) {

@@ -1,3 +1,5 @@
+import ./tokens { Mistake }
+
 const sample = `
   param g = 9.81  # gravity
   state y = 2 * g; state vy = 0
@@ -29,8 +31,15 @@ test "a model has its parts in the order written" {
   expect roll.events[0].sequel == :stop
 }
 
+fn sample_file(name: Str) -> Text {
+  if name == "grid" { "x,0,1\n0,0,0\n1,0,1" } else { "x,y\n0,0\n1,1" }
+}
+
 fn mistake(source: Str) -> Text {
-  _ = parse("param p = 1; state x = 0; {source}") catch found { return found.message }
+  _ = parse("param p = 1; state x = 0; {source}", sample_file) catch Mistake(found) {
+    return found.message
+  }
+
   "no mistake"
 }
 
@@ -75,5 +84,37 @@ test "mistakes in measures" {
 test "a damaged model is read or refused, with no panic" (position: u16, inserted: Text, cut: u8) {
   at = Int(position) % sample.size
   source = "{sample[..at]}{inserted}{sample[min(at + Int(cut), sample.size)..]}"
-  _ = parse(source) catch found { expect found.offset <= source.size }
+  _ = parse(source) catch Mistake(found) { expect found.offset <= source.size }
+}
+
+const two_tables = `table line = "line"; table grid = "grid"`
+
+test "mistakes with tables" {
+  (source, message) = each(
+    (`table line = "line"`, "`line` is already defined"),
+    (`table p = "line"`, "`p` is already defined"),
+    (`table t = "line"`, "`t` is already defined"),
+    (`mode a { let line = 1 }`, "`line` is already defined"),
+    (`table sin = "line"`, "`sin` is already a built-in function"),
+    (`table max = "line"`, "`max` is already a built-in function"),
+    (`table if = "line"`, "`if` is a reserved word"),
+    (`table a = line`, "expected a file's name in quotes, but found `line`"),
+    ("table a = \"line\n\"", "this quote isn't closed on its line"),
+    (`let a = b(1); table b = "line"`, "there's no function called `b`"),
+    (`let a = line`, "`line` is a table, so it needs its inputs in parentheses"),
+    (`let a = line(1, 2)`, "`line` takes one input"),
+    (`let a = line'(1, 2)`, "`line` takes one input"),
+    (`let a = grid(1)`, "`grid` takes two inputs"),
+    (`let a = grid'(1, 2)`, "`grid` has two inputs, so it has no slope"),
+  )
+  expect mistake("{two_tables}; {source}") == message
+}
+
+test "`table` and `clamped` are still names" {
+  source = each(
+    `param table = 1; state clamped = table; mode table { clamped' = table }`,
+    `table table = "line"; table clamped = "line" clamped; mode a { x' = table(clamped'(x)) }`,
+    `table power = "line"; table negate = "grid"; mode power { x' = power(negate(x, x)) }`,
+  )
+  expect mistake(source) == "no mistake"
 }

@@ -4,7 +4,7 @@ import scan
 // A mistake in a model, at a byte offset in its text.
 pub data Mistake { message: Text, offset: Size }
 
-pub type Kind = name | number | symbol | line_end | file_end
+pub type Kind = name | number | quoted | symbol | line_end | file_end
 pub data Token { kind: Kind, text: Text, offset: Size }
 
 pub fn Token.mistake(self, message: Str) -> Mistake { Mistake { message, offset: @offset } }
@@ -27,11 +27,25 @@ fn scan_number(edit input: scan.Scanner) {
   input.skip_while(name_bytes)
 }
 
+fn scan_quoted(edit input: scan.Scanner) {
+  offset = input.offset()
+  _ = input.next()
+  while input.peek_byte() is some(byte) and byte is not '"' | '\n' { _ = input.next() }
+  if not input.eat(`"`) {
+    fail Mistake { message: "this quote isn't closed on its line", offset }
+  }
+}
+
 fn scan_token(edit input: scan.Scanner, first: u8) -> Kind {
   if input.eat("\n") { return :line_end }
   if first.is_digit() or first == '.' {
     scan_number(edit input)
     return :number
+  }
+
+  if first == '"' {
+    scan_quoted(edit input)
+    return :quoted
   }
 
   if not input.eat_while(name_bytes).is_empty() { return :name }
@@ -95,7 +109,7 @@ pub fn Tokens.expected(self, wanted: Str) -> Mistake {
   found: Text = match token.kind {
     :line_end => "the end of the line"
     :file_end => "the end of the file"
-    :name | :number | :symbol => "`{token.text}`"
+    :name | :number | :quoted | :symbol => "`{token.text}`"
   }
 
   token.mistake("expected {wanted}, but found {found}")
