@@ -1,46 +1,55 @@
-// Works out the parameters for one ball design.
+// Works out the parameters and tables for one ball design.
 import ./formula { Givens }
 import ./model { Design, Model }
+import ./tables { Table }
 
 // The design that changes nothing.
 pub const baseline_name = "baseline"
 
 // The baseline comes first.
-pub fn all(model: Model) -> List<Design> {
-  [Design { name: baseline_name, changes: Map() }] + model.designs
+pub fn all(model: Model) -> List<Design> { [Design { name: baseline_name }] + model.designs }
+
+fn tables_of(model: Model, design: Design) -> List<Frozen<Table>> {
+  claim result.size == model.tables.size
+  claim every at, table in result {
+    identical(table, design.tables.get(at) else model.tables[at])
+  }
+
+  List.filled_by(model.tables.size, at => design.tables.get(at) else model.tables[at])
 }
 
 // A parameter that isn't pinned follows its formula, and so the parameters that it's made from.
-fn with_pinned(model: Model, pinned: Map<Size, F64>) -> List<F64> {
+fn with_pinned(model: Model, tables: [Frozen<Table>], pinned: Map<Size, F64>) -> List<F64> {
   claim result.size == model.parameters.size
   claim every at, value in result {
     identical(
       value,
-      pinned.get(at) else model.parameters[at].formula.fixed_value(result[..at], model.tables),
+      pinned.get(at) else model.parameters[at].formula.fixed_value(result[..at], tables),
     )
   }
 
   var values = List<F64>()
   for at, parameter in model.parameters {
-    values.push(pinned.get(at) else parameter.formula.fixed_value(values, model.tables))
+    values.push(pinned.get(at) else parameter.formula.fixed_value(values, tables))
   }
 
   values
 }
 
-// A design's formulas read the baseline's values. `overrides` hold for every design, whatever it
-// says.
-pub fn parameters(model: Model, design: Design, overrides: Map<Size, F64>) -> List<F64> {
+// A design's formulas read the baseline's values and tables. `overrides` hold for every design,
+// whatever it says.
+fn parameters(model: Model, design: Design, overrides: Map<Size, F64>) -> List<F64> {
   // No other design has a say.
+  spec tables = tables_of(model, design)
   claim result.size == model.parameters.size
   claim every at, value in result {
     identical(value, overrides.get(at) else match design.changes.get(at) {
-      some(change) => change.fixed_value(with_pinned(model, overrides), model.tables)
-      none => model.parameters[at].formula.fixed_value(result[..at], model.tables)
+      some(change) => change.fixed_value(with_pinned(model, model.tables, overrides), model.tables)
+      none => model.parameters[at].formula.fixed_value(result[..at], tables)
     })
   }
 
-  baseline = with_pinned(model, overrides)
+  baseline = with_pinned(model, model.tables, overrides)
   var pinned = Map<Size, F64>()
   for at, formula in design.changes {
     invariant every done, _ in pinned { design.changes.has(done) }
@@ -69,11 +78,12 @@ pub fn parameters(model: Model, design: Design, overrides: Map<Size, F64>) -> Li
     pinned[at] = value
   }
 
-  with_pinned(model, pinned)
+  with_pinned(model, tables_of(model, design), pinned)
 }
 
 pub fn givens(model: Model, design: Design, overrides: Map<Size, F64>) -> Givens {
   claim identical(result.parameters, parameters(model, design, overrides))
+  claim identical(result.tables, tables_of(model, design))
 
-  Givens { parameters: parameters(model, design, overrides), tables: model.tables }
+  Givens { parameters: parameters(model, design, overrides), tables: tables_of(model, design) }
 }

@@ -666,3 +666,65 @@ test "an event on a slope is refused only if it has a reset" with scenarios {
     expect run_command("events ball").stdout.contains("3.333333  crest")
   })
 }
+
+const paced = `
+  table pace = "plain.csv"
+  param speed = pace(1)
+  param table = 1
+  state x = pace(0)
+  mode flight { x' = speed + table; event done when t - 1 rises { stop } }
+  design tour { pace = "tour.csv"; table = pace(2) }
+  design same { table = 1 }
+  measure total = x at end
+  `
+
+fn write_paced(source: Str) {
+  write_file("ball", source)
+  write_file("plain.csv", "club,speed\n0,10\n2,30\n")
+  write_file("tour.csv", "club,speed\n0,40\n4,80\n")
+}
+
+test "what's made from a table follows a design's file, but its own formulas don't" with scenarios {
+  with_tool(() => {
+    write_paced(paced)
+    expect run_command("compare ball") == CommandResult {
+      stdout: lines([
+        "measure    baseline        tour                  same",
+        "total     31.000000  120.000000  (+287.1%)  31.000000  (+0.0%)",
+        "ended by       done        done                  done",
+      ]),
+    }
+
+    expect run_command("events ball tour").stdout.contains(" 120.000000")
+    expect run_command("compare ball --set pace=1")
+      == refused("--set: there's no parameter called `pace`")
+  })
+}
+
+test "a design's table stays clamped or not" with scenarios {
+  (word, row) = each((" clamped", "far,30,80,30"), ("", "far,NaN,NaN,NaN"))
+  with_tool(() => {
+    write_paced(
+      paced.replace(`"plain.csv"`, `"plain.csv"` + word) + "; measure far = pace(9) at end"
+    )
+    result = run_command("compare ball --csv")
+    expect result.exit_code == 0 and result.stdout.lines()[2] == row
+  })
+}
+
+const wearing = `
+  table drag = "new.csv"
+  state vx = 50
+  mode flight { vx' = -drag(vx); event slow when vx - 45 falls { stop } }
+  design worn { drag = "worn.csv" }
+  `
+
+test "every command checks the files of a design that it doesn't run" with scenarios {
+  with_tool(() => {
+    write_file("ball", wearing)
+    write_file("new.csv", "speed,drag\n40,2\n70,3\n")
+    write_file("worn.csv", "# after 18 holes\nspeed,drag\n40,2.2\n40,2.3\n70,3.1\n")
+    expect run_command("{each("events", "trajectory", "compare")} ball")
+      == refused("worn.csv:4: the points have to increase, but 40 comes after 40")
+  })
+}

@@ -21,8 +21,12 @@ pub type Method =
   | at_last(event: Text, formula: Formula)
   | at_end(formula: Formula)
 
-// `changes` gives new values to parameters, by their positions.
-pub data Design { name: Text, changes: Map<Size, Formula> }
+// `changes` gives new values to parameters, and `tables` replaces tables, by their positions.
+pub data Design {
+  name: Text,
+  changes: Map<Size, Formula> = Map(),
+  tables: Map<Size, Frozen<Table>> = Map(),
+}
 
 // A parameter or a `let` and its value, or a state variable and its first value.
 pub data Definition { name: Text, formula: Formula }

@@ -55,7 +55,7 @@ fn Parser.declaration(edit self, read_file: fn(Str) -> Text fails Unreadable) {
   } else if @reader.tokens.eat("mode") {
     @mode()
   } else if @reader.tokens.eat("design") {
-    @design()
+    @design(read_file)
   } else if @reader.tokens.eat("measure") {
     @measure()
   } else {
@@ -203,24 +203,54 @@ fn Parser.actions(edit self, edit event: Event, position: Size) {
   }
 }
 
-fn Parser.design(edit self) {
-  design_name = @new_name("a design", designs.all(@model).map(other => other.name))
-  var changes = Map<Size, Formula>()
+fn Parser.design(edit self, read_file: fn(Str) -> Text fails Unreadable) {
+  var design = Design { name: @new_name("a design", designs.all(@model).map(other => other.name)) }
   @reader.tokens.demand(`{`)
   while @reader.tokens.is_in_block() {
-    (name, value) = @fixed_definition()
-    at = @model.parameters.find_where(known => known.name == name.text)
-      else fail name.mistake("`{name.text}` isn't a parameter that's declared above this point")
-
-    if changes.has(at) {
-      fail name.mistake("`{name.text}` is already set by this design")
+    if @model.tables.find_where(known => known.name == @reader.tokens.peek().text) is some(at) {
+      @change_table(edit design, at, read_file)
+    } else {
+      @change_parameter(edit design)
     }
 
-    changes[at] = value
     @reader.tokens.end_statement()
   }
 
-  @model.designs.push(Design { name: design_name, changes })
+  @model.designs.push(design)
+}
+
+fn Parser.change_parameter(edit self, edit design: Design) {
+  (name, value) = @fixed_definition()
+  at = @model.parameters.find_where(known => known.name == name.text)
+    else fail name.mistake("`{name.text}` isn't a parameter that's declared above this point")
+
+  if design.changes.has(at) {
+    fail name.mistake("`{name.text}` is already set by this design")
+  }
+
+  design.changes[at] = value
+}
+
+fn Parser.change_table(
+  edit self,
+  edit design: Design,
+  at: Size,
+  read_file: fn(Str) -> Text fails Unreadable,
+) {
+  (name, file) = (@name_being_defined(), @file_name())
+  if design.tables.has(at) {
+    fail name.mistake("`{name.text}` is already set by this design")
+  }
+
+  usual = @model.tables[at]
+  table = load_table(name.text, usual.first.is_clamped, file, read_file)
+  if table.input_count() != usual.input_count() {
+    fail file.mistake(
+      "`{name.text}` has {usual.input_count().with_noun("input", "inputs")}, but this file has {table.input_count()}"
+    )
+  }
+
+  design.tables[at] = Frozen.of(table)
 }
 
 fn Parser.measure(edit self) {

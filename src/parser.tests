@@ -106,6 +106,12 @@ test "mistakes with tables" {
     (`let a = line'(1, 2)`, "`line` takes one input"),
     (`let a = grid(1)`, "`grid` takes two inputs"),
     (`let a = grid'(1, 2)`, "`grid` has two inputs, so it has no slope"),
+    (`design d { line = "grid" }`, "`line` has 1 input, but this file has 2"),
+    (`design d { grid = "line" }`, "`grid` has 2 inputs, but this file has 1"),
+    (`design d { line = "a"; line = "b" }`, "`line` is already set by this design"),
+    (`design d { line = "a" clamped }`, "expected the end of the line, but found `clamped`"),
+    (`design d { line = 1 }`, "expected a file's name in quotes, but found `1`"),
+    (`design d { p = "line" }`, "expected a value, but found `\"line\"`"),
   )
   expect mistake("{two_tables}; {source}") == message
 }
