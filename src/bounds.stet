@@ -90,7 +90,7 @@ fn of_slope(table: Table, x: Bounds) -> Bounds {
 }
 
 fn of_grid(table: Table, x: Bounds, y: Bounds) -> Bounds {
-  second = table.second else panic("the table has one input")
+  second = table.axis(1)
   if not (x.is_on(table.first) and y.is_on(second)) { return unbounded }
   (rows, columns) = (x.ends_and_points(table.first), y.ends_and_points(second))
   around(rows.flat_map(row => columns.map(column => table.grid_value(row, column))))

@@ -1,7 +1,7 @@
 // Works out the parameters and tables for one ball design.
-import ./formula { Givens }
+import ./formula { Givens, no_point }
 import ./model { Design, Model }
-import ./tables { Table }
+import ./tables { Miss, Table }
 
 // The design that changes nothing.
 pub const baseline_name = "baseline"
@@ -85,5 +85,30 @@ pub fn givens(model: Model, design: Design, overrides: Map<Size, F64>) -> Givens
   claim identical(result.parameters, parameters(model, design, overrides))
   claim identical(result.tables, tables_of(model, design))
 
-  Givens { parameters: parameters(model, design, overrides), tables: tables_of(model, design) }
+  var baseline = Givens {
+    parameters: with_pinned(model, model.tables, overrides),
+    tables: model.tables,
+  }
+
+  note_misses(edit baseline, (so_far, at) => model.parameters[at].formula.miss(so_far, no_point))
+
+  var own = Givens {
+    parameters: parameters(model, design, overrides),
+    tables: tables_of(model, design),
+  }
+
+  note_misses(edit own, (so_far, at) => match design.changes.get(at) {
+    some(change) => change.miss(baseline, no_point)
+    none => model.parameters[at].formula.miss(so_far, no_point)
+  })
+
+  own
+}
+
+fn note_misses(edit known: Givens, miss_of: fn(Givens, Size) -> Miss?) {
+  for at in 0..known.parameters.size {
+    if known.parameters[at].is_nan() and miss_of(known, at) is some(miss) {
+      known.misses[at] = miss
+    }
+  }
 }

@@ -1,13 +1,20 @@
 // The reasons that a run can't go on.
 import ./pace { Trend }
+import ./tables { Miss }
 
 pub type Diagnosis =
   | endless(event: Text, trend: Trend?)
   | dwindling(event: Text, ratio: F64)
   | undefined(subject: Text)
   | undefined_rate(state: Text)
+  | off_table(subject: Text, miss: Miss)
   | too_abrupt(state: Text)
   | out_of_steps(limit: Int)
+
+// Blames a table for a value that's missing, if one is at fault.
+pub fn Diagnosis.missing(subject: Str, miss: Miss?) -> Diagnosis {
+  if miss is some(found) { :off_table(subject, found) } else { :undefined(subject) }
+}
 
 const endless_advice =
   "Give it a condition, such as a least speed, and go to another mode when that isn't met."
@@ -26,6 +33,12 @@ pub fn Diagnosis.explanation(self) -> Text {
     :undefined(subject) => "{subject} isn't a finite number."
     :undefined_rate(state) => "the rate of `{state}` stops being a finite number here. "
       + "Look for a division by zero, or a root or a power of a negative number."
+    :off_table(subject, miss) => {
+      inputs = miss.inputs.map(input => "{input}").join(" and ")
+      ranges = miss.ranges.map(((low, high)) => "{low} to {high}").join(" by ")
+      "{subject} needs table `{miss.table}` at {inputs}, outside its range of {ranges}.\n"
+        + "Give the table more points, or mark it `clamped`."
+    }
     :too_abrupt(state) => "`{state}` changes too abruptly for even the shortest step to meet "
       + "--tolerance. It may be running off to infinity."
     :out_of_steps(limit) => "the run has taken {limit.with_commas()} steps, which is its "

@@ -1,13 +1,20 @@
 // A formula is a list of nodes, each of which reads only earlier ones. So one loop evaluates it,
 // however deeply its definitions nest, and a `let` that it uses twice is worked out once.
 import ./operators { Binary, Unary }
-import ./tables { Table }
+import ./tables { Miss, Table }
 
 // A time, and the value of each state variable then.
 pub data Point { time: F64, state: List<F64> }
 
+// Formulas that don't vary are read here.
+pub const no_point = Point { time: 0.0, state: [] }
+
 // What a design gives its formulas to read. It doesn't change during a run.
-pub data Givens { parameters: List<F64> = [], tables: List<Frozen<Table>> = [] }
+pub data Givens {
+  parameters: List<F64> = [],
+  tables: List<Frozen<Table>> = [],
+  misses: Map<Size, Miss> = Map(),  // These are for the parameters that a table left with no value.
+}
 
 // The operands are positions of earlier nodes.
 pub type Node =
@@ -25,7 +32,15 @@ pub type Node =
 // The last node is the result.
 pub type Formula { pub readonly nodes: List<Node> }
 
-fn Node.operands(self) -> List<Size> {
+// The position of the table that it reads.
+pub fn Node.table(self) -> Size? {
+  match self {
+    :table_value(table, _) | :table_slope(table, _) | :grid_value(table, _, _) => table
+    else => none
+  }
+}
+
+pub fn Node.operands(self) -> List<Size> {
   match self {
     :constant(_) | :time | :parameter(_) | :state(_) => []
     :unary(_, x) | :table_value(_, x) | :table_slope(_, x) => [x]
@@ -167,5 +182,38 @@ pub fn Formula.value(self, givens: Givens, point: Point) -> F64 {
 
 // The value of a formula that doesn't vary.
 pub fn Formula.fixed_value(self, parameters: [F64], tables: [Frozen<Table>]) -> F64 {
-  @value(Givens { parameters, tables }, Point { time: 0.0, state: [] })
+  @value(Givens { parameters, tables }, no_point)
+}
+
+// Which nodes the result needs, given whether the condition at a position may be 1, or may be 0.
+pub fn Formula.needs(self, may_be: fn(Size, F64) -> Bool) -> List<Bool> {
+  var is_needed = List.filled(@nodes.size, false)
+  is_needed[@nodes.size - 1] = true
+  for at, node in reverse @nodes {
+    if not is_needed[at] { continue }
+    if node is :choice(condition, yes, no) {
+      is_needed[condition] = true
+      if may_be(condition, 1.0) { is_needed[yes] = true }
+      if may_be(condition, 0.0) { is_needed[no] = true }
+    } else {
+      for operand in node.operands() { is_needed[operand] = true }
+    }
+  }
+
+  is_needed
+}
+
+// The first table that the formula needs outside its range here, itself or through a parameter.
+pub fn Formula.miss(self, givens: Givens, point: Point) -> Miss? {
+  values = @node_values(givens, point)
+  is_needed = @needs((condition, truth) => values[condition] == truth)
+  for at, node in @nodes {
+    if not (is_needed[at] and values[at].is_nan()) { continue }
+    if node is :parameter(index) and givens.misses.get(index) is some(miss) { return miss }
+    table = node.table() else continue
+    inputs = node.operands().map(operand => values[operand])
+    if not inputs.any(input => input.is_nan()) { return givens.tables[table].miss(inputs) }
+  }
+
+  none
 }

@@ -2,6 +2,7 @@
 import ./formula { Formula, Givens, Point }
 import ./model { Equation, Event, Mode, Model }
 import ./slope { Reading }
+import ./tables { Miss }
 import ./watch { Quantity, Side }
 
 pub type Machine {
@@ -32,6 +33,8 @@ pub fn Machine.rates(self, point: Point) -> List<F64> {
 }
 
 pub fn Machine.value(self, formula: Formula) -> F64 { formula.value(@givens, @point) }
+
+pub fn Machine.miss(self, formula: Formula) -> Miss? { formula.miss(@givens, @point) }
 
 // The state at one moment, and its rates in the mode that was active then.
 pub data Course { point: Point, rates: List<F64> }

@@ -8,6 +8,7 @@ import ./machine { Course, Machine }
 import ./model { Event, Model }
 import ./pace { Pace }
 import ./stepper { Breakdown, Step, Stepper }
+import ./tables { Miss }
 import ./watch { Quantity, Watch }
 
 pub data Settings {
@@ -81,10 +82,11 @@ pub fn simulate(model: Model, givens: Givens, settings: Settings, observe: fn(Ha
 
 fn Run.finish(edit self, observe: fn(Happening)) -> Ending {
   if @machine.givens.parameters.find_where(value => not value.is_finite()) is some(at) {
-    fail Diagnosis.undefined("the parameter `{@machine.model.parameters[at].name}`")
+    name = @machine.model.parameters[at].name
+    fail Diagnosis.missing("the parameter `{name}`", @machine.givens.misses.get(at))
   }
 
-  @check_state("at the start")
+  @check_state("at the start", at => @machine.miss(@machine.model.states[at].formula))
   @start_watching()
   for _ in 0..@settings.step_limit {
     @advance(observe)
@@ -95,9 +97,9 @@ fn Run.finish(edit self, observe: fn(Happening)) -> Ending {
   fail Diagnosis.out_of_steps(@settings.step_limit)
 }
 
-fn Run.check_state(self, occasion: Str) {
+fn Run.check_state(self, occasion: Str, miss_of: fn(Size) -> Miss?) {
   if @machine.point.state.find_where(value => not value.is_finite()) is some(at) {
-    fail Diagnosis.undefined("`{@machine.model.states[at].name}` {occasion}")
+    fail Diagnosis.missing("`{@machine.model.states[at].name}` {occasion}", miss_of(at))
   }
 }
 
@@ -106,7 +108,7 @@ fn Run.quantities(self) -> List<F64> {
   @machine.active().events.map(event => {
     value = @machine.value(event.quantity)
     if value.is_nan() {
-      fail Diagnosis.undefined("the quantity of event `{event.name}`")
+      fail Diagnosis.missing("the quantity of event `{event.name}`", @machine.miss(event.quantity))
     }
 
     value
@@ -293,13 +295,22 @@ fn Run.look_for_true_zeros(edit self) {
 
 // A rate such as `depth^1.5` has no value past the event that ends its mode, so ordinary steps
 // close in on that event and never reach it. So they do if a rate jumps there by too much for the
-// tolerance. A straight step covers the last sliver, if an event is there.
+// tolerance. A straight step covers the last sliver, if an event is there. It's also taken at a
+// table's edge, since a step's trials can stray over one that the run keeps within.
 fn Run.step_over_edge(self, breakdown: Breakdown) -> Step {
   name = @machine.model.states[breakdown.state].name
   rates = @machine.rates(@machine.point)
+  is_table_edge = breakdown.tried is some(point)
+    and @machine.active().rates.any(rate => rate.formula.miss(@machine.givens, point) is not none)
   if stepper.straight_step(@machine.point, @settings.until, rates) is some(step)
-      and crossing.earliest(@machine, @watches, step, @settings.resolution) is not none {
+      and (is_table_edge
+        or crossing.earliest(@machine, @watches, step, @settings.resolution) is not none) {
     return step
+  }
+
+  for rate in @machine.active().rates {
+    miss = @machine.miss(rate.formula) else continue
+    fail Diagnosis.off_table("the rate of `{@machine.model.states[rate.state].name}`", miss)
   }
 
   if not breakdown.is_undefined { fail Diagnosis.too_abrupt(name) }
@@ -321,7 +332,10 @@ fn Run.is_due(self, at: Size) -> Bool {
   condition = event.condition else return true
   truth = @machine.value(condition)
   if truth.is_nan() {
-    fail Diagnosis.undefined("a value in the condition of event `{event.name}`")
+    fail Diagnosis.missing(
+      "a value in the condition of event `{event.name}`",
+      @machine.miss(condition),
+    )
   }
 
   truth == 1.0
@@ -452,7 +466,11 @@ fn Run.fire(edit self, event: Event, observe: fn(Happening)) {
 
   (mode, before) = (@machine.mode, @machine.course(@machine.point))
   @machine.fire(event)
-  @check_state("after event `{event.name}`")
+  @check_state("after event `{event.name}`", at => {
+    reset = try event.resets.first_where(reset => reset.state == at)
+    reset.formula.miss(@machine.givens, before.point)
+  })
+
   observe(:fired(Firing {
     name: event.name,
     mode,

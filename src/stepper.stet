@@ -16,8 +16,8 @@ pub data Step {
   is_rough: Bool = false,
 }
 
-// No step is short enough to follow this state variable.
-pub data Breakdown { state: Size, is_undefined: Bool }
+// No step is short enough to follow this state variable. `tried` is where its rate had no value.
+pub data Breakdown { state: Size, is_undefined: Bool, tried: Point? = none }
 
 pub data Stepper {
   tolerance: F64,
@@ -114,7 +114,7 @@ fn attempt(
       start.state[state] + length * weighted_rate(stages, weights, state)
     }))
 
-    stages.push(finite(rates(end)))
+    stages.push(finite(rates(end)) catch breakdown { fail Breakdown { ..breakdown, tried: end } })
   }
 
   end.time = end_time

@@ -41,11 +41,13 @@ test "equations that can't be followed name their state variable" {
   expect steps([0.0, 1.0], 2.0, 1e-9, at => [1.0, at.state[1] * at.state[1]]) fails Breakdown {
     state: 1,
     is_undefined: false,
+    tried: _,
   }
 
   expect steps([0.0, 0.0], 2.0, 1e-9, at => [at.state[1], (1.0 - at.time).sqrt()]) fails Breakdown {
     state: 1,
     is_undefined: true,
+    tried: _,
   }
 }
 

@@ -70,6 +70,20 @@ pub fn Table.input_count(self) -> Size {
   if @second is none { 1 } else { 2 }
 }
 
+// The axis of the first input, which is 0, or of the second.
+pub fn Table.axis(self, input: Size) -> read Axis {
+  if input == 0 { return @first }
+  @second else panic("the table has one input")
+}
+
+// A table was read at inputs that are outside its ranges.
+pub data Miss { table: Text, inputs: List<F64>, ranges: List<(F64, F64)> }
+
+pub fn Table.miss(self, inputs: [F64]) -> Miss {
+  ranges = List.filled_by(inputs.size, at => (@axis(at).low(), @axis(at).high()))
+  Miss { table: @name, inputs, ranges }
+}
+
 fn Table.in_column(self, column: Size, row: Place) -> F64 {
   blend(@columns[column][row.below], @columns[column][row.above], row.share)
 }
@@ -82,7 +96,7 @@ pub fn Table.value(self, x: F64) -> F64 {
 
 // The value of a table with two inputs.
 pub fn Table.grid_value(self, x: F64, y: F64) -> F64 {
-  second = @second else panic("the table has one input")
+  second = @axis(1)
   (some(row), some(column)) = (@first.place(x), second.place(y)) else return F64.nan()
   blend(@in_column(column.below, row), @in_column(column.above, row), column.share)
 }
@@ -91,7 +105,7 @@ pub fn Table.slope(self, x: F64) -> F64 { @first.slope(x, row => @columns[0][row
 
 // The slope along each of two inputs.
 pub fn Table.grid_slopes(self, x: F64, y: F64) -> (F64, F64) {
-  second = @second else panic("the table has one input")
+  second = @axis(1)
   (
     @first.slope(x, row => @grid_value(@first.points[row], y)),
     second.slope(y, column => @grid_value(x, second.points[column])),
