@@ -13,7 +13,7 @@ pub data Bounds { low: F64, high: F64 }
 // Only these bounds leave room for having no value, so no operator may narrow them.
 const unbounded = Bounds { low: -F64.infinity(), high: F64.infinity() }
 
-fn around(values: [F64]) -> Bounds {
+pub fn around(values: [F64]) -> Bounds {
   var bounds = Bounds { low: F64.infinity(), high: -F64.infinity() }
   for value in values {
     if value.is_nan() { return unbounded }
@@ -68,7 +68,7 @@ fn of_binary(operator: Binary, x: Bounds, y: Bounds) -> Bounds {
   }
 }
 
-fn Bounds.is_on(self, axis: Axis) -> Bool {
+pub fn Bounds.is_on(self, axis: Axis) -> Bool {
   self != unbounded and axis.covers(@low) and axis.covers(@high)
 }
 
@@ -115,6 +115,10 @@ fn of_curve(curve: Curve, from: F64, to: F64) -> Bounds {
 
 // Bounds the formula between two fractions of the step.
 pub fn along(formula: Formula, givens: Givens, step: Step, from: F64, to: F64) -> Bounds {
+  of_nodes(formula, givens, step, from, to)[formula.nodes.size - 1]
+}
+
+pub fn of_nodes(formula: Formula, givens: Givens, step: Step, from: F64, to: F64) -> List<Bounds> {
   var all = List.filled(formula.nodes.size, unbounded)
   for at, node in formula.nodes {
     all[at] = match node {
@@ -134,5 +138,5 @@ pub fn along(formula: Formula, givens: Givens, step: Step, from: F64, to: F64) -
     }
   }
 
-  all[all.size - 1]
+  all
 }

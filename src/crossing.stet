@@ -15,7 +15,7 @@ import ./watch { Watch }
 pub data Crossing { point: Point, events: List<Size>, reach: F64, cell: Size, tick: Int }
 
 // A fraction of a step can't tell more positions than this apart.
-const finest_division = 1 << 52
+pub const finest_division = 1 << 52
 
 // `watches` has one watch for each event of the active mode. The cells cover the step as far as the
 // fraction `reach`.

@@ -85,6 +85,8 @@ pub fn Formula.varies(self) -> Bool { @nodes.any(node => node is :time | :state(
 
 pub fn Formula.reads(self, state: Size) -> Bool { @nodes.has(:state(state)) }
 
+pub fn Formula.reads_a_table(self) -> Bool { @nodes.any(node => node.table() is not none) }
+
 pub fn Formula.shares_a_variable(self, other: Formula) -> Bool {
   @nodes.any(node => node is :time | :state(_) and other.nodes.has(node))
 }

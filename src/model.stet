@@ -55,6 +55,11 @@ pub fn Model.event_names(self) -> List<Text> {
   @modes.flat_map(mode => mode.events.map(event => event.name))
 }
 
+pub fn Mode.reads_a_table(self) -> Bool {
+  @rates.any(rate => rate.formula.reads_a_table())
+    or @events.any(event => event.quantity.reads_a_table())
+}
+
 pub fn Event.only_logs(self) -> Bool { @sequel == :stay and @resets.is_empty() }
 
 pub fn Event.resets_part_of(self, formula: Formula) -> Bool {

@@ -8,6 +8,7 @@ import ./machine { Course, Machine }
 import ./model { Event, Model }
 import ./pace { Pace }
 import ./stepper { Breakdown, Step, Stepper }
+import ./stretches
 import ./tables { Miss }
 import ./watch { Quantity, Watch }
 
@@ -50,6 +51,7 @@ type Run {
   outset: Course,                           // This is how the run began.
   mode_times: List<F64>,                    // This is the time spent so far in each mode.
   may_flip: List<Bool>,                     // This says which modes have a rate that may flip.
+  reads_a_table: List<Bool>,                // This says which have a rate or a quantity that does.
   watches: List<Watch> = [],                // There's one for each event of the active mode.
   paces: Map<(Size, Text), Paces> = Map(),  // The key is an event's mode and name.
   jolts: List<Jolt> = [],                   // This has each event's last ones, oldest first.
@@ -74,6 +76,7 @@ pub fn simulate(model: Model, givens: Givens, settings: Settings, observe: fn(Ha
     stepper: Stepper { tolerance: settings.tolerance, max_step: settings.max_step },
     mode_times: List.filled(model.modes.size, 0.0),
     may_flip: model.modes.map(mode => mode.rates.any(rate => rate.formula.may_flip())),
+    reads_a_table: model.modes.map(mode => mode.reads_a_table()),
   }
 
   ending = run.finish(observe) catch diagnosis { Ending.diagnosed(diagnosis) }
@@ -275,6 +278,33 @@ fn Run.next_step(edit self) -> Approach {
 
   @stepper.may_flip = @may_flip[@machine.mode]
   @look_for_true_zeros()
+  if @reads_a_table[@machine.mode] { @step_along_tables() } else { @propose_step() }
+}
+
+// Shortens the step until it passes over no part of a table. A straight one covers the last sliver.
+fn Run.step_along_tables(edit self) -> Approach {
+  var approach = @propose_step()
+  while not approach.is_arrival
+      and stretches.shorter_length(@machine, approach.step, @settings.resolution) is some(length) {
+    if approach.step.is_sliver() and @straight_step() is some(last) {
+      approach.step = last
+      break
+    }
+
+    @stepper.max_step = length
+    approach = @propose_step()
+  }
+
+  @stepper.max_step = @settings.max_step
+  stretches.unstall(@machine, edit approach.step)
+  approach
+}
+
+fn Run.straight_step(self) -> Step? {
+  stepper.straight_step(@machine.point, @settings.until, @machine.rates(@machine.point))
+}
+
+fn Run.propose_step(edit self) -> Approach {
   step = @stepper.step(@machine.point, @settings.until, at => @machine.rates(at)) catch breakdown {
     @step_over_edge(breakdown)
   }
@@ -299,10 +329,9 @@ fn Run.look_for_true_zeros(edit self) {
 // table's edge, since a step's trials can stray over one that the run keeps within.
 fn Run.step_over_edge(self, breakdown: Breakdown) -> Step {
   name = @machine.model.states[breakdown.state].name
-  rates = @machine.rates(@machine.point)
   is_table_edge = breakdown.tried is some(point)
     and @machine.active().rates.any(rate => rate.formula.miss(@machine.givens, point) is not none)
-  if stepper.straight_step(@machine.point, @settings.until, rates) is some(step)
+  if @straight_step() is some(step)
       and (is_table_edge
         or crossing.earliest(@machine, @watches, step, @settings.resolution) is not none) {
     return step

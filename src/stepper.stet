@@ -150,6 +150,8 @@ fn has_kink(curve: Curve) -> Bool {
 // A step any shorter than this would hardly change the time.
 fn shortest_step(time: F64) -> F64 { 16.0 * F64.epsilon() * max(time, 1e-6) }
 
+pub fn Step.is_sliver(self) -> Bool { @length < 5.0 * shortest_step(@start_time) }
+
 // Takes one step that meets the tolerance, and ends no later than `until`.
 pub fn Stepper.step(edit self, start: Point, until: F64, rates: fn(Point) -> List<F64>) -> Step {
   shortest = shortest_step(start.time)

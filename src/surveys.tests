@@ -77,3 +77,79 @@ test "a value that's set before the run names the table that it came from" {
   story.expect_miss(subject, 0.0)
   expect story.outcome.ending is :diagnosed(:off_table(_, miss)) and miss.ranges == [(0.0, high)]
 }
+
+const long_steps = Settings { until: 10.0, max_step: 100.0, step_limit: 20_000 }
+
+test "a rate doesn't step over a narrow part of its table" {
+  (lookup, width) = (each("line(x)", "line(t)", "grid(t, x)"), each(0.01, 1e-7))
+  (before, after, peak) = (5.0 - width, 5.0 + width, 1.0 / width)
+  source = """
+    table line = "x,g 0,0 {before},0 5,{peak} {after},0 20,0"
+    table grid = "t,0,{before},5,{after},20 0,0,0,{peak},0,0 20,0,0,{peak},0,0"
+    state x = 0; state n = 0
+    mode m \{ x' = 1; n' = {lookup}; event half when n - 0.5 rises }
+    """
+  story = play(source, long_steps)
+  expect story.log() == "half@5" and story.outcome.point.state[1].is_near(1.0, 1e-6)
+}
+
+test "a narrow ridge turns a putt back, however long the step" {
+  story = play(
+    `
+      table g = "x,g -9,0 2.5,0 2.501,1 2.502,0 9,0"; state x = 0; state vx = 3
+      mode roll { x' = vx; vx' = -10 * g'(x); event back when x falls { stop } }
+      `,
+    long_steps,
+  )
+  expect story.outcome.ending == :stopped("back")
+    and story.outcome.point.state[1].is_near(-3.0, 1e-6)
+}
+
+test "a long step doesn't hide a brief trip outside a table" {
+  (need, subject) =
+    each((`n' = g(y)`, "the rate of `n`"), (`event a when g(y) falls`, "the quantity of event `a`"))
+  source = `table g = "y,g -99,1 0,1"; let y = 1e-6 - (t - 5)^2; state n = 0; mode m { `
+  play(source + need + "}", long_steps).expect_miss(subject, 4.999)
+}
+
+test "a run that creeps over a distant edge is diagnosed for that" (edge: u32, slowness: u8) {
+  speed = F64(0.1).pow(F64(slowness) / 100.0)
+  (start, input) = (F64(edge % 1_000_000), each("x", "(x + z) / 2"))
+  play("""
+    table g = "x,g -1,1 {start + speed},1"; state x = {start}; state z = {start}
+    mode m \{ x' = {speed} * g({input}); z' = {speed} }
+    """)
+    .expect_miss("the rate of `x`", 1.0)
+}
+
+test "a ball that's still on an edge is diagnosed only if it's pushed off" {
+  (edge, inward) = (each(0.0, 100.0), each(1.0, -1.0))
+  (push, time) = each(
+    ("2", 0.0),
+    ("2 - sign(v)", 0.0),
+    ("if t > 1 then 2 else 0", 1.0),
+    ("max(t - 1, 0)", 1.0),
+    ("t^3", 0.0),
+  )
+  source = """
+    table g = "x,g {min(edge, edge + inward * 99.0)},1 {max(edge, edge + inward * 99.0)},1"
+    state x = {edge}; state v = 0; state n = 0
+    mode m \{ x' = WAY * v; v' = {push}; {each("n' = g(x)", "event a when g(x) falls")} }
+    """
+  settings = Settings { until: 3.0, step_limit: 20_000 }
+  expect play(source.replace("WAY", "{inward}"), settings).outcome.ending == :time_up
+  outcome = play(source.replace("WAY", "{-inward}"), settings).outcome
+  expect outcome.ending is :diagnosed(:off_table(_, _))
+    and outcome.point.state[0].is_near(edge, 1e-12)
+  expect time <= outcome.point.time < time + 0.01  // The gentlest push takes this long to show.
+}
+
+test "a speed that dies away toward an edge stays in range" {
+  (edge, drag) = (each(0.0, 40.0), each(1.0, 30.0))
+  source = """
+    table g = "v,g {edge},0 {edge + 10.0},{10.0 * drag}"; state v = {edge + 10.0}
+    mode m \{ v' = -g(v) }
+    """
+  expect play(source, Settings { max_step: each(0.1, 100.0), step_limit: 20_000 }).outcome.ending
+    == :time_up
+}
