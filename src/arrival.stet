@@ -236,13 +236,26 @@ fn either_side(machine: Machine, state: Size, zero: F64, nudge: F64) -> List<Cou
 fn can_slide_off(machine: Machine, sides: [Course], time: F64, jump: F64) -> Bool {
   pull = List.filled_by(sides[0].rates.size, state => sides.sum(side => side.rates[state]) / 2.0)
   var slide = Course { ..sides[0], rates: pull }
-  for _ in 0..2 { slide.rates = machine.rates(slide.ahead(time)) }
+  for _ in 0..2 { slide.rates = rates_toward(machine, slide.ahead(time)) }
   for side in sides {
     slide.point = side.point
-    for state, later in machine.rates(slide.ahead(time)) {
+    for state, later in rates_toward(machine, slide.ahead(time)) {
       if not (later - slide.rates[state]).abs() < jump / 4.0 { return false }
     }
   }
 
   true
+}
+
+// The rates at a nearby point. A variable that would go over a table's edge stays where it is.
+fn rates_toward(machine: Machine, target: Point) -> List<F64> {
+  rates = machine.rates(target)
+  if not (rates.any(rate => rate.is_nan()) and machine.is_off_table(target)) { return rates }
+  var point = copy machine.point
+  for state, value in target.state {
+    point.state[state] = value
+    if machine.is_off_table(point) { point.state[state] = machine.point.state[state] }
+  }
+
+  machine.rates(point)
 }

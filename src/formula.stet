@@ -219,3 +219,16 @@ pub fn Formula.miss(self, givens: Givens, point: Point) -> Miss? {
 
   none
 }
+
+// Whether a table is read at one of its points, where it may have a corner.
+pub fn Formula.is_at_a_point(self, givens: Givens, point: Point) -> Bool {
+  values = @node_values(givens, point)
+  for node in @nodes {
+    table = node.table() else continue
+    for input, operand in node.operands() {
+      if givens.tables[table].axis(input).has_point(values[operand]) { return true }
+    }
+  }
+
+  false
+}

@@ -36,6 +36,11 @@ pub fn Machine.value(self, formula: Formula) -> F64 { formula.value(@givens, @po
 
 pub fn Machine.miss(self, formula: Formula) -> Miss? { formula.miss(@givens, @point) }
 
+// Whether a rate needs a table outside its range there.
+pub fn Machine.is_off_table(self, point: Point) -> Bool {
+  @active().rates.any(rate => rate.formula.miss(@givens, point) is not none)
+}
+
 // The state at one moment, and its rates in the mode that was active then.
 pub data Course { point: Point, rates: List<F64> }
 
@@ -116,13 +121,17 @@ fn Machine.sensitivities(self, formula: Formula) -> List<(Size, F64)> {
 const side_nudges: List<F64> = [-1e6, -1.0, 0.0, 1.0, 1e6]
 
 // The side that a formula keeps to if it only touches zero here, as `abs(vx)` does, or else
-// neither.
+// neither. What's past a table's edge doesn't count.
 pub fn Machine.only_side(self, formula: Formula) -> Side {
   if formula.nodes.has(:time) { return :neither }
   var values = List<F64>()
   for node in formula.nodes {
     :state(state) = node else continue
-    values += side_nudges.map(nudge => formula.value(@givens, @nudged(state, nudge)))
+    for nudge in side_nudges {
+      point = @nudged(state, nudge)
+      value = formula.value(@givens, point)
+      if not value.is_nan() or formula.miss(@givens, point) is none { values.push(value) }
+    }
   }
 
   match (values.all(value => value >= 0.0), values.all(value => value <= 0.0)) {

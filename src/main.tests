@@ -764,3 +764,56 @@ test "a run that leaves a table is told its name and range" with scenarios {
       .contains("`breeze` at 0 and 7, outside its range of 0 to 10 by 1 to 2.")
   })
 }
+
+const surveyed_putt = `
+  table green = "down.csv"
+  state x = 0; state vx = 3
+  mode roll {
+    x' = vx; vx' = -10 * green'(x) - sign(vx)
+    event rest when vx falls { stop }
+  }
+  design uphill { green = "up.csv" }
+  measure total = x at end
+  `
+
+test "a putt rests on each design's green" with scenarios {
+  with_tool(() => {
+    write_file("ball", surveyed_putt)
+    write_file("down.csv", "x,height\n0,0\n2,0\n20,-0.9\n")
+    write_file("up.csv", "x,height\n0,0\n1,0\n2,0\n4.004,0.0501\n")
+    expect run_command("compare ball --tolerance 1e-12") == CommandResult {
+      stdout: lines([
+        "measure   baseline    uphill",
+        "total     7.000000  4.000000  (-42.9%)",
+        "ended by      rest      rest",
+      ]),
+    }
+  })
+}
+
+const surveyed_bounces = `
+  table ground = "hole.csv"
+  state x = 0; state y = 6; state vy = 0
+  let climb = 10 * ground'(x)
+  mode flight {
+    x' = 10; y' = vy; vy' = -10
+    event land when y - ground(x) falls { vy := climb - 0.5 * (vy - climb) }
+  }
+  measure carry = x at first land
+  measure total = x at end
+  `
+
+test "endless bounces on surveyed ground are diagnosed" with scenarios {
+  with_tool(() => {
+    write_file("ball", surveyed_bounces)
+    write_file("hole.csv", "x,height\n0,0\n15,1.5\n1015,-18.5\n")
+    result = run_command("compare ball")
+    expect result.exit_code == 1 and result.stderr.contains("`land` fires endlessly")
+    expect result.stdout == lines([
+      "measure      baseline",
+      "carry       10.000000",
+      "total               -",
+      "ended by  (diagnosis)",
+    ])
+  })
+}

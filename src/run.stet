@@ -135,7 +135,24 @@ fn Run.first_watch(self, event: Event) -> Watch {
   if side == :below and event.direction != :falls { return Watch.by_sign(-1.0) }
 
   has_stood = @has_stood(event.quantity, now)
-  Watch(event.direction, now, has_goto: event.sequel is :switch(_), has_stood: has_stood)
+  leaving = @as_leaving(event.quantity, now)
+  Watch(event.direction, leaving, has_goto: event.sequel is :switch(_), has_stood: has_stood)
+}
+
+// At a table's point, a quantity has the slope of one stretch, but may set off along the other. A
+// ball that has just landed there keeps the one that it rebounded from, and lands on the other
+// next.
+fn Run.as_leaving(self, quantity: Formula, now: Quantity) -> Quantity {
+  if not quantity.is_at_a_point(@machine.givens, @machine.point) { return now }
+  moment = now.time - @machine.time_rounding()
+  if @jolts.any(jolt => jolt.after.point.time >= moment and jolt.quantity.reads_a_table()) {
+    return now
+  }
+
+  course = @machine.course(@machine.point)
+  slope = @machine.reading(quantity, Course { ..course, point: course.ahead(instant) }).slope
+  if slope.is_nan() { return now }
+  Quantity { ..now, slope, launch: if now.launch == 0.0 { 0.0 } else { slope } }
 }
 
 // A mode that's left at once may last this long by rounding.
@@ -329,8 +346,7 @@ fn Run.look_for_true_zeros(edit self) {
 // table's edge, since a step's trials can stray over one that the run keeps within.
 fn Run.step_over_edge(self, breakdown: Breakdown) -> Step {
   name = @machine.model.states[breakdown.state].name
-  is_table_edge = breakdown.tried is some(point)
-    and @machine.active().rates.any(rate => rate.formula.miss(@machine.givens, point) is not none)
+  is_table_edge = breakdown.tried is some(point) and @machine.is_off_table(point)
   if @straight_step() is some(step)
       and (is_table_edge
         or crossing.earliest(@machine, @watches, step, @settings.resolution) is not none) {

@@ -73,6 +73,10 @@ pub fn reading(formula: Formula, givens: Givens, point: Point, rates: [F64]) -> 
   all[all.size - 1]
 }
 
+// A table's input counts with its last bit, since at a corner, a nudge to the state can't show
+// that.
+fn input_error(input: Reading) -> F64 { input.slope + F64.epsilon() * input.value.abs() }
+
 // The error that a formula's own operations leave in its value. It's far more than the state's if
 // large terms cancel, as in `y + altitude - ground`.
 pub fn rounding(formula: Formula, givens: Givens, point: Point) -> F64 {
@@ -88,13 +92,13 @@ pub fn rounding(formula: Formula, givens: Givens, point: Point) -> F64 {
         + of_binary(operator, Reading { ..all[x], slope: 0.0 }, all[y]).abs()
       :choice(condition, yes, no) => all[if all[condition].value == 1.0 { yes } else { no }].slope
       :table_value(table, x) => F64.epsilon() * givens.tables[table].magnitude(all[x].value)
-        + givens.tables[table].slope(all[x].value).abs() * all[x].slope
+        + givens.tables[table].slope(all[x].value).abs() * input_error(all[x])
       :table_slope(_, _) => own
       :grid_value(table, x, y) => {
         (by_x, by_y) = givens.tables[table].grid_slopes(all[x].value, all[y].value)
         F64.epsilon() * givens.tables[table].magnitude(all[x].value, all[y].value)
-          + by_x.abs() * all[x].slope
-          + by_y.abs() * all[y].slope
+          + by_x.abs() * input_error(all[x])
+          + by_y.abs() * input_error(all[y])
       }
     }
 

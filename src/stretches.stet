@@ -11,7 +11,8 @@ import ./stepper { Step }
 
 // A formula that reads a table, and the values of its nodes as a step begins. An event's quantity
 // needs none. The search for crossings follows it anywhere, so it only has to stay in range.
-type Tether { formula: read Formula, givens: read Givens, start: List<F64>? }
+// `reach` is how many points an input may pass.
+type Tether { formula: read Formula, givens: read Givens, start: List<F64>?, reach: Int = 1 }
 
 // `ranges` has bounds on each node.
 fn Tether.may_break(self, ranges: [Bounds]) -> Bool {
@@ -25,7 +26,9 @@ fn Tether.may_break(self, ranges: [Bounds]) -> Bool {
       if not range.is_on(axis) { return true }
       start = @start else continue
       rank = axis.rank(start[operand])
-      if axis.rank(range.low) < rank - 1 or axis.rank(range.high) > rank + 1 { return true }
+      if axis.rank(range.low) < rank - @reach or axis.rank(range.high) > rank + @reach {
+        return true
+      }
     }
   }
 
@@ -41,11 +44,11 @@ fn Tether.may_break_along(self, step: Step, from: F64, to: F64) -> Bool {
   @may_break(bounds.of_nodes(@formula, @givens, step, from, to)) or @is_broken(step.at(to))
 }
 
-fn tethers(machine: Machine, with_quantities: Bool) -> List<Tether> {
+fn tethers(machine: Machine, from: Point, with_quantities: Bool) -> List<Tether> {
   var all = List<Tether>()
   for rate in machine.active().rates {
     if not rate.formula.reads_a_table() { continue }
-    start = rate.formula.node_values(machine.givens, machine.point)
+    start = rate.formula.node_values(machine.givens, from)
     all.push(Tether { formula: rate.formula, givens: machine.givens, start })
   }
 
@@ -61,7 +64,7 @@ fn tethers(machine: Machine, with_quantities: Bool) -> List<Tether> {
 // The length to try instead, if this step goes too far.
 pub fn shorter_length(machine: Machine, step: Step, resolution: F64) -> F64? {
   // A rough step from a standstill wavers, so it can't be trusted to take a quantity over an edge.
-  all = tethers(machine, with_quantities: step.is_rough)
+  all = tethers(machine, machine.point, with_quantities: step.is_rough)
   cells = (step.length / resolution).ceil().to_int_clamped(1, crossing.finest_division)
   count = F64(cells)
   cell = try search.first_crossed(
@@ -75,8 +78,8 @@ pub fn shorter_length(machine: Machine, step: Step, resolution: F64) -> F64? {
   max(F64(cell - 1), 0.5) / count * step.length
 }
 
-// Steps that close in on an edge get too short to change a state variable, and would never get
-// past it. So such a variable's last bit is rounded onward, if that takes it over.
+// Steps that close in on an edge or a corner get too short to change a state variable, and would
+// never get past it. So such a variable's last bit is rounded onward, if that takes it over.
 pub fn unstall(machine: Machine, edit step: Step) {
   var onward = copy step.end
   for state, curve in step.curves {
@@ -85,7 +88,8 @@ pub fn unstall(machine: Machine, edit step: Step) {
   }
 
   if onward != step.end
-      and tethers(machine, with_quantities: true).any(tether => tether.is_broken(onward)) {
+      and tethers(machine, step.end, with_quantities: true)
+        .any(tether => Tether { ..tether, reach: 0 }.is_broken(onward)) {
     step.end = onward
   }
 }

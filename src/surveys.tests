@@ -1,4 +1,5 @@
 // These tests run models that read tables. Each file's name is its rows, with spaces between them.
+import random { Rng }
 import ./designs
 import ./parser
 import ./run { Firing, Outcome, Settings }
@@ -152,4 +153,146 @@ test "a speed that dies away toward an edge stays in range" {
     """
   expect play(source, Settings { max_step: each(0.1, 100.0), step_limit: 20_000 }).outcome.ending
     == :time_up
+}
+
+// A survey from x = 0, as its points and their heights.
+type Survey { rows: List<(F64, F64)> }
+
+fn drawn_survey(edit rng: Rng, length: F64, steepest: F64, floor: F64) -> Survey {
+  var x = 0.0, height = floor, rows: List<(F64, F64)> = [(0.0, floor)]
+  while x < length {
+    width = length / 4.0 * F64(1e-4).pow(rng.float())
+    x += width
+    height += width * steepest * (2.0 * rng.float() - 1.0)
+    rows.push((x, height))
+  }
+
+  Survey { rows }
+}
+
+fn Survey.file(self) -> Text {
+  "x,g " + @rows.map(((x, height)) => "{x},{height}").join(" ")
+}
+
+// Where a putt has spent its energy, with a gravity of 10 and a friction of 1.
+fn Survey.resting_place(self, speed: F64) -> F64 {
+  var energy = speed * speed / 2.0
+  for at in 1..@rows.size {
+    (from, to) = (@rows[at - 1], @rows[at])
+    work = to.0 - from.0 + 10.0 * (to.1 - from.1)
+    if work > energy { return from.0 + (to.0 - from.0) * energy / work }
+    energy -= work
+  }
+
+  panic("the putt runs off the survey")
+}
+
+test "a putt rests on any gentle green, where its energy is spent" (seed: u64) {
+  var rng = random.new(seed)
+  green = drawn_survey(edit rng, 50.0, 0.09, 0.0)
+  speed = each(0.0, 3.0 * rng.float())
+  source = """
+    table g = "{green.file()}"; state x = 0; state vx = {speed}
+    mode roll \{ x' = vx; vx' = -10 * g'(x) - sign(vx); event rest when vx falls \{ stop } }
+    """
+  outcome = play(source, Settings { max_step: 100.0, tolerance: 1e-11 }).outcome
+  expect outcome.ending == :stopped("rest")
+  expect outcome.point.state[0].is_near(green.resting_place(speed), 1e-6)
+}
+
+test "a putt rests just short of an edge, and not just past it" {
+  (margin, tolerance) = (each(1e-2, 1e-6, 1e-10), each(1e-3, 1e-9, 1e-12))
+  source = `
+    table g = "x,g 0,0 EDGE,0"; state x = 0; state vx = 3
+    mode roll { x' = vx; vx' = 0.2 - g'(x) - 1.2 * sign(vx); event rest when vx falls { stop } }
+    `
+  settings = Settings { ..long_steps, tolerance }
+  expect play(source.replace("EDGE", "{4.5 + margin}"), settings).log() == "rest@3"
+  play(source.replace("EDGE", "{4.5 - margin}"), settings)
+    .expect_miss("the rate of `vx`", 3.0 - (2.0 * margin).sqrt())
+}
+
+const bouncing_styles: List<Text> = [
+  `event land when height falls { REBOUND }`,
+  `event land when height crosses { REBOUND; y := g(x) }`,
+  `event land when height falls { REBOUND; goto bounce } }; `
+    + `mode bounce { FALL; event lift_off when height rises { goto flight }`,
+]
+
+// Drops a ball from 1 m above the ground at x. It rebounds square to the ground.
+fn expect_pile_up(file: Str, x: F64, speed: F64, restitution: F64, style: Str) {
+  source = """
+    table g = "{file}" clamped
+    state x = {x}; state y = g({x}) + 1; state vx = {speed}; state vy = 0; state ground = 0
+    let height = y - g(x)
+    let kick = -(1 + {restitution}) * (vy - g'(x) * vx) / (1 + g'(x)^2)
+    mode flight \{ FALL; {style} }
+    """
+  falling = source.replace("FALL", "x' = vx; y' = vy; vy' = -10")
+  rebound = "vx := vx - g'(x) * kick; vy := vy + kick; ground := g(x)"
+  outcome = play(falling.replace("REBOUND", rebound), Settings { max_step: 10.0 }).outcome
+  expect outcome.ending is :diagnosed(:endless(_, _))
+  expect outcome.point.state[1].is_near(outcome.point.state[4], 1e-9)
+}
+
+test "endless bounces on any survey are diagnosed, with the ball on the ground" (seed: u64) {
+  var rng = random.new(seed)
+  ground = drawn_survey(edit rng, 20.0, 0.5, each(0.0, 1500.0))
+  (x, speed) = (20.0 * rng.float(), 3.0 * rng.normal())
+  expect_pile_up(ground.file(), x, speed, 0.01 + 0.8 * rng.float(), each(bouncing_styles))
+}
+
+test "a ball that lands exactly on a point doesn't drop through" {
+  (x, left, right) = (each(0.0, 10.0), each(-0.2, 0.1, 3.0), each(-0.2, 0.1, 1.0))
+  file = "x,g {x - 1.0},{left} {x},0 {x + 1.0},{right}"
+  expect_pile_up(file, x, 0.0, each(0.1, 0.5), each(bouncing_styles))
+}
+
+test "a ball that's hit from a point leaves it the same way in either direction" {
+  (way, start) = (each(1.0, -1.0), each(0.0, 1.0))
+  source = """
+    table g = "x,g -90,{min(-100.0 * way, 0.0)} 10,0 110,{min(100.0 * way, 0.0)}"
+    state x = 10; state y = 0; state vy = 5
+    {if start > 0.0 { `mode wait { event hit when t - 1 rises { goto flight } }` } else { "" }}
+    mode flight \{
+      x' = {10.0 * way}; y' = vy; vy' = -10
+      event land when y - g(x) {each("falls", "crosses")} \{ stop }
+    }
+    """
+  expect play(source).outcome.point.time.is_near(start + 1.0, 1e-9)
+}
+
+test "a quantity that only touches zero doesn't fire on an edge" {
+  story = play("""
+    table g = "x,g 0,0.3 99,0.3"; state x = 0; state y = 0.1 + 0.2
+    mode m \{ x' = 1; y' = -1; event a when abs(y - g(x)) {each("falls", "crosses")} }
+    """)
+  expect story.log() == "" and story.outcome.ending == :time_up
+}
+
+test "friction in a plane holds a ball on an edge only against a weaker pull" {
+  (pull, way) = (each(0.5, 0.9), each(1.0, -1.0))
+  story = play("""
+    table g = "x,g 0,{pull} 99,{pull}"; state x = 0; state vx = 0; state vz = 0
+    let speed = max(hypot(vx, vz), 1e-300)
+    mode roll \{
+      x' = {way} * vx; vx' = {way} * g(x) - vx / speed; vz' = g(x) - vz / speed
+      event rest when {way} * vx falls \{ stop }
+    }
+    """)
+  expect story.outcome.ending == if pull < 0.7 { :stopped("rest") } else { :time_up }
+}
+
+test "a ball doesn't drop through a corner that it takes a while to leave by a last bit" {
+  x = each(100.0, 5e5)
+  expect_pile_up("x,g 0,0 {x},0 {x + 1.0},0.3", x, 0.0, 0.01, each(bouncing_styles))
+}
+
+test "a fine tolerance doesn't stall a ball at a corner" {
+  source = `
+    table g = "x,g 900,0 1000,0 1100,30"; state x = 1000; state vx = 0
+    mode roll { x' = vx; vx' = -10 * g'(x) - sign(vx); event rest when vx crosses { stop } }
+    `
+  expect play(source, Settings { ..long_steps, tolerance: 1e-12 }).outcome.ending
+    == :stopped("rest")
 }

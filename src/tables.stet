@@ -40,6 +40,10 @@ fn Axis.place(self, input: F64) -> Place? {
   Place { below, above, share: ratio(@points[below], input, @points[below], @points[above]) }
 }
 
+pub fn Axis.has_point(self, input: F64) -> Bool {
+  @place(input) is some(place) and @points[place.below] == input
+}
+
 // At a point, this is the slope of the stretch that begins there, or at the last, ends there.
 fn Axis.slope(self, input: F64, value_at: fn(Size) -> F64) -> F64 {
   if not @covers(input) { return F64.nan() }
