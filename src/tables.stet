@@ -32,6 +32,9 @@ pub fn Axis.rank(self, input: F64) -> Size { @points.partition_point(point => po
 data Place { below: Size, above: Size, share: F64 = 0.0 }
 
 fn Axis.place(self, input: F64) -> Place? {
+  claim (result is none) == @is_outside(input)
+  claim if result is some(found) { @is_between(input, found.below, found.above) }
+
   if not @covers(input) { return none }
   above = @rank(input)
   if above == 0 { return Place { below: 0, above } }
@@ -59,6 +62,9 @@ fn ratio(from: F64, to: F64, start: F64, end: F64) -> F64 {
 }
 
 fn blend(from: F64, to: F64, share: F64) -> F64 {
+  claim is_within(result, from, to)
+
+  if from == to { return from }
   rise = to - from
   value = if rise.is_finite() { from + share * rise } else { (1.0 - share) * from + share * to }
 
@@ -94,18 +100,39 @@ fn Table.in_column(self, column: Size, row: Place) -> F64 {
 
 // The value of a table with one input. Like the others below, it's NaN if there's none.
 pub fn Table.value(self, x: F64) -> F64 {
+  claim if @first.is_outside(x) { result.is_nan() }
+  claim if @first.place(x) is some(down) {
+    is_within(result, @columns[0][down.below], @columns[0][down.above])
+  }
+
   row = @first.place(x) else return F64.nan()
   @in_column(0, row)
 }
 
 // The value of a table with two inputs.
 pub fn Table.grid_value(self, x: F64, y: F64) -> F64 {
+  claim if @first.is_outside(x) or @axis(1).is_outside(y) { result.is_nan() }
+  claim if (@first.place(x), @axis(1).place(y)) is (some(down), some(across)) {
+    is_among(
+      result,
+      @columns[across.below][down.below],
+      @columns[across.below][down.above],
+      @columns[across.above][down.below],
+      @columns[across.above][down.above],
+    )
+  }
+
   second = @axis(1)
   (some(row), some(column)) = (@first.place(x), second.place(y)) else return F64.nan()
   blend(@in_column(column.below, row), @in_column(column.above, row), column.share)
 }
 
-pub fn Table.slope(self, x: F64) -> F64 { @first.slope(x, row => @columns[0][row]) }
+pub fn Table.slope(self, x: F64) -> F64 {
+  claim if @first.is_outside(x) { result.is_nan() }
+  claim if @first.is_clamped and (x < @first.low() or x > @first.high()) { result == 0.0 }
+
+  @first.slope(x, row => @columns[0][row])
+}
 
 // The slope along each of two inputs.
 pub fn Table.grid_slopes(self, x: F64, y: F64) -> (F64, F64) {
@@ -132,4 +159,33 @@ pub fn Table.magnitude(self, x: F64, y: F64? = none) -> F64 {
   }
 
   largest
+}
+
+// The rest of this file defines the terms of the claims above.
+
+spec fn Axis.is_outside(self, input: F64) -> Bool {
+  input.is_nan() or (not @is_clamped and (input < @points[0] or input > @points[@points.size - 1]))
+}
+
+// The input is strictly between two neighboring points. Or they're one point, and the input is at
+// it, or beyond it if it's an edge.
+spec fn Axis.is_between(self, input: F64, below: Size, above: Size) -> Bool {
+  above < @points.size
+    and if below == above {
+      input == @points[below]
+        or (below == 0 and input < @points[0])
+        or (above == @points.size - 1 and input > @points[above])
+    } else {
+      above == below + 1 and @points[below] < input < @points[above]
+    }
+}
+
+// The value is beyond neither of two others, and is exactly theirs if they agree.
+spec fn is_within(value: F64, a: F64, b: F64) -> Bool { is_among(value, a, b, a, b) }
+
+spec fn is_among(value: F64, a: F64, b: F64, c: F64, d: F64) -> Bool {
+  if a == b and b == c and c == d { return value == a }
+  value.is_nan()
+    or ((value >= a or value >= b or value >= c or value >= d)
+      and (value <= a or value <= b or value <= c or value <= d))
 }
