@@ -1,7 +1,11 @@
 # Notes
 
 ## Open questions
-None.
+- Is one gap in rule 5 acceptable? A ball that rattles in a sharp V some 500 km from x = 0 can drop
+  through it, at the default `--resolution`. It does so on a formula's V too, and models with no table
+  have to keep their answers, so README.md gives it as a limit.
+- Should a table's file be allowed to be a link that leads out of the model's folder? It's refused as
+  unreadable, in the spirit of the rule against `..`.
 
 ## Rules that must always hold
 1. When several quantities cross zero within a step, the earliest crossing is handled first.
