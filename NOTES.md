@@ -1,11 +1,8 @@
 # Notes
 
 ## Open questions
-- Is one gap in rule 5 acceptable? A ball that rattles in a sharp V some 500 km from x = 0 can drop
-  through it, at the default `--resolution`. It does so on a formula's V too, and models with no table
-  have to keep their answers, so README.md gives it as a limit.
-- Should a table's file be allowed to be a link that leads out of the model's folder? It's refused as
-  unreadable, in the spirit of the rule against `..`.
+- What should a highest or lowest value be if its expression has no value for part of the run, as when
+  it reads a table outside its range? It's `NaN`, since the peak might have been in that part.
 
 ## Rules that must always hold
 1. When several quantities cross zero within a step, the earliest crossing is handled first.
@@ -16,7 +13,8 @@
 5. Endless ever-smaller bounces stop the run with a diagnosis and the ball on the ground, however
    many modes a bounce passes through. The ball never drops through the ground instead, and they
    never hang the run. An event with a reset is refused if its quantity only jumps, as a table's
-   slope does. README.md lists the quantities that can still leak, which the owner accepts.
+   slope does. README.md lists the quantities that can still leak, and the sharp V at 500 km, which
+   the owner accepts.
 6. Bounces that the model brings to an end aren't diagnosed, and none of their events is lost.
    Whether they're endless is judged by `--resolution`.
 7. The numbers follow the equations. If they can't, the run stops and says why. A loose
@@ -30,8 +28,11 @@
     the surrounding values between points, and has none outside its range unless it's clamped.
 12. A run that needs a table outside its range is diagnosed at that moment, with the table's name and
     range. Starting on an edge, stopping short of one or an `if` branch that isn't taken is no need.
-13. A model reads no file outside its own folder. Every command checks every design's files before
-    it prints anything.
+13. A model reads no file outside its own folder, even by a link. Every command checks every
+    design's files before it prints anything.
+14. No trajectory row that a measure covers is above its highest value or below its lowest, to the
+    run's accuracy, unless it's in a spike briefer than `--resolution`.
+15. Taking a measure doesn't change the run.
 
 ## Other rules
 - Staying at zero isn't a crossing. Nor is being turned back there by a rate that flips with time.
@@ -75,9 +76,11 @@
   made from the ones it changes follow them. `--set` changes the baseline, and wins over every design.
 - A table can't share its name with a parameter, a state or a `let`, but may with a mode, an event, a
   design or a measure.
-- The event log and measures read the state just before an event. Events of one name in several
-  modes are measured as one.
-- A measure is `-`, or empty in CSV, if its event never fired. After a diagnosis, only `at first`
-  measures are shown, and the other designs still run.
+- The event log, `at first` and `at last` read the state just before an event. Events of one name in
+  several modes are measured as one.
+- A highest or lowest value counts both sides of each event, even between two that tie. A mode that's
+  left at the moment it begins has still been active.
+- A measure is `-`, or empty in CSV, if its event never fired or its mode was never active. After a
+  diagnosis, only `at first` measures are shown, and the other designs still run.
 - A trajectory has a row just before each event, and one just after if it changed anything.
 - An expression can nest 1,000 deep.
