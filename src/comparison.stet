@@ -1,6 +1,7 @@
 // Takes a model's measures for each ball design, and sets them side by side.
 import ./formula { Givens }
-import ./model { Measure, Model }
+import ./model { Measure, Model, Peak }
+import ./peaks
 import ./run { Ending, Firing, Outcome, Settings }
 import ./sheet { Column, Format, Sheet }
 
@@ -14,7 +15,7 @@ fn after_firing(measure: Measure, firing: Firing, givens: Givens, so_far: F64?) 
       formula.value(givens, firing.before)
     }
     :at_last(event, formula) if event == firing.name => formula.value(givens, firing.before)
-    :count(_) | :at_first(_, _) | :at_last(_, _) | :at_end(_) => so_far
+    :count(_) | :at_first(_, _) | :at_last(_, _) | :at_end(_) | :at_peak(_) => so_far
   }
 }
 
@@ -23,18 +24,23 @@ fn after_run(measure: Measure, outcome: Outcome, givens: Givens, so_far: F64?) -
   match measure.method {
     :at_first(_, _) => so_far
     _ if outcome.ending is :diagnosed(_) => none
-    :count(_) | :at_last(_, _) => so_far
+    :count(_) | :at_last(_, _) | :at_peak(_) => so_far
     :at_end(formula) => formula.value(givens, outcome.point)
   }
 }
 
 pub fn trial(model: Model, design: Str, givens: Givens, settings: Settings) -> Trial {
-  var values = List<F64?>()
-  for measure in model.measures {
+  var values = List<F64?>(), sought = List<(Size, Peak)>()
+  for at, measure in model.measures {
     values.push(if measure.method is :count(_) { 0.0 } else { none })
+    if measure.method is :at_peak(peak) { sought.push((at, peak)) }
   }
 
   outcome = run.simulate(model, givens, settings, happening => {
+    for (at, peak) in sought {
+      values[at] = peaks.after(peak, happening, givens, values[at])
+    }
+
     :fired(firing) = happening else return
     for at, measure in model.measures {
       values[at] = after_firing(measure, firing, givens, values[at])

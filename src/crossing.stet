@@ -12,7 +12,15 @@ import ./watch { Watch }
 
 // The point just after the crossing, and the active mode's events whose quantities crossed there.
 // That's at this tick of this cell, when the cells cover the step as far as the fraction `reach`.
-pub data Crossing { point: Point, events: List<Size>, reach: F64, cell: Size, tick: Int }
+// The point is at `fraction` of the whole step.
+pub data Crossing {
+  point: Point,
+  fraction: F64,
+  events: List<Size>,
+  reach: F64,
+  cell: Size,
+  tick: Int,
+}
 
 // A fraction of a step can't tell more positions than this apart.
 pub const finest_division = 1 << 52
@@ -158,7 +166,8 @@ fn Scan.first_in(self, cell: Size) -> Crossing {
     events.has(crossed[at]) or not @stays_past(crossed[at], cell, tick)
   }
 
-  Crossing { point: @step.at(@tick(cell, tick)), events, reach: @reach, cell, tick }
+  fraction = @tick(cell, tick)
+  Crossing { point: @step.at(fraction), fraction, events, reach: @reach, cell, tick }
 }
 
 fn Scan.first_cell(self) -> Size? {
@@ -220,7 +229,14 @@ pub fn earliest(machine: Machine, watches: [Watch], step: Step, resolution: F64)
 
   // A rebound that never shows crosses as it starts, while it's still on its way.
   if not unseen.is_empty() {
-    return Crossing { point: step.at(0.0), events: unseen, reach: 0.0, cell: 0, tick: 0 }
+    return Crossing {
+      point: step.at(0.0),
+      fraction: 0.0,
+      events: unseen,
+      reach: 0.0,
+      cell: 0,
+      tick: 0,
+    }
   }
 
   scan = Scan { ..whole, reach }

@@ -817,3 +817,103 @@ test "endless bounces on surveyed ground are diagnosed" with scenarios {
     ])
   })
 }
+
+test "a peak counts both sides of each event, each in its own mode" with scenarios {
+  source = `
+    state x = 1
+    mode a {
+      x' = 1
+      event out when t - 1 rises { x := 5; goto b }
+      event done when t - 3 rises { x := -4; stop }
+    }
+    mode b {
+      x' = -2
+      event back when t - 2 rises { x := 2.5; goto a }
+    }
+    mode c { x' = 100 }
+    measure top = x at highest
+    measure top_a = x at highest in a
+    measure low_a = x at lowest in a
+    measure top_b = x at highest in b
+    measure low_b = x at lowest in b
+    measure top_c = x at highest in c
+    `
+  with_tool(() => {
+    write_file("m.model", source)
+    result = run_command("compare m.model")
+    expect result.exit_code == 0
+    expect result.stdout == lines([
+      "measure    baseline",
+      "top        5.000000",
+      "top_a      3.500000",
+      "low_a     -4.000000",
+      "top_b      5.000000",
+      "low_b      3.000000",
+      "top_c             -",
+      "ended by       done",
+    ])
+  })
+}
+
+test "a run that's diagnosed has no peak" with scenarios {
+  source = `
+    param least_speed = 6
+    state y = 5; state vy = 0
+    mode flight {
+      y' = vy; vy' = -10
+      event hop when y falls if vy < -least_speed { vy := -0.5 * vy }
+      event rest when y falls if vy >= -least_speed { stop }
+    }
+    design endless { least_speed = -1 }
+    measure rebound = vy at highest
+    measure limit = least_speed at first hop
+    `
+  with_tool(() => {
+    write_file("m.model", source)
+    result = run_command("compare m.model")
+    expect result.exit_code == 1 and result.stderr.contains("endlessly")
+    expect result.stdout == lines([
+      "measure   baseline      endless",
+      "rebound   5.000000            -",
+      "limit     6.000000    -1.000000  (-116.7%)",
+      "ended by      rest  (diagnosis)",
+    ])
+  })
+}
+
+test "`highest`, `lowest` and `in` are still names" with scenarios {
+  source = `
+    param highest = 2.5
+    param lowest = -1.5
+    state in = highest
+    mode in { event lowest when t - 1 rises { in := lowest; stop } }
+    mode highest { in' = 1 }
+    measure highest = in at highest in in
+    measure lowest = in at lowest
+    measure in = lowest at lowest in highest
+    `
+  with_tool(() => {
+    write_file("m.model", source)
+    result = run_command("compare m.model --csv")
+    expect result.exit_code == 0
+    expect result.stdout == lines([
+      "measure,baseline",
+      "highest,2.5",
+      "lowest,-1.5",
+      "in,",
+      "ended by,lowest",
+    ])
+  })
+}
+
+test "a peak's mode has to be declared" with scenarios {
+  with_tool(() => {
+    write_file("m.model", lines([
+      `state y = 5`,
+      `mode flight { y' = -1; event land when y falls { stop } }`,
+      `measure dent = -y at highest in bounce`,
+    ]))
+    expect run_command("compare m.model")
+      == refused("m.model:3:33: `bounce` isn't a mode that's declared above this point")
+  })
+}

@@ -20,6 +20,14 @@ pub type Method =
   | at_first(event: Text, formula: Formula)
   | at_last(event: Text, formula: Formula)
   | at_end(formula: Formula)
+  | at_peak(Peak)
+
+pub type Extreme = highest | lowest
+
+// A formula's highest or lowest value, in one mode or else over the whole run.
+pub data Peak { formula: Formula, extreme: Extreme, mode: Size? }
+
+pub fn Peak.counts_in(self, mode: Size) -> Bool { @mode is none or @mode == mode }
 
 // `changes` gives new values to parameters, and `tables` replaces tables, by their positions.
 pub data Design {

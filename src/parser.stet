@@ -3,7 +3,8 @@ import ./designs
 import ./expressions { Reader }
 import ./formula { Formula }
 import ./model {
-  Definition, Design, Direction, Equation, Event, Measure, Method, Mode, Model, Sequel,
+  Definition, Design, Direction, Equation, Event, Extreme, Measure, Method, Mode, Model, Peak,
+  Sequel,
 }
 import ./table_file
 import ./tables { Table }
@@ -267,7 +268,18 @@ fn Parser.method(edit self) -> Method {
   if @reader.tokens.eat("first") { return :at_first(@event_name(), value) }
   if @reader.tokens.eat("last") { return :at_last(@event_name(), value) }
   if @reader.tokens.eat("end") { return :at_end(value) }
-  fail @reader.tokens.expected("`first`, `last` or `end`")
+  extreme = Extreme.from_name(@reader.tokens.peek().text)
+    else fail @reader.tokens.expected("`first`, `last`, `end`, `highest` or `lowest`")
+
+  _ = @reader.tokens.advance()
+  mode: Size? = if @reader.tokens.eat("in") { @declared_mode() } else { none }
+  :at_peak(Peak { formula: value, extreme, mode })
+}
+
+fn Parser.declared_mode(edit self) -> Size {
+  name = @reader.tokens.name()
+  @model.modes.find_where(mode => mode.name == name.text)
+    else fail name.mistake("`{name.text}` isn't a mode that's declared above this point")
 }
 
 fn Parser.event_name(edit self) -> Text {

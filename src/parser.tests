@@ -78,7 +78,14 @@ test "mistakes in designs" {
 
 test "mistakes in measures" {
   expect mistake(`measure m = count e`) == "`e` isn't an event that's declared above this point"
-  expect mistake(`measure m = x at e`) == "expected `first`, `last` or `end`, but found `e`"
+  expect mistake(`measure m = x at e`)
+    == "expected `first`, `last`, `end`, `highest` or `lowest`, but found `e`"
+  expect mistake(`measure m = x at lowest in a; mode a {}`)
+    == "`a` isn't a mode that's declared above this point"
+  expect mistake(`mode a {}; measure m = x at lowest in`)
+    == "expected a name, but found the end of the file"
+  expect mistake(`mode a {}; measure m = x at end in a`)
+    == "expected the end of the line, but found `in`"
 }
 
 test "a damaged model is read or refused, with no panic" (position: u16, inserted: Text, cut: u8) {

@@ -23,8 +23,8 @@ pub data Settings {
 // What a run reports as it goes, in order of time.
 pub type Happening = moved(Motion) | fired(Firing)
 
-// The run followed `step` as far as `end_time`.
-pub data Motion { mode: Size, step: Step, end_time: F64 }
+// The run followed `step` as far as `end_time`, which is at this fraction of it.
+pub data Motion { mode: Size, step: Step, fraction: F64, end_time: F64 }
 
 pub data Firing { name: Text, mode: Size, next_mode: Size, before: Point, after: Point }
 
@@ -263,7 +263,8 @@ fn Run.advance(edit self, observe: fn(Happening)) {
   found = crossing.earliest(@machine, @watches, step, @settings.resolution)
   @machine.move_to(found?.point else step.end)
   @mode_times[@machine.mode] += @machine.point.time - step.start_time
-  observe(:moved(Motion { mode: @machine.mode, step, end_time: @machine.point.time }))
+  fraction = found?.fraction else 1.0
+  observe(:moved(Motion { mode: @machine.mode, step, fraction, end_time: @machine.point.time }))
 
   var crossed: List<Size> = found?.events else []
   if is_arrival {
