@@ -11,7 +11,7 @@ import ./tables { Axis, Table }
 pub data Bounds { low: F64, high: F64 }
 
 // Only these bounds leave room for having no value, so no operator may narrow them.
-const unbounded = Bounds { low: -F64.infinity(), high: F64.infinity() }
+pub const unbounded = Bounds { low: -F64.infinity(), high: F64.infinity() }
 
 pub fn around(values: [F64]) -> Bounds {
   var bounds = Bounds { low: F64.infinity(), high: -F64.infinity() }

@@ -38,7 +38,7 @@ pub fn trial(model: Model, design: Str, givens: Givens, settings: Settings) -> T
 
   outcome = run.simulate(model, givens, settings, happening => {
     for (at, peak) in sought {
-      values[at] = peaks.after(peak, happening, givens, values[at])
+      values[at] = peaks.after(peak, happening, givens, settings.resolution, values[at])
     }
 
     :fired(firing) = happening else return

@@ -917,3 +917,85 @@ test "a peak's mode has to be declared" with scenarios {
       == refused("m.model:3:33: `bounce` isn't a mode that's declared above this point")
   })
 }
+
+test "peaks are found between events, and compared with the baseline's" with scenarios {
+  source = `
+    param up = 10
+    param along = 20
+    state x = 0; state y = 1; state vy = up
+    let speed = hypot(along, vy)
+    mode flight {
+      x' = along; y' = vy; vy' = -9.81
+      event land when y falls { stop }
+    }
+    design lofted { up = 16; along = 15 }
+    measure height = y at highest
+    measure slowest = speed at lowest
+    measure fastest = speed at highest
+    `
+  with_tool(() => {
+    write_file("m.model", source)
+    result = run_command("compare m.model")
+    expect result.exit_code == 0
+    expect result.stdout == lines([
+      "measure    baseline     lofted",
+      "height     6.096840  14.047910  (+130.4%)",
+      "slowest   20.000000  15.000000   (-25.0%)",
+      "fastest   22.795175  22.374539    (-1.8%)",
+      "ended by       land       land",
+    ])
+  })
+}
+
+test "a dent is measured in the turf" with scenarios {
+  source = `
+    state y = 5; state vy = 0
+    mode flight {
+      y' = vy; vy' = -10
+      event land when y falls { y := 0; goto bounce }
+    }
+    mode bounce {
+      y' = vy; vy' = -250 * y - 10
+      event lift_off when y rises { stop }
+    }
+    measure dent = -y at highest
+    measure in_air = vy at lowest in flight
+    measure in_turf = vy at lowest in bounce
+    measure rebound = vy at highest in bounce
+    `
+  with_tool(() => {
+    write_file("m.model", source)
+    result = run_command("compare m.model")
+    expect result.exit_code == 0
+    expect result.stdout == lines([
+      "measure     baseline",
+      "dent        0.673719",
+      "in_air    -10.000000",
+      "in_turf   -10.019980",
+      "rebound    10.019980",
+      "ended by    lift_off",
+    ])
+  })
+}
+
+test "a run whose time is up is measured as far as it went" with scenarios {
+  source = `
+    state x = 2
+    mode roll { x' = 3 }
+    measure furthest = x at highest
+    measure nearest = x at lowest
+    measure gust = t * exp(-0.7 * t) at highest
+    `
+  with_tool(() => {
+    write_file("m.model", source)
+    result = run_command("compare m.model --until 2.55")
+    expect result.exit_code == 0
+    expect result.stdout == lines([
+      "measure    baseline",
+      "furthest   9.650000",
+      "nearest    2.000000",
+      "gust       0.525542",
+      "ended by  (time up)",
+    ])
+  })
+}

@@ -38,3 +38,40 @@ test "the part of a step that an event cuts off doesn't count" {
   expect measured(source, "x at lowest in b") == measured(source, "x at first out")
   expect measured(source, "x at highest") == measured(source, "x at end")
 }
+
+const steady = `state x = 0; mode a { x' = 1 }`
+
+test "a pulse as long as the resolution is found, however long the step" {
+  (resolution, max_step) = (each(1e-2, 1e-5, 1e-8), each(0.1, 100.0))
+  pulse = "(if abs(x - {each(0.3, 1.2345678, 2.9)}) < {0.501 * resolution} then 9 else sin(x))"
+  settings = Settings { until: 3.0, resolution, max_step }
+  expect measured(steady, "{pulse} at highest", settings) == 9.0
+  expect measured(steady, "-{pulse} at lowest", settings) == -9.0
+}
+
+test "a peak has no value if its expression has none for a while" {
+  formula = each(
+    "sqrt(x - 1)",
+    "sqrt(2 - x)",
+    "sqrt(abs(x - 1.234) - 1e-5)",
+    "g(x)",
+    "g'(x)",
+    "1 / x + sqrt(abs(x - 1.234) - 1e-5)",
+  )
+  value = measured(`table g = "x,g 0,1 2,3"; ` + steady, "{formula} at {each(Extreme.all).name}")
+  expect value is some(number) and number.is_nan()
+}
+
+test "a value that isn't needed isn't missed" {
+  source = `
+    table g = "x,g 0,1 2,3"
+    mode a { event out when t - 1 rises { goto b } }; mode b {}
+    `
+  expect measured(source, "g(t) at lowest in a") == 1.0
+  expect measured(source, "if t < 2 then g(t) else 5 at lowest") == 1.0
+}
+
+test "an infinite value counts" {
+  expect measured(steady, "ln(x) at lowest") == -F64.infinity()
+  expect measured(steady, "1 / x at lowest") == measured(steady, "1 / x at end")
+}
