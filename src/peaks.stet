@@ -1,12 +1,14 @@
 // Follows the highest or lowest value of a formula through a run.
 //
 // It only reads the steps that the run took. Each is divided into cells no longer than the time
-// resolution, and every cell is sampled, unless the bounds show that it has nothing higher.
+// resolution, and every cell is sampled, unless the bounds show that it has nothing higher. A
+// peak between two samples is then narrowed down.
 import ./bounds
 import ./crossing
 import ./formula { Givens, Point }
 import ./model { Extreme, Peak }
 import ./run { Happening, Motion }
+import ./slope
 
 // Turns a value into a height, or back. A lowest value is sought as the highest of its negative.
 fn oriented(extreme: Extreme, value: F64) -> F64 {
@@ -18,8 +20,10 @@ fn height_at(peak: Peak, givens: Givens, point: Point) -> F64 {
 }
 
 // Having no value outranks every height, since the peak may have been there.
-fn higher(a: F64, b: F64) -> F64 {
-  if a.is_nan() or a >= b { a } else { b }
+fn outranks(height: F64, top: F64) -> Bool { not (top.is_nan() or height <= top) }
+
+fn higher(top: F64, height: F64) -> F64 {
+  if outranks(height, top) { height } else { top }
 }
 
 fn with_point(peak: Peak, givens: Givens, mode: Size, point: Point, so_far: F64?) -> F64? {
@@ -90,11 +94,55 @@ fn Sweep.search(self, from: Size, to: Size, so_far: F64) -> F64 {
 
 // A cell's middle is sampled as well as its ends, which might only touch the foot of a spike.
 fn Sweep.sample_cells(self, from: Size, to: Size, so_far: F64) -> F64 {
-  var top = so_far
+  var top = so_far, start = @sample(@cell_end(from))
   for cell in from..to {
-    (start, end) = (@cell_end(cell), @cell_end(cell + 1))
-    top = higher(top, higher(@height((start + end) / 2.0), @height(end)))
+    end = @sample(@cell_end(cell + 1))
+    middle = @sample((start.fraction + end.fraction) / 2.0)
+    top = @climb(Window { start, middle, end }, top)
+    start = end
   }
 
   top
+}
+
+// Halves a window about its highest sample, for as long as it may hide a new top.
+fn Sweep.climb(self, first: Window, so_far: F64) -> F64 {
+  var window = first, top = so_far, radius = (first.end.fraction - first.start.fraction) / 2.0
+  loop {
+    best = window.highest()
+    top = higher(top, best.height)
+    radius /= 2.0
+    if not (radius > F64.epsilon() and @may_hide_peak(window, top)) { return top }
+
+    middle = min(max(best.fraction, radius), @motion.fraction - radius)
+    window = Window {
+      start: @sample(middle - radius),
+      middle: @sample(middle),
+      end: @sample(min(middle + radius, @motion.fraction)),
+    }
+  }
+}
+
+type Sample { fraction: F64, height: F64 }
+type Window { start: Sample, middle: Sample, end: Sample }
+
+fn Sweep.sample(self, fraction: F64) -> Sample { Sample { fraction, height: @height(fraction) } }
+
+fn Window.highest(self) -> Sample {
+  side = if outranks(@end.height, @start.height) { @end } else { @start }
+  if outranks(side.height, @middle.height) { side } else { @middle }
+}
+
+// A smooth peak, a corner or the edge of a jump is above the samples by less than they differ.
+// Twice that leaves room for a cusp. Rounding errors don't count, or a formula that's level would
+// be climbed in every cell.
+fn Sweep.may_hide_peak(self, window: Window, top: F64) -> Bool {
+  best = window.highest()
+  spread = best.height - min(window.start.height, min(window.middle.height, window.end.height))
+  gain = best.height + 2.0 * spread - top
+  gain > 0.0 and gain > 4.0 * @rounding(best.fraction)
+}
+
+fn Sweep.rounding(self, fraction: F64) -> F64 {
+  slope.rounding(@peak.formula, @givens, @motion.step.at(fraction), with_state: true)
 }

@@ -75,3 +75,42 @@ test "an infinite value counts" {
   expect measured(steady, "ln(x) at lowest") == -F64.infinity()
   expect measured(steady, "1 / x at lowest") == measured(steady, "1 / x at end")
 }
+
+test "a peak between samples is narrowed down, whatever its shape" {
+  // Each is highest where u is 0. The first places are close to the ends of the run.
+  (shape, error) = each(
+    ("-1e6 * u^2", 1e-12),
+    ("-70 * abs(u)", 1e-12),
+    ("min(u, -500 * u)", 1e-12),
+    ("(if u < 0 then u else -5)", 1e-12),
+    ("(if u > 0 then -u else -5)", 1e-12),
+    ("g(u)", 1e-12),
+    ("grid(u, 2 * u)", 1e-12),
+    ("-sqrt(abs(u))", 1e-7),
+  )
+  source = """
+    table g = "x,g -4,-1 -1,-9 0,0 4,-3"; table grid = "x,-8,0,8 -4,-9,-2,-9 0,-1,0,-1 4,-9,-2,-9"
+    {steady}; let u = x - {each(0.000125, 1.25e-6, 2.9999999, 1.2345678)}
+    """
+  settings = Settings { until: 3.0, resolution: each(0.3, 1e-5) }
+  expect measured(source, "{shape} at highest", settings) is some(top) and -error <= top <= 0.0
+  expect measured(source, "-{shape} at lowest", settings) is some(low) and 0.0 <= low <= error
+}
+
+test "a spike that's only just the higher of two is found" {
+  place = 2.0 + F64(each(0..20)) * 7e-7
+  spike = "max(sin(x), 1.000001 * (1 - abs(x - {place}) / 1e-4))"
+  expect measured(steady, "{spike} at highest") is some(top) and top.is_near(1.000001, 1e-10)
+
+  ridge =
+    `table g = "x,g 0,0 1,1 1.5,0 ` + "{place - 5.1e-6},0 {place},1.01 {place + 5.1e-6},0 4,0\""
+  expect measured("{ridge}; {steady}", "g(x) at highest") is some(crest)
+    and crest.is_near(1.01, 1e-9)
+}
+
+test "a formula that's level by cancellation is measured" {
+  source = `state y = 0; state vy = 70; mode a { y' = vy; vy' = -10 }`
+  energy =
+    measured(source, "vy * vy / 2 + 10 * y at {each(Extreme.all).name}", Settings { until: 0.3 })
+  expect energy is some(value) and value.is_near(2450.0, 1e-10)
+}

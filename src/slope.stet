@@ -78,13 +78,14 @@ pub fn reading(formula: Formula, givens: Givens, point: Point, rates: [F64]) -> 
 fn input_error(input: Reading) -> F64 { input.slope + F64.epsilon() * input.value.abs() }
 
 // The error that a formula's own operations leave in its value. It's far more than the state's if
-// large terms cancel, as in `y + altitude - ground`.
-pub fn rounding(formula: Formula, givens: Givens, point: Point) -> F64 {
+// large terms cancel, as in `y + altitude - ground`. `with_state` adds the state's last bits.
+pub fn rounding(formula: Formula, givens: Givens, point: Point, with_state: Bool = false) -> F64 {
   // An error is passed on just as a slope is, except that two of them never cancel.
   var all = List<Reading>()
   for at, value in formula.node_values(givens, point) {
     own = F64.epsilon() * value.abs()
     error = match formula.nodes[at] {
+      :state(_) if with_state => own
       :constant(_) | :parameter(_) | :time | :state(_) => 0.0
       :unary(operator, x) => own + of_unary(operator, all[x]).abs()
       :binary(operator, x, y) => own
