@@ -999,3 +999,98 @@ test "a run whose time is up is measured as far as it went" with scenarios {
     ])
   })
 }
+
+fn number(row: Str, column: Int) -> F64 {
+  field(row, column).to_float() else panic("expected a number")
+}
+
+// Measures a formula in a drawn model, over the whole run and in each mode. `check` gets the lowest
+// and highest values, the trajectory's rows, and the positions of those that they cover. A row has
+// t, the mode, y, v, n and the formula.
+fn check_peaks(
+  edit rng: Rng,
+  sketch: drawn.Sketch,
+  formula: Str,
+  check: fn(F64, F64, [Str], [Size]),
+) {
+  var source = "{sketch.source()}let q = {formula}\n"
+  scopes: List<Text> = [""] + List.filled_by(sketch.stages.size, at => "in m{at}")
+  for at, scope in scopes {
+    source.add("measure low{at} = q at lowest {scope}; measure top{at} = q at highest {scope}\n")
+  }
+
+  write_file("all", source)
+  options = "--csv --until 4 --resolution 1e-3 --tolerance 1e-{rng.between(3, 12)} "
+    + "--max-step {rng.between(1, 9)}"
+  compared = run_command("compare all {options}")
+  alone = run_command("trajectory all --show q --every 0.05 {options}")
+  expect compared.exit_code == alone.exit_code and compared.exit_code <= 1
+
+  (results, rows) = (compared.stdout.lines(), alone.stdout.lines())
+  for at, scope in scopes {
+    var covered = List<Size>()
+    for row in 1..rows.size {
+      if scope == "" or scope == "in {field(rows[row], 1)}" { covered.push(row) }
+    }
+
+    (low, top) = (results[2 * at + 1], results[2 * at + 2])
+    if covered.is_empty() or compared.exit_code == 1 {
+      expect field(low, 1) == "" and field(top, 1) == ""
+    } else {
+      check(number(low, 1), number(top, 1), rows, covered)
+    }
+  }
+}
+
+test "no row that a measure covers is beyond its highest or lowest value" (seed: u64)
+    with scenarios {
+  var rng = random.new(seed)
+  sketch = drawn.sketch(edit rng)
+  terms: List<Text> = [
+    "y * v",
+    "hypot(v, n)",
+    "abs(y - n)",
+    "sin(9 * y)",
+    "atan2(v, n)",
+    "min(y, cos(20 * t))",
+    "(if y < 0.33 then n else v)",
+    "exp(-100 * n^2)",
+  ]
+  formula = rng.sample(terms, rng.between(1, 3)).join(" - ")
+  with_tool(() => check_peaks(edit rng, sketch, formula, (low, top, rows, covered) => {
+    for at in covered { expect low - 1e-12 <= number(rows[at], 5) <= top + 1e-12 }
+  }))
+}
+
+test "a drawn model's peaks are where its parabolas turn, or at its events" (seed: u64)
+    with scenarios {
+  var rng = random.new(seed)
+  sketch = drawn.sketch(edit rng)
+  with_tool(() => check_peaks(edit rng, sketch, "y", (low, top, rows, covered) => {
+    var heights = covered.map(at => number(rows[at], 2))
+    for at in covered {
+      next = rows.get(at + 1) else continue
+      (time, y, v) = (number(rows[at], 0), number(rows[at], 2), number(rows[at], 3))
+      stage = sketch.stages[field(rows[at], 1)[1..].to_int() else panic("expected a mode")]
+      if stage.moves and number(next, 0) > time and v * number(next, 3) < 0.0 {
+        heights.push(y - v * v / (2.0 * stage.pull))
+      }
+    }
+
+    expect heights.min() is some(least) and low.is_near(least, 1e-10)
+    expect heights.max() is some(most) and top.is_near(most, 1e-10)
+  }))
+}
+
+test "peaks agree with events on their slopes, and don't change the other measures" with scenarios {
+  with_tool(() => {
+    write_file("golf", golf_model)
+    write_file("peaked", concat([golf_model, "measure height_too = y at highest"]))
+    (plain, peaked) = (run_command("compare golf --csv"), run_command("compare peaked --csv"))
+    rows = peaked.stdout.lines()
+    expect rows.filter(row => not row.starts_with("height_too")) == plain.stdout.lines()
+    for column in 1..=4 {
+      expect number(rows[7], column).is_near(number(rows[3], column), 1e-12)
+    }
+  })
+}
