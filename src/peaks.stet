@@ -33,6 +33,11 @@ fn with_point(peak: Peak, givens: Givens, mode: Size, point: Point, so_far: F64?
 }
 
 fn with_motion(peak: Peak, givens: Givens, motion: Motion, resolution: F64, so_far: F64?) -> F64? {
+  spec grid = Sweep(peak, givens, motion, resolution)
+  claim if counts(peak, motion.mode) {
+    result is some(value) and grid.is_under(0, grid.cells, oriented(peak.extreme, value))
+  }
+
   if not peak.counts_in(motion.mode) { return so_far }
   sweep = Sweep(peak, givens, motion, resolution)
   var top = higher(sweep.height(0.0), sweep.height(motion.fraction))
@@ -48,6 +53,32 @@ pub fn after(
   resolution: F64,
   so_far: F64?,
 ) -> F64? {
+  // A peak is never lost, and other modes have no say in it.
+  claim if so_far is some(known) { covers(peak, result, known) }
+  claim if not is_in_scope(peak, happening) { identical(result, so_far) }
+
+  // The value before an event counts in the old mode, and the value after it in the new one.
+  claim if happening is :fired(firing) and counts(peak, firing.mode) {
+    covers(peak, result, peak.formula.value(givens, firing.before))
+  }
+
+  claim if happening is :fired(firing) and counts(peak, firing.next_mode) {
+    covers(peak, result, peak.formula.value(givens, firing.after))
+  }
+
+  // So do both ends of a motion, whatever the bounds say.
+  claim if happening is :moved(motion) and counts(peak, motion.mode) {
+    covers(peak, result, peak.formula.value(givens, motion.step.at(0.0)))
+      and covers(peak, result, peak.formula.value(givens, motion.step.at(motion.fraction)))
+  }
+
+  // An event gives it no other value.
+  claim if happening is :fired(firing) and result is some(top) and not top.is_nan() {
+    so_far == top
+      or (counts(peak, firing.mode) and top == peak.formula.value(givens, firing.before))
+      or (counts(peak, firing.next_mode) and top == peak.formula.value(givens, firing.after))
+  }
+
   match happening {
     :fired(firing) => {
       before = with_point(peak, givens, firing.mode, firing.before, so_far)
@@ -61,6 +92,9 @@ pub fn after(
 type Sweep { peak: read Peak, givens: read Givens, motion: read Motion, cells: Size }
 
 fn Sweep.new(peak: Peak, givens: Givens, motion: Motion, resolution: F64) -> Sweep {
+  claim result.cells == crossing.finest_division
+    or not F64(result.cells) < motion.fraction * motion.step.length / resolution
+
   length = motion.fraction * motion.step.length
   cells = (length / resolution).ceil().to_int_clamped(1, crossing.finest_division)
   Sweep { peak, givens, motion, cells }
@@ -70,12 +104,11 @@ fn Sweep.cell_end(self, cell: Int) -> F64 { F64(cell) / F64(@cells) * @motion.fr
 
 fn Sweep.height(self, fraction: F64) -> F64 { height_at(@peak, @givens, @motion.step.at(fraction)) }
 
-// Whether the bounds leave room for anything to outrank `top` between the ends of two cells.
-fn Sweep.may_outrank(self, from: Int, to: Int, top: F64) -> Bool {
-  if top.is_nan() { return false }
+// The most that the bounds allow between the ends of two cells. It's NaN if there may be no value.
+fn Sweep.ceiling(self, from: Int, to: Int) -> F64 {
   range = bounds.along(@peak.formula, @givens, @motion.step, @cell_end(from), @cell_end(to))
-  range == bounds.unbounded
-    or [range.low, range.high].any(end => oriented(@peak.extreme, end) > top)
+  if range == bounds.unbounded { return F64.nan() }
+  if @peak.extreme == :highest { range.high } else { -range.low }
 }
 
 // It's quicker to sample this many cells than to go on bounding parts of them.
@@ -83,7 +116,14 @@ const few_cells = 16
 
 // The highest of `so_far` and what's found between the ends of two cells.
 fn Sweep.search(self, from: Size, to: Size, so_far: F64) -> F64 {
-  if not @may_outrank(from, to, so_far) { return so_far }
+  claim not outranks(so_far, result)
+  claim if from <= to <= @cells { @is_under(from, to, result) }
+
+  if not outranks(@ceiling(from, to), so_far) {
+    prove not outranks(@ceiling_of(from, to), so_far) by { unfold @ceiling_of(from, to) }
+    return so_far
+  }
+
   if to - from <= few_cells { return @sample_cells(from, to, so_far) }
 
   // The middle is taken first, so that the slope up to it can be skipped.
@@ -94,8 +134,13 @@ fn Sweep.search(self, from: Size, to: Size, so_far: F64) -> F64 {
 
 // A cell's middle is sampled as well as its ends, which might only touch the foot of a spike.
 fn Sweep.sample_cells(self, from: Size, to: Size, so_far: F64) -> F64 {
+  claim not outranks(so_far, result)
+  claim @is_under(from, to, result)
+
   var top = so_far, start = @sample(@cell_end(from))
   for cell in from..to {
+    invariant every done in from + 1..=cell { not outranks(@height_of(done), top) }
+
     end = @sample(@cell_end(cell + 1))
     middle = @sample((start.fraction + end.fraction) / 2.0)
     top = @climb(Window { start, middle, end }, top)
@@ -107,6 +152,8 @@ fn Sweep.sample_cells(self, from: Size, to: Size, so_far: F64) -> F64 {
 
 // Halves a window about its highest sample, for as long as it may hide a new top.
 fn Sweep.climb(self, first: Window, so_far: F64) -> F64 {
+  claim not outranks(so_far, result) and not outranks(first.end.height, result)
+
   var window = first, top = so_far, radius = (first.end.fraction - first.start.fraction) / 2.0
   loop {
     best = window.highest()
@@ -145,4 +192,47 @@ fn Sweep.may_hide_peak(self, window: Window, top: F64) -> Bool {
 
 fn Sweep.rounding(self, fraction: F64) -> F64 {
   slope.rounding(@peak.formula, @givens, @motion.step.at(fraction), with_state: true)
+}
+
+// The rest of this file defines the terms of the claims above.
+
+spec fn counts(peak: Peak, mode: Size) -> Bool { not (peak.mode is some(only) and only != mode) }
+
+spec fn is_in_scope(peak: Peak, happening: Happening) -> Bool {
+  match happening {
+    :fired(firing) => counts(peak, firing.mode) or counts(peak, firing.next_mode)
+    :moved(motion) => counts(peak, motion.mode)
+  }
+}
+
+// The value is no higher than a highest, or no lower than a lowest. Only NaN covers a NaN.
+spec fn covers(peak: Peak, found: F64?, value: F64) -> Bool {
+  found is some(top)
+    and (top.is_nan() or if peak.extreme == :highest { value <= top } else { value >= top })
+}
+
+// At the end of each cell after `from`, as far as `to`, the height or a ceiling is at most `top`.
+spec fn Sweep.is_under(self, from: Int, to: Int, top: F64) -> Bool {
+  every cell in from + 1..=to {
+    not outranks(@height_of(cell), top) or @is_ruled_out(cell, top)
+  }
+}
+
+spec fn Sweep.is_ruled_out(self, cell: Int, top: F64) -> Bool {
+  any from: Int {
+    any to: Int {
+      0 <= from < cell <= to <= @cells and not outranks(@ceiling_of(from, to), top)
+    }
+  }
+}
+
+// These two are NaN if a malformed formula panics.
+spec fn Sweep.height_of(self, cell: Int) -> F64 {
+  opaque
+  if @height(@cell_end(cell)) returns _ { @height(@cell_end(cell)) } else { F64.nan() }
+}
+
+spec fn Sweep.ceiling_of(self, from: Int, to: Int) -> F64 {
+  opaque
+  if @ceiling(from, to) returns _ { @ceiling(from, to) } else { F64.nan() }
 }
