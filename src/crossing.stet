@@ -219,7 +219,6 @@ pub fn earliest(machine: Machine, watches: [Watch], step: Step, resolution: F64)
   for event in 0..watches.size {
     invariant is_in_order(unseen)
       and every other in unseen { other < event and is_rebounding(watches[other]) }
-    invariant reach != 0.0
     invariant identical(reach, 1.0)
       or any other in 0..event { Scan { ..whole, reach }.ends_past(other) }
 

@@ -120,7 +120,7 @@ fn Sweep.search(self, from: Size, to: Size, so_far: F64) -> F64 {
   claim if from <= to <= @cells { @is_under(from, to, result) }
 
   if not outranks(@ceiling(from, to), so_far) {
-    prove not outranks(@ceiling_of(from, to), so_far) by { unfold @ceiling_of(from, to) }
+    prove not outranks(@ceiling_of(from, to), so_far)
     return so_far
   }
 

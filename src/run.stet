@@ -275,6 +275,7 @@ fn Run.advance(edit self, observe: fn(Happening)) {
   spec reached = @machine.point
   var were_carried = false
   while not crossed.is_empty() {
+    // Only resets can take the run from the point where the crossing was found.
     invariant were_carried or identical(@machine.point, reached)
 
     crossed = @handle(crossed, were_carried, observe)
