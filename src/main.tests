@@ -1094,3 +1094,55 @@ test "peaks agree with events on their slopes, and don't change the other measur
     }
   })
 }
+
+// Runs a command on a model called `m`.
+fn with_model(source: Str, command: Str, check: fn(CommandResult)) {
+  with_tool(() => {
+    write_file("m", source)
+    check(run_command(command))
+  })
+}
+
+test "a ball that's dropped into the corner of a V stays in it" with scenarios {
+  source = `
+    state x = 0; state y = 5; state vx = 0; state vy = 0
+    let a = vy - 2 * vx; let b = vy + 2 * vx
+    mode flight {
+      x' = vx; y' = vy; vy' = -10
+      event right when y - 2 * x falls { vx := vx + 0.76 * a; vy := vy - 0.38 * a }
+      event left when y + 2 * x falls { vx := vx - 0.76 * b; vy := vy - 0.38 * b }
+    }
+    `
+  with_model(source, "events m --until 1.5", result => {
+    expect result.exit_code == 0
+    expect result.stdout.lines()[1..].map(row => row.words().list().join(" ")) == [
+      "1.000000 right flight flight 0.000000 0.000000 0.000000 -10.000000 "
+        + "vx := -7.600000; vy := -6.200000",
+      "1.000000 left flight flight 0.000000 0.000000 -7.600000 -6.200000 "
+        + "vx := 8.664000; vy := 1.932000",
+      "1.000000 right flight flight 0.000000 0.000000 8.664000 1.932000 "
+        + "vx := -3.036960; vy := 7.782480",
+      "1.341712 left flight flight -1.037766 2.075531 -3.036960 4.365360 "
+        + "vx := -1.738454; vy := 5.014613",
+    ]
+    whole = run_command("events m")
+    expect whole.exit_code == 1 and whole.stderr.contains("stopped at t = 12.04")
+    expect whole.stderr.contains("fires endlessly")
+  })
+}
+
+test "two balls that strike a third together have all their collisions" with scenarios {
+  source = `
+    state a = -1; state b = 0; state c = 1; state va = 1; state vb = 0; state vc = -1
+    mode roll {
+      a' = va; b' = vb; c' = vc
+      event ab when b - a falls { va := vb; vb := va }
+      event bc when c - b falls { vb := vc; vc := vb }
+    }
+    `
+  with_model(source, "events m --until 3 --csv", result => {
+    rows = result.stdout.lines()
+    expect rows[1..].map(row => field(row, 1)).join(" ") == "ab bc ab"
+    expect rows[1..].all(row => number(row, 0).is_near(1.0, 1e-12))
+  })
+}
