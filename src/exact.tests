@@ -19,13 +19,17 @@ type Origin = set_exactly | arrived(heading: F64) | stood | rounded
 
 type Entry { name: Text, time: F64, next_stage: Size, before: List<F64>, after: List<F64> }
 
+// Resets stopped or turned back a variable that had this heading, and left it at this place.
+type Turn { variable: Variable, heading: F64, place: F64 }
+
 type Exact {
   sketch: Sketch,
   state: List<F64>,
   origins: List<Origin> = [:set_exactly, :set_exactly, :set_exactly],
   stage: Size = 0,
   time: F64 = 0.0,
-  sides: List<F64> = [],  // For each rule, 1 is above its level, -1 is below and 0 is neither.
+  sides: List<F64> = [],   // For each rule, 1 is above its level, -1 is below and 0 is neither.
+  turns: List<Turn> = [],  // These are the ones since the last move.
   log: List<Entry> = [],
   stopped_by: Text? = none,
   is_cut_short: Bool = false,
@@ -69,12 +73,21 @@ fn Exact.way(self, variable: Variable) -> F64 {
   if @heading(variable) == 0.0 { @pull(variable).sign() } else { @heading(variable) }
 }
 
+// Whether it was turned on its level, and has been sent its old way again.
+fn Exact.is_sent_back(self, variable: Variable) -> Bool {
+  @turns.has(Turn { variable, heading: @heading(variable), place: @state[Int(variable)] })
+}
+
 fn Exact.first_side(self, rule: Rule) -> F64 {
   if @height(rule) != 0.0 { return sure_sign(@height(rule)) }
   heading = @heading(rule.variable)
-  if rule.direction == :crosses { return heading }
+  is_sent_back = @is_sent_back(rule.variable)
+  if rule.direction == :crosses {
+    return if is_sent_back { -heading } else { heading }
+  }
+
   waiting = if rule.direction == :falls { 1.0 } else { -1.0 }
-  if heading != -waiting { return waiting }
+  if heading != -waiting or is_sent_back { return waiting }
   match @origins[Int(rule.variable)] {
     :set_exactly | :stood => waiting
     :arrived(earlier) => if earlier == heading { heading } else { waiting }
@@ -115,6 +128,7 @@ fn Exact.wait(self, at: Size) -> Wait? {
 
 fn Exact.move(edit self, time: F64) {
   @time += time
+  @turns.clear()
   for variable in Variable.all {
     is_moving = if variable == :y { @active().moves } else { @speed(variable) != 0.0 }
     if is_moving {
@@ -184,13 +198,20 @@ fn Exact.fire(edit self, rule: Rule) {
     }
   }
 
-  before = @state
+  (before, speeds) = (@state, Variable.all.map(variable => @speed(variable)))
   for reset in rule.resets {
     @state[Int(reset.target)] = reset.factor * before[Int(reset.source)] + reset.offset
     @origins[Int(reset.target)] = if reset.factor == 0.0 { :set_exactly } else { :rounded }
   }
 
   next_stage = if rule.sequel is :switch(target) { target } else { @stage }
+  for variable in Variable.all {
+    heading = speeds[Int(variable)].sign()
+    if next_stage == @stage and heading != 0.0 and @speed(variable).sign() != heading {
+      @turns.push(Turn { variable, heading, place: @state[Int(variable)] })
+    }
+  }
+
   @log.push(Entry { name: rule.name, time: @time, next_stage, before, after: @state })
 }
 
@@ -246,7 +267,8 @@ fn Exact.side_on_level(self, variable: Variable, old_side: F64, targets: [Variab
     return @way(variable)
   }
 
-  if is_acted_on and @heading(variable) != -old_side { old_side } else { -old_side }
+  is_turned = is_acted_on and (@heading(variable) != -old_side or @is_sent_back(variable))
+  if is_turned { old_side } else { -old_side }
 }
 
 const longest_log = 30

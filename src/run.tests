@@ -1163,3 +1163,57 @@ test "a held ball rests though a rebound too slight to show is handled first" {
     `)
   expect story.log() == "kick@1 on@1 up@1 rest@1"
 }
+
+// The events of a ball's bounces off planes through the origin, which have these slopes.
+fn bounces_off(slopes: [F64], restitution: F64, way: Str, last_action: Str) -> Text {
+  var events = ""
+  for at, slope in slopes {
+    kick = "{(1.0 + restitution) / (1.0 + slope * slope)} * ({slope} * vx - vy)"
+    events.add("event side_{at} when y - {slope} * x {way} \{ vx := vx - {slope} * {kick}; ")
+    events.add("vy := vy + {kick}; {if at == slopes.size - 1 { last_action } else { "" }} }\n")
+  }
+
+  events
+}
+
+test "a ball that's thrown into the corner of any V stays in it" (
+  right: u8,
+  left: u8,
+  percent: Restitution,
+  aim: Tilt,
+) {
+  slopes = [(F64(right) + 1.0) / 64.0, -(F64(left) + 1.0) / 64.0]
+  (e, speed) = (0.25 + F64(percent) / 100.0, each(0.0, F64(aim) / 100.0))
+  (way, next) = (each("falls", "crosses"), each("a", "b"))
+  story = play("""
+    state x = {-speed}; state y = 5; state vx = {speed}; state vy = 0
+    mode a \{ x' = vx; y' = vy; vy' = -10; {bounces_off(slopes, e, way, "goto {next}")} }
+    mode b \{ x' = vx; y' = vy; vy' = -10; {bounces_off(slopes, e, way, "goto a")} }
+    """)
+  expect story.outcome.ending is :time_up | :diagnosed(:endless(_, _))
+  for point in story.firings.map(firing => firing.before) + [story.outcome.point] {
+    expect slopes.all(slope => point.state[1] - slope * point.state[0] > -1e-8)
+  }
+}
+
+type Speeds = List<i8> where 3 <= it.size <= 5
+
+test "balls that all meet at one moment keep their order" (speeds: Speeds, percent: Restitution) {
+  share = each(1.0, 0.65 + F64(percent) / 200.0)
+  var states = "", statements = ""
+  for at, speed in speeds.sorted().reversed() {
+    states.add("state x{at} = {-Int(speed)}; state v{at} = {speed}\n")
+    statements.add("x{at}' = v{at}\n")
+    if at == 0 { continue }
+    kick = "{share} * (v{at - 1} - v{at})"
+    statements.add("event hit_{at} when x{at} - x{at - 1} falls ")
+    statements.add("\{ v{at} := v{at} + {kick}; v{at - 1} := v{at - 1} - {kick} }\n")
+  }
+
+  outcome =
+    play("{states} mode roll \{ {statements} }", Settings { until: 1.1, resolution: 1e-3 }).outcome
+  expect outcome.ending is :time_up | :diagnosed(:endless(_, _))
+  for at in 1..speeds.size {
+    expect outcome.point.state[2 * at] - outcome.point.state[2 * at - 2] > -1e-8
+  }
+}
