@@ -1,8 +1,8 @@
 # Notes
 
 ## Open questions
-- What should a highest or lowest value be if its expression has no value for part of the run, as when
-  it reads a table outside its range? It's `NaN`, since the peak might have been in that part.
+- Should a bounce with a `goto` still cut off a tied bounce that's written after it? It does, as the
+  owner settled earlier, so the ball goes through that second surface. It's the exception to rule 16.
 
 ## Rules that must always hold
 1. When several quantities cross zero within a step, the earliest crossing is handled first.
@@ -33,6 +33,8 @@
 14. No trajectory row that a measure covers is above its highest value or below its lowest, to the
     run's accuracy, unless it's in a spike briefer than `--resolution`.
 15. Taking a measure doesn't change the run.
+16. A ball doesn't pass through a surface because it hit another at the same moment, unless a `goto`
+    cuts off that surface's event.
 
 ## Other rules
 - Staying at zero isn't a crossing. Nor is being turned back there by a rate that flips with time.
@@ -55,7 +57,10 @@
   carry it across zero.
 - If resets stop a quantity at zero or turn it back, its event fires again as soon as it goes any
   further. So a bounce with no restitution is diagnosed as endless. A stop counts only if it's by that
-  event or one that ties with it, and not by one that they set off.
+  event or one that ties with it, and not by one that they set off. It still counts if a later one
+  sends the quantity on again, even into another mode.
+- If a bounce changes the mode just before the ball would have hit another surface, the new mode
+  waits for that hit, even with `crosses`.
 - After an event and as a mode begins, a quantity counts as at zero if changing the state variables
   by about 1e-9 could make it so, or it's within about 4e-15 of the size of terms that cancel in it.
   It counts as stopped if that much would take over a millisecond, unless it has just crossed from
@@ -79,7 +84,8 @@
 - The event log, `at first` and `at last` read the state just before an event. Events of one name in
   several modes are measured as one.
 - A highest or lowest value counts both sides of each event, even between two that tie. A mode that's
-  left at the moment it begins has still been active.
+  left at the moment it begins has still been active. It's `NaN` if its expression has no value at a
+  moment that counts, as the owner has settled.
 - A measure is `-`, or empty in CSV, if its event never fired or its mode was never active. After a
   diagnosis, only `at first` measures are shown, and the other designs still run.
 - A trajectory has a row just before each event, and one just after if it changed anything.

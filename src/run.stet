@@ -37,7 +37,15 @@ pub data Outcome { ending: Ending, mode: Size, point: Point }
 type Paces { overall: Pace, in_mode: Pace, elsewhere: Pace, dwindled: Size = 0 }
 
 // What one firing did to the motion, by its resets and by the rates of the mode that it led to.
-type Jolt { mode: Size, event: Text, quantity: Formula, before: Course, after: Course }
+type Jolt {
+  step: Int,  // Tied firings come after the same step.
+  mode: Size,
+  next_mode: Size,
+  event: Text,
+  quantity: Formula,
+  before: Course,
+  after: Course,
+}
 
 fn Jolt.is_of(self, mode: Size, event: Event) -> Bool { @mode == mode and @event == event.name }
 
@@ -56,6 +64,7 @@ type Run {
   paces: Map<(Size, Text), Paces> = Map(),  // The key is an event's mode and name.
   jolts: List<Jolt> = [],                   // This has each event's last ones, oldest first.
   entries: List<Entry> = [],                // These are from the crossing that ended the last step.
+  step_count: Int = 0,
   stopped_by: Text? = none,
 }
 
@@ -91,7 +100,8 @@ fn Run.finish(edit self, observe: fn(Happening)) -> Ending {
 
   @check_state("at the start", at => @machine.miss(@machine.model.states[at].formula))
   @start_watching()
-  for _ in 0..@settings.step_limit {
+  while @step_count < @settings.step_limit {
+    @step_count += 1
     @advance(observe)
     if @stopped_by is some(event) { return :stopped(event) }
     if @machine.point.time >= @settings.until { return :time_up }
@@ -135,8 +145,31 @@ fn Run.first_watch(self, event: Event) -> Watch {
   if side == :below and event.direction != :falls { return Watch.by_sign(-1.0) }
 
   has_stood = @has_stood(event.quantity, now)
-  leaving = @as_leaving(event.quantity, now)
+  is_sent_in = now.is_sent_in or @was_beaten_by_a_bounce(event.quantity, now)
+  leaving = Quantity { ..@as_leaving(event.quantity, now), is_sent_in }
   Watch(event.direction, leaving, has_goto: event.sequel is :switch(_), has_stood: has_stood)
+}
+
+// Whether a quantity at zero had yet to cross when a bounce off something else changed the mode.
+// The watches are still the old mode's.
+fn Run.was_beaten_by_a_bounce(self, quantity: Formula, now: Quantity) -> Bool {
+  first = @jolts.find_where(jolt => jolt.step == @step_count) else return false
+  events = @machine.model.modes[@jolts[first].mode].events
+  at = events.find_where(event => event.quantity == quantity) else return false
+  then = @machine.reading(quantity, @jolts[first].before)
+
+  // One that had only just left zero may be the bounce's own quantity, written another way.
+  approach = @watches[at].across(then.slope)
+  (approach > 0.0 or 0.0 < -approach * instant < then.value.abs())
+    and then.value.abs() <= now.slack
+    and not @watches[at].has_crossed(then.value)
+    and @watches[at].across(now.slope) > 0.0
+    and @jolts[first..].any(jolt => @is_bounce(jolt))
+}
+
+fn Run.is_bounce(self, jolt: Jolt) -> Bool {
+  before = @machine.reading(jolt.quantity, jolt.before)
+  before.slope * @machine.reading(jolt.quantity, jolt.after).slope < 0.0
 }
 
 // At a table's point, a quantity has the slope of one stretch, but may set off along the other. A
@@ -179,10 +212,27 @@ fn Run.was_standing(self, quantity: Formula, now: Quantity, earlier: Course) -> 
   then.value.abs() <= now.slack and then.slope.abs() <= standing_share * now.slope.abs()
 }
 
-// A quantity, and the slope with which it has just crossed, if it has.
+// A quantity, and how it has just crossed, if it has.
 fn Run.as_entered(self, quantity: Formula) -> Quantity {
   entry = @entries.first_where(known => known.quantity == quantity)?.slope else 0.0
-  Quantity { ..@machine.quantity(quantity), entry }
+  now = @machine.quantity(quantity)
+  Quantity { ..now, entry, is_sent_in: not now.is_clear_of_zero() and @was_turned(quantity, now) }
+}
+
+// Whether this moment's resets have turned a quantity at zero from the way that it's now heading,
+// with no crossing since. One that a new mode's rates stop for an instant is only passing through.
+fn Run.was_turned(self, quantity: Formula, now: Quantity) -> Bool {
+  moment = now.time - max(instant, @machine.time_rounding())
+  last_crossing = @jolts.last_where(jolt => jolt.quantity == quantity)?.step else 0
+  for _, jolt in reverse @jolts {
+    if jolt.after.point.time <= moment or jolt.step < last_crossing { break }
+    if jolt.next_mode != jolt.mode { continue }
+    before = @machine.reading(quantity, jolt.before)
+    after = @machine.reading(quantity, jolt.after)
+    if after.value.abs() <= now.slack and now.is_turn(before.slope, after.slope) { return true }
+  }
+
+  false
 }
 
 fn Run.entries_of(self, crossed: [Size]) -> List<Entry> {
@@ -533,7 +583,15 @@ fn Run.fire(edit self, event: Event, observe: fn(Happening)) {
   })
 
   after = @machine.course(@machine.point)
-  @jolts.push(Jolt { mode, event: event.name, quantity: event.quantity, before, after })
+  @jolts.push(Jolt {
+    step: @step_count,
+    mode,
+    next_mode: @machine.mode,
+    event: event.name,
+    quantity: event.quantity,
+    before,
+    after,
+  })
 
   // An event that only logs can't hold time back, and shouldn't be blamed for one that does.
   if not event.only_logs() { @check_pace(mode, event.name) }

@@ -54,6 +54,9 @@ pub data Quantity {
   slope_blur: F64,    // This is the rounding error in the slope.
   launch: F64 = 0.0,  // If it has just been sent off from zero, this is the slope that it got.
   entry: F64 = 0.0,   // If it has just come from afar and crossed, this is the slope that it had.
+
+  // A bounce has left it heading across zero, and it has yet to cross, whatever its value says.
+  is_sent_in: Bool = false,
 }
 
 // A quantity that takes longer than this to cover its slack has as good as stopped, unless
@@ -128,6 +131,11 @@ pub fn Watch.new(
     result.is_armed(direction) and result.catches_beyond(now.value)
   }
 
+  // So is a ball that a bounce off something else has sent into the ground.
+  claim if now.is_at_zero() and now.is_sent_in and now.slope < 0.0 and direction != :rises {
+    result.side == :above and result.catches_beyond(now.value)
+  }
+
   // A mode that waits for a rebound to leave zero always follows it, even if it's already past.
   spec way = if direction == :rises { Side.above } else { Side.below }
   spec is_rebound = now.heading(now.launch) == way and now.heading(now.slope) == way
@@ -139,10 +147,13 @@ pub fn Watch.new(
   side: Side = match direction {
     :falls => :above
     :rises => :below
+    :crosses if now.is_sent_in => side_of(-now.slope)
     :crosses => side_of(now.first_slope())
   }
 
-  has_passed = not has_stood and Watch { side }.has_crossed(now.value) and now.is_leaving(side)
+  has_passed = not (has_stood or now.is_sent_in)
+    and Watch { side }.has_crossed(now.value)
+    and now.is_leaving(side)
   if has_passed and not (now.is_rebounding() and has_goto) { return Watch.by_sign(now.value) }
 
   footing: Footing = if now.is_leaving(side) { :free } else { :resting }
@@ -256,6 +267,14 @@ fn Quantity.is_leaving(self, side: Side) -> Bool {
     :below => @slope * creep_time > @slack or (has_kept_on and @slope > 0.0)
     :neither => false
   }
+}
+
+// Whether this change of slope stopped it or turned it back, from the way that it's heading now.
+pub fn Quantity.is_turn(self, before: F64, after: F64) -> Bool {
+  way = @heading(@slope)
+  way != :neither
+    and @heading(before) == way
+    and not Quantity { ..self, slope: after, entry: before }.is_leaving(side_of(-before))
 }
 
 // Counts a value as on this side, even if it's a little past zero.
@@ -397,20 +416,23 @@ pub fn Watch.after_resets(self, crossed_at: F64, now: Quantity) -> Watch {
   // A ball that's stopped or turned back is still above the ground, however far rounding sank it.
   claim if now.is_at_zero() and @across(now.slope) <= 0.0 { result.side == @side }
 
+  // So is one that a tied event has sent into the ground again.
+  claim if now.is_at_zero() and now.is_sent_in { result.side == @side }
+
   // One that carries on has crossed for good.
-  claim if now.is_at_zero() and now.value == crossed_at and now.is_leaving(@side) {
-    result.side != @side
-  }
+  spec carries_on = now.is_leaving(@side) and not now.is_sent_in
+  claim if now.is_at_zero() and now.value == crossed_at and carries_on { result.side != @side }
 
   if now.is_clear_of_zero() { return Watch { side: side_of(now.value), footing: @footing } }
   is_put_back = now.value != crossed_at and side_of(now.value) == @side
-  is_turned_back = is_put_back or not now.is_leaving(@side)
+  is_turned_back = is_put_back or now.is_sent_in or not now.is_leaving(@side)
   held(if is_turned_back { @side } else { @onward(crossed_at) }, now.value, @footing).resumed(now)
 }
 
-// After resets that leave a ball on the ground and not falling, any depth is another landing.
+// After resets that leave a ball on the ground, and either not falling or sent back into it, any
+// depth is another landing.
 pub proof fn a_bounced_ball_cannot_sink(watch: Watch, crossed_at: F64, now: Quantity, height: F64) {
-  require watch.is_armed(:falls), now.value.abs() <= now.slack, now.slope >= 0.0
+  require watch.is_armed(:falls), now.value.abs() <= now.slack, now.slope >= 0.0 or now.is_sent_in
   require height < 0.0, height < now.value
 
   spec after = watch.after_resets(crossed_at, now)
