@@ -23,7 +23,9 @@
 9. When friction brings a speed or a slip to zero, the event that waits for it fires at that moment,
    whichever way the ground slopes. A ball that friction holds as its mode begins fires its event at
    once, and once only.
-10. No event fires for a quantity that only touches zero.
+10. No event fires for a quantity that only touches zero, stays there while its variables move, or
+    leaves it the other way. One that really leaves its event's way fires, and so does an arrival by
+    friction. README.md gives the limit, where the run's errors hide which it is.
 11. A table never makes up a number. It gives exactly the measured value at a point, stays within
     the surrounding values between points, and has none outside its range unless it's clamped.
 12. A run that needs a table outside its range is diagnosed at that moment, with the table's name and
@@ -38,6 +40,8 @@
 
 ## Other rules
 - Staying at zero isn't a crossing. Nor is being turned back there by a rate that flips with time.
+- A quantity lies at zero if, as a mode begins or after an event, it counts as stopped and is within
+  about 1e-6 of zero. A reset that leaves it stopped and at zero doesn't carry it across.
 - While a quantity that has arrived at a flip stays there, the tolerance is at most 1e-9.
 - A quantity that's held as its mode begins has crossed the way that its event says, even if the
   condition is false, so leaving that way fires nothing more. With `crosses`, nor does leaving either

@@ -117,6 +117,7 @@ fn Scan.crossed_by(self, cell: Int) -> List<Size> {
 
 // Whether the bounds leave room for this event's quantity to cross between the ends of two cells.
 fn Scan.is_in_doubt(self, event: Size, from: Int, to: Int) -> Bool {
+  if @watches[event].is_quiet_at(@step.end.time) { return false }
   quantity = @machine.active().events[event].quantity
   range = bounds.along(quantity, @machine.givens, @step, @cell_end(from), @cell_end(to))
   @watches[event].may_cross(range)

@@ -66,9 +66,7 @@ pub fn Machine.quantity(self, formula: Formula) -> Quantity {
     slack += sensitivity * @allowance(state)
     blur += sensitivity * @last_bits(state)
     rate = @active().rates.first_where(rate => rate.state == state) else continue
-    for (source, factor) in @sensitivities(rate.formula) {
-      slope_blur += sensitivity * factor * @last_bits(source)
-    }
+    slope_blur += sensitivity * max(@blur(rate.formula), @rate_rounding(rate.formula, @point))
   }
 
   rounding = slope.rounding(formula, @givens, @point)
@@ -81,6 +79,16 @@ pub fn Machine.quantity(self, formula: Formula) -> Quantity {
 pub fn Machine.blur(self, formula: Formula) -> F64 {
   of_state = @sensitivities(formula).sum(((state, sensitivity)) => sensitivity * @last_bits(state))
   max(of_state, slope.rounding(formula, @givens, @point))
+}
+
+// The rounding error in a rate, even if the state is exact.
+pub fn Machine.rate_rounding(self, rate: Formula, point: Point) -> F64 {
+  slope.rounding(rate, @givens, point).max_ignoring_nan(last_bits_of(rate.value(@givens, point)))
+}
+
+// The part of a quantity's slack that comes from the state.
+pub fn Machine.slack(self, formula: Formula) -> F64 {
+  @sensitivities(formula).sum(((state, sensitivity)) => sensitivity * @allowance(state))
 }
 
 // These are generous allowances for the rounding in a state variable.
@@ -97,8 +105,9 @@ pub fn Machine.allowance(self, state: Size) -> F64 {
 pub fn rounding_of(time: F64) -> F64 { relative_rounding * time }
 pub fn Machine.time_rounding(self) -> F64 { rounding_of(@point.time) }
 
-// This is what a few operations' rounding really does to a state variable.
-fn Machine.last_bits(self, state: Size) -> F64 { 4.0 * F64.epsilon() * @point.state[state].abs() }
+// This is what a few operations' rounding really does to a number.
+pub fn last_bits_of(value: F64) -> F64 { 4.0 * F64.epsilon() * value.abs() }
+fn Machine.last_bits(self, state: Size) -> F64 { last_bits_of(@point.state[state]) }
 
 // Each state variable that a formula reads, and how many times as much as it the formula changes.
 fn Machine.sensitivities(self, formula: Formula) -> List<(Size, F64)> {

@@ -4,7 +4,8 @@ import ./arrival { Approach }
 import ./crossing
 import ./diagnosis { Diagnosis }
 import ./formula { Formula, Givens, Point }
-import ./machine { Course, Machine }
+import ./lull { Lull }
+import ./machine { Course, Machine, last_bits_of }
 import ./model { Event, Model }
 import ./pace { Pace }
 import ./stepper { Breakdown, Step, Stepper }
@@ -56,14 +57,15 @@ type Run {
   machine: Machine,
   settings: Settings,
   stepper: Stepper,
-  outset: Course,                           // This is how the run began.
-  mode_times: List<F64>,                    // This is the time spent so far in each mode.
-  may_flip: List<Bool>,                     // This says which modes have a rate that may flip.
-  reads_a_table: List<Bool>,                // This says which have a rate or a quantity that does.
-  watches: List<Watch> = [],                // There's one for each event of the active mode.
+  outset: Course,  // This is how the run began.
+  mode_times: List<F64>,  // This is the time spent so far in each mode.
+  may_flip: List<Bool>,  // This says which modes have a rate that may flip.
+  reads_a_table: List<Bool>,  // This says which have a rate or a quantity that does.
+  watches: List<Watch> = [],  // There's one for each event of the active mode.
+  lulls: Map<Size, Lull> = Map(),  // These are for its events whose quantities lie at zero.
   paces: Map<(Size, Text), Paces> = Map(),  // The key is an event's mode and name.
-  jolts: List<Jolt> = [],                   // This has each event's last ones, oldest first.
-  entries: List<Entry> = [],                // These are from the crossing that ended the last step.
+  jolts: List<Jolt> = [],  // This has each event's last ones, oldest first.
+  entries: List<Entry> = [],  // These are from the crossing that ended the last step.
   step_count: Int = 0,
   stopped_by: Text? = none,
 }
@@ -130,6 +132,39 @@ fn Run.quantities(self) -> List<F64> {
 
 fn Run.start_watching(edit self) {
   @watches = @machine.active().events.map(event => @first_watch(event))
+  @lulls = Map()
+  for at in 0..@watches.size { @look_for_lull(at) }
+}
+
+// An event has a lull if its quantity lies at zero. One that goes on keeps its errors.
+fn Run.look_for_lull(edit self, at: Size) {
+  quantity = @machine.active().events[at].quantity
+  if @watches[at].rebound is not none or not @machine.quantity(quantity).is_lying() {
+    _ = @lulls.swap_remove(at)
+    @watches[at].quiet_until = none
+  } else if not @lulls.has(at) {
+    earlier = @jolts.first_where(jolt => jolt.step == @step_count)?.before.point
+    @lulls[at] = Lull(@machine, quantity, earlier else @machine.point)
+  }
+}
+
+// Keeps each quantity that lies at zero from crossing in this step, until it really sets off. One
+// that friction brings to zero in the step has no need to get any further.
+fn Run.hush(edit self, step: Step, is_arrival: Bool) {
+  for at, edit lull in @lulls {
+    quantity = @machine.active().events[at].quantity
+    has_arrived = is_arrival
+      and (not @machine.quantity(quantity).is_lying() or arrival.is_held(@machine, quantity))
+
+    is_over = has_arrived or lull.relax(@machine, @watches[at], @settings.tolerance)
+    @watches[at].quiet_until = if is_over {
+      none
+    } else {
+      lull.begin_step(@machine, @watches[at], step, @settings.resolution)
+    }
+  }
+
+  @lulls.retain((at, _) => @watches[at].quiet_until is not none)
 }
 
 fn Run.first_watch(self, event: Event) -> Watch {
@@ -261,7 +296,8 @@ fn Run.quantity(self, event: Event) -> Quantity {
     // rebound, whether the quantity is the ball's height or its speed.
     if now.heading(before.slope) != now.heading(after.slope) {
       slope = if is_same_moment { after.slope } else { now.slope }
-      return Quantity { ..now, slope, launch: after.slope }
+      is_rounding = after.slope.abs() <= last_bits_of(before.slope)
+      return Quantity { ..now, slope, launch: if is_rounding { 0.0 } else { after.slope } }
     }
 
     // A value that a later reset has replaced says nothing of where the quantity is now.
@@ -310,10 +346,12 @@ fn Run.advance(edit self, observe: fn(Happening)) {
     }
   }
 
+  @hush(step, is_arrival)
   found = crossing.earliest(@machine, @watches, step, @settings.resolution)
+  fraction = found?.fraction else 1.0
+  for _, edit lull in @lulls { lull.end_step(fraction) }
   @machine.move_to(found?.point else step.end)
   @mode_times[@machine.mode] += @machine.point.time - step.start_time
-  fraction = found?.fraction else 1.0
   observe(:moved(Motion { mode: @machine.mode, step, fraction, end_time: @machine.point.time }))
 
   var crossed: List<Size> = found?.events else []
@@ -491,13 +529,19 @@ fn Run.handle(
       @watches[at].footing = :free
     }
 
+    old_slope = @machine.reading(quantity, old_course).slope
+    new_slope = @machine.reading(quantity, new_course).slope
     if not crossed.has(at) or before[at].is_nan() {
       if value != before[at]
           and @watches[at].footing != :stuck
           and @watches[at].has_crossed(value) {
-        carried.push(at)
-      } else if @machine.reading(quantity, new_course).slope.sign()
-          != @machine.reading(quantity, old_course).slope.sign() {
+        now = @machine.quantity(quantity)
+        if value.abs() < now.slack and now.is_lying() {
+          @watches[at] = @watches[at].settled(now)
+        } else {
+          carried.push(at)
+        }
+      } else if new_slope.sign() != old_slope.sign() {
         @watches[at] = @watches[at].resumed(@quantity(@machine.active().events[at]))
       }
 
@@ -519,6 +563,10 @@ fn Run.handle(
       }
     } else {
       @watches[at] = @watches[at].passed(@machine.quantity(quantity))
+    }
+
+    if value != before[at] or new_slope != old_slope or (crossed.has(at) and not @lulls.has(at)) {
+      @look_for_lull(at)
     }
   }
 

@@ -1,6 +1,6 @@
 // How fast a formula is changing, by the chain rule. A difference of two nearby values wouldn't do,
 // since rounding swamps it in the smallest bounces, which is where it's needed.
-import ./formula { Formula, Givens, Point }
+import ./formula { Formula, Givens, Node, Point }
 import ./operators { Binary, Unary }
 
 // A value and its rate of change. At a corner, as of `abs`, it's the rate just after. At a table's
@@ -75,31 +75,58 @@ pub fn reading(formula: Formula, givens: Givens, point: Point, rates: [F64]) -> 
 
 // A table's input counts with its last bit, since at a corner, a nudge to the state can't show
 // that.
-fn input_error(input: Reading) -> F64 { input.slope + F64.epsilon() * input.value.abs() }
+fn input_error(input: Reading, precision: F64) -> F64 {
+  input.slope + precision * input.value.abs()
+}
 
 // The error that a formula's own operations leave in its value. It's far more than the state's if
 // large terms cancel, as in `y + altitude - ground`. `with_state` adds the state's last bits.
 pub fn rounding(formula: Formula, givens: Givens, point: Point, with_state: Bool = false) -> F64 {
-  // An error is passed on just as a slope is, except that two of them never cancel.
+  spread(formula, givens, point, F64.epsilon(), variable => {
+    if with_state and variable is :state(at) { F64.epsilon() * point.state[at].abs() } else { 0.0 }
+  })
+}
+
+// The rounding error in a formula's slope, given that in each state variable's rate.
+pub fn rounding_in_slope(
+  formula: Formula,
+  givens: Givens,
+  point: Point,
+  of_rate: fn(Size) -> F64,
+) -> F64 {
+  spread(formula, givens, point, 0.0, variable => {
+    if variable is :state(at) { of_rate(at) } else { 4.0 * F64.epsilon() }
+  })
+}
+
+// Passes on the errors in the time and the state just as slopes are, except that two of them never
+// cancel. Each operation adds its own, which is this `precision` times its value.
+fn spread(
+  formula: Formula,
+  givens: Givens,
+  point: Point,
+  precision: F64,
+  error_in: fn(Node) -> F64,
+) -> F64 {
   var all = List<Reading>()
   for at, value in formula.node_values(givens, point) {
-    own = F64.epsilon() * value.abs()
+    own = precision * value.abs()
     error = match formula.nodes[at] {
-      :state(_) if with_state => own
-      :constant(_) | :parameter(_) | :time | :state(_) => 0.0
+      :constant(_) | :parameter(_) => 0.0
+      :time | :state(_) => error_in(formula.nodes[at])
       :unary(operator, x) => own + of_unary(operator, all[x]).abs()
       :binary(operator, x, y) => own
         + of_binary(operator, all[x], Reading { ..all[y], slope: 0.0 }).abs()
         + of_binary(operator, Reading { ..all[x], slope: 0.0 }, all[y]).abs()
       :choice(condition, yes, no) => all[if all[condition].value == 1.0 { yes } else { no }].slope
-      :table_value(table, x) => F64.epsilon() * givens.tables[table].magnitude(all[x].value)
-        + givens.tables[table].slope(all[x].value).abs() * input_error(all[x])
+      :table_value(table, x) => precision * givens.tables[table].magnitude(all[x].value)
+        + givens.tables[table].slope(all[x].value).abs() * input_error(all[x], precision)
       :table_slope(_, _) => own
       :grid_value(table, x, y) => {
         (by_x, by_y) = givens.tables[table].grid_slopes(all[x].value, all[y].value)
-        F64.epsilon() * givens.tables[table].magnitude(all[x].value, all[y].value)
-          + by_x.abs() * input_error(all[x])
-          + by_y.abs() * input_error(all[y])
+        precision * givens.tables[table].magnitude(all[x].value, all[y].value)
+          + by_x.abs() * input_error(all[x], precision)
+          + by_y.abs() * input_error(all[y], precision)
       }
     }
 

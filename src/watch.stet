@@ -21,6 +21,7 @@ pub type Watch {
   pub readonly rebound: Rebound? = none,
   hop: Hop? = none,
   pub footing: Footing = :free,
+  pub quiet_until: F64? = none,  // It lies at zero until this time, so any crossing is an error.
 }
   // What stands in for zero is never short of it, so a quantity that only touches zero can't cross.
   claim @side == :neither or side_of(@level) != @side
@@ -70,6 +71,10 @@ pub const legible_height = 1e3
 // A hop comes back at least this many times as fast as the rounding error in its slope, so that
 // the rebound from it can still be told from none.
 const legible_speed = 1e5
+
+// The steps' errors in an earlier mode may have left a quantity this many times its slack from
+// zero.
+const near_zero = 1e3
 
 spec fn Quantity.is_at_zero(self) -> Bool { @value.abs() <= @slack }
 
@@ -148,7 +153,7 @@ pub fn Watch.new(
     :falls => :above
     :rises => :below
     :crosses if now.is_sent_in => side_of(-now.slope)
-    :crosses => side_of(now.first_slope())
+    :crosses => now.heading(now.first_slope())
   }
 
   has_passed = not (has_stood or now.is_sent_in)
@@ -218,6 +223,11 @@ pub fn Watch.across(self, amount: F64) -> F64 {
 
 pub fn Watch.distance_past(self, value: F64) -> F64 { @across(value - @level) }
 
+// Like `distance_past`, but either way counts for a quantity that's on neither side.
+pub fn Watch.distance_out(self, value: F64) -> F64 {
+  if @side == :neither { (value - @level).abs() } else { @distance_past(value) }
+}
+
 fn side_of(value: F64, level: F64 = 0.0) -> Side {
   claim (result == :above) == (value > level) and (result == :below) == (value < level)
 
@@ -228,6 +238,11 @@ pub fn Quantity.is_clear_of_zero(self) -> Bool {
   claim if @slack >= 0.0 { result == (@value > @slack or @value < -@slack) }
 
   @value.abs() > @slack
+}
+
+// Whether it has as good as stopped, at zero or near it.
+pub fn Quantity.is_lying(self) -> Bool {
+  @value.abs() <= near_zero * @slack and @slope.abs() * creep_time <= @slack
 }
 
 fn Quantity.is_rebounding(self) -> Bool {
@@ -298,6 +313,8 @@ pub fn Watch.has_crossed(self, value: F64) -> Bool {
   }
 }
 
+pub fn Watch.is_quiet_at(self, time: F64) -> Bool { @quiet_until is some(limit) and time < limit }
+
 // Like `has_crossed`, but asks for the slope if the value is lost in rounding during a hop.
 pub fn Watch.has_crossed_at(
   self,
@@ -309,14 +326,17 @@ pub fn Watch.has_crossed_at(
   claim if @footing == :stuck { result == value.is_nan() }
   claim if @footing == :caught { result }
 
-  spec is_loose = @footing is :free | :resting
+  // Nor does one that lies at zero, until it has set off.
+  claim if @footing != :caught and @is_quiet_at(time) { result == value.is_nan() }
+
+  spec is_loose = @footing is :free | :resting and not @is_quiet_at(time)
   claim if is_loose and not @is_blurred(time, value) { result == @has_crossed(value) }
   claim if is_loose and @is_blurred(time, value) and @hop is some(hop) {
     result == (@across(slope()) > hop.speed)
   }
 
-  if @footing == :stuck { return value.is_nan() }
   if @footing == :caught { return true }
+  if @footing == :stuck or @is_quiet_at(time) { return value.is_nan() }
   if @hop is some(hop) and time < hop.end_time and hop.blurred.has(@distance_past(value)) {
     return @across(slope()) > hop.speed
   }
@@ -405,6 +425,14 @@ pub fn Watch.passed(self, now: Quantity) -> Watch {
   claim if @side == :neither and now.value != 0.0 { result.side == side_of(now.value, @level) }
 
   held(@onward(now.value), now.value, @footing).resumed(now)
+}
+
+// The watch after resets that have left the quantity lying at zero, on whichever side.
+pub fn Watch.settled(self, now: Quantity) -> Watch {
+  claim result.side == @side and (now.value.is_nan() or not result.has_crossed(now.value))
+  claim result.catches_beyond(now.value)
+
+  held(@side, now.value, @footing).resumed(now)
 }
 
 // The watch after a crossing at the value `crossed_at`, where resets acted on the quantity.
