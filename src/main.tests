@@ -1214,3 +1214,12 @@ test "a still ball that's pushed gently falls only if it's pushed that way" with
     }
   })
 }
+
+test "a table with no heading is refused" with scenarios {
+  with_tool(() => {
+    write_file("m", `table ground = "hole.csv" clamped; mode m {}; measure tee = ground(0) at end`)
+    write_file("hole.csv", "# x,h\n0,5\n10,1\n20,1\n")
+    expect run_command("compare m")
+      == refused("hole.csv:2: a heading is needed, but the first row is all numbers")
+  })
+}
