@@ -1,8 +1,32 @@
 fn parsed(text: Str) -> Table? { parse("lift", false, "lift.csv", text) }
 
-test "a first row of two cells is a heading, even if they're numbers" {
-  line = try parsed("{each("x,height", "-5,7", ",")}\n0,1\n2,3")
+test "a first row of two cells is a heading, even if one is a number" {
+  line = try parsed("{each("x,height", "x,7", "-5,height", ",")}\n0,1\n2,3")
   expect line.first.points == [0.0, 2.0] and line.second is none and line.columns == [[1.0, 3.0]]
+}
+
+type Width = Int where 2 <= it <= 4
+
+test "every row of numbers is one of the table's points, or else the file is refused" (
+  start: i8,
+  values: [i8; 3],
+  width: Width,
+  has_heading: Bool,
+) {
+  var text = each("", "\u{feff}", "# x,h\r\n", "\u{feff}\n \n")
+  line = text.count("\n") + 1
+  if has_heading { text.add("x,1,2,3".first_bytes(2 * width - 1) + "\n") }
+  (points, form) = ([0, 1, 2].map(row => F64(Int(start) + row)), each("", ".50 ", "e-1\r"))
+  for point in points {
+    text.add("{point}, {values[..width - 1].map(value => "{value}{form}").join(",")}\n")
+  }
+
+  table = parsed(text) catch found {
+    expect not has_heading and found.line == line and found.message.contains("heading is needed")
+    return
+  }
+
+  expect (try table).first.points == points
 }
 
 test "a wider first row has the points of a second input" {
@@ -17,7 +41,7 @@ test "blank lines, comments, spaces, carriage returns and a byte-order mark are 
 }
 
 test "an input needs two points" {
-  expect parsed(each("", "# none", "x,y", "0,0\n1,1", "x,1,2\n0,0,0")) is none
+  expect parsed(each("", "# none", "x,y", "x,y\n1,1", "x,1,2\n0,0,0")) is none
 }
 
 test "a bad row is named by its line, counting every line" {
