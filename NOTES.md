@@ -3,6 +3,7 @@
 ## Open questions
 - Should a bounce with a `goto` still cut off a tied bounce that's written after it? It does, as the
   owner settled earlier, so the ball goes through that second surface. It's the exception to rule 16.
+- Should a first row such as `0,5m` be refused too? It isn't all numbers, so it's taken as a heading.
 
 ## Rules that must always hold
 1. When several quantities cross zero within a step, the earliest crossing is handled first.
@@ -37,6 +38,7 @@
 15. Taking a measure doesn't change the run.
 16. A ball doesn't pass through a surface because it hit another at the same moment, unless a `goto`
     cuts off that surface's event.
+17. No measured point is dropped without a word. A table whose first row is all numbers is refused.
 
 ## Other rules
 - Staying at zero isn't a crossing. Nor is being turned back there by a rate that flips with time.

@@ -33,6 +33,10 @@ pub fn parse(name: Str, is_clamped: Bool, file: Str, text: Str) -> Table? {
         fail row.fault("expected two or more cells, with commas between them")
       }
 
+      if row.cells.all(cell => cell.to_float() is not none) {
+        fail row.fault("a heading is needed, but the first row is all numbers")
+      }
+
       if width > 2 {
         for at in 1..width { second.push(row.point_after(second, at)) }
       }
