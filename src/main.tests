@@ -1223,3 +1223,34 @@ test "a table with no heading is refused" with scenarios {
       == refused("hole.csv:2: a heading is needed, but the first row is all numbers")
   })
 }
+
+test "a contact force with no value past the contact lets go away from the origin" with scenarios {
+  source = `
+    state club = 1; state vc = 2; state x = 1; state vx = 0
+    let force = 2e7 * (club - x)^1.5
+    mode hit {
+      club' = vc; vc' = -force / 0.35; x' = vx; vx' = force / 0.046
+      event off when club - x falls { stop }
+    }
+    measure speed = vx at end; measure time = t at end
+    `
+  with_model(source, "compare m --step-limit 5000", result => {
+    expect result == CommandResult {
+      stdout: lines([
+        "measure   baseline", "speed     3.535354", "time      0.000935", "ended by       off",
+      ]),
+    }
+  })
+}
+
+test "every design of the golf model rests on high ground" with scenarios {
+  ground = each(600, 1600)
+  source = golf_model.utf8_lossy()
+    .replace("state y = 0", "state y = {ground}")
+    .replace("when y ", "when y - {ground} ")
+    .replace(" y := 0", " y := {ground}")
+    .replace("depth = -y", "depth = {ground} - y")
+  with_model(source, "compare m --csv --step-limit 20000", result => {
+    expect result.exit_code == 0 and result.stdout.ends_with("ended by,rest,rest,rest,rest\n")
+  })
+}
