@@ -1366,3 +1366,41 @@ test "friction brings a ball to rest after the slightest push" (slightness: u8) 
   outcome = still_ball("vx' = {rate}; event rest when vx falls \{ stop }").outcome
   expect outcome.ending == :stopped("rest") and outcome.point.time.is_near(2.0 + 2.0 * push, 1e-5)
 }
+
+test "a struck ball leaves the club at its exact speed, wherever they meet" (
+  distance: u8,
+  gentleness: u8,
+  drift: i8,
+) {
+  place = each(1.0, -1.0) * F64(10.0).pow(F64(distance) / 50.0 - 1.0)
+  closing = 50.0 * F64(0.1).pow(F64(gentleness) / 64.0)
+  source = """
+    state club = {place}; state vc = {drift} + {closing}; state x = {place}; state vx = {drift}
+    let depth = club - x; let force = 2e7 * {each("depth^1.5", "depth * sqrt(depth)")}
+    mode hit \{
+      club' = vc; vc' = -force / 0.35; x' = vx; vx' = force / 0.046
+      event off when {each("depth falls", "-depth rises", "depth crosses")} \{ stop }
+    }
+    """
+  outcome = play(source, Settings { step_limit: 2000 }).outcome
+  expect outcome.ending == :stopped("off")
+  expect outcome.point.state[3].is_near(F64(drift) + closing * 0.7 / 0.396, 1e-4)
+}
+
+test "a rate that loses its value is blamed, wherever that is" (place: i16, slowness: u8) {
+  speed = F64(0.1).pow(F64(slowness) / 100.0)
+  source = """
+    state x = {place} - {speed}; state n = 0
+    mode m \{ x' = {speed}; n' = ({place} - x)^1.5 }
+    """
+  outcome = play(source, Settings { step_limit: 2000 }).outcome
+  expect outcome.ending == :diagnosed(:undefined_rate("n"))
+    and outcome.point.time.is_near(1.0, 1e-6)
+}
+
+test "a variable that comes to rest where its rate ends isn't diagnosed" {
+  edge = each(1, 1600)
+  source =
+    "state x = {edge} - 1; mode m \{ x' = {each("sqrt({edge} - x)", "30 * sqrt({edge} - x)^2")} }"
+  expect play(source).outcome.ending == :time_up
+}
