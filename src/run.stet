@@ -141,7 +141,6 @@ fn Run.look_for_lull(edit self, at: Size) {
   quantity = @machine.active().events[at].quantity
   if @watches[at].rebound is not none or not @machine.quantity(quantity).is_lying() {
     _ = @lulls.swap_remove(at)
-    @watches[at].quiet_until = none
   } else if not @lulls.has(at) {
     earlier = @jolts.first_where(jolt => jolt.step == @step_count)?.before.point
     @lulls[at] = Lull(@machine, quantity, earlier else @machine.point)
@@ -165,6 +164,13 @@ fn Run.hush(edit self, step: Step, is_arrival: Bool) {
   }
 
   @lulls.retain((at, _) => @watches[at].quiet_until is not none)
+}
+
+fn Run.end_hush(edit self, fraction: F64) {
+  for at, edit lull in @lulls {
+    lull.end_step(fraction)
+    @watches[at].quiet_until = none
+  }
 }
 
 fn Run.first_watch(self, event: Event) -> Watch {
@@ -349,7 +355,7 @@ fn Run.advance(edit self, observe: fn(Happening)) {
   @hush(step, is_arrival)
   found = crossing.earliest(@machine, @watches, step, @settings.resolution)
   fraction = found?.fraction else 1.0
-  for _, edit lull in @lulls { lull.end_step(fraction) }
+  @end_hush(fraction)
   @machine.move_to(found?.point else step.end)
   @mode_times[@machine.mode] += @machine.point.time - step.start_time
   observe(:moved(Motion { mode: @machine.mode, step, fraction, end_time: @machine.point.time }))
@@ -412,8 +418,19 @@ fn Run.straight_step(self) -> Step? {
 }
 
 fn Run.propose_step(edit self) -> Approach {
-  step = @stepper.step(@machine.point, @settings.until, at => @machine.rates(at)) catch breakdown {
+  var step = @stepper.step(
+    @machine.point,
+    @settings.until,
+    at => @machine.rates(at),
+  ) catch breakdown {
     @step_over_edge(breakdown)
+  }
+
+  // Far from the origin, steps that close in on an edge get too short to change the state.
+  if step.is_near_edge {
+    if @step_past_rounding() is some(last) { return Approach { step: last } }
+    onward = step.onward()
+    if @machine.rates(onward).any(rate => rate.is_nan()) { step.end = onward }
   }
 
   if not (step.is_rough and @may_flip[@machine.mode]) { return Approach { step } }
@@ -435,6 +452,7 @@ fn Run.look_for_true_zeros(edit self) {
 // tolerance. A straight step covers the last sliver, if an event is there. It's also taken at a
 // table's edge, since a step's trials can stray over one that the run keeps within.
 fn Run.step_over_edge(self, breakdown: Breakdown) -> Step {
+  if @step_past_rounding() is some(step) { return step }
   name = @machine.model.states[breakdown.state].name
   is_table_edge = breakdown.tried is some(point) and @machine.is_off_table(point)
   if @straight_step() is some(step)
@@ -450,6 +468,27 @@ fn Run.step_over_edge(self, breakdown: Breakdown) -> Step {
 
   if not breakdown.is_undefined { fail Diagnosis.too_abrupt(name) }
   fail Diagnosis.undefined_rate(name)
+}
+
+// A straight step any longer than this could be out by more than the usual tolerance.
+const longest_sliver = 1e-5
+
+// A straight step to an event whose quantity is heading for zero, and is within rounding of it.
+fn Run.step_past_rounding(self) -> Step? {
+  now = @machine.course(@machine.point)
+  for at, watch in @watches {
+    quantity = @machine.active().events[at].quantity
+    (reading, blur) = (@machine.reading(quantity, now), @machine.blur(quantity))
+    least = 2.0 * blur / watch.across(reading.slope)
+    if -watch.distance_past(reading.value) <= blur
+        and 0.0 < least <= longest_sliver
+        and stepper.straight_step(now.point, @settings.until, now.rates, least) is some(step)
+        and crossing.earliest(@machine, @watches, step, @settings.resolution) is not none {
+      return step
+    }
+  }
+
+  none
 }
 
 fn Run.is_due(self, at: Size) -> Bool {

@@ -7,13 +7,14 @@ import ./formula { Point }
 pub type Curve = [F64; 5]
 
 // A step is rough if a rate may jump in it or soon after. It has a kink, or a longer one missed the
-// tolerance.
+// tolerance. It's near an edge if a longer one met a rate with no value.
 pub data Step {
   start_time: F64,
   length: F64,
   curves: List<Curve>,
   end: Point,
   is_rough: Bool = false,
+  is_near_edge: Bool = false,
 }
 
 // No step is short enough to follow this state variable. `tried` is where its rate had no value.
@@ -72,6 +73,17 @@ pub fn Step.at(self, fraction: F64) -> Point {
       c[0] + fraction * (c[1] + fraction * (c[2] + fraction * (c[3] + fraction * c[4])))
     }),
   }
+}
+
+// The step's end, with the last bit rounded onward in each variable that it's too short to change.
+pub fn Step.onward(self) -> Point {
+  var point = copy @end
+  for state, curve in @curves {
+    is_stalled = point.state[state] == curve[0] and curve[0] + curve[1] == curve[0]
+    if is_stalled { point.state[state] += 2.0 * curve[1] }
+  }
+
+  point
 }
 
 // Each error is a share of what the tolerance allows for that state variable.
@@ -155,7 +167,7 @@ pub fn Step.is_sliver(self) -> Bool { @length < 5.0 * shortest_step(@start_time)
 // Takes one step that meets the tolerance, and ends no later than `until`.
 pub fn Stepper.step(edit self, start: Point, until: F64, rates: fn(Point) -> List<F64>) -> Step {
   shortest = shortest_step(start.time)
-  var is_retry = false
+  var is_retry = false, is_near_edge = false
   loop {
     length = max(min(@proposed, @max_step), shortest)
     end_time = min(start.time + length, until)
@@ -165,6 +177,7 @@ pub fn Stepper.step(edit self, start: Point, until: F64, rates: fn(Point) -> Lis
     tried = attempt(start, end_time, @tolerance, jump_tolerance, rates) catch breakdown {
       if length <= shortest { fail breakdown }
       @proposed = length / 4.0
+      is_near_edge = true
       continue
     }
 
@@ -174,6 +187,7 @@ pub fn Stepper.step(edit self, start: Point, until: F64, rates: fn(Point) -> Lis
     state = tried.errors.find_where(share => share > 1.0) else {
       var step = take tried.step
       step.is_rough = is_retry or step.curves.any(has_kink)
+      step.is_near_edge = is_near_edge
       return step
     }
 

@@ -94,12 +94,7 @@ fn share_before(cell: Int, cells: Int) -> F64 { max(F64(cell - 1), 0.5) / F64(ce
 // Steps that close in on an edge or a corner get too short to change a state variable, and would
 // never get past it. So such a variable's last bit is rounded onward, if that takes it over.
 pub fn unstall(machine: Machine, edit step: Step) {
-  var onward = copy step.end
-  for state, curve in step.curves {
-    is_stalled = onward.state[state] == curve[0] and curve[0] + curve[1] == curve[0]
-    if is_stalled { onward.state[state] += 2.0 * curve[1] }
-  }
-
+  onward = step.onward()
   if onward != step.end
       and tethers(machine, step.end, with_quantities: true)
         .any(tether => Tether { ..tether, reach: 0 }.is_broken(onward)) {
