@@ -1254,3 +1254,21 @@ test "every design of the golf model rests on high ground" with scenarios {
     expect result.exit_code == 0 and result.stdout.ends_with("ended by,rest,rest,rest,rest\n")
   })
 }
+
+test "endless bounces are diagnosed though their bounce mode has no gravity" with scenarios {
+  source = `
+    state y = 6; state vy = 0
+    mode flight {
+      y' = vy; vy' = -10
+      event land when y - 1 falls { vy := -0.05 * vy; goto bounce }
+    }
+    mode bounce { y' = vy; event lift_off when y - 1 rises { goto flight } }
+    measure landing = t at first land
+    `
+  with_model(source, "compare m", result => {
+    expect result.stdout
+      == lines(["measure      baseline", "landing      1.000000", "ended by  (diagnosis)"])
+    expect result.exit_code == 1 and result.stderr.contains("fires endlessly")
+    expect result.stderr.contains("pile up at t = 1.105263")
+  })
+}
