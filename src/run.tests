@@ -1404,3 +1404,22 @@ test "a variable that comes to rest where its rate ends isn't diagnosed" {
     "state x = {edge} - 1; mode m \{ x' = {each("sqrt({edge} - x)", "30 * sqrt({edge} - x)^2")} }"
   expect play(source).outcome.ending == :time_up
 }
+
+test "endless bounces are diagnosed, whatever pulls on the ball as it lifts off" (
+  percent: Restitution,
+  floor: i16,
+  tilt: i8,
+  resolution: Resolution,
+) {
+  events = """
+    event land when height falls \{ REBOUND; goto bounce } }
+    mode bounce \{
+      x' = vx; y' = vy; vy' = {each("0", "-1e-20", "-1e-9", "-vy / 10")}
+      event lift_off when height rises \{ goto flight }
+    """
+  (e, ground, slope) = (F64(percent) / 100.0, F64(floor) / 7.0, each(0.0, F64(tilt) / 100.0))
+  outcome = drop_ball(e, ground, slope, events, resolution.seconds).outcome
+  expect outcome.ending is :diagnosed(:endless(_, _))
+  expect outcome.point.time.is_near((1.0 + e) / (1.0 - e), 1e-4)
+  expect outcome.point.state[1].is_near(ground + slope * outcome.point.state[0], 1e-9)
+}
