@@ -72,7 +72,8 @@
   It counts as stopped if that much would take over a millisecond, unless it has just crossed from
   further off and still has a thousandth of that speed. A new mode knows it for the same quantity
   only if it's written the same way.
-- A rebound whose hop is too low to show in the numbers crosses at the moment that it starts.
+- A rebound whose hop is too low or too slow to show in the numbers crosses at the moment that it
+  starts.
 - A hop that's lost in the rounding of its quantity is back at zero when it has the speed that it
   left with.
 - An event is endless after ten gaps in a row below `--resolution`. So is one whose stays in its own

@@ -8,7 +8,7 @@ import ./formula { Point }
 import ./machine { Machine, rounding_of }
 import ./search { Candidate }
 import ./stepper { Step }
-import ./watch { Watch }
+import ./watch { Rebound, Watch, legible_height }
 
 // The point just after the crossing, and the active mode's events whose quantities crossed there.
 // That's at this tick of this cell, when the cells cover the step as far as the fraction `reach`.
@@ -78,8 +78,21 @@ fn Scan.is_heading_back(self, event: Size, fraction: F64) -> Bool {
   @watches[event].across(@slope(event, @step.at(fraction))) < 0.0
 }
 
+// Rounding may hold a rebound up for this share of a cell. Much more, and endless bounces would
+// never come faster than the resolution.
+const longest_holdup = 0.25
+
+// Whether it's only rounding that keeps a rebound from crossing, and would for too long.
+fn Scan.is_too_slow(self, event: Size, rebound: Rebound) -> Bool {
+  start = @step.at(0.0)
+  holdup = longest_holdup * @cell_end(1) * @step.length
+  holdup > 0.0
+    and holdup * @slope(event, start).abs() < rebound.least_height / legible_height
+    and -@watches[event].distance_past(@value(event, start)) < rebound.least_height
+}
+
 // How far into the step to search, so as to end while this event's rebound shows. It's 0 if the
-// rebound turns back without ever showing, and 1 if it needs no help.
+// rebound is too slow to show or turns back first, and 1 if it needs no help.
 fn Scan.reach_for(self, event: Size) -> F64 {
   claim result == 0.0 or result == 1.0 or Scan { ..self, reach: result }.ends_past(event)
   claim if result != 1.0 { is_rebounding(@watches[event]) }
@@ -87,7 +100,10 @@ fn Scan.reach_for(self, event: Size) -> F64 {
   watch = @watches[event]
   rebound = watch.rebound else return 1.0
   if watch.footing == :stuck { return 1.0 }
-  var fraction = [@cell_end(1), 1.0].first_where(at => @is_heading_back(event, at)) else return 1.0
+  var fraction = [@cell_end(1), 1.0].first_where(at => @is_heading_back(event, at)) else {
+    return if @is_too_slow(event, rebound) { 0.0 } else { 1.0 }
+  }
+
   while watch.distance_past(@value(event, @step.at(fraction))) <= rebound.least_height
       or not @has_crossed(event, @step.at(fraction)) {
     if fraction == 0.0 or not @is_heading_back(event, fraction) { return 0.0 }
