@@ -1272,3 +1272,16 @@ test "endless bounces are diagnosed though their bounce mode has no gravity" wit
     expect result.stderr.contains("pile up at t = 1.105263")
   })
 }
+
+test "the diagnosis says that its pile-up time is a guess" with scenarios {
+  source = `
+    state y = 1; state vy = 0
+    mode flight { y' = vy; vy' = -9.81; event land when y falls { vy := -vy / (1 + abs(vy)) } }
+    measure landing = t at first land
+    `
+  with_model(source, "{each("compare", "events", "trajectory")} m --resolution 1e-3", result => {
+    expect result.exit_code == 1
+    expect result.stderr.lines().first_where(line => line.contains("pile up at t = ")) is some(line)
+      and line.ends_with(". That time assumes the ratio holds.")
+  })
+}
