@@ -23,7 +23,8 @@ pub fn Diagnosis.explanation(self) -> Text {
   match self {
     :endless(event, some(trend)) => "event `{event}` fires endlessly (Zeno behavior).\n"
       + "Each gap between firings is about {trend.ratio.round_to(4)} times the one before, so "
-      + "they pile up at t = {trend.limit.to_fixed(6)}.\n{endless_advice}"
+      + "they pile up at t = {trend.limit.to_fixed(6)}. That time assumes the ratio holds.\n"
+      + endless_advice
     :endless(event, none) => "event `{event}` fires endlessly (Zeno behavior).\n"
       + "It fired {pace.endless_streak} times in a row within --resolution of the time before.\n"
       + endless_advice
