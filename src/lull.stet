@@ -31,9 +31,8 @@ fn Error.at(self, fraction: F64) -> F64 {
 const samples = 8
 
 fn Error.along(self, machine: Machine, rate: Equation, step: Step) -> Error {
+  if step.holds_still(rate.state) { return self }
   curve = step.curves[rate.state]
-  if curve[1..].all(term => term == 0.0) { return self }
-
   var worst = 0.0, total = 0.0
   for sample in 0..samples {
     at = (F64(sample) + 0.5) / F64(samples)
@@ -99,6 +98,9 @@ pub fn Lull.begin_step(
   step: Step,
   resolution: F64,
 ) -> F64 {
+  is_still = not @quantity.nodes.has(:time) and @errors.all((state, _) => step.holds_still(state))
+  if is_still and not watch.has_crossed(machine.value(@quantity)) { return F64.infinity() }
+
   @add_errors(machine, step)
   gauge = Gauge { lull: self, machine, watch, step, slack: machine.slack(@quantity) }
   step.at(gauge.departure(resolution) else return F64.infinity()).time

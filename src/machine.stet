@@ -59,14 +59,15 @@ pub fn Machine.reading(self, formula: Formula, course: Course) -> Reading {
 }
 
 pub fn Machine.quantity(self, formula: Formula) -> Quantity {
-  now = slope.reading(formula, @givens, @point, @rates(@point))
+  rates = @rates(@point)
+  now = slope.reading(formula, @givens, @point, rates)
   drift = now.slope.abs() * @time_rounding()
   var slack = if drift.is_finite() { drift } else { 0.0 }, blur = 0.0, slope_blur = 0.0
   for (state, sensitivity) in @sensitivities(formula) {
     slack += sensitivity * @allowance(state)
     blur += sensitivity * @last_bits(state)
     rate = @active().rates.first_where(rate => rate.state == state) else continue
-    slope_blur += sensitivity * max(@blur(rate.formula), @rate_rounding(rate.formula, @point))
+    slope_blur += sensitivity * @blur(rate.formula).max_ignoring_nan(last_bits_of(rates[state]))
   }
 
   rounding = slope.rounding(formula, @givens, @point)

@@ -75,6 +75,8 @@ pub fn Step.at(self, fraction: F64) -> Point {
   }
 }
 
+pub fn Step.holds_still(self, state: Size) -> Bool { @curves[state][1..].all(term => term == 0.0) }
+
 // The step's end, with the last bit rounded onward in each variable that it's too short to change.
 pub fn Step.onward(self) -> Point {
   var point = copy @end

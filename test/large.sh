@@ -33,6 +33,19 @@ sed 's| = 3 - [0-9]* / 1e7| = 0|' putts.model > still.model
 seq 100 | sed 's/^/0,e/' > expected
 tail -n +2 log | cut -d, -f1,2 | diff expected -
 
+# 500 still balls are pushed gently, one after another. Only those that are pushed down land.
+{
+  for n in $(seq 500); do echo "state y$n = 0; state v$n = 0"; done
+  echo "mode wide {"
+  for n in $(seq 500); do
+    echo "y$n' = v$n; v$n' = (-1)^$n * max(t - $n / 100, 0); event e$n when y$n falls"
+  done
+  echo "}"
+} > pushed.model
+"$PROGRAM" events pushed.model --until 6 --csv > log
+seq 1 2 500 | sed 's/^/e/' > expected
+tail -n +2 log | cut -d, -f2 | diff expected -
+
 # This ball bounces over 100,000 times before its bounces are too small to tell apart.
 code=0
 "$PROGRAM" events "$examples/drop.model" --set restitution=0.9999 --until 1e5 > log 2> errors || code=$?
