@@ -57,15 +57,15 @@ type Run {
   machine: Machine,
   settings: Settings,
   stepper: Stepper,
-  outset: Course,  // This is how the run began.
-  mode_times: List<F64>,  // This is the time spent so far in each mode.
-  may_flip: List<Bool>,  // This says which modes have a rate that may flip.
-  reads_a_table: List<Bool>,  // This says which have a rate or a quantity that does.
-  watches: List<Watch> = [],  // There's one for each event of the active mode.
-  lulls: Map<Size, Lull> = Map(),  // These are for its events whose quantities lie at zero.
+  outset: Course,                           // This is how the run began.
+  mode_times: List<F64>,                    // This is the time spent so far in each mode.
+  may_flip: List<Bool>,                     // This says which modes have a rate that may flip.
+  reads_a_table: List<Bool>,                // This says which have a rate or a quantity that does.
+  watches: List<Watch> = [],                // There's one for each event of the active mode.
+  lulls: Map<Size, Lull> = Map(),           // These are for the quantities that lie at zero.
   paces: Map<(Size, Text), Paces> = Map(),  // The key is an event's mode and name.
-  jolts: List<Jolt> = [],  // This has each event's last ones, oldest first.
-  entries: List<Entry> = [],  // These are from the crossing that ended the last step.
+  jolts: List<Jolt> = [],                   // This has each event's last ones, oldest first.
+  entries: List<Entry> = [],                // These are from the crossing that ended the last step.
   step_count: Int = 0,
   stopped_by: Text? = none,
 }
@@ -152,9 +152,7 @@ fn Run.look_for_lull(edit self, at: Size) {
 fn Run.hush(edit self, step: Step, is_arrival: Bool) {
   for at, edit lull in @lulls {
     quantity = @machine.active().events[at].quantity
-    has_arrived = is_arrival
-      and (not @machine.quantity(quantity).is_lying() or arrival.is_held(@machine, quantity))
-
+    has_arrived = is_arrival and not @machine.quantity(quantity).is_lying()
     is_over = has_arrived or lull.relax(@machine, @watches[at], @settings.tolerance)
     @watches[at].quiet_until = if is_over {
       none

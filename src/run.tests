@@ -1423,3 +1423,21 @@ test "endless bounces are diagnosed, whatever pulls on the ball as it lifts off"
   expect outcome.point.time.is_near((1.0 + e) / (1.0 - e), 1e-4)
   expect outcome.point.state[1].is_near(ground + slope * outcome.point.state[0], 1e-9)
 }
+
+test "a ball that friction rolls to rest doesn't slip as it arrives" (
+  speed: u8,
+  radius: u8,
+  tilt: Tilt,
+) {
+  source = """
+    let r = {(F64(radius) + 1.0) / 1000.0}; let u = {(F64(speed) + 1.0) / 512.0}
+    state v = u; state w = u / r
+    mode roll \{
+      v' = {tilt} / 100 - sign(v); w' = ({tilt} / 100 - sign({each("v", "w")})) / r
+      event ahead when v - r * w rises; event behind when v - r * w falls
+      event rest when v falls \{ stop }
+    }
+    """
+  settings = Settings { tolerance: each(1e-13, 1e-9, 1e-3), resolution: 1e-2 }
+  expect play(source, settings).names() == ["rest"]
+}
