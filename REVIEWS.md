@@ -1,5 +1,7 @@
 # Reviews
 
+Bugs 1, 3, 4 and 5 have since been fixed, and a table with no heading is now refused. Bug 2 still stands.
+
 ## 2027-01-08, at 3ff9dc7
 
 Tried on the built program, with nothing found but what's below:
