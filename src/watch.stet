@@ -327,9 +327,10 @@ pub fn Watch.has_crossed_at(
   claim if @footing == :caught { result }
 
   // Nor does one that lies at zero, until it has set off.
-  claim if @footing != :caught and @is_quiet_at(time) { result == value.is_nan() }
+  spec is_quiet = @quiet_until is some(limit) and time < limit
+  claim if @footing != :caught and is_quiet { result == value.is_nan() }
 
-  spec is_loose = @footing is :free | :resting and not @is_quiet_at(time)
+  spec is_loose = @footing is :free | :resting and not is_quiet
   claim if is_loose and not @is_blurred(time, value) { result == @has_crossed(value) }
   claim if is_loose and @is_blurred(time, value) and @hop is some(hop) {
     result == (@across(slope()) > hop.speed)
