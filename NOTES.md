@@ -1,9 +1,7 @@
 # Notes
 
 ## Open questions
-- Should a bounce with a `goto` still cut off a tied bounce that's written after it? It does, as the
-  owner settled earlier, so the ball goes through that second surface. It's the exception to rule 16.
-- Should a first row such as `0,5m` be refused too? It isn't all numbers, so it's taken as a heading.
+None.
 
 ## Rules that must always hold
 1. When several quantities cross zero within a step, the earliest crossing is handled first.
@@ -39,6 +37,7 @@
 16. A ball doesn't pass through a surface because it hit another at the same moment, unless a `goto`
     cuts off that surface's event.
 17. No measured point is dropped without a word. A table whose first row is all numbers is refused.
+    Any other first row is a heading, even `0,5m`, as the owner has settled.
 
 ## Other rules
 - Staying at zero isn't a crossing. Nor is being turned back there by a rate that flips with time.
@@ -51,6 +50,7 @@
 - The conditions of tied events are all read before any of them fires. A later one's resets see an
   earlier one's.
 - A `goto` cuts off the tied events written after it, even a bounce. They don't fire in the new mode.
+  The owner has settled this.
 - A dead ball whose contacts take a fixed time isn't diagnosed, and errors may carry a speed that
   dies away across zero. The owner has settled both.
 - A quantity has stood at zero if it was there, with under 1e-9 of its present speed, at both ends of
