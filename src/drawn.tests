@@ -95,7 +95,12 @@ pub fn sketch(edit rng: Rng) -> Sketch {
   }
 }
 
-fn Rule.source(self) -> Text {
+// A speed of zero is left exact, since the least speed really takes `y` across a level.
+fn blurred(target: Variable, value: F64, error: F64) -> F64 {
+  if target == :v and value == 0.0 { value } else { value + error }
+}
+
+fn Rule.source(self, error: F64) -> Text {
   quantity = if @is_mirrored {
     "{@level} - {@variable.name}"
   } else {
@@ -113,8 +118,9 @@ fn Rule.source(self) -> Text {
     text.add(" if {test.variable.name} {if test.is_below { "<" } else { ">" }} {test.bound}")
   }
 
-  var actions =
-    @resets.map(it => "{it.target.name} := {it.factor} * {it.source.name} + {it.offset}")
+  var actions = @resets.map(
+    it => "{it.target.name} := {it.factor} * {it.source.name} + {blurred(it.target, it.offset, error)}"
+  )
   match @sequel {
     :stay => {}
     :switch(target) => actions.push("goto m{target}")
@@ -124,13 +130,21 @@ fn Rule.source(self) -> Text {
   "{text} \{ {actions.join("; ")} }"
 }
 
-pub fn Sketch.source(self) -> Text {
+// `error` is added to the first values, and to the resets of an event that changes the mode.
+pub fn Sketch.source(self, error: F64 = 0.0) -> Text {
   var text = ""
-  for known in Variable.all { text.add("state {known.name} = {@start[Int(known)]}\n") }
+  for known in Variable.all {
+    text.add("state {known.name} = {blurred(known, @start[Int(known)], error)}\n")
+  }
+
   for at, stage in @stages {
     text.add("mode m{at} \{ v' = {stage.pull}; n' = {stage.drift}")
     if stage.moves { text.add("; y' = v") }
-    for event in stage.rules { text.add("\n{event.source()}") }
+    for event in stage.rules {
+      is_leaving = event.sequel is :switch(target) and target != at
+      text.add("\n{event.source(if is_leaving { error } else { 0.0 })}")
+    }
+
     text.add(" }\n")
   }
 

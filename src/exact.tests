@@ -24,6 +24,7 @@ type Turn { variable: Variable, heading: F64, place: F64 }
 
 type Exact {
   sketch: Sketch,
+  is_blurred: Bool,  // The real run's first values and gotos put its variables a little out.
   state: List<F64>,
   origins: List<Origin> = [:set_exactly, :set_exactly, :set_exactly],
   stage: Size = 0,
@@ -167,10 +168,22 @@ fn Exact.next_crossing(edit self) -> List<Size> {
 
   // From a standstill, it takes a while to cover a rounding error, or to show on either side.
   is_delayed = @speed(variable) == 0.0
-    and (origins[Int(variable)] != :set_exactly or tied.any(wait => @sides[wait.rule] == 0.0))
+    and (@is_blurred
+      or origins[Int(variable)] != :set_exactly
+      or tied.any(wait => @sides[wait.rule] == 0.0))
   if is_delayed and tied.any(wait => @sides[wait.rule] != 0.0) { fail TooClose {} }
   @state[Int(variable)] = level
   if first.time > 0.0 { @origins[Int(variable)] = :arrived(-@sides[first.rule]) }
+
+  // If it crosses at once, the others are still where they were put.
+  if first.time == 0.0 and @speed(variable) != 0.0 {
+    for other in Variable.all {
+      if other != variable and origins[Int(other)] == :set_exactly {
+        @origins[Int(other)] = :set_exactly
+      }
+    }
+  }
+
   tied.map(wait => wait.rule)
 }
 
@@ -284,11 +297,11 @@ fn Exact.play(edit self) {
 }
 
 // Many drawn models drift away from their levels at once, so this draws until one doesn't.
-fn lively(seed: u64) -> Exact {
+fn lively(seed: u64, is_blurred: Bool = false) -> Exact {
   var rng = random.new(seed)
   loop {
     sketch = drawn.sketch(edit rng)
-    var exact = Exact { sketch, state: sketch.start }
+    var exact = Exact { sketch, is_blurred, state: sketch.start }
     exact.play() catch TooClose(_) { exact.is_cut_short = true }
     if exact.log.size >= 4 { return exact }
   }
@@ -305,11 +318,12 @@ fn Entry.matches(self, firing: Firing) -> Bool {
     and are_near(firing.after.state, @after)
 }
 
-fn expect_exact_log(seed: u64, max_step: F64 = 10.0, resolution: F64 = 1e-5) {
-  exact = lively(seed)
+fn expect_exact_log(seed: u64, max_step: F64 = 10.0, resolution: F64 = 1e-5, error: F64 = 0.0) {
+  exact = lively(seed, is_blurred: error != 0.0)
   settings = Settings { until: min(exact.time + margin, until), max_step, resolution }
   var firings = List<Firing>()
-  outcome = run.simulate(parser.parse(exact.sketch.source()), Givens {}, settings, happening => {
+  model = parser.parse(exact.sketch.source(error))
+  outcome = run.simulate(model, Givens {}, settings, happening => {
     if happening is :fired(firing) { firings.push(firing) }
   })
 
@@ -346,6 +360,13 @@ test "thousands of models have their exact logs, and most of those reach the end
   }
 
   expect whole > 2000 and events > 30_000 and switches > 5000 and at_once > 5000
+}
+
+test "a log is the same whichever side of its levels rounding puts a model" {
+  set_time_limit(120s)
+  for seed in 0..1000 {
+    expect_exact_log(u64(seed), error: if seed % 2 == 0 { 2e-16 } else { -2e-16 })
+  }
 }
 
 test "the drawn models that have gone wrong" {

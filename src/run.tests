@@ -1441,3 +1441,99 @@ test "a ball that friction rolls to rest doesn't slip as it arrives" (
   settings = Settings { tolerance: each(1e-13, 1e-9, 1e-3), resolution: 1e-2 }
   expect play(source, settings).names() == ["rest"]
 }
+
+// A height above some ground, and the `y` that makes it zero at the time NOW.
+table Ground | height: Str                       | on_it: Str {
+  origin     | `y`                               | `0`
+  level      | `y - floor - r`                   | `floor + r`
+  sloped     | `y - floor - 0.3 * x - r`         | `floor + r + 0.3 * x`
+  wavy       | `y - floor - sin(x) - r`          | `floor + r + sin(x)`
+  shaking    | `y - floor - sin(t + 1) / 9`      | `floor + sin(NOW + 1) / 9`
+  round      | `hypot(x, y + 6e6) - 6e6 - floor` | `sqrt((6e6 + floor)^2 - x^2) - 6e6`
+  slip       | `(1 + r) * y - x`                 | `x / (1 + r)`
+}
+
+// Ways to get to the mode `go` with the quantity `q` at zero, at this time. The first value of `y`
+// is this many seconds' travel past that. PUT is the reset that brings it there.
+table Way    | lead: Int | time: F64 | modes: Str {
+  first      | 0         | 0.0       | ""
+  at_once    | 0         | 0.0       | `mode a { event a when t rises { goto go } }`
+  moving     | 0         | 0.0       | `mode a { MOVE; event a when t rises { goto go } }`
+  sideways   | 0         | 0.0       | `mode a { MOVE; event a when x - spot rises { goto go } }`
+  held       | 0         | 0.0       | `mode a { y' = -sign(y - ON); event a when y - ON crosses { goto go } }`
+  from_short | -5        | 1.0       | `mode a { event a when t - 1 rises { PUT; goto go } }`
+  from_past  | 5         | 1.0       | `mode a { event a when t - 1 rises { PUT; goto go } }`
+  shifted    | 5         | 1.0       | `mode a { event a when t - 1 rises { y := y - 5 * v; goto go } }`
+  snapped    | -1        | 1.0       | `mode a { y' = v; event a when q ONWARD { PUT; goto go } }`
+  tied       | 5         | 1.0       | `mode a { event a when t - 1 rises { PUT }; event b when t - 1 rises { goto go } }`
+  relayed    | 5         | 1.0       | `mode a { event a when t - 1 rises { PUT; goto b } }; mode b { MOVE; event b when x - spot rises { goto go } }`
+}
+
+type Picometres = Int where -400 <= it <= 400
+
+// A ball that's put on the ground, but for rounding and an `error`, and is heading through it.
+type Placing { ground: Ground, floor: i16, spot: u8, speed: u8, error: Picometres, is_rising: Bool }
+
+// In `events`, ONWARD is the way that the quantity is heading, and BACK is the other.
+fn Placing.play(self, way: Way, events: Str) -> Story {
+  (sign, onward, back) = if @is_rising { (1, "rises", "falls") } else { (-1, "falls", "rises") }
+
+  // Only the first value can allow for a ground that has moved by the time that the ball is there.
+  start = @ground.on_it.replace("NOW", "{way.time}")
+  source = """
+    let floor = {@floor} / 7; let r = 0.02134; let spot = {@spot} / 3
+    state x = spot; state v = {sign} * (2 + {@speed} / 9); state n = 0
+    state y = {start.replace("x", "spot")} + ERROR + {way.lead} * {sign} * (2 + {@speed} / 9)
+    let q = {@ground.height}
+    {way.modes}
+    mode go \{ MOVE; {events} }
+    """
+  story = play(
+    source
+      .replace("MOVE", "x' = 1; y' = v")
+      .replace("PUT", "y := ON + ERROR")
+      .replace("ONWARD", onward)
+      .replace("BACK", back)
+      .replace("ON", "({@ground.on_it.replace("NOW", "t")})")
+      .replace("ERROR", "{@error}e-12"),
+    Settings { until: way.time + 0.01 },
+  )
+  expect story.outcome.ending == :time_up
+  expect story.firings.all(firing => firing.before.time.is_near(way.time, 1e-8))
+  Story { ..story, firings: story.firings.filter(firing => not ["a", "b"].has(firing.name)) }
+}
+
+test "a quantity that's put at zero fires just the events for its way, at once" (placing: Placing) {
+  events = `
+    event land when q ONWARD; event mirrored when -q BACK
+    event lift_off when q BACK; event either when q crosses
+    `
+  expect placing.play(each(Way.all), events).names() == ["land", "mirrored"]
+}
+
+test "a quantity that's put at zero, and passes through a change of mode, fires once" (
+  placing: Placing,
+) {
+  events = each(
+    `event land when q ONWARD { goto sand }`,
+    `event land when -3 * q BACK { v := v / 2; goto sand }`,
+    `event land when q ONWARD { y := y; goto sand }`,
+    `event land when q ONWARD { y := y + q / 2; goto sand }`,
+    `event land when q ONWARD { n := 1 }; event b when n - 0.5 rises { goto sand }`,
+    `event land when q ONWARD if n == 0 { goto sand }; event cut_off when q ONWARD`,
+  )
+  sand = ` }; mode sand { MOVE; event again when q ONWARD; event mirrored when -2 * q BACK`
+  expect placing.play(each(Way.all), events + sand).names() == ["land"]
+}
+
+test "a hop from the start is seen however slight, whichever side of zero it begins on" (
+  floor: i16,
+  error: Picometres,
+) {
+  speed = each(1e-3, 1e-5)
+  story = play("""
+    let floor = {floor} / 7; state y = floor + 0.02134 + {error}e-12; state vy = {speed}
+    mode only \{ y' = vy; vy' = -1e3; event up when y - floor - 0.02134 rises \{ vy := vy / 2 } }
+    """)
+  expect story.names() == ["up"] and story.firings[0].before.time <= speed / 1e3
+}

@@ -296,3 +296,19 @@ test "a fine tolerance doesn't stall a ball at a corner" {
   expect play(source, Settings { ..long_steps, tolerance: 1e-12 }).outcome.ending
     == :stopped("rest")
 }
+
+test "a ball that's put on any survey, heading into it, lands at once" (seed: u64) {
+  var rng = random.new(seed)
+  ground = drawn_survey(edit rng, 20.0, 0.5, each(0.0, 1500.0))
+  spot = each(20.0 * rng.float(), ground.rows[rng.below(ground.rows.size)].0)
+  (start, action) = each(("g({spot}) + 0.02134", ""), ("0", "y := g(x) + 0.02134;"))
+  story = play("""
+    table g = "{ground.file()}" clamped; state x = {spot}; state y = {start}
+    mode wait \{ event place when t - {each(0, 1)} rises \{ {action} goto flight } }
+    mode flight \{
+      x' = {each(20, -20)}; y' = -15; event land when y - g(x) - 0.02134 falls \{ stop }
+    }
+    """)
+  expect story.outcome.ending == :stopped("land")
+  expect story.outcome.point.time.is_near(story.firings[0].before.time, 1e-12)
+}
