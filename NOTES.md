@@ -38,6 +38,9 @@ None.
     cuts off that surface's event.
 17. No measured point is dropped without a word. A table whose first row is all numbers is refused.
     Any other first row is a heading, even `0,5m`, as the owner has settled.
+18. A ball that's put on the ground, heading into it, lands at once, wherever the ground is. A quantity
+    that the first values, or the resets of an event with a `goto`, put at zero behaves as if it were
+    exactly 0, whichever side rounding leaves it on.
 
 ## Other rules
 - Staying at zero isn't a crossing. Nor is being turned back there by a rate that flips with time.
@@ -53,6 +56,12 @@ None.
   The owner has settled this.
 - A dead ball whose contacts take a fixed time isn't diagnosed, and errors may carry a speed that
   dies away across zero. The owner has settled both.
+- Resets put a quantity at zero if it was elsewhere, or if they'd have brought it back from about 1e-6
+  past zero. So `y := ground` does even as the ball lands, and the new mode's `falls` event fires too.
+  `y := y` and `v := v / 2` let a crossing pass straight through.
+- A quantity is still where it was put after modes that last under 1e-10 in all, unless it crossed in
+  one of them. That's so if any event's quantity crossed with it, however it's written, and whether or
+  not that event fired. Being held by friction as a mode begins doesn't count.
 - A quantity has stood at zero if it was there, with under 1e-9 of its present speed, at both ends of
   the last gap between events. If an event on one of its variables fires as it sets off, and changes
   the mode, it passes straight through that change.

@@ -99,9 +99,8 @@ const relative_rounding = 1e-13
 // This is the allowance for a formula's own rounding, as a multiple of it.
 const roundings_allowed = 16.0
 
-pub fn Machine.allowance(self, state: Size) -> F64 {
-  absolute_rounding + relative_rounding * @point.state[state].abs()
-}
+pub fn allowance_for(value: F64) -> F64 { absolute_rounding + relative_rounding * value.abs() }
+pub fn Machine.allowance(self, state: Size) -> F64 { allowance_for(@point.state[state]) }
 
 pub fn rounding_of(time: F64) -> F64 { relative_rounding * time }
 pub fn Machine.time_rounding(self) -> F64 { rounding_of(@point.time) }

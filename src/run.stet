@@ -8,6 +8,7 @@ import ./lull { Lull }
 import ./machine { Course, Machine, last_bits_of }
 import ./model { Event, Model }
 import ./pace { Pace }
+import ./present { Present }
 import ./stepper { Breakdown, Step, Stepper }
 import ./stretches
 import ./tables { Miss }
@@ -58,6 +59,7 @@ type Run {
   settings: Settings,
   stepper: Stepper,
   outset: Course,                           // This is how the run began.
+  present: Present,                         // This has the latest resets and crossings.
   mode_times: List<F64>,                    // This is the time spent so far in each mode.
   may_flip: List<Bool>,                     // This says which modes have a rate that may flip.
   reads_a_table: List<Bool>,                // This says which have a rate or a quantity that does.
@@ -82,6 +84,7 @@ pub fn simulate(model: Model, givens: Givens, settings: Settings, observe: fn(Ha
   machine = Machine(model, givens)
   var run = Run {
     outset: machine.course(machine.point),
+    present: Present(machine),
     machine,
     settings,
     stepper: Stepper { tolerance: settings.tolerance, max_step: settings.max_step },
@@ -183,10 +186,10 @@ fn Run.first_watch(self, event: Event) -> Watch {
   if side == :above and event.direction != :rises { return Watch.by_sign(1.0) }
   if side == :below and event.direction != :falls { return Watch.by_sign(-1.0) }
 
-  has_stood = @has_stood(event.quantity, now)
+  is_placed = @present.has_put(@machine, event.quantity, now) or @has_stood(event.quantity, now)
   is_sent_in = now.is_sent_in or @was_beaten_by_a_bounce(event.quantity, now)
   leaving = Quantity { ..@as_leaving(event.quantity, now), is_sent_in }
-  Watch(event.direction, leaving, has_goto: event.sequel is :switch(_), has_stood: has_stood)
+  Watch(event.direction, leaving, has_goto: event.sequel is :switch(_), is_placed: is_placed)
 }
 
 // Whether a quantity at zero had yet to cross when a bounce off something else changed the mode.
@@ -230,12 +233,15 @@ fn Run.as_leaving(self, quantity: Formula, now: Quantity) -> Quantity {
 // A mode that's left at once may last this long by rounding.
 const instant = 1e-10
 
+// Whatever has happened since this time counts as happening now.
+fn Run.moment_began(self) -> F64 { @machine.point.time - max(instant, @machine.time_rounding()) }
+
 // A quantity was standing still if it had less than this share of the speed that it has now.
 const standing_share = 1e-9
 
 // Whether a quantity stood at zero until this moment's events, and none of them saw it set off.
 fn Run.has_stood(self, quantity: Formula, now: Quantity) -> Bool {
-  moment = now.time - max(instant, @machine.time_rounding())
+  moment = @moment_began()
   first = @jolts.find_where(jolt => jolt.before.point.time > moment) else return false
   since = @jolts[..first].last()?.after else @outset
   since.point.time <= moment
@@ -261,7 +267,7 @@ fn Run.as_entered(self, quantity: Formula) -> Quantity {
 // Whether this moment's resets have turned a quantity at zero from the way that it's now heading,
 // with no crossing since. One that a new mode's rates stop for an instant is only passing through.
 fn Run.was_turned(self, quantity: Formula, now: Quantity) -> Bool {
-  moment = now.time - max(instant, @machine.time_rounding())
+  moment = @moment_began()
   last_crossing = @jolts.last_where(jolt => jolt.quantity == quantity)?.step else 0
   for _, jolt in reverse @jolts {
     if jolt.after.point.time <= moment or jolt.step < last_crossing { break }
@@ -286,7 +292,7 @@ fn Run.entries_of(self, crossed: [Size]) -> List<Entry> {
 fn Run.quantity(self, event: Event) -> Quantity {
   now = @as_entered(event.quantity)
   if now.is_clear_of_zero() { return now }
-  if @jolts.is_empty() and now.value == 0.0 { return Quantity { ..now, launch: now.slope } }
+  if @jolts.is_empty() { return Quantity { ..now, launch: now.slope } }
   var value = now.value, is_overwritten = false
   for _, jolt in reverse @jolts {
     elapsed = @machine.point.time - jolt.after.point.time
@@ -364,12 +370,14 @@ fn Run.advance(edit self, observe: fn(Happening)) {
   }
 
   @entries = @entries_of(crossed)
+  @present.forget_until(@moment_began())
   spec reached = @machine.point
   var were_carried = false
   while not crossed.is_empty() {
     // Only resets can take the run from the point where the crossing was found.
     invariant were_carried or identical(@machine.point, reached)
 
+    @present.add_crossings(@machine, @watches, crossed)
     crossed = @handle(crossed, were_carried, observe)
     were_carried = true
   }
@@ -667,6 +675,7 @@ fn Run.fire(edit self, event: Event, observe: fn(Happening)) {
     not earlier.is_of(mode, event) or (earlier.after.point.time >= moment and not event.only_logs())
   })
 
+  @present.add_resets(before.point, event)
   after = @machine.course(@machine.point)
   @jolts.push(Jolt {
     step: @step_count,

@@ -1137,10 +1137,10 @@ test "a quantity that passes straight through a change of mode doesn't fire agai
   expect detour.notes(away).size == 1
 }
 
-test "a quantity has stood in the first mode only if it was at zero there for a time" {
+test "a quantity has yet to leave zero only if it was there throughout the first mode" {
   (start, rate, wait, expected) = each(
     ("-1e-12", "0", 1, "go@1 note@1"),
-    ("-1e-12", "0", 0, "go@0"),
+    ("-1e-12", "0", 0, "go@0 note@0"),
     ("-1 - 1e-12", "2 * (1 - t)", 1, "go@1"),
   )
   story = play("""
@@ -1536,4 +1536,40 @@ test "a hop from the start is seen however slight, whichever side of zero it beg
     mode only \{ y' = vy; vy' = -1e3; event up when y - floor - 0.02134 rises \{ vy := vy / 2 } }
     """)
   expect story.names() == ["up"] and story.firings[0].before.time <= speed / 1e3
+}
+
+test "a depth that only begins at zero fires, though the first mode is left at once" {
+  depth = each("max(-height, 0)", "abs(height)")
+  story = play("""
+    state y = 1 + 0.02134; let height = y - 1 - 0.02134
+    mode a \{ event go when t rises \{ goto b } }
+    mode b \{ y' = -15; event dent when {depth} rises }
+    """)
+  expect story.log() == "go@0 dent@0"
+}
+
+test "a reset puts a timer at zero only if it goes by the time" {
+  (quantity, reset, expected) = each(
+    ("t - n", "n := t", "first@1 again@1"),
+    ("t - n", "n := 1", "first@1"),
+    ("(t - 1) * n", "n := 2", "first@1"),
+  )
+  story = play("""
+    state n = 1
+    mode a \{ event first when {quantity} rises \{ {reset}; goto b } }
+    mode b \{ event again when {quantity} rises }
+    """)
+  expect story.log() == expected
+}
+
+test "a crossing whose event doesn't fire still passes through a change of mode" {
+  story = play(`
+    state y = 0; state clock = 1000
+    mode a {
+      y' = -15; clock' = 1
+      event skipped when y falls if t > 1; event go when clock - 1000 rises { goto b }
+    }
+    mode b { y' = -15; event again when y falls }
+    `)
+  expect story.log() == "go@0"
 }

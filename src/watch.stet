@@ -108,13 +108,13 @@ pub fn Watch.caught(direction: Direction, value: F64) -> Watch {
 }
 
 // Starts watching any other quantity as its mode begins. If its event has a `goto`, a rebound
-// that's passing through the mode may depend on it to get any further. `has_stood` says that it has
-// stood at zero until now.
+// that's passing through the mode may depend on it to get any further. `is_placed` says that it has
+// just been put at zero, or has stood there, and so has yet to leave.
 pub fn Watch.new(
   direction: Direction,
   now: Quantity,
   has_goto: Bool = false,
-  has_stood: Bool = false,
+  is_placed: Bool = false,
 ) -> Watch {
   claim now.value.is_nan() or not result.has_crossed(now.value)
   claim result.footing is :free | :resting
@@ -131,8 +131,8 @@ pub fn Watch.new(
     result.is_armed(direction) and result.catches_beyond(now.value)
   }
 
-  // One that has stood there is waited for, whichever side rounding left it on.
-  claim if now.is_at_zero() and direction != :crosses and has_stood {
+  // One that was put there or has stood there is waited for, whichever side rounding left it on.
+  claim if now.is_at_zero() and direction != :crosses and is_placed {
     result.is_armed(direction) and result.catches_beyond(now.value)
   }
 
@@ -156,7 +156,7 @@ pub fn Watch.new(
     :crosses => now.heading(now.first_slope())
   }
 
-  has_passed = not (has_stood or now.is_sent_in)
+  has_passed = not (is_placed or now.is_sent_in)
     and Watch { side }.has_crossed(now.value)
     and now.is_leaving(side)
   if has_passed and not (now.is_rebounding() and has_goto) { return Watch.by_sign(now.value) }
@@ -474,6 +474,16 @@ pub proof fn a_fall_counts_once(watch: Watch, now: Quantity, later: F64) {
 
   spec after = watch.passed(now)
   claim not after.has_crossed(later) and not after.is_armed(:falls) and after.is_armed(:rises)
+}
+
+// A ball that's put on the ground lands as soon as it sinks, and not while it stays or rises.
+pub proof fn a_placed_ball_cannot_sink(now: Quantity, has_goto: Bool, height: F64) {
+  require now.value.abs() <= now.slack
+
+  spec watch = Watch(:falls, now, has_goto, is_placed: true)
+  claim watch.is_armed(:falls)
+  claim if height < 0.0 and height < now.value { watch.has_crossed(height) }
+  claim if height >= now.value { not watch.has_crossed(height) }
 }
 
 // A quantity that's caught has crossed without moving, whichever way its event waits for.

@@ -46,6 +46,17 @@ tail -n +2 log | cut -d, -f1,2 | diff expected -
 seq 1 2 500 | sed 's/^/e/' > expected
 tail -n +2 log | cut -d, -f2 | diff expected -
 
+# 500 balls start on turf of as many heights, heading down, and the first mode is left at once.
+{
+  for n in $(seq 500); do echo "state y$n = $n / 7 + 0.02134"; done
+  echo "mode wait { event go when t rises { goto wide } }; mode wide {"
+  for n in $(seq 500); do echo "y$n' = -15; event e$n when y$n - $n / 7 - 0.02134 falls"; done
+  echo "}"
+} > placed.model
+"$PROGRAM" events placed.model --until 1e-12 --csv > log
+seq 500 | sed 's/^/e/' | sort > expected
+tail -n +3 log | cut -d, -f2 | sort | diff expected -
+
 # This ball bounces over 100,000 times before its bounces are too small to tell apart.
 code=0
 "$PROGRAM" events "$examples/drop.model" --set restitution=0.9999 --until 1e5 > log 2> errors || code=$?
