@@ -1573,3 +1573,13 @@ test "a crossing whose event doesn't fire still passes through a change of mode"
     `)
   expect story.log() == "go@0"
 }
+
+test "a ball that's sent back into the ground lands once, however its height is written" {
+  landing = each("y falls", "-y rises", "2 * y crosses")
+  events = """
+    event turn when y falls \{ vy := -vy }; event back when y falls \{ vy := -vy; goto b } }
+    mode b \{ FALL; event land when {landing} \{ goto c } }
+    mode c \{ FALL; event again when y {each("falls", "crosses")}
+    """
+  expect drop_ball(0.0, 0.0, 0.0, events).log() == "turn@1 back@1 land@1"
+}
