@@ -129,7 +129,7 @@ fn Exact.wait(self, at: Size) -> Wait? {
 
 fn Exact.move(edit self, time: F64) {
   @time += time
-  @turns.clear()
+  if time > 0.0 { @turns.clear() }
   for variable in Variable.all {
     is_moving = if variable == :y { @active().moves } else { @speed(variable) != 0.0 }
     if is_moving {
@@ -175,7 +175,8 @@ fn Exact.next_crossing(edit self) -> List<Size> {
   @state[Int(variable)] = level
   if first.time > 0.0 { @origins[Int(variable)] = :arrived(-@sides[first.rule]) }
 
-  // If it crosses at once, the others are still where they were put.
+  // If it crosses at once, the others are still as they were put or turned.
+  @turns.retain(turn => turn.variable != variable)
   if first.time == 0.0 and @speed(variable) != 0.0 {
     for other in Variable.all {
       if other != variable and origins[Int(other)] == :set_exactly {
@@ -371,4 +372,8 @@ test "a log is the same whichever side of its levels rounding puts a model" {
 
 test "the drawn models that have gone wrong" {
   expect_exact_log(each(2440, 164_078, 447_405, 1_014_161, 1_648_415))
+}
+
+test "the drawn models that turn a variable and send it on again" {
+  expect_exact_log(each(8092, 11_659, 17_694, 24_668, 41_281, 55_572, 98_150, 100_128, 111_259))
 }
