@@ -73,14 +73,14 @@ None.
 - If resets stop a quantity at zero or turn it back, its event fires again as soon as it goes any
   further. So a bounce with no restitution is diagnosed as endless. A stop counts only if it's by that
   event or one that ties with it, and not by one that they set off. It still counts if a later one
-  sends the quantity on again, even into another mode.
+  sends the quantity on again, even into another mode, until it crosses there, however that's written.
 - If a bounce changes the mode just before the ball would have hit another surface, the new mode
-  waits for that hit, even with `crosses`.
+  waits for that hit, even with `crosses`, if both modes write its quantity the same way.
 - After an event and as a mode begins, a quantity counts as at zero if changing the state variables
   by about 1e-9 could make it so, or it's within about 4e-15 of the size of terms that cancel in it.
   It counts as stopped if that much would take over a millisecond, unless it has just crossed from
-  further off and still has a thousandth of that speed. A new mode knows it for the same quantity
-  only if it's written the same way.
+  further off and still has a thousandth of that speed. A new mode knows that speed only if the
+  quantity is written the same way.
 - A rebound whose hop is too low or too slow to show in the numbers crosses at the moment that it
   starts.
 - A hop that's lost in the rounding of its quantity is back at zero when it has the speed that it

@@ -5,7 +5,7 @@
 // by how they're written, as `y := y` puts nothing anywhere and `-2 * y` crosses when `y` does.
 // They're tried again with the state nudged instead.
 import ./formula { Formula, Point }
-import ./machine { Machine, allowance_for }
+import ./machine { Course, Machine, allowance_for }
 import ./model { Equation, Event }
 import ./watch { Quantity, Watch }
 
@@ -55,6 +55,19 @@ pub fn Present.has_put(self, machine: Machine, quantity: Formula, now: Quantity)
   }
 
   false
+}
+
+// Whether a quantity that's at zero now crossed along with `other`, which did so on this course.
+pub fn crossed_with(
+  machine: Machine,
+  quantity: Formula,
+  now: Quantity,
+  other: Formula,
+  course: Course,
+) -> Bool {
+  then = Quantity { ..now, slope: machine.reading(quantity, course).slope }
+  passage = Passage { quantity: other, watch: Watch.by_sign(-machine.reading(other, course).slope) }
+  Trial { machine, quantity, now: then }.is_among([passage], course.point)
 }
 
 // A quantity that's at zero now.

@@ -274,7 +274,13 @@ fn Run.was_turned(self, quantity: Formula, now: Quantity) -> Bool {
     if jolt.next_mode != jolt.mode { continue }
     before = @machine.reading(quantity, jolt.before)
     after = @machine.reading(quantity, jolt.after)
-    if after.value.abs() <= now.slack and now.is_turn(before.slope, after.slope) { return true }
+    if after.value.abs() <= now.slack and now.is_turn(before.slope, after.slope) {
+      // A later mode may write the quantity another way.
+      return not @jolts.any(later => {
+        later.step > jolt.step
+          and present.crossed_with(@machine, quantity, now, later.quantity, later.before)
+      })
+    }
   }
 
   false
