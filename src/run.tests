@@ -1472,7 +1472,15 @@ table Way    | lead: Int | time: F64 | modes: Str {
 type Picometres = Int where -400 <= it <= 400
 
 // A ball that's put on the ground, but for rounding and an `error`, and is heading through it.
-type Placing { ground: Ground, floor: i16, spot: u8, speed: u8, error: Picometres, is_rising: Bool }
+type Placing {
+  ground: Ground,
+  floor: i16,
+  spot: u8,
+  speed: u8,
+  error: Picometres,
+  is_slight: Bool,  // This makes the error 10,000 times less.
+  is_rising: Bool,
+}
 
 // In `events`, ONWARD is the way that the quantity is heading, and BACK is the other.
 fn Placing.play(self, way: Way, events: Str) -> Story {
@@ -1495,7 +1503,7 @@ fn Placing.play(self, way: Way, events: Str) -> Story {
       .replace("ONWARD", onward)
       .replace("BACK", back)
       .replace("ON", "({@ground.on_it.replace("NOW", "t")})")
-      .replace("ERROR", "{@error}e-12"),
+      .replace("ERROR", "{@error}e-{if @is_slight { 16 } else { 12 }}"),
     Settings { until: way.time + 0.01 },
   )
   expect story.outcome.ending == :time_up
@@ -1536,6 +1544,15 @@ test "a hop from the start is seen however slight, whichever side of zero it beg
     mode only \{ y' = vy; vy' = -1e3; event up when y - floor - 0.02134 rises \{ vy := vy / 2 } }
     """)
   expect story.names() == ["up"] and story.firings[0].before.time <= speed / 1e3
+}
+
+test "a ball that's put back just above the ground lands once more, and not twice" {
+  events = `
+    event land when y falls { y := 1e-15; goto turf } }
+    mode turf { FALL; event sink when y falls { goto sand } }
+    mode sand { FALL; event again when y falls
+    `
+  expect drop_ball(0.0, 0.0, 0.0, events).log() == "land@1 sink@1"
 }
 
 test "a depth that only begins at zero fires, though the first mode is left at once" {
