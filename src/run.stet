@@ -275,15 +275,19 @@ fn Run.was_turned(self, quantity: Formula, now: Quantity) -> Bool {
     before = @machine.reading(quantity, jolt.before)
     after = @machine.reading(quantity, jolt.after)
     if after.value.abs() <= now.slack and now.is_turn(before.slope, after.slope) {
-      // A later mode may write the quantity another way.
-      return not @jolts.any(later => {
-        later.step > jolt.step
-          and present.crossed_with(@machine, quantity, now, later.quantity, later.before)
-      })
+      return not @has_crossed_since(jolt, quantity, now)
     }
   }
 
   false
+}
+
+// Whether an event has fired for a quantity at zero since this jolt's step, however it's written.
+fn Run.has_crossed_since(self, jolt: Jolt, quantity: Formula, now: Quantity) -> Bool {
+  @jolts.any(later => {
+    later.step > jolt.step
+      and present.crossed_with(@machine, quantity, now, later.quantity, later.before)
+  })
 }
 
 fn Run.entries_of(self, crossed: [Size]) -> List<Entry> {
@@ -316,9 +320,14 @@ fn Run.quantity(self, event: Event) -> Quantity {
       return Quantity { ..now, slope, launch: if is_rounding { 0.0 } else { after.slope } }
     }
 
-    // A value that a later reset has replaced says nothing of where the quantity is now.
+    // A value from before a later reset or crossing says nothing of where the quantity is now.
     is_current = is_same_moment and not is_overwritten and after.value.abs() <= now.slack
-    if is_current and before.value * after.value < 0.0 { value = after.value }
+    if is_current
+        and before.value * after.value < 0.0
+        and not @has_crossed_since(jolt, event.quantity, now) {
+      value = after.value
+    }
+
     if before.value != after.value { is_overwritten = true }
     if jolt.is_of(@machine.mode, event) { break }  // An event fires once for each launch.
   }
