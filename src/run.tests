@@ -1524,7 +1524,7 @@ test "a quantity that's put at zero, and passes through a change of mode, fires 
 ) {
   events = each(
     `event land when q ONWARD { goto sand }`,
-    `event land when -3 * q BACK { v := v / 2; goto sand }`,
+    `event land when -3 * q BACK { v := 0.8 * v; goto sand }`,
     `event land when q ONWARD { y := y; goto sand }`,
     `event land when q ONWARD { y := y + q / 2; goto sand }`,
     `event land when q ONWARD { n := 1 }; event b when n - 0.5 rises { goto sand }`,
