@@ -1,7 +1,12 @@
 # Notes
 
 ## Open questions
-None.
+- Should a reset with no change of mode also put a ball on the ground, as rule 18 says? It doesn't, since
+  the ticket names only a `goto`. A ball that's reset from under the turf onto it, heading down, lands
+  only if rounding leaves it above. One that's reset from above lands, but may do so even if it's
+  heading up. A `goto` to the active mode is no different.
+- Should `land` with `{ y := turf + radius; goto sand }` fire a `falls` event in `sand` too? It does, as it
+  does with `y := 0`, though the ball has also just crossed. Without the reset it doesn't.
 
 ## Rules that must always hold
 1. When several quantities cross zero within a step, the earliest crossing is handled first.
@@ -40,7 +45,8 @@ None.
     Any other first row is a heading, even `0,5m`, as the owner has settled.
 18. A ball that's put on the ground, heading into it, lands at once, wherever the ground is. A quantity
     that the first values, or the resets of an event with a `goto`, put at zero behaves as if it were
-    exactly 0, whichever side rounding leaves it on.
+    exactly 0, whichever side rounding leaves it on. A `goto` that ties with the landing can still cut
+    it off.
 
 ## Other rules
 - Staying at zero isn't a crossing. Nor is being turned back there by a rate that flips with time.
