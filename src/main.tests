@@ -1447,3 +1447,163 @@ test "a ball that starts on the turf, and goes on into sand, lands once" with sc
       ])
   })
 }
+
+test "a trajectory shows a let on both sides of a change of mode" with scenarios {
+  source = `
+    state y = 5; state vy = 0
+    let energy = vy^2 / 2 + 10 * y
+    mode drop { y' = vy; vy' = -10; event land when y falls { vy := -0.5 * vy; goto rebound } }
+    mode rebound {
+      y' = vy; vy' = -10
+      event knee when y - 0.45 rises
+      event apex when vy falls { stop }
+    }
+    `
+  with_model(source, "trajectory m --every 0.4 --show energy", result => {
+    expect result.exit_code == 0
+    expect result.stdout == lines([
+      "          t  mode               y           vy       energy  event",
+      "   0.000000  drop        5.000000     0.000000    50.000000",
+      "   0.400000  drop        4.200000    -4.000000    50.000000",
+      "   0.800000  drop        1.800000    -8.000000    50.000000",
+      "   1.000000  drop        0.000000   -10.000000    50.000000  land",
+      "   1.000000  rebound     0.000000     5.000000    12.500000",
+      "   1.100000  rebound     0.450000     4.000000    12.500000  knee",
+      "   1.200000  rebound     0.800000     3.000000    12.500000",
+      "   1.500000  rebound     1.250000     0.000000    12.500000  apex",
+    ])
+  })
+}
+
+test "an event log shows a swap, from the values that a design and --set give" with scenarios {
+  source = `
+    param first = 1; param second = 2
+    state a = first; state b = second
+    mode before { a' = 1; event swap when t - 1 rises { a := b; b := a; goto after } }
+    mode after { b' = -2; event done when b - 28 falls { stop } }
+    design big { first = 10 * second }
+    `
+  with_model(source, "events m big --set second=3", result => {
+    expect result.exit_code == 0
+    expect result.stdout == lines([
+      "          t  event  from    to                a            b  changes",
+      "   1.000000  swap   before  after     31.000000     3.000000  a := 3.000000; b := 31.000000",
+      "   2.500000  done   after   after      3.000000    28.000000",
+    ])
+    expect run_command("events m small")
+      == refused("there's no design called `small`. The model has: baseline, big")
+  })
+}
+
+test "the log has the earliest event first, and then ties until one leaves the mode"
+    with scenarios {
+  source = `
+    state x = 0; state n = 0
+    mode up {
+      x' = 1
+      event late when x - 1.00002 rises { stop }
+      event one when x - 1 rises { n := 1 }
+      event skipped when x - 1 rises if n == 1
+      event ten when x - 1 rises { n := 10 * n; goto wait }
+      event cut_off when x - 1 rises { stop }
+      event early when x - 0.99998 rises
+    }
+    mode wait {}
+    `
+  with_model(source, "events m --until 3 --max-step 10", result => {
+    expect result.exit_code == 0 and result.stderr.contains("--until")
+    expect result.stdout == lines([
+      "          t  event    from  to              x            n  changes",
+      "   0.999980  early    up    up       0.999980     0.000000",
+      "   1.000000  one      up    up       1.000000     0.000000  n := 1.000000",
+      "   1.000000  ten      up    wait     1.000000     1.000000  n := 10.000000",
+    ])
+  })
+}
+
+test "the log has the events that resets carry across zero and back" with scenarios {
+  source = `
+    state x = 0
+    mode up {
+      x' = 1
+      event wrap when x - 7 rises { x := 0 }
+      event lift when x - 2 falls { x := 3 }
+      event mark when x - 1 crosses
+    }
+    `
+  with_model(source, "events m --until 9", result => {
+    expect result.exit_code == 0
+    expect result.stdout == lines([
+      "          t  event  from  to            x  changes",
+      "   1.000000  mark   up    up     1.000000",
+      "   7.000000  wrap   up    up     7.000000  x := 0.000000",
+      "   7.000000  lift   up    up     0.000000  x := 3.000000",
+      "   7.000000  mark   up    up     3.000000",
+      "   7.000000  mark   up    up     3.000000",
+    ])
+  })
+}
+
+test "bounces whose contacts take a fixed time are diagnosed by their stays" with scenarios {
+  source = `
+    state y = 5; state vy = 0; state landed = 0
+    mode flight { y' = vy; vy' = -10; event land when y falls { landed := t; goto bounce } }
+    mode bounce { event leave when t - landed - 0.001 rises { vy := -0.5 * vy; goto flight } }
+    measure landing = t at first land
+    measure leaving = t at first leave
+    measure landings = count land
+    `
+  with_model(source, "compare m", result => {
+    expect result.exit_code == 1 and result.stderr.contains("Each stay")
+    expect result.stdout == lines([
+      "measure      baseline",
+      "landing      1.000000",
+      "leaving      1.001000",
+      "landings            -",
+      "ended by  (diagnosis)",
+    ])
+  })
+}
+
+test "a landing fires the next mode's event too, only if it puts the ball on the turf"
+    with scenarios {
+  source = `
+    param turf = 1; param radius = 0.02134; param snaps = 1
+    state y = turf + radius + 5; state vy = 0
+    let height = y - turf - radius
+    mode flight {
+      y' = vy; vy' = -10
+      event snap when height falls if snaps == 1 { y := turf + radius; goto sand }
+      event pass when height falls if snaps == 0 { goto sand }
+    }
+    mode sand { y' = vy; vy' = -10; event sink when height falls }
+    design plain { snaps = 0 }
+    measure snapped = count snap
+    measure passed = count pass
+    measure sank = count sink
+    `
+  with_model(source, "compare m --csv --until 2", result => {
+    expect result.exit_code == 0
+    expect result.stdout == lines([
+      "measure,baseline,plain",
+      "snapped,1,0",
+      "passed,0,1",
+      "sank,1,0",
+      "ended by,(time up),(time up)",
+    ])
+  })
+}
+
+test "the log goes as far as a rate has a value" with scenarios {
+  source = `
+    state x = 0
+    mode m { x' = 1.5 * sqrt(1 - t); event note when t - 0.75 rises }
+    `
+  with_model(source, "events m", result => {
+    expect result.exit_code == 1 and result.stderr.contains("the rate of `x`")
+    expect result.stdout == lines([
+      "          t  event  from  to            x  changes",
+      "   0.750000  note   m     m      0.875000",
+    ])
+  })
+}
