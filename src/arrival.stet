@@ -38,14 +38,14 @@ fn share_at(rung: Int) -> F64 { F64(0.99).powi(rungs - rung) }
 type Flip = at_zero(time: F64, reach: F64, effect: F64) | past_zero(reach: F64)
 
 // One event's quantity.
-type Probe { machine: read Machine, quantity: read Formula, watch: Watch }
+type Probe { machine: read Machine, formula: read Formula, watch: Watch }
 
 fn Probe.new(machine: Machine, watches: [Watch], event: Size) -> Probe {
-  Probe { machine, quantity: machine.active().events[event].quantity, watch: watches[event] }
+  Probe { machine, formula: machine.active().events[event].formula, watch: watches[event] }
 }
 
 fn Probe.distance_past(self, point: Point) -> F64 {
-  @watch.distance_past(@quantity.value(@machine.givens, point))
+  @watch.distance_past(@formula.value(@machine.givens, point))
 }
 
 fn Probe.is_past(self, point: Point) -> Bool { @distance_past(point) > 0.0 }
@@ -53,7 +53,7 @@ fn Probe.is_past(self, point: Point) -> Bool { @distance_past(point) > 0.0 }
 // This is positive if the quantity is heading for the other side. One such as `sign(vx)` has no
 // slope, so it's judged along a straight line, for a `time` that's negative to look back.
 fn Probe.heading(self, course: Course, time: F64) -> F64 {
-  slope = @watch.across(@machine.reading(@quantity, course).slope)
+  slope = @watch.across(@machine.reading(@formula, course).slope)
   if slope != 0.0 { return slope }
   (@distance_past(course.ahead(time)) - @distance_past(course.point)) / time
 }
@@ -74,8 +74,8 @@ fn Probe.is_pushed_back(self, from: Course, earlier: [F64], time: F64) -> Bool {
 // How long before zero to start judging the quantity's speed. That's longer than the `time` that's
 // left, in case it's already lost in rounding.
 fn Probe.run_up(self, now: Course, time: F64) -> F64 {
-  speed = @machine.reading(@quantity, now).slope.abs()
-  lead = if speed > 0.0 { legible_height * @machine.blur(@quantity) / speed } else { 3.0 * time }
+  speed = @machine.reading(@formula, now).slope.abs()
+  lead = if speed > 0.0 { legible_height * @machine.blur(@formula) / speed } else { 3.0 * time }
   lead + time + @machine.time_rounding()
 }
 
@@ -177,14 +177,14 @@ pub fn has_left(machine: Machine, watches: [Watch], event: Size, step: Step) -> 
 
   // The search reads the whole step, so it has to have left by the start if that would mislead. One
   // with no side would take its jitter's, and a rough step from a standstill wavers about zero.
-  is_still = machine.reading(probe.quantity, machine.course(machine.point)).slope == 0.0
+  is_still = machine.reading(probe.formula, machine.course(machine.point)).slope == 0.0
   would_mislead = (is_stuck and watches[event].side == :neither) or (step.is_rough and is_still)
   not would_mislead or probe.has_left_by(machine.point, step)
 }
 
 fn Probe.has_left_by(self, point: Point, step: Step) -> Bool {
   @is_leaving_zero(point, sight * step.length)
-    and @distance_past(point).abs() > @machine.blur(@quantity)
+    and @distance_past(point).abs() > @machine.blur(@formula)
 }
 
 // A quantity that begins at zero has no speed to follow, so its state variables are nudged instead.
@@ -195,12 +195,12 @@ const far_nudge = 1.0 / 4.0
 const near_nudge = margin_share * far_nudge
 
 // Whether a quantity that's at zero would be pushed back from both sides, by a rate that flips.
-pub fn is_held(machine: Machine, quantity: Formula) -> Bool {
-  quantity.nodes.any(node => node is :state(state) and is_held_by(machine, quantity, state))
+pub fn is_held(machine: Machine, formula: Formula) -> Bool {
+  formula.nodes.any(node => node is :state(state) and is_held_by(machine, formula, state))
 }
 
-fn is_held_by(machine: Machine, quantity: Formula, state: Size) -> Bool {
-  zero = nudge_to_zero(machine, quantity, state) else return false
+fn is_held_by(machine: Machine, formula: Formula, state: Size) -> Bool {
+  zero = nudge_to_zero(machine, formula, state) else return false
   near = either_side(machine, state, zero, near_nudge)
   far = either_side(machine, state, zero, far_nudge)
 
@@ -210,17 +210,17 @@ fn is_held_by(machine: Machine, quantity: Formula, state: Size) -> Bool {
 
   time = sight * machine.allowance(state) / jump
   is_pushed_back = near.all(side => {
-    watch = Watch.by_sign(quantity.value(machine.givens, side.point))
-    Probe { machine, quantity, watch }.heading(side, sight * time) > 0.0
+    watch = Watch.by_sign(formula.value(machine.givens, side.point))
+    Probe { machine, formula, watch }.heading(side, sight * time) > 0.0
   })
 
   is_pushed_back and not can_slide_off(machine, near, time, jump)
 }
 
 // The nudge at which a quantity changes sign. There's none if it only touches zero.
-fn nudge_to_zero(machine: Machine, quantity: Formula, state: Size) -> F64? {
-  first = quantity.value(machine.givens, machine.nudged(state, nudge_at(0)))
-  probe = Probe { machine, quantity, watch: Watch.by_sign(first) }
+fn nudge_to_zero(machine: Machine, formula: Formula, state: Size) -> F64? {
+  first = formula.value(machine.givens, machine.nudged(state, nudge_at(0)))
+  probe = Probe { machine, formula, watch: Watch.by_sign(first) }
   if not probe.is_past(machine.nudged(state, nudge_at(rungs))) { return none }
   nudge_at(search.narrow(rungs, rung => probe.is_past(machine.nudged(state, nudge_at(rung)))))
 }

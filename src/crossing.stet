@@ -55,15 +55,15 @@ fn Scan.tick(self, cell: Int, tick: Int) -> F64 {
 // A quantity keeps its last value for a rounding error's time, so that losing it can't get ahead of
 // an event that's located there too.
 fn Scan.value(self, event: Size, point: Point) -> F64 {
-  quantity = @machine.active().events[event].quantity
-  value = quantity.value(@machine.givens, point)
+  formula = @machine.active().events[event].formula
+  value = formula.value(@machine.givens, point)
   if not value.is_nan() { return value }
   elapsed = point.time - rounding_of(point.time) - @step.start_time
-  quantity.value(@machine.givens, @step.at(max(elapsed / @step.length, 0.0)))
+  formula.value(@machine.givens, @step.at(max(elapsed / @step.length, 0.0)))
 }
 
 fn Scan.slope(self, event: Size, point: Point) -> F64 {
-  @machine.reading(@machine.active().events[event].quantity, @machine.course(point)).slope
+  @machine.reading(@machine.active().events[event].formula, @machine.course(point)).slope
 }
 
 fn Scan.has_crossed(self, event: Size, point: Point) -> Bool {
@@ -134,8 +134,8 @@ fn Scan.crossed_by(self, cell: Int) -> List<Size> {
 // Whether the bounds leave room for this event's quantity to cross between the ends of two cells.
 fn Scan.is_in_doubt(self, event: Size, from: Int, to: Int) -> Bool {
   if @watches[event].is_quiet_at(@step.end.time) { return false }
-  quantity = @machine.active().events[event].quantity
-  range = bounds.along(quantity, @machine.givens, @step, @cell_end(from), @cell_end(to))
+  formula = @machine.active().events[event].formula
+  range = bounds.along(formula, @machine.givens, @step, @cell_end(from), @cell_end(to))
   @watches[event].may_cross(range)
 }
 

@@ -11,7 +11,7 @@ fn first_of(quantities: [Text]) -> Crossing? {
   var stepper = Stepper { tolerance: 1e-9, max_step: 10.0, proposed: 10.0 }
   step = stepper.step(machine.point, 10.0, point => machine.rates(point))
   expect step.length == 10.0
-  watches = machine.active().events.map(event => Watch(:crosses, machine.quantity(event.quantity)))
+  watches = machine.active().events.map(event => Watch(:crosses, machine.quantity(event.formula)))
   earliest(machine, watches, step, 1e-5)
 }
 
@@ -48,7 +48,7 @@ test "a held quantity's rebound neither crosses nor cuts the search short" {
   var stepper = Stepper { tolerance: 1e-9, max_step: 1.0, proposed: 1.0 }
   step = stepper.step(machine.point, 1.0, point => machine.rates(point))
   var watches = machine.active().events.map(event => {
-    now = machine.quantity(event.quantity)
+    now = machine.quantity(event.formula)
     Watch(:rises, Quantity { ..now, launch: now.slope })
   })
 

@@ -14,7 +14,7 @@ import ./stepper { Step }
 import ./watch { Watch }
 
 // There's an error for each state variable that the quantity or its slope depends on.
-pub type Lull { quantity: Formula, errors: Map<Size, Error> }
+pub type Lull { formula: Formula, errors: Map<Size, Error> }
 
 // A generous estimate of how far out a state variable is as a step begins, and what the whole step
 // adds by rounding and by straying from the equations. `drift` is how far the lasting errors in
@@ -53,15 +53,15 @@ fn Error.along(self, machine: Machine, rate: Equation, step: Step) -> Error {
 }
 
 // A variable that has just been reset is no finer than it was at the `earlier` point.
-pub fn Lull.new(machine: Machine, quantity: Formula, earlier: Point) -> Lull {
-  rates = machine.active().rates.filter(rate => quantity.reads(rate.state))
+pub fn Lull.new(machine: Machine, formula: Formula, earlier: Point) -> Lull {
+  rates = machine.active().rates.filter(rate => formula.reads(rate.state))
   var errors = Map<Size, Error>()
-  for node in quantity.nodes + rates.flat_map(rate => rate.formula.nodes) {
+  for node in formula.nodes + rates.flat_map(rate => rate.formula.nodes) {
     :state(state) = node else continue
     errors[state] = Error { so_far: last_bits_of(earlier.state[state]) }
   }
 
-  Lull { quantity, errors }
+  Lull { formula, errors }
 }
 
 // How far an error in a state variable that this rate reads could carry its own in one step.
@@ -79,10 +79,10 @@ fn Lull.add_errors(edit self, machine: Machine, step: Step) {
   // A position also follows its speed's errors. Those that the quantity reads count already.
   own = copy @errors
   for rate in machine.active().rates {
-    if not @quantity.reads(rate.state) { continue }
+    if not @formula.reads(rate.state) { continue }
     edit error = @errors[rate.state]
     for state, source in own {
-      if @quantity.reads(state) or not rate.formula.reads(state) { continue }
+      if @formula.reads(state) or not rate.formula.reads(state) { continue }
       error.straying += carried_by(source.straying, state, machine, rate, step)
       error.drift += carried_by(source.so_far, state, machine, rate, step)
     }
@@ -98,11 +98,11 @@ pub fn Lull.begin_step(
   step: Step,
   resolution: F64,
 ) -> F64 {
-  is_still = not @quantity.nodes.has(:time) and @errors.all((state, _) => step.holds_still(state))
-  if is_still and not watch.has_crossed(machine.value(@quantity)) { return F64.infinity() }
+  is_still = not @formula.nodes.has(:time) and @errors.all((state, _) => step.holds_still(state))
+  if is_still and not watch.has_crossed(machine.value(@formula)) { return F64.infinity() }
 
   @add_errors(machine, step)
-  gauge = Gauge { lull: self, machine, watch, step, slack: machine.slack(@quantity) }
+  gauge = Gauge { lull: self, machine, watch, step, slack: machine.slack(@formula) }
   step.at(gauge.departure(resolution) else return F64.infinity()).time
 }
 
@@ -119,10 +119,10 @@ const widest_straying = 1e3
 // Forgets the errors so far if the quantity has got clear of them, on its own side. Returns whether
 // it's out of reach of any later step's too, which ends the lull.
 pub fn Lull.relax(edit self, machine: Machine, watch: Watch, tolerance: F64) -> Bool {
-  height = -watch.distance_past(machine.value(@quantity))
+  height = -watch.distance_past(machine.value(@formula))
   is_clear = height > 0.0
     and @is_beyond(height, machine, machine.point, state => @errors[state].so_far)
-    and not machine.quantity(@quantity).is_lying()
+    and not machine.quantity(@formula).is_lying()
 
   if not is_clear { return false }
   for _, edit error in @errors { error = Error { so_far: 0.0 } }
@@ -140,8 +140,8 @@ fn Lull.is_beyond(
   error_in: fn(Size) -> F64,
 ) -> Bool {
   distance
-    > slope.rounding(@quantity, machine.givens, point)
-      + @doubt(point, error_in, at => @quantity.value(machine.givens, at))
+    > slope.rounding(@formula, machine.givens, point)
+      + @doubt(point, error_in, at => @formula.value(machine.givens, at))
 }
 
 // How much these errors, and the last bits of the time and the state, could change a reading.
@@ -169,7 +169,7 @@ fn Gauge.departure(self, resolution: F64) -> F64? {
     at => @is_across(F64(at) / count),
     (from, to) => {
       range =
-        bounds.along(@lull.quantity, @machine.givens, @step, F64(from) / count, F64(to) / count)
+        bounds.along(@lull.formula, @machine.givens, @step, F64(from) / count, F64(to) / count)
       not (@is_at_zero(range.low) and @is_at_zero(range.high))
     },
   )
@@ -190,7 +190,7 @@ fn Gauge.is_at_zero(self, value: F64) -> Bool { @watch.distance_out(value) <= @s
 
 fn Gauge.is_across(self, fraction: F64) -> Bool {
   point = @step.at(fraction)
-  value = @lull.quantity.value(@machine.givens, point)
+  value = @lull.formula.value(@machine.givens, point)
   if value.is_nan() { return true }
   distance = @watch.distance_out(value)
   not @is_at_zero(value) and @lull.is_beyond(distance, @machine, point, state => {
@@ -199,14 +199,14 @@ fn Gauge.is_across(self, fraction: F64) -> Bool {
 }
 
 fn Gauge.slope(self, point: Point) -> F64 {
-  @machine.reading(@lull.quantity, @machine.course(point)).slope
+  @machine.reading(@lull.formula, @machine.course(point)).slope
 }
 
 fn Gauge.is_heading_across(self, fraction: F64) -> Bool {
   point = @step.at(fraction)
   speed = @watch.across(@slope(point))
   if not speed > 0.0 { return false }
-  rounding = slope.rounding_in_slope(@lull.quantity, @machine.givens, point, state => {
+  rounding = slope.rounding_in_slope(@lull.formula, @machine.givens, point, state => {
     rate = @machine.active().rates.first_where(rate => rate.state == state) else return 0.0
     @machine.rate_rounding(rate.formula, point)
   })

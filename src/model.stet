@@ -48,9 +48,10 @@ pub data Equation { state: Size, formula: Formula }
 pub type Direction = falls | rises | crosses
 pub type Sequel = stay | switch(mode: Size) | stop
 
+// `formula` works out the event's quantity, which fires it by crossing zero.
 pub data Event {
   name: Text,
-  quantity: Formula,
+  formula: Formula,
   direction: Direction,
   condition: Formula?,
   resets: List<Equation>,
@@ -65,7 +66,7 @@ pub fn Model.event_names(self) -> List<Text> {
 
 pub fn Mode.reads_a_table(self) -> Bool {
   @rates.any(rate => rate.formula.reads_a_table())
-    or @events.any(event => event.quantity.reads_a_table())
+    or @events.any(event => event.formula.reads_a_table())
 }
 
 pub fn Event.only_logs(self) -> Bool { @sequel == :stay and @resets.is_empty() }
@@ -74,8 +75,8 @@ pub fn Event.resets_part_of(self, formula: Formula) -> Bool {
   @resets.any(reset => formula.reads(reset.state))
 }
 
-// Whether the event's resets can change a quantity, or its slope in this mode.
-pub fn Event.acts_on(self, quantity: Formula, mode: Mode) -> Bool {
-  @resets_part_of(quantity)
-    or mode.rates.any(rate => quantity.reads(rate.state) and @resets_part_of(rate.formula))
+// Whether the event's resets can change a formula's value, or its slope in this mode.
+pub fn Event.acts_on(self, formula: Formula, mode: Mode) -> Bool {
+  @resets_part_of(formula)
+    or mode.rates.any(rate => formula.reads(rate.state) and @resets_part_of(rate.formula))
 }

@@ -159,15 +159,15 @@ fn Parser.event(edit self, earlier: [Event]) -> Event {
   place = @reader.tokens.peek()
   name = @new_name("an event in this mode", earlier.map(other => other.name))
   @reader.tokens.demand("when")
-  quantity = @reader.formula(:number)
+  formula = @reader.formula(:number)
   direction = Direction.from_name(@reader.tokens.peek().text)
     else fail @reader.tokens.expected("`falls`, `rises` or `crosses`")
 
   _ = @reader.tokens.advance()
   condition: Formula? = if @reader.tokens.eat("if") { @reader.formula(:condition) } else { none }
-  var event = Event { name, quantity, direction, condition, resets: [], sequel: :stay }
+  var event = Event { name, formula: formula, direction, condition, resets: [], sequel: :stay }
   if @reader.tokens.eat(`{`) { @actions(edit event, earlier.size) }
-  if not event.resets.is_empty() and event.quantity.only_jumps() {
+  if not event.resets.is_empty() and event.formula.only_jumps() {
     fail place.mistake(
       "event `{event.name}` has a reset, but its quantity only jumps, so small bounces would go "
         + "unseen. Watch the quantity itself, such as `y`, and not its `sign` or an `if` on it"

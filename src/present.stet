@@ -15,7 +15,7 @@ type Deed { before: Point, action: Action }
 type Action = start | resets(List<Equation>) | crossings(List<Passage>)
 
 // A quantity that crossed, and its watch until then.
-type Passage { quantity: Formula, watch: Watch }
+type Passage { formula: Formula, watch: Watch }
 
 // The moment at which a run begins.
 pub fn Present.new(machine: Machine) -> Present {
@@ -36,15 +36,15 @@ pub fn Present.add_resets(edit self, before: Point, event: Event) {
 // They count whether or not their events fire. One that friction caught hasn't left zero.
 pub fn Present.add_crossings(edit self, machine: Machine, watches: [Watch], crossed: [Size]) {
   passages = crossed.filter(at => watches[at].footing != :caught).map(at => {
-    Passage { quantity: machine.active().events[at].quantity, watch: watches[at] }
+    Passage { formula: machine.active().events[at].formula, watch: watches[at] }
   })
 
   @deeds.push_back(Deed { before: machine.point, action: :crossings(passages) })
 }
 
 // Whether the first values or a reset put this quantity at zero, and it hasn't crossed since.
-pub fn Present.has_put(self, machine: Machine, quantity: Formula, now: Quantity) -> Bool {
-  trial = Trial { machine, quantity, now }
+pub fn Present.has_put(self, machine: Machine, formula: Formula, now: Quantity) -> Bool {
+  trial = Trial { machine, formula, now }
   for at in reverse 0..@deeds.size {
     before = @deeds[at].before
     match @deeds[at].action {
@@ -60,18 +60,18 @@ pub fn Present.has_put(self, machine: Machine, quantity: Formula, now: Quantity)
 // Whether a quantity that's at zero now crossed along with `other`, which did so on this course.
 pub fn crossed_with(
   machine: Machine,
-  quantity: Formula,
+  formula: Formula,
   now: Quantity,
   other: Formula,
   course: Course,
 ) -> Bool {
-  then = Quantity { ..now, slope: machine.reading(quantity, course).slope }
-  passage = Passage { quantity: other, watch: Watch.by_sign(-machine.reading(other, course).slope) }
-  Trial { machine, quantity, now: then }.is_among([passage], course.point)
+  then = Quantity { ..now, slope: machine.reading(formula, course).slope }
+  passage = Passage { formula: other, watch: Watch.by_sign(-machine.reading(other, course).slope) }
+  Trial { machine, formula, now: then }.is_among([passage], course.point)
 }
 
 // A quantity that's at zero now.
-type Trial { machine: read Machine, quantity: read Formula, now: Quantity }
+type Trial { machine: read Machine, formula: read Formula, now: Quantity }
 
 // The time or a state variable is nudged by this many times its allowance for rounding.
 const nudge = 1e3
@@ -79,11 +79,11 @@ const nudge = 1e3
 // A point at which the quantity is clear of zero, and whether that's on the side it's heading for.
 type Nudged { point: Point, is_past: Bool }
 
-fn Trial.value(self, point: Point) -> F64 { @quantity.value(@machine.givens, point) }
+fn Trial.value(self, point: Point) -> F64 { @formula.value(@machine.givens, point) }
 
 fn Trial.around(self, point: Point) -> List<Nudged> {
   var all = List<Nudged>()
-  for node in @quantity.nodes {
+  for node in @formula.nodes {
     if node is not :time | :state(_) { continue }
     for amount in [-nudge, nudge] {
       var nudged = copy point
@@ -101,7 +101,7 @@ fn Trial.around(self, point: Point) -> List<Nudged> {
 
 // Whether these resets brought it to zero, or would have if it had been further past.
 fn Trial.is_put_by(self, resets: [Equation], before: Point) -> Bool {
-  if not resets.any(reset => @quantity.reads(reset.state)) { return false }
+  if not resets.any(reset => @formula.reads(reset.state)) { return false }
   if not @value(before).abs() <= @now.slack { return true }
   further = @around(before).filter(nudged => nudged.is_past)
   not further.is_empty() and further.all(nudged => {
@@ -118,8 +118,8 @@ fn Trial.is_put_by(self, resets: [Equation], before: Point) -> Bool {
 fn Trial.is_among(self, passages: [Passage], point: Point) -> Bool {
   around = @around(point)
   passages.any(
-    passage => passage.quantity.shares_a_variable(@quantity) and around.all(nudged => {
-      passage.watch.has_crossed(passage.quantity.value(@machine.givens, nudged.point))
+    passage => passage.formula.shares_a_variable(@formula) and around.all(nudged => {
+      passage.watch.has_crossed(passage.formula.value(@machine.givens, nudged.point))
         == nudged.is_past
     })
   )

@@ -44,7 +44,7 @@ type Jolt {
   mode: Size,
   next_mode: Size,
   event: Text,
-  quantity: Formula,
+  formula: Formula,
   before: Course,
   after: Course,
 }
@@ -52,7 +52,7 @@ type Jolt {
 fn Jolt.is_of(self, mode: Size, event: Event) -> Bool { @mode == mode and @event == event.name }
 
 // A quantity that came from afar, and the slope with which it crossed zero.
-type Entry { quantity: Formula, slope: F64 }
+type Entry { formula: Formula, slope: F64 }
 
 type Run {
   machine: Machine,
@@ -122,11 +122,11 @@ fn Run.check_state(self, occasion: Str, miss_of: fn(Size) -> Miss?) {
 }
 
 // The value of each of the active mode's quantities.
-fn Run.quantities(self) -> List<F64> {
+fn Run.event_values(self) -> List<F64> {
   @machine.active().events.map(event => {
-    value = @machine.value(event.quantity)
+    value = @machine.value(event.formula)
     if value.is_nan() {
-      fail Diagnosis.missing("the quantity of event `{event.name}`", @machine.miss(event.quantity))
+      fail Diagnosis.missing("the quantity of event `{event.name}`", @machine.miss(event.formula))
     }
 
     value
@@ -141,12 +141,12 @@ fn Run.start_watching(edit self) {
 
 // An event has a lull if its quantity lies at zero. One that goes on keeps its errors.
 fn Run.look_for_lull(edit self, at: Size) {
-  quantity = @machine.active().events[at].quantity
-  if @watches[at].rebound is not none or not @machine.quantity(quantity).is_lying() {
+  formula = @machine.active().events[at].formula
+  if @watches[at].rebound is not none or not @machine.quantity(formula).is_lying() {
     _ = @lulls.swap_remove(at)
   } else if not @lulls.has(at) {
     earlier = @jolts.first_where(jolt => jolt.step == @step_count)?.before.point
-    @lulls[at] = Lull(@machine, quantity, earlier else @machine.point)
+    @lulls[at] = Lull(@machine, formula, earlier else @machine.point)
   }
 }
 
@@ -154,8 +154,8 @@ fn Run.look_for_lull(edit self, at: Size) {
 // that friction brings to zero in the step has no need to get any further.
 fn Run.hush(edit self, step: Step, is_arrival: Bool) {
   for at, edit lull in @lulls {
-    quantity = @machine.active().events[at].quantity
-    has_arrived = is_arrival and not @machine.quantity(quantity).is_lying()
+    formula = @machine.active().events[at].formula
+    has_arrived = is_arrival and not @machine.quantity(formula).is_lying()
     is_over = has_arrived or lull.relax(@machine, @watches[at], @settings.tolerance)
     @watches[at].quiet_until = if is_over {
       none
@@ -177,28 +177,28 @@ fn Run.end_hush(edit self, fraction: F64) {
 fn Run.first_watch(self, event: Event) -> Watch {
   now = @quantity(event)
   if now.is_clear_of_zero() { return Watch(event.direction, now) }
-  if @may_flip[@machine.mode] and arrival.is_held(@machine, event.quantity) {
-    return Watch.caught(event.direction, @machine.value(event.quantity))
+  if @may_flip[@machine.mode] and arrival.is_held(@machine, event.formula) {
+    return Watch.caught(event.direction, @machine.value(event.formula))
   }
 
   // One with no other side isn't on its way there, whatever its slope says.
-  side = @machine.only_side(event.quantity)
+  side = @machine.only_side(event.formula)
   if side == :above and event.direction != :rises { return Watch.by_sign(1.0) }
   if side == :below and event.direction != :falls { return Watch.by_sign(-1.0) }
 
-  is_placed = @present.has_put(@machine, event.quantity, now) or @has_stood(event.quantity, now)
-  is_sent_in = now.is_sent_in or @was_beaten_by_a_bounce(event.quantity, now)
-  leaving = Quantity { ..@as_leaving(event.quantity, now), is_sent_in }
+  is_placed = @present.has_put(@machine, event.formula, now) or @has_stood(event.formula, now)
+  is_sent_in = now.is_sent_in or @was_beaten_by_a_bounce(event.formula, now)
+  leaving = Quantity { ..@as_leaving(event.formula, now), is_sent_in }
   Watch(event.direction, leaving, has_goto: event.sequel is :switch(_), is_placed: is_placed)
 }
 
 // Whether a quantity at zero had yet to cross when a bounce off something else changed the mode.
 // The watches are still the old mode's.
-fn Run.was_beaten_by_a_bounce(self, quantity: Formula, now: Quantity) -> Bool {
+fn Run.was_beaten_by_a_bounce(self, formula: Formula, now: Quantity) -> Bool {
   first = @jolts.find_where(jolt => jolt.step == @step_count) else return false
   events = @machine.model.modes[@jolts[first].mode].events
-  at = events.find_where(event => event.quantity == quantity) else return false
-  then = @machine.reading(quantity, @jolts[first].before)
+  at = events.find_where(event => event.formula == formula) else return false
+  then = @machine.reading(formula, @jolts[first].before)
 
   // One that had only just left zero may be the bounce's own quantity, written another way.
   approach = @watches[at].across(then.slope)
@@ -210,22 +210,22 @@ fn Run.was_beaten_by_a_bounce(self, quantity: Formula, now: Quantity) -> Bool {
 }
 
 fn Run.is_bounce(self, jolt: Jolt) -> Bool {
-  before = @machine.reading(jolt.quantity, jolt.before)
-  before.slope * @machine.reading(jolt.quantity, jolt.after).slope < 0.0
+  before = @machine.reading(jolt.formula, jolt.before)
+  before.slope * @machine.reading(jolt.formula, jolt.after).slope < 0.0
 }
 
 // At a table's point, a quantity has the slope of one stretch, but may set off along the other. A
 // ball that has just landed there keeps the one that it rebounded from, and lands on the other
 // next.
-fn Run.as_leaving(self, quantity: Formula, now: Quantity) -> Quantity {
-  if not quantity.is_at_a_point(@machine.givens, @machine.point) { return now }
+fn Run.as_leaving(self, formula: Formula, now: Quantity) -> Quantity {
+  if not formula.is_at_a_point(@machine.givens, @machine.point) { return now }
   moment = now.time - @machine.time_rounding()
-  if @jolts.any(jolt => jolt.after.point.time >= moment and jolt.quantity.reads_a_table()) {
+  if @jolts.any(jolt => jolt.after.point.time >= moment and jolt.formula.reads_a_table()) {
     return now
   }
 
   course = @machine.course(@machine.point)
-  slope = @machine.reading(quantity, Course { ..course, point: course.ahead(instant) }).slope
+  slope = @machine.reading(formula, Course { ..course, point: course.ahead(instant) }).slope
   if slope.is_nan() { return now }
   Quantity { ..now, slope, launch: if now.launch == 0.0 { 0.0 } else { slope } }
 }
@@ -240,42 +240,42 @@ fn Run.moment_began(self) -> F64 { @machine.point.time - max(instant, @machine.t
 const standing_share = 1e-9
 
 // Whether a quantity stood at zero until this moment's events, and none of them saw it set off.
-fn Run.has_stood(self, quantity: Formula, now: Quantity) -> Bool {
+fn Run.has_stood(self, formula: Formula, now: Quantity) -> Bool {
   moment = @moment_began()
   first = @jolts.find_where(jolt => jolt.before.point.time > moment) else return false
   since = @jolts[..first].last()?.after else @outset
   since.point.time <= moment
-    and @was_standing(quantity, now, since)
-    and @was_standing(quantity, now, @jolts[first].before)
+    and @was_standing(formula, now, since)
+    and @was_standing(formula, now, @jolts[first].before)
     and @jolts[first..].all(jolt => {
-      not jolt.quantity.shares_a_variable(quantity) or @was_standing(quantity, now, jolt.before)
+      not jolt.formula.shares_a_variable(formula) or @was_standing(formula, now, jolt.before)
     })
 }
 
-fn Run.was_standing(self, quantity: Formula, now: Quantity, earlier: Course) -> Bool {
-  then = @machine.reading(quantity, earlier)
+fn Run.was_standing(self, formula: Formula, now: Quantity, earlier: Course) -> Bool {
+  then = @machine.reading(formula, earlier)
   then.value.abs() <= now.slack and then.slope.abs() <= standing_share * now.slope.abs()
 }
 
 // A quantity, and how it has just crossed, if it has.
-fn Run.as_entered(self, quantity: Formula) -> Quantity {
-  entry = @entries.first_where(known => known.quantity == quantity)?.slope else 0.0
-  now = @machine.quantity(quantity)
-  Quantity { ..now, entry, is_sent_in: not now.is_clear_of_zero() and @was_turned(quantity, now) }
+fn Run.as_entered(self, formula: Formula) -> Quantity {
+  entry = @entries.first_where(known => known.formula == formula)?.slope else 0.0
+  now = @machine.quantity(formula)
+  Quantity { ..now, entry, is_sent_in: not now.is_clear_of_zero() and @was_turned(formula, now) }
 }
 
 // Whether this moment's resets have turned a quantity at zero from the way that it's now heading,
 // with no crossing since. One that a new mode's rates stop for an instant is only passing through.
-fn Run.was_turned(self, quantity: Formula, now: Quantity) -> Bool {
+fn Run.was_turned(self, formula: Formula, now: Quantity) -> Bool {
   moment = @moment_began()
-  last_crossing = @jolts.last_where(jolt => jolt.quantity == quantity)?.step else 0
+  last_crossing = @jolts.last_where(jolt => jolt.formula == formula)?.step else 0
   for _, jolt in reverse @jolts {
     if jolt.after.point.time <= moment or jolt.step < last_crossing { break }
     if jolt.next_mode != jolt.mode { continue }
-    before = @machine.reading(quantity, jolt.before)
-    after = @machine.reading(quantity, jolt.after)
+    before = @machine.reading(formula, jolt.before)
+    after = @machine.reading(formula, jolt.after)
     if after.value.abs() <= now.slack and now.is_turn(before.slope, after.slope) {
-      return not @has_crossed_since(jolt, quantity, now)
+      return not @has_crossed_since(jolt, formula, now)
     }
   }
 
@@ -283,31 +283,31 @@ fn Run.was_turned(self, quantity: Formula, now: Quantity) -> Bool {
 }
 
 // Whether an event has fired for a quantity at zero since this jolt's step, however it's written.
-fn Run.has_crossed_since(self, jolt: Jolt, quantity: Formula, now: Quantity) -> Bool {
+fn Run.has_crossed_since(self, jolt: Jolt, formula: Formula, now: Quantity) -> Bool {
   @jolts.any(later => {
     later.step > jolt.step
-      and present.crossed_with(@machine, quantity, now, later.quantity, later.before)
+      and present.crossed_with(@machine, formula, now, later.formula, later.before)
   })
 }
 
 fn Run.entries_of(self, crossed: [Size]) -> List<Entry> {
   crossed.filter(at => @watches[at].is_from_afar()).map(at => {
-    quantity = @machine.active().events[at].quantity
-    Entry { quantity, slope: @machine.quantity(quantity).slope }
+    formula = @machine.active().events[at].formula
+    Entry { formula, slope: @machine.quantity(formula).slope }
   })
 }
 
 // An event's quantity, and how it was launched from zero. That may have been several events and
 // modes ago, so long as it has had no time to get clear.
 fn Run.quantity(self, event: Event) -> Quantity {
-  now = @as_entered(event.quantity)
+  now = @as_entered(event.formula)
   if now.is_clear_of_zero() { return now }
   if @jolts.is_empty() { return Quantity { ..now, launch: now.slope } }
   var value = now.value, is_overwritten = false
   for _, jolt in reverse @jolts {
     elapsed = @machine.point.time - jolt.after.point.time
-    before = @machine.reading(event.quantity, jolt.before)
-    after = @machine.reading(event.quantity, jolt.after)
+    before = @machine.reading(event.formula, jolt.before)
+    after = @machine.reading(event.formula, jolt.after)
     is_same_moment = elapsed <= @machine.time_rounding()
     has_been_clear = not is_same_moment and after.value.abs() > now.slack
     if has_been_clear or not elapsed <= now.longest_hop(after.slope) { break }
@@ -324,7 +324,7 @@ fn Run.quantity(self, event: Event) -> Quantity {
     is_current = is_same_moment and not is_overwritten and after.value.abs() <= now.slack
     if is_current
         and before.value * after.value < 0.0
-        and not @has_crossed_since(jolt, event.quantity, now) {
+        and not @has_crossed_since(jolt, event.formula, now) {
       value = after.value
     }
 
@@ -362,7 +362,7 @@ fn Run.advance(edit self, observe: fn(Happening)) {
     last crossing.earliest returned none or (last Run.handle returned left and left.is_empty())
   }
 
-  for at, value in @quantities() { @watches[at].relax(value) }
+  for at, value in @event_values() { @watches[at].relax(value) }
   Approach { step, is_arrival } = @next_step()
   for at in 0..@watches.size {
     if @watches[at].footing is :resting | :stuck
@@ -463,7 +463,7 @@ fn Run.propose_step(edit self) -> Approach {
 fn Run.look_for_true_zeros(edit self) {
   for at, watch in @watches {
     depth = watch.sunk_by() else continue
-    speed = -watch.across(@machine.quantity(@machine.active().events[at].quantity).slope)
+    speed = -watch.across(@machine.quantity(@machine.active().events[at].formula).slope)
     if speed > 0.0 { @stepper.shorten_to(2.0 * depth / speed) }
   }
 }
@@ -498,8 +498,8 @@ const longest_sliver = 1e-5
 fn Run.step_past_rounding(self) -> Step? {
   now = @machine.course(@machine.point)
   for at, watch in @watches {
-    quantity = @machine.active().events[at].quantity
-    (reading, blur) = (@machine.reading(quantity, now), @machine.blur(quantity))
+    formula = @machine.active().events[at].formula
+    (reading, blur) = (@machine.reading(formula, now), @machine.blur(formula))
     least = 2.0 * blur / watch.across(reading.slope)
     if -watch.distance_past(reading.value) <= blur
         and 0.0 < least <= longest_sliver
@@ -517,13 +517,13 @@ fn Run.is_due(self, at: Size) -> Bool {
   claim if succeeds {
     result
       == (@watches[at].is_armed(waiting.direction)
-        and not @machine.value(waiting.quantity).is_nan()
+        and not @machine.value(waiting.formula).is_nan()
         and not (waiting.condition is some(condition) and @machine.value(condition) != 1.0))
   }
 
   event = @machine.active().events[at]
   if not @watches[at].is_armed(event.direction) { return false }
-  if @machine.value(event.quantity).is_nan() { return false }
+  if @machine.value(event.formula).is_nan() { return false }
   condition = event.condition else return true
   truth = @machine.value(condition)
   if truth.is_nan() {
@@ -570,7 +570,7 @@ fn Run.handle(
   claim if succeeds { Run.fire_in_turn.calls.size == 1 }
 
   // A quantity may have lost its value here. That's a fault only if these events leave it so.
-  before = @machine.active().events.map(event => @machine.value(event.quantity))
+  before = @machine.active().events.map(event => @machine.value(event.formula))
   old_course = @machine.course(@machine.point)
 
   // Every condition is read first, so that a bounce can't make a tied landing look gentle.
@@ -580,22 +580,22 @@ fn Run.handle(
 
   new_course = @machine.course(@machine.point)
   var carried = List<Size>()
-  for at, value in @quantities() {
-    quantity = @machine.active().events[at].quantity
+  for at, value in @event_values() {
+    formula = @machine.active().events[at].formula
     if @watches[at].footing == :caught and crossed.has(at) { @watches[at].footing = :stuck }
     if @watches[at].footing != :free
         and value != before[at]
-        and @machine.quantity(quantity).is_clear_of_zero() {
+        and @machine.quantity(formula).is_clear_of_zero() {
       @watches[at].footing = :free
     }
 
-    old_slope = @machine.reading(quantity, old_course).slope
-    new_slope = @machine.reading(quantity, new_course).slope
+    old_slope = @machine.reading(formula, old_course).slope
+    new_slope = @machine.reading(formula, new_course).slope
     if not crossed.has(at) or before[at].is_nan() {
       if value != before[at]
           and @watches[at].footing != :stuck
           and @watches[at].has_crossed(value) {
-        now = @machine.quantity(quantity)
+        now = @machine.quantity(formula)
         if value.abs() < now.slack and now.is_lying() {
           @watches[at] = @watches[at].settled(now)
         } else {
@@ -607,13 +607,13 @@ fn Run.handle(
 
       // No step will start from the value that was replaced, so it's only seen here.
       if value != before[at] { @watches[at].restore_zero(before[at]) }
-    } else if due.any(event => event.acts_on(quantity, @machine.active())) {
-      now = @as_entered(quantity)
+    } else if due.any(event => event.acts_on(formula, @machine.active())) {
+      now = @as_entered(formula)
       name = @machine.active().events[at].name
       is_carried_back = were_carried
         and before[at] * value < 0.0
         and now.is_clear_of_zero()
-        and not due.any(event => event.name == name and event.resets_part_of(quantity))
+        and not due.any(event => event.name == name and event.resets_part_of(formula))
 
       if is_carried_back {
         @watches[at] = Watch.by_sign(before[at])
@@ -622,7 +622,7 @@ fn Run.handle(
         @watches[at] = @watches[at].after_resets(before[at], now)
       }
     } else {
-      @watches[at] = @watches[at].passed(@machine.quantity(quantity))
+      @watches[at] = @watches[at].passed(@machine.quantity(formula))
     }
 
     if value != before[at] or new_slope != old_slope or (crossed.has(at) and not @lulls.has(at)) {
@@ -697,7 +697,7 @@ fn Run.fire(edit self, event: Event, observe: fn(Happening)) {
     mode,
     next_mode: @machine.mode,
     event: event.name,
-    quantity: event.quantity,
+    formula: event.formula,
     before,
     after,
   })

@@ -53,8 +53,8 @@ fn tethers(machine: Machine, from: Point, with_quantities: Bool) -> List<Tether>
   }
 
   for event in machine.active().events {
-    if with_quantities and event.quantity.reads_a_table() {
-      all.push(Tether { formula: event.quantity, givens: machine.givens, start: none })
+    if with_quantities and event.formula.reads_a_table() {
+      all.push(Tether { formula: event.formula, givens: machine.givens, start: none })
     }
   }
 
