@@ -1,6 +1,6 @@
 import ./formula { Givens }
 import ./parser
-import ./watch { Quantity }
+import ./snapshot { Snapshot }
 
 // The flip that's ahead of a skid whose slip is down to its last bit.
 fn flip_for(grip: Str, quantity: Str) -> Flip? {
@@ -14,7 +14,7 @@ fn flip_for(grip: Str, quantity: Str) -> Flip? {
   step = stepper.step(machine.point, 10.0, point => machine.rates(point))
 
   // The slip was 5 when its watch began.
-  at_first = Quantity { ..machine.quantity(machine.active().events[0].formula), value: 5.0 }
+  at_first = Snapshot { ..machine.snapshot(machine.active().events[0].formula), value: 5.0 }
   first_flip(machine, [Watch(:falls, at_first)], machine.course(machine.point), step)
 }
 

@@ -1,7 +1,7 @@
 import ./formula { Givens }
 import ./parser
+import ./snapshot { Origin, Snapshot }
 import ./stepper { Stepper }
-import ./watch { Quantity }
 
 // Searches one step, from t = 0 to 10, along which x = t.
 fn first_of(quantities: [Text]) -> Crossing? {
@@ -11,7 +11,7 @@ fn first_of(quantities: [Text]) -> Crossing? {
   var stepper = Stepper { tolerance: 1e-9, max_step: 10.0, proposed: 10.0 }
   step = stepper.step(machine.point, 10.0, point => machine.rates(point))
   expect step.length == 10.0
-  watches = machine.active().events.map(event => Watch(:crosses, machine.quantity(event.formula)))
+  watches = machine.active().events.map(event => Watch(:crosses, machine.snapshot(event.formula)))
   earliest(machine, watches, step, 1e-5)
 }
 
@@ -48,8 +48,8 @@ test "a held quantity's rebound neither crosses nor cuts the search short" {
   var stepper = Stepper { tolerance: 1e-9, max_step: 1.0, proposed: 1.0 }
   step = stepper.step(machine.point, 1.0, point => machine.rates(point))
   var watches = machine.active().events.map(event => {
-    now = machine.quantity(event.formula)
-    Watch(:rises, Quantity { ..now, launch: now.slope })
+    now = machine.snapshot(event.formula)
+    Watch(:rises, Snapshot { ..now, origin: Origin { launch: now.slope } })
   })
 
   expect watches[0].rebound is not none

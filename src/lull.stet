@@ -122,7 +122,7 @@ pub fn Lull.relax(edit self, machine: Machine, watch: Watch, tolerance: F64) -> 
   height = -watch.distance_past(machine.value(@formula))
   is_clear = height > 0.0
     and @is_beyond(height, machine, machine.point, state => @errors[state].so_far)
-    and not machine.quantity(@formula).is_lying()
+    and not machine.snapshot(@formula).is_lying()
 
   if not is_clear { return false }
   for _, edit error in @errors { error = Error { so_far: 0.0 } }

@@ -2,8 +2,8 @@
 import ./formula { Formula, Givens, Point }
 import ./model { Equation, Event, Mode, Model }
 import ./slope { Reading }
+import ./snapshot { Side, Snapshot }
 import ./tables { Miss }
-import ./watch { Quantity, Side }
 
 pub type Machine {
   pub readonly model: Model,
@@ -58,7 +58,7 @@ pub fn Machine.reading(self, formula: Formula, course: Course) -> Reading {
   slope.reading(formula, @givens, course.point, course.rates)
 }
 
-pub fn Machine.quantity(self, formula: Formula) -> Quantity {
+pub fn Machine.snapshot(self, formula: Formula) -> Snapshot {
   rates = @rates(@point)
   now = slope.reading(formula, @givens, @point, rates)
   drift = now.slope.abs() * @time_rounding()
@@ -73,7 +73,7 @@ pub fn Machine.quantity(self, formula: Formula) -> Quantity {
   rounding = slope.rounding(formula, @givens, @point)
   slack = max(slack, roundings_allowed * rounding)
   blur = max(blur, rounding)
-  Quantity { time: @point.time, value: now.value, slope: now.slope, slack, blur, slope_blur }
+  Snapshot { time: @point.time, value: now.value, slope: now.slope, slack, blur, slope_blur }
 }
 
 // The rounding error in a formula's value. This costs much less than the whole `quantity`.

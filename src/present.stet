@@ -7,7 +7,8 @@
 import ./formula { Formula, Point }
 import ./machine { Course, Machine, allowance_for }
 import ./model { Equation, Event }
-import ./watch { Quantity, Watch }
+import ./snapshot { Snapshot }
+import ./watch { Watch }
 
 pub type Present { deeds: Deque<Deed> }
 
@@ -43,7 +44,7 @@ pub fn Present.add_crossings(edit self, machine: Machine, watches: [Watch], cros
 }
 
 // Whether the first values or a reset put this quantity at zero, and it hasn't crossed since.
-pub fn Present.has_put(self, machine: Machine, formula: Formula, now: Quantity) -> Bool {
+pub fn Present.has_put(self, machine: Machine, formula: Formula, now: Snapshot) -> Bool {
   trial = Trial { machine, formula, now }
   for at in reverse 0..@deeds.size {
     before = @deeds[at].before
@@ -61,17 +62,17 @@ pub fn Present.has_put(self, machine: Machine, formula: Formula, now: Quantity) 
 pub fn crossed_with(
   machine: Machine,
   formula: Formula,
-  now: Quantity,
+  now: Snapshot,
   other: Formula,
   course: Course,
 ) -> Bool {
-  then = Quantity { ..now, slope: machine.reading(formula, course).slope }
+  then = Snapshot { ..now, slope: machine.reading(formula, course).slope }
   passage = Passage { formula: other, watch: Watch.by_sign(-machine.reading(other, course).slope) }
   Trial { machine, formula, now: then }.is_among([passage], course.point)
 }
 
 // A quantity that's at zero now.
-type Trial { machine: read Machine, formula: read Formula, now: Quantity }
+type Trial { machine: read Machine, formula: read Formula, now: Snapshot }
 
 // The time or a state variable is nudged by this many times its allowance for rounding.
 const nudge = 1e3

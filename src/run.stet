@@ -9,10 +9,11 @@ import ./machine { Course, Machine, last_bits_of }
 import ./model { Event, Model }
 import ./pace { Pace }
 import ./present { Present }
+import ./snapshot { Origin, Snapshot }
 import ./stepper { Breakdown, Step, Stepper }
 import ./stretches
 import ./tables { Miss }
-import ./watch { Quantity, Watch }
+import ./watch { Watch }
 
 pub data Settings {
   until: F64 = 60.0,
@@ -142,7 +143,7 @@ fn Run.start_watching(edit self) {
 // An event has a lull if its quantity lies at zero. One that goes on keeps its errors.
 fn Run.look_for_lull(edit self, at: Size) {
   formula = @machine.active().events[at].formula
-  if @watches[at].rebound is not none or not @machine.quantity(formula).is_lying() {
+  if @watches[at].rebound is not none or not @machine.snapshot(formula).is_lying() {
     _ = @lulls.swap_remove(at)
   } else if not @lulls.has(at) {
     earlier = @jolts.first_where(jolt => jolt.step == @step_count)?.before.point
@@ -155,7 +156,7 @@ fn Run.look_for_lull(edit self, at: Size) {
 fn Run.hush(edit self, step: Step, is_arrival: Bool) {
   for at, edit lull in @lulls {
     formula = @machine.active().events[at].formula
-    has_arrived = is_arrival and not @machine.quantity(formula).is_lying()
+    has_arrived = is_arrival and not @machine.snapshot(formula).is_lying()
     is_over = has_arrived or lull.relax(@machine, @watches[at], @settings.tolerance)
     @watches[at].quiet_until = if is_over {
       none
@@ -175,7 +176,7 @@ fn Run.end_hush(edit self, fraction: F64) {
 }
 
 fn Run.first_watch(self, event: Event) -> Watch {
-  now = @quantity(event)
+  now = @traced(event)
   if now.is_clear_of_zero() { return Watch(event.direction, now) }
   if @may_flip[@machine.mode] and arrival.is_held(@machine, event.formula) {
     return Watch.caught(event.direction, @machine.value(event.formula))
@@ -187,14 +188,15 @@ fn Run.first_watch(self, event: Event) -> Watch {
   if side == :below and event.direction != :falls { return Watch.by_sign(-1.0) }
 
   is_placed = @present.has_put(@machine, event.formula, now) or @has_stood(event.formula, now)
-  is_sent_in = now.is_sent_in or @was_beaten_by_a_bounce(event.formula, now)
-  leaving = Quantity { ..@as_leaving(event.formula, now), is_sent_in }
-  Watch(event.direction, leaving, has_goto: event.sequel is :switch(_), is_placed: is_placed)
+  is_sent_in = now.origin.is_sent_in or @was_beaten_by_a_bounce(event.formula, now)
+  var leaving = @as_leaving(event.formula, now)
+  leaving.origin = Origin { ..leaving.origin, is_sent_in, is_placed }
+  Watch(event.direction, leaving, has_goto: event.sequel is :switch(_))
 }
 
 // Whether a quantity at zero had yet to cross when a bounce off something else changed the mode.
 // The watches are still the old mode's.
-fn Run.was_beaten_by_a_bounce(self, formula: Formula, now: Quantity) -> Bool {
+fn Run.was_beaten_by_a_bounce(self, formula: Formula, now: Snapshot) -> Bool {
   first = @jolts.find_where(jolt => jolt.step == @step_count) else return false
   events = @machine.model.modes[@jolts[first].mode].events
   at = events.find_where(event => event.formula == formula) else return false
@@ -217,7 +219,7 @@ fn Run.is_bounce(self, jolt: Jolt) -> Bool {
 // At a table's point, a quantity has the slope of one stretch, but may set off along the other. A
 // ball that has just landed there keeps the one that it rebounded from, and lands on the other
 // next.
-fn Run.as_leaving(self, formula: Formula, now: Quantity) -> Quantity {
+fn Run.as_leaving(self, formula: Formula, now: Snapshot) -> Snapshot {
   if not formula.is_at_a_point(@machine.givens, @machine.point) { return now }
   moment = now.time - @machine.time_rounding()
   if @jolts.any(jolt => jolt.after.point.time >= moment and jolt.formula.reads_a_table()) {
@@ -227,7 +229,8 @@ fn Run.as_leaving(self, formula: Formula, now: Quantity) -> Quantity {
   course = @machine.course(@machine.point)
   slope = @machine.reading(formula, Course { ..course, point: course.ahead(instant) }).slope
   if slope.is_nan() { return now }
-  Quantity { ..now, slope, launch: if now.launch == 0.0 { 0.0 } else { slope } }
+  launch = if now.origin.launch == 0.0 { 0.0 } else { slope }
+  Snapshot { ..now, slope, origin: Origin { ..now.origin, launch } }
 }
 
 // A mode that's left at once may last this long by rounding.
@@ -240,7 +243,7 @@ fn Run.moment_began(self) -> F64 { @machine.point.time - max(instant, @machine.t
 const standing_share = 1e-9
 
 // Whether a quantity stood at zero until this moment's events, and none of them saw it set off.
-fn Run.has_stood(self, formula: Formula, now: Quantity) -> Bool {
+fn Run.has_stood(self, formula: Formula, now: Snapshot) -> Bool {
   moment = @moment_began()
   first = @jolts.find_where(jolt => jolt.before.point.time > moment) else return false
   since = @jolts[..first].last()?.after else @outset
@@ -252,21 +255,22 @@ fn Run.has_stood(self, formula: Formula, now: Quantity) -> Bool {
     })
 }
 
-fn Run.was_standing(self, formula: Formula, now: Quantity, earlier: Course) -> Bool {
+fn Run.was_standing(self, formula: Formula, now: Snapshot, earlier: Course) -> Bool {
   then = @machine.reading(formula, earlier)
   then.value.abs() <= now.slack and then.slope.abs() <= standing_share * now.slope.abs()
 }
 
 // A quantity, and how it has just crossed, if it has.
-fn Run.as_entered(self, formula: Formula) -> Quantity {
+fn Run.as_entered(self, formula: Formula) -> Snapshot {
   entry = @entries.first_where(known => known.formula == formula)?.slope else 0.0
-  now = @machine.quantity(formula)
-  Quantity { ..now, entry, is_sent_in: not now.is_clear_of_zero() and @was_turned(formula, now) }
+  now = @machine.snapshot(formula)
+  is_sent_in = not now.is_clear_of_zero() and @was_turned(formula, now)
+  Snapshot { ..now, origin: Origin { entry, is_sent_in } }
 }
 
 // Whether this moment's resets have turned a quantity at zero from the way that it's now heading,
 // with no crossing since. One that a new mode's rates stop for an instant is only passing through.
-fn Run.was_turned(self, formula: Formula, now: Quantity) -> Bool {
+fn Run.was_turned(self, formula: Formula, now: Snapshot) -> Bool {
   moment = @moment_began()
   last_crossing = @jolts.last_where(jolt => jolt.formula == formula)?.step else 0
   for _, jolt in reverse @jolts {
@@ -283,7 +287,7 @@ fn Run.was_turned(self, formula: Formula, now: Quantity) -> Bool {
 }
 
 // Whether an event has fired for a quantity at zero since this jolt's step, however it's written.
-fn Run.has_crossed_since(self, jolt: Jolt, formula: Formula, now: Quantity) -> Bool {
+fn Run.has_crossed_since(self, jolt: Jolt, formula: Formula, now: Snapshot) -> Bool {
   @jolts.any(later => {
     later.step > jolt.step
       and present.crossed_with(@machine, formula, now, later.formula, later.before)
@@ -293,16 +297,19 @@ fn Run.has_crossed_since(self, jolt: Jolt, formula: Formula, now: Quantity) -> B
 fn Run.entries_of(self, crossed: [Size]) -> List<Entry> {
   crossed.filter(at => @watches[at].is_from_afar()).map(at => {
     formula = @machine.active().events[at].formula
-    Entry { formula, slope: @machine.quantity(formula).slope }
+    Entry { formula, slope: @machine.snapshot(formula).slope }
   })
 }
 
 // An event's quantity, and how it was launched from zero. That may have been several events and
 // modes ago, so long as it has had no time to get clear.
-fn Run.quantity(self, event: Event) -> Quantity {
+fn Run.traced(self, event: Event) -> Snapshot {
   now = @as_entered(event.formula)
   if now.is_clear_of_zero() { return now }
-  if @jolts.is_empty() { return Quantity { ..now, launch: now.slope } }
+  if @jolts.is_empty() {
+    return Snapshot { ..now, origin: Origin { ..now.origin, launch: now.slope } }
+  }
+
   var value = now.value, is_overwritten = false
   for _, jolt in reverse @jolts {
     elapsed = @machine.point.time - jolt.after.point.time
@@ -317,7 +324,8 @@ fn Run.quantity(self, event: Event) -> Quantity {
     if now.heading(before.slope) != now.heading(after.slope) {
       slope = if is_same_moment { after.slope } else { now.slope }
       is_rounding = after.slope.abs() <= last_bits_of(before.slope)
-      return Quantity { ..now, slope, launch: if is_rounding { 0.0 } else { after.slope } }
+      launch = if is_rounding { 0.0 } else { after.slope }
+      return Snapshot { ..now, slope, origin: Origin { ..now.origin, launch } }
     }
 
     // A value from before a later reset or crossing says nothing of where the quantity is now.
@@ -332,7 +340,7 @@ fn Run.quantity(self, event: Event) -> Quantity {
     if jolt.is_of(@machine.mode, event) { break }  // An event fires once for each launch.
   }
 
-  Quantity { ..now, value }
+  Snapshot { ..now, value }
 }
 
 fn Run.advance(edit self, observe: fn(Happening)) {
@@ -463,7 +471,7 @@ fn Run.propose_step(edit self) -> Approach {
 fn Run.look_for_true_zeros(edit self) {
   for at, watch in @watches {
     depth = watch.sunk_by() else continue
-    speed = -watch.across(@machine.quantity(@machine.active().events[at].formula).slope)
+    speed = -watch.across(@machine.snapshot(@machine.active().events[at].formula).slope)
     if speed > 0.0 { @stepper.shorten_to(2.0 * depth / speed) }
   }
 }
@@ -585,7 +593,7 @@ fn Run.handle(
     if @watches[at].footing == :caught and crossed.has(at) { @watches[at].footing = :stuck }
     if @watches[at].footing != :free
         and value != before[at]
-        and @machine.quantity(formula).is_clear_of_zero() {
+        and @machine.snapshot(formula).is_clear_of_zero() {
       @watches[at].footing = :free
     }
 
@@ -595,14 +603,14 @@ fn Run.handle(
       if value != before[at]
           and @watches[at].footing != :stuck
           and @watches[at].has_crossed(value) {
-        now = @machine.quantity(formula)
+        now = @machine.snapshot(formula)
         if value.abs() < now.slack and now.is_lying() {
           @watches[at] = @watches[at].settled(now)
         } else {
           carried.push(at)
         }
       } else if new_slope.sign() != old_slope.sign() {
-        @watches[at] = @watches[at].resumed(@quantity(@machine.active().events[at]))
+        @watches[at] = @watches[at].resumed(@traced(@machine.active().events[at]))
       }
 
       // No step will start from the value that was replaced, so it's only seen here.
@@ -622,7 +630,7 @@ fn Run.handle(
         @watches[at] = @watches[at].after_resets(before[at], now)
       }
     } else {
-      @watches[at] = @watches[at].passed(@machine.quantity(formula))
+      @watches[at] = @watches[at].passed(@machine.snapshot(formula))
     }
 
     if value != before[at] or new_slope != old_slope or (crossed.has(at) and not @lulls.has(at)) {

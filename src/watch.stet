@@ -10,9 +10,7 @@
 // And where rounding hides which side of zero a hop is on, its slope says when it has come back.
 import ./bounds { Bounds }
 import ./model { Direction }
-
-// A quantity that has been zero since its mode began may be on neither side.
-pub type Side = above | below | neither
+import ./snapshot { Side, Snapshot, creep_time, side_of }
 
 pub type Watch {
   pub readonly side: Side,
@@ -45,38 +43,12 @@ pub data Rebound { least_height: F64 }
 // while its distance past zero is within `blurred`, it crosses by coming back faster than `speed`.
 type Hop { end_time: F64, speed: F64, blurred: Bounds }
 
-// A quantity at one moment.
-pub data Quantity {
-  time: F64,
-  value: F64,
-  slope: F64,
-  slack: F64,         // A value as small as this counts as zero.
-  blur: F64,          // This is the rounding error in the value, and is far less than that.
-  slope_blur: F64,    // This is the rounding error in the slope.
-  launch: F64 = 0.0,  // If it has just been sent off from zero, this is the slope that it got.
-  entry: F64 = 0.0,   // If it has just come from afar and crossed, this is the slope that it had.
-
-  // A bounce has left it heading across zero, and it has yet to cross, whatever its value says.
-  is_sent_in: Bool = false,
-}
-
-// A quantity that takes longer than this to cover its slack has as good as stopped, unless
-// it still has this share of the speed that it crossed with.
-const creep_time = 1e-3
-const kept_share = 1e-3
-
 // A value has to be this many times its rounding error for the time of a hop to be read from it.
 pub const legible_height = 1e3
 
 // A hop comes back at least this many times as fast as the rounding error in its slope, so that
 // the rebound from it can still be told from none.
 const legible_speed = 1e5
-
-// The steps' errors in an earlier mode may have left a quantity this many times its slack from
-// zero.
-const near_zero = 1e3
-
-spec fn Quantity.is_at_zero(self) -> Bool { @value.abs() <= @slack }
 
 // The watch is on this value's side of the true zero, and goes by the sign alone.
 spec fn Watch.is_plain(self, value: F64) -> Bool {
@@ -108,14 +80,8 @@ pub fn Watch.caught(direction: Direction, value: F64) -> Watch {
 }
 
 // Starts watching any other quantity as its mode begins. If its event has a `goto`, a rebound
-// that's passing through the mode may depend on it to get any further. `is_placed` says that it has
-// just been put at zero, or has stood there, and so has yet to leave.
-pub fn Watch.new(
-  direction: Direction,
-  now: Quantity,
-  has_goto: Bool = false,
-  is_placed: Bool = false,
-) -> Watch {
+// that's passing through the mode may depend on it to get any further.
+pub fn Watch.new(direction: Direction, now: Snapshot, has_goto: Bool = false) -> Watch {
   claim now.value.is_nan() or not result.has_crossed(now.value)
   claim result.footing is :free | :resting
   claim if now.is_clear_of_zero() { result.is_plain(now.value) and result.footing == :free }
@@ -132,18 +98,18 @@ pub fn Watch.new(
   }
 
   // One that was put there or has stood there is waited for, whichever side rounding left it on.
-  claim if now.is_at_zero() and direction != :crosses and is_placed {
+  claim if now.is_at_zero() and direction != :crosses and now.origin.is_placed {
     result.is_armed(direction) and result.catches_beyond(now.value)
   }
 
   // So is a ball that a bounce off something else has sent into the ground.
-  claim if now.is_at_zero() and now.is_sent_in and now.slope < 0.0 and direction != :rises {
+  claim if now.is_at_zero() and now.origin.is_sent_in and now.slope < 0.0 and direction != :rises {
     result.side == :above and result.catches_beyond(now.value)
   }
 
   // A mode that waits for a rebound to leave zero always follows it, even if it's already past.
   spec way = if direction == :rises { Side.above } else { Side.below }
-  spec is_rebound = now.heading(now.launch) == way and now.heading(now.slope) == way
+  spec is_rebound = now.heading(now.origin.launch) == way and now.heading(now.slope) == way
   claim if now.is_at_zero() and direction != :crosses and has_goto and is_rebound {
     result.is_armed(direction) and result.rebound is not none
   }
@@ -152,11 +118,11 @@ pub fn Watch.new(
   side: Side = match direction {
     :falls => :above
     :rises => :below
-    :crosses if now.is_sent_in => side_of(-now.slope)
+    :crosses if now.origin.is_sent_in => side_of(-now.slope)
     :crosses => now.heading(now.first_slope())
   }
 
-  has_passed = not (is_placed or now.is_sent_in)
+  has_passed = not (now.origin.is_placed or now.origin.is_sent_in)
     and Watch { side }.has_crossed(now.value)
     and now.is_leaving(side)
   if has_passed and not (now.is_rebounding() and has_goto) { return Watch.by_sign(now.value) }
@@ -166,7 +132,7 @@ pub fn Watch.new(
 }
 
 // The watch after an event that may have changed how the quantity is moving.
-pub fn Watch.resumed(self, now: Quantity) -> Watch {
+pub fn Watch.resumed(self, now: Snapshot) -> Watch {
   claim result.side == @side and identical(result.level, @level) and result.footing == @footing
   claim if now.is_clear_of_zero() { result.rebound is none and result.hop is none }
 
@@ -174,7 +140,7 @@ pub fn Watch.resumed(self, now: Quantity) -> Watch {
   spec way = @onward(now.value)
   claim if now.is_at_zero() and @side != :neither {
     (result.rebound is not none)
-      == (now.heading(now.launch) == way and now.heading(now.slope) == way)
+      == (now.heading(now.origin.launch) == way and now.heading(now.slope) == way)
   }
 
   var watch = Watch { side: @side, level: @level, slack: now.slack, footing: @footing }
@@ -188,7 +154,7 @@ pub fn Watch.resumed(self, now: Quantity) -> Watch {
   watch
 }
 
-fn Watch.hop_from(self, now: Quantity) -> Hop {
+fn Watch.hop_from(self, now: Snapshot) -> Hop {
   // It isn't over until the quantity is coming back at least as fast as it left.
   claim not result.speed < -@across(now.first_slope())
 
@@ -226,70 +192,6 @@ pub fn Watch.distance_past(self, value: F64) -> F64 { @across(value - @level) }
 // Like `distance_past`, but either way counts for a quantity that's on neither side.
 pub fn Watch.distance_out(self, value: F64) -> F64 {
   if @side == :neither { (value - @level).abs() } else { @distance_past(value) }
-}
-
-fn side_of(value: F64, level: F64 = 0.0) -> Side {
-  claim (result == :above) == (value > level) and (result == :below) == (value < level)
-
-  if value > level { :above } else if value < level { :below } else { :neither }
-}
-
-pub fn Quantity.is_clear_of_zero(self) -> Bool {
-  claim if @slack >= 0.0 { result == (@value > @slack or @value < -@slack) }
-
-  @value.abs() > @slack
-}
-
-// Whether it has as good as stopped, at zero or near it.
-pub fn Quantity.is_lying(self) -> Bool {
-  @value.abs() <= near_zero * @slack and @slope.abs() * creep_time <= @slack
-}
-
-fn Quantity.is_rebounding(self) -> Bool {
-  @heading(@launch) != :neither and @heading(@launch) == @heading(@slope)
-}
-
-// The longest that a hop which starts at this slope can last, if it never gets clear of zero.
-pub fn Quantity.longest_hop(self, slope: F64) -> F64 { 4.0 * @slack / slope.abs() }
-
-// The slope with which it left zero, or is leaving.
-fn Quantity.first_slope(self) -> F64 {
-  if @heading(@launch) == :neither { @slope } else { @launch }
-}
-
-// Which way a slope takes the quantity. One that rounding can account for takes it neither way.
-pub fn Quantity.heading(self, slope: F64) -> Side {
-  claim if @slope_blur >= 0.0 {
-    (result == :above) == (slope > @slope_blur) and (result == :below) == (slope < -@slope_blur)
-  }
-
-  if slope.abs() > @slope_blur { side_of(slope) } else { :neither }
-}
-
-fn Quantity.is_leaving(self, side: Side) -> Bool {
-  claim if result and @slack >= 0.0 { side != :neither and side_of(-@slope) == side }
-  claim if 0.0 <= @slack <= 1e-9 and 2e-6 <= @slope.abs() <= 1e50 {
-    result == (side_of(-@slope) == side)
-  }
-
-  // However slowly it crossed, it hasn't stopped if it has lost no speed.
-  claim if side == :above and @slope <= @entry < 0.0 { result }
-  claim if side == :below and @slope >= @entry > 0.0 { result }
-
-  has_kept_on = side_of(@slope) == side_of(@entry) and @slope.abs() >= kept_share * @entry.abs()
-  match side {
-    :above => @slope * creep_time < -@slack or (has_kept_on and @slope < 0.0)
-    :below => @slope * creep_time > @slack or (has_kept_on and @slope > 0.0)
-    :neither => false
-  }
-}
-
-// Whether this change of slope stopped it or turned it back, from the way that it's heading now.
-pub fn Quantity.is_turn(self, before: F64, after: F64) -> Bool {
-  way = @heading(@slope)
-  way != :neither
-    and @heading(before) == way
-    and not Quantity { ..self, slope: after, entry: before }.is_leaving(side_of(-before))
 }
 
 // Counts a value as on this side, even if it's a little past zero.
@@ -416,7 +318,7 @@ fn Watch.onward(self, crossed_at: F64) -> Side {
 }
 
 // The watch after a crossing that no reset had a bearing on.
-pub fn Watch.passed(self, now: Quantity) -> Watch {
+pub fn Watch.passed(self, now: Snapshot) -> Watch {
   // It has changed sides, so the same crossing can't count twice.
   claim if @side != :neither { result.side != @side and result.side != :neither }
   claim now.value.is_nan() or not result.has_crossed(now.value)
@@ -429,7 +331,7 @@ pub fn Watch.passed(self, now: Quantity) -> Watch {
 }
 
 // The watch after resets that have left the quantity lying at zero, on whichever side.
-pub fn Watch.settled(self, now: Quantity) -> Watch {
+pub fn Watch.settled(self, now: Snapshot) -> Watch {
   claim result.side == @side and (now.value.is_nan() or not result.has_crossed(now.value))
   claim result.catches_beyond(now.value)
 
@@ -437,7 +339,7 @@ pub fn Watch.settled(self, now: Quantity) -> Watch {
 }
 
 // The watch after a crossing at the value `crossed_at`, where resets acted on the quantity.
-pub fn Watch.after_resets(self, crossed_at: F64, now: Quantity) -> Watch {
+pub fn Watch.after_resets(self, crossed_at: F64, now: Snapshot) -> Watch {
   claim now.value.is_nan() or not result.has_crossed(now.value)
   claim result.catches_beyond(now.value) and result.footing == @footing
   claim if now.is_clear_of_zero() { result.is_plain(now.value) }
@@ -446,22 +348,24 @@ pub fn Watch.after_resets(self, crossed_at: F64, now: Quantity) -> Watch {
   claim if now.is_at_zero() and @across(now.slope) <= 0.0 { result.side == @side }
 
   // So is one that a tied event has sent into the ground again.
-  claim if now.is_at_zero() and now.is_sent_in { result.side == @side }
+  claim if now.is_at_zero() and now.origin.is_sent_in { result.side == @side }
 
   // One that carries on has crossed for good.
-  spec carries_on = now.is_leaving(@side) and not now.is_sent_in
+  spec carries_on = now.is_leaving(@side) and not now.origin.is_sent_in
   claim if now.is_at_zero() and now.value == crossed_at and carries_on { result.side != @side }
 
   if now.is_clear_of_zero() { return Watch { side: side_of(now.value), footing: @footing } }
   is_put_back = now.value != crossed_at and side_of(now.value) == @side
-  is_turned_back = is_put_back or now.is_sent_in or not now.is_leaving(@side)
+  is_turned_back = is_put_back or now.origin.is_sent_in or not now.is_leaving(@side)
   held(if is_turned_back { @side } else { @onward(crossed_at) }, now.value, @footing).resumed(now)
 }
 
 // After resets that leave a ball on the ground, and either not falling or sent back into it, any
 // depth is another landing.
-pub proof fn a_bounced_ball_cannot_sink(watch: Watch, crossed_at: F64, now: Quantity, height: F64) {
-  require watch.is_armed(:falls), now.value.abs() <= now.slack, now.slope >= 0.0 or now.is_sent_in
+pub proof fn a_bounced_ball_cannot_sink(watch: Watch, crossed_at: F64, now: Snapshot, height: F64) {
+  require watch.is_armed(:falls),
+    now.value.abs() <= now.slack,
+    now.slope >= 0.0 or now.origin.is_sent_in
   require height < 0.0, height < now.value
 
   spec after = watch.after_resets(crossed_at, now)
@@ -469,7 +373,7 @@ pub proof fn a_bounced_ball_cannot_sink(watch: Watch, crossed_at: F64, now: Quan
 }
 
 // A quantity that has fallen through zero crosses no more as it falls on, and has to rise first.
-pub proof fn a_fall_counts_once(watch: Watch, now: Quantity, later: F64) {
+pub proof fn a_fall_counts_once(watch: Watch, now: Snapshot, later: F64) {
   require watch.is_armed(:falls), later <= now.value
 
   spec after = watch.passed(now)
@@ -477,17 +381,17 @@ pub proof fn a_fall_counts_once(watch: Watch, now: Quantity, later: F64) {
 }
 
 // A ball that's put on the ground lands as soon as it sinks, and not while it stays or rises.
-pub proof fn a_placed_ball_cannot_sink(now: Quantity, has_goto: Bool, height: F64) {
-  require now.value.abs() <= now.slack
+pub proof fn a_placed_ball_cannot_sink(now: Snapshot, has_goto: Bool, height: F64) {
+  require now.value.abs() <= now.slack, now.origin.is_placed
 
-  spec watch = Watch(:falls, now, has_goto, is_placed: true)
+  spec watch = Watch(:falls, now, has_goto)
   claim watch.is_armed(:falls)
   claim if height < 0.0 and height < now.value { watch.has_crossed(height) }
   claim if height >= now.value { not watch.has_crossed(height) }
 }
 
 // A quantity that's caught has crossed without moving, whichever way its event waits for.
-pub proof fn a_caught_ball_fires_at_once(direction: Direction, now: Quantity) {
+pub proof fn a_caught_ball_fires_at_once(direction: Direction, now: Snapshot) {
   spec watch = Watch.caught(direction, now.value)
   claim watch.is_armed(direction) and watch.has_crossed_at(now.time, now.value, () => now.slope)
 }

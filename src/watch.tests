@@ -1,5 +1,5 @@
-fn at(value: F64, slope: F64) -> Quantity {
-  Quantity { time: 0.0, value, slope, slack: 1e-9, blur: 0.0, slope_blur: 0.0 }
+fn at(value: F64, slope: F64) -> Snapshot {
+  Snapshot { time: 0.0, value, slope, slack: 1e-9, blur: 0.0, slope_blur: 0.0 }
 }
 
 fn Watch.fires(self, direction: Direction, value: F64) -> Bool {
