@@ -177,7 +177,7 @@ pub fn has_left(machine: Machine, watches: [Watch], event: Size, step: Step) -> 
 
   // The search reads the whole step, so it has to have left by the start if that would mislead. One
   // with no side would take its jitter's, and a rough step from a standstill wavers about zero.
-  is_still = machine.reading(probe.formula, machine.course(machine.point)).slope == 0.0
+  is_still = machine.slope_at(probe.formula, machine.point) == 0.0
   would_mislead = (is_stuck and watches[event].side == :neither) or (step.is_rough and is_still)
   not would_mislead or probe.has_left_by(machine.point, step)
 }

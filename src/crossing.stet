@@ -63,7 +63,7 @@ fn Scan.value(self, event: Size, point: Point) -> F64 {
 }
 
 fn Scan.slope(self, event: Size, point: Point) -> F64 {
-  @machine.reading(@machine.active().events[event].formula, @machine.course(point)).slope
+  @machine.slope_at(@machine.active().events[event].formula, point)
 }
 
 fn Scan.has_crossed(self, event: Size, point: Point) -> Bool {

@@ -6,6 +6,19 @@ import ./tables { Miss, Table }
 // A time, and the value of each state variable then.
 pub data Point { time: F64, state: List<F64> }
 
+pub type Variable = time | state(Size)
+
+pub fn Point.value_of(self, variable: Variable) -> F64 {
+  if variable is :state(at) { @state[at] } else { @time }
+}
+
+// This point, with one variable moved by an amount.
+pub fn Point.nudged(self, variable: Variable, amount: F64) -> Point {
+  var point = copy self
+  if variable is :state(at) { point.state[at] += amount } else { point.time += amount }
+  point
+}
+
 // Formulas that don't vary are read here.
 pub const no_point = Point { time: 0.0, state: [] }
 
@@ -36,6 +49,14 @@ pub type Formula { pub readonly nodes: List<Node> }
 pub fn Node.table(self) -> Size? {
   match self {
     :table_value(table, _) | :table_slope(table, _) | :grid_value(table, _, _) => table
+    else => none
+  }
+}
+
+pub fn Node.variable(self) -> Variable? {
+  match self {
+    :time => Variable.time
+    :state(at) => Variable.state(at)
     else => none
   }
 }

@@ -5,7 +5,7 @@
 // and it can't cross until its value or its slope is more than those errors could account for.
 import ./bounds
 import ./crossing { finest_division }
-import ./formula { Formula, Point }
+import ./formula { Formula, Point, Variable }
 import ./machine { Machine, last_bits_of }
 import ./model { Equation }
 import ./search
@@ -67,7 +67,8 @@ pub fn Lull.new(machine: Machine, formula: Formula, earlier: Point) -> Lull {
 // How far an error in a state variable that this rate reads could carry its own in one step.
 fn carried_by(error: F64, state: Size, machine: Machine, rate: Equation, step: Step) -> F64 {
   if error == 0.0 { return 0.0 }
-  step.length * effect_of(error, state, step.end, at => rate.formula.value(machine.givens, at))
+  on_rate = effect_of(error, :state(state), step.end, at => rate.formula.value(machine.givens, at))
+  step.length * on_rate
 }
 
 fn Lull.add_errors(edit self, machine: Machine, step: Step) {
@@ -102,7 +103,7 @@ pub fn Lull.begin_step(
   if is_still and not watch.has_crossed(machine.value(@formula)) { return F64.infinity() }
 
   @add_errors(machine, step)
-  gauge = Gauge { lull: self, machine, watch, step, slack: machine.slack(@formula) }
+  gauge = Gauge { lull: self, machine, watch, step, slack: machine.state_slack(@formula) }
   step.at(gauge.departure(resolution) else return F64.infinity()).time
 }
 
@@ -146,9 +147,10 @@ fn Lull.is_beyond(
 
 // How much these errors, and the last bits of the time and the state, could change a reading.
 fn Lull.doubt(self, point: Point, error_in: fn(Size) -> F64, reading: fn(Point) -> F64) -> F64 {
-  var total = effect_of(last_bits_of(point.time), none, point, reading)
+  var total = effect_of(last_bits_of(point.time), :time, point, reading)
   for state, _ in @errors {
-    total += effect_of(error_in(state) + last_bits_of(point.state[state]), state, point, reading)
+    error = error_in(state) + last_bits_of(point.state[state])
+    total += effect_of(error, :state(state), point, reading)
   }
 
   total
@@ -198,32 +200,30 @@ fn Gauge.is_across(self, fraction: F64) -> Bool {
   })
 }
 
-fn Gauge.slope(self, point: Point) -> F64 {
-  @machine.reading(@lull.formula, @machine.course(point)).slope
-}
-
 fn Gauge.is_heading_across(self, fraction: F64) -> Bool {
   point = @step.at(fraction)
-  speed = @watch.across(@slope(point))
+  speed = @watch.across(@machine.slope_at(@lull.formula, point))
   if not speed > 0.0 { return false }
   rounding = slope.rounding_in_slope(@lull.formula, @machine.givens, point, state => {
     rate = @machine.active().rates.first_where(rate => rate.state == state) else return 0.0
     @machine.rate_rounding(rate.formula, point)
   })
 
-  doubt = @lull.doubt(point, state => @lull.errors[state].at(fraction), at => @slope(at))
+  doubt = @lull.doubt(
+    point,
+    state => @lull.errors[state].at(fraction),
+    at => @machine.slope_at(@lull.formula, at),
+  )
   speed > rounding + doubt
 }
 
-// How much an error in a state variable, or else in the time, could change a reading. A side on
-// which it has no value doesn't count.
-fn effect_of(error: F64, state: Size?, point: Point, reading: fn(Point) -> F64) -> F64 {
+// How much an error in a variable could change a reading. A side on which it has no value doesn't
+// count.
+fn effect_of(error: F64, variable: Variable, point: Point, reading: fn(Point) -> F64) -> F64 {
   exact = reading(point)
   var widest = 0.0
   for amount in [-error, error] {
-    var nudged = copy point
-    if state is some(at) { nudged.state[at] += amount } else { nudged.time += amount }
-    widest = widest.max_ignoring_nan((reading(nudged) - exact).abs())
+    widest = widest.max_ignoring_nan((reading(point.nudged(variable, amount)) - exact).abs())
   }
 
   widest

@@ -58,38 +58,58 @@ pub fn Machine.reading(self, formula: Formula, course: Course) -> Reading {
   slope.reading(formula, @givens, course.point, course.rates)
 }
 
+// How fast a formula would be changing at this point, in the active mode.
+pub fn Machine.slope_at(self, formula: Formula, point: Point) -> F64 {
+  slope.reading(formula, @givens, point, @rates(point)).slope
+}
+
 pub fn Machine.snapshot(self, formula: Formula) -> Snapshot {
   rates = @rates(@point)
   now = slope.reading(formula, @givens, @point, rates)
+  (sensitivities, rounding) = (@sensitivities(formula), slope.rounding(formula, @givens, @point))
   drift = now.slope.abs() * @time_rounding()
-  var slack = if drift.is_finite() { drift } else { 0.0 }, blur = 0.0, slope_blur = 0.0
-  for (state, sensitivity) in @sensitivities(formula) {
-    slack += sensitivity * @allowance(state)
-    blur += sensitivity * @last_bits(state)
-    rate = @active().rates.first_where(rate => rate.state == state) else continue
-    slope_blur += sensitivity * @blur(rate.formula).max_ignoring_nan(last_bits_of(rates[state]))
+  slack = @slack_from(sensitivities, of_time: if drift.is_finite() { drift } else { 0.0 })
+  Snapshot {
+    time: @point.time,
+    value: now.value,
+    slope: now.slope,
+    slack: max(slack, roundings_allowed * rounding),
+    blur: @blur_from(sensitivities, rounding),
+    slope_blur: @slope_blur_from(sensitivities, rates),
   }
-
-  rounding = slope.rounding(formula, @givens, @point)
-  slack = max(slack, roundings_allowed * rounding)
-  blur = max(blur, rounding)
-  Snapshot { time: @point.time, value: now.value, slope: now.slope, slack, blur, slope_blur }
 }
 
-// The rounding error in a formula's value. This costs much less than the whole `quantity`.
+// The rounding error in a formula's value. This costs much less than the whole snapshot.
 pub fn Machine.blur(self, formula: Formula) -> F64 {
-  of_state = @sensitivities(formula).sum(((state, sensitivity)) => sensitivity * @last_bits(state))
-  max(of_state, slope.rounding(formula, @givens, @point))
+  @blur_from(@sensitivities(formula), slope.rounding(formula, @givens, @point))
+}
+
+// The part of a quantity's slack that comes from the state. A snapshot's slack also allows for
+// rounding in the time, and in the formula's own operations.
+pub fn Machine.state_slack(self, formula: Formula) -> F64 {
+  @slack_from(@sensitivities(formula), of_time: 0.0)
+}
+
+fn Machine.blur_from(self, sensitivities: [Sensitivity], own_rounding: F64) -> F64 {
+  max(sensitivities.sum(to => to.ratio * @last_bits(to.state)), own_rounding)
+}
+
+fn Machine.slack_from(self, sensitivities: [Sensitivity], of_time: F64) -> F64 {
+  var slack = of_time
+  for to in sensitivities { slack += to.ratio * @allowance(to.state) }
+  slack
+}
+
+fn Machine.slope_blur_from(self, sensitivities: [Sensitivity], rates: [F64]) -> F64 {
+  sensitivities.sum(to => {
+    rate = @active().rates.first_where(rate => rate.state == to.state) else return 0.0
+    to.ratio * @blur(rate.formula).max_ignoring_nan(last_bits_of(rates[to.state]))
+  })
 }
 
 // The rounding error in a rate, even if the state is exact.
 pub fn Machine.rate_rounding(self, rate: Formula, point: Point) -> F64 {
   slope.rounding(rate, @givens, point).max_ignoring_nan(last_bits_of(rate.value(@givens, point)))
-}
-
-// The part of a quantity's slack that comes from the state.
-pub fn Machine.slack(self, formula: Formula) -> F64 {
-  @sensitivities(formula).sum(((state, sensitivity)) => sensitivity * @allowance(state))
 }
 
 // These are generous allowances for the rounding in a state variable.
@@ -109,18 +129,20 @@ pub fn Machine.time_rounding(self) -> F64 { rounding_of(@point.time) }
 pub fn last_bits_of(value: F64) -> F64 { 4.0 * F64.epsilon() * value.abs() }
 fn Machine.last_bits(self, state: Size) -> F64 { last_bits_of(@point.state[state]) }
 
-// Each state variable that a formula reads, and how many times as much as it the formula changes.
-fn Machine.sensitivities(self, formula: Formula) -> List<(Size, F64)> {
+// A formula changes `ratio` times as much as this state variable, which it reads.
+type Sensitivity { state: Size, ratio: F64 }
+
+fn Machine.sensitivities(self, formula: Formula) -> List<Sensitivity> {
   value = @value(formula)
-  var all = List<(Size, F64)>()
+  var all = List<Sensitivity>()
   for node in formula.nodes {
     :state(state) = node else continue
 
     // The smaller of the two changes is taken, so that a jump on one side doesn't count.
     up = (formula.value(@givens, @nudged(state, 1.0)) - value).abs()
     down = (formula.value(@givens, @nudged(state, -1.0)) - value).abs()
-    sensitivity = up.min_ignoring_nan(down) / @allowance(state)
-    if sensitivity.is_finite() { all.push((state, sensitivity)) }
+    ratio = up.min_ignoring_nan(down) / @allowance(state)
+    if ratio.is_finite() { all.push(Sensitivity { state, ratio }) }
   }
 
   all
@@ -152,9 +174,7 @@ pub fn Machine.only_side(self, formula: Formula) -> Side {
 
 // The present point, with one state variable moved by this many times its allowance.
 pub fn Machine.nudged(self, state: Size, allowances: F64) -> Point {
-  var point = copy @point
-  point.state[state] += allowances * @allowance(state)
-  point
+  @point.nudged(:state(state), allowances * @allowance(state))
 }
 
 pub fn Machine.move_to(edit self, take point: Point) {

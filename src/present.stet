@@ -85,11 +85,9 @@ fn Trial.value(self, point: Point) -> F64 { @formula.value(@machine.givens, poin
 fn Trial.around(self, point: Point) -> List<Nudged> {
   var all = List<Nudged>()
   for node in @formula.nodes {
-    if node is not :time | :state(_) { continue }
+    variable = node.variable() else continue
     for amount in [-nudge, nudge] {
-      var nudged = copy point
-      edit variable = if node is :state(state) { nudged.state[state] } else { nudged.time }
-      variable += amount * allowance_for(variable)
+      nudged = point.nudged(variable, amount * allowance_for(point.value_of(variable)))
       value = @value(nudged)
       if value.abs() > @now.slack {
         all.push(Nudged { point: nudged, is_past: value.sign() == @now.slope.sign() })

@@ -471,7 +471,7 @@ fn Run.propose_step(edit self) -> Approach {
 fn Run.look_for_true_zeros(edit self) {
   for at, watch in @watches {
     depth = watch.sunk_by() else continue
-    speed = -watch.across(@machine.snapshot(@machine.active().events[at].formula).slope)
+    speed = -watch.across(@machine.slope_at(@machine.active().events[at].formula, @machine.point))
     if speed > 0.0 { @stepper.shorten_to(2.0 * depth / speed) }
   }
 }
