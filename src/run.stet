@@ -4,12 +4,12 @@ import ./arrival { Approach }
 import ./crossing
 import ./diagnosis { Diagnosis }
 import ./formula { Formula, Givens, Point }
+import ./history { History }
 import ./lull { Lull }
 import ./machine { Course, Machine, last_bits_of }
 import ./model { Event, Model }
+import ./origins { Inquiry }
 import ./pace { Pace }
-import ./present { Present }
-import ./snapshot { Origin, Snapshot }
 import ./stepper { Breakdown, Step, Stepper }
 import ./stretches
 import ./tables { Miss }
@@ -39,36 +39,17 @@ pub data Outcome { ending: Ending, mode: Size, point: Point }
 // `dwindled` is how many stays in a row have shrunk in that way.
 type Paces { overall: Pace, in_mode: Pace, elsewhere: Pace, dwindled: Size = 0 }
 
-// What one firing did to the motion, by its resets and by the rates of the mode that it led to.
-type Jolt {
-  step: Int,  // Tied firings come after the same step.
-  mode: Size,
-  next_mode: Size,
-  event: Text,
-  formula: Formula,
-  before: Course,
-  after: Course,
-}
-
-fn Jolt.is_of(self, mode: Size, event: Event) -> Bool { @mode == mode and @event == event.name }
-
-// A quantity that came from afar, and the slope with which it crossed zero.
-type Entry { formula: Formula, slope: F64 }
-
 type Run {
   machine: Machine,
   settings: Settings,
   stepper: Stepper,
-  outset: Course,                           // This is how the run began.
-  present: Present,                         // This has the latest resets and crossings.
+  history: History,
   mode_times: List<F64>,                    // This is the time spent so far in each mode.
   may_flip: List<Bool>,                     // This says which modes have a rate that may flip.
   reads_a_table: List<Bool>,                // This says which have a rate or a quantity that does.
   watches: List<Watch> = [],                // There's one for each event of the active mode.
   lulls: Map<Size, Lull> = Map(),           // These are for the quantities that lie at zero.
   paces: Map<(Size, Text), Paces> = Map(),  // The key is an event's mode and name.
-  jolts: List<Jolt> = [],                   // This has each event's last ones, oldest first.
-  entries: List<Entry> = [],                // These are from the crossing that ended the last step.
   step_count: Int = 0,
   stopped_by: Text? = none,
 }
@@ -84,8 +65,7 @@ pub fn simulate(model: Model, givens: Givens, settings: Settings, observe: fn(Ha
 
   machine = Machine(model, givens)
   var run = Run {
-    outset: machine.course(machine.point),
-    present: Present(machine),
+    history: History(machine),
     machine,
     settings,
     stepper: Stepper { tolerance: settings.tolerance, max_step: settings.max_step },
@@ -146,8 +126,7 @@ fn Run.look_for_lull(edit self, at: Size) {
   if @watches[at].rebound is not none or not @machine.snapshot(formula).is_lying() {
     _ = @lulls.swap_remove(at)
   } else if not @lulls.has(at) {
-    earlier = @jolts.first_where(jolt => jolt.step == @step_count)?.before.point
-    @lulls[at] = Lull(@machine, formula, earlier else @machine.point)
+    @lulls[at] = Lull(@machine, formula, @history.step_end().point)
   }
 }
 
@@ -176,8 +155,8 @@ fn Run.end_hush(edit self, fraction: F64) {
 }
 
 fn Run.first_watch(self, event: Event) -> Watch {
-  now = @traced(event)
-  if now.is_clear_of_zero() { return Watch(event.direction, now) }
+  inquiry = Inquiry(@history, @machine, event)
+  if inquiry.now.is_clear_of_zero() { return Watch(event.direction, inquiry.now) }
   if @may_flip[@machine.mode] and arrival.is_held(@machine, event.formula) {
     return Watch.caught(event.direction, @machine.value(event.formula))
   }
@@ -187,160 +166,7 @@ fn Run.first_watch(self, event: Event) -> Watch {
   if side == :above and event.direction != :rises { return Watch.by_sign(1.0) }
   if side == :below and event.direction != :falls { return Watch.by_sign(-1.0) }
 
-  is_placed = @present.has_put(@machine, event.formula, now) or @has_stood(event.formula, now)
-  is_sent_in = now.origin.is_sent_in or @was_beaten_by_a_bounce(event.formula, now)
-  var leaving = @as_leaving(event.formula, now)
-  leaving.origin = Origin { ..leaving.origin, is_sent_in, is_placed }
-  Watch(event.direction, leaving, has_goto: event.sequel is :switch(_))
-}
-
-// Whether a quantity at zero had yet to cross when a bounce off something else changed the mode.
-// The watches are still the old mode's.
-fn Run.was_beaten_by_a_bounce(self, formula: Formula, now: Snapshot) -> Bool {
-  first = @jolts.find_where(jolt => jolt.step == @step_count) else return false
-  events = @machine.model.modes[@jolts[first].mode].events
-  at = events.find_where(event => event.formula == formula) else return false
-  then = @machine.reading(formula, @jolts[first].before)
-
-  // One that had only just left zero may be the bounce's own quantity, written another way.
-  approach = @watches[at].across(then.slope)
-  (approach > 0.0 or 0.0 < -approach * instant < then.value.abs())
-    and then.value.abs() <= now.slack
-    and not @watches[at].has_crossed(then.value)
-    and @watches[at].across(now.slope) > 0.0
-    and @jolts[first..].any(jolt => @is_bounce(jolt))
-}
-
-fn Run.is_bounce(self, jolt: Jolt) -> Bool {
-  before = @machine.reading(jolt.formula, jolt.before)
-  before.slope * @machine.reading(jolt.formula, jolt.after).slope < 0.0
-}
-
-// At a table's point, a quantity has the slope of one stretch, but may set off along the other. A
-// ball that has just landed there keeps the one that it rebounded from, and lands on the other
-// next.
-fn Run.as_leaving(self, formula: Formula, now: Snapshot) -> Snapshot {
-  if not formula.is_at_a_point(@machine.givens, @machine.point) { return now }
-  moment = now.time - @machine.time_rounding()
-  if @jolts.any(jolt => jolt.after.point.time >= moment and jolt.formula.reads_a_table()) {
-    return now
-  }
-
-  course = @machine.course(@machine.point)
-  slope = @machine.reading(formula, Course { ..course, point: course.ahead(instant) }).slope
-  if slope.is_nan() { return now }
-  launch = if now.origin.launch == 0.0 { 0.0 } else { slope }
-  Snapshot { ..now, slope, origin: Origin { ..now.origin, launch } }
-}
-
-// A mode that's left at once may last this long by rounding.
-const instant = 1e-10
-
-// Whatever has happened since this time counts as happening now.
-fn Run.moment_began(self) -> F64 { @machine.point.time - max(instant, @machine.time_rounding()) }
-
-// A quantity was standing still if it had less than this share of the speed that it has now.
-const standing_share = 1e-9
-
-// Whether a quantity stood at zero until this moment's events, and none of them saw it set off.
-fn Run.has_stood(self, formula: Formula, now: Snapshot) -> Bool {
-  moment = @moment_began()
-  first = @jolts.find_where(jolt => jolt.before.point.time > moment) else return false
-  since = @jolts[..first].last()?.after else @outset
-  since.point.time <= moment
-    and @was_standing(formula, now, since)
-    and @was_standing(formula, now, @jolts[first].before)
-    and @jolts[first..].all(jolt => {
-      not jolt.formula.shares_a_variable(formula) or @was_standing(formula, now, jolt.before)
-    })
-}
-
-fn Run.was_standing(self, formula: Formula, now: Snapshot, earlier: Course) -> Bool {
-  then = @machine.reading(formula, earlier)
-  then.value.abs() <= now.slack and then.slope.abs() <= standing_share * now.slope.abs()
-}
-
-// A quantity, and how it has just crossed, if it has.
-fn Run.as_entered(self, formula: Formula) -> Snapshot {
-  entry = @entries.first_where(known => known.formula == formula)?.slope else 0.0
-  now = @machine.snapshot(formula)
-  is_sent_in = not now.is_clear_of_zero() and @was_turned(formula, now)
-  Snapshot { ..now, origin: Origin { entry, is_sent_in } }
-}
-
-// Whether this moment's resets have turned a quantity at zero from the way that it's now heading,
-// with no crossing since. One that a new mode's rates stop for an instant is only passing through.
-fn Run.was_turned(self, formula: Formula, now: Snapshot) -> Bool {
-  moment = @moment_began()
-  last_crossing = @jolts.last_where(jolt => jolt.formula == formula)?.step else 0
-  for _, jolt in reverse @jolts {
-    if jolt.after.point.time <= moment or jolt.step < last_crossing { break }
-    if jolt.next_mode != jolt.mode { continue }
-    before = @machine.reading(formula, jolt.before)
-    after = @machine.reading(formula, jolt.after)
-    if after.value.abs() <= now.slack and now.is_turn(before.slope, after.slope) {
-      return not @has_crossed_since(jolt, formula, now)
-    }
-  }
-
-  false
-}
-
-// Whether an event has fired for a quantity at zero since this jolt's step, however it's written.
-fn Run.has_crossed_since(self, jolt: Jolt, formula: Formula, now: Snapshot) -> Bool {
-  @jolts.any(later => {
-    later.step > jolt.step
-      and present.crossed_with(@machine, formula, now, later.formula, later.before)
-  })
-}
-
-fn Run.entries_of(self, crossed: [Size]) -> List<Entry> {
-  crossed.filter(at => @watches[at].is_from_afar()).map(at => {
-    formula = @machine.active().events[at].formula
-    Entry { formula, slope: @machine.snapshot(formula).slope }
-  })
-}
-
-// An event's quantity, and how it was launched from zero. That may have been several events and
-// modes ago, so long as it has had no time to get clear.
-fn Run.traced(self, event: Event) -> Snapshot {
-  now = @as_entered(event.formula)
-  if now.is_clear_of_zero() { return now }
-  if @jolts.is_empty() {
-    return Snapshot { ..now, origin: Origin { ..now.origin, launch: now.slope } }
-  }
-
-  var value = now.value, is_overwritten = false
-  for _, jolt in reverse @jolts {
-    elapsed = @machine.point.time - jolt.after.point.time
-    before = @machine.reading(event.formula, jolt.before)
-    after = @machine.reading(event.formula, jolt.after)
-    is_same_moment = elapsed <= @machine.time_rounding()
-    has_been_clear = not is_same_moment and after.value.abs() > now.slack
-    if has_been_clear or not elapsed <= now.longest_hop(after.slope) { break }
-
-    // A mode that's left at once still lasts a rounding error. That mustn't use up a slight
-    // rebound, whether the quantity is the ball's height or its speed.
-    if now.heading(before.slope) != now.heading(after.slope) {
-      slope = if is_same_moment { after.slope } else { now.slope }
-      is_rounding = after.slope.abs() <= last_bits_of(before.slope)
-      launch = if is_rounding { 0.0 } else { after.slope }
-      return Snapshot { ..now, slope, origin: Origin { ..now.origin, launch } }
-    }
-
-    // A value from before a later reset or crossing says nothing of where the quantity is now.
-    is_current = is_same_moment and not is_overwritten and after.value.abs() <= now.slack
-    if is_current
-        and before.value * after.value < 0.0
-        and not @has_crossed_since(jolt, event.formula, now) {
-      value = after.value
-    }
-
-    if before.value != after.value { is_overwritten = true }
-    if jolt.is_of(@machine.mode, event) { break }  // An event fires once for each launch.
-  }
-
-  Snapshot { ..now, value }
+  Watch(event.direction, inquiry.as_mode_begins(@watches), has_goto: event.sequel is :switch(_))
 }
 
 fn Run.advance(edit self, observe: fn(Happening)) {
@@ -392,15 +218,13 @@ fn Run.advance(edit self, observe: fn(Happening)) {
     for at in crossed { @watches[at].footing = :stuck }
   }
 
-  @entries = @entries_of(crossed)
-  @present.forget_until(@moment_began())
   spec reached = @machine.point
   var were_carried = false
   while not crossed.is_empty() {
     // Only resets can take the run from the point where the crossing was found.
     invariant were_carried or identical(@machine.point, reached)
 
-    @present.add_crossings(@machine, @watches, crossed)
+    @history.add_crossings(@step_count, @machine, @watches, crossed)
     crossed = @handle(crossed, were_carried, observe)
     were_carried = true
   }
@@ -610,13 +434,15 @@ fn Run.handle(
           carried.push(at)
         }
       } else if new_slope.sign() != old_slope.sign() {
-        @watches[at] = @watches[at].resumed(@traced(@machine.active().events[at]))
+        @watches[at] = @watches[at].resumed(
+          Inquiry(@history, @machine, @machine.active().events[at]).after_turn()
+        )
       }
 
       // No step will start from the value that was replaced, so it's only seen here.
       if value != before[at] { @watches[at].restore_zero(before[at]) }
     } else if due.any(event => event.acts_on(formula, @machine.active())) {
-      now = @as_entered(formula)
+      now = Inquiry(@history, @machine, @machine.active().events[at]).after_crossing()
       name = @machine.active().events[at].name
       is_carried_back = were_carried
         and before[at] * value < 0.0
@@ -692,23 +518,7 @@ fn Run.fire(edit self, event: Event, observe: fn(Happening)) {
     after: @machine.point,
   }))
 
-  // An earlier firing at this same moment may be the one that turned a quantity, so it's kept.
-  moment = @machine.point.time - @machine.time_rounding()
-  @jolts.retain(earlier => {
-    not earlier.is_of(mode, event) or (earlier.after.point.time >= moment and not event.only_logs())
-  })
-
-  @present.add_resets(before.point, event)
-  after = @machine.course(@machine.point)
-  @jolts.push(Jolt {
-    step: @step_count,
-    mode,
-    next_mode: @machine.mode,
-    event: event.name,
-    formula: event.formula,
-    before,
-    after,
-  })
+  @history.add_firing(event, mode, before, @machine)
 
   // An event that only logs can't hold time back, and shouldn't be blamed for one that does.
   if not event.only_logs() { @check_pace(mode, event.name) }

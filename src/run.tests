@@ -1600,3 +1600,15 @@ test "a ball that's sent back into the ground lands once, however its height is 
     """
   expect drop_ball(0.0, 0.0, 0.0, events).log() == "turn@1 back@1 land@1"
 }
+
+test "a ball is still where it was put, though that event fires again within the moment" {
+  story = play(`
+    state y = 5; state drop = 5 + 1e-12; state due = 1
+    mode a {
+      event put when t - due rises { y := y - drop; drop := 0; due := due + 1e-11 }
+      event go when t - 1 - 1.5e-11 rises { goto b }
+    }
+    mode b { y' = -1; event land when y falls }
+    `)
+  expect story.log() == "put@1 put@1 go@1 land@1"
+}

@@ -9,7 +9,7 @@ pub fn side_of(value: F64, level: F64 = 0.0) -> Side {
   if value > level { :above } else if value < level { :below } else { :neither }
 }
 
-// `Machine.snapshot` measures all of this but the origin, which only the run's history can tell.
+// `Machine.snapshot` measures all of this but the origin, which origins.stet fills in.
 pub data Snapshot {
   time: F64,
   value: F64,
