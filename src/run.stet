@@ -9,7 +9,7 @@ import ./lull { Lull }
 import ./machine { Course, Machine, last_bits_of }
 import ./model { Event, Model }
 import ./origins { Inquiry }
-import ./pace { Pace }
+import ./pace { Paces }
 import ./stepper { Breakdown, Step, Stepper }
 import ./stretches
 import ./tables { Miss }
@@ -34,22 +34,16 @@ pub data Firing { name: Text, mode: Size, next_mode: Size, before: Point, after:
 pub type Ending = stopped(event: Text) | time_up | diagnosed(Diagnosis)
 pub data Outcome { ending: Ending, mode: Size, point: Point }
 
-// An event's pace by the run's time, and by the time spent in its own mode and elsewhere. Those two
-// notice hops that shrink to nothing while each bounce between them takes a fixed time.
-// `dwindled` is how many stays in a row have shrunk in that way.
-type Paces { overall: Pace, in_mode: Pace, elsewhere: Pace, dwindled: Size = 0 }
-
 type Run {
   machine: Machine,
   settings: Settings,
   stepper: Stepper,
   history: History,
-  mode_times: List<F64>,                    // This is the time spent so far in each mode.
-  may_flip: List<Bool>,                     // This says which modes have a rate that may flip.
-  reads_a_table: List<Bool>,                // This says which have a rate or a quantity that does.
-  watches: List<Watch> = [],                // There's one for each event of the active mode.
-  lulls: Map<Size, Lull> = Map(),           // These are for the quantities that lie at zero.
-  paces: Map<(Size, Text), Paces> = Map(),  // The key is an event's mode and name.
+  paces: Paces,
+  may_flip: List<Bool>,            // This says which modes have a rate that may flip.
+  reads_a_table: List<Bool>,       // This says which have a rate or a quantity that does.
+  watches: List<Watch> = [],       // There's one for each event of the active mode.
+  lulls: Map<Size, Lull> = Map(),  // These are for the quantities that lie at zero.
   step_count: Int = 0,
   stopped_by: Text? = none,
 }
@@ -69,7 +63,7 @@ pub fn simulate(model: Model, givens: Givens, settings: Settings, observe: fn(Ha
     machine,
     settings,
     stepper: Stepper { tolerance: settings.tolerance, max_step: settings.max_step },
-    mode_times: List.filled(model.modes.size, 0.0),
+    paces: Paces(model.modes.size),
     may_flip: model.modes.map(mode => mode.rates.any(rate => rate.formula.may_flip())),
     reads_a_table: model.modes.map(mode => mode.reads_a_table()),
   }
@@ -210,7 +204,7 @@ fn Run.advance(edit self, observe: fn(Happening)) {
   fraction = found?.fraction else 1.0
   @end_hush(fraction)
   @machine.move_to(found?.point else step.end)
-  @mode_times[@machine.mode] += @machine.point.time - step.start_time
+  @paces.spend(@machine.mode, @machine.point.time - step.start_time)
   observe(:moved(Motion { mode: @machine.mode, step, fraction, end_time: @machine.point.time }))
 
   var crossed: List<Size> = found?.events else []
@@ -500,7 +494,14 @@ fn Run.fire(edit self, event: Event, observe: fn(Happening)) {
   claim identical(@machine.point.time, old @machine.point.time)
   claim if succeeds and event.sequel == :stop { @stopped_by == event.name }
   claim if succeeds and (event.sequel != :stay or event.resets.size > 0) {
-    Run.check_pace(_, old @machine.mode, event.name) returned _
+    Paces.check(_, old @machine.mode, event.name, _, _) returned _
+  }
+
+  claim before Paces.check(paces, _, _, time, resolution) {
+    identical(
+      (paces, time, resolution),
+      (old @paces, old @machine.point.time, old @settings.resolution),
+    )
   }
 
   (mode, before) = (@machine.mode, @machine.course(@machine.point))
@@ -521,77 +522,14 @@ fn Run.fire(edit self, event: Event, observe: fn(Happening)) {
   @history.add_firing(event, mode, before, @machine)
 
   // An event that only logs can't hold time back, and shouldn't be blamed for one that does.
-  if not event.only_logs() { @check_pace(mode, event.name) }
+  if not event.only_logs() {
+    @paces.check(mode, event.name, @machine.point.time, @settings.resolution)
+  }
+
   @stepper.restart()
   match event.sequel {
     :stay => {}
     :switch(_) => @start_watching()
     :stop => @stopped_by = event.name
-  }
-}
-
-// A firing at this time would make ten gaps in a row below the resolution.
-spec fn ends_streak(so_far: Pace, time: F64, resolution: F64) -> Bool {
-  so_far.streak >= 9 and time - so_far.last_time < resolution
-}
-
-fn Run.check_pace(edit self, mode: Size, event: Text) {
-  spec so_far = (old @paces).get((mode, event))
-  spec is_tenth_gap = so_far is some(known)
-    and ends_streak(known.overall, old @machine.point.time, old @settings.resolution)
-  spec is_tenth_stay = so_far is some(known)
-    and (old @mode_times).get(mode) is some(spent)
-    and ends_streak(known.in_mode, spent, old @settings.resolution)
-
-  claim if is_tenth_gap { fails :endless(_, _) }
-  claim if fails { is_tenth_gap or is_tenth_stay }
-
-  // Each firing is counted, and for its own event only.
-  claim if succeeds {
-    @paces.get((mode, event)) is some(now)
-      and identical(now.overall.last_time, @machine.point.time)
-      and now.overall.streak
-        == if so_far is some(known)
-            and @machine.point.time - known.overall.last_time < @settings.resolution {
-              known.overall.streak + 1
-            } else {
-              0
-            }
-  }
-
-  claim every key, other in old @paces {
-    key == (mode, event) or (@paces.get(key) is some(now) and identical(now, other))
-  }
-
-  (time, mode_time) = (@machine.point.time, @mode_times[mode])
-  edit paces = @paces.get((mode, event)) else {
-    @paces[(mode, event)] = Paces {
-      overall: Pace(time),
-      in_mode: Pace(mode_time),
-      elsewhere: Pace(time - mode_time),
-    }
-
-    return
-  }
-
-  paces.overall.record(time, @settings.resolution)
-  if paces.overall.is_endless() { fail Diagnosis.endless(event, paces.overall.trend) }
-
-  // A mode may be brief by design, so its stays count only if they keep dwindling. And if the rest
-  // of the bounce is shrinking too, the overall pace will tell.
-  paces.in_mode.record(mode_time, @settings.resolution)
-  paces.elsewhere.record(time - mode_time, @settings.resolution)
-  paces.dwindled = if paces.in_mode.is_dwindling_beside(paces.elsewhere) {
-    paces.dwindled + 1
-  } else {
-    0
-  }
-
-  if paces.overall.streak == 0
-      and paces.dwindled >= pace.endless_streak
-      and paces.in_mode.is_endless()
-      and paces.in_mode.trend is some(trend)
-      and not paces.elsewhere.is_shrinking_like(trend.ratio) {
-    fail Diagnosis.dwindling(event, trend.ratio)
   }
 }
