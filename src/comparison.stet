@@ -2,7 +2,8 @@
 import ./formula { Givens }
 import ./model { Measure, Model, Peak }
 import ./peaks
-import ./run { Ending, Firing, Outcome, Settings }
+import ./run { Ending, Firing, Outcome }
+import ./settings { Settings }
 import ./sheet { Column, Format, Sheet }
 
 // One design's run. It has a value for each measure, or none if the moment never came.

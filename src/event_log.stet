@@ -1,7 +1,8 @@
 // The event log: when each event fired, the state just before it, and what it changed.
 import ./formula { Givens }
 import ./model { Model }
-import ./run { Firing, Outcome, Settings }
+import ./run { Firing, Outcome }
+import ./settings { Settings }
 import ./sheet { Format, Sheet }
 
 pub fn write(

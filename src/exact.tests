@@ -4,7 +4,8 @@ import random
 import ./drawn { Rule, Sketch, Stage, Variable }
 import ./formula { Givens }
 import ./parser
-import ./run { Firing, Settings }
+import ./run { Firing }
+import ./settings { Settings }
 
 const until = 10.0
 

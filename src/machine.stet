@@ -10,6 +10,8 @@ pub type Machine {
   pub readonly givens: Givens,
   pub readonly mode: Size,
   pub readonly point: Point,
+  flipping_modes: List<Bool>,  // These two are asked for at every step, so they're worked out once.
+  table_modes: List<Bool>,
 }
   // Exactly one of the model's modes is active.
   claim @mode < @model.modes.size
@@ -20,10 +22,23 @@ pub fn Machine.new(model: Model, givens: Givens) -> Machine {
 
   state =
     model.states.map(definition => definition.formula.fixed_value(givens.parameters, givens.tables))
-  Machine { model, givens, mode: 0, point: Point { time: 0.0, state } }
+  Machine {
+    model,
+    givens,
+    mode: 0,
+    point: Point { time: 0.0, state },
+    flipping_modes: model.modes.map(mode => mode.rates.any(rate => rate.formula.may_flip())),
+    table_modes: model.modes.map(mode => mode.reads_a_table()),
+  }
 }
 
 pub fn Machine.active(self) -> read Mode { @model.modes[@mode] }
+
+// Whether the active mode has a rate that may flip.
+pub fn Machine.may_flip(self) -> Bool { @flipping_modes[@mode] }
+
+// Whether it has a rate or a quantity that reads a table.
+pub fn Machine.reads_a_table(self) -> Bool { @table_modes[@mode] }
 
 // Each state variable's rate in the active mode.
 pub fn Machine.rates(self, point: Point) -> List<F64> {

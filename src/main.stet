@@ -8,7 +8,8 @@ import ./event_log
 import ./formula { Givens }
 import ./model { Design, Model }
 import ./parser { Unreadable }
-import ./run { Outcome, Settings }
+import ./run { Outcome }
+import ./settings { Settings }
 import ./sheet { Format }
 import ./table_file { BadRow }
 import ./tokens { Mistake }

@@ -2,7 +2,7 @@
 import ./comparison
 import ./designs
 import ./parser
-import ./run { Settings }
+import ./settings { Settings }
 
 fn measured(source: Str, method: Str, settings: Settings = Settings { until: 3.0 }) -> F64? {
   model = parser.parse("{source}\nmeasure m = {method}", name => name.replace(" ", "\n"))

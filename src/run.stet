@@ -10,18 +10,12 @@ import ./machine { Course, Machine, last_bits_of }
 import ./model { Event, Model }
 import ./origins { Inquiry }
 import ./pace { Paces }
+import ./planner
+import ./settings { Settings }
 import ./stepper { Breakdown, Step, Stepper }
 import ./stretches
 import ./tables { Miss }
 import ./watch { Watch }
-
-pub data Settings {
-  until: F64 = 60.0,
-  tolerance: F64 = 1e-9,
-  max_step: F64 = 0.1,
-  resolution: F64 = 1e-5,
-  step_limit: Int = 1_000_000,
-}
 
 // What a run reports as it goes, in order of time.
 pub type Happening = moved(Motion) | fired(Firing)
@@ -40,8 +34,6 @@ type Run {
   stepper: Stepper,
   history: History,
   paces: Paces,
-  may_flip: List<Bool>,            // This says which modes have a rate that may flip.
-  reads_a_table: List<Bool>,       // This says which have a rate or a quantity that does.
   watches: List<Watch> = [],       // There's one for each event of the active mode.
   lulls: Map<Size, Lull> = Map(),  // These are for the quantities that lie at zero.
   step_count: Int = 0,
@@ -64,8 +56,6 @@ pub fn simulate(model: Model, givens: Givens, settings: Settings, observe: fn(Ha
     settings,
     stepper: Stepper { tolerance: settings.tolerance, max_step: settings.max_step },
     paces: Paces(model.modes.size),
-    may_flip: model.modes.map(mode => mode.rates.any(rate => rate.formula.may_flip())),
-    reads_a_table: model.modes.map(mode => mode.reads_a_table()),
   }
 
   ending = run.finish(observe) catch diagnosis { Ending.diagnosed(diagnosis) }
@@ -151,7 +141,7 @@ fn Run.end_hush(edit self, fraction: F64) {
 fn Run.first_watch(self, event: Event) -> Watch {
   inquiry = Inquiry(@history, @machine, event)
   if inquiry.now.is_clear_of_zero() { return Watch(event.direction, inquiry.now) }
-  if @may_flip[@machine.mode] and arrival.is_held(@machine, event.formula) {
+  if @machine.may_flip() and arrival.is_held(@machine, event.formula) {
     return Watch.caught(event.direction, @machine.value(event.formula))
   }
 
@@ -191,7 +181,7 @@ fn Run.advance(edit self, observe: fn(Happening)) {
   }
 
   for at, value in @event_values() { @watches[at].relax(value) }
-  Approach { step, is_arrival } = @next_step()
+  Approach { step, is_arrival } = planner.next_step(@machine, @watches, @settings, edit @stepper)
   for at in 0..@watches.size {
     if @watches[at].footing is :resting | :stuck
         and arrival.has_left(@machine, @watches, at, step) {
@@ -222,120 +212,6 @@ fn Run.advance(edit self, observe: fn(Happening)) {
     crossed = @handle(crossed, were_carried, observe)
     were_carried = true
   }
-}
-
-fn Run.next_step(edit self) -> Approach {
-  if @watches.any(watch => watch.footing == :caught) {
-    return Approach { step: stepper.empty_step(@machine.point) }
-  }
-
-  is_stuck = @watches.any(watch => watch.footing == :stuck)
-  @stepper.tolerance = if is_stuck {
-    min(@settings.tolerance, stepper.flip_tolerance)
-  } else {
-    @settings.tolerance
-  }
-
-  @stepper.may_flip = @may_flip[@machine.mode]
-  @look_for_true_zeros()
-  if @reads_a_table[@machine.mode] { @step_along_tables() } else { @propose_step() }
-}
-
-// Shortens the step until it passes over no part of a table. A straight one covers the last sliver.
-fn Run.step_along_tables(edit self) -> Approach {
-  var approach = @propose_step()
-  while not approach.is_arrival
-      and stretches.shorter_length(@machine, approach.step, @settings.resolution) is some(length) {
-    if approach.step.is_sliver() and @straight_step() is some(last) {
-      approach.step = last
-      break
-    }
-
-    @stepper.max_step = length
-    approach = @propose_step()
-  }
-
-  @stepper.max_step = @settings.max_step
-  stretches.unstall(@machine, edit approach.step)
-  approach
-}
-
-fn Run.straight_step(self) -> Step? {
-  stepper.straight_step(@machine.point, @settings.until, @machine.rates(@machine.point))
-}
-
-fn Run.propose_step(edit self) -> Approach {
-  var step = @stepper.step(
-    @machine.point,
-    @settings.until,
-    at => @machine.rates(at),
-  ) catch breakdown {
-    @step_over_edge(breakdown)
-  }
-
-  // Far from the origin, steps that close in on an edge get too short to change the state.
-  if step.is_near_edge {
-    if @step_past_rounding() is some(last) { return Approach { step: last } }
-    onward = step.onward()
-    if @machine.rates(onward).any(rate => rate.is_nan()) { step.end = onward }
-  }
-
-  if not (step.is_rough and @may_flip[@machine.mode]) { return Approach { step } }
-  arrival.approach(@machine, @watches, edit @stepper, step, @settings.until)
-}
-
-// Each hop that fits in one step lands a rounding error lower than the last. Before those add up, a
-// step is cut short to end just above the true ground, which restores it.
-fn Run.look_for_true_zeros(edit self) {
-  for at, watch in @watches {
-    depth = watch.sunk_by() else continue
-    speed = -watch.across(@machine.slope_at(@machine.active().events[at].formula, @machine.point))
-    if speed > 0.0 { @stepper.shorten_to(2.0 * depth / speed) }
-  }
-}
-
-// A rate such as `depth^1.5` has no value past the event that ends its mode, so ordinary steps
-// close in on that event and never reach it. So they do if a rate jumps there by too much for the
-// tolerance. A straight step covers the last sliver, if an event is there. It's also taken at a
-// table's edge, since a step's trials can stray over one that the run keeps within.
-fn Run.step_over_edge(self, breakdown: Breakdown) -> Step {
-  if @step_past_rounding() is some(step) { return step }
-  name = @machine.model.states[breakdown.state].name
-  is_table_edge = breakdown.tried is some(point) and @machine.is_off_table(point)
-  if @straight_step() is some(step)
-      and (is_table_edge
-        or crossing.earliest(@machine, @watches, step, @settings.resolution) is not none) {
-    return step
-  }
-
-  for rate in @machine.active().rates {
-    miss = @machine.miss(rate.formula) else continue
-    fail Diagnosis.off_table("the rate of `{@machine.model.states[rate.state].name}`", miss)
-  }
-
-  if not breakdown.is_undefined { fail Diagnosis.too_abrupt(name) }
-  fail Diagnosis.undefined_rate(name)
-}
-
-// A straight step any longer than this could be out by more than the usual tolerance.
-const longest_sliver = 1e-5
-
-// A straight step to an event whose quantity is heading for zero, and is within rounding of it.
-fn Run.step_past_rounding(self) -> Step? {
-  now = @machine.course(@machine.point)
-  for at, watch in @watches {
-    formula = @machine.active().events[at].formula
-    (reading, blur) = (@machine.reading(formula, now), @machine.blur(formula))
-    least = 2.0 * blur / watch.across(reading.slope)
-    if -watch.distance_past(reading.value) <= blur
-        and 0.0 < least <= longest_sliver
-        and stepper.straight_step(now.point, @settings.until, now.rates, least) is some(step)
-        and crossing.earliest(@machine, @watches, step, @settings.resolution) is not none {
-      return step
-    }
-  }
-
-  none
 }
 
 fn Run.is_due(self, at: Size) -> Bool {

@@ -2,7 +2,8 @@
 import random { Rng }
 import ./designs
 import ./parser
-import ./run { Firing, Outcome, Settings }
+import ./run { Firing, Outcome }
+import ./settings { Settings }
 
 type Story { firings: List<Firing>, outcome: Outcome }
 

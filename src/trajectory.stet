@@ -3,7 +3,8 @@
 import printf
 import ./formula { Givens, Point }
 import ./model { Definition, Model }
-import ./run { Outcome, Settings }
+import ./run { Outcome }
+import ./settings { Settings }
 import ./sheet { Format, Sheet }
 
 // `extras` are shown beside the state variables.
