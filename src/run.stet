@@ -1,19 +1,19 @@
 // Runs a model: takes a step, cuts it at the earliest crossing, handles that, and goes on from
 // there.
+import ./aftermath { Aftermath, Round }
 import ./arrival { Approach }
 import ./crossing
 import ./diagnosis { Diagnosis }
-import ./formula { Formula, Givens, Point }
+import ./formula { Givens, Point }
 import ./history { History }
 import ./lull { Lull }
-import ./machine { Course, Machine, last_bits_of }
+import ./machine { Machine }
 import ./model { Event, Model }
 import ./origins { Inquiry }
 import ./pace { Paces }
 import ./planner
 import ./settings { Settings }
-import ./stepper { Breakdown, Step, Stepper }
-import ./stretches
+import ./stepper { Step, Stepper }
 import ./tables { Miss }
 import ./watch { Watch }
 
@@ -86,7 +86,7 @@ fn Run.check_state(self, occasion: Str, miss_of: fn(Size) -> Miss?) {
   }
 }
 
-// The value of each of the active mode's quantities.
+// The value of each of the active mode's quantities. It fails if one has none.
 fn Run.event_values(self) -> List<F64> {
   @machine.active().events.map(event => {
     value = @machine.value(event.formula)
@@ -271,67 +271,22 @@ fn Run.handle(
 
   claim if succeeds { Run.fire_in_turn.calls.size == 1 }
 
-  // A quantity may have lost its value here. That's a fault only if these events leave it so.
-  before = @machine.active().events.map(event => @machine.value(event.formula))
-  old_course = @machine.course(@machine.point)
+  before = @machine.course(@machine.point)
 
   // Every condition is read first, so that a bounce can't make a tied landing look gentle.
   positions = @due_among(crossed)
   due = positions.map(at => @machine.active().events[at])
   if not @fire_in_turn(due, observe) { return [] }
 
-  new_course = @machine.course(@machine.point)
+  // A quantity may have lost its value here. That's a fault only if these events have left it so.
+  _ = @event_values()
+  after = @machine.course(@machine.point)
+  round = Round { crossed, were_carried, fired: due, before, after }
   var carried = List<Size>()
-  for at, value in @event_values() {
-    formula = @machine.active().events[at].formula
-    if @watches[at].footing == :caught and crossed.has(at) { @watches[at].footing = :stuck }
-    if @watches[at].footing != :free
-        and value != before[at]
-        and @machine.snapshot(formula).is_clear_of_zero() {
-      @watches[at].footing = :free
-    }
-
-    old_slope = @machine.reading(formula, old_course).slope
-    new_slope = @machine.reading(formula, new_course).slope
-    if not crossed.has(at) or before[at].is_nan() {
-      if value != before[at]
-          and @watches[at].footing != :stuck
-          and @watches[at].has_crossed(value) {
-        now = @machine.snapshot(formula)
-        if value.abs() < now.slack and now.is_lying() {
-          @watches[at] = @watches[at].settled(now)
-        } else {
-          carried.push(at)
-        }
-      } else if new_slope.sign() != old_slope.sign() {
-        @watches[at] = @watches[at].resumed(
-          Inquiry(@history, @machine, @machine.active().events[at]).after_turn()
-        )
-      }
-
-      // No step will start from the value that was replaced, so it's only seen here.
-      if value != before[at] { @watches[at].restore_zero(before[at]) }
-    } else if due.any(event => event.acts_on(formula, @machine.active())) {
-      now = Inquiry(@history, @machine, @machine.active().events[at]).after_crossing()
-      name = @machine.active().events[at].name
-      is_carried_back = were_carried
-        and before[at] * value < 0.0
-        and now.is_clear_of_zero()
-        and not due.any(event => event.name == name and event.resets_part_of(formula))
-
-      if is_carried_back {
-        @watches[at] = Watch.by_sign(before[at])
-        carried.push(at)
-      } else {
-        @watches[at] = @watches[at].after_resets(before[at], now)
-      }
-    } else {
-      @watches[at] = @watches[at].passed(@machine.snapshot(formula))
-    }
-
-    if value != before[at] or new_slope != old_slope or (crossed.has(at) and not @lulls.has(at)) {
-      @look_for_lull(at)
-    }
+  for at in 0..@watches.size {
+    aftermath = Aftermath(@history, @machine, round, at)
+    if aftermath.update(edit @watches[at]) { carried.push(at) }
+    if aftermath.may_change_lull(@lulls.has(at)) { @look_for_lull(at) }
   }
 
   carried
