@@ -1,12 +1,11 @@
 // Runs a model: takes a step, cuts it at the earliest crossing, handles that, and goes on from
 // there.
-import ./aftermath { Aftermath, Round }
-import ./arrival { Approach }
+import ./aftermath { Round }
 import ./crossing
 import ./diagnosis { Diagnosis }
 import ./formula { Givens, Point }
 import ./history { History }
-import ./lull { Lull }
+import ./lookout { Lookout }
 import ./machine { Machine }
 import ./model { Event, Model }
 import ./origins { Inquiry }
@@ -15,7 +14,6 @@ import ./planner
 import ./settings { Settings }
 import ./stepper { Step, Stepper }
 import ./tables { Miss }
-import ./watch { Watch }
 
 // What a run reports as it goes, in order of time.
 pub type Happening = moved(Motion) | fired(Firing)
@@ -34,8 +32,7 @@ type Run {
   stepper: Stepper,
   history: History,
   paces: Paces,
-  watches: List<Watch> = [],       // There's one for each event of the active mode.
-  lulls: Map<Size, Lull> = Map(),  // These are for the quantities that lie at zero.
+  lookout: Lookout = Lookout.idle(),
   step_count: Int = 0,
   stopped_by: Text? = none,
 }
@@ -69,7 +66,7 @@ fn Run.finish(edit self, observe: fn(Happening)) -> Ending {
   }
 
   @check_state("at the start", at => @machine.miss(@machine.model.states[at].formula))
-  @start_watching()
+  @lookout = Lookout(@history, @machine, old_watches: [])
   while @step_count < @settings.step_limit {
     @step_count += 1
     @advance(observe)
@@ -96,61 +93,6 @@ fn Run.event_values(self) -> List<F64> {
 
     value
   })
-}
-
-fn Run.start_watching(edit self) {
-  @watches = @machine.active().events.map(event => @first_watch(event))
-  @lulls = Map()
-  for at in 0..@watches.size { @look_for_lull(at) }
-}
-
-// An event has a lull if its quantity lies at zero. One that goes on keeps its errors.
-fn Run.look_for_lull(edit self, at: Size) {
-  formula = @machine.active().events[at].formula
-  if @watches[at].rebound is not none or not @machine.snapshot(formula).is_lying() {
-    _ = @lulls.swap_remove(at)
-  } else if not @lulls.has(at) {
-    @lulls[at] = Lull(@machine, formula, @history.step_end().point)
-  }
-}
-
-// Keeps each quantity that lies at zero from crossing in this step, until it really sets off. One
-// that friction brings to zero in the step has no need to get any further.
-fn Run.hush(edit self, step: Step, is_arrival: Bool) {
-  for at, edit lull in @lulls {
-    formula = @machine.active().events[at].formula
-    has_arrived = is_arrival and not @machine.snapshot(formula).is_lying()
-    is_over = has_arrived or lull.relax(@machine, @watches[at], @settings.tolerance)
-    @watches[at].quiet_until = if is_over {
-      none
-    } else {
-      lull.begin_step(@machine, @watches[at], step, @settings.resolution)
-    }
-  }
-
-  @lulls.retain((at, _) => @watches[at].quiet_until is not none)
-}
-
-fn Run.end_hush(edit self, fraction: F64) {
-  for at, edit lull in @lulls {
-    lull.end_step(fraction)
-    @watches[at].quiet_until = none
-  }
-}
-
-fn Run.first_watch(self, event: Event) -> Watch {
-  inquiry = Inquiry(@history, @machine, event)
-  if inquiry.now.is_clear_of_zero() { return Watch(event.direction, inquiry.now) }
-  if @machine.may_flip() and arrival.is_held(@machine, event.formula) {
-    return Watch.caught(event.direction, @machine.value(event.formula))
-  }
-
-  // One with no other side isn't on its way there, whatever its slope says.
-  side = @machine.only_side(event.formula)
-  if side == :above and event.direction != :rises { return Watch.by_sign(1.0) }
-  if side == :below and event.direction != :falls { return Watch.by_sign(-1.0) }
-
-  Watch(event.direction, inquiry.as_mode_begins(@watches), has_goto: event.sequel is :switch(_))
 }
 
 fn Run.advance(edit self, observe: fn(Happening)) {
@@ -180,27 +122,18 @@ fn Run.advance(edit self, observe: fn(Happening)) {
     last crossing.earliest returned none or (last Run.handle returned left and left.is_empty())
   }
 
-  for at, value in @event_values() { @watches[at].relax(value) }
-  Approach { step, is_arrival } = planner.next_step(@machine, @watches, @settings, edit @stepper)
-  for at in 0..@watches.size {
-    if @watches[at].footing is :resting | :stuck
-        and arrival.has_left(@machine, @watches, at, step) {
-      @watches[at].footing = :free
-    }
-  }
-
-  @hush(step, is_arrival)
-  found = crossing.earliest(@machine, @watches, step, @settings.resolution)
+  @lookout.relax(@event_values())
+  approach = planner.next_step(@machine, @lookout.watches, @settings, edit @stepper)
+  step = approach.step
+  @lookout.begin_step(@machine, approach, @settings)
+  found = crossing.earliest(@machine, @lookout.watches, step, @settings.resolution)
   fraction = found?.fraction else 1.0
-  @end_hush(fraction)
+  var crossed: List<Size> = found?.events else []
+  @lookout.end_step(approach, fraction, crossed)
+
   @machine.move_to(found?.point else step.end)
   @paces.spend(@machine.mode, @machine.point.time - step.start_time)
   observe(:moved(Motion { mode: @machine.mode, step, fraction, end_time: @machine.point.time }))
-
-  var crossed: List<Size> = found?.events else []
-  if is_arrival {
-    for at in crossed { @watches[at].footing = :stuck }
-  }
 
   spec reached = @machine.point
   var were_carried = false
@@ -208,7 +141,7 @@ fn Run.advance(edit self, observe: fn(Happening)) {
     // Only resets can take the run from the point where the crossing was found.
     invariant were_carried or identical(@machine.point, reached)
 
-    @history.add_crossings(@step_count, @machine, @watches, crossed)
+    @history.add_crossings(@step_count, @machine, @lookout.watches, crossed)
     crossed = @handle(crossed, were_carried, observe)
     were_carried = true
   }
@@ -218,13 +151,13 @@ fn Run.is_due(self, at: Size) -> Bool {
   spec waiting = @machine.active().events[at]
   claim if succeeds {
     result
-      == (@watches[at].is_armed(waiting.direction)
+      == (@lookout.watches[at].is_armed(waiting.direction)
         and not @machine.value(waiting.formula).is_nan()
         and not (waiting.condition is some(condition) and @machine.value(condition) != 1.0))
   }
 
   event = @machine.active().events[at]
-  if not @watches[at].is_armed(event.direction) { return false }
+  if not @lookout.watches[at].is_armed(event.direction) { return false }
   if @machine.value(event.formula).is_nan() { return false }
   condition = event.condition else return true
   truth = @machine.value(condition)
@@ -282,14 +215,7 @@ fn Run.handle(
   _ = @event_values()
   after = @machine.course(@machine.point)
   round = Round { crossed, were_carried, fired: due, before, after }
-  var carried = List<Size>()
-  for at in 0..@watches.size {
-    aftermath = Aftermath(@history, @machine, round, at)
-    if aftermath.update(edit @watches[at]) { carried.push(at) }
-    if aftermath.may_change_lull(@lulls.has(at)) { @look_for_lull(at) }
-  }
-
-  carried
+  @lookout.after_round(@history, @machine, round)
 }
 
 // Fires these events, as far as the first that leaves the mode. Returns whether none did.
@@ -360,7 +286,7 @@ fn Run.fire(edit self, event: Event, observe: fn(Happening)) {
   @stepper.restart()
   match event.sequel {
     :stay => {}
-    :switch(_) => @start_watching()
+    :switch(_) => @lookout = Lookout(@history, @machine, @lookout.watches)
     :stop => @stopped_by = event.name
   }
 }
