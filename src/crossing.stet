@@ -4,6 +4,7 @@
 // cell at whose end a quantity has crossed, and then narrows each such quantity down to a tick. If
 // a rebound would be back before a cell's end could show it, the search stops short, at its hop.
 import ./bounds
+import ./cells { Cells, finest_division }
 import ./formula { Point }
 import ./machine { Machine, rounding_of }
 import ./search { Candidate }
@@ -22,34 +23,29 @@ pub data Crossing {
   tick: Int,
 }
 
-// A fraction of a step can't tell more positions than this apart.
-pub const finest_division = 1 << 52
-
-// `watches` has one watch for each event of the active mode. The cells cover the step as far as the
-// fraction `reach`.
-type Scan {
-  machine: read Machine,
-  watches: [Watch],
-  step: read Step,
-  cells: Size,
-  reach: F64 = 1.0,
-}
+// `watches` has one watch for each event of the active mode.
+type Scan { machine: read Machine, watches: [Watch], step: read Step, cells: Cells }
 
 fn Scan.new(machine: Machine, watches: [Watch], step: Step, resolution: F64) -> Scan {
-  claim result.cells >= 1 and identical(result.reach, 1.0)
-  claim result.cells == finest_division or not F64(result.cells) < step.length / resolution
+  claim result.cells.count >= 1 and identical(result.cells.reach, 1.0)
+  claim result.cells.count == finest_division
+    or not F64(result.cells.count) < step.length / resolution
 
-  cells = (step.length / resolution).ceil().to_int_clamped(1, finest_division)
-  Scan { machine, watches, step, cells }
+  Scan { machine, watches, step, cells: Cells(step.length, resolution) }
 }
 
-fn Scan.cell_end(self, cell: Int) -> F64 {
-  if cell == @cells { @reach } else { F64(cell) / F64(@cells) * @reach }
+// A scan of the start of the step, with just as many cells.
+fn Scan.as_far_as(self, reach: F64) -> Scan {
+  // The claims below use this too, so they'd share a slip in it.
+  claim result.cells.count == @cells.count and identical(result.cells.reach, reach)
+  claim identical(Scan { ..result, cells: @cells }, self)
+
+  Scan { ..self, cells: Cells { ..@cells, reach } }
 }
 
 fn Scan.tick(self, cell: Int, tick: Int) -> F64 {
-  if tick == finest_division { return @cell_end(cell) }
-  (F64(cell) - 1.0 + F64(tick) / F64(finest_division)) / F64(@cells) * @reach
+  if tick == finest_division { return @cells.end(cell) }
+  (F64(cell) - 1.0 + F64(tick) / F64(finest_division)) / F64(@cells.count) * @cells.reach
 }
 
 // A quantity keeps its last value for a rounding error's time, so that losing it can't get ahead of
@@ -85,7 +81,7 @@ const longest_holdup = 0.25
 // Whether it's only rounding that keeps a rebound from crossing, and would for too long.
 fn Scan.is_too_slow(self, event: Size, rebound: Rebound) -> Bool {
   start = @step.at(0.0)
-  holdup = longest_holdup * @cell_end(1) * @step.length
+  holdup = longest_holdup * @cells.end(1) * @step.length
   holdup > 0.0
     and holdup * @slope(event, start).abs() < rebound.least_height / legible_height
     and -@watches[event].distance_past(@value(event, start)) < rebound.least_height
@@ -94,13 +90,13 @@ fn Scan.is_too_slow(self, event: Size, rebound: Rebound) -> Bool {
 // How far into the step to search, so as to end while this event's rebound shows. It's 0 if the
 // rebound is too slow to show or turns back first, and 1 if it needs no help.
 fn Scan.reach_for(self, event: Size) -> F64 {
-  claim result == 0.0 or result == 1.0 or Scan { ..self, reach: result }.ends_past(event)
+  claim result == 0.0 or result == 1.0 or @as_far_as(result).ends_past(event)
   claim if result != 1.0 { is_rebounding(@watches[event]) }
 
   watch = @watches[event]
   rebound = watch.rebound else return 1.0
   if watch.footing == :stuck { return 1.0 }
-  var fraction = [@cell_end(1), 1.0].first_where(at => @is_heading_back(event, at)) else {
+  var fraction = [@cells.end(1), 1.0].first_where(at => @is_heading_back(event, at)) else {
     return if @is_too_slow(event, rebound) { 0.0 } else { 1.0 }
   }
 
@@ -122,7 +118,7 @@ fn Scan.crossed_by(self, cell: Int) -> List<Size> {
 
   claim is_in_order(result)
 
-  point = @step.at(@cell_end(cell))
+  point = @step.at(@cells.end(cell))
   var crossed = List<Size>()
   for event in 0..@watches.size {
     if @has_crossed(event, point) { crossed.push(event) }
@@ -135,7 +131,7 @@ fn Scan.crossed_by(self, cell: Int) -> List<Size> {
 fn Scan.is_in_doubt(self, event: Size, from: Int, to: Int) -> Bool {
   if @watches[event].is_quiet_at(@step.end.time) { return false }
   formula = @machine.active().events[event].formula
-  range = bounds.along(formula, @machine.givens, @step, @cell_end(from), @cell_end(to))
+  range = bounds.along(formula, @machine.givens, @step, @cells.end(from), @cells.end(to))
   @watches[event].may_cross(range)
 }
 
@@ -166,7 +162,7 @@ fn Scan.locate(self, event: Size, cell: Size) -> Candidate {
 }
 
 fn Scan.first_in(self, cell: Size) -> Crossing {
-  claim result.cell == cell and identical(result.reach, @reach)
+  claim result.cell == cell and identical(result.reach, @cells.reach)
   claim @is_first_in_cell(result)
   claim not result.events.is_empty() and is_in_order(result.events)
 
@@ -184,18 +180,18 @@ fn Scan.first_in(self, cell: Size) -> Crossing {
   }
 
   fraction = @tick(cell, tick)
-  Crossing { point: @step.at(fraction), fraction, events, reach: @reach, cell, tick }
+  Crossing { point: @step.at(fraction), fraction, events, reach: @cells.reach, cell, tick }
 }
 
 fn Scan.first_cell(self) -> Size? {
-  claim if result is some(cell) { 1 <= cell <= @cells }
-  claim if @has_right_bounds() { @is_quiet_for((result else (@cells + 1)) - 1) }
-  claim if result is none and @cells > 0 and @can_test_end() {
+  claim if result is some(cell) { 1 <= cell <= @cells.count }
+  claim if @has_right_bounds() { @is_quiet_for((result else (@cells.count + 1)) - 1) }
+  claim if result is none and @cells.count > 0 and @can_test_end() {
     every event in 0..@watches.size { not @ends_past(event) }
   }
 
   try search.first_crossed(
-    @cells,
+    @cells.count,
     cell => not @crossed_by(cell).is_empty(),
     (from, to) => @may_cross(from, to),
   )
@@ -203,13 +199,13 @@ fn Scan.first_cell(self) -> Size? {
 
 pub fn earliest(machine: Machine, watches: [Watch], step: Step, resolution: F64) -> Crossing? {
   spec grid = Scan(machine, watches, step, resolution)
-  spec searched = Scan { ..grid, reach: result?.reach else 1.0 }
+  spec searched = grid.as_far_as(result?.reach else 1.0)
 
   // Each event is listed once, in the order written.
   claim if result is some(found) { not found.events.is_empty() and is_in_order(found.events) }
 
   claim if result is some(found) and found.reach != 0.0 {
-    1 <= found.cell <= searched.cells
+    1 <= found.cell <= searched.cells.count
       and searched.is_first_in_cell(found)
       and (searched.is_quiet_for(found.cell - 1) or not searched.has_right_bounds())
   }
@@ -221,13 +217,13 @@ pub fn earliest(machine: Machine, watches: [Watch], step: Step, resolution: F64)
   }
 
   // If none is found, the whole step was searched, and nothing is past zero as the next begins.
-  spec is_testable = every fraction: F64 { Scan { ..grid, reach: fraction }.can_test_end() }
+  spec is_testable = every fraction: F64 { grid.as_far_as(fraction).can_test_end() }
   claim if result is none and is_testable and searched.has_right_bounds() {
-    searched.is_quiet_for(searched.cells)
+    searched.is_quiet_for(searched.cells.count)
   }
 
   claim if result is none and is_testable {
-    identical(step.at(searched.tick(searched.cells, finest_division)), step.end)
+    identical(step.at(searched.tick(searched.cells.count, finest_division)), step.end)
       and every event in 0..watches.size { not searched.ends_past(event) }
   }
 
@@ -237,7 +233,7 @@ pub fn earliest(machine: Machine, watches: [Watch], step: Step, resolution: F64)
     invariant is_in_order(unseen)
       and every other in unseen { other < event and is_rebounding(watches[other]) }
     invariant identical(reach, 1.0)
-      or any other in 0..event { Scan { ..whole, reach }.ends_past(other) }
+      or any other in 0..event { whole.as_far_as(reach).ends_past(other) }
 
     needed = whole.reach_for(event)
     if needed == 0.0 { unseen.push(event) } else if needed < reach { reach = needed }
@@ -255,7 +251,7 @@ pub fn earliest(machine: Machine, watches: [Watch], step: Step, resolution: F64)
     }
   }
 
-  scan = Scan { ..whole, reach }
+  scan = whole.as_far_as(reach)
   scan.first_in(try scan.first_cell())
 }
 
@@ -272,18 +268,19 @@ spec fn Scan.is_short(self, event: Size, cell: Int, tick: Int) -> Bool {
   @has_crossed_by(event, cell, tick) returns _ and not @has_crossed_by(event, cell, tick)
 }
 
-spec fn Scan.ends_past(self, event: Size) -> Bool { @is_past(event, @cells, finest_division) }
+spec fn Scan.ends_past(self, event: Size) -> Bool { @is_past(event, @cells.count, finest_division) }
 
 // No formula panics when it's tested at the last cell.
 spec fn Scan.can_test_end(self) -> Bool {
   opaque
-  @crossed_by(@cells) returns _ and every from in 0..@cells { @may_cross(from, @cells) returns _ }
+  @crossed_by(@cells.count) returns _
+    and every from in 0..@cells.count { @may_cross(from, @cells.count) returns _ }
 }
 
 // The bounds never rule out a stretch in which a quantity has crossed.
 spec fn Scan.has_right_bounds(self) -> Bool {
-  every from in 0..@cells {
-    every to in 0..=@cells {
+  every from in 0..@cells.count {
+    every to in 0..=@cells.count {
       every cell in from + 1..=to {
         @may_cross(from, to) returns _
           and @crossed_by(cell) returns _
@@ -295,7 +292,7 @@ spec fn Scan.has_right_bounds(self) -> Bool {
 
 // No quantity has crossed at the end of any of the first `count` cells.
 spec fn Scan.is_quiet_for(self, count: Int) -> Bool {
-  every cell in 1..=min(count, @cells) {
+  every cell in 1..=min(count, @cells.count) {
     every event in 0..@watches.size { not @is_past(event, cell, finest_division) }
   }
 }

@@ -65,8 +65,14 @@ test "a later cell or tick is never earlier in the step" (
 ) {
   machine = Machine(parser.parse(`mode only {}`), Givens {})
   step = try stepper.straight_step(machine.point, 1.0, [])
-  scan = Scan { machine, watches: [], step, cells: Int(cells) + 1, reach: F64(reach) / 255.0 }
-  (at, within_cell) = (Int(cell) % scan.cells + 1, Int(tick % u64(finest_division)))
-  expect scan.tick(at, 0) == scan.cell_end(at - 1)
-  expect scan.tick(at, within_cell) <= scan.tick(at, within_cell + 1) <= scan.cell_end(at)
+  scan = Scan {
+    machine,
+    watches: [],
+    step,
+    cells: Cells { count: Int(cells) + 1, reach: F64(reach) / 255.0 },
+  }
+
+  (at, within_cell) = (Int(cell) % scan.cells.count + 1, Int(tick % u64(finest_division)))
+  expect scan.tick(at, 0) == scan.cells.end(at - 1)
+  expect scan.tick(at, within_cell) <= scan.tick(at, within_cell + 1) <= scan.cells.end(at)
 }

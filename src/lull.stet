@@ -4,7 +4,7 @@
 // sides where a push begins. So the variables' errors are added up for as long as it lies there,
 // and it can't cross until its value or its slope is more than those errors could account for.
 import ./bounds
-import ./crossing { finest_division }
+import ./cells { Cells, finest_division }
 import ./formula { Formula, Point, Variable }
 import ./machine { Machine, last_bits_of }
 import ./model { Equation }
@@ -164,19 +164,16 @@ const at_once = 1e-9
 
 fn Gauge.departure(self, resolution: F64) -> F64? {
   if @has_set_off(0.0) { return 0.0 }
-  cells = (@step.length / resolution).ceil().to_int_clamped(1, finest_division)
-  count = F64(cells)
-  cell = search.first_crossed(
-    cells,
-    at => @is_across(F64(at) / count),
+  cells = Cells(@step.length, resolution)
+  cell = cells.first_where(
+    at => @is_across(at),
     (from, to) => {
-      range =
-        bounds.along(@lull.formula, @machine.givens, @step, F64(from) / count, F64(to) / count)
+      range = bounds.along(@lull.formula, @machine.givens, @step, from, to)
       not (@is_at_zero(range.low) and @is_at_zero(range.high))
     },
   )
 
-  reach = F64(cell else cells) / count
+  reach = cells.end(cell else cells.count)
   if not @has_set_off(reach) { return none }
   tick = reach / F64(finest_division)
   fraction = tick * F64(search.narrow(finest_division, at => @has_set_off(tick * F64(at))) - 1)

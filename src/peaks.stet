@@ -4,7 +4,7 @@
 // resolution, and every cell is sampled, unless the bounds show that it has nothing higher. A
 // peak between two samples is then narrowed down.
 import ./bounds
-import ./crossing
+import ./cells { Cells, finest_division }
 import ./formula { Givens, Point }
 import ./model { Extreme, Peak }
 import ./run { Happening, Motion }
@@ -35,14 +35,14 @@ fn with_point(peak: Peak, givens: Givens, mode: Size, point: Point, so_far: F64?
 fn with_motion(peak: Peak, givens: Givens, motion: Motion, resolution: F64, so_far: F64?) -> F64? {
   spec grid = Sweep(peak, givens, motion, resolution)
   claim if counts(peak, motion.mode) {
-    result is some(value) and grid.is_under(0, grid.cells, oriented(peak.extreme, value))
+    result is some(value) and grid.is_under(0, grid.cells.count, oriented(peak.extreme, value))
   }
 
   if not peak.counts_in(motion.mode) { return so_far }
   sweep = Sweep(peak, givens, motion, resolution)
   var top = higher(sweep.height(0.0), sweep.height(motion.fraction))
   if so_far is some(known) { top = higher(oriented(peak.extreme, known), top) }
-  oriented(peak.extreme, sweep.search(0, sweep.cells, top))
+  oriented(peak.extreme, sweep.search(0, sweep.cells.count, top))
 }
 
 // The peak once this has happened too. There's none until its mode has been active.
@@ -89,24 +89,21 @@ pub fn after(
 }
 
 // The cells cover as much of the step as the run followed.
-type Sweep { peak: read Peak, givens: read Givens, motion: read Motion, cells: Size }
+type Sweep { peak: read Peak, givens: read Givens, motion: read Motion, cells: Cells }
 
 fn Sweep.new(peak: Peak, givens: Givens, motion: Motion, resolution: F64) -> Sweep {
-  claim result.cells == crossing.finest_division
-    or not F64(result.cells) < motion.fraction * motion.step.length / resolution
+  claim identical(result.cells.reach, motion.fraction)
+  claim result.cells.count == finest_division
+    or not F64(result.cells.count) < motion.fraction * motion.step.length / resolution
 
-  length = motion.fraction * motion.step.length
-  cells = (length / resolution).ceil().to_int_clamped(1, crossing.finest_division)
-  Sweep { peak, givens, motion, cells }
+  Sweep { peak, givens, motion, cells: Cells(motion.step.length, resolution, motion.fraction) }
 }
-
-fn Sweep.cell_end(self, cell: Int) -> F64 { F64(cell) / F64(@cells) * @motion.fraction }
 
 fn Sweep.height(self, fraction: F64) -> F64 { height_at(@peak, @givens, @motion.step.at(fraction)) }
 
 // The most that the bounds allow between the ends of two cells. It's NaN if there may be no value.
 fn Sweep.ceiling(self, from: Int, to: Int) -> F64 {
-  range = bounds.along(@peak.formula, @givens, @motion.step, @cell_end(from), @cell_end(to))
+  range = bounds.along(@peak.formula, @givens, @motion.step, @cells.end(from), @cells.end(to))
   if range == bounds.unbounded { return F64.nan() }
   if @peak.extreme == :highest { range.high } else { -range.low }
 }
@@ -117,7 +114,7 @@ const few_cells = 16
 // The highest of `so_far` and what's found between the ends of two cells.
 fn Sweep.search(self, from: Size, to: Size, so_far: F64) -> F64 {
   claim not outranks(so_far, result)
-  claim if from <= to <= @cells { @is_under(from, to, result) }
+  claim if from <= to <= @cells.count { @is_under(from, to, result) }
 
   if not outranks(@ceiling(from, to), so_far) {
     prove not outranks(@ceiling_of(from, to), so_far)
@@ -128,7 +125,7 @@ fn Sweep.search(self, from: Size, to: Size, so_far: F64) -> F64 {
 
   // The middle is taken first, so that the slope up to it can be skipped.
   middle = (from + to) / 2
-  top = higher(so_far, @height(@cell_end(middle)))
+  top = higher(so_far, @height(@cells.end(middle)))
   @search(middle, to, @search(from, middle, top))
 }
 
@@ -137,11 +134,11 @@ fn Sweep.sample_cells(self, from: Size, to: Size, so_far: F64) -> F64 {
   claim not outranks(so_far, result)
   claim @is_under(from, to, result)
 
-  var top = so_far, start = @sample(@cell_end(from))
+  var top = so_far, start = @sample(@cells.end(from))
   for cell in from..to {
     invariant every done in from + 1..=cell { not outranks(@height_of(done), top) }
 
-    end = @sample(@cell_end(cell + 1))
+    end = @sample(@cells.end(cell + 1))
     middle = @sample((start.fraction + end.fraction) / 2.0)
     top = @climb(Window { start, middle, end }, top)
     start = end
@@ -221,7 +218,7 @@ spec fn Sweep.is_under(self, from: Int, to: Int, top: F64) -> Bool {
 spec fn Sweep.is_ruled_out(self, cell: Int, top: F64) -> Bool {
   any from: Int {
     any to: Int {
-      0 <= from < cell <= to <= @cells and not outranks(@ceiling_of(from, to), top)
+      0 <= from < cell <= to <= @cells.count and not outranks(@ceiling_of(from, to), top)
     }
   }
 }
@@ -229,7 +226,7 @@ spec fn Sweep.is_ruled_out(self, cell: Int, top: F64) -> Bool {
 // These two are NaN if a malformed formula panics.
 spec fn Sweep.height_of(self, cell: Int) -> F64 {
   opaque
-  if @height(@cell_end(cell)) returns _ { @height(@cell_end(cell)) } else { F64.nan() }
+  if @height(@cells.end(cell)) returns _ { @height(@cells.end(cell)) } else { F64.nan() }
 }
 
 spec fn Sweep.ceiling_of(self, from: Int, to: Int) -> F64 {

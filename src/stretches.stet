@@ -3,7 +3,7 @@
 // A step samples its rates at a few moments, and would miss a narrow ridge between them, or a brief
 // trip outside the range. So it may take each input only as far as the next stretch of its table.
 import ./bounds { Bounds }
-import ./crossing
+import ./cells { Cells }
 import ./formula { Formula, Givens, Point }
 import ./machine { Machine }
 import ./search
@@ -62,26 +62,21 @@ fn tethers(machine: Machine, from: Point, with_quantities: Bool) -> List<Tether>
 }
 
 // A step that plainly goes too far is cut into just this many cells, since the next is tested too.
-const coarse_cells = 32
+const coarse = Cells { count: 32 }
 
 // The length to try instead, if this step goes too far.
 pub fn shorter_length(machine: Machine, step: Step, resolution: F64) -> F64? {
   // A rough step from a standstill wavers, so it can't be trusted to take a quantity over an edge.
   all = tethers(machine, machine.point, with_quantities: step.is_rough)
   if is_any_broken(all, step.end) {
-    cell =
-      search.narrow(coarse_cells, at => is_any_broken(all, step.at(F64(at) / F64(coarse_cells))))
-    return share_before(cell, coarse_cells) * step.length
+    cell = search.narrow(coarse.count, at => is_any_broken(all, step.at(coarse.end(at))))
+    return share_before(cell, coarse) * step.length
   }
 
-  cells = (step.length / resolution).ceil().to_int_clamped(1, crossing.finest_division)
-  count = F64(cells)
-  cell = try search.first_crossed(
-    cells,
-    at => is_any_broken(all, step.at(F64(at) / count)),
-    (from, to) => all.any(tether => {
-      tether.may_break_along(step, F64(from) / count, F64(to) / count)
-    }),
+  cells = Cells(step.length, resolution)
+  cell = try cells.first_where(
+    at => is_any_broken(all, step.at(at)),
+    (from, to) => all.any(tether => tether.may_break_along(step, from, to)),
   )
 
   share_before(cell, cells) * step.length
@@ -89,7 +84,7 @@ pub fn shorter_length(machine: Machine, step: Step, resolution: F64) -> F64? {
 
 fn is_any_broken(all: [Tether], point: Point) -> Bool { all.any(tether => tether.is_broken(point)) }
 
-fn share_before(cell: Int, cells: Int) -> F64 { max(F64(cell - 1), 0.5) / F64(cells) }
+fn share_before(cell: Int, cells: Cells) -> F64 { max(F64(cell - 1), 0.5) / F64(cells.count) }
 
 // Steps that close in on an edge or a corner get too short to change a state variable, and would
 // never get past it. So such a variable's last bit is rounded onward, if that takes it over.
