@@ -129,7 +129,7 @@ fn Scan.crossed_by(self, cell: Int) -> List<Size> {
 
 // Whether the bounds leave room for this event's quantity to cross between the ends of two cells.
 fn Scan.is_in_doubt(self, event: Size, from: Int, to: Int) -> Bool {
-  if @watches[event].is_quiet_at(@step.end.time) { return false }
+  if @watches[event].is_in_lull_at(@step.end.time) { return false }
   formula = @machine.active().events[event].formula
   range = bounds.along(formula, @machine.givens, @step, @cells.end(from), @cells.end(to))
   @watches[event].may_cross(range)
@@ -185,7 +185,7 @@ fn Scan.first_in(self, cell: Size) -> Crossing {
 
 fn Scan.first_cell(self) -> Size? {
   claim if result is some(cell) { 1 <= cell <= @cells.count }
-  claim if @has_right_bounds() { @is_quiet_for((result else (@cells.count + 1)) - 1) }
+  claim if @has_right_bounds() { @has_no_crossing_by((result else (@cells.count + 1)) - 1) }
   claim if result is none and @cells.count > 0 and @can_test_end() {
     every event in 0..@watches.size { not @ends_past(event) }
   }
@@ -207,7 +207,7 @@ pub fn earliest(machine: Machine, watches: [Watch], step: Step, resolution: F64)
   claim if result is some(found) and found.reach != 0.0 {
     1 <= found.cell <= searched.cells.count
       and searched.is_first_in_cell(found)
-      and (searched.is_quiet_for(found.cell - 1) or not searched.has_right_bounds())
+      and (searched.has_no_crossing_by(found.cell - 1) or not searched.has_right_bounds())
   }
 
   // Only a rebound crosses without showing it, and nothing is earlier than that.
@@ -219,7 +219,7 @@ pub fn earliest(machine: Machine, watches: [Watch], step: Step, resolution: F64)
   // If none is found, the whole step was searched, and nothing is past zero as the next begins.
   spec is_testable = every fraction: F64 { grid.as_far_as(fraction).can_test_end() }
   claim if result is none and is_testable and searched.has_right_bounds() {
-    searched.is_quiet_for(searched.cells.count)
+    searched.has_no_crossing_by(searched.cells.count)
   }
 
   claim if result is none and is_testable {
@@ -291,7 +291,7 @@ spec fn Scan.has_right_bounds(self) -> Bool {
 }
 
 // No quantity has crossed at the end of any of the first `count` cells.
-spec fn Scan.is_quiet_for(self, count: Int) -> Bool {
+spec fn Scan.has_no_crossing_by(self, count: Int) -> Bool {
   every cell in 1..=min(count, @cells.count) {
     every event in 0..@watches.size { not @is_past(event, cell, finest_division) }
   }

@@ -58,7 +58,7 @@ pub fn Lookout.relax(edit self, values: [F64]) {
 // Makes the watches ready for a search of this step.
 pub fn Lookout.begin_step(edit self, machine: Machine, approach: Approach, settings: Settings) {
   for at in 0..@watches.size {
-    if @watches[at].footing is :resting | :stuck
+    if @watches[at].footing is :starting | :stuck
         and arrival.has_left(machine, @watches, at, approach.step) {
       @watches[at].footing = :free
     }
@@ -70,21 +70,21 @@ pub fn Lookout.begin_step(edit self, machine: Machine, approach: Approach, setti
     formula = machine.active().events[at].formula
     has_arrived = approach.is_arrival and not machine.snapshot(formula).is_lying()
     is_over = has_arrived or lull.relax(machine, @watches[at], settings.tolerance)
-    @watches[at].quiet_until = if is_over {
+    @watches[at].lull_until = if is_over {
       none
     } else {
       lull.begin_step(machine, @watches[at], approach.step, settings.resolution)
     }
   }
 
-  @lulls.retain((at, _) => @watches[at].quiet_until is not none)
+  @lulls.retain((at, _) => @watches[at].lull_until is not none)
 }
 
 // The run follows that step as far as this fraction of it, where these quantities cross.
 pub fn Lookout.end_step(edit self, approach: Approach, fraction: F64, crossed: [Size]) {
   for at, edit lull in @lulls {
     lull.end_step(fraction)
-    @watches[at].quiet_until = none
+    @watches[at].lull_until = none
   }
 
   if approach.is_arrival {

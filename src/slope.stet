@@ -7,12 +7,12 @@ import ./operators { Binary, Unary }
 // point it goes by the table's own slope, so that it agrees with a reset that reads that.
 pub data Reading { value: F64, slope: F64 }
 
-fn of_unary(operator: Unary, operand: Reading) -> F64 {
-  if operand.slope == 0.0 { return 0.0 }
-  x = operand.value
+// How much the result changes with a small change `dx` in `x`. That may be a slope or an error.
+fn of_unary(operator: Unary, x: F64, dx: F64) -> F64 {
+  if dx == 0.0 { return 0.0 }
   derivative = match operator {
     :negate => -1.0
-    :abs => if x == 0.0 { operand.slope.sign() } else { x.sign() }
+    :abs => if x == 0.0 { dx.sign() } else { x.sign() }
     :sign => 0.0
     :sqrt => 0.5 / x.sqrt()
     :exp => x.exp()
@@ -26,11 +26,10 @@ fn of_unary(operator: Unary, operand: Reading) -> F64 {
     :tanh => 1.0 - x.tanh().powi(2)
   }
 
-  derivative * operand.slope
+  derivative * dx
 }
 
-fn of_binary(operator: Binary, left: Reading, right: Reading) -> F64 {
-  (x, dx, y, dy) = (left.value, left.slope, right.value, right.slope)
+fn of_binary(operator: Binary, x: F64, dx: F64, y: F64, dy: F64) -> F64 {
   match operator {
     :add => dx + dy
     :subtract => dx - dy
@@ -56,8 +55,9 @@ pub fn reading(formula: Formula, givens: Givens, point: Point, rates: [F64]) -> 
       :constant(_) | :parameter(_) => 0.0
       :time => 1.0
       :state(index) => rates[index]
-      :unary(operator, x) => of_unary(operator, all[x])
-      :binary(operator, x, y) => of_binary(operator, all[x], all[y])
+      :unary(operator, x) => of_unary(operator, all[x].value, all[x].slope)
+      :binary(operator, x, y) =>
+        of_binary(operator, all[x].value, all[x].slope, all[y].value, all[y].slope)
       :choice(condition, yes, no) => all[if all[condition].value == 1.0 { yes } else { no }].slope
       :table_value(table, x) => givens.tables[table].slope(all[x].value) * all[x].slope
       :table_slope(_, _) => 0.0
@@ -73,16 +73,19 @@ pub fn reading(formula: Formula, givens: Givens, point: Point, rates: [F64]) -> 
   all[all.size - 1]
 }
 
+// A value, and how far out it may be.
+type Estimate { value: F64, error: F64 }
+
 // A table's input counts with its last bit, since at a corner, a nudge to the state can't show
 // that.
-fn input_error(input: Reading, precision: F64) -> F64 {
-  input.slope + precision * input.value.abs()
+fn input_error(input: Estimate, precision: F64) -> F64 {
+  input.error + precision * input.value.abs()
 }
 
 // The error that a formula's own operations leave in its value. It's far more than the state's if
 // large terms cancel, as in `y + altitude - ground`. `with_state` adds the state's last bits.
 pub fn rounding(formula: Formula, givens: Givens, point: Point, with_state: Bool = false) -> F64 {
-  spread(formula, givens, point, F64.epsilon(), variable => {
+  worst_error(formula, givens, point, F64.epsilon(), variable => {
     if with_state and variable is :state(at) { F64.epsilon() * point.state[at].abs() } else { 0.0 }
   })
 }
@@ -94,31 +97,31 @@ pub fn rounding_in_slope(
   point: Point,
   of_rate: fn(Size) -> F64,
 ) -> F64 {
-  spread(formula, givens, point, 0.0, variable => {
+  worst_error(formula, givens, point, 0.0, variable => {
     if variable is :state(at) { of_rate(at) } else { 4.0 * F64.epsilon() }
   })
 }
 
 // Passes on the errors in the time and the state just as slopes are, except that two of them never
 // cancel. Each operation adds its own, which is this `precision` times its value.
-fn spread(
+fn worst_error(
   formula: Formula,
   givens: Givens,
   point: Point,
   precision: F64,
   error_in: fn(Node) -> F64,
 ) -> F64 {
-  var all = List<Reading>()
+  var all = List<Estimate>()
   for at, value in formula.node_values(givens, point) {
     own = precision * value.abs()
     error = match formula.nodes[at] {
       :constant(_) | :parameter(_) => 0.0
       :time | :state(_) => error_in(formula.nodes[at])
-      :unary(operator, x) => own + of_unary(operator, all[x]).abs()
+      :unary(operator, x) => own + of_unary(operator, all[x].value, all[x].error).abs()
       :binary(operator, x, y) => own
-        + of_binary(operator, all[x], Reading { ..all[y], slope: 0.0 }).abs()
-        + of_binary(operator, Reading { ..all[x], slope: 0.0 }, all[y]).abs()
-      :choice(condition, yes, no) => all[if all[condition].value == 1.0 { yes } else { no }].slope
+        + of_binary(operator, all[x].value, all[x].error, all[y].value, 0.0).abs()
+        + of_binary(operator, all[x].value, 0.0, all[y].value, all[y].error).abs()
+      :choice(condition, yes, no) => all[if all[condition].value == 1.0 { yes } else { no }].error
       :table_value(table, x) => precision * givens.tables[table].magnitude(all[x].value)
         + givens.tables[table].slope(all[x].value).abs() * input_error(all[x], precision)
       :table_slope(_, _) => own
@@ -130,8 +133,8 @@ fn spread(
       }
     }
 
-    all.push(Reading { value, slope: if error.is_finite() { error } else { 0.0 } })
+    all.push(Estimate { value, error: if error.is_finite() { error } else { 0.0 } })
   }
 
-  all[all.size - 1].slope
+  all[all.size - 1].error
 }

@@ -6,14 +6,14 @@ const nudge = 1e-6
 test "a function's slope agrees with a small difference" {
   operator = each(Unary.all)
   change = operator.apply(0.4 - 3.0 * nudge) - operator.apply(0.4)
-  expect of_unary(operator, Reading { value: 0.4, slope: -3.0 }).is_near(change / nudge, 1e-3)
+  expect of_unary(operator, 0.4, -3.0).is_near(change / nudge, 1e-3)
 }
 
 test "an operator's slope agrees with a small difference" {
   operator = each(Binary.all)
   y = each(0.3, 1.7)
   change = operator.apply(0.8 - 3.0 * nudge, y + 2.0 * nudge) - operator.apply(0.8, y)
-  slope = of_binary(operator, Reading { value: 0.8, slope: -3.0 }, Reading { value: y, slope: 2.0 })
+  slope = of_binary(operator, 0.8, -3.0, y, 2.0)
   expect slope.is_near(change / nudge, 1e-3)
 }
 

@@ -8,6 +8,15 @@
 // Nor can its value always show that it crossed. A rebound's hop may be too brief for the search's
 // grid, or too low to make up for the rounding. So a rebound is marked, and the search follows it.
 // And where rounding hides which side of zero a hop is on, its slope says when it has come back.
+//
+// These words for a quantity at zero sound alike, but each has one meaning in the code:
+// - *Lying* is about the present: it's at or near zero, and as good as stopped. See `is_lying`.
+// - A *lull* begins when it's found lying there, and lasts until it has outrun the run's errors.
+//   In a lull it can't cross. See lull.stet.
+// - *Standing* is about the past: it was still, and at zero, until this moment's events. So it
+//   counts as placed there, though it may now be moving. See origins.stet.
+// - *Held* is about the rates: one that flips, as friction does, pushes it back from both sides.
+//   See arrival.stet. A watch remembers that by its `Footing`, as *caught* and then *stuck*.
 import ./bounds { Bounds }
 import ./model { Direction }
 import ./snapshot { Side, Snapshot, creep_time, side_of }
@@ -19,7 +28,7 @@ pub type Watch {
   pub readonly rebound: Rebound? = none,
   hop: Hop? = none,
   pub footing: Footing = :free,
-  pub quiet_until: F64? = none,  // It lies at zero until this time, so any crossing is an error.
+  pub lull_until: F64? = none,  // It lies at zero until this time, so any crossing is an error.
 }
   // What stands in for zero is never short of it, so a quantity that only touches zero can't cross.
   claim @side == :neither or side_of(@level) != @side
@@ -31,9 +40,9 @@ pub type Watch {
 // until it really moves away.
 pub type Footing =
   | free
-  | resting  // It began its mode at zero, so it can cross but can't arrive.
-  | stuck    // It has arrived, and can do neither.
-  | caught   // It began its mode held at zero, so it arrives at once, from no particular side.
+  | starting  // It began its mode at zero, so it can cross but can't arrive.
+  | stuck     // It has arrived, and can do neither.
+  | caught    // It began its mode held at zero, so it arrives at once, from no particular side.
 
 // An event has sent the quantity from zero toward the other side, so it's sure to cross. Its value
 // can say when only if it gets as far as `least_height`.
@@ -76,14 +85,14 @@ pub fn Watch.caught(direction: Direction, value: F64) -> Watch {
     :crosses => :neither
   }
 
-  held(side, value, :caught)
+  Watch.on_side(side, value, :caught)
 }
 
 // Starts watching any other quantity as its mode begins. If its event has a `goto`, a rebound
 // that's passing through the mode may depend on it to get any further.
 pub fn Watch.new(direction: Direction, now: Snapshot, has_goto: Bool = false) -> Watch {
   claim now.value.is_nan() or not result.has_crossed(now.value)
-  claim result.footing is :free | :resting
+  claim result.footing is :free | :starting
   claim if now.is_clear_of_zero() { result.is_plain(now.value) and result.footing == :free }
 
   // A quantity at zero is waited for, unless it's already past and on its way.
@@ -127,8 +136,8 @@ pub fn Watch.new(direction: Direction, now: Snapshot, has_goto: Bool = false) ->
     and now.is_leaving(side)
   if has_passed and not (now.is_rebounding() and has_goto) { return Watch.by_sign(now.value) }
 
-  footing: Footing = if now.is_leaving(side) { :free } else { :resting }
-  held(side, now.value, footing).resumed(now)
+  footing: Footing = if now.is_leaving(side) { :free } else { :starting }
+  Watch.on_side(side, now.value, footing).resumed(now)
 }
 
 // The watch after an event that may have changed how the quantity is moving.
@@ -195,7 +204,7 @@ pub fn Watch.distance_out(self, value: F64) -> F64 {
 }
 
 // Counts a value as on this side, even if it's a little past zero.
-fn held(side: Side, value: F64, footing: Footing = :free) -> Watch {
+fn Watch.on_side(side: Side, value: F64, footing: Footing = :free) -> Watch {
   Watch { side, level: if side_of(value) == side { 0.0 } else { value }, footing }
 }
 
@@ -215,7 +224,7 @@ pub fn Watch.has_crossed(self, value: F64) -> Bool {
   }
 }
 
-pub fn Watch.is_quiet_at(self, time: F64) -> Bool { @quiet_until is some(limit) and time < limit }
+pub fn Watch.is_in_lull_at(self, time: F64) -> Bool { @lull_until is some(limit) and time < limit }
 
 // Like `has_crossed`, but asks for the slope if the value is lost in rounding during a hop.
 pub fn Watch.has_crossed_at(
@@ -229,17 +238,17 @@ pub fn Watch.has_crossed_at(
   claim if @footing == :caught { result }
 
   // Nor does one that lies at zero, until it has set off.
-  spec is_quiet = @quiet_until is some(limit) and time < limit
-  claim if @footing != :caught and is_quiet { result == value.is_nan() }
+  spec is_in_lull = @lull_until is some(limit) and time < limit
+  claim if @footing != :caught and is_in_lull { result == value.is_nan() }
 
-  spec is_loose = @footing is :free | :resting and not is_quiet
+  spec is_loose = @footing is :free | :starting and not is_in_lull
   claim if is_loose and not @is_blurred(time, value) { result == @has_crossed(value) }
   claim if is_loose and @is_blurred(time, value) and @hop is some(hop) {
     result == (@across(slope()) > hop.speed)
   }
 
   if @footing == :caught { return true }
-  if @footing == :stuck or @is_quiet_at(time) { return value.is_nan() }
+  if @footing == :stuck or @is_in_lull_at(time) { return value.is_nan() }
   if @hop is some(hop) and time < hop.end_time and hop.blurred.has(@distance_past(value)) {
     return @across(slope()) > hop.speed
   }
@@ -327,7 +336,7 @@ pub fn Watch.passed(self, now: Snapshot) -> Watch {
   // One that was on neither side is on the side that it's moving to.
   claim if @side == :neither and now.value != 0.0 { result.side == side_of(now.value, @level) }
 
-  held(@onward(now.value), now.value, @footing).resumed(now)
+  Watch.on_side(@onward(now.value), now.value, @footing).resumed(now)
 }
 
 // The watch after resets that have left the quantity lying at zero, on whichever side.
@@ -335,7 +344,7 @@ pub fn Watch.settled(self, now: Snapshot) -> Watch {
   claim result.side == @side and (now.value.is_nan() or not result.has_crossed(now.value))
   claim result.catches_beyond(now.value)
 
-  held(@side, now.value, @footing).resumed(now)
+  Watch.on_side(@side, now.value, @footing).resumed(now)
 }
 
 // The watch after a crossing at the value `crossed_at`, where resets acted on the quantity.
@@ -357,7 +366,8 @@ pub fn Watch.after_resets(self, crossed_at: F64, now: Snapshot) -> Watch {
   if now.is_clear_of_zero() { return Watch { side: side_of(now.value), footing: @footing } }
   is_put_back = now.value != crossed_at and side_of(now.value) == @side
   is_turned_back = is_put_back or now.origin.is_sent_in or not now.is_leaving(@side)
-  held(if is_turned_back { @side } else { @onward(crossed_at) }, now.value, @footing).resumed(now)
+  Watch.on_side(if is_turned_back { @side } else { @onward(crossed_at) }, now.value, @footing)
+    .resumed(now)
 }
 
 // After resets that leave a ball on the ground, and either not falling or sent back into it, any

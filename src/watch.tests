@@ -33,7 +33,7 @@ test "a quantity that's only slowed has passed through" {
 }
 
 test "the true zero returns once the quantity is clear" {
-  var watch = held(:above, -1e-10)
+  var watch = Watch.on_side(:above, -1e-10)
   watch.relax(-1e-11)
   expect not watch.has_crossed(-1e-11)
   watch.relax(0.5)
