@@ -1,34 +1,5 @@
-import ./parser
+import ./rules/helpers/story { Story, climb, play }
 import ./tokens { Mistake }
-
-type Story { firings: List<Firing>, outcome: Outcome }
-
-// Also expects of every run that time never goes back, and only an event changes the mode.
-fn play(source: Str, settings: Settings = Settings { until: 10.0 }) -> Story {
-  var firings = List<Firing>(), time = 0.0, mode = 0
-  outcome = simulate(parser.parse(source), Givens {}, settings, happening => match happening {
-    :moved(motion) => {
-      expect motion.mode == mode and motion.step.start_time == time and motion.end_time >= time
-      time = motion.end_time
-    }
-    :fired(firing) => {
-      expect firing.mode == mode and firing.before.time == time
-      mode = firing.next_mode
-      firings.push(firing)
-    }
-  })
-
-  Story { firings, outcome }
-}
-
-fn Story.log(self) -> Text {
-  @firings.map(firing => "{firing.name}@{firing.before.time.round_to(6)}").join(" ")
-}
-
-// Runs statements in a mode where x climbs from 0 at a rate of 1.
-fn climb(statements: Str) -> Story {
-  play("state x = 0; state n = 0; mode up \{ x' = 1\n{statements} }; mode other \{}")
-}
 
 test "events fire in order of time, and only in their direction" {
   expect climb(`event b when x - 1.00002 rises; event a when 1.00001 - x falls`).log()
@@ -347,40 +318,35 @@ test "a quantity that tied events leave with no value stops the run, and doesn't
   expect story.log() == "b@1"
 }
 
-fn drop_with_contact(restitution: F64, contact_time: F64) -> Ending {
-  play(
-    "let e = {restitution}; let contact = {contact_time}\n" + `
-      state y = 5; state vy = 0; state landed = 0
-      mode flight { y' = vy; vy' = -10; event land when y falls { landed := t; goto bounce } }
-      mode bounce { event leave when t - landed - contact rises { vy := -e * vy; goto flight } }
-      `,
-    Settings {},
-  ).outcome.ending
-}
-
 test "ever-smaller bounces are diagnosed even if each contact takes time" {
-  expect drop_with_contact(0.5, 0.001) is :diagnosed(:dwindling("land", ratio))
+  expect drop_with_contacts(0.5, "0.001").outcome.ending is :diagnosed(:dwindling("land", ratio))
     and ratio.is_near(0.5, 1e-4)
-  expect drop_with_contact(0.5, 0.0) is :diagnosed(:endless("land", _))
-  expect drop_with_contact(1.0, each(0.0, 0.001)) == :time_up
+  expect drop_with_contacts(0.5, "0").outcome.ending is :diagnosed(:endless("land", _))
+  expect drop_with_contacts(1.0, each("0", "0.001")).outcome.ending == :time_up
 }
 
-// The ball stops at its first landing slower than 0.1. `contact` is how long its nth bounce lasts.
-fn drop_with_contacts(restitution: F64, contact: Str) -> Story {
-  source = `
-    state y = 5; state vy = 0; state landed = 0; state n = 0
-    mode flight {
+// `contact` is how long the ball's nth bounce lasts. It stops at its first landing that's slower
+// than `least_speed`, if there is one.
+fn drop_with_contacts(restitution: F64, contact: Str, least_speed: F64? = none) -> Story {
+  (rule, settle) = match least_speed {
+    some(speed) => ("if vy < -{speed}", "event settle when y falls \{ stop }")
+    none => ("", "")
+  }
+
+  source = """
+    let e = {restitution}; state y = 5; state vy = 0; state landed = 0; state n = 0
+    mode flight \{
       y' = vy; vy' = -10
-      event land when y falls if vy < -0.1 { landed := t; n := n + 1; goto bounce }
-      event settle when y falls { stop }
+      event land when y falls {rule} \{ landed := t; n := n + 1; goto bounce }
+      {settle}
     }
-    mode bounce { event leave when t - landed - (CONTACT) rises { vy := -e * vy; goto flight } }
-    `
-  play("let e = {restitution}\n" + source.replace("CONTACT", contact), Settings {})
+    mode bounce \{ event leave when t - landed - ({contact}) rises \{ vy := -e * vy; goto flight } }
+    """
+  play(source, Settings {})
 }
 
 test "a ball that bounces from turf onto a hard path comes to rest" {
-  story = drop_with_contacts(0.8, "if n < 3 then 5e-4 else 5e-6")
+  story = drop_with_contacts(0.8, "if n < 3 then 5e-4 else 5e-6", least_speed: 0.1)
   expect story.outcome.ending == :stopped("settle") and story.firings.size == 2 * 21 + 1
 }
 
@@ -400,7 +366,7 @@ test "bounces that end aren't diagnosed, however the ground changes" (
   }
 
   e = 0.6 + F64(percent) / 200.0
-  story = drop_with_contacts(e, contact)
+  story = drop_with_contacts(e, contact, least_speed: 0.1)
   expect story.outcome.ending == :stopped("settle")
   expect F64(story.firings.size) == 2.0 * (F64(0.01).ln() / e.ln()).ceil() + 1.0
 }
@@ -438,6 +404,7 @@ type Route {
 }
 
 fn Route.restitution(self) -> F64 { F64(@percent) / 100.0 }
+
 fn Route.slope(self) -> F64 { F64(@tilt) / 100.0 }
 
 // The events of one bounce, in order.
@@ -480,8 +447,6 @@ fn Route.play(self, least_speed: F64?) -> Story {
 
   drop_ball(@restitution(), F64(@floor) / 7.0, @slope(), source + "flight }", @resolution.seconds)
 }
-
-fn Story.names(self) -> List<Text> { @firings.map(firing => firing.name) }
 
 fn expect_endless(route: Route) {
   story = route.play(none)
@@ -806,15 +771,24 @@ test "no event fires for a quantity that only touches zero as a slip ends" (slid
   expect story.names() == ["rest"]
 }
 
-// Putts a ball at 3 along x and 1 across.
-fn putt(statements: Str) -> Story {
-  source = "state vx = 3; state vy = 1; let speed = hypot(vx, vy); mode roll \{ {statements} }"
-  play(source, Settings { until: 100.0, step_limit: 3000 })
+// A ball on a green, and how long it's followed for.
+table Ball | vx: Int | vy: Int | until: F64 {
+  putted   | 3       | 1       | 100.0
+  still    | 0       | 0       | 10.0
+}
+
+fn Ball.source(self, statements: Str) -> Text {
+  "state vx = {@vx}; state vy = {@vy}; let speed = hypot(vx, vy); mode roll \{ {statements} }"
+}
+
+fn Ball.roll(self, statements: Str) -> Story {
+  play(@source(statements), Settings { until: @until, step_limit: 3000 })
 }
 
 test "a putt's rest is found by any quantity that changes sign there, or just before" {
   quantity = each("sign(vx)", "vx^3", "vx * t", "vx - 1e-12", "vx - 1e-10", "vx - 1e-9")
-  expect putt("vx' = 0.7 - 1.2 * sign(vx); event rest when {quantity} falls \{ stop }").log()
+  expect Ball.putted.roll("vx' = 0.7 - 1.2 * sign(vx); event rest when {quantity} falls \{ stop }")
+      .log()
     == "rest@6"
 }
 
@@ -822,7 +796,9 @@ type Drag = Int where 1 <= it <= 30
 
 test "a putt with drag comes to rest" (tilt: Tilt, drag: Drag) {
   pull = 1.2 * F64(tilt) / 100.0
-  story = putt("vx' = {pull} - 1.2 * sign(vx) - {drag} * vx; event rest when vx falls \{ stop }")
+  story = Ball.putted.roll(
+    "vx' = {pull} - 1.2 * sign(vx) - {drag} * vx; event rest when vx falls \{ stop }"
+  )
   expect story.outcome.ending == :stopped("rest")
   expect story.outcome.point.time.is_near(
     (1.0 + 3.0 * F64(drag) / (1.2 - pull)).ln() / F64(drag),
@@ -835,7 +811,7 @@ type Degrees = Int where -60 <= it <= 60
 test "a putt that breaks across the slope comes to rest" (tilt: Tilt, fall_line: Degrees) {
   (pull, angle) = (1.2 * F64(tilt.abs()) / 100.0, F64(fall_line).to_radians())
   (along, across) = (pull * angle.cos(), pull * angle.sin())
-  story = putt("""
+  story = Ball.putted.roll("""
     vx' = {along} - 1.2 * vx / speed; vy' = {across} - 1.2 * vy / speed
     event rest when vx falls \{ stop }
     """)
@@ -852,11 +828,12 @@ test "a speed that dies away or only touches zero doesn't cross, though another 
     ("vx' = 0.7 - 1.2 * sign(vx)", "vx + 1e-9"),
     ("vx' = sign(t - 3 * vy)", "vx"),
   )
-  expect putt("{rates}; event rest when {quantity} falls").log() == ""
+  expect Ball.putted.roll("{rates}; event rest when {quantity} falls").log() == ""
 }
 
 test "a ball that friction holds at rest doesn't keep crossing zero" {
-  story = putt("vx' = -1.2 * sign(vx); event rest when vx falls; event back when vx rises")
+  story =
+    Ball.putted.roll("vx' = -1.2 * sign(vx); event rest when vx falls; event back when vx rises")
   expect story.firings.size == 1 and story.log() == "rest@2.5"
   expect story.outcome.ending == :diagnosed(:out_of_steps(3000))
 }
@@ -906,7 +883,7 @@ test "a ball that's struck again after it rests has each of its rests" (slide: S
 test "a held ball that's let go has crossed only if it leaves the way that it came" {
   (pull, expected) =
     each((0.7, "rest@6 let_go@6.00001 on@6.00001"), (-0.3, "rest@2 let_go@2.00001"))
-  story = putt("""
+  story = Ball.putted.roll("""
     vx' = {pull} - 1.2 * vy * sign(vx)
     event rest when vx falls; event on when vx rises
     event let_go when t - {3.0 / (1.2 - pull)} - 1e-5 rises \{ vy := 0 }
@@ -978,15 +955,11 @@ test "a still ball doesn't rest on any hill that's too steep to hold it" (slide:
     == ["begin"]
 }
 
-fn still_ball(statements: Str) -> Story {
-  source = "state vx = 0; state vy = 0; let speed = hypot(vx, vy); mode roll \{ {statements} }"
-  play(source, Settings { until: 10.0, step_limit: 3000 })
-}
-
 test "a still ball's rest is found by any quantity that changes sign there" {
   quantity = each("sign(vx)", "vx^3", "-1e9 * vx", "1e-9 * vx", "vy + vx", "vx - 1e-12")
   pull = each(0.0, 0.7, 1.199999, -1.199999)
-  story = still_ball("vx' = {pull} - 1.2 * sign(vx); event rest when {quantity} crosses \{ stop }")
+  story =
+    Ball.still.roll("vx' = {pull} - 1.2 * sign(vx); event rest when {quantity} crosses \{ stop }")
   expect story.log() == "rest@0" and story.outcome.point.time == 0.0
 }
 
@@ -1000,17 +973,17 @@ test "a still ball hasn't arrived unless a flip pushes it back from both sides" 
     "1.2 - 1.2 * sign(vx)",
     "if vx > 0 then -1.2 else 0",
   )
-  expect still_ball("vx' = {rate}; event rest when vx crosses").log() == ""
+  expect Ball.still.roll("vx' = {rate}; event rest when vx crosses").log() == ""
 }
 
 test "a still ball isn't held if a stronger push begins at once" {
   rate = "(if t > 0 then {each(2, -2)} else 0) - 1.2 * sign(vx)"
-  expect still_ball("vx' = {rate}; event rest when vx crosses if t == 0").log() == ""
+  expect Ball.still.roll("vx' = {rate}; event rest when vx crosses if t == 0").log() == ""
 }
 
 test "friction in a plane holds a still ball only against a weaker pull" (tilt: Tilt, turn: u8) {
   (share, angle) = (1.005 + F64(tilt) / 100.0, (15.0 * F64(turn)).to_radians())
-  story = still_ball("""
+  story = Ball.still.roll("""
     let grip = if speed > 0 then 1.2 / speed else 0
     vx' = {1.2 * share * angle.cos()} - grip * vx; vy' = {1.2 * share * angle.sin()} - grip * vy
     event rest when vx crosses if t == 0 \{ stop }; event enough when t - 0.01 rises \{ stop }
@@ -1024,7 +997,7 @@ test "a ball that was held from the start rests again after it's struck or pushe
     ("vx' = -sign(vx); event strike when t - 1 rises \{ vx := {way} }", "rest@0 strike@1 rest@2"),
     ("vx' = (if t > 1 and t < 2 then 2 * {way} else 0) - sign(vx)", "rest@0 rest@3"),
   )
-  expect still_ball("{rates}; event rest when vx {each(falls, "crosses")}").log() == expected
+  expect Ball.still.roll("{rates}; event rest when vx {each(falls, "crosses")}").log() == expected
 }
 
 test "a ball can wait to be struck in a mode with no friction" {
@@ -1057,7 +1030,7 @@ test "flipping with no event is diagnosed where it begins, at any tolerance" (
     "vx' = 2 + {pull} - 1.2 * sign(vx - 2 * t)",
     "vx' = {pull} - 1.2 * sign(vx) - 3 * vx",
   )
-  source = "state vx = 3; state vy = 1; let speed = hypot(vx, vy); mode roll \{ {rates} }"
+  source = Ball.putted.source(rates)
   [usual, loose] = [1e-9, F64(0.1).pow(1.0 + F64(looseness) / 32.0)].map(tolerance => {
     play(source, Settings { tolerance, step_limit: 1000 }).outcome
   }) else panic("expected two runs")
@@ -1363,7 +1336,7 @@ test "a long step doesn't hide a brief trip from zero, or a loss of value there"
 test "friction brings a ball to rest after the slightest push" (slightness: u8) {
   push = F64(0.1).pow(F64(slightness) / 32.0)
   rate = "if t < 1 then 0 else if t < 2 then {push} else 0.7 - 1.2 * sign(vx)"
-  outcome = still_ball("vx' = {rate}; event rest when vx falls \{ stop }").outcome
+  outcome = Ball.still.roll("vx' = {rate}; event rest when vx falls \{ stop }").outcome
   expect outcome.ending == :stopped("rest") and outcome.point.time.is_near(2.0 + 2.0 * push, 1e-5)
 }
 

@@ -1,27 +1,7 @@
-// These tests run models that read tables. Each file's name is its rows, with spaces between them.
+// These tests run models that read tables.
 import random { Rng }
-import ./designs
-import ./parser
-import ./run { Firing, Outcome }
+import ./rules/helpers/story { Story, few_steps, long_steps, play }
 import ./settings { Settings }
-
-type Story { firings: List<Firing>, outcome: Outcome }
-
-// Runs the model's last design.
-fn play(source: Str, settings: Settings = Settings { until: 10.0, step_limit: 20_000 }) -> Story {
-  model = parser.parse(source, name => name.replace(" ", "\n"))
-  givens = designs.givens(model, designs.all(model)[model.designs.size], Map())
-  var firings = List<Firing>()
-  outcome = run.simulate(model, givens, settings, happening => {
-    if happening is :fired(firing) { firings.push(firing) }
-  })
-
-  Story { firings, outcome }
-}
-
-fn Story.log(self) -> Text {
-  @firings.map(firing => "{firing.name}@{firing.before.time.round_to(6)}").join(" ")
-}
 
 fn Story.expect_miss(self, subject: Str, time: F64) {
   expect @outcome.ending is :diagnosed(:off_table(blamed, miss))
@@ -31,11 +11,12 @@ fn Story.expect_miss(self, subject: Str, time: F64) {
 }
 
 // Runs statements in a mode where x climbs at a rate of 1, from one edge of g to the other, at 4.
-fn climb(statements: Str) -> Story {
-  play("""
+fn climb_over_table(statements: Str) -> Story {
+  source = """
     table g = "x,g 0,1 4,3"; state x = 0; state n = 0
     mode up \{ x' = 1; {statements} }; mode other \{}
-    """)
+    """
+  play(source, few_steps)
 }
 
 test "whatever needs a table outside its range is diagnosed at that moment" {
@@ -48,19 +29,20 @@ test "whatever needs a table outside its range is diagnosed at that moment" {
     (`event a when x - 5 rises if g(x) > 0`, "a value in the condition of event `a`", 5.0),
     (`event a when x - 5 rises { x := 0; n := g(x) }`, "`n` after event `a`", 5.0),
   )
-  climb(statements).expect_miss(subject, time)
+  climb_over_table(statements).expect_miss(subject, time)
 }
 
 test "a table that isn't needed outside its range isn't blamed" {
-  expect climb(`n' = if x < 4 then g(x) else 0`).outcome.ending == :time_up
-  expect climb(`event a when x - 5 rises if x > 4 or g(x) > 0`).log() == "a@5"
-  expect climb(`n' = g(sqrt(1 - x)) + (if t < 0 then g(9) else 0)`).outcome.ending
+  expect climb_over_table(`n' = if x < 4 then g(x) else 0`).outcome.ending == :time_up
+  expect climb_over_table(`event a when x - 5 rises if x > 4 or g(x) > 0`).log() == "a@5"
+  expect climb_over_table(`n' = g(sqrt(1 - x)) + (if t < 0 then g(9) else 0)`).outcome.ending
     == :diagnosed(:undefined_rate("n"))
 }
 
 test "an event at an edge, or just short of it, comes first" {
   need = each(`n' = g(x)`, `event b when g(x) falls`)
-  story = climb("{need}; event a when x - {each(4.0, 4.0 - 1e-12)} rises \{ goto other }")
+  story =
+    climb_over_table("{need}; event a when x - {each(4.0, 4.0 - 1e-12)} rises \{ goto other }")
   expect story.outcome.ending == :time_up and story.log() == "a@4"
 }
 
@@ -75,12 +57,10 @@ test "a value that's set before the run names the table that it came from" {
       4.0,
     ),
   )
-  story = play(`table g = "x,g 0,1 4,3"; mode m {}; ` + definitions)
+  story = play(`table g = "x,g 0,1 4,3"; mode m {}; ` + definitions, few_steps)
   story.expect_miss(subject, 0.0)
   expect story.outcome.ending is :diagnosed(:off_table(_, miss)) and miss.ranges == [(0.0, high)]
 }
-
-const long_steps = Settings { until: 10.0, max_step: 100.0, step_limit: 20_000 }
 
 test "a rate doesn't step over a narrow part of its table" {
   (lookup, width) = (each("line(x)", "line(t)", "grid(t, x)"), each(0.01, 1e-7))
@@ -117,11 +97,11 @@ test "a long step doesn't hide a brief trip outside a table" {
 test "a run that creeps over a distant edge is diagnosed for that" (edge: u32, slowness: u8) {
   speed = F64(0.1).pow(F64(slowness) / 100.0)
   (start, input) = (F64(edge % 1_000_000), each("x", "(x + z) / 2"))
-  play("""
+  source = """
     table g = "x,g -1,1 {start + speed},1"; state x = {start}; state z = {start}
     mode m \{ x' = {speed} * g({input}); z' = {speed} }
-    """)
-    .expect_miss("the rate of `x`", 1.0)
+    """
+  play(source, few_steps).expect_miss("the rate of `x`", 1.0)
 }
 
 test "a ball that's still on an edge is diagnosed only if it's pushed off" {
@@ -260,27 +240,29 @@ test "a ball that's hit from a point leaves it the same way in either direction"
       event land when y - g(x) {each("falls", "crosses")} \{ stop }
     }
     """
-  expect play(source).outcome.point.time.is_near(start + 1.0, 1e-9)
+  expect play(source, few_steps).outcome.point.time.is_near(start + 1.0, 1e-9)
 }
 
 test "a quantity that only touches zero doesn't fire on an edge" {
-  story = play("""
+  source = """
     table g = "x,g 0,0.3 99,0.3"; state x = 0; state y = 0.1 + 0.2
     mode m \{ x' = 1; y' = -1; event a when abs(y - g(x)) {each("falls", "crosses")} }
-    """)
+    """
+  story = play(source, few_steps)
   expect story.log() == "" and story.outcome.ending == :time_up
 }
 
 test "friction in a plane holds a ball on an edge only against a weaker pull" {
   (pull, way) = (each(0.5, 0.9), each(1.0, -1.0))
-  story = play("""
+  source = """
     table g = "x,g 0,{pull} 99,{pull}"; state x = 0; state vx = 0; state vz = 0
     let speed = max(hypot(vx, vz), 1e-300)
     mode roll \{
       x' = {way} * vx; vx' = {way} * g(x) - vx / speed; vz' = g(x) - vz / speed
       event rest when {way} * vx falls \{ stop }
     }
-    """)
+    """
+  story = play(source, few_steps)
   expect story.outcome.ending == if pull < 0.7 { :stopped("rest") } else { :time_up }
 }
 
@@ -303,13 +285,14 @@ test "a ball that's put on any survey, heading into it, lands at once" (seed: u6
   ground = drawn_survey(edit rng, 20.0, 0.5, each(0.0, 1500.0))
   spot = each(20.0 * rng.float(), ground.rows[rng.below(ground.rows.size)].0)
   (start, action) = each(("g({spot}) + 0.02134", ""), ("0", "y := g(x) + 0.02134;"))
-  story = play("""
+  source = """
     table g = "{ground.file()}" clamped; state x = {spot}; state y = {start}
     mode wait \{ event place when t - {each(0, 1)} rises \{ {action} goto flight } }
     mode flight \{
       x' = {each(20, -20)}; y' = -15; event land when y - g(x) - 0.02134 falls \{ stop }
     }
-    """)
+    """
+  story = play(source, few_steps)
   expect story.outcome.ending == :stopped("land")
   expect story.outcome.point.time.is_near(story.firings[0].before.time, 1e-12)
 }
