@@ -4,7 +4,9 @@ import server/scenarios { CommandResult, run_command, write_file }
 import ./drawn
 
 const drop_model: [u8] = embed "../examples/drop.model"
+const golf_model: [u8] = embed "../examples/golf.model"
 
+// Runs a scene on a machine that has the model `drop`. It may write any other files that it needs.
 fn with_tool(scene: fn()) {
   scenarios.run(main, autostart: false, () => {
     write_file("drop", drop_model)
@@ -12,10 +14,24 @@ fn with_tool(scene: fn()) {
   })
 }
 
+// Runs a command on a model called `m`. `check` gets its result, and may run more.
+fn with_model(source: [u8], command: Str, check: fn(CommandResult)) {
+  with_tool(() => {
+    write_file("m", source)
+    check(run_command(command))
+  })
+}
+
 fn lines(rows: [Text]) -> Text { rows.join("\n") + "\n" }
 
 fn refused(message: Str) -> CommandResult {
   CommandResult { exit_code: 2, stderr: "fairway: {message}\n" }
+}
+
+fn field(row: Str, column: Int) -> Text { row.split(',').list()[column] }
+
+fn number(row: Str, column: Int) -> F64 {
+  field(row, column).to_float() else panic("expected a number")
 }
 
 test "the event log" with scenarios {
@@ -50,17 +66,14 @@ test "a run that can't follow its equations says why" with scenarios {
       "It fired 10 times in a row",
     ),
   )
-  with_tool(() => {
-    write_file("model", source)
-    result = run_command("events model")
+  with_model(source, "events m", result => {
     expect result.exit_code == 1 and result.stderr.contains(reason)
   })
 }
 
 test "bad input is refused" with scenarios {
-  with_tool(() => {
-    write_file("typo", "state x = 0\nstate y = z\n")
-    expect run_command("events typo") == refused("typo:2:11: `z` isn't defined above this point")
+  with_model("state x = 0\nstate y = z\n", "events m", result => {
+    expect result == refused("m:2:11: `z` isn't defined above this point")
     expect run_command("events missing") == refused("missing: no such file or folder")
     for option in ["until=0", "tolerance=1e-20", "max-step=-1", "resolution=nan", "step-limit=0"] {
       expect run_command("events drop --{option}").exit_code == 2
@@ -83,23 +96,23 @@ test "a trajectory has regular rows, both sides of each event, and the end" with
 }
 
 test "a trajectory can show a let" with scenarios {
-  with_tool(() => {
-    write_file("clock", `let twice = 2 * t; mode on {}`)
-    expect run_command("trajectory clock --until 0.9 --every 0.3 --show twice --csv").stdout
+  source = `let twice = 2 * t; mode on {}`
+  with_model(source, "trajectory m --until 0.9 --every 0.3 --show twice --csv", result => {
+    expect result.stdout
       == lines(["t,mode,twice,event", "0,on,0,", "0.3,on,0.6,", "0.6,on,1.2,", "0.9,on,1.8,"])
-    expect run_command("trajectory clock --show x")
+    expect run_command("trajectory m --show x")
       == refused("--show: no `let` outside a mode defines the number `x`")
   })
 }
 
 test "a design and --set choose the parameters" with scenarios {
-  with_tool(() => {
-    write_file("moon", concat([drop_model, `design moon { g = 1.6 }`]))
-    expect run_command("events moon moon --until 3 --set restitution=0.5").stdout.lines()[1]
+  source = concat([drop_model, `design moon { g = 1.6 }`])
+  with_model(source, "events m moon --until 3 --set restitution=0.5", result => {
+    expect result.stdout.lines()[1]
       == "   2.500000  bounce  flight  flight     0.000000    -4.000000  vy := 2.000000"
-    expect run_command("events moon mars")
+    expect run_command("events m mars")
       == refused("there's no design called `mars`. The model has: baseline, moon")
-    expect run_command("events moon --set y=1") == refused("--set: there's no parameter called `y`")
+    expect run_command("events m --set y=1") == refused("--set: there's no parameter called `y`")
   })
 }
 
@@ -134,9 +147,7 @@ const drop_designs = `
   `
 
 test "a comparison goes on past a design that's diagnosed" with scenarios {
-  with_tool(() => {
-    write_file("all", concat([drop_model, drop_designs]))
-    result = run_command("compare all --until 2")
+  with_model(concat([drop_model, drop_designs]), "compare m --until 2", result => {
     expect result.stdout == lines([
       "measure    baseline         dead                moon",
       "landing    1.000000     1.000000  (+0.0%)          -",
@@ -145,22 +156,17 @@ test "a comparison goes on past a design that's diagnosed" with scenarios {
       "ended by  (time up)  (diagnosis)           (time up)",
     ])
     expect result.exit_code == 1 and result.stderr.contains("design `dead` stopped at t = 1.500000")
-    expect run_command("compare all --until 2 --csv").stdout.lines()[3] == "bounces,1,,0"
+    expect run_command("compare m --until 2 --csv").stdout.lines()[3] == "bounces,1,,0"
     expect run_command("compare drop").exit_code == 2
   })
 }
 
-const golf_model: [u8] = embed "../examples/golf.model"
-
-fn field(row: Str, column: Int) -> Text { row.split(',').list()[column] }
-
 test "a design goes exactly as far in a comparison as it does alone" with scenarios {
-  with_tool(() => {
-    write_file("golf", golf_model)
-    compared = run_command("compare golf --csv").stdout
+  with_model(golf_model, "compare m --csv", result => {
+    compared = result.stdout
     for column in 1..=4 {
       design = field(compared.lines()[0], column)
-      alone = run_command("trajectory golf {design} --csv --every {column}").stdout
+      alone = run_command("trajectory m {design} --csv --every {column}").stdout
       rows = alone.lines()
       expect field(rows[rows.size - 1], 2) == field(compared.lines()[2], column)
     }
@@ -232,9 +238,7 @@ test "every design gets the same digits in a comparison as in a file of its own"
 
 test "odd shots come to rest too" with scenarios {
   shot = each("launch_degrees=90", "launch_degrees=-5", "launch_speed=0")
-  with_tool(() => {
-    write_file("golf", golf_model)
-    result = run_command("events golf --set {shot}")
+  with_model(golf_model, "events m --set {shot}", result => {
     expect result.exit_code == 0 and result.stderr == "" and result.stdout.contains(" rest ")
   })
 }
@@ -261,9 +265,8 @@ test "endless bounces through a bounce mode are diagnosed" with scenarios {
     (0.0, plain_landing, 0.9, "19.000000"),
     (12.5, put_back, 0.1, "1.222222"),
   )
-  with_tool(() => {
-    write_file("ball", with_bounce_mode(floor, landing) + landing_and_height)
-    result = run_command("compare ball --set e={restitution}")
+  source = with_bounce_mode(floor, landing) + landing_and_height
+  with_model(source, "compare m --set e={restitution}", result => {
     expect result.stdout == lines([
       "measure      baseline",
       "landing      1.000000",
@@ -283,9 +286,8 @@ test "a ball with a bounce mode stops at its first gentle landing" with scenario
   measures = `
     measure landings = count land; measure lift_offs = count lift_off; measure time = t at end
     `
-  with_tool(() => {
-    write_file("ball", with_bounce_mode(0.0, landing) + measures)
-    expect run_command("compare ball --set e=0.01") == CommandResult {
+  with_model(with_bounce_mode(0.0, landing) + measures, "compare m --set e=0.01", result => {
+    expect result == CommandResult {
       stdout: lines([
         "measure    baseline",
         "landings          3",
@@ -330,7 +332,7 @@ const friction = `10 * downhill - 1.2 * sign(vx)`
 const rest = `event rest when vx falls { stop }`
 const total_and_time = "measure total = x at end; measure time = t at end"
 
-fn putt(rate: Str, event: Str, measures: Str = total_and_time) -> Text {
+fn putt_model(rate: Str, event: Str, measures: Str = total_and_time) -> Text {
   """
     param downhill = 0.07; param speed = 3
     state x = 0; state vx = speed
@@ -343,9 +345,9 @@ test "a putt comes to rest, downhill as well as uphill" with scenarios {
   rising = `event rest when vx rises { stop }`
   by_division = `10 * downhill - 1.2 * vx / abs(vx)`
   with_tool(() => {
-    write_file("sign", putt(friction, rest))
-    write_file("abs", putt(by_division, rest))
-    write_file("if", putt("if vx < 0 then 0.5 else -1.5", rising))
+    write_file("sign", putt_model(friction, rest))
+    write_file("abs", putt_model(by_division, rest))
+    write_file("if", putt_model("if vx < 0 then 0.5 else -1.5", rising))
     expect run_command("compare sign") == CommandResult {
       stdout: "measure   baseline\ntotal     9.000000\ntime      6.000000\nended by      rest\n",
     }
@@ -380,9 +382,8 @@ const skidding = `
   `
 
 test "a downhill skid turns into a roll, and then rests" with scenarios {
-  with_tool(() => {
-    write_file("putt", "{skidding}\n{total_and_time}")
-    expect run_command("compare putt") == CommandResult {
+  with_model("{skidding}\n{total_and_time}", "compare m", result => {
+    expect result == CommandResult {
       stdout: lines([
         "measure      baseline",
         "skid_time    0.500000",
@@ -397,9 +398,8 @@ test "a downhill skid turns into a roll, and then rests" with scenarios {
 
 test "a putt up a hill too steep to hold it turns once" with scenarios {
   measures = "measure total = x at end; measure time = t at first turn; measure turns = count turn"
-  with_tool(() => {
-    write_file("putt", putt(friction, "event turn when vx crosses", measures))
-    result = run_command("compare putt --set downhill=-0.2 --set speed=3.2 --until 2")
+  source = putt_model(friction, "event turn when vx crosses", measures)
+  with_model(source, "compare m --set downhill=-0.2 --set speed=3.2 --until 2", result => {
     expect result.exit_code == 0
     expect result.stdout == lines([
       "measure    baseline",
@@ -412,9 +412,7 @@ test "a putt up a hill too steep to hold it turns once" with scenarios {
 }
 
 test "a putt whose speed dies away never rests" with scenarios {
-  with_tool(() => {
-    write_file("putt", putt("-vx", rest))
-    result = run_command("compare putt")
+  with_model(putt_model("-vx", rest), "compare m", result => {
     expect result.exit_code == 0
     expect result.stdout
       == "measure    baseline\ntotal      3.000000\ntime      60.000000\nended by  (time up)\n"
@@ -422,9 +420,7 @@ test "a putt whose speed dies away never rests" with scenarios {
 }
 
 test "a putt with no event for its rest is diagnosed" with scenarios {
-  with_tool(() => {
-    write_file("putt", putt(friction, ""))
-    result = run_command("compare putt --step-limit 20000")
+  with_model(putt_model(friction, ""), "compare m --step-limit 20000", result => {
     expect result.exit_code == 1 and result.stderr.contains("give that moment an event")
     expect result.stdout == lines([
       "measure      baseline",
@@ -448,14 +444,12 @@ fn bouncing_on(quantity: Str) -> Text {
 }
 
 test "every command refuses a bounce on a quantity that only jumps" with scenarios {
-  with_tool(() => {
-    write_file("ball", bouncing_on(each("sign(y)", "2 * side")))
-    for command in ["events", "trajectory", "compare"] {
-      expect run_command("{command} ball") == refused(
-        "ball:5:9: event `land` has a reset, but its quantity only jumps, so small bounces would "
-          + "go unseen. Watch the quantity itself, such as `y`, and not its `sign` or an `if` on it"
-      )
-    }
+  source = bouncing_on(each("sign(y)", "2 * side"))
+  with_model(source, "{each("events", "trajectory", "compare")} m", result => {
+    expect result == refused(
+      "m:5:9: event `land` has a reset, but its quantity only jumps, so small bounces would "
+        + "go unseen. Watch the quantity itself, such as `y`, and not its `sign` or an `if` on it"
+    )
   })
 }
 
@@ -471,9 +465,8 @@ const stepped_ground = `
   `
 
 test "a ball may bounce on stepped ground, and stop on a jump" with scenarios {
-  with_tool(() => {
-    write_file("ball", stepped_ground)
-    expect run_command("compare ball") == CommandResult {
+  with_model(stepped_ground, "compare m", result => {
+    expect result == CommandResult {
       stdout: lines([
         "measure    baseline",
         "landings          2",
@@ -486,10 +479,10 @@ test "a ball may bounce on stepped ground, and stop on a jump" with scenarios {
 }
 
 test "a ball that's already still rests at once" with scenarios {
-  with_tool(() => {
-    write_file("putt", putt(friction, rest))
-    downhill = each(0.0, -0.07, 0.01, 0.03, 0.05)
-    expect run_command("compare putt --set speed=0 --set downhill={downhill}") == CommandResult {
+  downhill = each(0.0, -0.07, 0.01, 0.03, 0.05)
+  source = putt_model(friction, rest)
+  with_model(source, "compare m --set speed=0 --set downhill={downhill}", result => {
+    expect result == CommandResult {
       stdout: "measure   baseline\ntotal     0.000000\ntime      0.000000\nended by      rest\n",
     }
   })
@@ -505,18 +498,16 @@ const chip = `
   `
 
 test "a chip that stops dead rests where it lands" with scenarios {
-  with_tool(() => {
-    write_file("chip", "{chip}\n{total_and_time}")
-    expect run_command("compare chip") == CommandResult {
+  with_model("{chip}\n{total_and_time}", "compare m", result => {
+    expect result == CommandResult {
       stdout: "measure    baseline\ntotal     10.000000\ntime       1.000000\nended by       rest\n",
     }
   })
 }
 
 test "a still ball rolls down a hill too steep to hold it" with scenarios {
-  with_tool(() => {
-    write_file("putt", putt(friction, rest))
-    result = run_command("compare putt --set speed=0 --set downhill=0.2 --until 2")
+  source = putt_model(friction, rest)
+  with_model(source, "compare m --set speed=0 --set downhill=0.2 --until 2", result => {
     expect result.exit_code == 0
     expect result.stdout
       == "measure    baseline\ntotal      1.600000\ntime       2.000000\nended by  (time up)\n"
@@ -524,9 +515,9 @@ test "a still ball rolls down a hill too steep to hold it" with scenarios {
 }
 
 test "a loose tolerance doesn't let a stopped putt creep on" with scenarios {
-  with_tool(() => {
-    write_file("putt", putt(friction, "", "measure total = x at end"))
-    result = run_command("compare putt --step-limit 20000 --tolerance {each("1e-3", "1e-4")}")
+  tolerance = each("1e-3", "1e-4")
+  source = putt_model(friction, "", "measure total = x at end")
+  with_model(source, "compare m --step-limit 20000 --tolerance {tolerance}", result => {
     expect result.exit_code == 1 and result.stderr.contains("give that moment an event")
     expect result.stdout == "measure      baseline\ntotal               -\nended by  (diagnosis)\n"
   })
@@ -540,9 +531,7 @@ const pause = `
   `
 
 test "a quantity that has stood at zero is logged again as it carries on" with scenarios {
-  with_tool(() => {
-    write_file("pause", pause)
-    result = run_command("compare pause --until 3")
+  with_model(pause, "compare m --until 3", result => {
     expect result.exit_code == 0
     expect result.stdout == lines([
       "measure    baseline",
@@ -838,9 +827,7 @@ test "a peak counts both sides of each event, each in its own mode" with scenari
     measure low_b = x at lowest in b
     measure top_c = x at highest in c
     `
-  with_tool(() => {
-    write_file("m.model", source)
-    result = run_command("compare m.model")
+  with_model(source, "compare m", result => {
     expect result.exit_code == 0
     expect result.stdout == lines([
       "measure    baseline",
@@ -868,9 +855,7 @@ test "a run that's diagnosed has no peak" with scenarios {
     measure rebound = vy at highest
     measure limit = least_speed at first hop
     `
-  with_tool(() => {
-    write_file("m.model", source)
-    result = run_command("compare m.model")
+  with_model(source, "compare m", result => {
     expect result.exit_code == 1 and result.stderr.contains("endlessly")
     expect result.stdout == lines([
       "measure   baseline      endless",
@@ -892,9 +877,7 @@ test "`highest`, `lowest` and `in` are still names" with scenarios {
     measure lowest = in at lowest
     measure in = lowest at lowest in highest
     `
-  with_tool(() => {
-    write_file("m.model", source)
-    result = run_command("compare m.model --csv")
+  with_model(source, "compare m --csv", result => {
     expect result.exit_code == 0
     expect result.stdout == lines([
       "measure,baseline",
@@ -907,14 +890,13 @@ test "`highest`, `lowest` and `in` are still names" with scenarios {
 }
 
 test "a peak's mode has to be declared" with scenarios {
-  with_tool(() => {
-    write_file("m.model", lines([
-      `state y = 5`,
-      `mode flight { y' = -1; event land when y falls { stop } }`,
-      `measure dent = -y at highest in bounce`,
-    ]))
-    expect run_command("compare m.model")
-      == refused("m.model:3:33: `bounce` isn't a mode that's declared above this point")
+  source = lines([
+    `state y = 5`,
+    `mode flight { y' = -1; event land when y falls { stop } }`,
+    `measure dent = -y at highest in bounce`,
+  ])
+  with_model(source, "compare m", result => {
+    expect result == refused("m:3:33: `bounce` isn't a mode that's declared above this point")
   })
 }
 
@@ -933,9 +915,7 @@ test "peaks are found between events, and compared with the baseline's" with sce
     measure slowest = speed at lowest
     measure fastest = speed at highest
     `
-  with_tool(() => {
-    write_file("m.model", source)
-    result = run_command("compare m.model")
+  with_model(source, "compare m", result => {
     expect result.exit_code == 0
     expect result.stdout == lines([
       "measure    baseline     lofted",
@@ -963,9 +943,7 @@ test "a dent is measured in the turf" with scenarios {
     measure in_turf = vy at lowest in bounce
     measure rebound = vy at highest in bounce
     `
-  with_tool(() => {
-    write_file("m.model", source)
-    result = run_command("compare m.model")
+  with_model(source, "compare m", result => {
     expect result.exit_code == 0
     expect result.stdout == lines([
       "measure     baseline",
@@ -986,9 +964,7 @@ test "a run whose time is up is measured as far as it went" with scenarios {
     measure nearest = x at lowest
     measure gust = t * exp(-0.7 * t) at highest
     `
-  with_tool(() => {
-    write_file("m.model", source)
-    result = run_command("compare m.model --until 2.55")
+  with_model(source, "compare m --until 2.55", result => {
     expect result.exit_code == 0
     expect result.stdout == lines([
       "measure    baseline",
@@ -998,10 +974,6 @@ test "a run whose time is up is measured as far as it went" with scenarios {
       "ended by  (time up)",
     ])
   })
-}
-
-fn number(row: Str, column: Int) -> F64 {
-  field(row, column).to_float() else panic("expected a number")
 }
 
 // Measures a formula in a drawn model, over the whole run and in each mode. `check` gets the lowest
@@ -1092,14 +1064,6 @@ test "peaks agree with events on their slopes, and don't change the other measur
     for column in 1..=4 {
       expect number(rows[7], column).is_near(number(rows[3], column), 1e-12)
     }
-  })
-}
-
-// Runs a command on a model called `m`.
-fn with_model(source: Str, command: Str, check: fn(CommandResult)) {
-  with_tool(() => {
-    write_file("m", source)
-    check(run_command(command))
   })
 }
 
