@@ -1,4 +1,5 @@
-// These tests run the real main on a simulated machine.
+// These tests run the real main on a simulated machine, and check its options and its output. The
+// tests of each rule are in rules/, and share the helpers here.
 import random { Rng }
 import server/scenarios { CommandResult, run_command, write_file }
 import ./drawn
@@ -7,7 +8,7 @@ const drop_model: [u8] = embed "../examples/drop.model"
 const golf_model: [u8] = embed "../examples/golf.model"
 
 // Runs a scene on a machine that has the model `drop`. It may write any other files that it needs.
-fn with_tool(scene: fn()) {
+pub fn with_tool(scene: fn()) {
   scenarios.run(main, autostart: false, () => {
     write_file("drop", drop_model)
     scene()
@@ -15,16 +16,16 @@ fn with_tool(scene: fn()) {
 }
 
 // Runs a command on a model called `m`. `check` gets its result, and may run more.
-fn with_model(source: [u8], command: Str, check: fn(CommandResult)) {
+pub fn with_model(source: [u8], command: Str, check: fn(CommandResult)) {
   with_tool(() => {
     write_file("m", source)
     check(run_command(command))
   })
 }
 
-fn lines(rows: [Text]) -> Text { rows.join("\n") + "\n" }
+pub fn lines(rows: [Text]) -> Text { rows.join("\n") + "\n" }
 
-fn refused(message: Str) -> CommandResult {
+pub fn refused(message: Str) -> CommandResult {
   CommandResult { exit_code: 2, stderr: "fairway: {message}\n" }
 }
 
@@ -523,26 +524,6 @@ test "a loose tolerance doesn't let a stopped putt creep on" with scenarios {
   })
 }
 
-const pause = `
-  state y = 1
-  mode a { y' = -1; event note when y falls; event hit when y falls if t < 1.5 { goto b } }
-  mode b { event go when t - 2 rises { goto a } }
-  measure notes = count note; measure time = t at last note; measure height = y at end
-  `
-
-test "a quantity that has stood at zero is logged again as it carries on" with scenarios {
-  with_model(pause, "compare m --until 3", result => {
-    expect result.exit_code == 0
-    expect result.stdout == lines([
-      "measure    baseline",
-      "notes             2",
-      "time       2.000000",
-      "height    -1.000000",
-      "ended by  (time up)",
-    ])
-  })
-}
-
 const readings = `
   table ground = "hole.csv"
   table lift = "data/lift.csv" clamped
@@ -618,22 +599,6 @@ test "every command refuses a file that it can't use" with scenarios {
     for command in ["events", "trajectory", "compare"] {
       expect run_command("{command} lab/m") == refused(message)
     }
-  })
-}
-
-const low_drive = `
-  table ground = "hole.csv"
-  state x = 0; state y = 1
-  mode flight { x' = 10; event land when y - ground(x) falls { stop } }
-  measure carry = x at first land
-  `
-
-test "a narrow ridge is hit, however long the step" with scenarios {
-  with_tool(() => {
-    write_file("ball", low_drive)
-    write_file("hole.csv", "x,height\n0,0\n53.2,0\n53.21,2\n53.22,0\n1000,0\n")
-    expect run_command("compare ball --max-step 100")
-      == CommandResult { stdout: "measure    baseline\ncarry     53.205000\nended by       land\n" }
   })
 }
 
@@ -1435,75 +1400,6 @@ test "a trajectory shows a let on both sides of a change of mode" with scenarios
       "   1.100000  rebound     0.450000     4.000000    12.500000  knee",
       "   1.200000  rebound     0.800000     3.000000    12.500000",
       "   1.500000  rebound     1.250000     0.000000    12.500000  apex",
-    ])
-  })
-}
-
-test "an event log shows a swap, from the values that a design and --set give" with scenarios {
-  source = `
-    param first = 1; param second = 2
-    state a = first; state b = second
-    mode before { a' = 1; event swap when t - 1 rises { a := b; b := a; goto after } }
-    mode after { b' = -2; event done when b - 28 falls { stop } }
-    design big { first = 10 * second }
-    `
-  with_model(source, "events m big --set second=3", result => {
-    expect result.exit_code == 0
-    expect result.stdout == lines([
-      "          t  event  from    to                a            b  changes",
-      "   1.000000  swap   before  after     31.000000     3.000000  a := 3.000000; b := 31.000000",
-      "   2.500000  done   after   after      3.000000    28.000000",
-    ])
-    expect run_command("events m small")
-      == refused("there's no design called `small`. The model has: baseline, big")
-  })
-}
-
-test "the log has the earliest event first, and then ties until one leaves the mode"
-    with scenarios {
-  source = `
-    state x = 0; state n = 0
-    mode up {
-      x' = 1
-      event late when x - 1.00002 rises { stop }
-      event one when x - 1 rises { n := 1 }
-      event skipped when x - 1 rises if n == 1
-      event ten when x - 1 rises { n := 10 * n; goto wait }
-      event cut_off when x - 1 rises { stop }
-      event early when x - 0.99998 rises
-    }
-    mode wait {}
-    `
-  with_model(source, "events m --until 3 --max-step 10", result => {
-    expect result.exit_code == 0 and result.stderr.contains("--until")
-    expect result.stdout == lines([
-      "          t  event    from  to              x            n  changes",
-      "   0.999980  early    up    up       0.999980     0.000000",
-      "   1.000000  one      up    up       1.000000     0.000000  n := 1.000000",
-      "   1.000000  ten      up    wait     1.000000     1.000000  n := 10.000000",
-    ])
-  })
-}
-
-test "the log has the events that resets carry across zero and back" with scenarios {
-  source = `
-    state x = 0
-    mode up {
-      x' = 1
-      event wrap when x - 7 rises { x := 0 }
-      event lift when x - 2 falls { x := 3 }
-      event mark when x - 1 crosses
-    }
-    `
-  with_model(source, "events m --until 9", result => {
-    expect result.exit_code == 0
-    expect result.stdout == lines([
-      "          t  event  from  to            x  changes",
-      "   1.000000  mark   up    up     1.000000",
-      "   7.000000  wrap   up    up     7.000000  x := 0.000000",
-      "   7.000000  lift   up    up     0.000000  x := 3.000000",
-      "   7.000000  mark   up    up     3.000000",
-      "   7.000000  mark   up    up     3.000000",
     ])
   })
 }

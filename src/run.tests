@@ -1,79 +1,6 @@
+import ./rules/helpers/drops { Resolution, Restitution, drop_ball, drop_with_contacts, lifting_off }
 import ./rules/helpers/story { Story, climb, play }
 import ./tokens { Mistake }
-
-test "events fire in order of time, and only in their direction" {
-  expect climb(`event b when x - 1.00002 rises; event a when 1.00001 - x falls`).log()
-    == "a@1.00001 b@1.00002"
-  expect climb(`event a when sin(x) falls`).log() == "a@3.141593 a@9.424778"
-  expect climb(`event a when sin(x) rises`).log() == "a@0 a@6.283185"
-  expect climb(`event a when sin(x) crosses`).log() == "a@3.141593 a@6.283185 a@9.424778"
-  expect climb(`event a when sin(x) falls if t > 4`).log() == "a@9.424778"
-}
-
-test "an earlier event can prevent a later one in the same step" {
-  action = each("x := -20", "goto other", "stop")
-  expect climb("event b when x - 1.000000001 rises; event a when x - 1 rises \{ {action} }").log()
-    == "a@1"
-}
-
-test "tied events fire in the order written, until one leaves the mode" {
-  story = climb(`
-    event a when x - 1 rises { n := 1 }
-    event skipped when x - 1 rises if n == 1
-    event b when x - 1 rises { n := 10 * n; goto other }
-    event c when x - 1 rises { stop }
-    `)
-  expect story.log() == "a@1 b@1" and story.outcome.point.state[1] == 10.0
-  expect story.outcome.ending == :time_up and story.outcome.point.time == 10.0
-}
-
-test "a reset can carry another event's quantity across zero, but not its own" {
-  expect climb(`event a when x - 4 crosses { x := 0 }; event b when x - 2 falls`).log()
-    == "a@4 b@4 a@8 b@8"
-}
-
-test "a quantity that one reset carries across zero, and another carries back, crosses twice" {
-  resets = `event a when x - 7 rises { x := 0 }; event b when x - 2 falls { x := 3 }`
-  expect climb("{resets}; event c when x - 1 rises").log() == "c@1 a@7 b@7 c@7"
-  expect climb("{resets}; event c when x - 1 crosses").log() == "c@1 a@7 b@7 c@7 c@7"
-  expect climb(resets.replace("falls", "crosses if t > 3")).log() == "a@7 b@7"
-}
-
-test "a crossing with no speed fires once" {
-  expect climb(`event a when (x - 1)^3 rises { n := n + 1 }`).log() == "a@1"
-}
-
-test "a speed that creeps below its least speed crosses once" {
-  action =
-    each("drag := 0.6", `goto b } }; mode b { v' = -v; event slow when v - 1e-6 falls { goto a`)
-  source =
-    `state v = 1; state drag = 0.5; mode a { v' = -drag * v; event slow when v - 1e-6 falls { `
-  story = play(source + action + " } }", Settings {})
-  expect story.outcome.ending == :time_up and story.log() == "slow@27.631021"
-}
-
-type Slowness = Int where -3 <= it <= 8
-
-test "a quantity that carries on crosses once, at any speed" (slowness: Slowness, share: u8) {
-  (quantity, way) = each(("x", "rises"), ("-x", "falls"), ("x", "crosses"), ("x^3", "rises"))
-  reset = "v := v * {(F64(share) + 1.0) / 100.0}"
-  action = each(reset, "goto b", "{reset}; goto b")
-  story = play("""
-    let speed = 10^{-slowness}; state x = -3 * speed; state v = speed
-    mode a \{ x' = v; event first when {quantity} {way} \{ {action} } }
-    mode b \{ x' = v; event again when {quantity} {way} }
-    """)
-  expect story.outcome.ending == :time_up and story.log() == "first@3"
-}
-
-test "a quantity that jumps across zero fires each time" {
-  event = each(
-    `event a when sign(sin(x)) crosses`,
-    `event a when sign(sin(t)) crosses { x := x + 1e-8 }`,
-    `event a when sign(sin(x)) + 0 * x crosses { x := x + 1e-8 }`,
-  )
-  expect climb(event).log() == "a@3.141593 a@6.283185 a@9.424778"
-}
 
 test "a value that isn't a number stops the run" {
   for (statements, subject) in [
@@ -101,30 +28,6 @@ test "a run that can't get on is diagnosed" {
   expect climb("n' = 1 + n^2").outcome.ending == :diagnosed(:too_abrupt("n"))
   expect play(`state v = 1; mode m { v' = -sign(v) }`, Settings { step_limit: 500 }).outcome.ending
     == :diagnosed(:out_of_steps(500))
-}
-
-// Drops a ball 5 m onto ground whose height is `floor + tilt * x`. It lands at t = 1. In `events`,
-// FALL stands for the rates of a fall, and REBOUND for the resets of a bounce.
-fn drop_ball(
-  restitution: F64,
-  floor: F64,
-  tilt: F64,
-  events: Str,
-  resolution: F64 = 1e-5,
-) -> Story {
-  source = """
-    state x = 0; state y = {floor} + 5; state vx = 0; state vy = 0
-    state landed = 0; state clock = 0
-    let height = y - ({floor} + {tilt} * x)
-    let kick = -(1 + {restitution}) * (vy - {tilt} * vx) / (1 + ({tilt})^2)
-    mode flight \{ FALL; {events} }
-    """
-  falling = source.replace("FALL", "x' = vx; y' = vy; vy' = -10")
-  play(falling.replace("REBOUND", "vx := vx - {tilt} * kick; vy := vy + kick"), Settings {
-    until: 300.0,
-    max_step: 10.0,
-    resolution,
-  })
 }
 
 const bouncing_styles: List<Text> = [
@@ -325,26 +228,6 @@ test "ever-smaller bounces are diagnosed even if each contact takes time" {
   expect drop_with_contacts(1.0, each("0", "0.001")).outcome.ending == :time_up
 }
 
-// `contact` is how long the ball's nth bounce lasts. It stops at its first landing that's slower
-// than `least_speed`, if there is one.
-fn drop_with_contacts(restitution: F64, contact: Str, least_speed: F64? = none) -> Story {
-  (rule, settle) = match least_speed {
-    some(speed) => ("if vy < -{speed}", "event settle when y falls \{ stop }")
-    none => ("", "")
-  }
-
-  source = """
-    let e = {restitution}; state y = 5; state vy = 0; state landed = 0; state n = 0
-    mode flight \{
-      y' = vy; vy' = -10
-      event land when y falls {rule} \{ landed := t; n := n + 1; goto bounce }
-      {settle}
-    }
-    mode bounce \{ event leave when t - landed - ({contact}) rises \{ vy := -e * vy; goto flight } }
-    """
-  play(source, Settings {})
-}
-
 test "a ball that bounces from turf onto a hard path comes to rest" {
   story = drop_with_contacts(0.8, "if n < 3 then 5e-4 else 5e-6", least_speed: 0.1)
   expect story.outcome.ending == :stopped("settle") and story.firings.size == 2 * 21 + 1
@@ -383,14 +266,7 @@ table Stage | rule: Str {
 // Where the rebound happens: as the ball lands, after it's held still, or in the mode that it lands
 // in, which then waits for it to come up.
 type Contact = instant | held | kicked
-
-table Resolution | seconds: F64 {
-  usual          | 1e-5
-  fine           | 1e-8
-}
-
 type Stages = List<Stage> where it.size <= 3
-type Restitution = Int where 1 <= it <= 70
 
 // One of the many ways to spread the same bounce over modes.
 type Route {
@@ -512,8 +388,6 @@ test "the routes that have lost a slight rebound" {
   expect_settled(route)
 }
 
-const lifting_off = ` }; mode bounce { FALL; event lift_off when height rises { goto flight }`
-
 test "rounding doesn't make a rebound out of none" {
   events = `event land when height falls { REBOUND; goto bounce }` + lifting_off
   story = drop_ball(0.0, each(0.0, 12.5), each(0.0, 0.3, -0.7, 1.0), events)
@@ -537,51 +411,6 @@ test "a hop from the start is seen however slight, and once" {
       `
   )
   expect story.log() == "up@0"
-}
-
-test "a crossing that ends one mode doesn't fire again in the next" {
-  expect play(`
-    state x = 0
-    mode a { x' = 1; event a when sin(x) rises { goto b } }
-    mode b { x' = 1; event b when sin(x) rises { goto a } }
-    `)
-      .log()
-    == "a@0 b@6.283185"
-
-  events = `event again when height rises; event land when height falls { REBOUND; goto bounce }`
-  expect drop_ball(0.5, 0.0, 0.0, events + lifting_off)
-    .log()
-    .starts_with("land@1 lift_off@1 land@2 lift_off@2 ")
-}
-
-test "a quantity that's turned and then reset to zero begins its next mode at zero" {
-  events = `
-    event land when y falls { REBOUND }
-    event stick when vy rises { vy := 0; goto sink } }
-    mode sink { vy' = PULL; event either when vy crosses; event away when vy WAY
-    `
-  (pull, way) = each(("-1", "falls"), ("1", "rises"))
-  expect drop_ball(0.5, 0.0, 0.0, events.replace("PULL", pull).replace("WAY", way)).log()
-    == "land@1 stick@1 away@1"
-}
-
-test "a ball that's stopped on the ground and then lifted hasn't crossed in its new mode" {
-  events = `
-    event land when height falls { vy := 0; goto lift } }
-    mode lift { y' = vy; vy' = 1; event through when height crosses
-    `
-  expect drop_ball(0.0, each(0.0, 12.5), 0.0, events).log() == "land@1"
-}
-
-test "a quantity on neither side is still on neither after a reset to exactly zero" {
-  events = `
-    event land when y falls { goto still } }
-    mode still {
-      event tidy when t - 2 rises { y := 0 }; event move when t - 3 rises { y := PLACE }
-      event through when y crosses
-    `
-  expect drop_ball(0.0, 0.0, 0.0, events.replace("PLACE", each("1", "-1"))).log()
-    == "land@1 tidy@2 move@3"
 }
 
 test "a turn that was far from zero isn't a rebound when the quantity is put there later" {
@@ -1055,75 +884,6 @@ test "a loose tolerance still gets past a jump that's too abrupt for the usual o
   expect play(source, Settings {}).outcome.ending == :diagnosed(:too_abrupt("v"))
 }
 
-// A quantity crosses zero at t = 1, and spends 10^-briefness seconds in another mode.
-type Detour { floor: i16, magnitude: Magnitude, briefness: Briefness, is_rising: Bool }
-type Briefness = Int where 0 <= it <= 8
-
-fn Detour.length(self) -> F64 { F64(0.1).powi(@briefness) }
-
-// `away` is the other mode. In it, MOVE is the quantity's usual rate, WAY is its direction, and
-// LATER is the end of the stay. Returns the times at which the first mode notes a crossing.
-fn Detour.notes(self, away: Str) -> List<F64> {
-  source = """
-    let floor = {@floor} / 7; let speed = {if @is_rising { 1 } else { -1 }} * 10^{@magnitude}
-    state y = floor - speed; state v = speed; state n = 0; state hits = 0
-    mode a \{
-      MOVE; event note when y - floor WAY {each("", `{ n := n + 1 }`)}
-      event hit when y - floor WAY if hits == 0 \{ hits := 1; goto b }
-      event either when y - floor crosses \{ stop }
-    }
-    mode b \{ {away} }
-    """
-  story = play(
-    source
-      .replace("MOVE", "y' = v")
-      .replace("WAY", if @is_rising { "rises" } else { "falls" })
-      .replace("LATER", "t - 1 - {@length()} rises")
-  )
-  expect story.outcome.ending == :time_up
-  story.firings.filter(firing => firing.name == "note").map(firing => firing.before.time)
-}
-
-test "a quantity that has stood at zero fires once more as it carries on" (detour: Detour) {
-  away = each(
-    `event go when LATER { goto a }`,
-    `y' = floor - y; event go when LATER { goto a }`,
-    `event tick when LATER { n := 0 }; event go when LATER { v := 2 * v; goto a }`,
-    `y' = (hits - 1) * v; event kick when LATER { hits := 2 }; event go when LATER { goto a }`,
-    `event go when LATER { n := t; goto c } }; mode c { event on when t - n rises { goto a }`,
-    `event go when LATER { n := t; goto c } }; mode c { MOVE; event on when t - n rises { goto a }`,
-  )
-  expect detour.notes(away) is [first, second]
-    and first.is_near(1.0, 1e-9)
-    and second.is_near(1.0 + detour.length(), 1e-9)
-}
-
-test "a quantity that passes straight through a change of mode doesn't fire again" (
-  detour: Detour,
-) {
-  away = each(
-    `MOVE; event go when LATER { goto a }`,
-    `y' = v / 1e6; event go when LATER { goto a }`,
-    `hits' = 1; event go when hits - 1 rises { goto a }`,
-    `event go when LATER { goto c } }; mode c { MOVE; event on when 2 * (y - floor) WAY { goto a }`,
-  )
-  expect detour.notes(away).size == 1
-}
-
-test "a quantity has yet to leave zero only if it was there throughout the first mode" {
-  (start, rate, wait, expected) = each(
-    ("-1e-12", "0", 1, "go@1 note@1"),
-    ("-1e-12", "0", 0, "go@0 note@0"),
-    ("-1 - 1e-12", "2 * (1 - t)", 1, "go@1"),
-  )
-  story = play("""
-    state y = {start}
-    mode b \{ y' = {rate}; event go when t - {wait} rises \{ goto a } }
-    mode a \{ y' = -1; event note when y falls }
-    """)
-  expect story.log() == expected
-}
-
 test "a held ball rests though a rebound too slight to show is handled first" {
   story = play(`
     state y = 0; state vy = 0; state vx = 0; state n = 0
@@ -1550,18 +1310,6 @@ test "a reset puts a timer at zero only if it goes by the time" {
     mode b \{ event again when {quantity} rises }
     """)
   expect story.log() == expected
-}
-
-test "a crossing whose event doesn't fire still passes through a change of mode" {
-  story = play(`
-    state y = 0; state clock = 1000
-    mode a {
-      y' = -15; clock' = 1
-      event skipped when y falls if t > 1; event go when clock - 1000 rises { goto b }
-    }
-    mode b { y' = -15; event again when y falls }
-    `)
-  expect story.log() == "go@0"
 }
 
 test "a ball that's sent back into the ground lands once, however its height is written" {

@@ -62,31 +62,6 @@ test "a value that's set before the run names the table that it came from" {
   expect story.outcome.ending is :diagnosed(:off_table(_, miss)) and miss.ranges == [(0.0, high)]
 }
 
-test "a rate doesn't step over a narrow part of its table" {
-  (lookup, width) = (each("line(x)", "line(t)", "grid(t, x)"), each(0.01, 1e-7))
-  (before, after, peak) = (5.0 - width, 5.0 + width, 1.0 / width)
-  source = """
-    table line = "x,g 0,0 {before},0 5,{peak} {after},0 20,0"
-    table grid = "t,0,{before},5,{after},20 0,0,0,{peak},0,0 20,0,0,{peak},0,0"
-    state x = 0; state n = 0
-    mode m \{ x' = 1; n' = {lookup}; event half when n - 0.5 rises }
-    """
-  story = play(source, long_steps)
-  expect story.log() == "half@5" and story.outcome.point.state[1].is_near(1.0, 1e-6)
-}
-
-test "a narrow ridge turns a putt back, however long the step" {
-  story = play(
-    `
-      table g = "x,g -9,0 2.5,0 2.501,1 2.502,0 9,0"; state x = 0; state vx = 3
-      mode roll { x' = vx; vx' = -10 * g'(x); event back when x falls { stop } }
-      `,
-    long_steps,
-  )
-  expect story.outcome.ending == :stopped("back")
-    and story.outcome.point.state[1].is_near(-3.0, 1e-6)
-}
-
 test "a long step doesn't hide a brief trip outside a table" {
   (need, subject) =
     each((`n' = g(y)`, "the rate of `n`"), (`event a when g(y) falls`, "the quantity of event `a`"))
