@@ -5,7 +5,7 @@ import server/scenarios { CommandResult, run_command, write_file }
 import ./drawn
 
 const drop_model: [u8] = embed "../examples/drop.model"
-const golf_model: [u8] = embed "../examples/golf.model"
+pub const golf_model: [u8] = embed "../examples/golf.model"
 
 // Runs a scene on a machine that has the model `drop`. It may write any other files that it needs.
 pub fn with_tool(scene: fn()) {
@@ -45,15 +45,6 @@ test "the event log" with scenarios {
       ]),
       stderr: "fairway: reached --until at t = 3.000000, in mode `flight`\n",
     }
-  })
-}
-
-test "endless bounces end with a diagnosis, after the log so far" with scenarios {
-  with_tool(() => {
-    result = run_command("events drop --csv")
-    expect result.exit_code == 1 and result.stdout.starts_with("t,event,from,to,y,vy,changes\n")
-    expect result.stderr.contains("in mode `flight`: event `bounce` fires endlessly")
-    expect result.stderr.contains("about 0.8 times the one before, so they pile up at t = 9.000000")
   })
 }
 
@@ -234,13 +225,6 @@ test "every design gets the same digits in a comparison as in a file of its own"
     }
 
     expect Int(compared.exit_code) == worst
-  })
-}
-
-test "odd shots come to rest too" with scenarios {
-  shot = each("launch_degrees=90", "launch_degrees=-5", "launch_speed=0")
-  with_model(golf_model, "events m --set {shot}", result => {
-    expect result.exit_code == 0 and result.stderr == "" and result.stdout.contains(" rest ")
   })
 }
 
@@ -745,33 +729,6 @@ test "a putt rests on each design's green" with scenarios {
   })
 }
 
-const surveyed_bounces = `
-  table ground = "hole.csv"
-  state x = 0; state y = 6; state vy = 0
-  let climb = 10 * ground'(x)
-  mode flight {
-    x' = 10; y' = vy; vy' = -10
-    event land when y - ground(x) falls { vy := climb - 0.5 * (vy - climb) }
-  }
-  measure carry = x at first land
-  measure total = x at end
-  `
-
-test "endless bounces on surveyed ground are diagnosed" with scenarios {
-  with_tool(() => {
-    write_file("ball", surveyed_bounces)
-    write_file("hole.csv", "x,height\n0,0\n15,1.5\n1015,-18.5\n")
-    result = run_command("compare ball")
-    expect result.exit_code == 1 and result.stderr.contains("`land` fires endlessly")
-    expect result.stdout == lines([
-      "measure      baseline",
-      "carry       10.000000",
-      "total               -",
-      "ended by  (diagnosis)",
-    ])
-  })
-}
-
 test "a peak counts both sides of each event, each in its own mode" with scenarios {
   source = `
     state x = 1
@@ -1202,19 +1159,6 @@ test "endless bounces are diagnosed though their bounce mode has no gravity" wit
   })
 }
 
-test "the diagnosis says that its pile-up time is a guess" with scenarios {
-  source = `
-    state y = 1; state vy = 0
-    mode flight { y' = vy; vy' = -9.81; event land when y falls { vy := -vy / (1 + abs(vy)) } }
-    measure landing = t at first land
-    `
-  with_model(source, "{each("compare", "events", "trajectory")} m --resolution 1e-3", result => {
-    expect result.exit_code == 1
-    expect result.stderr.lines().first_where(line => line.contains("pile up at t = ")) is some(line)
-      and line.ends_with(". That time assumes the ratio holds.")
-  })
-}
-
 test "a ball that starts on a surveyed turf lands at once" with scenarios {
   source = `
     table ground = "hole.csv"
@@ -1400,27 +1344,6 @@ test "a trajectory shows a let on both sides of a change of mode" with scenarios
       "   1.100000  rebound     0.450000     4.000000    12.500000  knee",
       "   1.200000  rebound     0.800000     3.000000    12.500000",
       "   1.500000  rebound     1.250000     0.000000    12.500000  apex",
-    ])
-  })
-}
-
-test "bounces whose contacts take a fixed time are diagnosed by their stays" with scenarios {
-  source = `
-    state y = 5; state vy = 0; state landed = 0
-    mode flight { y' = vy; vy' = -10; event land when y falls { landed := t; goto bounce } }
-    mode bounce { event leave when t - landed - 0.001 rises { vy := -0.5 * vy; goto flight } }
-    measure landing = t at first land
-    measure leaving = t at first leave
-    measure landings = count land
-    `
-  with_model(source, "compare m", result => {
-    expect result.exit_code == 1 and result.stderr.contains("Each stay")
-    expect result.stdout == lines([
-      "measure      baseline",
-      "landing      1.000000",
-      "leaving      1.001000",
-      "landings            -",
-      "ended by  (diagnosis)",
     ])
   })
 }

@@ -1,4 +1,4 @@
-import ./rules/helpers/drops { Resolution, Restitution, drop_ball, drop_with_contacts, lifting_off }
+import ./rules/helpers/drops { Resolution, Restitution, drop_ball, expect_pile_up, lifting_off }
 import ./rules/helpers/story { Story, climb, play }
 import ./tokens { Mistake }
 
@@ -28,55 +28,6 @@ test "a run that can't get on is diagnosed" {
   expect climb("n' = 1 + n^2").outcome.ending == :diagnosed(:too_abrupt("n"))
   expect play(`state v = 1; mode m { v' = -sign(v) }`, Settings { step_limit: 500 }).outcome.ending
     == :diagnosed(:out_of_steps(500))
-}
-
-const bouncing_styles: List<Text> = [
-  `event bounce when height falls { REBOUND }`,
-  `event bounce when -height rises { REBOUND; y := y - height }`,
-  `event apex when kick rises; event bounce when height crosses { REBOUND }`,
-  `event bounce when height falls { REBOUND; goto again } }; `
-    + `mode again { FALL; event bounce when height falls { REBOUND; goto flight }`,
-  `event bounce when 1e9 * height falls { REBOUND; goto again } }; `
-    + `mode again { FALL; event bounce when 1e-9 * height falls { REBOUND; goto flight }`,
-]
-
-fn expect_pile_up(restitution: F64, floor: F64, tilt: F64, style: Str) {
-  story = drop_ball(restitution, floor, tilt, style)
-  expect story.outcome.ending is :diagnosed(:endless("bounce", _))
-  expect story.outcome.point.time.is_near((1.0 + restitution) / (1.0 - restitution), 1e-3)
-  [x, y, ..] = story.outcome.point.state else panic("expected a position")
-  expect y.is_near(floor + tilt * x, 1e-9)
-}
-
-test "endless bounces are diagnosed, with the ball on the ground" {
-  restitution = each(0.0, 1e-9, 0.01, 0.5, 0.9)
-  expect_pile_up(restitution, each(0.0, 1000.0), each(0.0, 0.3), each(bouncing_styles))
-}
-
-type Percent = Int where 0 <= it <= 80
-
-test "no ball drops through any ground" (restitution: Percent, floor: i16, tilt: i8, style: u8) {
-  events = bouncing_styles[Int(style) % bouncing_styles.size]
-  expect_pile_up(F64(restitution) / 100.0, F64(floor) / 7.0, F64(tilt) / 100.0, events)
-}
-
-// The height is measured from a point `radius` below the ground, and is only as fine as that is.
-fn expect_pile_up_from_afar(restitution: F64, radius: F64, style: Str) {
-  height = "(hypot(x, y + {radius}) - {radius})"
-  outcome = drop_ball(restitution, 0.0, 0.0, style.replace("height", height)).outcome
-  expect outcome.ending is :diagnosed(:endless(_, _))
-  expect outcome.point.time.is_near((1.0 + restitution) / (1.0 - restitution), 1e-3)
-  expect outcome.point.state[1].is_near(0.0, 1e-9 + 16.0 * F64.epsilon() * radius)
-}
-
-test "a ball doesn't drop through the round earth" {
-  expect_pile_up_from_afar(0.5, 6.371e6, bouncing_styles[0])
-}
-
-test "no ball drops through a ground that's measured from afar" (percent: Restitution, size: u8) {
-  with_mode = `event land when height falls { REBOUND; goto bounce }` + lifting_off
-  radius = F64(10.0).pow(F64(size) / 32.0)
-  expect_pile_up_from_afar(F64(percent) / 100.0, radius, each(bouncing_styles + [with_mode]))
 }
 
 // Ways to rewrite a quantity Q that keep its sign. Some of them keep nothing else.
@@ -112,71 +63,6 @@ test "a bounce is refused if its quantity only jumps, and else keeps the ball" (
   }
 
   expect drop_ball(0.0, 0.0, 0.0, events.replace("REBOUND", "stop")).log() == "bounce@1"
-}
-
-// Drops a ball just far enough that its first hops are longer than a step.
-fn patter(restitution: F64, floor: F64, direction: Str) -> Story {
-  play("""
-    state y = {floor} + 2e-6; state vy = 0
-    mode flight \{
-      y' = vy; vy' = -10; event bounce when y - {floor} {direction} \{ vy := -{restitution} * vy }
-    }
-    """)
-}
-
-test "a lively ball doesn't wear its way through high ground" {
-  expect patter(0.999, 4000.0, "crosses").outcome.ending is :diagnosed(:endless("bounce", _))
-}
-
-test "the ground doesn't sink, however many times a ball lands on it" (
-  size: u8,
-  is_either_way: Bool,
-) {
-  set_time_limit(120s)
-  floor = F64(10.0).pow(3.0 + F64(size) / 100.0)
-  story = patter(0.999, floor, if is_either_way { "crosses" } else { "falls" })
-  expect story.outcome.ending is :diagnosed(:endless("bounce", _))
-  expect story.firings.all(firing => firing.before.state[0].is_near(floor, 1e-9 + 1e-13 * floor))
-}
-
-test "the diagnosis says how the bounces shrink, and when they pile up" {
-  ending = drop_ball(0.8, 0.0, 0.0, bouncing_styles[0]).outcome.ending
-  expect ending is :diagnosed(:endless(_, some(trend)))
-    and trend.ratio.is_near(0.8, 1e-6)
-    and trend.limit.is_near(9.0, 1e-8)
-}
-
-test "bounces that end aren't diagnosed" {
-  events = `
-    event bounce when y falls if vy < -2 { REBOUND }
-    event settle when y falls if vy >= -2 { stop }
-    `
-  expect drop_ball(0.5, 0.0, 0.0, events).log() == "bounce@1 bounce@2 bounce@2.5 settle@2.75"
-  expect drop_ball(0.0, 0.0, 0.0, events).log() == "bounce@1 settle@1"
-  elastic = drop_ball(1.0, 0.0, 0.0, events)
-  expect elastic.outcome.ending == :time_up and elastic.firings.size == 150
-}
-
-test "events that set each other off for ever are diagnosed" {
-  story = play(
-    each(
-      `
-        state x = 1
-        mode down { x' = -1; event a when x falls { goto up } }
-        mode up { x' = 1; event b when x rises { goto down } }
-        `,
-      `
-        state x = 1; state y = 1
-        mode only {
-          x' = -1
-          event a when x falls { x := 1; y := -1 }
-          event b when y falls { x := -1; y := 1 }
-        }
-        `,
-    )
-  )
-  expect story.outcome.ending == :diagnosed(:endless("a", none))
-  expect story.outcome.point.time.is_near(1.0, 1e-9)
 }
 
 test "an event is reached though a rate has no value past it" {
@@ -219,39 +105,6 @@ test "a quantity that tied events leave with no value stops the run, and doesn't
   story = climb(`event a when sqrt(1 - x) + 1 falls { stop }; event b when x - 1 rises { n := 1 }`)
   expect story.outcome.ending == :diagnosed(:undefined("the quantity of event `a`"))
   expect story.log() == "b@1"
-}
-
-test "ever-smaller bounces are diagnosed even if each contact takes time" {
-  expect drop_with_contacts(0.5, "0.001").outcome.ending is :diagnosed(:dwindling("land", ratio))
-    and ratio.is_near(0.5, 1e-4)
-  expect drop_with_contacts(0.5, "0").outcome.ending is :diagnosed(:endless("land", _))
-  expect drop_with_contacts(1.0, each("0", "0.001")).outcome.ending == :time_up
-}
-
-test "a ball that bounces from turf onto a hard path comes to rest" {
-  story = drop_with_contacts(0.8, "if n < 3 then 5e-4 else 5e-6", least_speed: 0.1)
-  expect story.outcome.ending == :stopped("settle") and story.firings.size == 2 * 21 + 1
-}
-
-// From this bounce on, a contact takes 10^-briefness seconds, or less as the ball slows.
-type Surface { from: Bounce, briefness: Firmness, follows_speed: Bool }
-type Surfaces = List<Surface> where it.size <= 4
-type Bounce = Int where 1 <= it <= 12
-
-test "bounces that end aren't diagnosed, however the ground changes" (
-  percent: Restitution,
-  surfaces: Surfaces,
-) {
-  var contact = "1e-3"
-  for surface in surfaces.sorted_by(surface => surface.from) {
-    share = if surface.follows_speed { "-vy / 10" } else { "1" }
-    contact = "if n >= {surface.from} then 1e-{surface.briefness} * {share} else {contact}"
-  }
-
-  e = 0.6 + F64(percent) / 200.0
-  story = drop_with_contacts(e, contact, least_speed: 0.1)
-  expect story.outcome.ending == :stopped("settle")
-  expect F64(story.firings.size) == 2.0 * (F64(0.01).ln() / e.ln()).ceil() + 1.0
 }
 
 // A mode that a ball passes through after its rebound, and what ends it.
@@ -441,14 +294,6 @@ test "a rebound too low to show fires once, though its event slows it" {
   expect drop_ball(1e-6, 12.5, 0.0, events).log() == "land@1 up@1"
 }
 
-test "endless bounces are diagnosed though the hops are lost in the ground's rounding" {
-  style =
-    each(bouncing_styles[0], `event land when height falls { REBOUND; goto bounce }` + lifting_off)
-  story = drop_ball(0.5, 1000.0, 0.0, style, resolution: 1e-8)
-  expect story.outcome.ending is :diagnosed(:endless(_, _))
-  expect story.outcome.point.state[1].is_near(1000.0, 1e-9)
-}
-
 test "the least restitutions that README.md promises are told from none" {
   (restitution, tilt) = each((1e-12, 0.0), (1e-4, 0.3), (1e-4, -1.0))
   events = `event land when height falls { REBOUND; goto bounce }` + lifting_off
@@ -459,45 +304,6 @@ test "the least restitutions that README.md promises are told from none" {
     events.replace("REBOUND", if tilt == 0.0 { "vy := -{restitution} * vy" } else { "REBOUND" }),
   )
   expect story.outcome.ending is :diagnosed(:endless(_, _))
-}
-
-// The turf stops the ball with a steady push, and sends it back with a weaker one. So its contacts
-// shrink with its hops, and are briefer.
-fn drop_on_turf(restitution: F64, push: F64, least_speed: F64) -> Story {
-  events = `
-    event land when y falls if vy < -LEAST { goto squash }
-    event settle when y falls { stop } }
-    mode squash { y' = vy; vy' = PUSH; event bottom when vy rises { goto spring } }
-    mode spring { y' = vy; vy' = PUSH * SHARE; event lift_off when y rises { goto flight }
-    `
-  filled = events.replace("LEAST", "{least_speed}").replace("PUSH", "{push}")
-  drop_ball(restitution, 0.0, 0.0, filled.replace("SHARE", "{restitution * restitution}"))
-}
-
-test "bounces that end aren't diagnosed for their brief contacts" {
-  story = drop_on_turf(0.8, 1e4, 1e-3)
-  expect story.outcome.ending == :stopped("settle") and story.firings.size == 3 * 42 + 1
-}
-
-type Firmness = Int where 2 <= it <= 7
-
-test "bounces on any turf go on until they come faster than the resolution" (
-  percent: Restitution,
-  firmness: Firmness,
-) {
-  (e, push) = (0.2 + F64(percent) / 100.0, F64(10.0).powi(firmness))
-
-  // A hop lasts a fifth of the ball's speed, so the last of these is shorter than the resolution.
-  var speed = 10.0, bounces = 0
-  while speed / 5.0 >= Settings {}.resolution {
-    speed *= e
-    bounces += 1
-  }
-
-  settled = drop_on_turf(e, push, speed / e.sqrt())
-  expect settled.outcome.ending == :stopped("settle") and settled.firings.size == 3 * bounces + 1
-  endless = drop_on_turf(e, push, 0.0).outcome
-  expect endless.ending is :diagnosed(:endless(_, _)) and endless.point.state[1].is_near(0.0, 1e-9)
 }
 
 // Ways to write which way the ball is slipping.

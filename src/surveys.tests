@@ -1,6 +1,7 @@
 // These tests run models that read tables.
-import random { Rng }
+import random
 import ./rules/helpers/story { Story, few_steps, long_steps, play }
+import ./rules/helpers/survey { Survey, drawn_survey }
 import ./settings { Settings }
 
 fn Story.expect_miss(self, subject: Str, time: F64) {
@@ -111,25 +112,6 @@ test "a speed that dies away toward an edge stays in range" {
     == :time_up
 }
 
-// A survey from x = 0, as its points and their heights.
-type Survey { rows: List<(F64, F64)> }
-
-fn drawn_survey(edit rng: Rng, length: F64, steepest: F64, floor: F64) -> Survey {
-  var x = 0.0, height = floor, rows: List<(F64, F64)> = [(0.0, floor)]
-  while x < length {
-    width = length / 4.0 * F64(1e-4).pow(rng.float())
-    x += width
-    height += width * steepest * (2.0 * rng.float() - 1.0)
-    rows.push((x, height))
-  }
-
-  Survey { rows }
-}
-
-fn Survey.file(self) -> Text {
-  "x,g " + @rows.map(((x, height)) => "{x},{height}").join(" ")
-}
-
 // Where a putt has spent its energy, with a gravity of 10 and a friction of 1.
 fn Survey.resting_place(self, speed: F64) -> F64 {
   var energy = speed * speed / 2.0
@@ -168,42 +150,6 @@ test "a putt rests just short of an edge, and not just past it" {
     .expect_miss("the rate of `vx`", 3.0 - (2.0 * margin).sqrt())
 }
 
-const bouncing_styles: List<Text> = [
-  `event land when height falls { REBOUND }`,
-  `event land when height crosses { REBOUND; y := g(x) }`,
-  `event land when height falls { REBOUND; goto bounce } }; `
-    + `mode bounce { FALL; event lift_off when height rises { goto flight }`,
-]
-
-// Drops a ball from 1 m above the ground at x. It rebounds square to the ground.
-fn expect_pile_up(file: Str, x: F64, speed: F64, restitution: F64, style: Str) {
-  source = """
-    table g = "{file}" clamped
-    state x = {x}; state y = g({x}) + 1; state vx = {speed}; state vy = 0; state ground = 0
-    let height = y - g(x)
-    let kick = -(1 + {restitution}) * (vy - g'(x) * vx) / (1 + g'(x)^2)
-    mode flight \{ FALL; {style} }
-    """
-  falling = source.replace("FALL", "x' = vx; y' = vy; vy' = -10")
-  rebound = "vx := vx - g'(x) * kick; vy := vy + kick; ground := g(x)"
-  outcome = play(falling.replace("REBOUND", rebound), Settings { max_step: 10.0 }).outcome
-  expect outcome.ending is :diagnosed(:endless(_, _))
-  expect outcome.point.state[1].is_near(outcome.point.state[4], 1e-9)
-}
-
-test "endless bounces on any survey are diagnosed, with the ball on the ground" (seed: u64) {
-  var rng = random.new(seed)
-  ground = drawn_survey(edit rng, 20.0, 0.5, each(0.0, 1500.0))
-  (x, speed) = (20.0 * rng.float(), 3.0 * rng.normal())
-  expect_pile_up(ground.file(), x, speed, 0.01 + 0.8 * rng.float(), each(bouncing_styles))
-}
-
-test "a ball that lands exactly on a point doesn't drop through" {
-  (x, left, right) = (each(0.0, 10.0), each(-0.2, 0.1, 3.0), each(-0.2, 0.1, 1.0))
-  file = "x,g {x - 1.0},{left} {x},0 {x + 1.0},{right}"
-  expect_pile_up(file, x, 0.0, each(0.1, 0.5), each(bouncing_styles))
-}
-
 test "a ball that's hit from a point leaves it the same way in either direction" {
   (way, start) = (each(1.0, -1.0), each(0.0, 1.0))
   source = """
@@ -239,11 +185,6 @@ test "friction in a plane holds a ball on an edge only against a weaker pull" {
     """
   story = play(source, few_steps)
   expect story.outcome.ending == if pull < 0.7 { :stopped("rest") } else { :time_up }
-}
-
-test "a ball doesn't drop through a corner that it takes a while to leave by a last bit" {
-  x = each(100.0, 5e5)
-  expect_pile_up("x,g 0,0 {x},0 {x + 1.0},0.3", x, 0.0, 0.01, each(bouncing_styles))
 }
 
 test "a fine tolerance doesn't stall a ball at a corner" {

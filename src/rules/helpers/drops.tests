@@ -37,6 +37,14 @@ pub fn drop_ball(
 // Ends the flight mode of `drop_ball`, and adds a bounce mode that waits for the ball to rise.
 pub const lifting_off = ` }; mode bounce { FALL; event lift_off when height rises { goto flight }`
 
+pub fn expect_pile_up(restitution: F64, floor: F64, tilt: F64, style: Str) {
+  story = drop_ball(restitution, floor, tilt, style)
+  expect story.outcome.ending is :diagnosed(:endless("bounce", _))
+  expect story.outcome.point.time.is_near((1.0 + restitution) / (1.0 - restitution), 1e-3)
+  [x, y, ..] = story.outcome.point.state else panic("expected a position")
+  expect y.is_near(floor + tilt * x, 1e-9)
+}
+
 // `contact` is how long the ball's nth bounce lasts. It stops at its first landing that's slower
 // than `least_speed`, if there is one.
 pub fn drop_with_contacts(restitution: F64, contact: Str, least_speed: F64? = none) -> Story {
