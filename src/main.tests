@@ -29,9 +29,9 @@ pub fn refused(message: Str) -> CommandResult {
   CommandResult { exit_code: 2, stderr: "fairway: {message}\n" }
 }
 
-fn field(row: Str, column: Int) -> Text { row.split(',').list()[column] }
+pub fn field(row: Str, column: Int) -> Text { row.split(',').list()[column] }
 
-fn number(row: Str, column: Int) -> F64 {
+pub fn number(row: Str, column: Int) -> F64 {
   field(row, column).to_float() else panic("expected a number")
 }
 
@@ -228,91 +228,6 @@ test "every design gets the same digits in a comparison as in a file of its own"
   })
 }
 
-// The ball leaves its bounce mode as it comes off the ground.
-fn with_bounce_mode(floor: F64, landing: Str) -> Text {
-  """
-    param e = 0.5
-    state y = {floor} + 5; state vy = 0
-    let height = y - {floor}
-    mode flight \{ y' = vy; vy' = -10; {landing} }
-    mode bounce \{ y' = vy; vy' = -10; event lift_off when height rises \{ goto flight } }
-
-    """
-}
-
-const plain_landing = `event land when height falls { vy := -e * vy; goto bounce }`
-const landing_and_height = `measure landing = t at first land; measure height = y at end`
-
-test "endless bounces through a bounce mode are diagnosed" with scenarios {
-  put_back = `event land when height falls { vy := -e * vy; y := 12.5; goto bounce }`
-  (floor, landing, restitution, pile_up) = each(
-    (0.0, plain_landing, 0.5, "3.000000"),
-    (0.0, plain_landing, 0.9, "19.000000"),
-    (12.5, put_back, 0.1, "1.222222"),
-  )
-  source = with_bounce_mode(floor, landing) + landing_and_height
-  with_model(source, "compare m --set e={restitution}", result => {
-    expect result.stdout == lines([
-      "measure      baseline",
-      "landing      1.000000",
-      "height              -",
-      "ended by  (diagnosis)",
-    ])
-    expect result.exit_code == 1 and result.stderr.contains("`land` fires endlessly")
-    expect result.stderr.contains("pile up at t = {pile_up}")
-  })
-}
-
-test "a ball with a bounce mode stops at its first gentle landing" with scenarios {
-  landing = `
-    event land when y falls if vy < -0.0001 { vy := -e * vy; goto bounce }
-    event settle when y falls if vy >= -0.0001 { stop }
-    `
-  measures = `
-    measure landings = count land; measure lift_offs = count lift_off; measure time = t at end
-    `
-  with_model(with_bounce_mode(0.0, landing) + measures, "compare m --set e=0.01", result => {
-    expect result == CommandResult {
-      stdout: lines([
-        "measure    baseline",
-        "landings          3",
-        "lift_offs         3",
-        "time       1.020202",
-        "ended by     settle",
-      ]),
-    }
-  })
-}
-
-const springy_turf = `
-  state y = 5; state vy = 0
-  mode flight { y' = vy; vy' = -10; event land when y falls { goto bounce } }
-  mode bounce {
-    y' = vy; vy' = -10 - 1e4 * y - 100 * vy
-    event lift_off when y rises { goto flight }
-  }
-  `
-
-test "a ball with no rebound falls on, and one on springy turf settles" with scenarios {
-  with_tool(() => {
-    write_file("dead", with_bounce_mode(0.0, plain_landing) + landing_and_height)
-    write_file("turf", "{springy_turf}\n{landing_and_height}")
-    for (command, height) in [
-      ("compare dead --set e=0 --until 2", "-5.000000"),
-      ("compare turf --until 20", "-0.001000"),
-    ] {
-      result = run_command(command)
-      expect result.exit_code == 0
-        and result.stdout == lines([
-          "measure    baseline",
-          "landing    1.000000",
-          "height    {height}",
-          "ended by  (time up)",
-        ])
-    }
-  })
-}
-
 const friction = `10 * downhill - 1.2 * sign(vx)`
 const rest = `event rest when vx falls { stop }`
 const total_and_time = "measure total = x at end; measure time = t at end"
@@ -413,53 +328,6 @@ test "a putt with no event for its rest is diagnosed" with scenarios {
       "time                -",
       "ended by  (diagnosis)",
     ])
-  })
-}
-
-fn bouncing_on(quantity: Str) -> Text {
-  """
-    state y = 5; state vy = 0
-    let side = if y < 0 then -1 else 1
-    mode flight \{
-      y' = vy; vy' = -10
-      event land when {quantity} falls \{ vy := -0.5 * vy }
-    }
-    measure height = y at end
-    """
-}
-
-test "every command refuses a bounce on a quantity that only jumps" with scenarios {
-  source = bouncing_on(each("sign(y)", "2 * side"))
-  with_model(source, "{each("events", "trajectory", "compare")} m", result => {
-    expect result == refused(
-      "m:5:9: event `land` has a reset, but its quantity only jumps, so small bounces would "
-        + "go unseen. Watch the quantity itself, such as `y`, and not its `sign` or an `if` on it"
-    )
-  })
-}
-
-const stepped_ground = `
-  state x = 0; state y = 5; state vy = 0
-  let ground = if x < 15 then 0 else -3.75
-  mode flight {
-    x' = 10; y' = vy; vy' = -10
-    event land when y - ground falls { vy := -0.5 * vy }
-    event net when sign(x - 30) rises { stop }
-  }
-  measure landings = count land; measure landing = t at last land; measure height = y at end
-  `
-
-test "a ball may bounce on stepped ground, and stop on a jump" with scenarios {
-  with_model(stepped_ground, "compare m", result => {
-    expect result == CommandResult {
-      stdout: lines([
-        "measure    baseline",
-        "landings          2",
-        "landing    2.500000",
-        "height    -2.500000",
-        "ended by        net",
-      ]),
-    }
   })
 }
 
@@ -583,25 +451,6 @@ test "every command refuses a file that it can't use" with scenarios {
     for command in ["events", "trajectory", "compare"] {
       expect run_command("{command} lab/m") == refused(message)
     }
-  })
-}
-
-const crest = `
-  table ground = "hole.csv"
-  state x = 0; state vx = 3
-  mode roll { x' = vx; event crest when ground'(x) falls { vx := -0.5 * vx } }
-  `
-
-test "an event on a slope is refused only if it has a reset" with scenarios {
-  with_tool(() => {
-    write_file("hole.csv", hill)
-    write_file("ball", crest)
-    result = run_command("trajectory ball")
-    expect result.exit_code == 2 and result.stdout == ""
-    expect result.stderr.contains("event `crest` has a reset, but its quantity only jumps")
-
-    write_file("ball", crest.replace("vx := -0.5 * vx", "stop"))
-    expect run_command("events ball").stdout.contains("3.333333  crest")
   })
 }
 
@@ -989,50 +838,6 @@ test "peaks agree with events on their slopes, and don't change the other measur
   })
 }
 
-test "a ball that's dropped into the corner of a V stays in it" with scenarios {
-  source = `
-    state x = 0; state y = 5; state vx = 0; state vy = 0
-    let a = vy - 2 * vx; let b = vy + 2 * vx
-    mode flight {
-      x' = vx; y' = vy; vy' = -10
-      event right when y - 2 * x falls { vx := vx + 0.76 * a; vy := vy - 0.38 * a }
-      event left when y + 2 * x falls { vx := vx - 0.76 * b; vy := vy - 0.38 * b }
-    }
-    `
-  with_model(source, "events m --until 1.5", result => {
-    expect result.exit_code == 0
-    expect result.stdout.lines()[1..].map(row => row.words().list().join(" ")) == [
-      "1.000000 right flight flight 0.000000 0.000000 0.000000 -10.000000 "
-        + "vx := -7.600000; vy := -6.200000",
-      "1.000000 left flight flight 0.000000 0.000000 -7.600000 -6.200000 "
-        + "vx := 8.664000; vy := 1.932000",
-      "1.000000 right flight flight 0.000000 0.000000 8.664000 1.932000 "
-        + "vx := -3.036960; vy := 7.782480",
-      "1.341712 left flight flight -1.037766 2.075531 -3.036960 4.365360 "
-        + "vx := -1.738454; vy := 5.014613",
-    ]
-    whole = run_command("events m")
-    expect whole.exit_code == 1 and whole.stderr.contains("stopped at t = 12.04")
-    expect whole.stderr.contains("fires endlessly")
-  })
-}
-
-test "two balls that strike a third together have all their collisions" with scenarios {
-  source = `
-    state a = -1; state b = 0; state c = 1; state va = 1; state vb = 0; state vc = -1
-    mode roll {
-      a' = va; b' = vb; c' = vc
-      event ab when b - a falls { va := vb; vb := va }
-      event bc when c - b falls { vb := vc; vc := vb }
-    }
-    `
-  with_model(source, "events m --until 3 --csv", result => {
-    rows = result.stdout.lines()
-    expect rows[1..].map(row => field(row, 1)).join(" ") == "ab bc ab"
-    expect rows[1..].all(row => number(row, 0).is_near(1.0, 1e-12))
-  })
-}
-
 test "a ball that rolls without slipping doesn't fire its slip event" with scenarios {
   source = `
     param r = 0.02134; param braking = 0.7
@@ -1138,24 +943,6 @@ test "every design of the golf model rests on high ground" with scenarios {
     .replace("depth = -y", "depth = {ground} - y")
   with_model(source, "compare m --csv --step-limit 20000", result => {
     expect result.exit_code == 0 and result.stdout.ends_with("ended by,rest,rest,rest,rest\n")
-  })
-}
-
-test "endless bounces are diagnosed though their bounce mode has no gravity" with scenarios {
-  source = `
-    state y = 6; state vy = 0
-    mode flight {
-      y' = vy; vy' = -10
-      event land when y - 1 falls { vy := -0.05 * vy; goto bounce }
-    }
-    mode bounce { y' = vy; event lift_off when y - 1 rises { goto flight } }
-    measure landing = t at first land
-    `
-  with_model(source, "compare m", result => {
-    expect result.stdout
-      == lines(["measure      baseline", "landing      1.000000", "ended by  (diagnosis)"])
-    expect result.exit_code == 1 and result.stderr.contains("fires endlessly")
-    expect result.stderr.contains("pile up at t = 1.105263")
   })
 }
 

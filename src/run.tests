@@ -1,6 +1,5 @@
-import ./rules/helpers/drops { Resolution, Restitution, drop_ball, expect_pile_up, lifting_off }
+import ./rules/helpers/drops { Restitution, drop_ball }
 import ./rules/helpers/story { Story, climb, play }
-import ./tokens { Mistake }
 
 test "a value that isn't a number stops the run" {
   for (statements, subject) in [
@@ -28,41 +27,6 @@ test "a run that can't get on is diagnosed" {
   expect climb("n' = 1 + n^2").outcome.ending == :diagnosed(:too_abrupt("n"))
   expect play(`state v = 1; mode m { v' = -sign(v) }`, Settings { step_limit: 500 }).outcome.ending
     == :diagnosed(:out_of_steps(500))
-}
-
-// Ways to rewrite a quantity Q that keep its sign. Some of them keep nothing else.
-table Disguise | form: Str                               | is_jump: Bool {
-  scaled       | `2 * Q`                                 | false
-  curved       | `atan(Q)`                               | false
-  early        | `if t < 99 then Q else 1`               | false
-  low          | `if y > 99 then 1 else Q`               | false
-  weighted     | `(2 + sign(x)) * Q`                     | false
-  signed       | `sign(Q)`                               | true
-  timed        | `sign(Q * (1 + t))`                     | true
-  tested       | `if Q < 0 then -1 else 1`               | true
-  joined       | `if t > 99 or not Q < 0 then 1 else -1` | true
-}
-
-type Disguises = List<Disguise> where it.size <= 3
-
-test "a bounce is refused if its quantity only jumps, and else keeps the ball" (
-  disguises: Disguises,
-  percent: Restitution,
-) {
-  var events = "let q0 = y"
-  for at, disguise in disguises {
-    events.add("; let q{at + 1} = {disguise.form.replace("Q", "q{at}")}")
-  }
-
-  events.add("; event bounce when q{disguises.size} falls \{ REBOUND }")
-  restitution = F64(percent) / 100.0
-  if disguises.any(disguise => disguise.is_jump) {
-    expect drop_ball(restitution, 0.0, 0.0, events) fails Mistake { .. }
-  } else {
-    expect_pile_up(restitution, 0.0, 0.0, events)
-  }
-
-  expect drop_ball(0.0, 0.0, 0.0, events.replace("REBOUND", "stop")).log() == "bounce@1"
 }
 
 test "an event is reached though a rate has no value past it" {
@@ -105,205 +69,6 @@ test "a quantity that tied events leave with no value stops the run, and doesn't
   story = climb(`event a when sqrt(1 - x) + 1 falls { stop }; event b when x - 1 rises { n := 1 }`)
   expect story.outcome.ending == :diagnosed(:undefined("the quantity of event `a`"))
   expect story.log() == "b@1"
-}
-
-// A mode that a ball passes through after its rebound, and what ends it.
-table Stage | rule: Str {
-  rises     | `when height rises {`
-  snaps     | `when height rises { y := y - height;`
-  flips     | `when height rises { y := y - 2 * height;`
-  waits     | `when t - landed rises {`
-  ticks     | `when clock rises {`
-}
-
-// Where the rebound happens: as the ball lands, after it's held still, or in the mode that it lands
-// in, which then waits for it to come up.
-type Contact = instant | held | kicked
-type Stages = List<Stage> where it.size <= 3
-
-// One of the many ways to spread the same bounce over modes.
-type Route {
-  percent: Restitution,
-  floor: i16,
-  tilt: i8,
-  resolution: Resolution,
-  contact: Contact,
-  stages: Stages,
-  has_apex_mode: Bool,
-}
-
-fn Route.restitution(self) -> F64 { F64(@percent) / 100.0 }
-
-fn Route.slope(self) -> F64 { F64(@tilt) / 100.0 }
-
-// The events of one bounce, in order.
-fn Route.cycle(self) -> List<Text> {
-  var names: List<Text> = ["land"]
-  if @contact != :instant { names.push("kick") }
-  for at in 0..@stages.size { names.push("stage_{at}") }
-  names.push("lift_off")
-  if @has_apex_mode { names.push("apex") }
-  names
-}
-
-// Drops the ball, which stops at a landing slower than `least_speed`, if there is one.
-fn Route.play(self, least_speed: F64?) -> Story {
-  kick = `event kick when t - landed rises { REBOUND`
-  (rule, settle) = match least_speed {
-    some(speed) =>
-      ("if vy - {@slope()} * vx < -{speed}", "event settle when height falls \{ stop }")
-    none => ("", "")
-  }
-
-  var source = "event land when height falls {rule} \{ landed := t; clock := 0; "
-  source.add(match @contact {
-    :instant => "REBOUND; goto m0 }; {settle} }\nmode m0 \{"
-    :held => "goto held }; {settle} }\nmode held \{ {kick}; landed := t; goto m0 } }\nmode m0 \{"
-    :kicked => "goto m0 }; {settle} }\nmode m0 \{ {kick} };"
-  })
-
-  for at, stage in @stages {
-    // A kick's own mode has to last until the kick.
-    ending = if at == 0 and @contact == :kicked { Stage.rises } else { stage }
-    source.add(" FALL; clock' = 1; event stage_{at} {ending.rule} ")
-    source.add("landed := t; clock := 0; goto m{at + 1} } }\nmode m{at + 1} \{")
-  }
-
-  source.add(" FALL; event lift_off when height rises \{ goto ")
-  if @has_apex_mode {
-    source.add("rising } }\nmode rising \{ FALL; event apex when kick rises \{ goto ")
-  }
-
-  drop_ball(@restitution(), F64(@floor) / 7.0, @slope(), source + "flight }", @resolution.seconds)
-}
-
-fn expect_endless(route: Route) {
-  story = route.play(none)
-  expect story.outcome.ending is :diagnosed(:endless(_, _))
-  e = route.restitution()
-  expect story.outcome.point.time.is_near((1.0 + e) / (1.0 - e), 1e-4)
-  [x, y, ..] = story.outcome.point.state else panic("expected a position")
-  expect y.is_near(F64(route.floor) / 7.0 + route.slope() * x, 1e-9)
-  cycle = route.cycle()
-  for at, name in story.names() { expect name == cycle[at % cycle.size] }
-}
-
-fn expect_settled(route: Route) {
-  // The ball lands at 10, and then at e times the speed before. The hop up to a landing lasts a
-  // fifth of its speed, so the last of these is shorter than the resolution.
-  var speed = 10.0, time = 1.0, expected = List<Text>()
-  while speed / 5.0 >= route.resolution.seconds {
-    speed *= route.restitution()
-    time += speed / 5.0
-    expected += route.cycle()
-  }
-
-  story = route.play(speed / route.restitution().sqrt())
-  expect story.outcome.ending == :stopped("settle") and story.names() == expected + ["settle"]
-  expect story.outcome.point.time.is_near(time, 1e-6)
-}
-
-test "endless bounces end in a diagnosis on the ground, through any modes" (route: Route) {
-  expect_endless(route)
-}
-
-test "bounces that end have all their events, through any modes" (route: Route) {
-  expect_settled(route)
-}
-
-test "the routes that have lost a slight rebound" {
-  plain = Route {
-    percent: 1,
-    floor: 0,
-    tilt: 0,
-    resolution: :usual,
-    contact: :instant,
-    stages: [],
-    has_apex_mode: false,
-  }
-
-  route = each(
-    Route { ..plain, contact: :kicked, stages: [:rises, :waits], has_apex_mode: true },
-    Route { ..plain, floor: 15, tilt: -53, resolution: :fine, has_apex_mode: true },
-    Route { ..plain, stages: [:flips] },
-    Route {
-      percent: 5,
-      floor: -28672,
-      tilt: -35,
-      resolution: :fine,
-      contact: :kicked,
-      stages: [:waits],
-      has_apex_mode: true,
-    },
-    Route { ..plain, floor: 1, resolution: :fine, contact: :kicked },
-  )
-  expect_endless(route)
-  expect_settled(route)
-}
-
-test "rounding doesn't make a rebound out of none" {
-  events = `event land when height falls { REBOUND; goto bounce }` + lifting_off
-  story = drop_ball(0.0, each(0.0, 12.5), each(0.0, 0.3, -0.7, 1.0), events)
-  expect story.log() == "land@1" and story.outcome.ending == :time_up
-}
-
-test "a rebound is seen when it comes a moment after the landing, in the same mode" {
-  events = `
-    event land when height falls { landed := 1 }
-    event kick when landed - 0.5 rises { REBOUND; landed := 0 }
-    `
-  expect drop_ball(0.5, 0.0, 0.0, events).outcome.ending is :diagnosed(:endless(_, _))
-}
-
-test "a hop from the start is seen however slight, and once" {
-  floor = each(0.0, 12.5)
-  story = play(
-    "let floor = {floor}; let speed = {each(1e-3, 1e-5)}\n" + `
-      state y = floor; state vy = speed
-      mode only { y' = vy; vy' = -1e3; event up when y - floor rises { vy := vy / 2 } }
-      `
-  )
-  expect story.log() == "up@0"
-}
-
-test "a turn that was far from zero isn't a rebound when the quantity is put there later" {
-  story = play(`
-    state y = 1; state vy = -1
-    mode a { y' = vy; event turn when t - 0.5 rises { vy := 1e-12; goto b } }
-    mode b { y' = vy; vy' = -1; event put when t - 1 rises { y := 0; goto c } }
-    mode c { y' = vy; event through when y crosses }
-    `)
-  expect story.log() == "turn@0.5 put@1"
-}
-
-test "a quantity that's dying away as a mode begins isn't a rebound" {
-  expect play(`
-    state x = 1
-    mode a { x' = -5 * x; event a when t - 5 rises { goto b } }
-    mode b { x' = if t < 6 then -5 * x else 1; event b when x falls }
-    `)
-      .log()
-    == "a@5"
-}
-
-test "a rebound too low to show fires once, though its event slows it" {
-  events = `
-    event land when height falls { REBOUND; goto bounce } }
-    mode bounce { FALL; event up when height rises { vy := vy / 2 }
-    `
-  expect drop_ball(1e-6, 12.5, 0.0, events).log() == "land@1 up@1"
-}
-
-test "the least restitutions that README.md promises are told from none" {
-  (restitution, tilt) = each((1e-12, 0.0), (1e-4, 0.3), (1e-4, -1.0))
-  events = `event land when height falls { REBOUND; goto bounce }` + lifting_off
-  story = drop_ball(
-    restitution,
-    each(0.0, 12.5),
-    tilt,
-    events.replace("REBOUND", if tilt == 0.0 { "vy := -{restitution} * vy" } else { "REBOUND" }),
-  )
-  expect story.outcome.ending is :diagnosed(:endless(_, _))
 }
 
 // Ways to write which way the ball is slipping.
@@ -703,60 +468,6 @@ test "a held ball rests though a rebound too slight to show is handled first" {
   expect story.log() == "kick@1 on@1 up@1 rest@1"
 }
 
-// The events of a ball's bounces off planes through the origin, which have these slopes.
-fn bounces_off(slopes: [F64], restitution: F64, way: Str, last_action: Str) -> Text {
-  var events = ""
-  for at, slope in slopes {
-    kick = "{(1.0 + restitution) / (1.0 + slope * slope)} * ({slope} * vx - vy)"
-    events.add("event side_{at} when y - {slope} * x {way} \{ vx := vx - {slope} * {kick}; ")
-    events.add("vy := vy + {kick}; {if at == slopes.size - 1 { last_action } else { "" }} }\n")
-  }
-
-  events
-}
-
-test "a ball that's thrown into the corner of any V stays in it" (
-  right: u8,
-  left: u8,
-  percent: Restitution,
-  aim: Tilt,
-) {
-  slopes = [(F64(right) + 1.0) / 64.0, -(F64(left) + 1.0) / 64.0]
-  (e, speed) = (0.25 + F64(percent) / 100.0, each(0.0, F64(aim) / 100.0))
-  (way, next) = (each("falls", "crosses"), each("a", "b"))
-  story = play("""
-    state x = {-speed}; state y = 5; state vx = {speed}; state vy = 0
-    mode a \{ x' = vx; y' = vy; vy' = -10; {bounces_off(slopes, e, way, "goto {next}")} }
-    mode b \{ x' = vx; y' = vy; vy' = -10; {bounces_off(slopes, e, way, "goto a")} }
-    """)
-  expect story.outcome.ending is :time_up | :diagnosed(:endless(_, _))
-  for point in story.firings.map(firing => firing.before) + [story.outcome.point] {
-    expect slopes.all(slope => point.state[1] - slope * point.state[0] > -1e-8)
-  }
-}
-
-type Speeds = List<i8> where 3 <= it.size <= 5
-
-test "balls that all meet at one moment keep their order" (speeds: Speeds, percent: Restitution) {
-  share = each(1.0, 0.65 + F64(percent) / 200.0)
-  var states = "", statements = ""
-  for at, speed in speeds.sorted().reversed() {
-    states.add("state x{at} = {-Int(speed)}; state v{at} = {speed}\n")
-    statements.add("x{at}' = v{at}\n")
-    if at == 0 { continue }
-    kick = "{share} * (v{at - 1} - v{at})"
-    statements.add("event hit_{at} when x{at} - x{at - 1} falls ")
-    statements.add("\{ v{at} := v{at} + {kick}; v{at - 1} := v{at - 1} - {kick} }\n")
-  }
-
-  outcome =
-    play("{states} mode roll \{ {statements} }", Settings { until: 1.1, resolution: 1e-3 }).outcome
-  expect outcome.ending is :time_up | :diagnosed(:endless(_, _))
-  for at in 1..speeds.size {
-    expect outcome.point.state[2 * at] - outcome.point.state[2 * at - 2] > -1e-8
-  }
-}
-
 // Motions that keep `q` at zero, until PUSH sends it up. They begin with `v` at `u`.
 table Stay | rates: Str                                  | quantity: Str {
   still    | `w' = PUSH`                                 | `w - u / r`
@@ -944,25 +655,6 @@ test "a variable that comes to rest where its rate ends isn't diagnosed" {
   expect play(source).outcome.ending == :time_up
 }
 
-test "endless bounces are diagnosed, whatever pulls on the ball as it lifts off" (
-  percent: Restitution,
-  floor: i16,
-  tilt: i8,
-  resolution: Resolution,
-) {
-  events = """
-    event land when height falls \{ REBOUND; goto bounce } }
-    mode bounce \{
-      x' = vx; y' = vy; vy' = {each("0", "-1e-20", "-1e-9", "-vy / 10")}
-      event lift_off when height rises \{ goto flight }
-    """
-  (e, ground, slope) = (F64(percent) / 100.0, F64(floor) / 7.0, each(0.0, F64(tilt) / 100.0))
-  outcome = drop_ball(e, ground, slope, events, resolution.seconds).outcome
-  expect outcome.ending is :diagnosed(:endless(_, _))
-  expect outcome.point.time.is_near((1.0 + e) / (1.0 - e), 1e-4)
-  expect outcome.point.state[1].is_near(ground + slope * outcome.point.state[0], 1e-9)
-}
-
 test "a ball that friction rolls to rest doesn't slip as it arrives" (
   speed: u8,
   radius: u8,
@@ -1116,16 +808,6 @@ test "a reset puts a timer at zero only if it goes by the time" {
     mode b \{ event again when {quantity} rises }
     """)
   expect story.log() == expected
-}
-
-test "a ball that's sent back into the ground lands once, however its height is written" {
-  landing = each("y falls", "-y rises", "2 * y crosses")
-  events = """
-    event turn when y falls \{ vy := -vy }; event back when y falls \{ vy := -vy; goto b } }
-    mode b \{ FALL; event land when {landing} \{ goto c } }
-    mode c \{ FALL; event again when y {each("falls", "crosses")}
-    """
-  expect drop_ball(0.0, 0.0, 0.0, events).log() == "turn@1 back@1 land@1"
 }
 
 test "a ball is still where it was put, though that event fires again within the moment" {
