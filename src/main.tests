@@ -3,6 +3,7 @@
 import random { Rng }
 import server/scenarios { CommandResult, run_command, write_file }
 import ./drawn
+import ./rules/helpers/putts { friction, putt_model, rest, total_and_time }
 
 const drop_model: [u8] = embed "../examples/drop.model"
 pub const golf_model: [u8] = embed "../examples/golf.model"
@@ -225,97 +226,6 @@ test "every design gets the same digits in a comparison as in a file of its own"
     }
 
     expect Int(compared.exit_code) == worst
-  })
-}
-
-const friction = `10 * downhill - 1.2 * sign(vx)`
-const rest = `event rest when vx falls { stop }`
-const total_and_time = "measure total = x at end; measure time = t at end"
-
-fn putt_model(rate: Str, event: Str, measures: Str = total_and_time) -> Text {
-  """
-    param downhill = 0.07; param speed = 3
-    state x = 0; state vx = speed
-    mode roll \{ x' = vx; vx' = {rate}; {event} }
-    {measures}
-    """
-}
-
-test "a putt comes to rest, downhill as well as uphill" with scenarios {
-  rising = `event rest when vx rises { stop }`
-  by_division = `10 * downhill - 1.2 * vx / abs(vx)`
-  with_tool(() => {
-    write_file("sign", putt_model(friction, rest))
-    write_file("abs", putt_model(by_division, rest))
-    write_file("if", putt_model("if vx < 0 then 0.5 else -1.5", rising))
-    expect run_command("compare sign") == CommandResult {
-      stdout: "measure   baseline\ntotal     9.000000\ntime      6.000000\nended by      rest\n",
-    }
-
-    expect run_command("compare abs --set downhill=0.1") == CommandResult {
-      stdout: "measure    baseline\ntotal     22.500000\ntime      15.000000\nended by       rest\n",
-    }
-
-    expect run_command("compare sign --set downhill=-0.03") == CommandResult {
-      stdout: "measure   baseline\ntotal     3.000000\ntime      2.000000\nended by      rest\n",
-    }
-
-    expect run_command("compare if --set speed=-2") == CommandResult {
-      stdout: "measure    baseline\ntotal     -4.000000\ntime       4.000000\nended by       rest\n",
-    }
-  })
-}
-
-const skidding = `
-  state x = 0; state vx = 3; state rim = 0
-  let slip = vx - rim
-  mode skid {
-    x' = vx; vx' = 1 - 2 * sign(slip); rim' = 5 * sign(slip)
-    event grip when slip crosses { goto roll }
-  }
-  mode roll {
-    x' = vx; vx' = 1 - 1.5 * sign(vx)
-    event rest when vx falls { stop }
-  }
-  measure skid_time = t at first grip
-  measure skid_length = x at first grip
-  `
-
-test "a downhill skid turns into a roll, and then rests" with scenarios {
-  with_model("{skidding}\n{total_and_time}", "compare m", result => {
-    expect result == CommandResult {
-      stdout: lines([
-        "measure      baseline",
-        "skid_time    0.500000",
-        "skid_length  1.375000",
-        "total        7.625000",
-        "time         5.500000",
-        "ended by         rest",
-      ]),
-    }
-  })
-}
-
-test "a putt up a hill too steep to hold it turns once" with scenarios {
-  measures = "measure total = x at end; measure time = t at first turn; measure turns = count turn"
-  source = putt_model(friction, "event turn when vx crosses", measures)
-  with_model(source, "compare m --set downhill=-0.2 --set speed=3.2 --until 2", result => {
-    expect result.exit_code == 0
-    expect result.stdout == lines([
-      "measure    baseline",
-      "total      1.200000",
-      "time       1.000000",
-      "turns             1",
-      "ended by  (time up)",
-    ])
-  })
-}
-
-test "a putt whose speed dies away never rests" with scenarios {
-  with_model(putt_model("-vx", rest), "compare m", result => {
-    expect result.exit_code == 0
-    expect result.stdout
-      == "measure    baseline\ntotal      3.000000\ntime      60.000000\nended by  (time up)\n"
   })
 }
 

@@ -1,4 +1,5 @@
 import ./rules/helpers/drops { Restitution, drop_ball }
+import ./rules/helpers/putts { Accuracy, Ball, Degrees, Slide, Tilt }
 import ./rules/helpers/story { Story, climb, play }
 
 test "a value that isn't a number stops the run" {
@@ -71,247 +72,11 @@ test "a quantity that tied events leave with no value stops the run, and doesn't
   expect story.log() == "b@1"
 }
 
-// Ways to write which way the ball is slipping.
-table Friction | direction: Str {
-  sign         | `sign(slip)`
-  division     | `slip / abs(slip)`
-  power        | `slip * (slip^2)^-0.5`
-  if_above     | `(if slip > 0 then 1 else -1)`
-  if_below     | `(if vx < rim then -1 else 1)`
-  rescaled     | `sign(vx / 3 - rim / 3)`
-  logarithm    | `slip * exp(-ln(abs(slip)))`
-  exponent     | `(1 - 2 * 0^max(slip, 0))`
-  clamped      | `min(max(1e30 * slip, -1), 1)`
-  no_width     | `tanh(slip / 1e-300)`
-}
-
-table Accuracy | tolerance: F64 {
-  usual        | 1e-9
-  finest       | 1e-14
-  loose        | 1e-5
-  loosest      | 0.1
-}
-
-type Tilt = Int where -95 <= it <= 95
-type Milliseconds = Int where 1 <= it <= 9000
-type Magnitude = Int where -2 <= it <= 4
-
-// Friction takes a ball's slip steadily to zero. The slope pulls it along with `tilt` percent of
-// the friction. Unless it skids, its rim stays still, so the slip is just its speed.
-type Slide {
-  tilt: Tilt,
-  milliseconds: Milliseconds,
-  friction: Friction = :sign,
-  accuracy: Accuracy = :usual,
-  magnitude: Magnitude = 0,
-  is_backward: Bool = false,
-  skids: Bool = false,
-}
-
-fn Slide.time(self) -> F64 { F64(@milliseconds) / 1000.0 }
-
-// In `events`, ENDS is the way that the slip goes to zero, and STARTS is the other. `prelude` is
-// any mode that comes first.
-fn Slide.play(self, events: Str, uphill_by: Int = 0, prelude: Str = "") -> Story {
-  unit = F64(10.0).powi(@magnitude)
-  (way, ends, starts) = if @is_backward { (-1, "rises", "falls") } else { (1, "falls", "rises") }
-  source = """
-    let friction = 1.2 * {unit}; let pull = {way * (@tilt - uphill_by)} / 100 * friction
-    let first_slip = ({way} * friction - pull) * {@time()}
-    state x = 0; state vx = first_slip; state rim = 0; state n = 0
-    let slip = vx - rim
-    let grip = friction * {@friction.direction}
-    let spin_up = {if @skids { "5 / 7 * grip" } else { "0" }}
-    {prelude}
-    mode slide \{ x' = vx; vx' = pull - grip + spin_up; rim' = spin_up; {events} }
-    """
-  play(source.replace("ENDS", ends).replace("STARTS", starts), Settings {
-    until: 20.0,
-    tolerance: @accuracy.tolerance,
-    step_limit: 600,
-  })
-}
-
-test "an event fires when friction ends a slip, on any slope that holds the ball" (slide: Slide) {
-  story = slide.play("event rest when slip {each("ENDS", "crosses")} \{ stop }")
-  expect story.outcome.ending == :stopped("rest")
-  expect story.outcome.point.time.is_near(slide.time(), 1e-10)
-}
-
-test "a downhill putt rests however its friction is written" {
-  slide = Slide { tilt: 58, milliseconds: 6000, friction: each(Friction.all) }
-  expect slide.play(`event rest when slip falls { stop }`).log() == "rest@6"
-}
-
-test "a ball rests in a later mode, though nothing could flip in its first" {
-  story = play(`
-    state vx = 3
-    mode glide { event touch when t - 1 rises { goto roll } }
-    mode roll { vx' = 0.7 - 1.2 * sign(vx); event rest when vx falls { stop } }
-    `)
-  expect story.log() == "touch@1 rest@7"
-}
-
-test "a crossing just before a slip ends comes first, and one just after doesn't" (slide: Slide) {
-  story = slide.play("""
-    event late when t - {slide.time()} - 1e-9 rises
-    event rest when slip ENDS \{ stop }
-    event early when t - {slide.time()} + 1e-9 rises
-    """)
-  expect story.names() == ["early", "rest"]
-  expect story.outcome.point.time.is_near(slide.time(), 1e-10)
-}
-
-test "no event fires for a quantity that only touches zero as a slip ends" (slide: Slide) {
-  story = slide.play(`
-    event size when abs(slip) falls; event square when slip^2 falls
-    event capped when max(slip / first_slip, 0) crosses
-    event rest when slip ENDS { stop }
-    `)
-  expect story.names() == ["rest"]
-}
-
-// A ball on a green, and how long it's followed for.
-table Ball | vx: Int | vy: Int | until: F64 {
-  putted   | 3       | 1       | 100.0
-  still    | 0       | 0       | 10.0
-}
-
-fn Ball.source(self, statements: Str) -> Text {
-  "state vx = {@vx}; state vy = {@vy}; let speed = hypot(vx, vy); mode roll \{ {statements} }"
-}
-
-fn Ball.roll(self, statements: Str) -> Story {
-  play(@source(statements), Settings { until: @until, step_limit: 3000 })
-}
-
-test "a putt's rest is found by any quantity that changes sign there, or just before" {
-  quantity = each("sign(vx)", "vx^3", "vx * t", "vx - 1e-12", "vx - 1e-10", "vx - 1e-9")
-  expect Ball.putted.roll("vx' = 0.7 - 1.2 * sign(vx); event rest when {quantity} falls \{ stop }")
-      .log()
-    == "rest@6"
-}
-
-type Drag = Int where 1 <= it <= 30
-
-test "a putt with drag comes to rest" (tilt: Tilt, drag: Drag) {
-  pull = 1.2 * F64(tilt) / 100.0
-  story = Ball.putted.roll(
-    "vx' = {pull} - 1.2 * sign(vx) - {drag} * vx; event rest when vx falls \{ stop }"
-  )
-  expect story.outcome.ending == :stopped("rest")
-  expect story.outcome.point.time.is_near(
-    (1.0 + 3.0 * F64(drag) / (1.2 - pull)).ln() / F64(drag),
-    1e-7,
-  )
-}
-
-type Degrees = Int where -60 <= it <= 60
-
-test "a putt that breaks across the slope comes to rest" (tilt: Tilt, fall_line: Degrees) {
-  (pull, angle) = (1.2 * F64(tilt.abs()) / 100.0, F64(fall_line).to_radians())
-  (along, across) = (pull * angle.cos(), pull * angle.sin())
-  story = Ball.putted.roll("""
-    vx' = {along} - 1.2 * vx / speed; vy' = {across} - 1.2 * vy / speed
-    event rest when vx falls \{ stop }
-    """)
-
-  // The friction times the speed, plus the pull times the velocity, falls at a steady rate.
-  time = (1.2 * F64(3.0).hypot(1.0) + 3.0 * along + across) / (1.2 * 1.2 - pull * pull)
-  expect story.outcome.ending == :stopped("rest") and story.outcome.point.time.is_near(time, 1e-6)
-}
-
-test "a speed that dies away or only touches zero doesn't cross, though another rate could flip" {
-  (rates, quantity) = each(
-    ("vx' = -8 * vx * sign(vy)", "vx"),
-    ("vx' = 0.7 * sign(vy) - 1.2 * tanh(vx / 1e-6)", "vx"),
-    ("vx' = 0.7 - 1.2 * sign(vx)", "vx + 1e-9"),
-    ("vx' = sign(t - 3 * vy)", "vx"),
-  )
-  expect Ball.putted.roll("{rates}; event rest when {quantity} falls").log() == ""
-}
-
-test "a ball that friction holds at rest doesn't keep crossing zero" {
-  story =
-    Ball.putted.roll("vx' = -1.2 * sign(vx); event rest when vx falls; event back when vx rises")
-  expect story.firings.size == 1 and story.log() == "rest@2.5"
-  expect story.outcome.ending == :diagnosed(:out_of_steps(3000))
-}
-
-fn expect_one_crossing(slide: Slide) {
-  action = each("", "\{ n := n + 1 }", "\{ vx := vx - 2 * slip }")
-  story = slide.play("""
-    event rest when slip ENDS {action}; event either when slip crosses
-    event back when slip STARTS \{ stop }
-    event too_late when slip ENDS if t > {slide.time()} + 1e-9 \{ stop }
-    """)
-  expect story.names() == ["rest", "either"]
-
-  // On level ground, a friction that rounds to exactly zero has stopped flipping.
-  [_, vx, rim, ..] = story.outcome.point.state else panic("expected two speeds")
-  if slide.tilt == 0 and slide.friction is :sign | :rescaled and story.outcome.ending == :time_up {
-    expect vx / 3.0 == rim / 3.0
-  } else {
-    expect story.outcome.ending is :diagnosed(_)
-  }
-}
-
-test "a slip that ends crosses once, and flipping that goes on is diagnosed" (slide: Slide) {
-  expect_one_crossing(slide)
-}
-
-test "a slip crosses once though its friction flips a last bit away from its zero" {
-  expect_one_crossing(Slide {
-    tilt: 3,
-    milliseconds: 1,
-    friction: :rescaled,
-    accuracy: :finest,
-    skids: true,
-  })
-}
-
-test "a ball that's struck again after it rests has each of its rests" (slide: Slide) {
-  story = slide.play(`
-    event rest when slip ENDS { n := n + 1 }
-    event strike when n - 0.5 rises { vx := rim + first_slip }
-    event done when n - 1.5 rises { stop }
-    `)
-  expect story.names() == ["rest", "strike", "rest", "done"]
-  expect story.outcome.point.time.is_near(2.0 * slide.time(), 1e-9)
-}
-
-test "a held ball that's let go has crossed only if it leaves the way that it came" {
-  (pull, expected) =
-    each((0.7, "rest@6 let_go@6.00001 on@6.00001"), (-0.3, "rest@2 let_go@2.00001"))
-  story = Ball.putted.roll("""
-    vx' = {pull} - 1.2 * vy * sign(vx)
-    event rest when vx falls; event on when vx rises
-    event let_go when t - {3.0 / (1.2 - pull)} - 1e-5 rises \{ vy := 0 }
-    """)
-  expect story.log() == expected
-}
-
 test "a ball that begins at rest arrives at once, or else after it has been away" {
   (pull, expected) = each(("0.7", "rest@0"), ("(if t < 1 then 1.7 else 0.7)", "rest@2"))
   source = "state v = 0; mode m \{ v' = {pull} - 1.2 * sign(v); event rest when v WAY \{ stop } }"
   settings = Settings { tolerance: 1e-12, step_limit: 3000 }
   expect play(source.replace("WAY", each("falls", "crosses")), settings).log() == expected
-}
-
-test "a putt up a steep hill turns, though its friction flips too abruptly for the tolerance" {
-  source = `state v = 4000; mode roll { v' = -130 - 120 * sign(v); event turn when v falls }`
-  story = play(source, Settings { tolerance: 1e-14 })
-  expect story.outcome.ending == :time_up and story.log() == "turn@16"
-}
-
-test "a slip turns once on any hill that's too steep to hold the ball" (slide: Slide) {
-  story = slide.play("event turn when slip crosses", uphill_by: 200)
-  expect story.outcome.ending == :time_up and story.names() == ["turn"]
-
-  // An ordinary step takes it across, so the time is only as good as the tolerance.
-  slowing = 1.2 * F64(10.0).powi(slide.magnitude) * F64(300 - slide.tilt) / 100.0
-  error = 300.0 * slide.accuracy.tolerance * (1.0 / slowing + slide.time())
-  expect story.firings[0].before.time.is_near(slide.time(), error)
 }
 
 // Begins the slide with no slip, which a reset has made exact, or a crossing has left to rounding.
@@ -608,13 +373,6 @@ test "a long step doesn't hide a brief trip from zero, or a loss of value there"
   expect climb(`event a when if abs(x - 5) < 1e-4 then 5 - x else 0 falls`).log() == "a@5"
   outcome = climb(`event a when 0 * sqrt(abs(x - 5) - 1e-4) falls`).outcome
   expect outcome.ending is :diagnosed(:undefined(_)) and outcome.point.time.is_near(4.9999, 1e-9)
-}
-
-test "friction brings a ball to rest after the slightest push" (slightness: u8) {
-  push = F64(0.1).pow(F64(slightness) / 32.0)
-  rate = "if t < 1 then 0 else if t < 2 then {push} else 0.7 - 1.2 * sign(vx)"
-  outcome = Ball.still.roll("vx' = {rate}; event rest when vx falls \{ stop }").outcome
-  expect outcome.ending == :stopped("rest") and outcome.point.time.is_near(2.0 + 2.0 * push, 1e-5)
 }
 
 test "a struck ball leaves the club at its exact speed, wherever they meet" (

@@ -1,7 +1,7 @@
 // These tests run models that read tables.
 import random
 import ./rules/helpers/story { Story, few_steps, long_steps, play }
-import ./rules/helpers/survey { Survey, drawn_survey }
+import ./rules/helpers/survey { drawn_survey }
 import ./settings { Settings }
 
 fn Story.expect_miss(self, subject: Str, time: F64) {
@@ -112,32 +112,6 @@ test "a speed that dies away toward an edge stays in range" {
     == :time_up
 }
 
-// Where a putt has spent its energy, with a gravity of 10 and a friction of 1.
-fn Survey.resting_place(self, speed: F64) -> F64 {
-  var energy = speed * speed / 2.0
-  for at in 1..@rows.size {
-    (from, to) = (@rows[at - 1], @rows[at])
-    work = to.0 - from.0 + 10.0 * (to.1 - from.1)
-    if work > energy { return from.0 + (to.0 - from.0) * energy / work }
-    energy -= work
-  }
-
-  panic("the putt runs off the survey")
-}
-
-test "a putt rests on any gentle green, where its energy is spent" (seed: u64) {
-  var rng = random.new(seed)
-  green = drawn_survey(edit rng, 50.0, 0.09, 0.0)
-  speed = each(0.0, 3.0 * rng.float())
-  source = """
-    table g = "{green.file()}"; state x = 0; state vx = {speed}
-    mode roll \{ x' = vx; vx' = -10 * g'(x) - sign(vx); event rest when vx falls \{ stop } }
-    """
-  outcome = play(source, Settings { max_step: 100.0, tolerance: 1e-11 }).outcome
-  expect outcome.ending == :stopped("rest")
-  expect outcome.point.state[0].is_near(green.resting_place(speed), 1e-6)
-}
-
 test "a putt rests just short of an edge, and not just past it" {
   (margin, tolerance) = (each(1e-2, 1e-6, 1e-10), each(1e-3, 1e-9, 1e-12))
   source = `
@@ -185,15 +159,6 @@ test "friction in a plane holds a ball on an edge only against a weaker pull" {
     """
   story = play(source, few_steps)
   expect story.outcome.ending == if pull < 0.7 { :stopped("rest") } else { :time_up }
-}
-
-test "a fine tolerance doesn't stall a ball at a corner" {
-  source = `
-    table g = "x,g 900,0 1000,0 1100,30"; state x = 1000; state vx = 0
-    mode roll { x' = vx; vx' = -10 * g'(x) - sign(vx); event rest when vx crosses { stop } }
-    `
-  expect play(source, Settings { ..long_steps, tolerance: 1e-12 }).outcome.ending
-    == :stopped("rest")
 }
 
 test "a ball that's put on any survey, heading into it, lands at once" (seed: u64) {
