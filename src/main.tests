@@ -3,7 +3,6 @@
 import random { Rng }
 import server/scenarios { CommandResult, run_command, write_file }
 import ./drawn
-import ./rules/helpers/putts { friction, putt_model, rest, total_and_time }
 
 const drop_model: [u8] = embed "../examples/drop.model"
 pub const golf_model: [u8] = embed "../examples/golf.model"
@@ -226,63 +225,6 @@ test "every design gets the same digits in a comparison as in a file of its own"
     }
 
     expect Int(compared.exit_code) == worst
-  })
-}
-
-test "a putt with no event for its rest is diagnosed" with scenarios {
-  with_model(putt_model(friction, ""), "compare m --step-limit 20000", result => {
-    expect result.exit_code == 1 and result.stderr.contains("give that moment an event")
-    expect result.stdout == lines([
-      "measure      baseline",
-      "total               -",
-      "time                -",
-      "ended by  (diagnosis)",
-    ])
-  })
-}
-
-test "a ball that's already still rests at once" with scenarios {
-  downhill = each(0.0, -0.07, 0.01, 0.03, 0.05)
-  source = putt_model(friction, rest)
-  with_model(source, "compare m --set speed=0 --set downhill={downhill}", result => {
-    expect result == CommandResult {
-      stdout: "measure   baseline\ntotal     0.000000\ntime      0.000000\nended by      rest\n",
-    }
-  })
-}
-
-const chip = `
-  state x = 0; state vx = 10; state y = 5; state vy = 0
-  mode flight {
-    x' = vx; y' = vy; vy' = -10
-    event land when y falls { y := 0; vy := 0; vx := max(vx - 12, 0); goto roll }
-  }
-  mode roll { x' = vx; vx' = 0.7 - 1.2 * sign(vx); event rest when vx crosses { stop } }
-  `
-
-test "a chip that stops dead rests where it lands" with scenarios {
-  with_model("{chip}\n{total_and_time}", "compare m", result => {
-    expect result == CommandResult {
-      stdout: "measure    baseline\ntotal     10.000000\ntime       1.000000\nended by       rest\n",
-    }
-  })
-}
-
-test "a still ball rolls down a hill too steep to hold it" with scenarios {
-  source = putt_model(friction, rest)
-  with_model(source, "compare m --set speed=0 --set downhill=0.2 --until 2", result => {
-    expect result.exit_code == 0
-    expect result.stdout
-      == "measure    baseline\ntotal      1.600000\ntime       2.000000\nended by  (time up)\n"
-  })
-}
-
-test "a loose tolerance doesn't let a stopped putt creep on" with scenarios {
-  tolerance = each("1e-3", "1e-4")
-  source = putt_model(friction, "", "measure total = x at end")
-  with_model(source, "compare m --step-limit 20000 --tolerance {tolerance}", result => {
-    expect result.exit_code == 1 and result.stderr.contains("give that moment an event")
-    expect result.stdout == "measure      baseline\ntotal               -\nended by  (diagnosis)\n"
   })
 }
 

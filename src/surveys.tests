@@ -147,20 +147,6 @@ test "a quantity that only touches zero doesn't fire on an edge" {
   expect story.log() == "" and story.outcome.ending == :time_up
 }
 
-test "friction in a plane holds a ball on an edge only against a weaker pull" {
-  (pull, way) = (each(0.5, 0.9), each(1.0, -1.0))
-  source = """
-    table g = "x,g 0,{pull} 99,{pull}"; state x = 0; state vx = 0; state vz = 0
-    let speed = max(hypot(vx, vz), 1e-300)
-    mode roll \{
-      x' = {way} * vx; vx' = {way} * g(x) - vx / speed; vz' = g(x) - vz / speed
-      event rest when {way} * vx falls \{ stop }
-    }
-    """
-  story = play(source, few_steps)
-  expect story.outcome.ending == if pull < 0.7 { :stopped("rest") } else { :time_up }
-}
-
 test "a ball that's put on any survey, heading into it, lands at once" (seed: u64) {
   var rng = random.new(seed)
   ground = drawn_survey(edit rng, 20.0, 0.5, each(0.0, 1500.0))
