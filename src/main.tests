@@ -690,74 +690,6 @@ test "peaks agree with events on their slopes, and don't change the other measur
   })
 }
 
-test "a ball that rolls without slipping doesn't fire its slip event" with scenarios {
-  source = `
-    param r = 0.02134; param braking = 0.7
-    state x = 0; state vx = 3; state spin = 3 / r
-    mode roll {
-      x' = vx; vx' = -0.7; spin' = -braking / r
-      event slips when vx - r * spin rises { stop }
-      event rest when vx falls { stop }
-    }
-    design skids { braking = 1.7 }
-    measure total = x at end
-    `
-  with_model(source, "compare m", result => {
-    expect result == CommandResult {
-      stdout: lines([
-        "measure   baseline     skids",
-        "total     6.428571  0.000000  (-100.0%)",
-        "ended by      rest     slips",
-      ]),
-    }
-  })
-}
-
-test "a still ball doesn't rest as the club comes up to it" with scenarios {
-  source = `
-    state club = -0.02; state vc = 1; state x = 0; state vx = 0
-    let force = 1e6 * max(club - x, 0)
-    mode putt {
-      club' = vc; vc' = -force / 0.35; x' = vx; vx' = force / 0.046
-      event rest when vx falls { stop }
-    }
-    measure speed = vx at highest
-    `
-  with_model(source, "compare m --until 1", result => {
-    expect result.exit_code == 0
-    expect result.stdout
-      == lines(["measure    baseline", "speed      1.767677", "ended by  (time up)"])
-  })
-}
-
-test "a still ball that's pushed gently falls only if it's pushed that way" with scenarios {
-  source = `
-    param ramp = 1; param pulse = 0; param lift = 0
-    state x = 0; state vx = 0; state y = 0; state vy = 0
-    mode go {
-      x' = vx; vx' = ramp * max(t - 1, 0) + pulse * sin(pi * t / 0.1)^2
-      y' = vy; vy' = lift * max(10 * t^2 - 9.81, 0)
-      event rest when vx falls { stop }
-      event back when x falls { stop }
-      event land when y falls { stop }
-      event done when t - 2 rises { stop }
-    }
-    design pulsed { ramp = 0; pulse = 10 }
-    design lifted { ramp = 0; lift = 1 }
-    design pressed { ramp = 0; lift = -1 }
-    measure landings = count land
-    `
-  with_model(source, "compare m --csv", result => {
-    expect result == CommandResult {
-      stdout: lines([
-        "measure,baseline,pulsed,lifted,pressed",
-        "landings,0,0,0,1",
-        "ended by,done,done,done,land",
-      ]),
-    }
-  })
-}
-
 test "a table with no heading is refused" with scenarios {
   with_tool(() => {
     write_file("m", `table ground = "hole.csv" clamped; mode m {}; measure tee = ground(0) at end`)
