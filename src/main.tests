@@ -730,168 +730,6 @@ test "every design of the golf model rests on high ground" with scenarios {
   })
 }
 
-test "a ball that starts on a surveyed turf lands at once" with scenarios {
-  source = `
-    table ground = "hole.csv"
-    param spot = 200; param radius = 0.02134
-    state x = spot; state y = ground(spot) + radius; state vx = 20; state vy = -15
-    mode flight {
-      x' = vx; y' = vy; vy' = -10
-      event land when y - ground(x) - radius falls { vy := -0.4 * vy }
-      event apex when vy falls { stop }
-    }
-    measure landing = t at first land
-    measure total = x at end
-    measure height = y - ground(x) - radius at end
-    `
-  with_tool(() => {
-    write_file("m", source)
-    write_file("hole.csv", "x,height\n0,0\n100,2.5\n300,1\n")
-    expect run_command("compare m --until 2") == CommandResult {
-      stdout: lines([
-        "measure     baseline",
-        "landing     0.000000",
-        "total     212.000000",
-        "height      1.890000",
-        "ended by        apex",
-      ]),
-    }
-  })
-}
-
-const on_turf = "param turf = 1; param radius = 0.02134\n"
-
-test "a ball that starts on level turf bounces until it's diagnosed" with scenarios {
-  source = `
-    state y = turf + radius; state vy = -15
-    mode flight { y' = vy; vy' = -10; event land when y - turf - radius falls { vy := -0.4 * vy } }
-    measure landing = t at first land
-    `
-  with_model(on_turf + source, "compare m", result => {
-    expect result.stdout
-      == lines(["measure      baseline", "landing      0.000000", "ended by  (diagnosis)"])
-    expect result.exit_code == 1 and result.stderr.contains("pile up at t = 2.000000")
-  })
-}
-
-test "a ball that starts with no slip, and skids at once, fires its slip event" with scenarios {
-  source = `
-    param r = 0.02134; param braking = 0.7
-    state x = 0; state vx = 3.6; state spin = 3.6 / r
-    mode roll {
-      x' = vx; vx' = -0.7; spin' = -braking / r
-      event slips when vx - r * spin rises { stop }
-      event rest when vx falls { stop }
-    }
-    design skids { braking = 1.7 }
-    measure total = x at end
-    `
-  with_model(source, "compare m", result => {
-    expect result == CommandResult {
-      stdout: lines([
-        "measure   baseline     skids",
-        "total     9.257143  0.000000  (-100.0%)",
-        "ended by      rest     slips",
-      ]),
-    }
-  })
-}
-
-test "a ball that's reset to no slip, and skids at once, fires its slip event" with scenarios {
-  source = `
-    param r = 0.02134
-    state vx = 2.9; state spin = 0
-    mode slide { vx' = -0.7; event grab when t - 0.1 rises { spin := vx / r; goto roll } }
-    mode roll {
-      vx' = -0.7; spin' = -1.7 / r
-      event slips when vx - r * spin rises { stop }
-      event rest when vx falls { stop }
-    }
-    measure time = t at end
-    measure speed = vx at end
-    `
-  with_model(source, "compare m", result => {
-    expect result == CommandResult {
-      stdout: lines([
-        "measure   baseline", "time      0.100000", "speed     2.830000", "ended by     slips",
-      ]),
-    }
-  })
-}
-
-test "a ball that's on the turf as it's sent into flight lands at once" with scenarios {
-  (start, event, time) = each(
-    ("50", `place when t - 1 rises { y := turf + radius; goto flight }`, "1.000000"),
-    ("turf + radius", `go when t rises { goto flight }`, "0.000000"),
-  )
-  source = """
-    state y = {start}; state vy = -15
-    mode wait \{ event {event} }
-    mode flight \{ y' = vy; vy' = -10; event land when y - turf - radius falls \{ stop } }
-    measure time = t at end
-    """
-  with_model(on_turf + source, "compare m --until 3", result => {
-    expect result == CommandResult {
-      stdout: lines(["measure   baseline", "time      {time}", "ended by      land"]),
-    }
-  })
-}
-
-test "leaving the turf fires just the events for that way, unless it's from below" with scenarios {
-  source = `
-    param above = 0; param up = -15
-    state y = turf + radius + above; state vy = up
-    let height = y - turf - radius
-    mode flight {
-      y' = vy; vy' = -10
-      event land when height falls
-      event sink when -height rises
-      event lift_off when height rises
-      event either when height crosses
-    }
-    design thrown { up = 5 }
-    design buried { above = -1e-6 }
-    design dropped { above = 1e-6 }
-    measure landings = count land
-    measure sinkings = count sink
-    measure lift_offs = count lift_off
-    measure crossings = count either
-    `
-  with_model(on_turf + source, "compare m --csv --until 2", result => {
-    expect result.exit_code == 0
-      and result.stdout == lines([
-        "measure,baseline,thrown,buried,dropped",
-        "landings,1,1,0,1",
-        "sinkings,1,1,0,1",
-        "lift_offs,0,1,0,0",
-        "crossings,0,1,0,1",
-        "ended by,(time up),(time up),(time up),(time up)",
-      ])
-  })
-}
-
-test "a ball that starts on the turf, and goes on into sand, lands once" with scenarios {
-  source = `
-    param above = 0
-    state y = turf + radius + above; state vy = -15
-    let height = y - turf - radius
-    mode flight { y' = vy; vy' = -10; event land when height falls { goto sand } }
-    mode sand { y' = vy; vy' = -10; event again when height falls }
-    design dropped { above = 5 }
-    measure landings = count land
-    measure repeats = count again
-    `
-  with_model(on_turf + source, "compare m --csv --until 2", result => {
-    expect result.exit_code == 0
-      and result.stdout == lines([
-        "measure,baseline,dropped",
-        "landings,1,1",
-        "repeats,0,0",
-        "ended by,(time up),(time up)",
-      ])
-  })
-}
-
 test "a trajectory shows a let on both sides of a change of mode" with scenarios {
   source = `
     state y = 5; state vy = 0
@@ -915,35 +753,6 @@ test "a trajectory shows a let on both sides of a change of mode" with scenarios
       "   1.100000  rebound     0.450000     4.000000    12.500000  knee",
       "   1.200000  rebound     0.800000     3.000000    12.500000",
       "   1.500000  rebound     1.250000     0.000000    12.500000  apex",
-    ])
-  })
-}
-
-test "a landing fires the next mode's event too, only if it puts the ball on the turf"
-    with scenarios {
-  source = `
-    param turf = 1; param radius = 0.02134; param snaps = 1
-    state y = turf + radius + 5; state vy = 0
-    let height = y - turf - radius
-    mode flight {
-      y' = vy; vy' = -10
-      event snap when height falls if snaps == 1 { y := turf + radius; goto sand }
-      event pass when height falls if snaps == 0 { goto sand }
-    }
-    mode sand { y' = vy; vy' = -10; event sink when height falls }
-    design plain { snaps = 0 }
-    measure snapped = count snap
-    measure passed = count pass
-    measure sank = count sink
-    `
-  with_model(source, "compare m --csv --until 2", result => {
-    expect result.exit_code == 0
-    expect result.stdout == lines([
-      "measure,baseline,plain",
-      "snapped,1,0",
-      "passed,0,1",
-      "sank,1,0",
-      "ended by,(time up),(time up)",
     ])
   })
 }

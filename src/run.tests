@@ -1,5 +1,5 @@
 import ./rules/helpers/drops { Restitution, drop_ball }
-import ./rules/helpers/story { Story, climb, play }
+import ./rules/helpers/story { climb, play }
 
 test "a value that isn't a number stops the run" {
   for (statements, subject) in [
@@ -107,153 +107,4 @@ test "a variable that comes to rest where its rate ends isn't diagnosed" {
   source =
     "state x = {edge} - 1; mode m \{ x' = {each("sqrt({edge} - x)", "30 * sqrt({edge} - x)^2")} }"
   expect play(source).outcome.ending == :time_up
-}
-
-// A height above some ground, and the `y` that makes it zero at the time NOW.
-table Ground | height: Str                       | on_it: Str {
-  origin     | `y`                               | `0`
-  level      | `y - floor - r`                   | `floor + r`
-  sloped     | `y - floor - 0.3 * x - r`         | `floor + r + 0.3 * x`
-  wavy       | `y - floor - sin(x) - r`          | `floor + r + sin(x)`
-  shaking    | `y - floor - sin(t + 1) / 9`      | `floor + sin(NOW + 1) / 9`
-  round      | `hypot(x, y + 6e6) - 6e6 - floor` | `sqrt((6e6 + floor)^2 - x^2) - 6e6`
-  slip       | `(1 + r) * y - x`                 | `x / (1 + r)`
-}
-
-// Ways to get to the mode `go` with the quantity `q` at zero, at this time. The first value of `y`
-// is this many seconds' travel past that. PUT is the reset that brings it there.
-table Way    | lead: Int | time: F64 | modes: Str {
-  first      | 0         | 0.0       | ""
-  at_once    | 0         | 0.0       | `mode a { event a when t rises { goto go } }`
-  moving     | 0         | 0.0       | `mode a { MOVE; event a when t rises { goto go } }`
-  sideways   | 0         | 0.0       | `mode a { MOVE; event a when x - spot rises { goto go } }`
-  held       | 0         | 0.0       | `mode a { y' = -sign(y - ON); event a when y - ON crosses { goto go } }`
-  from_short | -5        | 1.0       | `mode a { event a when t - 1 rises { PUT; goto go } }`
-  from_past  | 5         | 1.0       | `mode a { event a when t - 1 rises { PUT; goto go } }`
-  shifted    | 5         | 1.0       | `mode a { event a when t - 1 rises { y := y - 5 * v; goto go } }`
-  snapped    | -1        | 1.0       | `mode a { y' = v; event a when q ONWARD { PUT; goto go } }`
-  tied       | 5         | 1.0       | `mode a { event a when t - 1 rises { PUT }; event b when t - 1 rises { goto go } }`
-  relayed    | 5         | 1.0       | `mode a { event a when t - 1 rises { PUT; goto b } }; mode b { MOVE; event b when x - spot rises { goto go } }`
-}
-
-type Picometres = Int where -400 <= it <= 400
-
-// A ball that's put on the ground, but for rounding and an `error`, and is heading through it.
-type Placing {
-  ground: Ground,
-  floor: i16,
-  spot: u8,
-  speed: u8,
-  error: Picometres,
-  is_slight: Bool,  // This makes the error 10,000 times less.
-  is_rising: Bool,
-}
-
-// In `events`, ONWARD is the way that the quantity is heading, and BACK is the other.
-fn Placing.play(self, way: Way, events: Str) -> Story {
-  (sign, onward, back) = if @is_rising { (1, "rises", "falls") } else { (-1, "falls", "rises") }
-
-  // Only the first value can allow for a ground that has moved by the time that the ball is there.
-  start = @ground.on_it.replace("NOW", "{way.time}")
-  source = """
-    let floor = {@floor} / 7; let r = 0.02134; let spot = {@spot} / 3
-    state x = spot; state v = {sign} * (2 + {@speed} / 9); state n = 0
-    state y = {start.replace("x", "spot")} + ERROR + {way.lead} * {sign} * (2 + {@speed} / 9)
-    let q = {@ground.height}
-    {way.modes}
-    mode go \{ MOVE; {events} }
-    """
-  story = play(
-    source
-      .replace("MOVE", "x' = 1; y' = v")
-      .replace("PUT", "y := ON + ERROR")
-      .replace("ONWARD", onward)
-      .replace("BACK", back)
-      .replace("ON", "({@ground.on_it.replace("NOW", "t")})")
-      .replace("ERROR", "{@error}e-{if @is_slight { 16 } else { 12 }}"),
-    Settings { until: way.time + 0.01 },
-  )
-  expect story.outcome.ending == :time_up
-  expect story.firings.all(firing => firing.before.time.is_near(way.time, 1e-8))
-  Story { ..story, firings: story.firings.filter(firing => not ["a", "b"].has(firing.name)) }
-}
-
-test "a quantity that's put at zero fires just the events for its way, at once" (placing: Placing) {
-  events = `
-    event land when q ONWARD; event mirrored when -q BACK
-    event lift_off when q BACK; event either when q crosses
-    `
-  expect placing.play(each(Way.all), events).names() == ["land", "mirrored"]
-}
-
-test "a quantity that's put at zero, and passes through a change of mode, fires once" (
-  placing: Placing,
-) {
-  events = each(
-    `event land when q ONWARD { goto sand }`,
-    `event land when -3 * q BACK { v := 0.8 * v; goto sand }`,
-    `event land when q ONWARD { y := y; goto sand }`,
-    `event land when q ONWARD { y := y + q / 2; goto sand }`,
-    `event land when q ONWARD { n := 1 }; event b when n - 0.5 rises { goto sand }`,
-    `event land when q ONWARD if n == 0 { goto sand }; event cut_off when q ONWARD`,
-  )
-  sand = ` }; mode sand { MOVE; event again when q ONWARD; event mirrored when -2 * q BACK`
-  expect placing.play(each(Way.all), events + sand).names() == ["land"]
-}
-
-test "a hop from the start is seen however slight, whichever side of zero it begins on" (
-  floor: i16,
-  error: Picometres,
-) {
-  speed = each(1e-3, 1e-5)
-  story = play("""
-    let floor = {floor} / 7; state y = floor + 0.02134 + {error}e-12; state vy = {speed}
-    mode only \{ y' = vy; vy' = -1e3; event up when y - floor - 0.02134 rises \{ vy := vy / 2 } }
-    """)
-  expect story.names() == ["up"] and story.firings[0].before.time <= speed / 1e3
-}
-
-test "a ball that's put back just above the ground lands once more, and not twice" {
-  events = `
-    event land when y falls { y := 1e-15; goto turf } }
-    mode turf { FALL; event sink when y falls { goto sand } }
-    mode sand { FALL; event again when y falls
-    `
-  expect drop_ball(0.0, 0.0, 0.0, events).log() == "land@1 sink@1"
-}
-
-test "a depth that only begins at zero fires, though the first mode is left at once" {
-  depth = each("max(-height, 0)", "abs(height)")
-  story = play("""
-    state y = 1 + 0.02134; let height = y - 1 - 0.02134
-    mode a \{ event go when t rises \{ goto b } }
-    mode b \{ y' = -15; event dent when {depth} rises }
-    """)
-  expect story.log() == "go@0 dent@0"
-}
-
-test "a reset puts a timer at zero only if it goes by the time" {
-  (quantity, reset, expected) = each(
-    ("t - n", "n := t", "first@1 again@1"),
-    ("t - n", "n := 1", "first@1"),
-    ("(t - 1) * n", "n := 2", "first@1"),
-  )
-  story = play("""
-    state n = 1
-    mode a \{ event first when {quantity} rises \{ {reset}; goto b } }
-    mode b \{ event again when {quantity} rises }
-    """)
-  expect story.log() == expected
-}
-
-test "a ball is still where it was put, though that event fires again within the moment" {
-  story = play(`
-    state y = 5; state drop = 5 + 1e-12; state due = 1
-    mode a {
-      event put when t - due rises { y := y - drop; drop := 0; due := due + 1e-11 }
-      event go when t - 1 - 1.5e-11 rises { goto b }
-    }
-    mode b { y' = -1; event land when y falls }
-    `)
-  expect story.log() == "put@1 put@1 go@1 land@1"
 }

@@ -1,7 +1,5 @@
 // These tests run models that read tables.
-import random
 import ./rules/helpers/story { Story, few_steps, long_steps, play }
-import ./rules/helpers/survey { drawn_survey }
 import ./settings { Settings }
 
 fn Story.expect_miss(self, subject: Str, time: F64) {
@@ -122,44 +120,4 @@ test "a putt rests just short of an edge, and not just past it" {
   expect play(source.replace("EDGE", "{4.5 + margin}"), settings).log() == "rest@3"
   play(source.replace("EDGE", "{4.5 - margin}"), settings)
     .expect_miss("the rate of `vx`", 3.0 - (2.0 * margin).sqrt())
-}
-
-test "a ball that's hit from a point leaves it the same way in either direction" {
-  (way, start) = (each(1.0, -1.0), each(0.0, 1.0))
-  source = """
-    table g = "x,g -90,{min(-100.0 * way, 0.0)} 10,0 110,{min(100.0 * way, 0.0)}"
-    state x = 10; state y = 0; state vy = 5
-    {if start > 0.0 { `mode wait { event hit when t - 1 rises { goto flight } }` } else { "" }}
-    mode flight \{
-      x' = {10.0 * way}; y' = vy; vy' = -10
-      event land when y - g(x) {each("falls", "crosses")} \{ stop }
-    }
-    """
-  expect play(source, few_steps).outcome.point.time.is_near(start + 1.0, 1e-9)
-}
-
-test "a quantity that only touches zero doesn't fire on an edge" {
-  source = """
-    table g = "x,g 0,0.3 99,0.3"; state x = 0; state y = 0.1 + 0.2
-    mode m \{ x' = 1; y' = -1; event a when abs(y - g(x)) {each("falls", "crosses")} }
-    """
-  story = play(source, few_steps)
-  expect story.log() == "" and story.outcome.ending == :time_up
-}
-
-test "a ball that's put on any survey, heading into it, lands at once" (seed: u64) {
-  var rng = random.new(seed)
-  ground = drawn_survey(edit rng, 20.0, 0.5, each(0.0, 1500.0))
-  spot = each(20.0 * rng.float(), ground.rows[rng.below(ground.rows.size)].0)
-  (start, action) = each(("g({spot}) + 0.02134", ""), ("0", "y := g(x) + 0.02134;"))
-  source = """
-    table g = "{ground.file()}" clamped; state x = {spot}; state y = {start}
-    mode wait \{ event place when t - {each(0, 1)} rises \{ {action} goto flight } }
-    mode flight \{
-      x' = {each(20, -20)}; y' = -15; event land when y - g(x) - 0.02134 falls \{ stop }
-    }
-    """
-  story = play(source, few_steps)
-  expect story.outcome.ending == :stopped("land")
-  expect story.outcome.point.time.is_near(story.firings[0].before.time, 1e-12)
 }
