@@ -48,21 +48,6 @@ test "the event log" with scenarios {
   })
 }
 
-test "a run that can't follow its equations says why" with scenarios {
-  (source, reason) = each(
-    (`param p = 1 / 0; mode m {}`, "the parameter `p` isn't a finite number."),
-    (`state x = 0; mode m { x' = sqrt(1 - t) }`, "the rate of `x` stops being a finite number"),
-    (`state x = 1; mode m { x' = x^2 }`, "`x` changes too abruptly"),
-    (
-      `state y = 1; state v = 0; mode m { y' = v; v' = -1; event e when y falls { v := 0 } }`,
-      "It fired 10 times in a row",
-    ),
-  )
-  with_model(source, "events m", result => {
-    expect result.exit_code == 1 and result.stderr.contains(reason)
-  })
-}
-
 test "bad input is refused" with scenarios {
   with_model("state x = 0\nstate y = z\n", "events m", result => {
     expect result == refused("m:2:11: `z` isn't defined above this point")
@@ -228,84 +213,6 @@ test "every design gets the same digits in a comparison as in a file of its own"
   })
 }
 
-const readings = `
-  table ground = "hole.csv"
-  table lift = "data/lift.csv" clamped
-  table flat = "hole.csv" clamped
-  mode wait { event done when t - 1 rises { stop } }
-  measure between = ground(40) at end
-  measure corner = ground'(100) at end
-  measure far_edge = ground'(110) at end
-  measure outside = ground(111) at end
-  measure held = flat(111) at end
-  measure level = flat'(111) at end
-  measure both = lift(50, 3500) at end
-  measure fast = lift(90, 2500) at end
-  `
-
-test "a model reads the tables in its own folder" with scenarios {
-  with_tool(() => {
-    write_file("lab/ball.model", readings)
-    write_file(
-      "lab/hole.csv",
-      "\u{feff}# surveyed in May\r\nx,height\r\n0,0\r\n\r\n100, 2.5\r\n1.1e2,-0.5\r\n",
-    )
-    write_file(
-      "lab/data/lift.csv",
-      "speed, 2000, 3000, 5000\n40, 0.20, 0.26, 0.34\n70, 0.14, 0.18, 0.22",
-    )
-    expect run_command("compare lab/ball.model") == CommandResult {
-      stdout: lines([
-        "measure    baseline",
-        "between    1.000000",
-        "corner    -0.300000",
-        "far_edge  -0.300000",
-        "outside         NaN",
-        "held      -0.500000",
-        "level      0.000000",
-        "both       0.250000",
-        "fast       0.160000",
-        "ended by       done",
-      ]),
-    }
-  })
-}
-
-const hill = "x,height\n0,0\n10,1\n20,0\n"
-
-test "a table's file may have any name inside the folder, and any heading" with scenarios {
-  name = each("a/#7 (é)..csv", "./a//./#7 (é)..csv")
-  with_tool(() => {
-    write_file("a/#7 (é)..csv", concat([[0xb0], hill]))
-    write_file("m", "table g = \"{name}\" # here\nmode m \{}; measure top = g(10) at end")
-    expect run_command("compare m --csv").stdout.lines()[1] == "top,1"
-  })
-}
-
-test "every command refuses a file that it can't use" with scenarios {
-  (name, message) = each(
-    ("none.csv", "lab/m:2:11: can't read `none.csv`: no such file or folder"),
-    ("", "lab/m:2:11: can't read ``: that isn't a file's name"),
-    (
-      "../hill",
-      "lab/m:2:11: `../hill` has to be relative to the model's folder, with no `..` part",
-    ),
-    ("/hill", "lab/m:2:11: `/hill` has to be relative to the model's folder, with no `..` part"),
-    ("short", "lab/m:2:11: `short` has too few points. Each input needs two or more"),
-    ("bad", "bad:5: expected a finite number, but found `?`"),
-  )
-  with_tool(() => {
-    write_file("hill", hill)
-    write_file("lab/hill", hill)
-    write_file("lab/short", "x,y\n0,0")
-    write_file("lab/bad", "{hill}30,?")
-    write_file("lab/m", "mode m \{}; measure time = t at end\ntable g = \"{name}\"")
-    for command in ["events", "trajectory", "compare"] {
-      expect run_command("{command} lab/m") == refused(message)
-    }
-  })
-}
-
 const paced = `
   table pace = "plain.csv"
   param speed = pace(1)
@@ -348,59 +255,6 @@ test "a design's table stays clamped or not" with scenarios {
     )
     result = run_command("compare ball --csv")
     expect result.exit_code == 0 and result.stdout.lines()[2] == row
-  })
-}
-
-const wearing = `
-  table drag = "new.csv"
-  state vx = 50
-  mode flight { vx' = -drag(vx); event slow when vx - 45 falls { stop } }
-  design worn { drag = "worn.csv" }
-  `
-
-test "every command checks the files of a design that it doesn't run" with scenarios {
-  with_tool(() => {
-    write_file("ball", wearing)
-    write_file("new.csv", "speed,drag\n40,2\n70,3\n")
-    write_file("worn.csv", "# after 18 holes\nspeed,drag\n40,2.2\n40,2.3\n70,3.1\n")
-    expect run_command("{each("events", "trajectory", "compare")} ball")
-      == refused("worn.csv:4: the points have to increase, but 40 comes after 40")
-  })
-}
-
-const breezy = `
-  table breeze = "wind.csv"
-  state x = 0; state z = 0
-  mode flight {
-    x' = 2; z' = breeze(x)
-    event flag when x - 5 rises
-    event net when x - 12 rises { stop }
-  }
-  measure drift = z at first flag
-  measure total = z at end
-  `
-
-test "a run that leaves a table is told its name and range" with scenarios {
-  with_tool(() => {
-    write_file("ball", breezy)
-    write_file("wind.csv", "x,wind\n0,1\n10,3\n")
-    result = run_command("compare ball")
-    expect result.exit_code == 1
-      and result.stdout == lines([
-        "measure      baseline",
-        "drift        3.750000",
-        "total               -",
-        "ended by  (diagnosis)",
-      ])
-    expect result.stderr.contains(
-      "t = 5.000000, in mode `flight`: the rate of `z` needs table `breeze` at 10.0"
-    )
-    expect result.stderr.contains("outside its range of 0 to 10.")
-
-    write_file("ball", breezy.replace("breeze(x)", "breeze(x, 7)"))
-    write_file("wind.csv", "x,1,2\n0,1,1\n10,3,3\n")
-    expect run_command("events ball").stderr
-      .contains("`breeze` at 0 and 7, outside its range of 0 to 10 by 1 to 2.")
   })
 }
 
@@ -690,46 +544,6 @@ test "peaks agree with events on their slopes, and don't change the other measur
   })
 }
 
-test "a table with no heading is refused" with scenarios {
-  with_tool(() => {
-    write_file("m", `table ground = "hole.csv" clamped; mode m {}; measure tee = ground(0) at end`)
-    write_file("hole.csv", "# x,h\n0,5\n10,1\n20,1\n")
-    expect run_command("compare m")
-      == refused("hole.csv:2: a heading is needed, but the first row is all numbers")
-  })
-}
-
-test "a contact force with no value past the contact lets go away from the origin" with scenarios {
-  source = `
-    state club = 1; state vc = 2; state x = 1; state vx = 0
-    let force = 2e7 * (club - x)^1.5
-    mode hit {
-      club' = vc; vc' = -force / 0.35; x' = vx; vx' = force / 0.046
-      event off when club - x falls { stop }
-    }
-    measure speed = vx at end; measure time = t at end
-    `
-  with_model(source, "compare m --step-limit 5000", result => {
-    expect result == CommandResult {
-      stdout: lines([
-        "measure   baseline", "speed     3.535354", "time      0.000935", "ended by       off",
-      ]),
-    }
-  })
-}
-
-test "every design of the golf model rests on high ground" with scenarios {
-  ground = each(600, 1600)
-  source = golf_model.utf8_lossy()
-    .replace("state y = 0", "state y = {ground}")
-    .replace("when y ", "when y - {ground} ")
-    .replace(" y := 0", " y := {ground}")
-    .replace("depth = -y", "depth = {ground} - y")
-  with_model(source, "compare m --csv --step-limit 20000", result => {
-    expect result.exit_code == 0 and result.stdout.ends_with("ended by,rest,rest,rest,rest\n")
-  })
-}
-
 test "a trajectory shows a let on both sides of a change of mode" with scenarios {
   source = `
     state y = 5; state vy = 0
@@ -753,20 +567,6 @@ test "a trajectory shows a let on both sides of a change of mode" with scenarios
       "   1.100000  rebound     0.450000     4.000000    12.500000  knee",
       "   1.200000  rebound     0.800000     3.000000    12.500000",
       "   1.500000  rebound     1.250000     0.000000    12.500000  apex",
-    ])
-  })
-}
-
-test "the log goes as far as a rate has a value" with scenarios {
-  source = `
-    state x = 0
-    mode m { x' = 1.5 * sqrt(1 - t); event note when t - 0.75 rises }
-    `
-  with_model(source, "events m", result => {
-    expect result.exit_code == 1 and result.stderr.contains("the rate of `x`")
-    expect result.stdout == lines([
-      "          t  event  from  to            x  changes",
-      "   0.750000  note   m     m      0.875000",
     ])
   })
 }

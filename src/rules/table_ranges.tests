@@ -1,6 +1,8 @@
-// These tests run models that read tables.
-import ./rules/helpers/story { Story, few_steps, long_steps, play }
-import ./settings { Settings }
+// A run that needs a table outside its range is diagnosed at that moment, and no other is.
+import server/scenarios { run_command, write_file }
+import ../main { lines, with_tool }
+import ../settings { Settings }
+import ./helpers/story { Story, few_steps, long_steps, play }
 
 fn Story.expect_miss(self, subject: Str, time: F64) {
   expect @outcome.ending is :diagnosed(:off_table(blamed, miss))
@@ -120,4 +122,40 @@ test "a putt rests just short of an edge, and not just past it" {
   expect play(source.replace("EDGE", "{4.5 + margin}"), settings).log() == "rest@3"
   play(source.replace("EDGE", "{4.5 - margin}"), settings)
     .expect_miss("the rate of `vx`", 3.0 - (2.0 * margin).sqrt())
+}
+
+const breezy = `
+  table breeze = "wind.csv"
+  state x = 0; state z = 0
+  mode flight {
+    x' = 2; z' = breeze(x)
+    event flag when x - 5 rises
+    event net when x - 12 rises { stop }
+  }
+  measure drift = z at first flag
+  measure total = z at end
+  `
+
+test "a run that leaves a table is told its name and range" with scenarios {
+  with_tool(() => {
+    write_file("ball", breezy)
+    write_file("wind.csv", "x,wind\n0,1\n10,3\n")
+    result = run_command("compare ball")
+    expect result.exit_code == 1
+      and result.stdout == lines([
+        "measure      baseline",
+        "drift        3.750000",
+        "total               -",
+        "ended by  (diagnosis)",
+      ])
+    expect result.stderr.contains(
+      "t = 5.000000, in mode `flight`: the rate of `z` needs table `breeze` at 10.0"
+    )
+    expect result.stderr.contains("outside its range of 0 to 10.")
+
+    write_file("ball", breezy.replace("breeze(x)", "breeze(x, 7)"))
+    write_file("wind.csv", "x,1,2\n0,1,1\n10,3,3\n")
+    expect run_command("events ball").stderr
+      .contains("`breeze` at 0 and 7, outside its range of 0 to 10 by 1 to 2.")
+  })
 }
