@@ -99,8 +99,8 @@ These are the ones that neither SPEC.md nor README.md gives.
 - A table can't share its name with a parameter, a state or a `let`, but may with a mode, an event, a
   design or a measure.
 - A table's first row is a heading if any of its cells isn't a number, as in `0,5m`.
-- The event log, `at first` and `at last` read the state just before an event. Events of one name in
-  several modes are measured as one.
+- `at first` and `at last` read the state just before an event. Events of one name in several modes
+  are measured as one.
 - A highest or lowest value counts the state between two events that tie. A mode that's left at the
   moment it begins has still been active.
 - A measure is `-`, or empty in CSV, if its event never fired. After a diagnosis, only `at first`

@@ -128,3 +128,25 @@ test "bad input is refused" with scenarios {
     }
   })
 }
+
+const readme: [u8] = embed "../README.md"
+const chip_model: [u8] = embed "../examples/chip.model"
+
+// How README.md sets out a whole file or a whole output.
+fn block(text: Str) -> Text {
+  "\n\n" + lines(text.lines().map(line => if line == "" { "" } else { "    {line}" })) + "\n"
+}
+
+test "the first run in README.md is just as it's shown" with scenarios {
+  command = each(
+    "compare examples/chip.model",
+    "events examples/chip.model",
+    "trajectory examples/chip.model lively --every 1 --until 3 --show speed",
+  )
+  with_tool(() => {
+    write_file("examples/chip.model", chip_model)
+    result = run_command(command)
+    expect result.exit_code == 0 and readme.contains(block(chip_model.utf8_lossy()))
+    expect readme.contains(block("$ out/fairway {command}\n{result.stdout}{result.stderr}"))
+  })
+}
