@@ -1,4 +1,5 @@
 // Brings one quantity's watch up to date, after events that have left the mode as it was.
+import ./formula { Formula }
 import ./history { History }
 import ./machine { Course, Machine }
 import ./model { Event }
@@ -15,6 +16,10 @@ pub data Round {
   fired: [Event],
   before: Course,
   after: Course,
+}
+
+fn Round.resets_part_of(self, formula: Formula) -> Bool {
+  @fired.any(event => event.resets_part_of(formula))
 }
 
 // What a round did to one event's quantity.
@@ -53,12 +58,16 @@ pub fn Aftermath.update(self, edit watch: Watch) -> Bool {
 
   // The search also stops where a quantity loses its value, and resets have just mended that.
   if not @has_crossed or @before.value.is_nan() { return @update_bystander(edit watch) }
-  if @round.fired.any(event => event.acts_on(@event.formula, @machine.active())) {
-    return @update_acted_on(edit watch)
-  }
-
+  if @was_acted_on() { return @update_acted_on(edit watch) }
   watch = watch.passed(@now())
   false
+}
+
+// Whether the resets can have changed the quantity, or its slope in this mode.
+fn Aftermath.was_acted_on(self) -> Bool {
+  @round.resets_part_of(@event.formula) or @machine.active().rates.any(rate => {
+    @event.formula.reads(rate.state) and @round.resets_part_of(rate.formula)
+  })
 }
 
 fn Aftermath.update_footing(self, edit watch: Watch) {

@@ -74,9 +74,3 @@ pub fn Event.only_logs(self) -> Bool { @sequel == :stay and @resets.is_empty() }
 pub fn Event.resets_part_of(self, formula: Formula) -> Bool {
   @resets.any(reset => formula.reads(reset.state))
 }
-
-// Whether the event's resets can change a formula's value, or its slope in this mode.
-pub fn Event.acts_on(self, formula: Formula, mode: Mode) -> Bool {
-  @resets_part_of(formula)
-    or mode.rates.any(rate => formula.reads(rate.state) and @resets_part_of(rate.formula))
-}
