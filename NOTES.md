@@ -11,10 +11,10 @@ README.md gives the numerical limits within which they do.
    stays there while its variables move, or leaves it the other way.
 3. All the resets of one event read the values from before it, and nothing else changes.
 4. Exactly one mode is active at a time, and only an event changes which.
-5. A ball never passes through a surface that it bounces off, even if it hits another at the same
-   moment, unless a `goto` cuts off that surface's event. So endless ever-smaller bounces stop the run
-   with a diagnosis and the ball on the ground, however many modes a bounce passes through, and never
-   hang it. An event with a reset is refused if its quantity only jumps, as a table's slope does.
+5. A ball doesn't pass through a surface because its bounces have got small, or because it hit another
+   at the same moment, unless a `goto` cuts off that surface's event. Endless ever-smaller bounces stop
+   the run with a diagnosis and the ball on the ground, however many modes a bounce passes through, and
+   never hang it. An event with a reset is refused if its quantity only jumps, as a table's slope does.
 6. A ball that's put on the ground, heading into it, lands at once, wherever the ground is. A quantity
    that the first values, or the resets of an event that changes the mode, put at zero behaves as if it
    were exactly 0, whichever side rounding leaves it on. A `goto` that ties with the landing can still

@@ -122,8 +122,8 @@ fn Inquiry.with_launch(self) -> Snapshot {
   for jolt in jolts(@history.deeds) {
     (before, after) = (@reading(jolt.before), @reading(jolt.after))
 
-    // This is `this_time`, but by the exact time since, as the length of a hop is. That rounds its
-    // limit to the clock's last bit, so using it here would change some logs.
+    // This goes by the exact time since the jolt. `History.this_time` rounds its limit to the
+    // clock's last bit, and using that here would change some logs.
     elapsed = now.time - jolt.after.point.time
     is_this_time = elapsed <= @machine.time_rounding()
     has_been_clear = not is_this_time and after.value.abs() > now.slack
